@@ -1,0 +1,129 @@
+// Finds the figures in a sentence, and reads them in its language's notation.
+import unicode
+import ./notation { Notation, plain_mark }
+import ./value { Digit, Value }
+
+pub type Reading =
+  | number(Value)
+  // Digits and marks that aren't a number in this notation, such as 4.1.7 or 31.12.2026.
+  | compound(parts: List<Value>)
+
+// `start` and `end` are byte offsets in the sentence.
+pub data Figure { start: Size, end: Size, spelling: Text, reading: Reading }
+
+// Runs of digits, with one mark between each two.
+type Numeral { runs: List<List<Digit>> = [], marks: List<Char> = [] }
+
+pub fn find(text: Str, notation: Notation) -> List<Figure> {
+  var figures = List<Figure>(), done: Size = 0
+  for (at, c) in unicode.char_indices(text) {
+    if at < done or not (unicode.is_digit(c) or is_bare_fraction(text, at, c, notation)) {
+      continue
+    }
+
+    var rest = text[at..]
+    numeral = take_numeral(edit rest, notation)
+    done = text.size - rest.size
+    minus = minus_sign(text[..at])
+    figures.push(Figure {
+      start: minus else at,
+      end: done,
+      spelling: if minus is none { text[at..done] } else { "-{text[at..done]}" },
+      reading: numeral.reading(minus is not none, notation),
+    })
+  }
+
+  figures
+}
+
+// Whether `c`, at `at`, begins a number such as .5, which has no digit before its decimal mark.
+fn is_bare_fraction(text: Str, at: Size, c: Char, notation: Notation) -> Bool {
+  c == notation.decimal_mark
+    and not leading_digits(text[at + c.utf8_size()..]).is_empty()
+    and (is_opening(text[..at]) or minus_sign(text[..at]) is not none)
+}
+
+fn leading_digits(text: Str) -> Str { unicode.split_prefix_where(text, unicode.is_digit).0 }
+
+fn take_numeral(edit rest: Str, notation: Notation) -> Numeral {
+  var numeral = Numeral {}
+  loop {
+    run = leading_digits(rest)
+    numeral.runs.push(run.char_list().map(digit_value))
+    rest = rest[run.size..]
+
+    mark = rest.chars.first() else return numeral
+    after = rest[mark.utf8_size()..]
+    if not numeral.continues(mark, leading_digits(after).char_count(), notation) { return numeral }
+    numeral.marks.push(mark)
+    rest = after
+  }
+}
+
+fn digit_value(c: Char) -> Digit { unicode.digit_value(c) else panic("a digit has no value") }
+
+// Whether a mark and this many digits after it are still part of the numeral. A space also
+// separates one number from the next, so it has to stand exactly where a group mark would.
+fn Numeral.continues(self, mark: Char, digit_count: Int, notation: Notation) -> Bool {
+  if plain_mark(mark) == ' ' {
+    return notation.is_group_mark(mark)
+      and digit_count == 3
+      and @runs[0].size <= 3
+      and @runs[0].first() != 0
+      and plain_mark(@marks.last() else ' ') == ' '
+  }
+
+  digit_count > 0
+    and (mark is '.' | ',' or mark == notation.decimal_mark or notation.is_group_mark(mark))
+}
+
+fn Numeral.reading(self, is_negative: Bool, notation: Notation) -> Reading {
+  has_fraction = @marks.last() == notation.decimal_mark
+  group_count = if has_fraction { @runs.size - 1 } else { @runs.size }
+  if group_count > 1 and not @is_grouped(group_count, notation) {
+    return :compound(List.filled_by(@runs.size, at => Value(is_negative and at == 0, @runs[at], 0)))
+  }
+
+  places = if has_fraction { @runs[group_count].size } else { 0 }
+  :number(Value(is_negative, @runs.flat_map(run => run), -places))
+}
+
+// Whether the first `count` runs are the groups of one whole number.
+fn Numeral.is_grouped(self, count: Int, notation: Notation) -> Bool {
+  first_mark = plain_mark(@marks[0])
+  @marks[..count - 1].all(mark => notation.is_group_mark(mark) and plain_mark(mark) == first_mark)
+    and notation.allows_groups(@runs[..count].map(run => run.size))
+    and @runs[0].first() != 0
+}
+
+// Returns where the minus sign is, if `before` ends with one, as in -5 or -$5. The dash in 10-15 or
+// COVID-19 isn't one.
+fn minus_sign(before: Str) -> Size? {
+  (rest, dash) = try split_last(unicode.split_suffix_where(before, is_currency).0)
+  if dash == '−' or (dash is '-' | '–' | '‑' | '－' and is_opening(rest)) {
+    rest.size
+  } else {
+    none
+  }
+}
+
+// Whether a number could begin after `before`, and not just carry on a word or a range.
+fn is_opening(before: Str) -> Bool {
+  (rest, c) = split_last(before) else return true
+  if is_currency(c) or c.is_space() {
+    // Both 5 €-10 € and 5 -10 are ranges, but two spaces separate a table's columns.
+    amount = if is_currency(c) { unicode.trim(rest) } else { rest }
+    return not (split_last(amount) is some((_, last)) and unicode.is_digit(last))
+  }
+
+  // Wide characters belong to scripts that don't put spaces between words.
+  c is '(' | '[' | '"' | '“' | '„' | '«' | '=' | '<' | '>' | ':' | '~' | '≈' | '|' | '*' | '±' | '+'
+    or (unicode.char_width(c) == 2 and not unicode.is_digit(c))
+}
+
+fn is_currency(c: Char) -> Bool { c is '$' | '£' | '¥' | '\u{20a0}'..='\u{20cf}' }
+
+fn split_last(text: Str) -> (Str, Char)? {
+  last = try text.last_bytes(4).chars.last()
+  (text[..text.size - last.utf8_size()], last)
+}
