@@ -1,0 +1,124 @@
+// Splits a plain text into paragraphs and sentences.
+import unicode
+import extra/ucd/breaks
+import ./figures { Figure }
+import ./language { Language }
+
+pub data Sentence { text: Text, starts_paragraph: Bool, figures: List<Figure> }
+pub data Document { name: Text, language: Language, sentences: List<Sentence> }
+
+// A line shorter than this wasn't ended by wrapping, however short its neighbors are.
+const narrowest_wrap = 40
+
+pub fn Document.new(name: Str, language: Language, text: Str) -> Document {
+  var sentences = List<Sentence>()
+  for paragraph in paragraphs(text) {
+    for index, sentence in split_sentences(paragraph, language) {
+      found = figures.find(sentence, language.notation)
+      sentences.push(Sentence { text: sentence, starts_paragraph: index == 0, figures: found })
+    }
+  }
+
+  Document { name, language, sentences }
+}
+
+// The number or letter of a heading or an item, without its punctuation: "2.1", or "b" for "(b)".
+pub fn Sentence.label(self) -> Str? {
+  if @starts_paragraph { leading_label(@text) } else { none }
+}
+
+fn leading_label(text: Str) -> Str? {
+  word = try unicode.words(text.trim_chars("#")).first()
+  label = unicode.trim_where(word, c => c is '(' | ')' | '.')
+  is_numbered = label.split('.').all(part => part.size <= 3 and part.to_u64() is not none)
+  is_roman = label.lower_ascii().bytes.all(byte => byte is 'i' | 'v' | 'x')
+  is_lettered = label != word and label != "" and (label.char_count() == 1 or is_roman)
+  if is_numbered or is_lettered { label } else { none }
+}
+
+// Joins the lines that were only broken to fit the page. A tab becomes two spaces, because one
+// could join two columns of figures into a single number.
+fn paragraphs(text: Str) -> List<Text> {
+  lines = text.trim_prefix("\u{feff}").lines().map(line => unicode.trim(line).replace("\t", "  "))
+  var found = List<Text>()
+  for block in lines.split_where(line => line.is_empty()) {
+    width = block.map(line => unicode.display_width(line)).max() else continue
+    for index, line in block {
+      if index > 0 and is_wrapped(block[index - 1], line, width) {
+        join_line(edit found[found.size - 1], line)
+      } else {
+        found.push(line)
+      }
+    }
+  }
+
+  found
+}
+
+// Whether `line` carries on from `previous`, in a block of lines that's `width` columns wide.
+fn is_wrapped(previous: Str, line: Str, width: Int) -> Bool {
+  if previous.starts_with("#") or ["#", "- ", "* ", "• ", "|"].any(mark => line.starts_with(mark)) {
+    return false
+  }
+
+  // A wrapped line may begin with a figure too, so an item has to follow a stop or another item.
+  first_word = line.cut(' ').0
+  if leading_label(line) is not none {
+    if previous.chars.last() is some('.' | ':' | ';') { return false }
+    if leading_label(previous) is not none and first_word.chars.last() is some('.' | ')') {
+      return false
+    }
+  }
+
+  if line.chars.first() is some(first) and unicode.is_lower(first) { return true }
+  unicode.display_width(previous) + unicode.display_width(first_word)
+    >= max(narrowest_wrap, width * 3 / 4)
+}
+
+fn join_line(edit paragraph: Text, line: Str) {
+  is_unspaced =
+    line.chars.first() is some(first) and unicode.script(first) is :han | :hiragana | :katakana
+  if not is_unspaced { paragraph.push(' ') }
+  paragraph.add(line)
+}
+
+fn split_sentences(paragraph: Str, language: Language) -> List<Str> {
+  var found = List<Str>(), start: Size = 0
+  for end in possible_ends(paragraph) {
+    sentence = unicode.trim(paragraph[start..end])
+    if sentence != "" and (end == paragraph.size or is_complete(sentence, language)) {
+      found.push(sentence)
+      start = end
+    }
+  }
+
+  found
+}
+
+// Unicode's sentence boundaries, and one that its rules leave out: a full stop before a figure.
+fn possible_ends(paragraph: Str) -> List<Size> {
+  var ends = List<Size>(), start: Size = 0
+  for piece in breaks.sentences(paragraph) {
+    for at, byte in piece.bytes {
+      if byte.is_digit() and piece[..at].ends_with(". ") { ends.push(start + at) }
+    }
+
+    start += piece.size
+    ends.push(start)
+  }
+
+  ends
+}
+
+// False if the text's last full stop belongs to a label, an initial, an abbreviation or an ordinal.
+fn is_complete(text: Str, language: Language) -> Bool {
+  body = text.strip_suffix(".") else return true
+  if not body.trim_chars("#").trim().has(' ') and leading_label(text) is not none { return false }
+
+  (before, word) = unicode.split_suffix_where(body, c => unicode.is_letter(c) or c.is_digit())
+  if word.to_u64() is not none {
+    return not (language.has_dotted_ordinals() and word.size <= 2 and before.ends_with(" "))
+  }
+
+  word.char_count() != 1 and not language.is_abbreviation(unicode.lower(word))
+}

@@ -1,0 +1,82 @@
+fn read(text: Str, tag: Str = "en") -> List<Sentence> {
+  Document("test", Language.find(tag) else panic("unknown language"), text).sentences
+}
+
+// Puts ¶ before a paragraph, and | before any other sentence.
+fn split(text: Str, tag: Str = "en") -> Text {
+  read(text, tag)
+    .map(sentence => "{if sentence.starts_paragraph { "¶" } else { "|" }}{sentence.text}")
+    .join("")
+}
+
+test "a text is split into paragraphs and sentences" {
+  expect split("\u{feff}It rained. Did it?\r\n\r\n\r\n“Yes!” 25 fell ill. 3 left.\r\n")
+    == "¶It rained.|Did it?¶“Yes!”|25 fell ill.|3 left."
+  expect split("下雨了。河水上涨。", "zh") == "¶下雨了。|河水上涨。"
+  expect split(each("", " \n\t\n")) == ""
+}
+
+test "not every full stop ends a sentence" {
+  (text, tag) = each(
+    ("2.1. Dr. J. Okafor found approx. 3.5 tonnes (see Fig. 4).", "en"),
+    ("## 4. Results", "en"),
+    ("Am 3. Mai kostete es z. B. 1.200 Mio. Euro.", "de"),
+  )
+  expect split(text, tag) == "¶{text}"
+}
+
+test "a German year or fraction isn't an ordinal" {
+  expect split("Es war 2024. Es stieg auf 3,5. Gut.", "de")
+    == "¶Es war 2024.|Es stieg auf 3,5.|Gut."
+}
+
+test "wrapped lines are joined, and a heading isn't joined to them" {
+  text = "Findings\nThe river rose for three days and then flooded\nPort Ellen and\nits fields."
+  expect split(text)
+    == "¶Findings¶The river rose for three days and then flooded Port Ellen and its fields."
+}
+
+test "a wrapped line may begin with a figure" {
+  text = "The river rose for three days and then flooded\n12 villages."
+  expect split(text) == "¶The river rose for three days and then flooded 12 villages."
+}
+
+test "each item of a list is a paragraph" {
+  expect split("We need:\na) pumps\nb) sand\n- boats\n- rope")
+    == "¶We need:¶a) pumps¶b) sand¶- boats¶- rope"
+}
+
+test "the columns of a table stay apart" {
+  expect read("Total\t100\t200", "fr")[0].figures.size == 2
+}
+
+test "a paragraph's label is found" {
+  sentences = read("# 2.1. Costs\n\n(b) pumps\n\nIV. Plans\n\nA plan. 3 more.\n\n2024 was wet.")
+  expect sentences.map(sentence => "{sentence.label() else "-"}")
+    == ["2.1", "b", "IV", "-", "-", "-"]
+}
+
+test "no text is lost or repeated" (picks: List<u8>, extra: Text) {
+  pieces = [
+    "It",
+    "dr",
+    ".",
+    ". ",
+    "? ",
+    " ",
+    "\n",
+    "\n\n",
+    "\t",
+    "12",
+    "#",
+    "- ",
+    "(a)",
+    "雨。",
+    extra[..],
+  ]
+  text = "x{picks.map(pick => pieces[pick % pieces.size]).join("")}"
+  sentences = read(text, each("en", "de"))
+  expect sentences.all(sentence => sentence.text != "")
+  joined = sentences.map(sentence => sentence.text).join("")
+  expect unicode.words(joined).join("") == unicode.words(text).join("")
+}
