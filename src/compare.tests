@@ -1,0 +1,47 @@
+import ./figures
+import ./language { Language }
+
+fn figures_in(text: Str, tag: Str) -> List<Figure> {
+  figures.find(text, (Language.find(tag) else panic("unknown language")).notation)
+}
+
+// The figures that only the English has, and those that only the German has.
+fn compared(english: Str, german: Str) -> (Text, Text) {
+  found = difference(figures_in(english, "en"), figures_in(german, "de"))
+  (spellings(found.original), spellings(found.translation))
+}
+
+fn spellings(found: [Figure]) -> Text { found.map(figure => figure.spelling).join(" ") }
+
+test "the same values agree, however they're written" {
+  (english, german) = each(
+    ("3.5%", "3,5 %"),
+    ("1,234,567.80", "1.234.567,8"),
+    ("12500", "12 500"),
+    (".5 and -0.0", "0,50 und 0"),
+    ("12 sites in 2024", "2024 waren es 12"),
+    ("section 3.2, at 3.20", "3,2 laut Abschnitt 3.2"),
+    ("2026-12-01 at 14:30", "am 1.12.2026 um 14.30 Uhr"),
+  )
+  expect compared(english, german) == ("", "")
+}
+
+test "different values disagree, however alike they look" {
+  (english, german) = each(
+    ("1,234", "1,234"),
+    ("1.234", "1.234"),
+    ("3.5", "35"),
+    ("-4", "4"),
+    ("9007199254740993", "9007199254740992"),
+    ("0.1", "0,10000000000000000000000001"),
+    ("3.10", "3.1"),
+    ("4.1.7", "4.7.1"),
+  )
+  expect compared(english, german) == (english, german)
+}
+
+test "only the figures that lack a partner are reported" {
+  expect compared("5, 5 and 7", "7 und 5") == ("5", "")
+  expect compared("none", "8") == ("", "8")
+  expect compared("14:30", "14.45") == ("14 30", "14.45")
+}
