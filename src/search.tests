@@ -1,0 +1,64 @@
+import random
+
+type Count = Int where 0 <= it <= 5
+
+// An arbitrary cost from -6 to 6, which is always the same for one seed and group.
+fn drawn_cost(seed: u16, group: Group) -> F64 {
+  ends = [group.original.start, group.original.end, group.translation.start, group.translation.end]
+  var key = Int(seed)
+  for end in ends { key = key * 8 + end }
+  var rng = random.new(key)
+  rng.float() * 12.0 - 6.0
+}
+
+fn group_cost(seed: u16, group: Group, is_after_lone: Bool) -> F64 {
+  sizes = (group.original.size(), group.translation.size())
+  shape = Shape.all.first_where(each => (each.original, each.translation) == sizes)
+    else return F64.infinity()
+  if not group.is_lone() { return shape.cost + drawn_cost(seed, group) }
+  if is_after_lone { shape.cost } else { shape.cost + lone_run_cost }
+}
+
+// Tries every grouping of the sentences in `rest`.
+fn lowest_cost(seed: u16, rest: Group, is_after_lone: Bool) -> F64 {
+  if rest.original.is_empty() and rest.translation.is_empty() { return 0.0 }
+
+  var lowest = F64.infinity()
+  for row in rest.original.start..=rest.original.end {
+    for column in rest.translation.start..=rest.translation.end {
+      first = Group {
+        original: Span { ..rest.original, end: row },
+        translation: Span { ..rest.translation, end: column },
+      }
+
+      cost = group_cost(seed, first, is_after_lone)
+      if cost == F64.infinity() { continue }
+
+      later = Group {
+        original: Span { ..rest.original, start: row },
+        translation: Span { ..rest.translation, start: column },
+      }
+
+      lowest = min(lowest, cost + lowest_cost(seed, later, first.is_lone()))
+    }
+  }
+
+  lowest
+}
+
+test "no grouping is cheaper than the one that's found" (seed: u16, rows: Count, columns: Count) {
+  (found, cost) = cheapest(rows, columns, group => drawn_cost(seed, group))
+  whole = Group {
+    original: Span { start: 0, end: rows },
+    translation: Span { start: 0, end: columns },
+  }
+
+  expect (cost - lowest_cost(seed, whole, false)).abs() < 1e-9
+
+  var total = 0.0
+  for at, group in found.groups {
+    total += group_cost(seed, group, at > 0 and found.groups[at - 1].is_lone())
+  }
+
+  expect (cost - total).abs() < 1e-9
+}
