@@ -20,7 +20,7 @@ fn Shape.is_lone(self) -> Bool { self is :omitted | :added }
 
 // This is paid once for each run of sentences with no partner, which keeps an omitted passage in
 // one piece.
-const lone_run_cost = 2.8
+const lone_run_cost = 2.0
 
 // The cheapest way to go on from some point: its cost to the end, and its first group.
 data Route { cost: F64 = F64.infinity(), first: Shape? = none }

@@ -1,0 +1,133 @@
+// What a sentence and its translation tend to share: figures, numbering, names and related words.
+import text_search
+import unicode
+import ./alignment { Group, Span }
+import ./document { Sentence }
+import ./value { Digit }
+
+// A figure is known by its digits alone, so that a misplaced decimal mark still finds its partner.
+type Cue = figure(List<Digit>) | label(Text) | stem(Text)
+
+// How often a translator keeps a cue of this kind, and what it costs a match to lose one.
+table Kind    | survival: F64 | loss: F64 {
+  figure      | 0.9           | 0.6
+  label       | 0.9           | 1.0
+  proper_name | 0.8           | 0.5
+  word        | 0.3           | 0.05
+}
+
+// Words are compared by this many letters, so that an inflected name matches.
+const stem_length = 5
+
+// However many of its figures are wrong, a sentence should stay with its partner.
+const max_loss_per_sentence = 1.5
+
+// Added to the number of sentences, so that a cue in a very short text doesn't look common.
+const prior_sentences = 20
+
+// A cue's position in `Cues.weights`.
+type CueId = Size
+
+data Weight { gain: F64, loss: F64 }
+
+// The sentences that have a cue, once for each time that it occurs.
+data Usage { kind: Kind, original: List<Size> = [], translation: List<Size> = [] }
+
+// `original` and `translation` have the cues of each sentence.
+pub type Cues { weights: List<Weight>, original: List<List<CueId>>, translation: List<List<CueId>> }
+
+pub fn Cues.new(original: [Sentence], translation: [Sentence]) -> Cues {
+  var cues = Cues {
+    weights: [],
+    original: List.filled(original.size, List<CueId>()),
+    translation: List.filled(translation.size, List<CueId>()),
+  }
+
+  for _, usage in usages(original, translation) {
+    weight = usage.weight(max(original.size, translation.size)) else continue
+    for at in usage.original { cues.original[at].push(cues.weights.size) }
+    for at in usage.translation { cues.translation[at].push(cues.weights.size) }
+    cues.weights.push(weight)
+  }
+
+  cues
+}
+
+fn usages(original: [Sentence], translation: [Sentence]) -> Map<Cue, Usage> {
+  var found = Map<Cue, Usage>()
+  for is_original in [true, false] {
+    sentences = if is_original { original } else { translation }
+    for at, sentence in sentences {
+      for (cue, kind) in cues_of(sentence) {
+        edit usage = found.get_or_insert(cue, Usage { kind })
+        if is_original { usage.original.push(at) } else { usage.translation.push(at) }
+
+        // A name has a capital wherever it appears, in both languages.
+        if kind is :word { usage.kind = :word }
+      }
+    }
+  }
+
+  found
+}
+
+fn cues_of(sentence: Sentence) -> List<(Cue, Kind)> {
+  var found = List<(Cue, Kind)>()
+  if sentence.label() is some(label) { found.push((:label(label), :label)) }
+
+  for figure in sentence.figures {
+    digits = match figure.reading {
+      :number(value) => value.digits
+      :compound(parts) => parts.flat_map(part => part.digits)
+    }
+
+    found.push((:figure(digits), :figure))
+  }
+
+  words =
+    unicode.split_where(sentence.text, c => not is_spelling_letter(c)).filter(word => word != "")
+  for word in words {
+    has_capital = word.chars.first() is some(first) and unicode.is_upper(first)
+    if word.char_count() >= stem_length or has_capital {
+      stem = text_search.fold(unicode.first_graphemes(word, stem_length))
+      found.push((:stem(stem), if has_capital { :proper_name } else { :word }))
+    }
+  }
+
+  found
+}
+
+// Leaves out Chinese and Japanese characters, which run on into a name in Latin letters.
+fn is_spelling_letter(c: Char) -> Bool { unicode.is_letter(c) and unicode.char_width(c) < 2 }
+
+// Returns none for a word that one side uses far more than the other, since it's no evidence.
+fn Usage.weight(self, sentence_count: Size) -> Weight? {
+  more = F64(max(@original.size, @translation.size))
+  balance = F64(min(@original.size, @translation.size)) / more
+  if balance < 0.3 and @kind is :proper_name | :word { return none }
+
+  by_chance = more / F64(sentence_count + prior_sentences)
+  Weight { gain: max(@kind.survival * balance / by_chance, 1.0).ln(), loss: @kind.loss }
+}
+
+// Negative if the two sides share more than chance would explain.
+pub fn Cues.cost(self, group: Group) -> F64 {
+  ours = sorted_cues(@original, group.original)
+  theirs = sorted_cues(@translation, group.translation)
+  var gain = 0.0, loss = ours.sum(cue => @weights[cue].loss) + theirs.sum(cue => @weights[cue].loss)
+  var next: Size = 0
+  for cue in ours {
+    while next < theirs.size and theirs[next] < cue { next += 1 }
+    if theirs.get(next) == cue {
+      gain += @weights[cue].gain
+      loss -= 2.0 * @weights[cue].loss
+      next += 1
+    }
+  }
+
+  min(loss, max_loss_per_sentence * F64(group.original.size() + group.translation.size())) - gain
+}
+
+fn sorted_cues(by_sentence: [List<CueId>], span: Span) -> List<CueId> {
+  by_sentence[span.start..span.end].flat_map(cues => cues).sorted()
+}

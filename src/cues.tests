@@ -1,0 +1,33 @@
+import ./helpers { document_in, one_to_one }
+
+fn cost_of(english: Str, other: Str, tag: Str = "de") -> F64 {
+  Cues(document_in("en", english).sentences, document_in(tag, other).sentences)
+    .cost(one_to_one(0, 0))
+}
+
+test "a shared figure, label, name or related word speaks for a match" {
+  expect cost_of("It cost 1,200.5.", "Es kostete 1.200,5.") < 0.0
+  expect cost_of("(b) sacks", "b) Tüten") < 0.0
+  expect cost_of("Ask Okafor.", "Das ist Okafors Sache.") < 0.0
+  expect cost_of("an evacuation", "une évacuation", "fr") < 0.0
+  expect cost_of("Ask the WHO.", "请问WHO吧。", "zh") < 0.0
+}
+
+test "a misplaced decimal mark still speaks for it" {
+  expect cost_of("It is 4.7.", "Es ist 47.") < 0.0
+}
+
+test "other words say nothing" {
+  expect cost_of("It rained heavily.", "Es goss in Strömen.") == 0.0
+}
+
+test "different figures speak against it, up to a limit" {
+  expect cost_of("It is 4.", "Es ist 5.") > 0.0
+  expect cost_of("Take 1 2 3 4 5.", "Nimm 6 7 8 9 11.") == 2.0 * max_loss_per_sentence
+}
+
+test "a rare name counts for more than a common one" {
+  sentences = document_in("en", "To Oslo. To Rome. To Rome. To Rome.").sentences
+  cues = Cues(sentences, sentences)
+  expect cues.cost(one_to_one(0, 0)) < cues.cost(one_to_one(1, 1))
+}

@@ -1,0 +1,22 @@
+import ./alignment { Group, Span }
+import ./document { Document }
+import ./language { Language }
+
+pub fn document_in(tag: Str, text: Str) -> Document {
+  Document("{tag}.txt", Language.find(tag) else panic("unknown language"), text)
+}
+
+pub fn one_to_one(original: Size, translation: Size) -> Group {
+  Group {
+    original: Span { start: original, end: original + 1 },
+    translation: Span { start: translation, end: translation + 1 },
+  }
+}
+
+const english_sample: Str = embed "../samples/flood.en.txt"
+const german_sample: Str = embed "../samples/flood.de.txt"
+const french_sample: Str = embed "../samples/flood.fr.txt"
+
+pub fn english() -> Document { document_in("en", english_sample) }
+pub fn german() -> Document { document_in("de", german_sample) }
+pub fn french() -> Document { document_in("fr", french_sample) }
