@@ -1,6 +1,7 @@
 // Aligns a translation with its original, by sentence lengths, paragraph breaks and shared cues.
 import unicode
 import ./alignment { Alignment, Group, Span }
+import ./corridor { Corridor, Point }
 import ./cues { Cues }
 import ./document { Sentence }
 import ./search
@@ -68,7 +69,8 @@ fn Evidence.fit(self, guess: F64) -> (Alignment, F64) {
 }
 
 fn Evidence.search(self, ratio: F64) -> (Alignment, F64) {
-  search.cheapest(@original.lengths.size, @translation.lengths.size, group => @cost(group, ratio))
+  end = Point { row: @original.lengths.size, column: @translation.lengths.size }
+  search.cheapest(Corridor(end, @cues.landmarks), group => @cost(group, ratio))
 }
 
 // Negative if the two sides look more like a translation than like unrelated sentences.

@@ -1,3 +1,4 @@
+import random
 import ./helpers { document_in, english, french, german, one_to_one }
 
 // Each group that isn't one to one, as its shape and its first two words.
@@ -68,4 +69,33 @@ test "a translation that stops halfway isn't stretched over the rest" {
   lone = groups.filter(group => group.is_lone())
   expect original[lone[0].original.start].text == "2.2 The warnings"
   expect lone.size == original.size - lone[0].original.start
+}
+
+// Makes up a report and a translation that splits one sentence in ten and leaves out those in
+// `omitted`. One sentence in five has a figure. Returns the two texts and their true groups.
+fn invented_report(count: Size, omitted: Span) -> (Text, Text, Alignment) {
+  var rng = random.new(7), original = "", translation = "", truth = Alignment.new()
+  for at in 0..count {
+    length = 40 + rng.below(160)
+    figure = if rng.below(5) == 0 { "{rng.below(90_000)} " } else { "" }
+    gap = if at % 5 == 0 { "\n\n" } else { " " }
+    original.add("{gap}A {figure}{"a".repeat(length)}.")
+    parts: Size = if omitted.has(at) { 0 } else if rng.below(10) == 0 { 2 } else { 1 }
+    for part in 0..parts {
+      words = "b".repeat(length * (100 + rng.below(30)) / 100 / parts)
+      translation.add(if part == 0 { "{gap}B {figure}{words}." } else { " B {words}." })
+    }
+
+    truth.add_group(1, parts)
+  }
+
+  (original, translation, truth)
+}
+
+test "a long report stays aligned after a missing chapter" {
+  set_time_limit(120s)
+  start = each(0, 400, 900)
+  (original, translation, truth) = invented_report(1200, Span { start, end: start + 300 })
+  found = align(document_in("en", original).sentences, document_in("de", translation).sentences)
+  expect truth.groups.count(group => not found.groups.has(group)) <= truth.groups.size / 100
 }

@@ -2,6 +2,7 @@
 import text_search
 import unicode
 import ./alignment { Group, Span }
+import ./corridor { Point }
 import ./document { Sentence }
 import ./value { Digit }
 
@@ -25,6 +26,8 @@ const max_loss_per_sentence = 1.5
 // Added to the number of sentences, so that a cue in a very short text doesn't look common.
 const prior_sentences = 20
 
+const max_landmark_uses = 3
+
 // A cue's position in `Cues.weights`.
 type CueId = Size
 
@@ -33,12 +36,17 @@ data Weight { gain: F64, loss: F64 }
 // The sentences that have a cue, once for each time that it occurs.
 data Usage { kind: Kind, original: List<Size> = [], translation: List<Size> = [] }
 
-// `original` and `translation` have the cues of each sentence.
-pub type Cues { weights: List<Weight>, original: List<List<CueId>>, translation: List<List<CueId>> }
+// `original` and `translation` have the cues of each sentence. The landmarks are the pairs of
+// sentences that share a rare one.
+pub type Cues {
+  weights: List<Weight> = [],
+  original: List<List<CueId>>,
+  translation: List<List<CueId>>,
+  pub readonly landmarks: List<Point> = [],
+}
 
 pub fn Cues.new(original: [Sentence], translation: [Sentence]) -> Cues {
   var cues = Cues {
-    weights: [],
     original: List.filled(original.size, List<CueId>()),
     translation: List.filled(translation.size, List<CueId>()),
   }
@@ -48,6 +56,7 @@ pub fn Cues.new(original: [Sentence], translation: [Sentence]) -> Cues {
     for at in usage.original { cues.original[at].push(cues.weights.size) }
     for at in usage.translation { cues.translation[at].push(cues.weights.size) }
     cues.weights.push(weight)
+    cues.landmarks.append(usage.landmarks())
   }
 
   cues
@@ -108,6 +117,11 @@ fn Usage.weight(self, sentence_count: Size) -> Weight? {
 
   by_chance = more / F64(sentence_count + prior_sentences)
   Weight { gain: max(@kind.survival * balance / by_chance, 1.0).ln(), loss: @kind.loss }
+}
+
+fn Usage.landmarks(self) -> List<Point> {
+  if @original.size != @translation.size or @original.size > max_landmark_uses { return [] }
+  List.filled_by(@original.size, at => Point { row: @original[at], column: @translation[at] })
 }
 
 // Negative if the two sides share more than chance would explain.

@@ -1,6 +1,7 @@
 // Finds the cheapest way to group two lists of sentences, by dynamic programming. A cost is minus
 // the logarithm of a likelihood, so costs add up and a good match has a negative one.
 import ./alignment { Alignment, Group, Span }
+import ./corridor { Corridor, Point, margin }
 
 // How many sentences a group takes from each side, and the cost of that shape's rarity.
 table Shape    | original: Size | translation: Size | cost: F64 {
@@ -32,53 +33,76 @@ fn cheaper(a: Route, b: Route) -> Route {
 // The best route from a point depends on whether a run of lone sentences has been paid for.
 data Choice { after_match: Route, after_lone: Route }
 
+// The choices at each point of one row of the corridor.
+data Row { first_column: Size, choices: List<Choice> }
+
+// Returns the grouping and its cost. The corridor is widened for as long as it's in the way.
 // `match_cost` is only asked about groups that have sentences on both sides.
-pub fn cheapest(
-  original_count: Size,
-  translation_count: Size,
-  match_cost: fn(Group) -> F64,
-) -> (Alignment, F64) {
-  claim result.0.original_count == original_count
-  claim result.0.translation_count == translation_count
+pub fn cheapest(take corridor: Corridor, match_cost: fn(Group) -> F64) -> (Alignment, F64) {
+  claim result.0.original_count == (old corridor).end.row
+  claim result.0.translation_count == (old corridor).end.column
 
-  done = Route { cost: 0.0 }
-  var rows = List.filled(original_count + 1, List.filled(translation_count + 1, Choice {
-    after_match: done,
-    after_lone: done,
-  }))
+  var widening: Size = margin
+  loop {
+    rows = choices(corridor, match_cost)
+    found = follow(rows, corridor.end)
+    widening *= 2
+    corridor =
+      corridor.widened_for(found, widening) else return (found, rows[0].choices[0].after_match.cost)
+  }
+}
 
-  for row in reverse 0..original_count + 1 {
-    for column in reverse 0..translation_count + 1 {
-      if row == original_count and column == translation_count { continue }
+fn choices(corridor: Corridor, match_cost: fn(Group) -> F64) -> List<Row> {
+  done = Choice { after_match: Route { cost: 0.0 }, after_lone: Route { cost: 0.0 } }
+  var rows = corridor.rows.map(columns => Row {
+    first_column: columns.start,
+    choices: List.filled(columns.size(), done),
+  })
 
-      var matched = Route {}, lone = Route {}
-      for shape in Shape.all {
-        original = Span { start: row, end: row + shape.original }
-        translation = Span { start: column, end: column + shape.translation }
-        next = rows.get(original.end)?.get(translation.end) else continue
-        if shape.is_lone() {
-          lone = cheaper(lone, Route { cost: shape.cost + next.after_lone.cost, first: shape })
-        } else {
-          cost = shape.cost + match_cost(Group { original, translation }) + next.after_match.cost
-          matched = cheaper(matched, Route { cost, first: shape })
-        }
-      }
-
-      rows[row][column] = Choice {
-        after_match: cheaper(matched, Route { ..lone, cost: lone.cost + lone_run_cost }),
-        after_lone: cheaper(matched, lone),
+  for row, columns in reverse corridor.rows {
+    for column in reverse columns.start..columns.end {
+      point = Point { row, column }
+      if point != corridor.end {
+        rows[row].choices[column - columns.start] = choose(rows, point, match_cost)
       }
     }
   }
 
+  rows
+}
+
+// The choices at all later points have to be in `rows` already.
+fn choose(rows: [Row], point: Point, match_cost: fn(Group) -> F64) -> Choice {
+  var matched = Route {}, lone = Route {}
+  for shape in Shape.all {
+    original = Span { start: point.row, end: point.row + shape.original }
+    translation = Span { start: point.column, end: point.column + shape.translation }
+    next_row = rows.get(original.end) else continue
+    next = next_row.choices.get(translation.end - next_row.first_column) else continue
+    if shape.is_lone() {
+      lone = cheaper(lone, Route { cost: shape.cost + next.after_lone.cost, first: shape })
+    } else {
+      cost = shape.cost + match_cost(Group { original, translation }) + next.after_match.cost
+      matched = cheaper(matched, Route { cost, first: shape })
+    }
+  }
+
+  Choice {
+    after_match: cheaper(matched, Route { ..lone, cost: lone.cost + lone_run_cost }),
+    after_lone: cheaper(matched, lone),
+  }
+}
+
+fn follow(rows: [Row], end: Point) -> Alignment {
   var found = Alignment.new(), is_after_lone = false
-  while found.original_count != original_count or found.translation_count != translation_count {
-    choice = rows[found.original_count][found.translation_count]
+  while found.original_count != end.row or found.translation_count != end.column {
+    row = rows[found.original_count]
+    choice = row.choices[found.translation_count - row.first_column]
     route = if is_after_lone { choice.after_lone } else { choice.after_match }
     shape = route.first else panic("the route stops short of the end")
     found.add_group(shape.original, shape.translation)
     is_after_lone = shape.is_lone()
   }
 
-  (found, rows[0][0].after_match.cost)
+  found
 }

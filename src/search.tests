@@ -47,7 +47,8 @@ fn lowest_cost(seed: u16, rest: Group, is_after_lone: Bool) -> F64 {
 }
 
 test "no grouping is cheaper than the one that's found" (seed: u16, rows: Count, columns: Count) {
-  (found, cost) = cheapest(rows, columns, group => drawn_cost(seed, group))
+  corridor = Corridor(Point { row: rows, column: columns }, [])
+  (found, cost) = cheapest(corridor, group => drawn_cost(seed, group))
   whole = Group {
     original: Span { start: 0, end: rows },
     translation: Span { start: 0, end: columns },
@@ -61,4 +62,13 @@ test "no grouping is cheaper than the one that's found" (seed: u16, rows: Count,
   }
 
   expect (cost - total).abs() < 1e-9
+}
+
+test "the search gets past wrong landmarks" {
+  landmarks = List.filled_by(50, at => Point { row: 20 + at, column: 120 + at })
+  (found, _) = cheapest(
+    Corridor(Point { row: 200, column: 200 }, landmarks),
+    group => if group.original == group.translation { -1.0 } else { 1.0 },
+  )
+  expect found.groups.all(group => group.original == group.translation)
 }
