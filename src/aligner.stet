@@ -16,8 +16,29 @@ const shared_break_cost = -0.7
 const unshared_break_cost = 1.2
 const swallowed_break_cost = 2.5
 
-pub fn align(original: [Sentence], translation: [Sentence]) -> Alignment {
-  claim result.original_count == original.size and result.translation_count == translation.size
+// Why a match is weak.
+pub table Doubt    | reason: Str {
+  loose_sentence   | "one of these sentences may have no partner"
+  lengths_differ   | "the lengths are far apart"
+  lengths_drift    | "the lengths here and just after are far apart"
+  little_in_common | "the two have little in common"
+}
+
+// A match is weak if its lengths are more than this many typical spreads apart.
+const max_misfit = 2.5
+
+// It's also weak if it costs more than this.
+const max_sound_cost = 1.5
+
+// And it's weak if it would cost less than this much more without its first or last sentence.
+const min_join_gain = 1.2
+
+// `doubts` has an entry for each group.
+pub data Aligned { alignment: Alignment, doubts: List<Doubt?> }
+
+pub fn align(original: [Sentence], translation: [Sentence]) -> Aligned {
+  claim result.alignment.original_count == original.size
+  claim result.alignment.translation_count == translation.size
 
   evidence = Evidence {
     original: Outline(original),
@@ -25,15 +46,11 @@ pub fn align(original: [Sentence], translation: [Sentence]) -> Alignment {
     cues: Cues(original, translation),
   }
 
-  // The ratio of the whole texts is misled by a long omission, and that of their average sentences
-  // by a translator who splits many. If they disagree, each gets a try.
-  by_total = evidence.translation.total() / evidence.original.total()
-  by_average = by_total * F64(original.size + 1) / F64(translation.size + 1)
-  (first, first_cost) = evidence.fit(by_average)
-  if are_close(by_total, by_average) { return first }
-
-  (second, second_cost) = evidence.fit(by_total)
-  if second_cost < first_cost { second } else { first }
+  fit = evidence.best_fit()
+  groups = fit.alignment.groups
+  doubts =
+    List.filled_by(groups.size, at => evidence.doubt(groups[at], groups.get(at + 1), fit.ratio))
+  Aligned { alignment: fit.alignment, doubts }
 }
 
 fn are_close(ratio: F64, other: F64) -> Bool { (ratio / other).ln().abs() < 0.05 }
@@ -58,19 +75,68 @@ fn Outline.breaks_inside(self, span: Span) -> Int {
 
 type Evidence { original: Outline, translation: Outline, cues: Cues }
 
-// Searches with a guess at how much longer the translation runs, and once more if the matches that
-// it finds show that the guess was off.
-fn Evidence.fit(self, guess: F64) -> (Alignment, F64) {
-  (found, cost) = @search(guess)
-  matches = found.groups.filter(group => not group.is_lone())
-  ratio = (matches.sum(group => @translation.length(group.translation)) + length_padding)
-    / (matches.sum(group => @original.length(group.original)) + length_padding)
-  if are_close(ratio, guess) { (found, cost) } else { @search(ratio) }
+// The cheapest alignment if the translation runs `ratio` times as long as the original.
+data Fit { ratio: F64, alignment: Alignment, cost: F64 }
+
+// The ratio of the whole texts is misled by a long omission, and that of their average sentences by
+// a translator who splits many. If they disagree, each gets a try.
+fn Evidence.best_fit(self) -> Fit {
+  by_total = @translation.total() / @original.total()
+  by_average = by_total * F64(@original.lengths.size + 1) / F64(@translation.lengths.size + 1)
+  first = @refined_fit(by_total)
+  if are_close(by_total, by_average) { return first }
+
+  second = @refined_fit(by_average)
+  if second.cost < first.cost { second } else { first }
 }
 
-fn Evidence.search(self, ratio: F64) -> (Alignment, F64) {
+// Searches a second time if the matches show that the guess at the ratio was off.
+fn Evidence.refined_fit(self, guess: F64) -> Fit {
+  first = @fit(guess)
+  matches = first.alignment.groups.filter(group => not group.is_lone())
+  ratio = (matches.sum(group => @translation.length(group.translation)) + length_padding)
+    / (matches.sum(group => @original.length(group.original)) + length_padding)
+  if are_close(ratio, guess) { first } else { @fit(ratio) }
+}
+
+fn Evidence.fit(self, ratio: F64) -> Fit {
   end = Point { row: @original.lengths.size, column: @translation.lengths.size }
-  search.cheapest(Corridor(end, @cues.landmarks), group => @cost(group, ratio))
+  (found, cost) = search.cheapest(Corridor(end, @cues.landmarks), group => @cost(group, ratio))
+  Fit { ratio, alignment: found, cost }
+}
+
+fn Evidence.doubt(self, group: Group, next: Group?, ratio: F64) -> Doubt? {
+  if group.is_lone() { return none }
+
+  // A join is likelier than an omission, so the search takes in a short sentence unless something
+  // speaks against it. If little speaks for it either, the reviser should know.
+  cost = @cost(group, ratio)
+  smaller = without_an_end(group.original).map(original => Group { ..group, original })
+    + without_an_end(group.translation).map(translation => Group { ..group, translation })
+  if smaller.any(part => @cost(part, ratio) < cost + min_join_gain) { return :loose_sentence }
+
+  if @lengths_differ(group, ratio) { return :lengths_differ }
+
+  // What's missing may have been shared between two matches, so that each looks good enough alone.
+  if next is some(other) and not other.is_lone() and not @lengths_differ(other, ratio) {
+    both = Group {
+      original: Span { ..group.original, end: other.original.end },
+      translation: Span { ..group.translation, end: other.translation.end },
+    }
+
+    if @lengths_differ(both, ratio) { return :lengths_drift }
+  }
+
+  if cost > max_sound_cost { :little_in_common } else { none }
+}
+
+fn Evidence.lengths_differ(self, group: Group, ratio: F64) -> Bool {
+  @misfit(group, ratio).0.abs() > max_misfit
+}
+
+fn without_an_end(span: Span) -> List<Span> {
+  if span.size() < 2 { return [] }
+  [Span { ..span, start: span.start + 1 }, Span { ..span, end: span.end - 1 }]
 }
 
 // Negative if the two sides look more like a translation than like unrelated sentences.
@@ -81,11 +147,16 @@ fn Evidence.cost(self, group: Group, ratio: F64) -> F64 {
 // Takes the logarithm of the lengths' ratio to follow Student's t with 4 degrees of freedom. Its
 // long tails keep a freely translated sentence with its partner.
 fn Evidence.length_cost(self, group: Group, ratio: F64) -> F64 {
+  (misfit, spread) = @misfit(group, ratio)
+  (spread / unrelated_spread).ln() + 2.5 * (1.0 + misfit * misfit / 4.0).ln()
+}
+
+// Returns how many spreads apart the lengths are, and that spread, which is wider for short texts.
+fn Evidence.misfit(self, group: Group, ratio: F64) -> (F64, F64) {
   expected = @original.length(group.original) + length_padding
   actual = @translation.length(group.translation) / ratio + length_padding
   spread = (0.005 + 2.0 / (expected + actual)).sqrt()
-  misfit = (actual / expected).ln() / spread
-  (spread / unrelated_spread).ln() + 2.5 * (1.0 + misfit * misfit / 4.0).ln()
+  ((actual / expected).ln() / spread, spread)
 }
 
 fn Evidence.break_cost(self, group: Group) -> F64 {

@@ -3,7 +3,7 @@ import ./helpers { document_in, english, french, german, one_to_one }
 
 // Each group that isn't one to one, as its shape and its first two words.
 fn uneven_groups(original: [Sentence], translation: [Sentence]) -> List<Text> {
-  align(original, translation).groups.filter_map(group => {
+  align(original, translation).alignment.groups.filter_map(group => {
     shape = "{group.original.size()}:{group.translation.size()}"
     if shape == "1:1" { return none }
 
@@ -35,7 +35,7 @@ test "every sentence stands alone beside an empty text" {
   sentences = document_in("en", "It rained. It stopped.").sentences
   expect uneven_groups(sentences, []) == ["1:0 It rained.", "1:0 It stopped."]
   expect uneven_groups([], sentences) == ["0:1 It rained.", "0:1 It stopped."]
-  expect align([], []).groups.is_empty()
+  expect align([], []).alignment.groups.is_empty()
 }
 
 // A sentence of each length, with nothing else to go by.
@@ -48,7 +48,7 @@ test "lengths alone leave an omitted sentence by itself, wherever it is" {
   lengths: List<Size> = [70, 190, 100, 45, 150, 90, 220, 120]
   gone = each(0..lengths.size)
   kept = lengths[..gone] + lengths[gone + 1..]
-  groups = align(filler("a", lengths), filler("b", kept)).groups
+  groups = align(filler("a", lengths), filler("b", kept)).alignment.groups
   expect groups.size == lengths.size and groups[gone].translation.is_empty()
 }
 
@@ -58,14 +58,14 @@ test "a translation may run half or twice as long" {
   groups = align(
     filler("a", lengths),
     filler("b", lengths.map(length => Size(length * percent / 100))),
-  ).groups
+  ).alignment.groups
   expect groups == List.filled_by(lengths.size, at => one_to_one(at, at))
 }
 
 test "a translation that stops halfway isn't stretched over the rest" {
   (original, translation) = (english().sentences, french().sentences)
   stop = translation.find_where(sentence => sentence.label() == "2.2") else panic("no section 2.2")
-  groups = align(original, translation[..stop]).groups
+  groups = align(original, translation[..stop]).alignment.groups
   lone = groups.filter(group => group.is_lone())
   expect original[lone[0].original.start].text == "2.2 The warnings"
   expect lone.size == original.size - lone[0].original.start
@@ -97,5 +97,6 @@ test "a long report stays aligned after a missing chapter" {
   start = each(0, 400, 900)
   (original, translation, truth) = invented_report(1200, Span { start, end: start + 300 })
   found = align(document_in("en", original).sentences, document_in("de", translation).sentences)
-  expect truth.groups.count(group => not found.groups.has(group)) <= truth.groups.size / 100
+  expect truth.groups.count(group => not found.alignment.groups.has(group))
+    <= truth.groups.size / 100
 }

@@ -1,0 +1,70 @@
+import ./document { Document }
+import ./helpers { document_in, english, french, german }
+
+fn spellings(found: [Figure]) -> Text { found.map(figure => figure.spelling).join(" ") }
+
+fn described(original: Document, translation: Document) -> List<Text> {
+  aligned = aligner.align(original.sentences, translation.sentences)
+  all = by_group(original.sentences, translation.sentences, aligned).flat_map(found => found)
+  all.map(finding => match finding.problem {
+    :omitted => if finding.continues_run { "still omitted" } else { "omitted" }
+    :added => "added"
+    :figures(difference) => "{spellings(difference.original)} / {spellings(difference.translation)}"
+    :weak(doubt) => "{doubt.name}"
+  })
+}
+
+test "the mistakes in the samples are found" {
+  // The last is recommendation (b). It's sound, but by length alone its second half could be added.
+  expect described(english(), german())
+    == ["212.6 / 221,6", "omitted", "lengths_differ", "loose_sentence"]
+  expect described(english(), french())
+    == ["1,750 / 1,750", "omitted", "still omitted", "still omitted", "added"]
+}
+
+test "a text has no findings against itself" {
+  document = each(english(), german(), french())
+  expect described(document, document) == []
+}
+
+test "a figure may move to the other half of a split sentence" {
+  original =
+    document_in("en", "In 2026 the town of Selby spent 4.5 of its 12 grants on the new dyke.")
+  translation = document_in("de", "Selby erhielt 12 Zuschüsse. Davon gingen 2026 4,5 in den Deich.")
+  expect described(original, translation) == []
+}
+
+test "wherever a sentence is taken out of a sample, something new is found within two groups" {
+  original = english().sentences
+  whole = each(german(), french()).sentences
+  aligned = aligner.align(original, whole)
+  for at, group in aligned.alignment.groups {
+    if group.original.size() != 1 or group.translation.size() != 1 { continue }
+
+    var cut = copy whole
+    gone = cut.remove(group.translation.start)
+    if gone.starts_paragraph and edit cut.get(group.translation.start) is some(next) {
+      next.starts_paragraph = true
+    }
+
+    groups = aligned.alignment.groups
+    near = Span {
+      start: groups[max(at - 2, 0)].original.start,
+      end: groups[min(at + 2, groups.size - 1)].original.end,
+    }
+
+    expect problems_near(original, cut, near)
+      .any(problem => not problems_near(original, whole, near).has(problem))
+  }
+}
+
+// Each problem with the position of its first sentence in the original.
+fn problems_near(
+  original: [Sentence],
+  translation: [Sentence],
+  near: Span,
+) -> List<(Size, Problem)> {
+  by_group(original, translation, aligner.align(original, translation))
+    .flat_map(found => found.map(finding => (finding.group.original.start, finding.problem)))
+    .filter(((start, _)) => near.has(start))
+}
