@@ -1,6 +1,7 @@
 import ./alignment { Group, Span }
 import ./document { Document }
 import ./language { Language }
+import ./review { Review }
 
 pub fn document_in(tag: Str, text: Str) -> Document {
   Document("{tag}.txt", Language.find(tag) else panic("unknown language"), text)
@@ -20,3 +21,4 @@ const french_sample: Str = embed "../samples/flood.fr.txt"
 pub fn english() -> Document { document_in("en", english_sample) }
 pub fn german() -> Document { document_in("de", german_sample) }
 pub fn french() -> Document { document_in("fr", french_sample) }
+pub fn sample_review() -> Review { Review(english(), [german(), french()]) }

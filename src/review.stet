@@ -1,0 +1,25 @@
+// A document and its translations, aligned and checked.
+import ./aligner
+import ./document { Document }
+import ./findings { Finding }
+import ./passages { Passage }
+
+// `findings` has an entry for each passage.
+pub data Translation { document: Document, findings: List<List<Finding>> }
+pub data Review { original: Document, translations: List<Translation>, passages: List<Passage> }
+
+pub fn Review.new(take original: Document, documents: [Document]) -> Review {
+  aligned = documents.map(document => aligner.align(original.sentences, document.sentences))
+  lined_up = passages.line_up(aligned.map(each => each.alignment))
+  translations = List.filled_by(documents.size, at => {
+    by_group = findings.by_group(original.sentences, documents[at].sentences, aligned[at])
+    by_passage = lined_up.map(passage => {
+      groups = passage.shares[at].groups
+      by_group[groups.start..groups.end].flat_map(found => found)
+    })
+
+    Translation { document: documents[at], findings: by_passage }
+  })
+
+  Review { original, translations, passages: lined_up }
+}
