@@ -23,3 +23,20 @@ pub fn Review.new(take original: Document, documents: [Document]) -> Review {
 
   Review { original, translations, passages: lined_up }
 }
+
+// Paragraphs follow the original, except where it has no text.
+pub fn Review.starts_paragraph(self, at: Size) -> Bool {
+  passage = @passages[at]
+  if not passage.original.is_empty() {
+    return @original.sentences[passage.original.start].starts_paragraph
+  }
+
+  for translation, share in passage.shares {
+    sentences = @translations[translation].document.sentences
+    if not share.sentences.is_empty() and sentences[share.sentences.start].starts_paragraph {
+      return true
+    }
+  }
+
+  false
+}

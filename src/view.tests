@@ -12,3 +12,25 @@ test "j, k and the arrows move by a passage" {
   (keys, number) = each(("", 1), ("k", 1), ("jjk", 2), ("\x1b[B\x1b[B\x1b[B\x1b[A", 3))
   expect screen_of(sample_review(), keys).text().contains("passage {number} of 36")
 }
+
+test "the same passage is lit in every pane" {
+  lit = ui.highlighted_text(screen_of(sample_review(), "jjj")).lines()
+  expect ["The water reached", "An der Brücke", "L'eau a atteint"].all(
+    text => lit[0].contains(text)
+  )
+  expect lit.join(" ").count("1911") == 3 and not lit.join(" ").contains("400")
+}
+
+test "the panes scroll together" {
+  screen = screen_of(sample_review(), "j".repeat(22)).text()
+  expect not screen.contains("Maravel")
+  expect screen.lines()
+    .any(line => ["The response", "Der Einsatz", "Les secours"].all(text => line.contains(text)))
+}
+
+test "each pane says how its numbers are read" {
+  header = screen_of(sample_review(), "").text().lines()[0]
+  expect header.contains(
+    each("en (1,234.5)  en.txt", "de (1.234,5)  de.txt", "fr (1 234,5)  fr.txt")
+  )
+}

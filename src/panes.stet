@@ -1,0 +1,113 @@
+// Draws the texts side by side. Each passage starts on the same row in every pane, and everything
+// is placed from the current one, so the panes can't drift apart.
+import extra/tui { Frame, Run, Style }
+import ./app { App }
+import ./cells { Cell, muted }
+import ./document { Document }
+import ./review { Review }
+
+const header_rows = 2
+const divider = " │ "
+const divider_width = 3
+
+// `rows` is the room for text, and `gutter` the width of the passages' numbers.
+pub data Layout { rows: Size, gutter: Size, pane_width: Size, pane_count: Size }
+
+pub fn Layout.new(app: App, columns: Size, rows: Size) -> Layout {
+  gutter = "{app.review.passages.size}".size
+  pane_count = app.review.translations.size + 1
+  pane_width = max((columns - gutter) / pane_count - divider_width, 2)
+  Layout { rows: max(rows - header_rows, 1), gutter, pane_width, pane_count }
+}
+
+fn Layout.left_edge(self, pane: Size) -> Int {
+  @gutter + divider_width + pane * (@pane_width + divider_width)
+}
+
+fn Layout.cells(self, review: Review, passage: Size) -> List<Cell> {
+  List.filled_by(@pane_count, pane => if pane == 0 {
+    cells.of_original(review, passage, @pane_width)
+  } else {
+    cells.of_translation(review, pane - 1, passage, @pane_width)
+  })
+}
+
+fn Layout.height(self, review: Review, passage: Size) -> Size {
+  @cells(review, passage).map(cell => cell.height()).max() else panic("there are no panes")
+}
+
+// The rows from the top of a passage to the top of the next. A blank one comes before a paragraph.
+fn Layout.stride(self, review: Review, passage: Size) -> Int {
+  has_gap = passage + 1 < review.passages.size and review.starts_paragraph(passage + 1)
+  @height(review, passage) + if has_gap { 1 } else { 0 }
+}
+
+pub fn draw(edit frame: Frame, app: App, layout: Layout) {
+  var body = Frame((frame.columns, layout.rows))
+  draw_passages(edit body, app, layout)
+  frame.put_frame(0, header_rows, body)
+
+  frame.put(0, 1, "─".repeat(frame.columns), muted)
+  for pane in 0..layout.pane_count {
+    left = layout.left_edge(pane)
+    for row in 0..frame.rows {
+      frame.put(left - divider_width, row, if row == 1 { "─┼─" } else { divider }, muted)
+    }
+
+    document = if pane == 0 {
+      app.review.original
+    } else {
+      app.review.translations[pane - 1].document
+    }
+
+    frame.put_row(left, 0, heading(document, layout.pane_width))
+  }
+}
+
+// The notation comes first, since a wrong one explains a screen of false alarms.
+fn heading(document: Document, width: Size) -> List<Run> {
+  language =
+    tui.truncate("{document.language.tag} ({document.language.notation.example()})  ", width)
+  name = tui.truncate(document.name, width - tui.display_width(language))
+  [Run { text: language, style: Style { bold: true } }, Run { text: name, style: muted }]
+}
+
+fn draw_passages(edit frame: Frame, app: App, layout: Layout) {
+  // The current passage sits a third of the way down, unless it needs more room than that leaves.
+  spare_rows = layout.rows - layout.height(app.review, app.current)
+  var passage = app.current, top = spare_rows.clamp(0, layout.rows / 3)
+  while top > 0 and passage > 0 {
+    passage -= 1
+    top -= layout.stride(app.review, passage)
+  }
+
+  top = min(top, 0)
+  while top < layout.rows and passage < app.review.passages.size {
+    draw_passage(edit frame, app, layout, passage, top)
+    top += layout.stride(app.review, passage)
+    passage += 1
+  }
+}
+
+// The current passage is lit in reverse video, which shows on any background and without colors.
+fn draw_passage(edit frame: Frame, app: App, layout: Layout, passage: Size, top: Int) {
+  is_current = passage == app.current
+  frame.put(0, top, "{passage + 1}".pad_start(layout.gutter), Style {
+    bold: is_current,
+    dim: not is_current,
+  })
+
+  for pane, cell in layout.cells(app.review, passage) {
+    left = layout.left_edge(pane)
+    for row, runs in cell.text {
+      if is_current {
+        frame.put(left, top + row, " ".repeat(layout.pane_width), Style { reverse: true })
+      }
+
+      frame.put_row(left, top + row, runs.map(run => Run {
+        ..run,
+        style: Style { ..run.style, reverse: is_current },
+      }))
+    }
+  }
+}
