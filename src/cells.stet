@@ -1,33 +1,119 @@
-// What one pane shows of one passage, as wrapped rows.
-import extra/tui { Run, Style }
+// What one pane shows of one passage, as wrapped rows: its text, and a note for each finding.
+import extra/tui { Run, Style, StyledRange }
 import ./alignment { Span }
-import ./document { Document }
+import ./compare { Difference }
+import ./document { Sentence }
+import ./figures { Figure }
+import ./findings { Finding, Problem }
+import ./notation { Notation }
 import ./review { Review }
 
 pub const muted = Style { dim: true }
 
-pub data Cell { text: List<List<Run>> }
+const quoted_columns = 24
 
-pub fn Cell.height(self) -> Size { @text.size }
+// Each problem has its own symbol, so that colors aren't needed to tell them apart.
+pub table mark(problem: Problem) -> (Str, tui.Color) {
+  :figures(_) => ("≠", :red)
+  :omitted    => ("−", :magenta)
+  :added      => ("+", :magenta)
+  :weak(_)    => ("~", :yellow)
+}
+
+pub data Cell { text: List<List<Run>>, notes: List<List<Run>> = [] }
+
+pub fn Cell.height(self) -> Size { @text.size + @notes.size }
+
+type Side = original | translation
 
 pub fn of_original(review: Review, passage: Size, width: Size) -> Cell {
-  Cell { text: wrapped(review.original, review.passages[passage].original, width) }
+  found = review.translations.flat_map(translation => translation.findings[passage])
+  span = review.passages[passage].original
+  Cell { text: wrapped(review.original.sentences, span, :original, found, width) }
 }
 
 pub fn of_translation(review: Review, translation: Size, passage: Size, width: Size) -> Cell {
-  sentences = review.passages[passage].shares[translation].sentences
-  Cell { text: wrapped(review.translations[translation].document, sentences, width) }
+  document = review.translations[translation].document
+  found = review.translations[translation].findings[passage]
+  span = review.passages[passage].shares[translation].sentences
+  notes = found.flat_map(finding => {
+    (symbol, color) = mark(finding.problem)
+    text = match finding.problem {
+      :omitted => "omitted: {quoted(review.original.sentences[finding.group.original.start])}"
+      :added => "not in the original: {quoted(document.sentences[finding.group.translation.start])}"
+      :weak(doubt) => "weak match: {doubt.reason}"
+      :figures(difference) => figures_note(difference, document.language.notation)
+    }
+
+    tui.wrap([Run { text: "{symbol} {text}", style: Style { color, bold: true } }], width)
+  })
+
+  Cell { text: wrapped(document.sentences, span, :translation, found, width), notes }
+}
+
+fn quoted(sentence: Sentence) -> Text { "“{tui.truncate(sentence.text, quoted_columns)}”" }
+
+// Both sides' values are given in the translation's notation. Otherwise a 1,750 that was copied
+// into French would seem to differ from itself.
+fn figures_note(difference: Difference, notation: Notation) -> Text {
+  (ours, theirs) = (listed(difference.translation, notation), listed(difference.original, notation))
+  if ours == "" { return "lacks the original's {theirs}" }
+  if theirs == "" { return "has {ours}, which the original lacks" }
+  "has {ours} where the original has {theirs}"
+}
+
+fn listed(found: [Figure], notation: Notation) -> Text {
+  texts = found.map(figure => match figure.reading {
+    :number(value) => notation.format(value)
+    :compound(_) => figure.spelling
+  })
+
+  texts.join("; ")
 }
 
 // Each sentence starts a row, which shows how the translator split and joined them. With no
 // sentences there's still a row, so that the pane has something to light.
-fn wrapped(document: Document, span: Span, width: Size) -> List<List<Run>> {
+fn wrapped(
+  sentences: [Sentence],
+  span: Span,
+  side: Side,
+  found: [Finding],
+  width: Size,
+) -> List<List<Run>> {
   if span.is_empty() { return [[Run { text: "—" }]] }
 
   var rows = List<List<Run>>()
   for at in span.start..span.end {
-    rows.append(tui.wrap([Run { text: document.sentences[at].text }], width))
+    rows.append(tui.wrap(marked(sentences[at], at, side, found), width))
   }
 
   rows
+}
+
+// Colors the sentence if it has no partner, and underlines each of its figures that has none.
+fn marked(sentence: Sentence, at: Size, side: Side, found: [Finding]) -> List<Run> {
+  var ranges = List<StyledRange>()
+  for finding in found {
+    span = if side is :original { finding.group.original } else { finding.group.translation }
+    if not span.has(at) { continue }
+
+    (_, color) = mark(finding.problem)
+    match finding.problem {
+      :weak(_) => {}
+      // Later ranges win, and a figure has to show within a colored sentence.
+      :omitted | :added =>
+        ranges.insert(0, StyledRange { start: 0, end: sentence.text.size, style: Style { color } })
+      :figures(difference) => {
+        lone = if side is :original { difference.original } else { difference.translation }
+        style = Style { color, bold: true, underline: true }
+        for figure in sentence.figures {
+          if lone.has(figure) {
+            ranges.push(StyledRange { start: figure.start, end: figure.end, style })
+          }
+        }
+      }
+    }
+  }
+
+  tui.styled_runs(sentence.text, ranges)
 }

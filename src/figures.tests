@@ -85,3 +85,13 @@ test "every digit is in exactly one figure" (picks: List<u8>) {
     }
   }
 }
+
+test "what a notation writes reads back the same" (
+  is_negative: Bool,
+  digits: List<Digit>,
+  exponent: i8,
+) {
+  notation = Notation.from_sample(each(english, german, french)) else panic("not a sample")
+  number = Value(is_negative, digits, exponent)
+  expect find(notation.format(number), notation).map(figure => figure.reading) == [:number(number)]
+}

@@ -1,4 +1,5 @@
 // A language's way of writing numbers.
+import ./value { Value }
 
 const spaces: [Char] = [' ', '\u{a0}', '\u{2007}', '\u{2009}', '\u{202f}']
 
@@ -59,4 +60,24 @@ pub fn Notation.allows_groups(self, sizes: [Int]) -> Bool {
 pub fn Notation.example(self) -> Text {
   mark = @group_marks.last() else return "1234{@decimal_mark}5"
   if @allows_pairs { "1{mark}23{mark}456{@decimal_mark}7" } else { "1{mark}234{@decimal_mark}5" }
+}
+
+// A space is written as a no-break space, so that the number stays on one row.
+pub fn Notation.format(self, number: Value) -> Text {
+  places = max(-number.exponent, 0)
+  significant = number.digits.map(digit => "{digit}").join("")
+  digits = "{significant}{"0".repeat(max(number.exponent, 0))}".pad_start(places + 1, '0')
+  whole_size = digits.size - places
+
+  var text = if number.is_negative { "-" } else { "" }
+  for at, digit in digits.bytes {
+    if at == whole_size { text.push_char(@decimal_mark) }
+    if 0 < at < whole_size and (whole_size - at) % 3 == 0 and @group_marks.last() is some(mark) {
+      text.push_char(if mark == ' ' { '\u{a0}' } else { mark })
+    }
+
+    text.push(digit)
+  }
+
+  text
 }

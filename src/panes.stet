@@ -109,5 +109,7 @@ fn draw_passage(edit frame: Frame, app: App, layout: Layout, passage: Size, top:
         style: Style { ..run.style, reverse: is_current },
       }))
     }
+
+    for row, runs in cell.notes { frame.put_row(left, top + cell.text.size + row, runs) }
   }
 }

@@ -34,3 +34,25 @@ test "each pane says how its numbers are read" {
     each("en (1,234.5)  en.txt", "de (1.234,5)  de.txt", "fr (1 234,5)  fr.txt")
   )
 }
+
+// The sample on a screen that's large enough for all of it, with no note wrapped.
+fn whole_sample() -> tui.Frame { screen_of(sample_review(), "", (240, 120)) }
+
+test "each finding has a note" {
+  expect whole_sample()
+    .text()
+    .contains(
+      each(
+        "≠ has 221,6 where the original has 212,6",
+        "≠ has 1,75 where the original has 1\u{a0}750",
+        "− omitted: “The sirens in the lower…”",
+        "+ not in the original: “Note du traducteur",
+        "~ weak match: the lengths are far apart",
+      )
+    )
+}
+
+test "only the figures that differ are underlined" {
+  underlined = whole_sample().runs().flat_map(row => row.filter(run => run.style.underline))
+  expect underlined.map(run => run.text) == ["212.6", "221,6", "1,750", "1,750"]
+}
