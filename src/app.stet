@@ -1,8 +1,24 @@
 // Where the reviser is in a review. This module knows nothing about the screen.
+import ./findings { Problem }
 import ./review { Review }
 
+// What a jump looks for.
+pub table Target | description: Str {
+  anything       | "findings"
+  figures        | "figures that differ"
+  no_partner     | "passages with no partner"
+  weak_match     | "weak matches"
+}
+
+pub type Direction = forward | backward
+
 // The review is frozen because the event loop copies the App at each key.
-pub type App { pub readonly review: Frozen<Review>, pub readonly current: Size = 0 }
+pub type App {
+  pub readonly review: Frozen<Review>,
+  pub readonly current: Size = 0,
+  // The last jump, if it found nothing and the reviser hasn't moved since.
+  pub readonly failed_jump: (Target, Direction)? = none,
+}
   // There's always a current passage.
   claim @current < @review.passages.size
 
@@ -13,4 +29,64 @@ pub fn App.new(take review: Review) -> App {
 }
 
 // Stops at the first or the last passage.
-pub fn App.go_to(edit self, passage: Int) { @current = passage.clamp(0, @review.passages.size - 1) }
+pub fn App.go_to(edit self, passage: Int) {
+  @current = passage.clamp(0, @review.passages.size - 1)
+  @failed_jump = none
+}
+
+// A jump doesn't wrap around, so that the reviser can tell when she has seen everything.
+pub fn App.jump(edit self, target: Target, direction: Direction) {
+  spec from = old @current
+  claim identical(@review, old @review)
+
+  // It either lands on a stop in that direction, or stays where it was and says so.
+  claim if @failed_jump is none {
+    is_stop(@review, @current, target) and is_beyond(from, @current, direction)
+  } else {
+    @current == from
+  }
+
+  // It never passes a stop, and never gives up while there's one left.
+  claim every passage in 0..@review.passages.size {
+    if is_beyond(from, passage, direction) and is_stop(@review, passage, target) {
+      @failed_jump is none and not is_beyond(passage, @current, direction)
+    }
+  }
+
+  match @next_stop(target, direction) {
+    some(passage) => @go_to(passage)
+    none => @failed_jump = (target, direction)
+  }
+}
+
+spec fn is_beyond(from: Int, passage: Int, direction: Direction) -> Bool {
+  if direction is :forward { passage > from } else { passage < from }
+}
+
+fn App.next_stop(self, target: Target, direction: Direction) -> Size? {
+  match direction {
+    :forward => for passage in @current + 1..@review.passages.size {
+      if is_stop(@review, passage, target) { return passage }
+    }
+    :backward => for passage in reverse 0..@current {
+      if is_stop(@review, passage, target) { return passage }
+    }
+  }
+
+  none
+}
+
+// A run of sentences with no partner is one stop, or a missing chapter would take hundreds of keys.
+fn is_stop(review: Review, passage: Size, target: Target) -> Bool {
+  review.translations.any(translation => translation.findings[passage].any(finding => {
+    not finding.continues_run and is_wanted(target, finding.problem)
+  }))
+}
+
+table is_wanted(target: Target, problem: Problem) -> Bool {
+  :anything   | _                  => true
+  :figures    | :figures(_)        => true
+  :no_partner | :omitted or :added => true
+  :weak_match | :weak(_)           => true
+  _           | _                  => false
+}

@@ -1,7 +1,16 @@
 // What the screen shows, and what each key does.
 import extra/term_ui as ui
-import ./app { App }
+import extra/tui { Style }
+import ./app { App, Target }
+import ./cells { muted }
 import ./panes { Layout }
+
+const jump_keys: List<(Char, Char, Target)> = [
+  ('n', 'N', :anything),
+  ('f', 'F', :figures),
+  ('o', 'O', :no_partner),
+  ('w', 'W', :weak_match),
+]
 
 // This runs several times for each key, so it only changes the state inside a handler.
 pub fn show(edit app: App) {
@@ -10,10 +19,27 @@ pub fn show(edit app: App) {
     ui.canvas((edit frame) => panes.draw(edit frame, app, layout))
   })
 
-  ui.label("passage {app.current + 1} of {app.review.passages.size}")
+  show_status(app)
   if is_typed('j') or ui.is_pressed(:down) { app.go_to(app.current + 1) }
   if is_typed('k') or ui.is_pressed(:up) { app.go_to(app.current - 1) }
+  for (forward, backward, target) in jump_keys {
+    if is_typed(forward) { app.jump(target, :forward) }
+    if is_typed(backward) { app.jump(target, :backward) }
+  }
+
   if is_typed('q') { ui.quit() }
+}
+
+fn show_status(app: App) {
+  ui.row(gap: 2, () => {
+    ui.label("passage {app.current + 1} of {app.review.passages.size}", style: Style { bold: true })
+    if app.failed_jump is some((target, direction)) {
+      side = if direction is :forward { "after" } else { "before" }
+      ui.label("No {target.description} {side} this", width: :fill)
+    } else {
+      ui.label("n next  f figures  o no partner  w weak  q quit", style: muted, width: :fill)
+    }
+  })
 }
 
 fn is_typed(c: Char) -> Bool { ui.is_pressed(:char(c)) }

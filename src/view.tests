@@ -56,3 +56,28 @@ test "only the figures that differ are underlined" {
   underlined = whole_sample().runs().flat_map(row => row.filter(run => run.style.underline))
   expect underlined.map(run => run.text) == ["212.6", "221,6", "1,750", "1,750"]
 }
+
+test "each key jumps to its own kind of finding" {
+  (keys, text) = each(
+    ("f", "The station"),
+    ("ff", "The pumps"),
+    ("ffF", "The station"),
+    ("o", "The sirens"),
+    ("oo", "The inquiry wishes"),
+    ("ooo", "Note du"),
+    ("oooO", "The inquiry wishes"),
+    ("w", "Dr. Amaral"),
+    ("wwW", "Dr. Amaral"),
+    ("n", "The station"),
+    ("nn", "The sirens"),
+    ("nnn", "Dr. Amaral"),
+    ("nnnN", "The sirens"),
+  )
+  expect ui.highlighted_text(screen_of(sample_review(), keys)).contains(text)
+}
+
+test "a jump that finds nothing says so, until the next move" {
+  expect screen_of(sample_review(), "fff").text().contains("No figures that differ after this")
+  expect screen_of(sample_review(), "N").text().contains("No findings before this")
+  expect not screen_of(sample_review(), "Nj").text().contains("No findings")
+}
