@@ -3,6 +3,7 @@ import extra/term_ui as ui
 import extra/tui { Style }
 import ./app { App, Target }
 import ./cells { muted }
+import ./overview
 import ./panes { Layout }
 
 const jump_keys: List<(Char, Char, Target)> = [
@@ -19,6 +20,10 @@ pub fn show(edit app: App) {
     ui.canvas((edit frame) => panes.draw(edit frame, app, layout))
   })
 
+  ui.canvas(
+    height: :fixed(overview.height(app.review)),
+    (edit frame) => overview.draw(edit frame, app),
+  )
   show_status(app)
   if is_typed('j') or ui.is_pressed(:down) { app.go_to(app.current + 1) }
   if is_typed('k') or ui.is_pressed(:up) { app.go_to(app.current - 1) }

@@ -81,3 +81,14 @@ test "a jump that finds nothing says so, until the next move" {
   expect screen_of(sample_review(), "N").text().contains("No findings before this")
   expect not screen_of(sample_review(), "Nj").text().contains("No findings")
 }
+
+test "the overview has a strip for each translation, and points to the current passage" {
+  [pointer, german, french, _] = screen_of(sample_review(), "o", (50, 12))
+      .text()
+      .lines()
+      .last_items(4)
+    else panic("too few rows")
+  expect pointer == "─────────────────▼────────────────────────────────"
+  expect german == "de ··········≠···−····~···········~···· 4 findings"
+  expect french == "fr ····················≠·····−−−······+ 3 findings"
+}
