@@ -1,4 +1,4 @@
-// Where the reviser is in a review. This module knows nothing about the screen.
+// Where the reviser is in a review.
 import ./findings { Problem }
 import ./review { Review }
 
@@ -16,6 +16,8 @@ pub type Direction = forward | backward
 pub type App {
   pub readonly review: Frozen<Review>,
   pub readonly current: Size = 0,
+  // How many rows the reviser has scrolled into a passage that's taller than the screen.
+  pub scrolled_rows: Size = 0,
   // The last jump, if it found nothing and the reviser hasn't moved since.
   pub readonly failed_jump: (Target, Direction)? = none,
 }
@@ -31,6 +33,7 @@ pub fn App.new(take review: Review) -> App {
 // Stops at the first or the last passage.
 pub fn App.go_to(edit self, passage: Int) {
   @current = passage.clamp(0, @review.passages.size - 1)
+  @scrolled_rows = 0
   @failed_jump = none
 }
 

@@ -1,7 +1,7 @@
 // Draws the texts side by side. Each passage starts on the same row in every pane, and everything
 // is placed from the current one, so the panes can't drift apart.
 import extra/tui { Frame, Run, Style }
-import ./app { App }
+import ./app { App, Direction }
 import ./cells { Cell, muted }
 import ./document { Document }
 import ./review { Review }
@@ -42,6 +42,36 @@ fn Layout.stride(self, review: Review, passage: Size) -> Int {
   @height(review, passage) + if has_gap { 1 } else { 0 }
 }
 
+// How many rows of the current passage are above the screen, and how many are below it.
+fn Layout.hidden_rows(self, app: App) -> (Size, Size) {
+  hidden = max(@height(app.review, app.current) - @rows, 0)
+  above = min(app.scrolled_rows, hidden)  // The window may have grown.
+  (above, hidden - above)
+}
+
+// The rows that always show from the top of the current passage down, so a page skips no text.
+pub fn Layout.page_rows(self) -> Size { @rows - @rows / 3 }
+
+// Scrolls through what's hidden of the current passage. If nothing is, moves by as many passages as
+// fit in `distance` rows, and by at least one.
+pub fn Layout.move(self, edit app: App, direction: Direction, distance: Size) {
+  (above, below) = @hidden_rows(app)
+  (step, hidden) = if direction is :forward { (1, below) } else { (-1, above) }
+  if hidden > 0 {
+    app.scrolled_rows = above + step * min(distance, hidden)
+    return
+  }
+
+  start = app.current
+  var moved = 0
+  while 0 <= app.current + step < app.review.passages.size {
+    moved += @stride(app.review, min(app.current, app.current + step))
+    if moved > distance and app.current != start { return }
+    app.go_to(app.current + step)
+    if direction is :backward { app.scrolled_rows = @hidden_rows(app).1 }
+  }
+}
+
 pub fn draw(edit frame: Frame, app: App, layout: Layout) {
   var body = Frame((frame.columns, layout.rows))
   draw_passages(edit body, app, layout)
@@ -62,6 +92,15 @@ pub fn draw(edit frame: Frame, app: App, layout: Layout) {
 
     frame.put_row(left, 0, heading(document, layout.pane_width))
   }
+
+  (above, below) = layout.hidden_rows(app)
+  if above > 0 {
+    frame.put(layout.gutter, header_rows, "↑", Style { bold: true })
+  }
+
+  if below > 0 {
+    frame.put(layout.gutter, frame.rows - 1, "↓", Style { bold: true })
+  }
 }
 
 // The notation comes first, since a wrong one explains a screen of false alarms.
@@ -81,7 +120,7 @@ fn draw_passages(edit frame: Frame, app: App, layout: Layout) {
     top -= layout.stride(app.review, passage)
   }
 
-  top = min(top, 0)
+  top = min(top, 0) - layout.hidden_rows(app).0
   while top < layout.rows and passage < app.review.passages.size {
     draw_passage(edit frame, app, layout, passage, top)
     top += layout.stride(app.review, passage)

@@ -18,6 +18,7 @@ pub fn show(edit app: App) {
   ui.with_size((columns, rows) => {
     layout = Layout(app, columns, rows)
     ui.canvas((edit frame) => panes.draw(edit frame, app, layout))
+    handle_moves(edit app, layout)
   })
 
   ui.canvas(
@@ -25,14 +26,23 @@ pub fn show(edit app: App) {
     (edit frame) => overview.draw(edit frame, app),
   )
   show_status(app)
-  if is_typed('j') or ui.is_pressed(:down) { app.go_to(app.current + 1) }
-  if is_typed('k') or ui.is_pressed(:up) { app.go_to(app.current - 1) }
+  if is_typed('q') { ui.quit() }
+}
+
+fn handle_moves(edit app: App, layout: Layout) {
+  if is_typed('j') or ui.is_pressed(:down) { layout.move(edit app, :forward, 1) }
+  if is_typed('k') or ui.is_pressed(:up) { layout.move(edit app, :backward, 1) }
+
+  page = layout.page_rows()
+  if is_typed(' ') or ui.is_pressed(:page_down) { layout.move(edit app, :forward, page) }
+  if is_typed('b') or ui.is_pressed(:page_up) { layout.move(edit app, :backward, page) }
+  if is_typed('g') or ui.is_pressed(:home) { app.go_to(0) }
+  if is_typed('G') or ui.is_pressed(:end) { app.go_to(app.review.passages.size - 1) }
+
   for (forward, backward, target) in jump_keys {
     if is_typed(forward) { app.jump(target, :forward) }
     if is_typed(backward) { app.jump(target, :backward) }
   }
-
-  if is_typed('q') { ui.quit() }
 }
 
 fn show_status(app: App) {

@@ -1,5 +1,5 @@
 import extra/tui
-import ./helpers { sample_review }
+import ./helpers { document_in, sample_review }
 import ./review { Review }
 
 fn screen_of(review: Review, keys: Str, size: (Int, Int) = (120, 30)) -> tui.Frame {
@@ -91,4 +91,53 @@ test "the overview has a strip for each translation, and points to the current p
   expect pointer == "─────────────────▼────────────────────────────────"
   expect german == "de ··········≠···−····~···········~···· 4 findings"
   expect french == "fr ····················≠·····−−−······+ 3 findings"
+}
+
+test "g and G go to the ends" {
+  (keys, number) = each(("G", 36), ("Gj ", 36), ("Gg", 1), ("\x1b[F", 36), ("G\x1b[H", 1))
+  expect screen_of(sample_review(), keys).text().contains("passage {number} of 36")
+}
+
+test "stepping or paging either way shows every word, even of a passage that's taller than the screen" {
+  var text = "", count = 0
+  for length in [3, 20, 90, 2, 2, 30, 5, 12, 70] {
+    text.add("Words {List.filled_by(length, at => "<{count + at}>").join(" ")}. ")
+    count += length
+  }
+
+  review = Review(document_in("en", text), [document_in("de", text)])
+  (start, key) = each(("", "j"), ("", " "), ("G     ", "k"), ("G     ", "b"))
+  screens = List.filled_by(
+    60,
+    presses => screen_of(review, "{start}{key.repeat(presses)}", (60, 14)).text(),
+  )
+  for word in 0..count { expect screens.any(screen => screen.contains("<{word}>")) }
+}
+
+test "a page moves by several passages, and back" {
+  expect screen_of(sample_review(), " ").text().contains("passage 6 of")
+  expect screen_of(sample_review(), " b").text().contains("passage 1 of")
+}
+
+type Step = press(u8) | resize(columns: u8, rows: u8)
+
+test "whatever is pressed, at any size, something is lit in every pane that fits" (
+  steps: List<Step>,
+) {
+  var app = App(sample_review()), session = ui.Session.new((80, 24))
+  for step in steps.first_items(30) {
+    frame = session.render((edit provider) => with ui.View = edit provider { show(edit app) })
+    if frame.columns >= 20 and frame.rows >= 8 and app.scrolled_rows == 0 {
+      expect frame.runs().any(
+        row => row.chunks_by(run => run.style.reverse).list().count(runs => runs[0].style.reverse)
+          == 3
+      )
+    }
+
+    events = session.active_events()
+    match step {
+      :press(choice) => session.send_event(events[choice % events.size])
+      :resize(columns, rows) => session.resize((columns, rows % 50))
+    }
+  }
 }
