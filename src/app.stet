@@ -18,6 +18,7 @@ pub type App {
   pub readonly current: Size = 0,
   // How many rows the reviser has scrolled into a passage that's taller than the screen.
   pub scrolled_rows: Size = 0,
+  pub shows_help: Bool = false,
   // The last jump, if it found nothing and the reviser hasn't moved since.
   pub readonly failed_jump: (Target, Direction)? = none,
 }

@@ -18,8 +18,10 @@ const time_to_stop = 5s
 
 // Takes over the terminal, runs the view until it ends, and then puts the terminal back.
 fn run_on_screen(edit app: App) -> ui.Ending {
+  // This leaves the mouse free to select and copy text.
+  keys_only = ui.Options { uses_mouse: false }
   (ending, received) = terminal.full_screen(time_to_stop, screen => with ScreenIo = screen.io() {
-    ui.run(edit app, (edit draft, edit provider) => with ui.View = edit provider {
+    ui.run(edit app, keys_only, (edit draft, edit provider) => with ui.View = edit provider {
       view.show(edit draft)
     })
   })

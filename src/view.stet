@@ -13,6 +13,21 @@ const jump_keys: List<(Char, Char, Target)> = [
   ('w', 'W', :weak_match),
 ]
 
+const help = """
+  j  k      next or previous passage (or ↓ ↑)
+  Space  b  next or previous page (or PgDn PgUp)
+  g  G      first or last passage (or Home End)
+
+  Jump to the next or previous…
+  n  N      finding of any kind
+  f  F      ≠ figures that differ
+  o  O      − omitted or + added passage
+  w  W      ~ weak match
+
+  Esc       close this help
+  q         quit
+  """
+
 // This runs several times for each key, so it only changes the state inside a handler.
 pub fn show(edit app: App) {
   ui.with_size((columns, rows) => {
@@ -27,6 +42,15 @@ pub fn show(edit app: App) {
   )
   show_status(app)
   if is_typed('q') { ui.quit() }
+  if is_typed('?') { app.shows_help = true }
+  if app.shows_help { show_help(edit app) }
+}
+
+fn show_help(edit app: App) {
+  ui.dialog("help", "Keys", width: :fixed(56), () => {
+    for line in help.lines() { ui.label(line) }
+    if ui.is_pressed(:escape) or is_typed('?') or is_typed('q') { app.shows_help = false }
+  })
 }
 
 fn handle_moves(edit app: App, layout: Layout) {
@@ -52,7 +76,11 @@ fn show_status(app: App) {
       side = if direction is :forward { "after" } else { "before" }
       ui.label("No {target.description} {side} this", width: :fill)
     } else {
-      ui.label("n next  f figures  o no partner  w weak  q quit", style: muted, width: :fill)
+      ui.label(
+        "n next  f figures  o no partner  w weak  ? help  q quit",
+        style: muted,
+        width: :fill,
+      )
     }
   })
 }

@@ -127,7 +127,7 @@ test "whatever is pressed, at any size, something is lit in every pane that fits
   var app = App(sample_review()), session = ui.Session.new((80, 24))
   for step in steps.first_items(30) {
     frame = session.render((edit provider) => with ui.View = edit provider { show(edit app) })
-    if frame.columns >= 20 and frame.rows >= 8 and app.scrolled_rows == 0 {
+    if frame.columns >= 20 and frame.rows >= 8 and app.scrolled_rows == 0 and not app.shows_help {
       expect frame.runs().any(
         row => row.chunks_by(run => run.style.reverse).list().count(runs => runs[0].style.reverse)
           == 3
@@ -140,4 +140,10 @@ test "whatever is pressed, at any size, something is lit in every pane that fits
       :resize(columns, rows) => session.resize((columns, rows % 50))
     }
   }
+}
+
+test "? opens the help, and Esc, ? or q closes it" {
+  expect screen_of(sample_review(), "?").text().contains("close this help")
+  screen = screen_of(sample_review(), each("?\x1b", "??", "?q")).text()
+  expect not screen.contains("close this help")
 }
