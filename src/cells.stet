@@ -107,7 +107,7 @@ fn marked(sentence: Sentence, at: Size, side: Side, found: [Finding]) -> List<Ru
         lone = if side is :original { difference.original } else { difference.translation }
         style = Style { color, bold: true, underline: true }
         for figure in sentence.figures {
-          if lone.has(figure) {
+          if lone.any(other => other.start == figure.start and other.spelling == figure.spelling) {
             ranges.push(StyledRange { start: figure.start, end: figure.end, style })
           }
         }

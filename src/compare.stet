@@ -69,7 +69,10 @@ fn cancel_copies(edit ours: List<Figure>, edit theirs: List<Figure>) {
 
   ours.retain(
     figure => figure.reading is :number(_)
-      or not remove_first(edit theirs, other => other.spelling == figure.spelling)
+      or not remove_first(
+        edit theirs,
+        other => (other.spelling, other.scale) == (figure.spelling, figure.scale),
+      )
   )
 }
 

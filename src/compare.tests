@@ -2,7 +2,7 @@ import ./figures
 import ./language { Language }
 
 fn figures_in(text: Str, tag: Str) -> List<Figure> {
-  figures.find(text, (Language.find(tag) else panic("unknown language")).notation)
+  figures.find(text, Language.find(tag) else panic("unknown language"))
 }
 
 // The figures that only the English has, and those that only the German has.
@@ -44,4 +44,23 @@ test "only the figures that lack a partner are reported" {
   expect compared("5, 5 and 7", "7 und 5") == ("5", "")
   expect compared("none", "8") == ("", "8")
   expect compared("14:30", "14.45") == ("14 30", "14.45")
+}
+
+test "a word such as billion is part of the value" {
+  (text, tag) = each(
+    ("1,2 Mrd. Euro", "de"),
+    ("1.200 millones", "es"),
+    ("1,2 mil milhões", "pt"),
+    ("1 200 M€", "fr"),
+    ("$1,200m", "en"),
+    ("12亿元", "zh"),
+    ("1 200 000 000", "sv"),
+  )
+  expect difference(figures_in("1.2 billion", "en"), figures_in(text, tag)).is_empty()
+}
+
+test "the wrong such word is a difference, and a unit isn't one" {
+  expect compared("1.2 billion", each("1,2 Billionen", "1,2 Millionen", "1,2")) == ("1.2", "1,2")
+  expect compared("1.2 billion", "1.2 Millionen") == ("1.2", "1.2")
+  expect compared("5m high", "5 Meter hoch") == ("", "")
 }

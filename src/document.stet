@@ -14,7 +14,7 @@ pub fn Document.new(name: Str, language: Language, text: Str) -> Document {
   var sentences = List<Sentence>()
   for paragraph in paragraphs(text) {
     for index, sentence in split_sentences(paragraph, language) {
-      found = figures.find(sentence, language.notation)
+      found = figures.find(sentence, language)
       sentences.push(Sentence { text: sentence, starts_paragraph: index == 0, figures: found })
     }
   }

@@ -1,5 +1,6 @@
 // Finds the figures in a sentence, and reads them in its language's notation.
 import unicode
+import ./language { Language }
 import ./notation { Notation, plain_mark }
 import ./value { Digit, Value }
 
@@ -8,13 +9,24 @@ pub type Reading =
   // Digits and marks that aren't a number in this notation, such as 4.1.7 or 31.12.2026.
   | compound(parts: List<Value>)
 
-// `start` and `end` are byte offsets in the sentence.
-pub data Figure { start: Size, end: Size, spelling: Text, reading: Reading }
+// `start` and `end` are byte offsets in the sentence. `scale` is the power of ten of a word after
+// the figure, such as "million", and a number's reading includes it.
+pub data Figure { start: Size, end: Size, spelling: Text, scale: Int, reading: Reading }
+
+pub fn Figure.without_scale(self) -> Figure {
+  reading: Reading = match @reading {
+    :number(value) => :number(Value(value.is_negative, value.digits, value.exponent - @scale))
+    :compound(_) => @reading
+  }
+
+  Figure { ..self, scale: 0, reading }
+}
 
 // Runs of digits, with one mark between each two.
 type Numeral { runs: List<List<Digit>> = [], marks: List<Char> = [] }
 
-pub fn find(text: Str, notation: Notation) -> List<Figure> {
+pub fn find(text: Str, language: Language) -> List<Figure> {
+  notation = language.notation
   var figures = List<Figure>(), done: Size = 0
   for (at, c) in unicode.char_indices(text) {
     if at < done or not (unicode.is_digit(c) or is_bare_fraction(text, at, c, notation)) {
@@ -25,11 +37,13 @@ pub fn find(text: Str, notation: Notation) -> List<Figure> {
     numeral = take_numeral(edit rest, notation)
     done = text.size - rest.size
     minus = minus_sign(text[..at])
+    scale = scale_between(text[..at], rest, language)
     figures.push(Figure {
       start: minus else at,
       end: done,
       spelling: if minus is none { text[at..done] } else { "-{text[at..done]}" },
-      reading: numeral.reading(minus is not none, notation),
+      scale,
+      reading: numeral.reading(minus is not none, scale, notation),
     })
   }
 
@@ -77,7 +91,7 @@ fn Numeral.continues(self, mark: Char, digit_count: Int, notation: Notation) -> 
     and (mark is '.' | ',' or mark == notation.decimal_mark or notation.is_group_mark(mark))
 }
 
-fn Numeral.reading(self, is_negative: Bool, notation: Notation) -> Reading {
+fn Numeral.reading(self, is_negative: Bool, scale: Int, notation: Notation) -> Reading {
   has_fraction = @marks.last() == notation.decimal_mark
   group_count = if has_fraction { @runs.size - 1 } else { @runs.size }
   if group_count > 1 and not @is_grouped(group_count, notation) {
@@ -85,7 +99,7 @@ fn Numeral.reading(self, is_negative: Bool, notation: Notation) -> Reading {
   }
 
   places = if has_fraction { @runs[group_count].size } else { 0 }
-  :number(Value(is_negative, @runs.flat_map(run => run), -places))
+  :number(Value(is_negative, @runs.flat_map(run => run), scale - places))
 }
 
 // Whether the first `count` runs are the groups of one whole number.
@@ -94,6 +108,39 @@ fn Numeral.is_grouped(self, count: Int, notation: Notation) -> Bool {
   @marks[..count - 1].all(mark => notation.is_group_mark(mark) and plain_mark(mark) == first_mark)
     and notation.allows_groups(@runs[..count].map(run => run.size))
     and @runs[0].first() != 0
+}
+
+// The scale of a figure that stands between these two texts. Words add up, as in "mil millones".
+fn scale_between(before: Str, after: Str, language: Language) -> Int {
+  var scale = 0, rest = after
+  loop {
+    (word, later) = next_word(rest)
+
+    // One letter is only a scale in a sum of money, as in $5m or 5 M€. Elsewhere it's a unit.
+    is_money =
+      [split_last(before)?.1, later.chars.first()].any(c => c is some(sign) and is_currency(sign))
+    if is_money and scale == 0 and word is "k" | "m" {
+      return if word == "k" { 3 } else { 6 }
+    }
+
+    scale += language.scale_of(word) else return scale
+    rest = later
+  }
+}
+
+// Returns the word that follows at most one space or hyphen, in lower case, and the text after it.
+// A Chinese or Japanese character is a word by itself.
+fn next_word(text: Str) -> (Text, Str) {
+  gap = text.chars.first() else return ("", text)
+  rest = if plain_mark(gap) is ' ' | '-' { text[gap.utf8_size()..] } else { text }
+  first = unicode.first_graphemes(rest, 1)
+  word = if unicode.display_width(first) == 2 {
+    first
+  } else {
+    unicode.split_prefix_where(rest, unicode.is_letter).0
+  }
+
+  (unicode.lower(word), rest[word.size..])
 }
 
 // Returns where the minus sign is, if `before` ends with one, as in -5 or -$5. The dash in 10-15 or

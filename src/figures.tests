@@ -1,9 +1,11 @@
+import ./language { Language }
+
 const english = "1,234.5"
 const german = "1 234.567,8"
 const french = "1 234,5"
 
 fn figures_in(text: Str, sample: Str) -> List<Figure> {
-  find(text, Notation.from_sample(sample) else panic("not a sample"))
+  find(text, Language.find("xx", Notation.from_sample(sample)) else panic("not a sample"))
 }
 
 fn shown(value: Value) -> Text {
@@ -91,7 +93,9 @@ test "what a notation writes reads back the same" (
   digits: List<Digit>,
   exponent: i8,
 ) {
-  notation = Notation.from_sample(each(english, german, french)) else panic("not a sample")
+  sample = each(english, german, french)
+  notation = Notation.from_sample(sample) else panic("not a sample")
   number = Value(is_negative, digits, exponent)
-  expect find(notation.format(number), notation).map(figure => figure.reading) == [:number(number)]
+  expect figures_in(notation.format(number), sample).map(figure => figure.reading)
+    == [:number(number)]
 }

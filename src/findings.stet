@@ -2,7 +2,7 @@
 import ./aligner { Aligned, Doubt }
 import ./alignment { Group, Span }
 import ./compare { Difference }
-import ./document { Sentence }
+import ./document { Document }
 import ./figures { Figure }
 
 pub type Problem = omitted | added | figures(Difference) | weak(Doubt)
@@ -12,11 +12,14 @@ pub data Finding { group: Group, problem: Problem, continues_run: Bool = false }
 
 // Returns the findings of each group.
 pub fn by_group(
-  original: [Sentence],
-  translation: [Sentence],
+  original: Document,
+  translation: Document,
   aligned: Aligned,
 ) -> List<List<Finding>> {
   groups = aligned.alignment.groups
+
+  // If only one side's "million" were understood, every such figure would be a false alarm.
+  uses_scales = original.language.knows_scales() and translation.language.knows_scales()
   List.filled_by(groups.size, at => {
     group = groups[at]
     var found = List<Finding>()
@@ -25,8 +28,8 @@ pub fn by_group(
       found.push(Finding { group, problem, continues_run })
     } else {
       difference = compare.difference(
-        figures_of(original, group.original),
-        figures_of(translation, group.translation),
+        figures_of(original, group.original, uses_scales),
+        figures_of(translation, group.translation, uses_scales),
       )
       if not difference.is_empty() { found.push(Finding { group, problem: :figures(difference) }) }
       if aligned.doubts[at] is some(doubt) { found.push(Finding { group, problem: :weak(doubt) }) }
@@ -46,6 +49,7 @@ fn lone_problem(group: Group) -> Problem? {
   }
 }
 
-fn figures_of(sentences: [Sentence], span: Span) -> List<Figure> {
-  sentences[span.start..span.end].flat_map(sentence => sentence.figures)
+fn figures_of(document: Document, span: Span, uses_scales: Bool) -> List<Figure> {
+  found = document.sentences[span.start..span.end].flat_map(sentence => sentence.figures)
+  if uses_scales { found } else { found.map(figure => figure.without_scale()) }
 }

@@ -1,11 +1,13 @@
-import ./document { Document }
+import ./document { Document, Sentence }
 import ./helpers { document_in, english, french, german }
+import ./language { Language }
+import ./notation { Notation }
 
 fn spellings(found: [Figure]) -> Text { found.map(figure => figure.spelling).join(" ") }
 
 fn described(original: Document, translation: Document) -> List<Text> {
   aligned = aligner.align(original.sentences, translation.sentences)
-  all = by_group(original.sentences, translation.sentences, aligned).flat_map(found => found)
+  all = by_group(original, translation, aligned).flat_map(found => found)
   all.map(finding => match finding.problem {
     :omitted => if finding.continues_run { "still omitted" } else { "omitted" }
     :added => "added"
@@ -32,6 +34,14 @@ test "a figure may move to the other half of a split sentence" {
     document_in("en", "In 2026 the town of Selby spent 4.5 of its 12 grants on the new dyke.")
   translation = document_in("de", "Selby erhielt 12 Zuschüsse. Davon gingen 2026 4,5 in den Deich.")
   expect described(original, translation) == []
+}
+
+test "words for millions are left out if one language's aren't known" {
+  original = document_in("en", "It cost 1.5 million euros.")
+  finnish = Language.find("fi", Notation.from_sample("1 234,5")) else panic("refused")
+  expect described(original, Document("fi.txt", finnish, "Se maksoi 1,5 miljoonaa euroa.")) == []
+  expect described(original, Document("fi.txt", finnish, "Se maksoi 15 miljoonaa euroa."))
+    == ["1.5 / 15"]
 }
 
 test "wherever a sentence is taken out of a sample, something new is found within two groups" {
@@ -64,7 +74,13 @@ fn problems_near(
   translation: [Sentence],
   near: Span,
 ) -> List<(Size, Problem)> {
-  by_group(original, translation, aligner.align(original, translation))
+  blank = document_in("en", "")
+  aligned = aligner.align(original, translation)
+  by_group(
+    Document { ..blank, sentences: original },
+    Document { ..blank, sentences: translation },
+    aligned,
+  )
     .flat_map(found => found.map(finding => (finding.group.original.start, finding.problem)))
     .filter(((start, _)) => near.has(start))
 }

@@ -12,7 +12,7 @@ pub fn Review.new(take original: Document, documents: [Document]) -> Review {
   aligned = documents.map(document => aligner.align(original.sentences, document.sentences))
   lined_up = passages.line_up(aligned.map(each => each.alignment))
   translations = List.filled_by(documents.size, at => {
-    by_group = findings.by_group(original.sentences, documents[at].sentences, aligned[at])
+    by_group = findings.by_group(original, documents[at], aligned[at])
     by_passage = lined_up.map(passage => {
       groups = passage.shares[at].groups
       by_group[groups.start..groups.end].flat_map(found => found)
