@@ -17,6 +17,11 @@ pub const margin = 8
 // A route that comes this close to the edge may have been kept from a better one.
 const clearance = 3
 
+// Widening stops at this many points, plus so many for each row. A route between unrelated texts
+// keeps wandering to the edge, and would go on until every pair of sentences had been compared.
+const base_points = 3_000_000
+const points_per_row = 100
+
 // A landmark is a point that the route probably passes. They can be in any order, and some wrong.
 pub fn Corridor.new(end: Point, landmarks: [Point]) -> Corridor {
   claim result.end == end
@@ -63,9 +68,10 @@ fn longest_chain(landmarks: [Point]) -> List<Point> {
   chain.reversed()
 }
 
-// Makes room around each place where the route comes near the edge. Returns none if it never does.
+// Makes room around each place where the route comes near the edge. Returns none if it never does,
+// or if the corridor would be too large to search.
 pub fn Corridor.widened_for(self, route: Alignment, amount: Size) -> Corridor? {
-  claim if result is some(wider) { wider.end == @end }
+  claim if result is some(corridor) { corridor.end == @end }
 
   tight_rows = route.groups
     .filter(group => not @is_clear(group.original.start, group.translation.start))
@@ -73,10 +79,13 @@ pub fn Corridor.widened_for(self, route: Alignment, amount: Size) -> Corridor? {
   if tight_rows.is_empty() { return none }
 
   reach = 4 * amount
-  @widened(amount, row => {
+  wider = @widened(amount, row => {
     nearest = tight_rows.get(tight_rows.partition_point(tight => tight < row - reach))
     nearest is some(tight) and tight <= row + reach
   })
+
+  points = wider.rows.sum(columns => columns.end - columns.start)
+  if points <= base_points + points_per_row * @rows.size { wider } else { none }
 }
 
 fn Corridor.is_clear(self, row: Size, column: Size) -> Bool {

@@ -1,9 +1,10 @@
 // What a sentence and its translation tend to share: figures, numbering, names and related words.
 import text_search
 import unicode
-import ./alignment { Group, Span }
+import ./alignment { Group }
 import ./corridor { Point }
 import ./document { Sentence }
+import ./search { max_group_side }
 import ./value { Digit }
 
 // A figure is known by its digits alone, so that a misplaced decimal mark still finds its partner.
@@ -26,7 +27,8 @@ const max_loss_per_sentence = 1.5
 // Added to the number of sentences, so that a cue in a very short text doesn't look common.
 const prior_sentences = 20
 
-const max_landmark_uses = 3
+// A cue that each side uses equally often, and no more than this, gives landmarks.
+const max_landmark_uses = 8
 
 // A cue's position in `Cues.weights`.
 type CueId = Size
@@ -36,30 +38,45 @@ data Weight { gain: F64, loss: F64 }
 // The sentences that have a cue, once for each time that it occurs.
 data Usage { kind: Kind, original: List<Size> = [], translation: List<Size> = [] }
 
-// `original` and `translation` have the cues of each sentence. The landmarks are the pairs of
-// sentences that share a rare one.
+// The cues of a few sentences in a row, in order, and what it costs to lose them all.
+data Window { cues: List<CueId>, loss: F64 }
+
+// Each side has the windows that start at each sentence, from the shortest up, since the search
+// asks for each hundreds of times. The landmarks are the pairs of sentences that share a rare cue.
 pub type Cues {
-  weights: List<Weight> = [],
-  original: List<List<CueId>>,
-  translation: List<List<CueId>>,
-  pub readonly landmarks: List<Point> = [],
+  weights: List<Weight>,
+  original: List<List<Window>>,
+  translation: List<List<Window>>,
+  pub readonly landmarks: List<Point>,
 }
 
 pub fn Cues.new(original: [Sentence], translation: [Sentence]) -> Cues {
-  var cues = Cues {
-    original: List.filled(original.size, List<CueId>()),
-    translation: List.filled(translation.size, List<CueId>()),
-  }
-
+  var weights = List<Weight>(), landmarks = List<Point>()
+  var ours = List.filled(original.size, List<CueId>())
+  var theirs = List.filled(translation.size, List<CueId>())
   for _, usage in usages(original, translation) {
     weight = usage.weight(max(original.size, translation.size)) else continue
-    for at in usage.original { cues.original[at].push(cues.weights.size) }
-    for at in usage.translation { cues.translation[at].push(cues.weights.size) }
-    cues.weights.push(weight)
-    cues.landmarks.append(usage.landmarks())
+    for at in usage.original { ours[at].push(weights.size) }
+    for at in usage.translation { theirs[at].push(weights.size) }
+    weights.push(weight)
+    landmarks.append(usage.landmarks())
   }
 
-  cues
+  Cues {
+    original: windows(ours, weights),
+    translation: windows(theirs, weights),
+    weights,
+    landmarks,
+  }
+}
+
+fn windows(by_sentence: [List<CueId>], weights: [Weight]) -> List<List<Window>> {
+  List.filled_by(by_sentence.size, start => {
+    List.filled_by(min(max_group_side, by_sentence.size - start), extra => {
+      cues = by_sentence[start..start + extra + 1].flat_map(each => each).sorted()
+      Window { loss: cues.sum(cue => weights[cue].loss), cues }
+    })
+  })
 }
 
 fn usages(original: [Sentence], translation: [Sentence]) -> Map<Cue, Usage> {
@@ -126,13 +143,12 @@ fn Usage.landmarks(self) -> List<Point> {
 
 // Negative if the two sides share more than chance would explain.
 pub fn Cues.cost(self, group: Group) -> F64 {
-  ours = sorted_cues(@original, group.original)
-  theirs = sorted_cues(@translation, group.translation)
-  var gain = 0.0, loss = ours.sum(cue => @weights[cue].loss) + theirs.sum(cue => @weights[cue].loss)
-  var next: Size = 0
-  for cue in ours {
-    while next < theirs.size and theirs[next] < cue { next += 1 }
-    if theirs.get(next) == cue {
+  ours = @original[group.original.start][group.original.size() - 1]
+  theirs = @translation[group.translation.start][group.translation.size() - 1]
+  var gain = 0.0, loss = ours.loss + theirs.loss, next: Size = 0
+  for cue in ours.cues {
+    while next < theirs.cues.size and theirs.cues[next] < cue { next += 1 }
+    if theirs.cues.get(next) == cue {
       gain += @weights[cue].gain
       loss -= 2.0 * @weights[cue].loss
       next += 1
@@ -140,8 +156,4 @@ pub fn Cues.cost(self, group: Group) -> F64 {
   }
 
   min(loss, max_loss_per_sentence * F64(group.original.size() + group.translation.size())) - gain
-}
-
-fn sorted_cues(by_sentence: [List<CueId>], span: Span) -> List<CueId> {
-  by_sentence[span.start..span.end].flat_map(cues => cues).sorted()
 }

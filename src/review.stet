@@ -1,4 +1,5 @@
 // A document and its translations, aligned and checked.
+import parallel
 import ./aligner
 import ./document { Document }
 import ./findings { Finding }
@@ -9,7 +10,8 @@ pub data Translation { document: Document, findings: List<List<Finding>> }
 pub data Review { original: Document, translations: List<Translation>, passages: List<Passage> }
 
 pub fn Review.new(take original: Document, documents: [Document]) -> Review {
-  aligned = documents.map(document => aligner.align(original.sentences, document.sentences))
+  aligned =
+    parallel.map(documents, document => aligner.align(original.sentences, document.sentences))
   lined_up = passages.line_up(aligned.map(each => each.alignment))
   translations = List.filled_by(documents.size, at => {
     by_group = findings.by_group(original, documents[at], aligned[at])

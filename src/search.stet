@@ -17,6 +17,9 @@ table Shape    | original: Size | translation: Size | cost: F64 {
   added        | 0              | 1                 | 0.9
 }
 
+// The most sentences that any shape takes from one side.
+pub const max_group_side = 4
+
 fn Shape.is_lone(self) -> Bool { self is :omitted | :added }
 
 // This is paid once for each run of sentences with no partner, which keeps an omitted passage in
@@ -36,7 +39,7 @@ data Choice { after_match: Route, after_lone: Route }
 // The choices at each point of one row of the corridor.
 data Row { first_column: Size, choices: List<Choice> }
 
-// Returns the grouping and its cost. The corridor is widened for as long as it's in the way.
+// Returns the grouping and its cost. The corridor is widened where it's in the way.
 // `match_cost` is only asked about groups that have sentences on both sides.
 pub fn cheapest(take corridor: Corridor, match_cost: fn(Group) -> F64) -> (Alignment, F64) {
   claim result.0.original_count == (old corridor).end.row

@@ -1,39 +1,60 @@
-// Types into the built program, PROGRAM, on a terminal of its own, and checks what it draws.
-//
-// Keep this to starting, a key or two and quitting. Test whole screens with a ui.Session.
+// Opens a report of 20,000 sentences in three languages with the built program, PROGRAM, on a
+// terminal of its own, and jumps to the mistakes that were planted in it.
 import exec
 import io
 import net
+import random
 import settings
 import tasks
 import extra/tui
 
+const sentence_count = 20_000
+
+// The German lacks a chapter of 2,000 sentences, and the French has one wrong figure near the end.
+fn write_reports() {
+  var rng = random.new(1), english = "", german = "", french = ""
+  for at in 0..sentence_count {
+    gap = if at % 5 == 0 { "\n\n" } else { " " }
+    words = 5 + rng.below(25)
+    english.add("{gap}Gauge {at}.5{" rose".repeat(words)}.")
+    if not (8_000 <= at < 10_000) { german.add("{gap}Pegel {at},5{" stieg".repeat(words)}.") }
+    french.add("{gap}Jauge {at},{if at == 19_000 { 6 } else { 5 }}{" monte".repeat(words)}.")
+  }
+
+  io.save("en.txt", english)
+  io.save("de.txt", german)
+  io.save("fr.txt", french)
+}
+
 // Plays the program's output on `screen`, which is a terminal emulator, until that shows `text`.
 fn wait_for(terminal: net.Conn, edit screen: tui.Pane, text: Str) {
   while not screen.frame(0).text().contains(text) {
-    output = tasks.limit_waits(10s, () => terminal.next()) catch _ { none }
+    output = tasks.limit_waits(60s, () => terminal.next()) catch _ { none }
     _ = screen.push(output else panic("it didn't show {text}, but {screen.frame(0).text()}"))
   }
 }
 
 fn main() {
+  write_reports()
   program = settings.program("PROGRAM") else panic("PROGRAM isn't set")
   options = exec.Start {
     input: :terminal,
     output: :terminal,
     rows: 24,
-    columns: 80,
+    columns: 200,
     input_permit: exec.any_input(),
   }
 
-  io.save("en.txt", "It rose 3.5 metres. Then 1,200 people left.")
-  io.save("de.txt", "Er stieg 3,5 Meter. Dann gingen 1.300 Leute.")
-  :started(child) = exec.start("{program} en.txt de.txt", options) else panic("it didn't start")
+  :started(child) =
+    exec.start("{program} en.txt de.txt fr.txt", options) else panic("it didn't start")
   terminal = Exec.stream(child, :input) else panic("it has no terminal")
-  var screen = tui.Pane.new(80, 24, 0)
-  wait_for(terminal, edit screen, "passage 1 of 2")
-  terminal.add("j".bytes)
-  wait_for(terminal, edit screen, "passage 2 of 2")
+  var screen = tui.Pane.new(200, 24, 0)
+  wait_for(terminal, edit screen, "passage 1 of 20000")
+  for text in ["passage 8001 of", "passage 19001 of", "No findings after this"] {
+    terminal.add("n".bytes)
+    wait_for(terminal, edit screen, text)
+  }
+
   terminal.add("q".bytes)
 
   // Read to the end, since it can't end while the terminal's buffer is full.
