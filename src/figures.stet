@@ -157,10 +157,11 @@ fn minus_sign(before: Str) -> Size? {
 // Whether a number could begin after `before`, and not just carry on a word or a range.
 fn is_opening(before: Str) -> Bool {
   (rest, c) = split_last(before) else return true
-  if is_currency(c) or c.is_space() {
-    // Both 5 €-10 € and 5 -10 are ranges, but two spaces separate a table's columns.
-    amount = if is_currency(c) { unicode.trim(rest) } else { rest }
-    return not (split_last(amount) is some((_, last)) and unicode.is_digit(last))
+  if c.is_space() { return true }
+
+  // $-5 is negative, but 5 €-10 € is a range.
+  if is_currency(c) {
+    return not (split_last(unicode.trim(rest)) is some((_, last)) and unicode.is_digit(last))
   }
 
   // Wide characters belong to scripts that don't put spaces between words.

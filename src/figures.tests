@@ -51,9 +51,10 @@ test "what isn't a number in the notation is kept as its parts" {
 
 test "a minus sign counts, and a hyphen doesn't" {
   expect read("-5, (−2.5), –3, -$4 and $-6", english) == "-5 -25e-1 -3 -4 -6"
-  expect read("10-15, 2020–21, COVID-19, 5%-6%, 7 -8, a - 9", english)
+  expect read("10-15, 2020–21, COVID-19, 5%-6%, 7 - 8, a - 9", english)
     == "10 15 2020 21 19 5 6 7 8 9"
   expect read("5 €-10 €, 3.-5. Mai", german) == "5 10 3 5"
+  expect read("es waren 2020 -5 Grad oder\u{a0}-6", german) == "2020 -5 -6"
   expect read("气温为-5度", english) == "-5"
 }
 
