@@ -39,7 +39,7 @@ fn leading_label(text: Str) -> Str? {
 // Joins the lines that were only broken to fit the page. A tab becomes two spaces, because one
 // could join two columns of figures into a single number.
 fn paragraphs(text: Str) -> List<Text> {
-  lines = text.trim_prefix("\u{feff}").lines().map(line => unicode.trim(line).replace("\t", "  "))
+  lines = text.trim_prefix("\u{feff}").lines().map(line => unicode.trim(line))
   var found = List<Text>()
   for block in lines.split_where(line => line.is_empty()) {
     width = block.map(line => unicode.display_width(line)).max() else continue
@@ -52,7 +52,7 @@ fn paragraphs(text: Str) -> List<Text> {
     }
   }
 
-  found
+  found.map(paragraph => paragraph.replace("\t", "  "))
 }
 
 // Whether `line` carries on from `previous`, in a block of lines that's `width` columns wide.
@@ -61,8 +61,11 @@ fn is_wrapped(previous: Str, line: Str, width: Int) -> Bool {
     return false
   }
 
+  // Figures are compared in any order, so joining a table's rows would hide one in the wrong row.
+  if is_table_row(previous) or is_table_row(line) { return false }
+
   // A wrapped line may begin with a figure too, so an item has to follow a stop or another item.
-  first_word = line.cut(' ').0
+  first_word = line.words().first() else line
   if leading_label(line) is not none {
     if previous.chars.last() is some('.' | ':' | ';') { return false }
     if leading_label(previous) is not none and first_word.chars.last() is some('.' | ')') {
@@ -73,6 +76,14 @@ fn is_wrapped(previous: Str, line: Str, width: Int) -> Bool {
   if line.chars.first() is some(first) and unicode.is_lower(first) { return true }
   unicode.display_width(previous) + unicode.display_width(first_word)
     >= max(narrowest_wrap, width * 3 / 4)
+}
+
+// A tab that only follows an item's label or bullet doesn't make a table.
+fn is_table_row(line: Str) -> Bool {
+  (first, some(rest)) = line.cut('\t') else return false
+  is_item =
+    first == "•" or (leading_label(first) is some(label) and label != first and not first.has(' '))
+  rest.has('\t') or not is_item
 }
 
 fn join_line(edit paragraph: Text, line: Str) {

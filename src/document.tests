@@ -50,6 +50,12 @@ test "the columns of a table stay apart" {
   expect read("Total\t100\t200", "fr")[0].figures.size == 2
 }
 
+test "the rows of a table stay apart, but an item with a tab may be wrapped" {
+  row = "Repairs to the dyke and the pumping station\t100\t200\n"
+  expect read(row.repeat(3)).size == 3
+  expect read("1.\tThe river rose for three days and then flooded\nPort Ellen.").size == 1
+}
+
 test "a paragraph's label is found" {
   sentences = read("# 2.1. Costs\n\n(b) pumps\n\nIV. Plans\n\nA plan. 3 more.\n\n2024 was wet.")
   expect sentences.map(sentence => "{sentence.label() else "-"}")
