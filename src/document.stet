@@ -1,6 +1,5 @@
 // Splits a plain text into paragraphs and sentences.
 import unicode
-import extra/ucd/breaks
 import ./figures { Figure }
 import ./language { Language }
 
@@ -9,6 +8,8 @@ pub data Document { name: Text, language: Language, sentences: List<Sentence> }
 
 // A line shorter than this wasn't ended by wrapping, however short its neighbors are.
 const narrowest_wrap = 40
+
+const closing_marks = `"')]”’»«」』）*`
 
 pub fn Document.new(name: Str, language: Language, text: Str) -> Document {
   var sentences = List<Sentence>()
@@ -73,7 +74,7 @@ fn is_wrapped(previous: Str, line: Str, width: Int) -> Bool {
     }
   }
 
-  if line.chars.first() is some(first) and unicode.is_lower(first) { return true }
+  if starts_in_lower_case(line) { return true }
   unicode.display_width(previous) + unicode.display_width(first_word)
     >= max(narrowest_wrap, width * 3 / 4)
 }
@@ -106,19 +107,45 @@ fn split_sentences(paragraph: Str, language: Language) -> List<Str> {
   found
 }
 
-// Unicode's sentence boundaries, and one that its rules leave out: a full stop before a figure.
+// Each place after a stop and its closing marks where a sentence could begin, and then the end.
 fn possible_ends(paragraph: Str) -> List<Size> {
-  var ends = List<Size>(), start: Size = 0
-  for piece in breaks.sentences(paragraph) {
-    for at, byte in piece.bytes {
-      if byte.is_digit() and piece[..at].ends_with(". ") { ends.push(start + at) }
+  var ends = List<Size>(), rest = paragraph
+  loop {
+    (_, from_stop) = unicode.split_prefix_where(rest, c => not is_stop(c))
+    stop = from_stop.chars.first() else return ends + [paragraph.size]
+
+    // Chinese and Japanese stops are wide, and need no space after them.
+    is_wide = unicode.char_width(stop) == 2
+    rest = after_closing_marks(from_stop, is_wide)
+    (gap, next) = unicode.split_prefix_where(rest, c => c.is_space())
+    if is_wide or (gap != "" and not starts_in_lower_case(next)) {
+      ends.push(paragraph.size - rest.size)
     }
-
-    start += piece.size
-    ends.push(start)
   }
+}
 
-  ends
+fn is_stop(c: Char) -> Bool {
+  c is '.' | '!' | '?' | '…' | '。' | '！' | '？' | '؟' | '۔' | '।' | '։' | '።'
+}
+
+fn after_closing_marks(text: Str, is_wide: Bool) -> Str {
+  // “ closes a German quotation, but opens a Chinese one.
+  (_, rest) = unicode.split_prefix_where(
+    text,
+    c => is_stop(c) or closing_marks.chars.has(c) or (c == '“' and not is_wide),
+  )
+
+  // French puts a space before its closing quotation mark.
+  (_, next) = unicode.split_prefix_where(rest, c => c.is_space())
+  if next.strip_prefix("»") is some(later) and (later == "" or later.starts_with(" ")) {
+    later
+  } else {
+    rest
+  }
+}
+
+fn starts_in_lower_case(text: Str) -> Bool {
+  text.chars.first() is some(first) and unicode.is_lower(first)
 }
 
 // False if the text's last full stop belongs to a label, an initial, an abbreviation or an ordinal.

@@ -16,6 +16,13 @@ test "a text is split into paragraphs and sentences" {
   expect split(each("", " \n\t\n")) == ""
 }
 
+test "a closing quotation mark stays with its sentence" {
+  expect split("« Il pleut. » Oui. « Où ? » dit-il.", "fr")
+    == "¶« Il pleut. »|Oui.|« Où ? » dit-il."
+  expect split("„Es regnet.“ Ja. »Wo?« Hier.", "de") == "¶„Es regnet.“|Ja.|»Wo?«|Hier."
+  expect split("下雨了。“是的。”好。", "zh") == "¶下雨了。|“是的。”|好。"
+}
+
 test "not every full stop ends a sentence" {
   (text, tag) = each(
     ("2.1. Dr. J. Okafor found approx. 3.5 tonnes (see Fig. 4).", "en"),
