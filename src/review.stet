@@ -5,9 +5,10 @@ import ./document { Document }
 import ./findings { Finding }
 import ./passages { Passage }
 
-// `findings` has an entry for each passage.
 pub data Translation { document: Document, findings: List<List<Finding>> }
+
 pub data Review { original: Document, translations: List<Translation>, passages: List<Passage> }
+  where translations.all(translation => translation.findings.size == passages.size)
 
 pub fn Review.new(take original: Document, documents: [Document]) -> Review {
   aligned =
