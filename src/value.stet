@@ -27,6 +27,8 @@ pub fn Value.new(is_negative: Bool, digits: [Digit], exponent: Int) -> Value {
   for at, digit in digits {
     invariant end <= kept.size and number(kept) == number(digits[..at])
     invariant kept.is_empty() or (end > 0 and kept[0] != 0 and kept[end - 1] != 0)
+
+    // Only zeros follow `end`, so they can move into the exponent.
     invariant shifted(number(kept[..end]), kept.size - end) == number(kept)
 
     if digit != 0 or not kept.is_empty() { kept.push(digit) }
