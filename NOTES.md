@@ -3,6 +3,7 @@
 ## Open questions
 - The spec doesn't say where a language's way of writing numbers is declared. Here a file's name or an option gives its language, common languages come with their usual notation, and an option declares any other. The notation is never guessed from the text.
 - The spec doesn't say what a group is when there are several translations. Here each translation has its own groups with the original, so that one translator's join can't hide another's omission.
+- Should a number in words count as a figure? Here it doesn't, so "twelve" against "12", or "December" against the 12 of a date, is reported for the reviser to judge.
 
 ## Rules that must always hold
 1. Every sentence belongs to exactly one aligned group.
@@ -12,3 +13,20 @@
 5. No text is lost between the file and the screen.
 6. The same passage is lit in every pane.
 7. Jumping never skips a place that needs a look.
+
+## Other rules
+- A group has one sentence against up to four, two against two, or one alone. A passage that was moved shows as omitted in one place and added in another.
+- A passage, which is what's lit, is the least stretch that splits no group of any translation.
+- A match is weak if its lengths are far apart, if it would be about as good without its first or last sentence, or if its figures, names and paragraph breaks speak against it.
+- The search strays only so far from sentences that share a rare figure, name or word. In a long text that shares none at all, an omission of more than a few hundred sentences leaves much of the rest with no partner.
+- A heading, a list's item and a table's row (with tabs, or starting with |) each start a paragraph. Other wrapped lines are joined.
+- The figures of a group are compared in any order, and repeats count. Units, currencies and percent signs aren't compared.
+- The figures of a sentence with no partner aren't reported separately.
+- Where a space groups thousands, "12 300" is always one number. A no-break or thin space groups them in every notation.
+- A dash right before a number is a minus sign, unless it's joined to a word or a number before it.
+- Digits that aren't a number in their notation, such as 3.2 or 31.12.2026 in German, agree with the same spelling or with their parts as separate numbers.
+- A word such as "million" after a figure is part of its value if both languages are built in, so "1.2 billion" agrees with "1.200 millones" and not with "1,2 Billionen".
+- A note gives both sides' values in the translation's notation.
+- Jumps don't wrap around. A run of omitted or of added sentences is one stop, and counts as one finding.
+- Where findings share a column of the overview, it shows the first of: omitted, added, figures, weak.
+- A translation may be empty, but the original may not. The exit code is 2 for a wrong command line, 1 for a file or a terminal that can't be used, and 130 after Ctrl-C.
