@@ -82,12 +82,16 @@ fn cancel_parts(edit ours: List<Figure>, edit theirs: List<Figure>) {
 
   ours.retain(figure => {
     :compound(parts) = figure.reading else return true
-    var rest = copy theirs
+    has_all = parts.all(
+      part => theirs.count(other => other.reading is :number(value) and value == part)
+        >= parts.count(each => each == part)
+    )
+    if not has_all { return true }
+
     for part in parts {
-      if not remove_first(edit rest, other => other.reading == :number(part)) { return true }
+      _ = remove_first(edit theirs, other => other.reading == :number(part))
     }
 
-    theirs = rest
     false
   })
 }

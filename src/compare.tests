@@ -42,6 +42,7 @@ test "different values disagree, however alike they look" {
 
 test "only the figures that lack a partner are reported" {
   expect compared("5, 5 and 7", "7 und 5") == ("5", "")
+  expect compared("1 May 2026", "1.1.2026") == ("1 2026", "1.1.2026")
   expect compared("none", "8") == ("", "8")
   expect compared("14:30", "14.45") == ("14 30", "14.45")
 }
