@@ -7,6 +7,7 @@ import ./figures { Figure }
 import ./findings { Finding, Problem }
 import ./notation { Notation }
 import ./review { Review }
+import ./value { Value }
 
 pub const muted = Style { dim: true }
 
@@ -65,7 +66,8 @@ fn figures_note(difference: Difference, notation: Notation) -> Text {
 fn listed(found: [Figure], notation: Notation) -> Text {
   texts = found.map(figure => match figure.reading {
     :number(value) => notation.format(value)
-    :compound(_) => figure.spelling
+    :compound(_) if figure.scale == 0 => figure.spelling
+    :compound(_) => "{figure.spelling} × {notation.format(Value(false, [1], figure.scale))}"
   })
 
   texts.join("; ")

@@ -65,3 +65,25 @@ test "the wrong such word is a difference, and a unit isn't one" {
   expect compared("1.2 billion", "1.2 Millionen") == ("1.2", "1.2")
   expect compared("5m high", "5 Meter hoch") == ("", "")
 }
+
+test "a date uses up one number for each of its parts, and no more" {
+  expect compared("12 sites closed on 2026-12-31", "Ab 31.12.2026 zu") == ("12", "")
+  expect compared("12 sites closed on 2026-12-31", "Ab 31.12.2026 sind 12 zu") == ("", "")
+  expect compared("1 site from 2026-1-1", "Ab 1.1.2026") == ("1", "")
+  expect compared("2026-12-31", "31.12.2026 und 31.12.2026") == ("", "31.12.2026")
+
+  found = difference(figures_in("Ab 31.12.2026", "de"), figures_in("12 from 2026-12-31", "en"))
+  expect (spellings(found.original), spellings(found.translation)) == ("", "12")
+}
+
+test "a section's number uses up one copy of itself, and no more" {
+  expect compared("section 3.2, at 3.2", "Abschnitt 3.2") == ("3.2", "")
+  expect compared("section 3.2", "Abschnitt 3.2 und 3.2") == ("", "3.2")
+  expect compared("4.1.7 and 4.1.7", "4.1.7") == ("4.1.7", "")
+}
+
+test "such a word counts even after digits that aren't a number in their notation" {
+  german = figures_in("1.2 Millionen", "de")
+  expect difference(german, figures_in("1.2 million", each("fr", "en"))).is_empty()
+  expect not difference(german, figures_in(each("1.2 milliard", "1.2", "1 et 2"), "fr")).is_empty()
+}

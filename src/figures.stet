@@ -10,16 +10,25 @@ pub type Reading =
   | compound(parts: List<Value>)
 
 // `start` and `end` are byte offsets in the sentence. `scale` is the power of ten of a word after
-// the figure, such as "million", and a number's reading includes it.
+// the figure, such as "million". The reading includes it, in a compound's last part.
 pub data Figure { start: Size, end: Size, spelling: Text, scale: Int, reading: Reading }
 
 pub fn Figure.without_scale(self) -> Figure {
   reading: Reading = match @reading {
-    :number(value) => :number(Value(value.is_negative, value.digits, value.exponent - @scale))
-    :compound(_) => @reading
+    :number(value) => :number(scaled(value, -@scale))
+    :compound(parts) => compound(parts, -@scale)
   }
 
   Figure { ..self, scale: 0, reading }
+}
+
+fn scaled(value: Value, scale: Int) -> Value {
+  Value(value.is_negative, value.digits, value.exponent + scale)
+}
+
+fn compound(parts: [Value], scale: Int) -> Reading {
+  last = parts.size - 1
+  :compound(List.filled_by(parts.size, at => scaled(parts[at], if at == last { scale } else { 0 })))
 }
 
 // Runs of digits, with one mark between each two.
@@ -95,7 +104,8 @@ fn Numeral.reading(self, is_negative: Bool, scale: Int, notation: Notation) -> R
   has_fraction = @marks.last() == notation.decimal_mark
   group_count = if has_fraction { @runs.size - 1 } else { @runs.size }
   if group_count > 1 and not @is_grouped(group_count, notation) {
-    return :compound(List.filled_by(@runs.size, at => Value(is_negative and at == 0, @runs[at], 0)))
+    parts = List.filled_by(@runs.size, at => Value(is_negative and at == 0, @runs[at], 0))
+    return compound(parts, scale)
   }
 
   places = if has_fraction { @runs[group_count].size } else { 0 }

@@ -42,6 +42,9 @@ test "words for millions are left out if one language's aren't known" {
   expect described(original, Document("fi.txt", finnish, "Se maksoi 1,5 miljoonaa euroa.")) == []
   expect described(original, Document("fi.txt", finnish, "Se maksoi 15 miljoonaa euroa."))
     == ["1.5 / 15"]
+
+  misspelled = document_in("de", "Es kostete 1.5 Millionen Euro.")
+  expect described(misspelled, Document("fi.txt", finnish, "Se maksoi 1.5 miljoonaa euroa.")) == []
 }
 
 test "wherever a sentence is taken out of a sample, something new is found within two groups" {

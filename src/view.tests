@@ -52,6 +52,14 @@ test "each finding has a note" {
     )
 }
 
+test "a note tells apart two figures that differ only by a word such as million" {
+  review =
+    Review(document_in("fr", "Soit 1.2 million."), [document_in("de", "Also 1.2 Milliarden.")])
+  expect screen_of(review, "", (200, 20))
+    .text()
+    .contains("≠ has 1.2 × 1.000.000.000 where the original has 1.2 × 1.000.000")
+}
+
 test "only the figures that differ are underlined" {
   underlined = whole_sample().runs().flat_map(row => row.filter(run => run.style.underline))
   expect underlined.map(run => run.text) == ["212.6", "221,6", "1,750", "1,750"]
