@@ -25,6 +25,7 @@ pub fn Value.new(is_negative: Bool, digits: [Digit], exponent: Int) -> Value {
 
   var kept = List<Digit>(), end: Size = 0
   for at, digit in digits {
+    // Dropping the leading zeros leaves the number as it was.
     invariant end <= kept.size and number(kept) == number(digits[..at])
     invariant kept.is_empty() or (end > 0 and kept[0] != 0 and kept[end - 1] != 0)
 
