@@ -37,6 +37,23 @@ pub type Alignment {
   claim every group in @groups {
     group.original.end <= @original_count and group.translation.end <= @translation_count
   }
+  // Each group has a sentence, and starts where the one before it ends.
+  claim every at, group in @groups {
+    (group.original.start < group.original.end or group.translation.start < group.translation.end)
+      and group.original.start == original_before(@groups, at)
+      and group.translation.start == translation_before(@groups, at)
+  }
+  claim @original_count == original_before(@groups, @groups.size)
+  claim @translation_count == translation_before(@groups, @groups.size)
+
+// How many sentences of each text are in the first `count` groups.
+pub spec fn original_before(groups: [Group], count: Int) -> Int {
+  groups.get(count - 1)?.original.end else 0
+}
+
+pub spec fn translation_before(groups: [Group], count: Int) -> Int {
+  groups.get(count - 1)?.translation.end else 0
+}
 
 pub fn Alignment.new() -> Alignment { Alignment {} }
 

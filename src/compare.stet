@@ -166,6 +166,7 @@ fn cancel_copies(edit ours: List<Figure>, edit theirs: List<Figure>) {
         or surplus(value, unmatched, theirs) == surplus(value, ours[..at], old theirs)
     }
 
+    // Both sides have lost each spelling equally often.
     invariant every spelling: Text {
       spelled(unmatched, spelling) - spelled(theirs, spelling)
         == spelled(ours[..at], spelling) - spelled(old theirs, spelling)

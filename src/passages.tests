@@ -65,3 +65,20 @@ test "passages hold every sentence once, in order, and split no group" (
     }
   }
 }
+
+test "a passage is no longer than some translation's joins make it" (
+  size: u8,
+  a: List<u8>,
+  b: List<u8>,
+  c: List<u8>,
+) {
+  count = size % 20
+  alignments = [drawn_alignment(count, a), drawn_alignment(count, b), drawn_alignment(count, c)]
+  starts = line_up(alignments).map(passage => passage.original.start)
+  for cut in 0..count {
+    splits_a_group = alignments.any(
+      aligned => aligned.groups.any(group => group.original.start < cut < group.original.end)
+    )
+    expect starts.has(cut) != splits_a_group
+  }
+}

@@ -1,16 +1,33 @@
 // A document and its translations, aligned and checked.
 import parallel
-import ./aligner
+import ./aligner { Aligned }
 import ./document { Document }
 import ./findings { Finding }
-import ./passages { Passage }
+import ./passages { Passage, are_lined_up, hold_each_once, originals, shares_of }
 
-pub data Translation { document: Document, findings: List<List<Finding>> }
+// `findings` has an entry for each passage.
+pub data Translation { document: Document, aligned: Aligned, findings: List<List<Finding>> }
 
-pub data Review { original: Document, translations: List<Translation>, passages: List<Passage> }
-  where translations.all(translation => translation.findings.size == passages.size)
+pub type Review {
+  pub readonly original: Document,
+  pub readonly translations: List<Translation>,
+  pub readonly passages: List<Passage>,
+} where translations.all(translation => translation.findings.size == passages.size)
+  // Every sentence of every text is in exactly one passage, in order.
+  claim hold_each_once(originals(@passages), @original.sentences.size)
+  claim every at, translation in @translations {
+    hold_each_once(shares_of(@passages, at), translation.document.sentences.size)
+  }
+  // So is every group, with its sentences on both sides.
+  claim every at, translation in @translations {
+    are_lined_up(@passages, at, translation.aligned.alignment)
+  }
 
 pub fn Review.new(take original: Document, documents: [Document]) -> Review {
+  require not documents.is_empty()
+  claim identical(result.original, old original) and result.translations.size == documents.size
+  claim every at, document in documents { identical(result.translations[at].document, document) }
+
   aligned =
     parallel.map(documents, document => aligner.align(original.sentences, document.sentences))
   lined_up = passages.line_up(aligned.map(each => each.alignment))
@@ -21,8 +38,15 @@ pub fn Review.new(take original: Document, documents: [Document]) -> Review {
       by_group[groups.start..groups.end].flat_map(found => found)
     })
 
-    Translation { document: documents[at], findings: by_passage }
+    Translation { document: documents[at], aligned: aligned[at], findings: by_passage }
   })
+
+  prove every at, document in documents {
+    hold_each_once(originals(lined_up), original.sentences.size)
+      and hold_each_once(shares_of(lined_up, at), document.sentences.size)
+  } by {
+    passages.no_sentence_is_lost(lined_up, at, aligned[at].alignment)
+  }
 
   Review { original, translations, passages: lined_up }
 }
