@@ -1,16 +1,23 @@
 import ./document { Document, Sentence }
-import ./helpers { document_in, english, french, german }
+import ./helpers { alignment_of, document_in, english, french, german }
 import ./language { Language }
 import ./notation { Notation }
 
 fn spellings(found: [Figure]) -> Text { found.map(figure => figure.spelling).join(" ") }
 
-fn described(original: Document, translation: Document) -> List<Text> {
+fn all_findings(original: Document, translation: Document) -> List<Finding> {
   aligned = aligner.align(original.sentences, translation.sentences)
-  all = by_group(original, translation, aligned).flat_map(found => found)
-  all.map(finding => match finding.problem {
+  of_groups(original, translation, aligned, Span { start: 0, end: aligned.alignment.groups.size })
+}
+
+fn described(original: Document, translation: Document) -> List<Text> {
+  summaries(all_findings(original, translation))
+}
+
+fn summaries(found: [Finding]) -> List<Text> {
+  found.map(finding => match finding.problem {
     :omitted => if finding.continues_run { "still omitted" } else { "omitted" }
-    :added => "added"
+    :added => if finding.continues_run { "still added" } else { "added" }
     :figures(difference) => "{spellings(difference.original)} / {spellings(difference.translation)}"
     :weak(doubt) => "{doubt.name}"
   })
@@ -34,6 +41,22 @@ test "a figure may move to the other half of a split sentence" {
     document_in("en", "In 2026 the town of Selby spent 4.5 of its 12 grants on the new dyke.")
   translation = document_in("de", "Selby erhielt 12 Zuschüsse. Davon gingen 2026 4,5 in den Deich.")
   expect described(original, translation) == []
+}
+
+test "a match can be weak and have figures that differ" {
+  original = document_in("en", "It rained. The river rose by 3.5 metres.")
+  translation = document_in("de", "Es regnete. Der Fluss stieg um 5,3 Meter.")
+  aligned = Aligned { alignment: alignment_of([(2, 2)]), doubts: [:lengths_differ] }
+  expect summaries(of_groups(original, translation, aligned, Span { start: 0, end: 1 }))
+    == ["3.5 / 5,3", "lengths_differ"]
+}
+
+test "a run is of omitted or of added sentences, never both, and a match ends it" {
+  text = document_in("en", "It rained. ".repeat(5))
+  alignment = alignment_of([(1, 0), (1, 0), (0, 1), (0, 1), (1, 0), (1, 1), (1, 0), (0, 1)])
+  aligned = Aligned { alignment, doubts: List.filled(8, none) }
+  expect summaries(of_groups(text, text, aligned, Span { start: 0, end: 8 }))
+    == ["omitted", "still omitted", "added", "still added", "omitted", "omitted", "added"]
 }
 
 test "words for millions are left out if one language's aren't known" {
@@ -78,12 +101,10 @@ fn problems_near(
   near: Span,
 ) -> List<(Size, Problem)> {
   blank = document_in("en", "")
-  aligned = aligner.align(original, translation)
-  by_group(
+  all_findings(
     Document { ..blank, sentences: original },
     Document { ..blank, sentences: translation },
-    aligned,
   )
-    .flat_map(found => found.map(finding => (finding.group.original.start, finding.problem)))
+    .map(finding => (finding.group.original.start, finding.problem))
     .filter(((start, _)) => near.has(start))
 }

@@ -1,4 +1,4 @@
-import ./alignment { Group, Span }
+import ./alignment { Alignment, Group, Span }
 import ./document { Document }
 import ./language { Language }
 import ./review { Review }
@@ -12,6 +12,12 @@ pub fn one_to_one(original: Size, translation: Size) -> Group {
     original: Span { start: original, end: original + 1 },
     translation: Span { start: translation, end: translation + 1 },
   }
+}
+
+pub fn alignment_of(shapes: [(Size, Size)]) -> Alignment {
+  var built = Alignment.new()
+  for (original, translation) in shapes { built.add_group(original, translation) }
+  built
 }
 
 const english_sample: Str = embed "../samples/flood.en.txt"

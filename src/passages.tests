@@ -1,8 +1,4 @@
-fn alignment_of(shapes: [(Size, Size)]) -> Alignment {
-  var built = Alignment.new()
-  for (original, translation) in shapes { built.add_group(original, translation) }
-  built
-}
+import ./helpers { alignment_of }
 
 // How many sentences each text has in each passage.
 fn sizes(first: [(Size, Size)], second: [(Size, Size)]) -> Text {

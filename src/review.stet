@@ -22,22 +22,36 @@ pub type Review {
   claim every at, translation in @translations {
     are_lined_up(@passages, at, translation.aligned.alignment)
   }
+  // A passage has the findings of all of its groups, and of no others.
+  claim every at, translation in @translations {
+    every index, passage in @passages {
+      findings.are_of(translation.findings[index], translation.aligned, passage.shares[at].groups)
+    }
+  }
 
 pub fn Review.new(take original: Document, documents: [Document]) -> Review {
   require not documents.is_empty()
   claim identical(result.original, old original) and result.translations.size == documents.size
   claim every at, document in documents { identical(result.translations[at].document, document) }
 
-  aligned =
-    parallel.map(documents, document => aligner.align(original.sentences, document.sentences))
+  // That goes for the figures that differ too.
+  claim every at, translation in result.translations {
+    every index, passage in result.passages {
+      translation.findings[index] == findings.of_groups(
+        result.original,
+        translation.document,
+        translation.aligned,
+        passage.shares[at].groups,
+      )
+    }
+  }
+
+  aligned = align_each(original, documents)
   lined_up = passages.line_up(aligned.map(each => each.alignment))
   translations = List.filled_by(documents.size, at => {
-    by_group = findings.by_group(original, documents[at], aligned[at])
-    by_passage = lined_up.map(passage => {
-      groups = passage.shares[at].groups
-      by_group[groups.start..groups.end].flat_map(found => found)
-    })
-
+    by_passage = lined_up.map(
+      passage => findings.of_groups(original, documents[at], aligned[at], passage.shares[at].groups)
+    )
     Translation { document: documents[at], aligned: aligned[at], findings: by_passage }
   })
 
@@ -49,6 +63,16 @@ pub fn Review.new(take original: Document, documents: [Document]) -> Review {
   }
 
   Review { original, translations, passages: lined_up }
+}
+
+fn align_each(original: Document, documents: [Document]) -> List<Aligned> {
+  claim result.size == documents.size
+  claim every at, aligned in result {
+    aligned.alignment.original_count == original.sentences.size
+      and aligned.alignment.translation_count == documents[at].sentences.size
+  }
+
+  parallel.map(documents, document => aligner.align(original.sentences, document.sentences))
 }
 
 // Paragraphs follow the original, except where it has no text.
