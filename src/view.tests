@@ -155,3 +155,159 @@ test "? opens the help, and Esc, ? or q closes it" {
   screen = screen_of(sample_review(), each("?\x1b", "??", "?q")).text()
   expect not screen.contains("close this help")
 }
+
+// What a translator did with one sentence.
+type Fate = kept | wrong_figure | omitted | replaced | followed_by_note | split | joined | padded
+type Fates = List<(Fate, Fate)> where 1 <= it.size <= 10
+
+// Each sentence begins with a word that gives its position in its own text: Oa, Ob or Ta, Tb.
+fn lettered(initial: Str, bodies: [Text]) -> Text {
+  List.filled_by(bodies.size, at => "{initial}{Char(u8('a' + at))} {bodies[at]}.").join(" ")
+}
+
+fn gauge(at: Size, fraction: Str, word: Str) -> Text {
+  "{100 + at}{fraction}{" {word}".repeat(3 + at * 5 % 7)}"
+}
+
+fn translated(fates: [Fate]) -> Text {
+  var bodies = List<Text>()
+  for at, fate in fates {
+    body = gauge(at, ",5", "hoch")
+    match fate {
+      :omitted => {}
+      :joined if at > 0 and not bodies.is_empty() => bodies[bodies.size - 1].add(" und {body}")
+      :kept | :joined => bodies.push(body)
+      :wrong_figure => bodies.push(gauge(at, ",6", "hoch"))
+      :replaced => bodies.push("nein{" nein".repeat(60)}")
+      :followed_by_note => bodies.append([body, "nein{" nein".repeat(20)}"])
+      :split => bodies.append([body[..10], body[11..]])
+      :padded => bodies.push("{body}{" sehr".repeat(15)}")
+    }
+  }
+
+  lettered("T", bodies)
+}
+
+fn drawn_texts(fates: Fates) -> List<Text> {
+  [
+    lettered("O", List.filled_by(fates.size, at => gauge(at, ".5", "high"))),
+    translated(fates.map(fate => fate.0)),
+    translated(fates.map(fate => fate.1)),
+  ]
+}
+
+fn review_of(texts: [Text]) -> Review {
+  Review(document_in("en", texts[0]), [document_in("de", texts[1]), document_in("fr", texts[2])])
+}
+
+// What one pane shows of one passage. Each note is its first row.
+data Shown { text: Text = "", notes: List<Text> = [] }
+
+// Reads the three panes of each passage off a screen that's large enough for all of them.
+fn read_screen(review: Review) -> List<List<Shown>> {
+  var passages = List<List<Shown>>()
+  for line in screen_of(review, "", (180, 130)).text().lines()[2..] {
+    columns = line.split_text("│").map(part => part.trim())
+    if columns.size == 1 { break }
+
+    if columns[0] != "" { passages.push(List.filled(3, Shown {})) }
+    for pane, row in columns[1..] {
+      edit shown = passages[passages.size - 1][pane]
+      if row.chars.first() is some('≠' | '−' | '+' | '~') {
+        shown.notes.push(row)
+      } else if shown.notes.is_empty() {
+        shown.text.add(row.replace(" ", ""))
+      }
+    }
+  }
+
+  passages
+}
+
+// The text in reverse video in each of three panes, without its spaces.
+fn lit_text(frame: tui.Frame) -> List<Text> {
+  var lit = List<Text>.filled(3, "")
+  for row in frame.runs() {
+    var pane = -1
+    for run in row {
+      pane += run.text.count("│")
+      if run.style.reverse { lit[pane].add(run.text.replace(" ", "")) }
+    }
+  }
+
+  lit
+}
+
+test "the panes show all of each text once, and light the same passage" (fates: Fates) {
+  texts = drawn_texts(fates)
+  review = review_of(texts)
+  passages = read_screen(review)
+  for pane, text in texts {
+    expect passages.map(panes => panes[pane].text).join("").replace("—", "")
+      == text.replace(" ", "")
+  }
+
+  for at, panes in passages {
+    expect lit_text(screen_of(review, "j".repeat(at), (180, 130))) == panes.map(shown => shown.text)
+  }
+}
+
+// Whether two notes are for sentences that follow each other, and are both omitted or both added.
+fn are_one_run(earlier: Str, later: Str) -> Bool {
+  (kind, some(quote)) = later.cut_text("“") else return false
+  earlier.starts_with("{kind}“{quote[..1]}{Char(quote[1] - 1)}")
+}
+
+// The passages that show a note with one of these symbols, other than one that carries on a run.
+fn noted_passages(passages: [List<Shown>], symbols: Str) -> List<Int> {
+  var found = List<Int>(), last_notes = List<Text>.filled(3, "")
+  for at, panes in passages {
+    for pane, shown in panes {
+      for note in shown.notes {
+        is_sought = symbols.chars.any(symbol => note.chars.first() == symbol)
+        if is_sought and not are_one_run(last_notes[pane], note) { _ = found.push_unique(at) }
+        last_notes[pane] = note
+      }
+    }
+  }
+
+  found
+}
+
+// The passages that a key visits after `start`, if it's pressed until it finds no more.
+fn visited(review: Review, start: Str, key: Str) -> List<Int> {
+  var app = App(review), session = ui.Session.new((120, 30)), found = List<Int>()
+  session.send_keys(start)
+  loop {
+    session.send_keys(key)
+    _ = session.render((edit provider) => with ui.View = edit provider { show(edit app) })
+    if app.failed_jump is not none { return found }
+    found.push(app.current)
+  }
+}
+
+test "the jumps visit just the passages that have a note on the screen" (fates: Fates) {
+  review = review_of(drawn_texts(fates))
+  passages = read_screen(review)
+  for (key, symbols) in [("n", "≠−+~"), ("f", "≠"), ("o", "−+"), ("w", "~")] {
+    noted = noted_passages(passages, symbols)
+    expect visited(review, "g", key) == noted.filter(at => at > 0)
+    expect visited(review, "G", key.upper_ascii())
+      == noted.filter(at => at < passages.size - 1).reversed()
+  }
+}
+
+test "an added sentence right after an omitted one is a stop of its own" {
+  review = review_of(drawn_texts([
+    (:kept, :kept),
+    (:kept, :kept),
+    (:kept, :kept),
+    (:replaced, :kept),
+    (:kept, :kept),
+    (:kept, :kept),
+    (:kept, :kept),
+  ]))
+  notes = read_screen(review).map(panes => panes[1].notes.map(note => note.first_bytes(5)).join(""))
+  expect notes == ["", "", "", "− o", "+ not", "", "", ""]
+  expect visited(review, "g", each("n", "o")) == [3, 4]
+}
