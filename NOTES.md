@@ -17,6 +17,8 @@
 ## Other rules
 - A group has one sentence against up to four, two against two, or one alone. A passage that was moved shows as omitted in one place and added in another.
 - A passage, which is what's lit, is the least stretch that splits no group of any translation.
+- A paragraph whose first sentences are omitted, or are added, still counts as starting in the same place in both texts.
+- A sentence whose figure is simply missing on the other side is likelier to be shown as omitted than one whose figure is wrong.
 - A match is weak if its lengths are far apart, if it would be about as good without its first or last sentence, or if its figures, names and paragraph breaks speak against it.
 - The search strays only so far from sentences that share a rare figure, name or word. In a long text that shares none at all, an omission of more than a few hundred sentences leaves much of the rest with no partner.
 - A heading, a list's item and a table's row (with tabs, or starting with |) each start a paragraph. Other wrapped lines are joined.

@@ -48,8 +48,7 @@ pub fn align(original: [Sentence], translation: [Sentence]) -> Aligned {
 
   fit = evidence.best_fit()
   groups = fit.alignment.groups
-  doubts =
-    List.filled_by(groups.size, at => evidence.doubt(groups[at], groups.get(at + 1), fit.ratio))
+  doubts = List.filled_by(groups.size, at => evidence.doubt(groups, at, fit.ratio))
   Aligned { alignment: fit.alignment, doubts }
 }
 
@@ -101,11 +100,16 @@ fn Evidence.refined_fit(self, guess: F64) -> Fit {
 
 fn Evidence.fit(self, ratio: F64) -> Fit {
   end = Point { row: @original.lengths.size, column: @translation.lengths.size }
-  (found, cost) = search.cheapest(Corridor(end, @cues.landmarks), group => @cost(group, ratio))
+  (found, cost) = search.cheapest(
+    Corridor(end, @cues.landmarks),
+    group => @cost(group, ratio),
+    point => @seam_cost(point),
+  )
   Fit { ratio, alignment: found, cost }
 }
 
-fn Evidence.doubt(self, group: Group, next: Group?, ratio: F64) -> Doubt? {
+fn Evidence.doubt(self, groups: [Group], at: Size, ratio: F64) -> Doubt? {
+  group = groups[at]
   if group.is_lone() { return none }
 
   // A join is likelier than an omission, so the search takes in a short sentence unless something
@@ -118,7 +122,9 @@ fn Evidence.doubt(self, group: Group, next: Group?, ratio: F64) -> Doubt? {
   if @lengths_differ(group, ratio) { return :lengths_differ }
 
   // What's missing may have been shared between two matches, so that each looks good enough alone.
-  if next is some(other) and not other.is_lone() and not @lengths_differ(other, ratio) {
+  if groups.get(at + 1) is some(other)
+      and not other.is_lone()
+      and not @lengths_differ(other, ratio) {
     both = Group {
       original: Span { ..group.original, end: other.original.end },
       translation: Span { ..group.translation, end: other.translation.end },
@@ -127,7 +133,19 @@ fn Evidence.doubt(self, group: Group, next: Group?, ratio: F64) -> Doubt? {
     if @lengths_differ(both, ratio) { return :lengths_drift }
   }
 
-  if cost > max_sound_cost { :little_in_common } else { none }
+  if cost + @seam_before(groups, at) > max_sound_cost { :little_in_common } else { none }
+}
+
+// What the search paid for the seam before the match at `at`.
+fn Evidence.seam_before(self, groups: [Group], at: Size) -> F64 {
+  first = (groups[..at].find_last_where(group => not group.is_lone()) else -1) + 1
+  var lowest = F64.infinity()
+  for group in groups[first..at + 1] {
+    lowest =
+      min(lowest, @seam_cost(Point { row: group.original.start, column: group.translation.start }))
+  }
+
+  lowest
 }
 
 fn Evidence.lengths_differ(self, group: Group, ratio: F64) -> Bool {
@@ -159,17 +177,17 @@ fn Evidence.misfit(self, group: Group, ratio: F64) -> (F64, F64) {
   ((actual / expected).ln() / spread, spread)
 }
 
-fn Evidence.break_cost(self, group: Group) -> F64 {
-  at_start = match (
-    @original.breaks[group.original.start],
-    @translation.breaks[group.translation.start],
-  ) {
+// Whether the two texts agree that a paragraph starts at this point.
+fn Evidence.seam_cost(self, point: Point) -> F64 {
+  match (@original.breaks[point.row], @translation.breaks[point.column]) {
     (true, true) => shared_break_cost
     (false, false) => 0.0
     else => unshared_break_cost
   }
+}
 
+fn Evidence.break_cost(self, group: Group) -> F64 {
   swallowed =
     @original.breaks_inside(group.original) - @translation.breaks_inside(group.translation)
-  at_start + swallowed_break_cost * F64(swallowed.abs())
+  swallowed_break_cost * F64(swallowed.abs())
 }

@@ -1,5 +1,6 @@
 import random
-import ./helpers { document_in, english, french, german, one_to_one }
+import ./figures
+import ./helpers { document_in, english, french, german, one_to_one, original_of, prose, without }
 
 // Each group that isn't one to one, as its shape and its first two words.
 fn uneven_groups(original: [Sentence], translation: [Sentence]) -> List<Text> {
@@ -29,6 +30,124 @@ test "the French sample is aligned as a reviser would" {
     "1:2 Nobody was", "1:2 The winter", "2:1 The station", "2:1 A second", "1:0 The inquiry",
     "1:0 They worked", "1:0 Several of", "0:1 Note du",
   ]
+}
+
+test "a faithful translation is aligned as a reviser would, with no doubts" {
+  (name, uneven) = each(
+    ("transit.de", "1:2 A cheaper"),
+    ("transit.fr", "2:1 Drivers remain"),
+    ("forest.de", "1:2 It suffers"),
+    ("forest.es", "2:1 Beech and"),
+  )
+  (original, translation) = (original_of(name).sentences, prose(name).sentences)
+  expect uneven_groups(original, translation) == [uneven]
+  expect align(original, translation).doubts.all(doubt => doubt is none)
+}
+
+fn shapes(original: [Sentence], translation: [Sentence]) -> List<(Size, Size)> {
+  align(original, translation).alignment.groups
+    .map(group => (group.original.size(), group.translation.size()))
+}
+
+type Side = original | translation
+
+// Takes each run of `count` one-to-one sentences out of one side in turn. Their partners should
+// then stand alone, and every other group should be as it was. Returns how each run begins for
+// which that isn't so.
+fn misjudged(name: Str, side: Side, count: Size) -> List<Text> {
+  (original, translation) = (original_of(name).sentences, prose(name).sentences)
+  groups = align(original, translation).alignment.groups
+  whole = shapes(original, translation)
+  var found = List<Text>()
+  for at in 0..=groups.size - count {
+    if whole[at..at + count].any(shape => shape != (1, 1)) { continue }
+
+    (first, last) = (groups[at], groups[at + count - 1])
+    var expected = copy whole
+    for edit shape in expected[at..at + count] {
+      shape = if side is :original { (0, 1) } else { (1, 0) }
+    }
+
+    actual = match side {
+      :original =>
+        shapes(without(original, Span { ..first.original, end: last.original.end }), translation)
+      :translation => shapes(original, without(translation, Span {
+        ..first.translation,
+        end: last.translation.end,
+      }))
+    }
+
+    if actual != expected {
+      found.push(original[first.original.start].text.words().list().first_items(2).join(" "))
+    }
+  }
+
+  found
+}
+
+// These lists are the aligner's known mistakes. A change may shorten them, but mustn't add to them.
+test "an omitted sentence stands alone and disturbs no other group, but for these" {
+  set_time_limit(120s)
+  (name, known) = each(
+    ("flood.de", "Schools served | They were | (c) A"),
+    ("flood.fr", "About 12,400 | Most were | Schools served"),
+    ("transit.de", "Children and"),
+    ("transit.fr", "Ticket inspectors"),
+    ("forest.de", "Spruce is | It raised"),
+    ("forest.es", "This survey | The largest | It raised"),
+  )
+  expect misjudged(name, :translation, 1).join(" | ") == known
+}
+
+test "so do two omitted sentences in a row, but for these" {
+  set_time_limit(120s)
+  (name, known) = each(
+    ("flood.de", "2. What | (c) A"),
+    ("flood.fr", "About 12,400 | The hospital | These measures"),
+    ("transit.de", "The board | Assaults on"),
+    ("transit.fr", ""),
+    ("forest.de", "Old stands"),
+    ("forest.es", "Planting should"),
+  )
+  expect misjudged(name, :translation, 2).join(" | ") == known
+}
+
+test "so does an added sentence, but for these" {
+  set_time_limit(120s)
+  (name, known) = each(
+    ("flood.de", "The first | It did | Many residents | The pumps | They worked | (c) A"),
+    ("flood.fr", "Most were | Schools served | They were"),
+    ("transit.de", "Nobody was | At the | Drivers remain | Helena Brandt"),
+    ("transit.fr", "Nobody was | At the"),
+    ("forest.de", "Beech and | Their roots"),
+    ("forest.es", "This survey | It raised"),
+  )
+  expect misjudged(name, :original, 1).join(" | ") == known
+}
+
+test "an omission at the start of a paragraph isn't blamed on the next sentence" {
+  original = original_of("transit.de").sentences
+  translation = prose("transit.de").sentences
+  at = translation.find_where(sentence => sentence.text.contains("612.450.000"))
+    else panic("not there")
+  expect uneven_groups(original, without(translation, Span { start: at, end: at + 1 }))
+    == ["1:0 Revenue from", "1:2 A cheaper"]
+}
+
+test "a sentence stays with its partner if a figure is wrong, in words or left out" {
+  set_time_limit(120s)
+  name = each("flood.de", "flood.fr", "transit.de", "transit.fr", "forest.de", "forest.es")
+  (original, translation) = (original_of(name).sentences, prose(name))
+  whole = shapes(original, translation.sentences)
+  instead = each("777", "vierzehn", "")
+  for at, sentence in translation.sentences {
+    for figure in sentence.figures {
+      text = "{sentence.text[..figure.start]}{instead}{sentence.text[figure.end..]}"
+      var changed = copy translation.sentences
+      changed[at] = Sentence { ..sentence, figures: figures.find(text, translation.language), text }
+      expect shapes(original, changed) == whole
+    }
+  }
 }
 
 test "every sentence stands alone beside an empty text" {

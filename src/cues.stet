@@ -21,6 +21,10 @@ table Kind    | survival: F64 | loss: F64 {
 // Words are compared by this many letters, so that an inflected name matches.
 const stem_length = 5
 
+// A figure is sometimes wrong, but it's seldom left out of a sentence that's otherwise translated.
+// So it costs this much more if only one side has figures left over.
+const dropped_figure_loss = 1.0
+
 // However many of its figures are wrong, a sentence should stay with its partner.
 const max_loss_per_sentence = 1.5
 
@@ -33,13 +37,13 @@ const max_landmark_uses = 8
 // A cue's position in `Cues.weights`.
 type CueId = Size
 
-data Weight { gain: F64, loss: F64 }
+data Weight { gain: F64, loss: F64, is_figure: Bool }
 
 // The sentences that have a cue, once for each time that it occurs.
 data Usage { kind: Kind, original: List<Size> = [], translation: List<Size> = [] }
 
 // The cues of a few sentences in a row, in order, and what it costs to lose them all.
-data Window { cues: List<CueId>, loss: F64 }
+data Window { cues: List<CueId>, loss: F64, figure_count: Int }
 
 // Each side has the windows that start at each sentence, from the shortest up, since the search
 // asks for each hundreds of times. The landmarks are the pairs of sentences that share a rare cue.
@@ -74,7 +78,11 @@ fn windows(by_sentence: [List<CueId>], weights: [Weight]) -> List<List<Window>> 
   List.filled_by(by_sentence.size, start => {
     List.filled_by(min(max_group_side, by_sentence.size - start), extra => {
       cues = by_sentence[start..start + extra + 1].flat_map(each => each).sorted()
-      Window { loss: cues.sum(cue => weights[cue].loss), cues }
+      Window {
+        loss: cues.sum(cue => weights[cue].loss),
+        figure_count: cues.count(cue => weights[cue].is_figure),
+        cues,
+      }
     })
   })
 }
@@ -133,7 +141,11 @@ fn Usage.weight(self, sentence_count: Size) -> Weight? {
   if balance < 0.3 and @kind is :proper_name | :word { return none }
 
   by_chance = more / F64(sentence_count + prior_sentences)
-  Weight { gain: max(@kind.survival * balance / by_chance, 1.0).ln(), loss: @kind.loss }
+  Weight {
+    gain: max(@kind.survival * balance / by_chance, 1.0).ln(),
+    loss: @kind.loss,
+    is_figure: @kind is :figure,
+  }
 }
 
 fn Usage.landmarks(self) -> List<Point> {
@@ -145,14 +157,19 @@ fn Usage.landmarks(self) -> List<Point> {
 pub fn Cues.cost(self, group: Group) -> F64 {
   ours = @original[group.original.start][group.original.size() - 1]
   theirs = @translation[group.translation.start][group.translation.size() - 1]
-  var gain = 0.0, loss = ours.loss + theirs.loss, next: Size = 0
+  var gain = 0.0, loss = ours.loss + theirs.loss, next: Size = 0, shared_figures = 0
   for cue in ours.cues {
     while next < theirs.cues.size and theirs.cues[next] < cue { next += 1 }
     if theirs.cues.get(next) == cue {
       gain += @weights[cue].gain
       loss -= 2.0 * @weights[cue].loss
+      if @weights[cue].is_figure { shared_figures += 1 }
       next += 1
     }
+  }
+
+  if (ours.figure_count > shared_figures) != (theirs.figure_count > shared_figures) {
+    loss += dropped_figure_loss
   }
 
   min(loss, max_loss_per_sentence * F64(group.original.size() + group.translation.size())) - gain

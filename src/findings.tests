@@ -1,5 +1,5 @@
 import ./document { Document, Sentence }
-import ./helpers { alignment_of, document_in, english, french, german }
+import ./helpers { alignment_of, document_in, english, french, german, original_of, prose, without }
 import ./language { Language }
 import ./notation { Notation }
 
@@ -29,6 +29,11 @@ test "the mistakes in the samples are found" {
     == ["212.6 / 221,6", "omitted", "lengths_differ", "loose_sentence"]
   expect described(english(), french())
     == ["1,750 / 1,750", "omitted", "still omitted", "still omitted", "added"]
+}
+
+test "a faithful translation has no findings" {
+  name = each("transit.de", "transit.fr", "forest.de", "forest.es")
+  expect described(original_of(name), prose(name)) == []
 }
 
 test "a text has no findings against itself" {
@@ -71,18 +76,14 @@ test "words for millions are left out if one language's aren't known" {
 }
 
 test "wherever a sentence is taken out of a sample, something new is found within two groups" {
-  original = english().sentences
-  whole = each(german(), french()).sentences
+  set_time_limit(120s)
+  name = each("flood.de", "flood.fr", "transit.de", "transit.fr", "forest.de", "forest.es")
+  (original, whole) = (original_of(name).sentences, prose(name).sentences)
   aligned = aligner.align(original, whole)
   for at, group in aligned.alignment.groups {
     if group.original.size() != 1 or group.translation.size() != 1 { continue }
 
-    var cut = copy whole
-    gone = cut.remove(group.translation.start)
-    if gone.starts_paragraph and edit cut.get(group.translation.start) is some(next) {
-      next.starts_paragraph = true
-    }
-
+    cut = without(whole, group.translation)
     groups = aligned.alignment.groups
     near = Span {
       start: groups[max(at - 2, 0)].original.start,
@@ -91,6 +92,22 @@ test "wherever a sentence is taken out of a sample, something new is found withi
 
     expect problems_near(original, cut, near)
       .any(problem => not problems_near(original, whole, near).has(problem))
+  }
+}
+
+test "an omitted sentence that has a figure always has a finding of its own" {
+  set_time_limit(120s)
+  name = each("flood.de", "flood.fr", "transit.de", "transit.fr", "forest.de", "forest.es")
+  (original, whole) = (original_of(name), prose(name))
+  for group in aligner.align(original.sentences, whole.sentences).alignment.groups {
+    if group.is_lone() or figures_of(original, group.original, true).is_empty() { continue }
+
+    cut = Document { ..whole, sentences: without(whole.sentences, group.translation) }
+    found = all_findings(original, cut).filter(finding => finding.problem is not :weak(_))
+    for at in group.original.start..group.original.end {
+      expect original.sentences[at].figures.is_empty()
+        or found.any(finding => finding.group.original.has(at))
+    }
   }
 }
 

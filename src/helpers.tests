@@ -1,5 +1,5 @@
 import ./alignment { Alignment, Group, Span }
-import ./document { Document }
+import ./document { Document, Sentence }
 import ./language { Language }
 import ./review { Review }
 
@@ -28,3 +28,29 @@ pub fn english() -> Document { document_in("en", english_sample) }
 pub fn german() -> Document { document_in("de", german_sample) }
 pub fn french() -> Document { document_in("fr", french_sample) }
 pub fn sample_review() -> Review { Review(english(), [german(), french()]) }
+
+const prose_files = embed "../test/prose/"
+
+// A text such as "transit.de". Those in test/prose have no mistakes, and "flood" is the sample.
+pub fn prose(name: Str) -> Document {
+  if name.starts_with("flood") {
+    return match name {
+      "flood.en" => english()
+      "flood.de" => german()
+      else => french()
+    }
+  }
+
+  (_, bytes) = prose_files.first_where(((file, _)) => file == "{name}.txt") else panic("no {name}")
+  document_in(name.last_bytes(2), bytes.utf8_lossy())
+}
+
+pub fn original_of(name: Str) -> Document { prose("{name.cut('.').0}.en") }
+
+// Takes out some sentences. If a paragraph started among them, it starts with the next.
+pub fn without(whole: [Sentence], gone: Span) -> List<Sentence> {
+  var rest = whole[..gone.start] + whole[gone.end..]
+  had_break = whole[gone.start..gone.end].any(sentence => sentence.starts_paragraph)
+  if had_break and edit rest.get(gone.start) is some(next) { next.starts_paragraph = true }
+  rest
+}

@@ -1,5 +1,6 @@
 // Finds the cheapest way to group two lists of sentences, by dynamic programming. A cost is minus
 // the logarithm of a likelihood, so costs add up and a good match has a negative one.
+import arrays
 import ./alignment { Alignment, Group, Span }
 import ./corridor { Corridor, Point, margin }
 
@@ -26,47 +27,72 @@ fn Shape.is_lone(self) -> Bool { self is :omitted | :added }
 // one piece.
 const lone_run_cost = 2.0
 
-// The cheapest way to go on from some point: its cost to the end, and its first group.
-data Route { cost: F64 = F64.infinity(), first: Shape? = none }
+// What a route has paid for when it reaches a point. Each match pays for the seam before it. If
+// lone sentences come first, it may pay at any point among them, since a paragraph's break is still
+// there in a translation that leaves out the paragraph's first sentence.
+type Stage = after_match | in_run | in_run_past_seam
+
+// The cheapest way to go on from some point: its cost to the end, its first group, and the stage
+// after that group.
+data Route { cost: F64 = F64.infinity(), first: Shape? = none, then: Stage = :after_match }
+
+fn Route.plus(self, cost: F64) -> Route { Route { ..self, cost: @cost + cost } }
 
 fn cheaper(a: Route, b: Route) -> Route {
   if b.cost < a.cost { b } else { a }
 }
 
-// The best route from a point depends on whether a run of lone sentences has been paid for.
-data Choice { after_match: Route, after_lone: Route }
+// The cost from a point to the end, at each Stage. There are millions of points, so the routes
+// themselves aren't kept, and are worked out again for the few that are followed.
+type Costs = [F64; 3]
 
-// The choices at each point of one row of the corridor.
-data Row { first_column: Size, choices: List<Choice> }
+// The best route that starts with a group of this shape, which leads to a point with these costs.
+fn route_by(shape: Shape, then: Stage, next: Costs) -> Route {
+  Route { cost: shape.cost + next[Int(then)], first: shape, then }
+}
+
+// The costs at each point of one row of the corridor.
+data Row { first_column: Size, costs: List<Costs> }
 
 // Returns the grouping and its cost. The corridor is widened where it's in the way.
-// `match_cost` is only asked about groups that have sentences on both sides.
-pub fn cheapest(take corridor: Corridor, match_cost: fn(Group) -> F64) -> (Alignment, F64) {
+// `match_cost` is only asked about groups that have sentences on both sides, and `seam_cost` about
+// points that have a sentence after them on both sides.
+pub fn cheapest(
+  take corridor: Corridor,
+  match_cost: fn(Group) -> F64,
+  seam_cost: fn(Point) -> F64,
+) -> (Alignment, F64) {
   claim result.0.original_count == (old corridor).end.row
   claim result.0.translation_count == (old corridor).end.column
 
   var widening: Size = margin
   loop {
-    rows = choices(corridor, match_cost)
-    found = follow(rows, corridor.end)
+    rows = all_costs(corridor, match_cost, seam_cost)
+    found = follow(corridor.end, point => choose(rows, point, corridor.end, match_cost, seam_cost))
     widening *= 2
-    corridor =
-      corridor.widened_for(found, widening) else return (found, rows[0].choices[0].after_match.cost)
+    corridor = corridor.widened_for(found, widening)
+      else return (found, rows[0].costs[0][Int(Stage.after_match)])
   }
 }
 
-fn choices(corridor: Corridor, match_cost: fn(Group) -> F64) -> List<Row> {
-  done = Choice { after_match: Route { cost: 0.0 }, after_lone: Route { cost: 0.0 } }
+fn all_costs(
+  corridor: Corridor,
+  match_cost: fn(Group) -> F64,
+  seam_cost: fn(Point) -> F64,
+) -> List<Row> {
+  // A run at the end has no match after it, and so can't be past a seam.
+  done: Costs = [0.0, 0.0, F64.infinity()]
   var rows = corridor.rows.map(columns => Row {
     first_column: columns.start,
-    choices: List.filled(columns.size(), done),
+    costs: List.filled(columns.size(), done),
   })
 
   for row, columns in reverse corridor.rows {
     for column in reverse columns.start..columns.end {
       point = Point { row, column }
       if point != corridor.end {
-        rows[row].choices[column - columns.start] = choose(rows, point, match_cost)
+        routes = choose(rows, point, corridor.end, match_cost, seam_cost)
+        rows[row].costs[column - columns.start] = arrays.map(routes, route => route.cost)
       }
     }
   }
@@ -74,37 +100,46 @@ fn choices(corridor: Corridor, match_cost: fn(Group) -> F64) -> List<Row> {
   rows
 }
 
-// The choices at all later points have to be in `rows` already.
-fn choose(rows: [Row], point: Point, match_cost: fn(Group) -> F64) -> Choice {
-  var matched = Route {}, lone = Route {}
+// Returns the best route at each Stage. The costs at all later points have to be in `rows` already.
+fn choose(
+  rows: [Row],
+  point: Point,
+  end: Point,
+  match_cost: fn(Group) -> F64,
+  seam_cost: fn(Point) -> F64,
+) -> [Route; 3] {
+  var matched = Route {}, lone = Route {}, lone_past_seam = Route {}
   for shape in Shape.all {
     original = Span { start: point.row, end: point.row + shape.original }
     translation = Span { start: point.column, end: point.column + shape.translation }
     next_row = rows.get(original.end) else continue
-    next = next_row.choices.get(translation.end - next_row.first_column) else continue
+    next = next_row.costs.get(translation.end - next_row.first_column) else continue
     if shape.is_lone() {
-      lone = cheaper(lone, Route { cost: shape.cost + next.after_lone.cost, first: shape })
+      lone = cheaper(lone, route_by(shape, :in_run, next))
+      lone_past_seam = cheaper(lone_past_seam, route_by(shape, :in_run_past_seam, next))
     } else {
-      cost = shape.cost + match_cost(Group { original, translation }) + next.after_match.cost
-      matched = cheaper(matched, Route { cost, first: shape })
+      cost = match_cost(Group { original, translation })
+      matched = cheaper(matched, route_by(shape, :after_match, next).plus(cost))
     }
   }
 
-  Choice {
-    after_match: cheaper(matched, Route { ..lone, cost: lone.cost + lone_run_cost }),
-    after_lone: cheaper(matched, lone),
-  }
+  has_seam = point.row < end.row and point.column < end.column
+  seam = if has_seam { seam_cost(point) } else { F64.infinity() }
+  run = cheaper(lone, lone_past_seam.plus(seam))
+  after_match = cheaper(matched.plus(seam), run.plus(lone_run_cost))
+  in_run = cheaper(matched.plus(seam), run)
+  in_run_past_seam = cheaper(matched, lone_past_seam)
+  [after_match, in_run, in_run_past_seam]
 }
 
-fn follow(rows: [Row], end: Point) -> Alignment {
-  var found = Alignment.new(), is_after_lone = false
+fn follow(end: Point, routes_from: fn(Point) -> [Route; 3]) -> Alignment {
+  var found = Alignment.new(), stage = Stage.after_match
   while found.original_count != end.row or found.translation_count != end.column {
-    row = rows[found.original_count]
-    choice = row.choices[found.translation_count - row.first_column]
-    route = if is_after_lone { choice.after_lone } else { choice.after_match }
+    point = Point { row: found.original_count, column: found.translation_count }
+    route = routes_from(point)[Int(stage)]
     shape = route.first else panic("the route stops short of the end")
     found.add_group(shape.original, shape.translation)
-    is_after_lone = shape.is_lone()
+    stage = route.then
   }
 
   found

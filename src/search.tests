@@ -11,16 +11,39 @@ fn drawn_cost(seed: u16, group: Group) -> F64 {
   rng.float() * 12.0 - 6.0
 }
 
-fn group_cost(seed: u16, group: Group, is_after_lone: Bool) -> F64 {
+fn drawn_seam(seed: u16, point: Point) -> F64 {
+  drawn_cost(seed, Group {
+    original: Span { start: point.row, end: point.row },
+    translation: Span { start: point.column, end: point.column },
+  })
+}
+
+// `run` is the lone groups that come right before this one.
+fn group_cost(seed: u16, group: Group, run: [Group]) -> F64 {
   sizes = (group.original.size(), group.translation.size())
   shape = Shape.all.first_where(each => (each.original, each.translation) == sizes)
     else return F64.infinity()
-  if not group.is_lone() { return shape.cost + drawn_cost(seed, group) }
-  if is_after_lone { shape.cost } else { shape.cost + lone_run_cost }
+  if group.is_lone() {
+    return shape.cost + if run.is_empty() { lone_run_cost } else { 0.0 }
+  }
+
+  var seam = F64.infinity()
+  for each in run + [group] {
+    seam = min(seam, drawn_seam(seed, Point {
+      row: each.original.start,
+      column: each.translation.start,
+    }))
+  }
+
+  shape.cost + drawn_cost(seed, group) + seam
+}
+
+fn run_after(run: [Group], group: Group) -> List<Group> {
+  if group.is_lone() { run + [group] } else { [] }
 }
 
 // Tries every grouping of the sentences in `rest`.
-fn lowest_cost(seed: u16, rest: Group, is_after_lone: Bool) -> F64 {
+fn lowest_cost(seed: u16, rest: Group, run: [Group]) -> F64 {
   if rest.original.is_empty() and rest.translation.is_empty() { return 0.0 }
 
   var lowest = F64.infinity()
@@ -31,7 +54,7 @@ fn lowest_cost(seed: u16, rest: Group, is_after_lone: Bool) -> F64 {
         translation: Span { ..rest.translation, end: column },
       }
 
-      cost = group_cost(seed, first, is_after_lone)
+      cost = group_cost(seed, first, run)
       if cost == F64.infinity() { continue }
 
       later = Group {
@@ -39,7 +62,7 @@ fn lowest_cost(seed: u16, rest: Group, is_after_lone: Bool) -> F64 {
         translation: Span { ..rest.translation, start: column },
       }
 
-      lowest = min(lowest, cost + lowest_cost(seed, later, first.is_lone()))
+      lowest = min(lowest, cost + lowest_cost(seed, later, run_after(run, first)))
     }
   }
 
@@ -48,17 +71,19 @@ fn lowest_cost(seed: u16, rest: Group, is_after_lone: Bool) -> F64 {
 
 test "no grouping is cheaper than the one that's found" (seed: u16, rows: Count, columns: Count) {
   corridor = Corridor(Point { row: rows, column: columns }, [])
-  (found, cost) = cheapest(corridor, group => drawn_cost(seed, group))
+  (found, cost) =
+    cheapest(corridor, group => drawn_cost(seed, group), point => drawn_seam(seed, point))
   whole = Group {
     original: Span { start: 0, end: rows },
     translation: Span { start: 0, end: columns },
   }
 
-  expect (cost - lowest_cost(seed, whole, false)).abs() < 1e-9
+  expect (cost - lowest_cost(seed, whole, [])).abs() < 1e-9
 
-  var total = 0.0
-  for at, group in found.groups {
-    total += group_cost(seed, group, at > 0 and found.groups[at - 1].is_lone())
+  var total = 0.0, run = List<Group>()
+  for group in found.groups {
+    total += group_cost(seed, group, run)
+    run = run_after(run, group)
   }
 
   expect (cost - total).abs() < 1e-9
@@ -69,6 +94,7 @@ test "the search gets past wrong landmarks" {
   (found, _) = cheapest(
     Corridor(Point { row: 200, column: 200 }, landmarks),
     group => if group.original == group.translation { -1.0 } else { 1.0 },
+    _ => 0.0,
   )
   expect found.groups.all(group => group.original == group.translation)
 }
