@@ -54,6 +54,7 @@ test "a word such as billion is part of the value" {
     ("1,2 mil milhões", "pt"),
     ("1 200 M€", "fr"),
     ("$1,200m", "en"),
+    ("$1,200,000k", "en"),
     ("12亿元", "zh"),
     ("1 200 000 000", "sv"),
   )

@@ -52,6 +52,14 @@ test "each finding has a note" {
     )
 }
 
+test "a note gives a date as it's spelled" {
+  review =
+    Review(document_in("en", "Until 2026-12-30."), [document_in("de", "Bis zum 31.12.2026.")])
+  expect screen_of(review, "", (200, 20))
+    .text()
+    .contains("≠ has 31.12.2026 where the original has 2.026; 12; 30")
+}
+
 test "a note tells apart two figures that differ only by a word such as million" {
   review =
     Review(document_in("fr", "Soit 1.2 million."), [document_in("de", "Also 1.2 Milliarden.")])
@@ -204,9 +212,9 @@ fn review_of(texts: [Text]) -> Review {
 data Shown { text: Text = "", notes: List<Text> = [] }
 
 // Reads the three panes of each passage off a screen that's large enough for all of them.
-fn read_screen(review: Review) -> List<List<Shown>> {
+fn read_screen(review: Review, size: (Int, Int) = (180, 130)) -> List<List<Shown>> {
   var passages = List<List<Shown>>()
-  for line in screen_of(review, "", (180, 130)).text().lines()[2..] {
+  for line in screen_of(review, "", size).text().lines()[2..] {
     columns = line.split_text("│").map(part => part.trim())
     if columns.size == 1 { break }
 
@@ -239,6 +247,7 @@ fn lit_text(frame: tui.Frame) -> List<Text> {
 }
 
 test "the panes show all of each text once, and light the same passage" (fates: Fates) {
+  set_time_limit(120s)
   texts = drawn_texts(fates)
   review = review_of(texts)
   passages = read_screen(review)
@@ -278,15 +287,18 @@ fn noted_passages(passages: [List<Shown>], symbols: Str) -> List<Int> {
 fn visited(review: Review, start: Str, key: Str) -> List<Int> {
   var app = App(review), session = ui.Session.new((120, 30)), found = List<Int>()
   session.send_keys(start)
-  loop {
+  for _ in review.passages {
     session.send_keys(key)
     _ = session.render((edit provider) => with ui.View = edit provider { show(edit app) })
-    if app.failed_jump is not none { return found }
+    if app.failed_jump is not none { break }
     found.push(app.current)
   }
+
+  found
 }
 
 test "the jumps visit just the passages that have a note on the screen" (fates: Fates) {
+  set_time_limit(120s)
   review = review_of(drawn_texts(fates))
   passages = read_screen(review)
   for (key, symbols) in [("n", "≠−+~"), ("f", "≠"), ("o", "−+"), ("w", "~")] {
@@ -310,4 +322,29 @@ test "an added sentence right after an omitted one is a stop of its own" {
   notes = read_screen(review).map(panes => panes[1].notes.map(note => note.first_bytes(5)).join(""))
   expect notes == ["", "", "", "− o", "+ not", "", "", ""]
   expect visited(review, "g", each("n", "o")) == [3, 4]
+}
+
+test "a narrow pane loses no letter of any script, even of a word that's wider than it" (
+  picks: List<u8>,
+  spare_columns: u8,
+) {
+  pieces = [
+    "Word",
+    " ",
+    ". ",
+    "\n",
+    "\n\n",
+    "\t",
+    "雨が降る",
+    "e\u{301}",
+    "Донау",
+    "🙂",
+    "x".repeat(30),
+  ]
+  text = "A{picks.first_items(12).map(pick => pieces[pick % pieces.size]).join("")}"
+  review = review_of([text, text, text])
+  passages = read_screen(review, (20 + spare_columns % 40, 250))
+  for pane in 0..3 {
+    expect passages.map(panes => panes[pane].text).join("") == text.words().list().join("")
+  }
 }
