@@ -160,12 +160,6 @@ fn cancel_copies(edit ours: List<Figure>, edit theirs: List<Figure>) {
 
   var unmatched = List<Figure>()
   for at, figure in ours {
-    invariant is_within(unmatched, ours) and is_within(theirs, old theirs)
-    invariant every value: Value {
-      is_read_two_ways(value, ours, old theirs)
-        or surplus(value, unmatched, theirs) == surplus(value, ours[..at], old theirs)
-    }
-
     // Both sides have lost each spelling equally often.
     invariant every spelling: Text {
       spelled(unmatched, spelling) - spelled(theirs, spelling)

@@ -87,22 +87,7 @@ pub fn of_groups(
 
   var found = List<Finding>()
   for at in span.start..span.end {
-    invariant every finding in found {
-      any done in span.start..at { finding.fits(aligned, done) }
-    }
-
     invariant every done in span.start..at { report_alignment(found, aligned, done) }
-    invariant every done in span.start..at {
-      if is_matched(groups, done) {
-        report_figures(found, groups[done], difference_in(original, translation, groups[done]))
-      }
-    }
-
-    invariant every finding in found {
-      if finding.problem is :figures(given) {
-        not given.is_empty() and given == difference_in(original, translation, finding.group)
-      }
-    }
 
     found.append(of_group(original, translation, aligned, at))
   }

@@ -34,7 +34,7 @@ pub fn Review.new(take original: Document, documents: [Document]) -> Review {
   claim identical(result.original, old original) and result.translations.size == documents.size
   claim every at, document in documents { identical(result.translations[at].document, document) }
 
-  // That goes for the figures that differ too.
+  // The type can't say which figures differ, but the claims of `of_groups` do.
   claim every at, translation in result.translations {
     every index, passage in result.passages {
       translation.findings[index] == findings.of_groups(
