@@ -42,14 +42,29 @@ For another language, a region such as de-CH, or a house style, give `--numbers`
     tmp/main --languages en,fr-CA --numbers "en=1 234,567.8" --numbers "fr-CA=1 234,5" samples/flood.en.txt samples/flood.fr.txt
 
 ## What's proved
-- In each translation's alignment, every sentence of both texts belongs to exactly one group, and groups never cross. That the search always finishes is only tested.
-- Two numbers are equal exactly when their values are, however many digits they have. In a group whose figures are all ordinary numbers, a value is reported just as many times as one side has it more than the other. Reading the numbers from the text is only tested, and so are dates and section numbers.
-- A jump lands on the nearest passage that's a stop for its key, or stays put if there's none. Which passages are stops is only tested.
+These hold whenever the program gets as far as showing the texts. That it always does, without a crash or an endless search, is only tested.
+
+- In each translation's alignment, every sentence of both texts belongs to exactly one group, and groups never cross. Whether they're the right groups is only tested.
+- Every sentence of every text is in exactly one passage, in order, and no passage splits a group. Drawing the passages is only tested.
+- A passage has a finding for each of its groups that's omitted, added, judged weak or has figures that differ, and for no other. A match that's weak and has a wrong figure gets both. Judging which matches are weak is only tested.
+- A jump lands on the nearest passage that has a finding for its key, or stays put if there's none. The only findings that it passes are an omitted sentence right after an omitted one, and an added one right after an added one. Which key makes which jump is only tested.
+- Two numbers are equal exactly when their values are, however many digits they have. Reading the numbers from the text is only tested.
+- If both languages are built in, the figures of all of a group's sentences are compared. For other languages, where words such as "million" are first taken off, that's only tested.
+- In a group whose figures are all ordinary numbers, a value is reported just as many times as one side has it more than the other.
+- Among dates and section numbers, each part counts as a value, and what's reported shows exactly how many more times one side has each value. The exception is a value in a figure that both texts spell alike and their notations read differently, such as 3.2 in English and German. Such a copy uses up just one figure of that spelling. No figure is reported along with one that it agrees with. That 4.1.7 differs from 4.7.1 is only tested.
 
 ## What's only tested
-- Splitting a text into sentences loses none of it, and a number reads the same in each of five notations. Both use generated texts.
-- Passages hold every group once and in order, on generated alignments. The same passage is lit in every pane, and scrolling shows every word.
+- Splitting a text into sentences loses none of it, and a number reads the same in each of five notations. From the text to the findings, a decimal comma raises no alarm and a changed last digit does. All three use generated texts.
+- On generated reports that are read back off the screen, each pane shows all of its text once, the same passage is lit in every pane, and each key visits just the passages that show its kind of note. Scrolling shows every word of a tall passage.
+- A passage is no longer than the translations' joins make it, on generated alignments.
 - The search finds the cheapest grouping, against trying every one on small inputs.
-- The groups are the right ones, and omitted sentences stand alone, on the samples and on made-up reports of up to 20,000 sentences. Three texts of that size open in about 2 seconds.
+- The groups are the right ones on the samples, on the two reports in test/prose, and on made-up reports of up to 20,000 sentences. Three texts of that size open in about 2 seconds.
+- An omitted sentence stands alone, but not always. Each one-to-one sentence of those six translations is taken out in turn, and the test asks for exactly the right groups. src/aligner.tests lists the cases that fail, and allows no others:
 
-The reader doesn't understand the languages, and its weights were tuned on the samples. An omitted sentence with no figure or name in it may show as a weak match, be blamed on a neighbor, or, if it's short, be missed.
+| Taken out | Tried | Exactly right |
+|-|-|-|
+| One sentence of the translation | 207 | 194 |
+| Two in a row | 188 | 179 |
+| One sentence of the original, so that its translation is added | 207 | 188 |
+
+The reader doesn't understand the languages, and its weights were tuned on those same texts, so expect it to do worse on yours. An omitted sentence, even one with a figure, may be blamed on a neighbor or joined to one. In the tests, each raised some finding within two groups, and one with a figure always had a finding of its own. A short one with no figure may still be missed.
