@@ -1,6 +1,5 @@
 // Finds the cheapest way to group two lists of sentences, by dynamic programming. A cost is minus
 // the logarithm of a likelihood, so costs add up and a good match has a negative one.
-import arrays
 import ./alignment { Alignment, Group, Span }
 import ./corridor { Corridor, Point, margin }
 
@@ -92,7 +91,7 @@ fn all_costs(
       point = Point { row, column }
       if point != corridor.end {
         routes = choose(rows, point, corridor.end, match_cost, seam_cost)
-        rows[row].costs[column - columns.start] = arrays.map(routes, route => route.cost)
+        rows[row].costs[column - columns.start] = [routes[0].cost, routes[1].cost, routes[2].cost]
       }
     }
   }
