@@ -125,3 +125,10 @@ fn problems_near(
     .map(finding => (finding.group.original.start, finding.problem))
     .filter(((start, _)) => near.has(start))
 }
+
+test "figures that changed places between two rows of a table differ in both" {
+  original = document_in("en", "Repairs\t1,250\t310\nWages\t4,730\t580\nFuel\t920\t77")
+  translation = document_in("de", "Reparaturen\t4.730\t580\nLöhne\t1.250\t310\nDiesel\t920\t77")
+  expect described(original, translation).filter(finding => finding.has('/'))
+    == ["1,250 310 / 4.730 580", "4,730 580 / 1.250 310"]
+}
