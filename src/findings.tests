@@ -132,3 +132,46 @@ test "figures that changed places between two rows of a table differ in both" {
   expect described(original, translation).filter(finding => finding.has('/'))
     == ["1,250 310 / 4.730 580", "4,730 580 / 1.250 310"]
 }
+
+// A sentence for each entry, of lengths that vary, which ends with that entry.
+fn report(word: Str, entries: [Text], gap: Str) -> Text {
+  List.filled_by(entries.size, at => "{word.repeat(5 + at * 5 % 7)}{entries[at]}.").join(gap)
+}
+
+test "two sentences that have each other's figures both get a finding" (
+  place: u8,
+  distance: u8,
+  second_has_figure: Bool,
+  are_paragraphs: Bool,
+) {
+  set_time_limit(120s)
+  first = Int(place % 27)
+  second = first + 1 + distance % 3
+  var entries = List.filled_by(30, at => "{1001 + 37 * at}")
+  if not second_has_figure { entries[second] = "zero" }
+  var swapped = copy entries
+  swapped.swap(first, second)
+
+  gap = if are_paragraphs { "\n\n" } else { " " }
+  found = all_findings(
+    document_in("en", report("High ", entries, gap)),
+    document_in("de", report("Hoch ", swapped, gap)),
+  )
+  for at in [first, second] {
+    expect found.any(finding => finding.problem is not :weak(_) and finding.group.original.has(at))
+  }
+}
+
+test "a figure may move with its clause to the next sentence" {
+  original = document_in(
+    "en",
+    "The dyke at Torvik failed, and within 48 hours some 12,400 people had left their homes in "
+      + "Selby. Nobody died.",
+  )
+  translation = document_in(
+    "de",
+    "Der Deich bei Torvik brach. Binnen 48 Stunden verließen 12.400 Menschen ihre Häuser in Selby, "
+      + "doch niemand starb.",
+  )
+  expect all_findings(original, translation).all(finding => finding.problem is :weak(_))
+}
