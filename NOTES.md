@@ -16,6 +16,7 @@
 
 ## Other rules
 - A group has one sentence against up to four, two against two, or one alone. A passage that was moved shows as omitted in one place and added in another.
+- Two against two are taken as two matches if both texts start a paragraph between them, or if each pair is of like length. So figures that changed places are reported, and so are those of two such sentences that the translator put in the other order.
 - A passage, which is what's lit, is the least stretch that splits no group of any translation.
 - A paragraph whose first sentences are omitted, or are added, still counts as starting in the same place in both texts.
 - A sentence whose figure is simply missing on the other side is likelier to be shown as omitted than one whose figure is wrong.

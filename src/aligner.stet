@@ -47,9 +47,9 @@ pub fn align(original: [Sentence], translation: [Sentence]) -> Aligned {
   }
 
   fit = evidence.best_fit()
-  groups = fit.alignment.groups
-  doubts = List.filled_by(groups.size, at => evidence.doubt(groups, at, fit.ratio))
-  Aligned { alignment: fit.alignment, doubts }
+  found = evidence.paired_off(fit)
+  doubts = List.filled_by(found.groups.size, at => evidence.doubt(found.groups, at, fit.ratio))
+  Aligned { alignment: found, doubts }
 }
 
 fn are_close(ratio: F64, other: F64) -> Bool { (ratio / other).ln().abs() < 0.05 }
@@ -106,6 +106,48 @@ fn Evidence.fit(self, ratio: F64) -> Fit {
     point => @seam_cost(point),
   )
   Fit { ratio, alignment: found, cost }
+}
+
+// The search joins two sentences on each side if their figures have changed places, which would
+// hide just that mistake. This parts them again wherever they're two matches in every other way.
+fn Evidence.paired_off(self, fit: Fit) -> Alignment {
+  claim result.original_count == fit.alignment.original_count
+  claim result.translation_count == fit.alignment.translation_count
+
+  var parted = Alignment.new()
+  for at, group in fit.alignment.groups {
+    invariant parted.original_count == alignment.original_before(fit.alignment.groups, at)
+    invariant parted.translation_count == alignment.translation_before(fit.alignment.groups, at)
+
+    if @is_two_matches(group, fit.ratio) {
+      parted.add_group(1, 1)
+      parted.add_group(1, 1)
+    } else {
+      parted.add_group(group.original.size(), group.translation.size())
+    }
+  }
+
+  parted
+}
+
+fn Evidence.is_two_matches(self, group: Group, ratio: F64) -> Bool {
+  (original, translation) = (group.original, group.translation)
+  if original.size() != 2 or translation.size() != 2 { return false }
+
+  (row, column) = (original.start + 1, translation.start + 1)
+  if @original.breaks[row] and @translation.breaks[column] { return true }
+
+  halves = [
+    Group {
+      original: Span { ..original, end: row },
+      translation: Span { ..translation, end: column },
+    },
+    Group {
+      original: Span { ..original, start: row },
+      translation: Span { ..translation, start: column },
+    },
+  ]
+  not halves.any(half => @lengths_differ(half, ratio))
 }
 
 fn Evidence.doubt(self, groups: [Group], at: Size, ratio: F64) -> Doubt? {
