@@ -88,3 +88,8 @@ test "such a word counts even after digits that aren't a number in their notatio
   expect difference(german, figures_in("1.2 million", each("fr", "en"))).is_empty()
   expect not difference(german, figures_in(each("1.2 milliard", "1.2", "1 et 2"), "fr")).is_empty()
 }
+
+test "fractions that keep an English point differ if their values do" {
+  (german, french) = each(("0.05", "0.005"), ("1.05", "1.5"), ("2.0 Millionen", "2.0 milliards"))
+  expect not difference(figures_in(german, "de"), figures_in(french, "fr")).is_empty()
+}
