@@ -93,3 +93,20 @@ test "fractions that keep an English point differ if their values do" {
   (german, french) = each(("0.05", "0.005"), ("1.05", "1.5"), ("2.0 Millionen", "2.0 milliards"))
   expect not difference(figures_in(german, "de"), figures_in(french, "fr")).is_empty()
 }
+
+test "two numbers of different value never agree, even in a notation that neither language has" (
+  picks: (u8, u8),
+  words: (u8, u8),
+) {
+  (first_tag, second_tag, group, point) = each(("de", "fr", ",", "."), ("en", "zh", ".", ","))
+  whole = each("0", "7", "1{group}234")
+
+  // These are all different, and no scale turns one into another.
+  fractions = ["0", "5", "05", "005", "15", "105", "015"]
+  scales = ["", " mio", " mrd"]
+  first = "{whole}{point}{fractions[picks.0 % fractions.size]}{scales[words.0 % scales.size]}"
+  second = "{whole}{point}{fractions[picks.1 % fractions.size]}{scales[words.1 % scales.size]}"
+  are_zero = whole == "0" and picks.0 % fractions.size == 0 and picks.1 % fractions.size == 0
+  expect difference(figures_in(first, first_tag), figures_in(second, second_tag)).is_empty()
+    == (first == second or are_zero)
+}
