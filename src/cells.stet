@@ -66,8 +66,8 @@ fn figures_note(difference: Difference, notation: Notation) -> Text {
 fn listed(found: [Figure], notation: Notation) -> Text {
   texts = found.map(figure => match figure.reading {
     :number(value) => notation.format(value)
-    :compound(_) if figure.scale == 0 => figure.spelling
-    :compound(_) => "{figure.spelling} × {notation.format(Value(false, [1], figure.scale))}"
+    :compound(_, _) if figure.scale == 0 => figure.spelling
+    :compound(_, _) => "{figure.spelling} × {notation.format(Value(false, [1], figure.scale))}"
   })
 
   texts.join("; ")

@@ -55,7 +55,7 @@ spec fn times(found: [Figure], reading: Reading) -> Int {
 spec fn uses(reading: Reading, value: Value) -> Int {
   match reading {
     :number(own) => Int(own == value)
-    :compound(parts) => parts.count(part => part == value)
+    :compound(parts, _) => parts.count(part => part == value)
   }
 }
 
@@ -66,7 +66,7 @@ spec fn surplus(value: Value, ours: [Figure], theirs: [Figure]) -> Int {
 
 // Whether two figures are spelled alike, and at least one isn't a number in its notation.
 spec fn are_copies(a: Figure, b: Figure) -> Bool {
-  (a.reading is :compound(_) or b.reading is :compound(_))
+  (a.reading is :compound(_, _) or b.reading is :compound(_, _))
     and a.spelling == b.spelling
     and a.scale == b.scale
 }
@@ -99,7 +99,7 @@ spec fn numbers(found: [Figure], value: Value) -> Int {
 
 // Whether the figure is a compound, and there's a separate number for each of its parts.
 spec fn has_parts(found: [Figure], figure: Figure) -> Bool {
-  figure.reading is :compound(parts)
+  figure.reading is :compound(parts, _)
     and every part in parts { numbers(found, part) >= parts.count(each => each == part) }
 }
 
@@ -166,7 +166,7 @@ fn cancel_copies(edit ours: List<Figure>, edit theirs: List<Figure>) {
         == spelled(ours[..at], spelling) - spelled(old theirs, spelling)
     }
 
-    is_matched = figure.reading is :compound(_)
+    is_matched = figure.reading is :compound(_, _)
       and remove_first(
         edit theirs,
         other => other.spelling == figure.spelling and other.scale == figure.scale,
@@ -216,7 +216,7 @@ fn remove_parts(edit found: List<Figure>, figure: Figure) -> Bool {
     }
   }
 
-  :compound(parts) = figure.reading else return false
+  :compound(parts, _) = figure.reading else return false
   has_all = parts.all(
     part => found.count(other => other.reading is :number(own) and own == part)
       >= parts.count(each => each == part)

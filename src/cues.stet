@@ -112,7 +112,7 @@ fn cues_of(sentence: Sentence) -> List<(Cue, Kind)> {
   for figure in sentence.figures {
     digits = match figure.reading {
       :number(value) => value.digits
-      :compound(parts) => parts.flat_map(part => part.digits)
+      :compound(parts, _) => parts.flat_map(part => part.digits)
     }
 
     found.push((:figure(digits), :figure))

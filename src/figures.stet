@@ -6,8 +6,10 @@ import ./value { Digit, Value }
 
 pub type Reading =
   | number(Value)
-  // Digits and marks that aren't a number in this notation, such as 4.1.7 or 31.12.2026.
-  | compound(parts: List<Value>)
+  // Digits and marks that aren't a number in this notation, such as 4.1.7 or 31.12.2026. If the
+  // last mark could be another notation's decimal mark, `as_decimal` is the value that it gives.
+  // That tells 0.05 from 0.5, which have the same parts.
+  | compound(parts: List<Value>, as_decimal: Value?)
 
 // `start` and `end` are byte offsets in the sentence. `scale` is the power of ten of a word after
 // the figure, such as "million". The reading includes it, in a compound's last part.
@@ -16,7 +18,7 @@ pub data Figure { start: Size, end: Size, spelling: Text, scale: Int, reading: R
 pub fn Figure.without_scale(self) -> Figure {
   reading: Reading = match @reading {
     :number(value) => :number(scaled(value, -@scale))
-    :compound(parts) => compound(parts, -@scale)
+    :compound(parts, as_decimal) => compound(parts, as_decimal, -@scale)
   }
 
   Figure { ..self, scale: 0, reading }
@@ -26,9 +28,12 @@ fn scaled(value: Value, scale: Int) -> Value {
   Value(value.is_negative, value.digits, value.exponent + scale)
 }
 
-fn compound(parts: [Value], scale: Int) -> Reading {
+fn compound(parts: [Value], as_decimal: Value?, scale: Int) -> Reading {
   last = parts.size - 1
-  :compound(List.filled_by(parts.size, at => scaled(parts[at], if at == last { scale } else { 0 })))
+  :compound(
+    List.filled_by(parts.size, at => scaled(parts[at], if at == last { scale } else { 0 })),
+    as_decimal.map(value => scaled(value, scale)),
+  )
 }
 
 // Runs of digits, with one mark between each two.
@@ -105,11 +110,18 @@ fn Numeral.reading(self, is_negative: Bool, scale: Int, notation: Notation) -> R
   group_count = if has_fraction { @runs.size - 1 } else { @runs.size }
   if group_count > 1 and not @is_grouped(group_count, notation) {
     parts = List.filled_by(@runs.size, at => Value(is_negative and at == 0, @runs[at], 0))
-    return compound(parts, scale)
+    return compound(parts, @as_decimal(is_negative), scale)
   }
 
   places = if has_fraction { @runs[group_count].size } else { 0 }
   :number(Value(is_negative, @runs.flat_map(run => run), scale - places))
+}
+
+// A mark that's used twice, as in a date, is no decimal mark in any notation.
+fn Numeral.as_decimal(self, is_negative: Bool) -> Value? {
+  last = try @marks.last()
+  if @marks.count(mark => mark == last) > 1 { return none }
+  Value(is_negative, @runs.flat_map(run => run), -@runs[@marks.size].size)
 }
 
 // Whether the first `count` runs are the groups of one whole number.

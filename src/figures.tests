@@ -19,7 +19,7 @@ fn read(text: Str, sample: Str) -> Text {
   figures_in(text, sample)
     .map(figure => match figure.reading {
       :number(value) => shown(value)
-      :compound(parts) => parts.map(shown).join("|")
+      :compound(parts, _) => parts.map(shown).join("|")
     })
     .join(" ")
 }
