@@ -100,3 +100,13 @@ test "what a notation writes reads back the same" (
   expect figures_in(notation.format(number), sample).map(figure => figure.reading)
     == [:number(number)]
 }
+
+test "a minus sign counts after any punctuation and before any currency, but not in a range" {
+  (text, expected) = each(
+    ("a balance of -US$5", "-5"),
+    ("it read '-5'", "-5"),
+    ("2020年-2021年", "2020 2021"),
+    ("10−15 days", "10 15"),
+  )
+  expect read(text, english) == expected
+}
