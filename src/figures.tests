@@ -110,3 +110,25 @@ test "a minus sign counts after any punctuation and before any currency, but not
   )
   expect read(text, english) == expected
 }
+
+test "a dash is a minus sign wherever it isn't joined to a word or a number" (picks: (u8, u8, u8)) {
+  contexts = ["", "at ", "为", "为“"].map(text => Text(text))
+    + `([{;,:/=|—≤≥`.char_list().map(mark => "a{mark}")
+    + `'"‘‚“”„«»*_`.char_list().map(quote => "a {quote}")
+  currencies = ["", "$", "€ ", "US$", "R$\u{a0}", "EUR ", "CHF"]
+  dashes = ["-", "–", "‑", "‐", "−", "－"]
+  context = contexts[picks.0 % contexts.size]
+  amount = "{currencies[picks.1 % currencies.size]}5"
+  expect read("{context}{dashes[picks.2 % dashes.size]}{amount}", english) == "-5"
+  expect read("{context}{amount}", english) == "5"
+}
+
+test "a dash that's joined to a number, even by its unit, makes a range" {
+  unit = each("", ".", "%", " %", "°", "'", "\"", "€", " €", "％", "-")
+  expect read("3{unit}{each("-", "–", "−", "－")}{each("", "$", "EUR ")}5", english) == "3 5"
+}
+
+test "a dash that's joined to a word or a plus sign is no minus sign" {
+  before = each("COVID", "„COVID“", "\"COVID\"", "**COVID**", "3 km", "3年", "+", "+/")
+  expect read("{before}{each("-", "–", "－")}19", english).words().last() == "19"
+}
