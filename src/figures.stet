@@ -4,6 +4,11 @@ import ./language { Language }
 import ./notation { Notation, plain_mark }
 import ./value { Digit, Value }
 
+const quotation_marks = `"'“”„‘’‚«»‹›*_`
+const opening_marks = `([{=<>≤≥:;,/~≈|±+–—…`
+const wide_units = "年月日時时分歳岁百千万億亿円元人度％"
+const currency_codes = "EUR USD GBP CHF JPY CNY RMB CAD AUD SEK NOK DKK PLN RUB BRL MXN INR"
+
 pub type Reading =
   | number(Value)
   // Digits and marks that aren't a number in this notation, such as 4.1.7 or 31.12.2026. If the
@@ -165,33 +170,50 @@ fn next_word(text: Str) -> (Text, Str) {
   (unicode.lower(word), rest[word.size..])
 }
 
-// Returns where the minus sign is, if `before` ends with one, as in -5 or -$5. The dash in 10-15 or
-// COVID-19 isn't one.
+// Returns where the minus sign is, if `before` ends with one, as in -5 or -US$5. The dash in 10-15,
+// COVID-19 or +/-5 isn't one.
 fn minus_sign(before: Str) -> Size? {
-  (rest, dash) = try split_last(unicode.split_suffix_where(before, is_currency).0)
-  if dash == '−' or (dash is '-' | '–' | '‑' | '－' and is_opening(rest)) {
-    rest.size
-  } else {
-    none
-  }
+  (rest, dash) = try split_last(before_currency(before) else before)
+  if dash is not '−' | '-' | '‐' | '‑' | '–' | '－' { return none }
+  if rest.ends_with("+") or rest.ends_with("+/") { return none }
+
+  // A typeset minus sign never joins a word to a number, so it counts in 1e−5.
+  is_typeset = dash == '−' and split_last(rest) is some((_, c)) and unicode.is_letter(c)
+  if is_typeset or is_opening(rest) { rest.size } else { none }
 }
 
 // Whether a number could begin after `before`, and not just carry on a word or a range.
 fn is_opening(before: Str) -> Bool {
-  (rest, c) = split_last(before) else return true
-  if c.is_space() { return true }
+  // A mark that opens a quotation in one language closes it in another, so what's before it
+  // decides.
+  (unquoted, _) = unicode.split_suffix_where(before, c => quotation_marks.chars.has(c))
+  (_, last) = split_last(unquoted) else return true
+  if last.is_space() { return true }
 
   // $-5 is negative, but 5 €-10 € is a range.
-  if is_currency(c) {
-    return not (split_last(unicode.trim(rest)) is some((_, last)) and unicode.is_digit(last))
+  if before_currency(unquoted) is some(earlier) {
+    return not ends_with_digit(unicode.trim(earlier))
   }
 
-  // Wide characters belong to scripts that don't put spaces between words.
-  c is '(' | '[' | '"' | '“' | '„' | '«' | '=' | '<' | '>' | ':' | '~' | '≈' | '|' | '*' | '±' | '+'
-    or (unicode.char_width(c) == 2 and not unicode.is_digit(c))
+  // Wide characters belong to scripts that don't put spaces between words, but 3年-5年 is a range.
+  (before_unit, _) = unicode.split_suffix_where(unquoted, c => wide_units.chars.has(c))
+  opening_marks.chars.has(last)
+    or (unicode.char_width(last) == 2 and not ends_with_digit(before_unit))
+}
+
+// Returns the text before the currency, if `text` ends with one such as "€", "US$" or "EUR ".
+fn before_currency(text: Str) -> Str? {
+  (unspaced, gap) = try split_last(text)
+  (rest, word) = unicode.split_suffix_where(
+    if plain_mark(gap) == ' ' { unspaced } else { text },
+    c => c is 'A'..='Z' or is_currency(c),
+  )
+  if word.chars.any(is_currency) or currency_codes.words().has(word) { rest } else { none }
 }
 
 fn is_currency(c: Char) -> Bool { c is '$' | '£' | '¥' | '\u{20a0}'..='\u{20cf}' }
+
+fn ends_with_digit(text: Str) -> Bool { split_last(text) is some((_, c)) and unicode.is_digit(c) }
 
 fn split_last(text: Str) -> (Str, Char)? {
   last = try text.last_bytes(4).chars.last()
