@@ -110,3 +110,15 @@ test "two numbers of different value never agree, even in a notation that neithe
   expect difference(figures_in(first, first_tag), figures_in(second, second_tag)).is_empty()
     == (first == second or are_zero)
 }
+
+test "a sum is read whole, however its language usually writes it" {
+  (english, text, tag) = each(
+    ("50 million", "5千万元", "zh"),
+    ("12,000", "1万2000人", "ja"),
+    ("1.2 trillion", "1,2 Bio. Euro", "de"),
+    ("1.2 trillion", "1,2 триллиона", "ru"),
+    ("EUR 5m", "5 Mio. EUR", "de"),
+    ("In 2020 millions fled", "2020 flohen Millionen", "de"),
+  )
+  expect difference(figures_in(english, "en"), figures_in(text, tag)).is_empty()
+}
