@@ -132,3 +132,54 @@ test "a dash that's joined to a word or a plus sign is no minus sign" {
   before = each("COVID", "„COVID“", "\"COVID\"", "**COVID**", "3 km", "3年", "+", "+/")
   expect read("{before}{each("-", "–", "－")}19", english).words().last() == "19"
 }
+
+fn readings_in(text: Str, tag: Str) -> List<Reading> {
+  find(text, Language.find(tag) else panic("unknown language")).map(figure => figure.reading)
+}
+
+test "every built-in language has its thousand, million, billion and trillion" {
+  (tag, sums) = each(
+    ("en", "2 thousand, $2k; 2 million, 2mn, EUR 2m, € 2m; 2 billion, 2bn, $2B; 2 trillion, $2tn"),
+    ("de", "2 Tausend, 2 Tsd.; 2 Millionen, 2 Mio.; 2 Milliarden, 2 Mrd.; 2 Billionen, 2 Bio."),
+    ("fr", "2 mille, 2 k€; 2 millions, 2 M€, 2 M €, 2 M EUR; 2 milliards, 2 Md€; 2 billions"),
+    ("es", "2 mil; 2 millones; 2 mil millones, 2 millardos; 2 billones"),
+    ("it", "2 mila, 2mila; 2 milioni, 2 mln; 2 miliardi, 2 mld; 2 mila miliardi, 2 bilioni"),
+    ("pt", "2 mil; 2 milhões; 2 mil milhões, 2 bilhões; 2 biliões, 2 trilhões"),
+    ("nl", "2 duizend; 2 miljoen; 2 miljard; 2 biljoen"),
+    ("pl", "2 tysiące, 2 tysiącach; 2 miliony, 2 milionami; 2 miliardom; 2 biliony, 2 bln"),
+    ("sv", "2 tusen; 2 miljoner; 2 miljarder, 2 mdr; 2 biljoner"),
+    ("ru", "2 тысячи, 2 тысячам; 2 миллиона, 2 миллионах; 2 миллиардами; 2 триллиона, 2 трлн"),
+    ("ja", "2千; 200万, 2百万; 20億; 2兆"),
+    ("zh", "2千; 200万, 2百万; 20亿; 2万亿"),
+  )
+  for at, spellings in sums.split(';').list() {
+    for text in spellings.split(',') {
+      expect (text, readings_in(text, tag)) == (text, [:number(Value(false, [2], 3 * (at + 1)))])
+    }
+  }
+}
+
+test "a word that only looks like one of those leaves a figure as it is" {
+  (text, tag) = each(
+    ("2 millions", "en"),
+    ("2 m", "en"),
+    ("2b", "en"),
+    ("2 Bio-Läden", "de"),
+    ("2 миллионера", "ru"),
+    ("2千米", "zh"),
+    ("2千瓦", "zh"),
+    ("2百分点", "zh"),
+  )
+  expect readings_in(text, tag) == [:number(Value(false, [2], 0))]
+}
+
+test "a number that's written in myriads has the value of all of its pieces" (whole: u32) {
+  var text = ""
+  for (unit, word) in [(100_000_000, "億"), (10_000, "万"), (1, "")] {
+    count = Int(whole) / unit % 10_000
+    if count > 0 or (unit == 1 and text == "") { text.add("{count}{word}") }
+  }
+
+  expect readings_in("約{text}人", each("ja", "zh")) == readings_in("{whole}", "en")
+  expect readings_in("-{text}", "ja") == readings_in("-{whole}", "en")
+}
