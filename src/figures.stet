@@ -9,6 +9,9 @@ const opening_marks = `([{=<>≤≥:;,/~≈|±+–—…`
 const wide_units = "年月日時时分歳岁百千万億亿円元人度％"
 const currency_codes = "EUR USD GBP CHF JPY CNY RMB CAD AUD SEK NOK DKK PLN RUB BRL MXN INR"
 
+// These only begin like a word for a scale. 千米 is a kilometre.
+const not_scales = "千米 千克 千瓦 千卡 千焦 千伏 千赫 千帕 千分 百分 百帕 Bio-"
+
 pub type Reading =
   | number(Value)
   // Digits and marks that aren't a number in this notation, such as 4.1.7 or 31.12.2026. If the
@@ -57,16 +60,43 @@ pub fn find(text: Str, language: Language) -> List<Figure> {
     done = text.size - rest.size
     minus = minus_sign(text[..at])
     scale = scale_between(text[..at], rest, language)
-    figures.push(Figure {
+    figure = Figure {
       start: minus else at,
       end: done,
       spelling: if minus is none { text[at..done] } else { "-{text[at..done]}" },
       scale,
       reading: numeral.reading(minus is not none, scale, notation),
-    })
+    }
+
+    if figures.last() is some(high) and joined_by_myriads(high, figure, text) is some(whole) {
+      figures[figures.size - 1] = whole
+    } else {
+      figures.push(figure)
+    }
   }
 
   figures
+}
+
+// Chinese and Japanese write 12,000 as 1万2000. Returns none if these aren't two such pieces.
+fn joined_by_myriads(high: Figure, low: Figure, text: Str) -> Figure? {
+  word = text[high.end..low.start]
+  if high.scale == 0
+      or not word.chars.all(c => c is '百' | '千' | '万' | '萬' | '亿' | '億' | '兆') {
+    return none
+  }
+
+  (:number(upper), :number(lower)) = (high.reading, low.reading) else return none
+  if lower.is_negative { return none }
+
+  zeros = try Size.of(upper.exponent - lower.exponent - lower.digits.size)
+  digits = upper.digits + List<Digit>.filled(zeros, 0) + lower.digits
+  Figure {
+    ..low,
+    start: high.start,
+    spelling: "{high.spelling}{word}{low.spelling}",
+    reading: :number(Value(upper.is_negative, digits, lower.exponent)),
+  }
 }
 
 // Whether `c`, at `at`, begins a number such as .5, which has no digit before its decimal mark.
@@ -144,11 +174,12 @@ fn scale_between(before: Str, after: Str, language: Language) -> Int {
     (word, later) = next_word(rest)
 
     // One letter is only a scale in a sum of money, as in $5m or 5 M€. Elsewhere it's a unit.
-    is_money =
-      [split_last(before)?.1, later.chars.first()].any(c => c is some(sign) and is_currency(sign))
-    if is_money and scale == 0 and word is "k" | "m" {
-      return if word == "k" { 3 } else { 6 }
+    if scale == 0 and ["k", "m", "b"].find(word) is some(at) {
+      is_money = before_currency(before) is not none or starts_with_currency(after_gap(later))
+      return if is_money { 3 * (at + 1) } else { 0 }
     }
+
+    if not_scales.words().any(other => after_gap(rest).starts_with(other)) { return scale }
 
     scale += language.scale_of(word) else return scale
     rest = later
@@ -158,8 +189,7 @@ fn scale_between(before: Str, after: Str, language: Language) -> Int {
 // Returns the word that follows at most one space or hyphen, in lower case, and the text after it.
 // A Chinese or Japanese character is a word by itself.
 fn next_word(text: Str) -> (Text, Str) {
-  gap = text.chars.first() else return ("", text)
-  rest = if plain_mark(gap) is ' ' | '-' { text[gap.utf8_size()..] } else { text }
+  rest = after_gap(text)
   first = unicode.first_graphemes(rest, 1)
   word = if unicode.display_width(first) == 2 {
     first
@@ -168,6 +198,11 @@ fn next_word(text: Str) -> (Text, Str) {
   }
 
   (unicode.lower(word), rest[word.size..])
+}
+
+fn after_gap(text: Str) -> Str {
+  gap = text.chars.first() else return text
+  if plain_mark(gap) is ' ' | '-' { text[gap.utf8_size()..] } else { text }
 }
 
 // Returns where the minus sign is, if `before` ends with one, as in -5 or -US$5. The dash in 10-15,
@@ -206,12 +241,21 @@ fn before_currency(text: Str) -> Str? {
   (unspaced, gap) = try split_last(text)
   (rest, word) = unicode.split_suffix_where(
     if plain_mark(gap) == ' ' { unspaced } else { text },
-    c => c is 'A'..='Z' or is_currency(c),
+    spells_currency,
   )
-  if word.chars.any(is_currency) or currency_codes.words().has(word) { rest } else { none }
+  if is_currency(word) { rest } else { none }
 }
 
-fn is_currency(c: Char) -> Bool { c is '$' | '£' | '¥' | '\u{20a0}'..='\u{20cf}' }
+fn starts_with_currency(text: Str) -> Bool {
+  is_currency(unicode.split_prefix_where(text, spells_currency).0)
+}
+
+fn is_currency(word: Str) -> Bool {
+  word.chars.any(is_currency_sign) or currency_codes.words().has(word)
+}
+
+fn spells_currency(c: Char) -> Bool { c is 'A'..='Z' or is_currency_sign(c) }
+fn is_currency_sign(c: Char) -> Bool { c is '$' | '£' | '¥' | '\u{20a0}'..='\u{20cf}' }
 
 fn ends_with_digit(text: Str) -> Bool { split_last(text) is some((_, c)) and unicode.is_digit(c) }
 

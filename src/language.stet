@@ -39,35 +39,49 @@ pub fn Language.has_dotted_ordinals(self) -> Bool { @base == :de }
 pub fn Language.knows_scales(self) -> Bool { @base is not none }
 
 // The power of ten that a word stands for after a figure. `word` is in lower case.
-pub fn Language.scale_of(self, word: Str) -> Int? { power_of_ten(try @base, word) }
+pub fn Language.scale_of(self, word: Str) -> Int? {
+  base = try @base
+  if base is :pl | :ru {
+    for ending in case_endings.words() {
+      if power_of_ten(base, word.trim_suffix(ending)) is some(power) { return power }
+    }
+  }
+
+  power_of_ten(base, word)
+}
+
+// Polish and Russian decline these words, so the table has their stems.
+const case_endings = "a e u y ie em om ów ami ach а е и у ей ом ов ам ами ах"
 
 // A language is only named where the word means something else in another.
 table power_of_ten(language: BuiltIn, word: Str) -> Int? {
-  _          | "百"                                     => 2
+  _          | "百"                              => 2
   _          | "thousand" or "tausend" or "tsd" or "mille" or "mila" => 3
-  _          | "duizend" or "tusen" or "tys" or "tysiąca" or "tysiące" or "tysięcy" => 3
-  _          | "тыс" or "тысяч" or "тысяча" or "тысячи" => 3
-  :ja        | "千"                                     => 3
-  :es or :pt | "mil"                                    => 3
-  _          | "万" or "萬"                             => 4
-  _          | "million" or "millions" or "millionen" or "mio" or "mln" => 6
+  _          | "duizend" or "tusen" or "tys" or "tysiąc" or "tysięcy" => 3
+  _          | "тыс" or "тысяч" or "千"          => 3
+  :es or :pt | "mil"                             => 3
+  _          | "万" or "萬"                      => 4
+  :en        | "mn"                              => 6
+  :fr        | "millions"                        => 6
+  _          | "million" or "millionen" or "mio" or "mln" => 6
   _          | "millón" or "millones" or "milione" or "milioni" => 6
   _          | "milhão" or "milhões" or "miljoen" or "miljon" or "miljoner" => 6
-  _          | "milion" or "miliona" or "miliony" or "milionów" => 6
-  _          | "млн" or "миллион" or "миллиона" or "миллионов" => 6
-  _          | "亿" or "億"                             => 8
-  :en        | "billion" or "bn"                        => 9
-  :fr        | "md" or "mds"                            => 9
+  _          | "milion" or "млн" or "миллион"    => 6
+  _          | "亿" or "億"                      => 8
+  :en        | "billion" or "bn" or "bln"        => 9
+  :fr        | "md" or "mds"                     => 9
+  :sv        | "mdr"                             => 9
   _          | "milliard" or "milliards" or "milliarde" or "milliarden" or "mrd" => 9
   _          | "miliardo" or "miliardi" or "bilhão" or "bilhões" => 9
-  _          | "miljard" or "miljarder" or "mld"        => 9
-  _          | "miliard" or "miliarda" or "miliardy" or "miliardów" => 9
-  _          | "млрд" or "миллиард" or "миллиарда" or "миллиардов" => 9
-  :en        | "trillion"                               => 12
-  :de or :fr | "billion" or "billionen" or "billions"   => 12
+  _          | "miljard" or "miljarder" or "mld" or "millardo" or "millardos" => 9
+  _          | "miliard" or "млрд" or "миллиард" => 9
+  :en        | "trillion" or "tn" or "trn"       => 12
+  :de        | "billion" or "billionen" or "bio" => 12
+  :fr        | "billion" or "billions"           => 12
   _          | "billón" or "billones" or "bilião" or "biliões" => 12
   _          | "trilhão" or "trilhões" or "biljoen" or "biljon" or "biljoner" => 12
-  :pl or :ru | "bln" or "трлн"                          => 12
-  :ja        | "兆"                                     => 12
-  _          | _                                        => none
+  _          | "bilione" or "bilioni" or "bilion" or "триллион" => 12
+  :pl or :ru | "bln" or "трлн"                   => 12
+  :ja        | "兆"                              => 12
+  _          | _                                 => none
 }
