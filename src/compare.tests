@@ -122,3 +122,9 @@ test "a sum is read whole, however its language usually writes it" {
   )
   expect difference(figures_in(english, "en"), figures_in(text, tag)).is_empty()
 }
+
+test "a typeset power, fraction or point is part of the value" {
+  expect compared("10⁶ m³ in 1½ hours", "10⁵ m³ in 1¼ Stunden") == ("10⁶ 1½", "10⁵ 1¼")
+  expect compared("1½ hours", "1,5 Stunden") == ("", "")
+  expect difference(figures_in("3.5", "en"), figures_in("３．５", "ja")).is_empty()
+}
