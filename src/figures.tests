@@ -183,3 +183,37 @@ test "a number that's written in myriads has the value of all of its pieces" (wh
   expect readings_in("約{text}人", each("ja", "zh")) == readings_in("{whole}", "en")
   expect readings_in("-{text}", "ja") == readings_in("-{whole}", "en")
 }
+
+// Writes each character of `plain` as the one in the same place in `typeset`.
+fn respelled(text: Str, plain: Str, typeset: Str) -> Text {
+  var changed = Text(text)
+  for at, c in plain.char_list() {
+    changed = changed.replace("{c}", "{typeset.char_list()[at]}")
+  }
+
+  changed
+}
+
+test "a number in wide characters has its usual value" (whole: i32, fraction: u8) {
+  text = "{Int(whole).with_commas()}.{fraction}"
+  expect read(respelled(text, "0123456789,.-", "０１２３４５６７８９，．－"), english)
+    == read(text, english)
+
+  // Between narrow digits, a wide comma is punctuation.
+  expect read("{fraction}，200", english) == "{fraction} 200"
+}
+
+test "a power of ten has its value, and a footnote's mark has none" (power: i8) {
+  raised = respelled("{power}", "0123456789-", "⁰¹²³⁴⁵⁶⁷⁸⁹⁻")
+  expect readings_in("10{raised}", "en") == [:number(Value(false, [1], power))]
+  text = each("2010", "1.10", "10 m")
+  expect read("{text}{raised}", english) == read(text, english)
+}
+
+test "a fraction's sign has the value of its decimals" (whole: i32) {
+  eighths = each(1..=7)
+  sign = "⅛¼⅜½⅝¾⅞".char_list()[eighths - 1]
+  digits = Int(whole).with_commas()
+  expect read("{digits.replace(",", ".")}{each("", " ")}{sign} und {sign}", german)
+    == read("{digits}.{eighths * 125} and 0.{eighths * 125}", english)
+}
