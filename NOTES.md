@@ -29,6 +29,7 @@
 - A dash right before a number or its currency is a minus sign, unless it's joined to a word, a number or a plus sign before it. A typeset − counts after a word too.
 - Digits that aren't a number in their notation, such as 3.2 or 31.12.2026 in German, agree with the same spelling, with other such digits that have the same parts in the same order (1.5.2026 and 01.05.2026), or with their parts as separate numbers. Each uses up one copy, or one number for each part. Two that could be fractions also need the same value, so 1.05 differs from 1.5, even as dates with no year.
 - A word such as "million" after a figure is part of its value if both languages are built in, so "1.2 billion" agrees with "1.200 millones" and not with "1,2 Billionen". After digits that aren't a number, it goes with the last part. The letters k, m and b only count beside a currency, and 1万2000 is one number.
+- A power of ten such as 10⁶ is a number, and so are the signs for halves, quarters and eighths. Other raised digits and fraction signs, as in m², a footnote's mark or ⅓, aren't compared.
 - A note gives both sides' values in the translation's notation.
 - Jumps don't wrap around. A run of omitted or of added sentences is one stop, and counts as one finding.
 - Where findings share a column of the overview, it shows the first of: omitted, added, figures, weak.

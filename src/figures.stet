@@ -4,6 +4,7 @@ import ./language { Language }
 import ./notation { Notation, plain_mark }
 import ./value { Digit, Value }
 
+const raised_digits: [Char] = ['⁰', '¹', '²', '³', '⁴', '⁵', '⁶', '⁷', '⁸', '⁹']
 const quotation_marks = `"'“”„‘’‚«»‹›*_`
 const opening_marks = `([{=<>≤≥:;,/~≈|±+–—…`
 const wide_units = "年月日時时分歳岁百千万億亿円元人度％"
@@ -44,14 +45,17 @@ fn compound(parts: [Value], as_decimal: Value?, scale: Int) -> Reading {
   )
 }
 
-// Runs of digits, with one mark between each two.
-type Numeral { runs: List<List<Digit>> = [], marks: List<Char> = [] }
+// Runs of digits, with one mark between each two, times ten to the power of `exponent`.
+type Numeral { runs: List<List<Digit>> = [], marks: List<Char> = [], exponent: Int = 0 }
 
 pub fn find(text: Str, language: Language) -> List<Figure> {
   notation = language.notation
   var figures = List<Figure>(), done: Size = 0
   for (at, c) in unicode.char_indices(text) {
-    if at < done or not (unicode.is_digit(c) or is_bare_fraction(text, at, c, notation)) {
+    if at < done { continue }
+    if not (unicode.is_digit(c)
+        or decimals_of(c) is not none
+        or is_bare_fraction(text, at, c, notation)) {
       continue
     }
 
@@ -109,18 +113,74 @@ fn is_bare_fraction(text: Str, at: Size, c: Char, notation: Notation) -> Bool {
 fn leading_digits(text: Str) -> Str { unicode.split_prefix_where(text, unicode.is_digit).0 }
 
 fn take_numeral(edit rest: Str, notation: Notation) -> Numeral {
+  if take_power_of_ten(edit rest) is some(exponent) { return Numeral { runs: [[1]], exponent } }
+
   var numeral = Numeral {}
   loop {
     run = leading_digits(rest)
     numeral.runs.push(run.char_list().map(digit_value))
     rest = rest[run.size..]
 
-    mark = rest.chars.first() else return numeral
-    after = rest[mark.utf8_size()..]
+    if take_fraction(edit rest) is some(decimals) {
+      numeral.marks.push(notation.decimal_mark)
+      numeral.runs.push(decimals)
+      return numeral
+    }
+
+    next = rest.chars.first() else return numeral
+    after = rest[next.utf8_size()..]
+
+    // After narrow digits, a wide comma is just Chinese punctuation.
+    mark = if run.chars.last() is some('０'..='９') { narrow_mark(next) } else { next }
     if not numeral.continues(mark, leading_digits(after).char_count(), notation) { return numeral }
     numeral.marks.push(mark)
     rest = after
   }
+}
+
+fn narrow_mark(c: Char) -> Char {
+  if c == '．' { '.' } else if c == '，' { ',' } else { c }
+}
+
+// Returns the exponent of a power such as 10⁻⁶. After any other number, raised digits are taken for
+// a footnote's mark.
+fn take_power_of_ten(edit rest: Str) -> Int? {
+  raised = try rest.strip_prefix("10")
+  (digits, after) = unicode.split_prefix_where(raised.trim_prefix("⁻"), is_raised_digit)
+
+  // A note writes the value out, which a longer exponent would make too large for memory.
+  if not (1 <= digits.char_count() <= 3) { return none }
+
+  var exponent = 0
+  for c in digits.chars {
+    exponent = exponent * 10 + (raised_digits.find(c) else panic("not a raised digit"))
+  }
+
+  rest = after
+  if raised.starts_with("⁻") { -exponent } else { exponent }
+}
+
+pub fn is_raised_digit(c: Char) -> Bool { raised_digits.has(c) }
+
+// Returns the decimals of a sign such as ½, which may follow a space.
+fn take_fraction(edit rest: Str) -> List<Digit>? {
+  first = try rest.chars.first()
+  from_sign = if plain_mark(first) == ' ' { rest[first.utf8_size()..] } else { rest }
+  sign = try from_sign.chars.first()
+  decimals = try decimals_of(sign)
+  rest = from_sign[sign.utf8_size()..]
+  decimals.char_list().map(digit_value)
+}
+
+table decimals_of(sign: Char) -> Str? {
+  '⅛'  => "125"
+  '¼'  => "25"
+  '⅜'  => "375"
+  '½'  => "5"
+  '⅝'  => "625"
+  '¾'  => "75"
+  '⅞'  => "875"
+  else => none
 }
 
 fn digit_value(c: Char) -> Digit { unicode.digit_value(c) else panic("a digit has no value") }
@@ -149,7 +209,7 @@ fn Numeral.reading(self, is_negative: Bool, scale: Int, notation: Notation) -> R
   }
 
   places = if has_fraction { @runs[group_count].size } else { 0 }
-  :number(Value(is_negative, @runs.flat_map(run => run), scale - places))
+  :number(Value(is_negative, @runs.flat_map(run => run), @exponent + scale - places))
 }
 
 // A mark that's used twice, as in a date, is no decimal mark in any notation.
