@@ -93,3 +93,9 @@ test "no text is lost or repeated" (picks: List<u8>, extra: Text) {
   joined = sentences.map(sentence => sentence.text).join("")
   expect unicode.words(joined).join("") == unicode.words(text).join("")
 }
+
+test "a sentence ends after a contraction, a unit or a footnote's mark, and not inside a date" {
+  expect split("It didn't. It rose 5 m. It ended.[1] It fell.¹ Good.")
+    == "¶It didn't.|It rose 5 m.|It ended.[1]|It fell.¹|Good."
+  expect split("Vom 14.–19. März regnete es.", "de") == "¶Vom 14.–19. März regnete es."
+}
