@@ -99,3 +99,17 @@ test "a sentence ends after a contraction, a unit or a footnote's mark, and not 
     == "¶It didn't.|It rose 5 m.|It ended.[1]|It fell.¹|Good."
   expect split("Vom 14.–19. März regnete es.", "de") == "¶Vom 14.–19. März regnete es."
 }
+
+test "any run of sentences is split into just those sentences" (picks: List<u8>) {
+  (tag, endings) = each(
+    ("en", "rained|didn't|was the city’s|rose 5 m|was 30 °C|blew at 80 km/h|hit J. Amaral"),
+    ("de", "war am 14.–19. März|kam (4. Mai) an|kam am\u{a0}3. Mai|war COVID-19|war 2020/21"),
+    ("de", "wog 5\u{a0}t|kostete 5 Tsd. Euro|war 2020 z. B. Regen|kam am 1./2. Mai"),
+    ("fr", "fit 212 mm|vint à 4 h|vit MM. Amaral et Okafor|vint d'A. Amaral|vit en 2020 M. Amaral"),
+  )
+  bodies = endings.split('|').list()
+  marks = ["", "", "¹²", "[3]", "[^4]", "[5, 6][7]", "”¹"]
+  sentences =
+    picks.map(pick => "Xy {bodies[pick % bodies.size]}.{marks[pick / bodies.size % marks.size]}")
+  expect read(sentences.join(" "), tag).map(sentence => sentence.text) == sentences
+}
