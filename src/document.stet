@@ -116,7 +116,7 @@ fn possible_ends(paragraph: Str) -> List<Size> {
 
     // Chinese and Japanese stops are wide, and need no space after them.
     is_wide = unicode.char_width(stop) == 2
-    rest = after_closing_marks(from_stop, is_wide)
+    rest = after_footnote_marks(after_closing_marks(from_stop, is_wide))
     (gap, next) = unicode.split_prefix_where(rest, c => c.is_space())
     if is_wide or (gap != "" and not starts_in_lower_case(next)) {
       ends.push(paragraph.size - rest.size)
@@ -144,6 +144,18 @@ fn after_closing_marks(text: Str, is_wide: Bool) -> Str {
   }
 }
 
+// Skips marks such as ¹, [2], [^3] and [4, 5].
+fn after_footnote_marks(text: Str) -> Str {
+  var rest = unicode.split_prefix_where(text, figures.is_raised_digit).1
+  while rest.strip_prefix("[") is some(inside) {
+    (_, end) =
+      unicode.split_prefix_where(inside, c => c.is_digit() or c is '^' | ',' | ' ' | '-' | '–')
+    rest = end.strip_prefix("]") else return rest
+  }
+
+  rest
+}
+
 fn starts_in_lower_case(text: Str) -> Bool {
   text.chars.first() is some(first) and unicode.is_lower(first)
 }
@@ -155,8 +167,23 @@ fn is_complete(text: Str, language: Language) -> Bool {
 
   (before, word) = unicode.split_suffix_where(body, c => unicode.is_letter(c) or c.is_digit())
   if word.to_u64() is not none {
-    return not (language.has_dotted_ordinals() and word.size <= 2 and before.ends_with(" "))
+    return not (language.has_dotted_ordinals() and word.size <= 2 and may_precede_ordinal(before))
   }
 
-  word.char_count() != 1 and not language.is_abbreviation(unicode.lower(word))
+  is_contraction = (before.ends_with("'") or before.ends_with("’")) and word is "s" | "t" | "d"
+  is_contraction
+    or is_unit(before, word)
+    or (word.char_count() != 1 and not language.is_abbreviation(unicode.lower(word)))
+}
+
+// An ordinal starts a word, or follows another as in "14.–19. März".
+fn may_precede_ordinal(before: Str) -> Bool {
+  (_, gap) = unicode.split_suffix_where(before, c => c.is_space() or c == '(')
+  gap != "" or [".–", ".-", "./"].any(link => before.ends_with(link))
+}
+
+// Whether `word` is a unit, though it looks like an initial or an abbreviation.
+fn is_unit(before: Str, word: Str) -> Bool {
+  (_, last) = unicode.split_suffix_where(unicode.trim(before), c => c.is_digit() or c == '/')
+  before.ends_with("°") or (last != "" and word is "m" | "mm" | "g" | "t" | "l" | "h" | "s" | "м")
 }

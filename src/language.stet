@@ -4,7 +4,7 @@ import ./notation { Notation }
 // An abbreviation of one letter needn't be listed, and nor need one that a small letter follows.
 table BuiltIn | sample: Str   | abbreviations: Str {
   en          | "1,234.5"     | "mr mrs ms dr prof st no nos fig art para vol pp approx ca cf vs"
-  de          | "1 234.567,8" | "dr prof st nr abb tab abs art bd ca rd vgl bzw ggf inkl sog mio mrd"
+  de          | "1 234.567,8" | "dr prof st nr abb tab abs art bd ca rd vgl bzw ggf inkl sog tsd mio mrd bio"
   fr          | "1 234,5"     | "mm mme dr pr st fig art vol pp env cf chap ex"
   es          | "1 234.567,8" | "sr sra dr dra núm fig art vol pág págs aprox ej"
   it          | "1 234.567,8" | "sig dott prof fig art vol pag ca cfr es"
