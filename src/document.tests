@@ -113,3 +113,11 @@ test "any run of sentences is split into just those sentences" (picks: List<u8>)
     picks.map(pick => "Xy {bodies[pick % bodies.size]}.{marks[pick / bodies.size % marks.size]}")
   expect read(sentences.join(" "), tag).map(sentence => sentence.text) == sentences
 }
+
+test "a list with dashes, and a table that's lined up with spaces, keep their lines apart" {
+  line = each(
+    "– la réparation de la digue le long du fleuve ;\n",
+    "Réparation de la digue et des pompes    1 250    310\n",
+  )
+  expect read(line.repeat(6), "fr").size == 6
+}
