@@ -121,3 +121,44 @@ test "a list with dashes, and a table that's lined up with spaces, keep their li
   )
   expect read(line.repeat(6), "fr").size == 6
 }
+
+test "a list has a paragraph for each item, whatever its bullet and however it's wrapped" (
+  picks: List<u8>,
+) {
+  bullet = "-*•–—·◦▪‣●■\u{f0b7}".char_list()[each(0..12)]
+  (gap, end) = each((" ", ";"), ("\t", ","), ("\u{a0}", "."), ("   ", ""))
+  items = picks.first_items(6).map(pick => {
+    second_line = if pick % 2 == 0 {
+      ""
+    } else {
+      "\n  and the pumps at the bridge in the lower town"
+    }
+
+    "{bullet}{gap}the repair of the dyke along the river bank{second_line}{end}"
+  })
+
+  sentences = read(items.join("\n"))
+  expect sentences.all(sentence => sentence.starts_paragraph)
+  expect sentences.map(sentence => sentence.text.words().list().join(" "))
+    == items.map(item => item.words().list().join(" "))
+}
+
+test "a table has a paragraph for each row, however its columns are parted" (amounts: List<i32>) {
+  (gap, unit) = (each("\t", "  ", "      "), each("", " %", " EUR"))
+  rows = amounts.map(amount => "Repairs to the dyke and to the pumping station{gap}{amount}{unit}")
+  expect read(rows.join("\n")).size == rows.size
+}
+
+test "extra spaces in wrapped prose don't make a table" {
+  line = each(
+    "The  river  rose  for  3  days  and  then  flooded",
+    "The river rose for three days and nights.  In 2026",
+    "1.   The river rose for three days and nights in 2026",
+  )
+  expect read("{line}\nPort Ellen.").count(sentence => sentence.starts_paragraph) == 1
+}
+
+test "a dash in wrapped prose doesn't start an item" {
+  expect read("Der Fluss stieg drei Tage und Nächte lang an\n– und trat über die Ufer.", "de").size
+    == 1
+}
