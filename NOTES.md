@@ -22,7 +22,7 @@
 - A sentence whose figure is simply missing on the other side is likelier to be shown as omitted than one whose figure is wrong.
 - A match is weak if its lengths are far apart, if it would be about as good without its first or last sentence, or if its figures, names and paragraph breaks speak against it.
 - The search strays only so far from sentences that share a rare figure, name or word. In a long text that shares none at all, an omission of more than a few hundred sentences leaves much of the rest with no partner.
-- A heading, a list's item and a table's row (with tabs, or starting with |) each start a paragraph. Other wrapped lines are joined.
+- A heading, a list's item and a table's row (with tabs, starting with |, or ending in a figure after two or more spaces) each start a paragraph. Other wrapped lines are joined.
 - A full stop ends no sentence after a listed abbreviation (even the word "no"), after one letter that isn't a unit or a contraction ("Annex B."), or in German after a number below 100. Two such sentences count as one.
 - The figures of a group are compared in any order, and repeats count. Units, currencies and percent signs aren't compared.
 - The figures of a sentence with no partner aren't reported separately.

@@ -9,6 +9,7 @@ pub data Document { name: Text, language: Language, sentences: List<Sentence> }
 // A line shorter than this wasn't ended by wrapping, however short its neighbors are.
 const narrowest_wrap = 40
 
+const bullets = "-*•–—·◦▪‣●■\u{f0b7}"  // The last is the one that Word exports.
 const closing_marks = `"')]”’»«」』）*`
 
 pub fn Document.new(name: Str, language: Language, text: Str) -> Document {
@@ -45,7 +46,9 @@ fn paragraphs(text: Str) -> List<Text> {
   for block in lines.split_where(line => line.is_empty()) {
     width = block.map(line => unicode.display_width(line)).max() else continue
     for index, line in block {
-      if index > 0 and is_wrapped(block[index - 1], line, width) {
+      if index > 0
+          and not starts_bulleted_item(line, found[found.size - 1])
+          and is_wrapped(block[index - 1], line, width) {
         join_line(edit found[found.size - 1], line)
       } else {
         found.push(line)
@@ -58,9 +61,7 @@ fn paragraphs(text: Str) -> List<Text> {
 
 // Whether `line` carries on from `previous`, in a block of lines that's `width` columns wide.
 fn is_wrapped(previous: Str, line: Str, width: Int) -> Bool {
-  if previous.starts_with("#") or ["#", "- ", "* ", "• ", "|"].any(mark => line.starts_with(mark)) {
-    return false
-  }
+  if previous.starts_with("#") or line.starts_with("#") or line.starts_with("|") { return false }
 
   // Figures are compared in any order, so joining a table's rows would hide one in the wrong row.
   if is_table_row(previous) or is_table_row(line) { return false }
@@ -68,7 +69,7 @@ fn is_wrapped(previous: Str, line: Str, width: Int) -> Bool {
   // A wrapped line may begin with a figure too, so an item has to follow a stop or another item.
   first_word = line.words().first() else line
   if leading_label(line) is not none {
-    if previous.chars.last() is some('.' | ':' | ';') { return false }
+    if ends_clause(previous) { return false }
     if leading_label(previous) is not none and first_word.chars.last() is some('.' | ')') {
       return false
     }
@@ -79,11 +80,38 @@ fn is_wrapped(previous: Str, line: Str, width: Int) -> Bool {
     >= max(narrowest_wrap, width * 3 / 4)
 }
 
-// A tab that only follows an item's label or bullet doesn't make a table.
+// A wrapped line may begin with a long dash too, so as a bullet that has to follow a stop or
+// another item. `paragraph` is the one before the line.
+fn starts_bulleted_item(line: Str, paragraph: Str) -> Bool {
+  bullet = leading_bullet(line) else return false
+  bullet is not '–' | '—' or ends_clause(paragraph) or leading_bullet(paragraph) == bullet
+}
+
+fn leading_bullet(text: Str) -> Char? {
+  first = try text.chars.first()
+  next = try text[first.utf8_size()..].chars.first()
+  if bullets.chars.has(first) and next.is_space() { first } else { none }
+}
+
+fn ends_clause(text: Str) -> Bool { text.bytes.last() is some('.' | ':' | ';') }
+
 fn is_table_row(line: Str) -> Bool {
+  has_tabbed_columns(line) or ends_with_column_of_figures(line)
+}
+
+// Prose has double spaces too, so the last column has to be a figure with at most a short unit.
+fn ends_with_column_of_figures(line: Str) -> Bool {
+  [.., _, column] = line.split_text("  ").list() else return false
+  column.chars.any(unicode.is_digit)
+    and column.char_list().count(unicode.is_letter) <= 3
+    and not line.trim_suffix(column).ends_with(".  ")
+}
+
+// A tab that only follows an item's label or bullet doesn't make a table.
+fn has_tabbed_columns(line: Str) -> Bool {
   (first, some(rest)) = line.cut('\t') else return false
-  is_item =
-    first == "•" or (leading_label(first) is some(label) and label != first and not first.has(' '))
+  is_labeled = leading_label(first) is some(label) and label != first
+  is_item = (is_labeled or leading_bullet(line) is not none) and not first.has(' ')
   rest.has('\t') or not is_item
 }
 
