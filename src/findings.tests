@@ -175,3 +175,8 @@ test "a figure may move with its clause to the next sentence" {
   )
   expect all_findings(original, translation).all(finding => finding.problem is :weak(_))
 }
+
+test "lines that begin with a decimal comma are aligned like those that begin with a point" {
+  text = List.filled_by(6, at => "{at}.5 metres at the bridge over the river at Selby;\n").join("")
+  expect described(document_in("en", text), document_in("de", text.replace(".", ","))) == []
+}
