@@ -1,4 +1,7 @@
+import ./document { Document }
 import ./helpers { document_in, one_to_one }
+import ./language { Language }
+import ./notation { Notation }
 
 fn cost_of(english: Str, other: Str, tag: Str = "de") -> F64 {
   Cues(document_in("en", english).sentences, document_in(tag, other).sentences)
@@ -30,4 +33,31 @@ test "a rare name counts for more than a common one" {
   sentences = document_in("en", "To Oslo. To Rome. To Rome. To Rome.").sentences
   cues = Cues(sentences, sentences)
   expect cues.cost(one_to_one(0, 0)) < cues.cost(one_to_one(1, 1))
+}
+
+test "a section's number speaks for a match, though only one notation reads it as a number" {
+  text = "See {each("3.2", "10.2", "2.05", "20.10")}."
+  expect cost_of(text, text, "de") == cost_of(text, text, "en")
+}
+
+test "a text's notation changes neither its sentences nor what speaks for a match" (
+  picks: List<u8>,
+) {
+  (group, point) = each((".", ","), (" ", ","), ("\u{a0}", ","), ("'", "."))
+  starts = ["2P5", "10P25", "1G250", "12G400P5", "(3P5)", "Up 2P5"]
+  ends = [";\n", ".\n", "\n", ". ", ".\n\n"]
+  text = picks.first_items(8)
+    .map(
+      pick => "{starts[pick % starts.size]} metres at the bridge over the river at Selby{ends[pick % ends.size]}"
+    )
+    .join("")
+  other = Language.find("en", Notation.from_sample("1{group}234{point}5")) else panic("refused")
+  ours = document_in("en", text.replace("G", ",").replace("P", ".")).sentences
+  theirs = Document("other", other, text.replace("G", group).replace("P", point)).sentences
+  expect theirs.map(each => each.starts_paragraph) == ours.map(each => each.starts_paragraph)
+
+  (translated, copied) = (Cues(ours, theirs), Cues(ours, ours))
+  for at in 0..ours.size {
+    expect translated.cost(one_to_one(at, at)) == copied.cost(one_to_one(at, at))
+  }
 }
