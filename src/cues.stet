@@ -107,12 +107,12 @@ fn usages(original: [Sentence], translation: [Sentence]) -> Map<Cue, Usage> {
 
 fn cues_of(sentence: Sentence) -> List<(Cue, Kind)> {
   var found = List<(Cue, Kind)>()
-  if sentence.label() is some(label) { found.push((:label(label), :label)) }
+  if plain_label(sentence) is some(label) { found.push((:label(label), :label)) }
 
   for figure in sentence.figures {
     digits = match figure.reading {
-      :number(value) => value.digits
-      :compound(parts, _) => parts.flat_map(part => part.digits)
+      :number(value) | :compound(_, some(value)) => value.digits
+      :compound(parts, none) => parts.flat_map(part => part.digits)
     }
 
     found.push((:figure(digits), :figure))
@@ -129,6 +129,13 @@ fn cues_of(sentence: Sentence) -> List<(Cue, Kind)> {
   }
 
   found
+}
+
+// Gives a label in digits the same spelling in every notation, since it may be a figure.
+fn plain_label(sentence: Sentence) -> Text? {
+  label = try sentence.label()
+  if not label[0].is_digit() { return label }
+  unicode.split_where(sentence.figures[0].spelling, c => not c.is_digit()).join(".")
 }
 
 // Leaves out Chinese and Japanese characters, which run on into a name in Latin letters.

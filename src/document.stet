@@ -10,6 +10,7 @@ pub data Document { name: Text, language: Language, sentences: List<Sentence> }
 const narrowest_wrap = 40
 
 const bullets = "-*•–—·◦▪‣●■\u{f0b7}"  // The last is the one that Word exports.
+const number_marks = ascii_set(".,'")
 const closing_marks = `"')]”’»«」』）*`
 
 pub fn Document.new(name: Str, language: Language, text: Str) -> Document {
@@ -32,7 +33,10 @@ pub fn Sentence.label(self) -> Str? {
 fn leading_label(text: Str) -> Str? {
   word = try unicode.words(text.trim_chars("#")).first()
   label = unicode.trim_where(word, c => c is '(' | ')' | '.')
-  is_numbered = label.split('.').all(part => part.size <= 3 and part.to_u64() is not none)
+
+  // 2.5 may be a figure and not a label, so its spellings in other notations are treated alike.
+  is_numbered =
+    label.split_in(number_marks).all(part => part.size <= 3 and part.to_u64() is not none)
   is_roman = label.lower_ascii().bytes.all(byte => byte is 'i' | 'v' | 'x')
   is_lettered = label != word and label != "" and (label.char_count() == 1 or is_roman)
   if is_numbered or is_lettered { label } else { none }
