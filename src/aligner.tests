@@ -219,3 +219,18 @@ test "a long report stays aligned after a missing chapter" {
   expect truth.groups.count(group => not found.alignment.groups.has(group))
     <= truth.groups.size / 100
 }
+
+test "two matches are weak if they're only too short together" {
+  lengths: List<Size> = [70, 190, 100, 45, 300, 320, 90, 220, 120, 400, 60, 350, 500, 80, 450]
+  var cut = copy lengths
+  cut[4] = 229
+  cut[5] = 244
+  doubts = align(filler("a", lengths), filler("b", cut)).doubts
+  expect doubts[4] == :lengths_drift and doubts.count(doubt => doubt is not none) == 1
+}
+
+test "a match of the right length is weak if it shares none of its many figures" {
+  original = document_in("en", "In Selby. It has 11, 12, 13 and 140. In Torvik.").sentences
+  translation = document_in("de", "In Selby. Es hat 21, 22, 23 und 240. In Torvik.").sentences
+  expect align(original, translation).doubts == [none, :little_in_common, none]
+}

@@ -180,3 +180,9 @@ test "lines that begin with a decimal comma are aligned like those that begin wi
   text = List.filled_by(6, at => "{at}.5 metres at the bridge over the river at Selby;\n").join("")
   expect described(document_in("en", text), document_in("de", text.replace(".", ","))) == []
 }
+
+test "rows that have each other's figures are compared one by one, whatever their lengths" {
+  original = document_in("en", "VAT\t1,250\t310\nWages and salaries of the staff\t4,730\t580")
+  translation = document_in("de", "Mehrwertsteuer auf Leistungen\t4.730\t580\nLohn\t1.250\t310")
+  expect described(original, translation).count(finding => finding.has('/')) == 2
+}

@@ -69,3 +69,16 @@ test "it says what's wrong with the command line or a file" {
   Env.arguments = arguments.words().map(word => Text(word))
   expect main() == code and Log.lines.any(line => line.contains(message))
 }
+
+test "each file is read in the notation that's declared for it" {
+  run_as_written()
+  (arguments, has_alarm) = each(
+    ("en.txt de.txt", false),
+    ("-l en,ja en.txt de.txt", true),
+    ("-l de,en de.txt en.txt", false),
+    ("-n de=1,234.5 en.txt de.txt", true),
+  )
+  Env.arguments = arguments.words().map(word => Text(word))
+  Stdin.after(1s, "q")
+  expect main() == 0 and Stdout.out.contains("≠") == has_alarm
+}

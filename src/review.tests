@@ -46,3 +46,14 @@ test "a decimal comma raises no alarm, and a changed last digit raises just one"
   expect alarms.size == 1 and alarms[0].problem is :figures(_)
   expect alarms[0].group.original.has(wrong)
 }
+
+test "any mix of figures and marks can be read, and agrees with itself" (picks: List<u8>) {
+  pieces =
+    "10|0|234|５|．|.|,|'| |  |\t|\n|\n\n|-|−|– |$|EUR|m|万|億| million|½|⁻|⁶|[|]|(|)|#|A|。".split(
+      '|'
+    ).list()
+  text = "{picks.map(pick => pieces[pick % pieces.size]).join("")}x"
+  document = document_in(each("en", "de", "ja"), text)
+  review = Review(document, [document, document_in("fr", text)])
+  expect review.translations[0].findings.all(found => found.is_empty())
+}

@@ -348,3 +348,12 @@ test "a narrow pane loses no letter of any script, even of a word that's wider t
     expect passages.map(panes => panes[pane].text).join("") == text.words().list().join("")
   }
 }
+
+test "a note says which side lacks a figure" {
+  (english, german, note) = each(
+    ("It has 12 pumps.", "Es hat Pumpen.", "≠ lacks the original's 12"),
+    ("It has pumps.", "Es hat 12 Pumpen.", "≠ has 12, which the original lacks"),
+  )
+  review = Review(document_in("en", english), [document_in("de", german)])
+  expect screen_of(review, "").text().contains(note)
+}
