@@ -1,0 +1,109 @@
+// What the text around a figure says of its value: a minus sign, or a word such as "million".
+import unicode
+import ./language
+import ./notation
+
+const quotation_marks = `"'“”„‘’‚«»‹›*_`
+const opening_marks = `([{=<>≤≥:;,/~≈|±+–—…`
+const wide_units = "年月日時时分歳岁百千万億亿円元人度％"
+const currency_codes = "EUR USD GBP CHF JPY CNY RMB CAD AUD SEK NOK DKK PLN RUB BRL MXN INR"
+
+// These only begin like a word for a scale. 千米 is a kilometre.
+const not_scales = "千米 千克 千瓦 千卡 千焦 千伏 千赫 千帕 千分 百分 百帕 Bio-"
+
+// The scale of a figure that stands between these two texts. Words add up, as in "mil millones".
+pub fn scale_between(before: Str, after: Str, language: language.Language) -> Int {
+  var scale = 0, rest = after
+  loop {
+    (word, later) = next_word(rest)
+
+    // One letter is only a scale in a sum of money, as in $5m or 5 M€. Elsewhere it's a unit.
+    if scale == 0 and ["k", "m", "b"].find(word) is some(at) {
+      is_money = before_currency(before) is not none or starts_with_currency(after_gap(later))
+      return if is_money { 3 * (at + 1) } else { 0 }
+    }
+
+    if not_scales.words().any(other => after_gap(rest).starts_with(other)) { return scale }
+
+    scale += language.scale_of(word) else return scale
+    rest = later
+  }
+}
+
+// Returns the word that follows at most one space or hyphen, in lower case, and the text after it.
+// A Chinese or Japanese character is a word by itself.
+fn next_word(text: Str) -> (Text, Str) {
+  rest = after_gap(text)
+  first = unicode.first_graphemes(rest, 1)
+  word = if unicode.display_width(first) == 2 {
+    first
+  } else {
+    unicode.split_prefix_where(rest, unicode.is_letter).0
+  }
+
+  (unicode.lower(word), rest[word.size..])
+}
+
+fn after_gap(text: Str) -> Str {
+  gap = text.chars.first() else return text
+  if notation.plain_mark(gap) is ' ' | '-' { text[gap.utf8_size()..] } else { text }
+}
+
+// Returns where the minus sign is, if `before` ends with one, as in -5 or -US$5. The dash in 10-15,
+// COVID-19 or +/-5 isn't one.
+pub fn minus_sign(before: Str) -> Size? {
+  (rest, dash) = try split_last(before_currency(before) else before)
+  if dash is not '−' | '-' | '‐' | '‑' | '–' | '－' { return none }
+  if rest.ends_with("+") or rest.ends_with("+/") { return none }
+
+  // A typeset minus sign never joins a word to a number, so it counts in 1e−5.
+  is_typeset = dash == '−' and split_last(rest) is some((_, c)) and unicode.is_letter(c)
+  if is_typeset or is_opening(rest) { rest.size } else { none }
+}
+
+// Whether a number could begin after `before`, and not just carry on a word or a range.
+pub fn is_opening(before: Str) -> Bool {
+  // A mark that opens a quotation in one language closes it in another, so what's before it
+  // decides.
+  (unquoted, _) = unicode.split_suffix_where(before, c => quotation_marks.chars.has(c))
+  (_, last) = split_last(unquoted) else return true
+  if last.is_space() { return true }
+
+  // $-5 is negative, but 5 €-10 € is a range.
+  if before_currency(unquoted) is some(earlier) {
+    return not ends_with_digit(unicode.trim(earlier))
+  }
+
+  // Wide characters belong to scripts that don't put spaces between words, but 3年-5年 is a range.
+  (before_unit, _) = unicode.split_suffix_where(unquoted, c => wide_units.chars.has(c))
+  opening_marks.chars.has(last)
+    or (unicode.char_width(last) == 2 and not ends_with_digit(before_unit))
+}
+
+// Returns the text before the currency, if `text` ends with one such as "€", "US$" or "EUR ".
+fn before_currency(text: Str) -> Str? {
+  (unspaced, gap) = try split_last(text)
+  (rest, word) = unicode.split_suffix_where(
+    if notation.plain_mark(gap) == ' ' { unspaced } else { text },
+    spells_currency,
+  )
+  if is_currency(word) { rest } else { none }
+}
+
+fn starts_with_currency(text: Str) -> Bool {
+  is_currency(unicode.split_prefix_where(text, spells_currency).0)
+}
+
+fn is_currency(word: Str) -> Bool {
+  word.chars.any(is_currency_sign) or currency_codes.words().has(word)
+}
+
+fn spells_currency(c: Char) -> Bool { c is 'A'..='Z' or is_currency_sign(c) }
+fn is_currency_sign(c: Char) -> Bool { c is '$' | '£' | '¥' | '\u{20a0}'..='\u{20cf}' }
+
+fn ends_with_digit(text: Str) -> Bool { split_last(text) is some((_, c)) and unicode.is_digit(c) }
+
+fn split_last(text: Str) -> (Str, Char)? {
+  last = try text.last_bytes(4).chars.last()
+  (text[..text.size - last.utf8_size()], last)
+}
