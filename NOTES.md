@@ -4,6 +4,10 @@
 - The spec doesn't say where a language's way of writing numbers is declared. Here a file's name or an option gives its language, common languages come with their usual notation, and an option declares any other. The notation is never guessed from the text.
 - The spec doesn't say what a group is when there are several translations. Here each translation has its own groups with the original, so that one translator's join can't hide another's omission.
 - Should a number in words count as a figure? Here it doesn't, so "twelve" against "12", or "December" against the 12 of a date, is reported for the reviser to judge.
+- Should the order of a group's figures count? Here it doesn't, since word order differs between languages. So nothing is reported if two figures change places within a sentence or a table's row, or if 2026-05-01 becomes 5.1.2026. Calling such a match weak would also stop at many sound ones.
+- How readily should a very short sentence be called omitted? Here one of two words with no figure is taken for a join about half the time, nearly always with a weak match to show for it. Leaning the other way would call more real joins omissions.
+- Does a long text with no figures or names in common have to survive a long omission? Here it doesn't (see the search, below). Lifting the search's limit would take far more time and memory.
+- Should 1e-5, 2 × 10⁶, an accountant's (5), or the 5 of "from 5 to 7 million" be read as one value? Here each figure is read by itself, so those are reported against their plain spellings, and the sign of 1e-5 or (5) isn't compared.
 
 ## Rules that must always hold
 1. Every sentence belongs to exactly one aligned group.
