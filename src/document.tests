@@ -162,3 +162,14 @@ test "a dash in wrapped prose doesn't start an item" {
   expect read("Der Fluss stieg drei Tage und Nächte lang an\n– und trat über die Ufer.", "de").size
     == 1
 }
+
+test "a row that starts with | is never joined to the line before, whatever either holds" {
+  before = each(
+    "| Wages of the staff at the northern depots | 500 |",
+    "| Wages of the staff at the northern depots | unknown",
+    "The costs of the year at the northern depots were these",
+    "- the costs of the year at the northern depots",
+  )
+  row = each("| Repairs | 700 |", "|repairs|700|", "| Repairs | unknown", "|---|---|", "| | |")
+  expect split("{before}\n{each("", "  ")}{row}") == "¶{before}¶{row}"
+}

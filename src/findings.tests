@@ -1,5 +1,7 @@
 import ./document { Document, Sentence }
-import ./helpers { alignment_of, document_in, english, french, german, original_of, prose, without }
+import ./helpers {
+  alignment_of, document_in, english, french, german, notes_by_passage, original_of, prose, without,
+}
 import ./language { Language }
 import ./notation { Notation }
 
@@ -185,4 +187,17 @@ test "rows that have each other's figures are compared one by one, whatever thei
   original = document_in("en", "VAT\t1,250\t310\nWages and salaries of the staff\t4,730\t580")
   translation = document_in("de", "Mehrwertsteuer auf Leistungen\t4.730\t580\nLohn\t1.250\t310")
   expect described(original, translation).count(finding => finding.has('/')) == 2
+}
+
+test "long rows between bars are passages of their own, so each shows the other's figure" {
+  original = """
+    | Wages of the staff at the northern depots | 500 |
+    | Repairs to the track and to the signals | 700 |
+    """
+  translation = """
+    | Löhne des Personals der nördlichen Depots | 700 |
+    | Reparaturen an den Gleisen und Signalen | 500 |
+    """
+  passages = notes_by_passage(document_in("en", original), document_in("de", translation))
+  expect passages.map(notes => notes.count(note => note.starts_with("≠"))) == [1, 1]
 }

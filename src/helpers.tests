@@ -1,10 +1,26 @@
 import ./alignment { Alignment, Group, Span }
+import ./cells
 import ./document { Document, Sentence }
 import ./language { Language }
 import ./review { Review }
 
 pub fn document_in(tag: Str, text: Str) -> Document {
   Document("{tag}.txt", Language.find(tag) else panic("unknown language"), text)
+}
+
+// The notes that the reader shows in each passage, with plain spaces.
+pub fn notes_by_passage(original: Document, translation: Document) -> List<List<Text>> {
+  review = Review(original, [translation])
+  List.filled_by(review.passages.size, at => {
+    rows = cells.of_translation(review, 0, at, 10_000).notes
+    rows.map(runs => runs.map(run => run.text).join("").replace("\u{a0}", " "))
+  })
+}
+
+// The notes on figures that differ, between an English text and its translation.
+pub fn figure_notes(original: Str, tag: Str, translation: Str) -> List<Text> {
+  notes_by_passage(document_in("en", original), document_in(tag, translation))
+    .flat_map(notes => notes.filter(note => note.starts_with("≠")))
 }
 
 pub fn one_to_one(original: Size, translation: Size) -> Group {
