@@ -128,3 +128,10 @@ test "a typeset power, fraction or point is part of the value" {
   expect compared("1½ hours", "1,5 Stunden") == ("", "")
   expect difference(figures_in("3.5", "en"), figures_in("３．５", "ja")).is_empty()
 }
+
+test "a lost minus sign is a difference, however the digits are read" {
+  digits = each("7", "1,200", "1,200,500", "1.200.500", "1,200.5", "1.5", "0.5", "0,5", "1.5 mio")
+  (first_tag, second_tag) = (each("en", "de", "fr"), each("en", "de", "fr"))
+  (loss, profit) = (figures_in("-{digits}", first_tag), figures_in(digits, second_tag))
+  expect not difference(loss, profit).is_empty() and not difference(profit, loss).is_empty()
+}

@@ -217,3 +217,16 @@ test "a fraction's sign has the value of its decimals" (whole: i32) {
   expect read("{digits.replace(",", ".")}{each("", " ")}{sign} und {sign}", german)
     == read("{digits}.{eighths * 125} and 0.{eighths * 125}", english)
 }
+
+test "digits that aren't a number in their notation keep their minus sign" (
+  millions: u8,
+  units: u16,
+) {
+  (first, last) = (Int(millions) + 1, (units % 1000).zero_pad(3))
+  (digits, sample) = each(
+    ("{first},200,{last}", german),
+    ("{first},200.{last}", french),
+    ("{first}.200.{last}", english),
+  )
+  expect read("{each("-", "−", "-$")}{digits}", sample) == "-{first}|200|{units % 1000}"
+}

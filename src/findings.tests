@@ -201,3 +201,9 @@ test "long rows between bars are passages of their own, so each shows the other'
   passages = notes_by_passage(document_in("en", original), document_in("de", translation))
   expect passages.map(notes => notes.count(note => note.starts_with("≠"))) == [1, 1]
 }
+
+test "a balance that loses its sign is reported, though neither notation reads it as a number" {
+  original = document_in("de", "Der Saldo betrug -1,200,500 Euro.")
+  expect described(original, document_in("fr", "Le solde était de 1,200,500 euros."))
+    == ["-1,200,500 / 1,200,500"]
+}
