@@ -1,4 +1,4 @@
-import ./helpers { figure_notes }
+import ./helpers { document_in, figure_notes, notes_by_passage }
 
 test "figures in each other's columns get one note, which names both columns" {
   (original, swapped, faithful) = each(
@@ -25,4 +25,95 @@ test "order doesn't count within a cell, in prose, or between rows of different 
     ("It rose by 10 in 2026.", "En 2026 : hausse de 10."),
   )
   expect figure_notes(original, "fr", french) == []
+}
+
+// The ways to write a row. Spaces can't show an empty cell, so it has a dash there.
+table Ruling  | start: Str | gap: Str | end: Str | blank: Str {
+  tabs        | ""         | "\t"     | ""       | ""
+  bars        | "| "       | " | "    | " |"     | ""
+  tight_bars  | "|"        | "|"      | "|"      | ""
+  padded_bars | "|\t"      | "\t|  "  | "\t\t|"  | ""
+  inner_bars  | ""         | " | "    | ""       | "–"
+  spaces      | "  "       | "   "    | " "      | "–"
+}
+
+fn Ruling.row(self, cells: [Text]) -> Text {
+  "{@start}{cells.map(cell => if cell == "" { Text(@blank) } else { cell }).join(@gap)}{@end}"
+}
+
+// The columns that the notes name, in order.
+fn named_columns(notes: [Text]) -> List<Int> {
+  notes.flat_map(note => note.split_text("column ")[1..]
+    .map(rest => { rest.cut(' ').0.to_int() else panic("no column in {note}") }))
+}
+
+// No two of these cells agree, and each one's English and German do.
+const amounts: List<(Text, Text)> = [
+  ("", ""),
+  ("7", "7"),
+  ("-7", "-7"),
+  ("1,200.5", "1.200,5"),
+  ("1,300", "1 300"),
+  ("7 / 40", "40 / 7"),
+  ("7 / 7", "7 / 7"),
+  ("2026-12-31", "31.12.2026"),
+]
+
+type Picks = List<(u8, u8?)> where 1 <= it.size <= 6
+
+test "a row's note names just the columns whose cells differ, however the rows are written" (
+  rulings: (Ruling, Ruling),
+  picks: Picks,
+  has_label: Bool,
+) {
+  // Only tabs and bars show that a row begins with an empty cell.
+  is_bare = not has_label and rulings.0.blank == "" and rulings.1.blank == ""
+  var english: List<Text> = [if is_bare { "" } else { "Fares" }]
+  var german: List<Text> = [if is_bare { "" } else { "Fahrgeld" }]
+  var expected = List<Int>()
+  for (pick, changed) in picks {
+    (ours, theirs) = (pick % amounts.size, (changed else pick) % amounts.size)
+    english.push(amounts[ours].0)
+    german.push(amounts[theirs].1)
+    if ours != theirs { expected.push(english.size) }
+  }
+
+  // With no figure, a line of dashes is no row, and a line of tabs is blank.
+  for (cells, ruling) in [(english, rulings.0), (german, rulings.1)] {
+    is_empty = cells[1..].all(cell => cell == "")
+    if is_empty and (ruling.blank != "" or (is_bare and ruling is :tabs)) { return }
+  }
+
+  notes = figure_notes(rulings.0.row(english), "de", rulings.1.row(german))
+  expect named_columns(notes) == expected and notes.size == min(expected.size, 1)
+}
+
+test "a row keeps its columns, wherever its full stops are and whatever is around it" {
+  ruling = each(Ruling.all)
+  (english, german) = each(
+    ("Staff on 31 Dec. 2026", "Personal 2026, am 31. Dezember"),
+    ("Staff were cut in 2026. All are at Selby", "Personal wurde abgebaut. 2026 alle in Selby"),
+    ("Staff at the depots and stations in the north", "Personal"),
+  )
+  (before, after) = each(("", ""), ("Selby\n", "\nSelby"), ("", "\nin Selby"))
+  original = "{before}{ruling.row([english, "40", "42"])}{after}"
+  (faithful, swapped) = (ruling.row([german, "40", "42"]), ruling.row([german, "42", "40"]))
+  expect figure_notes(original, "de", "{before}{faithful}{after}") == []
+  expect named_columns(figure_notes(original, "de", "{before}{swapped}{after}")).last_items(2)
+    == [2, 3]
+}
+
+test "a sentence that's omitted from a cell still stands alone" {
+  original = "Selby\tThe dyke failed in 2019. The mayor resigned after 14 years. It holds now.\t40"
+  german = "Selby\tDer Deich brach 2019. Er hält jetzt.\t40"
+  expect notes_by_passage(document_in("en", original), document_in("de", german))
+    == [[], ["− omitted: “The mayor resigned afte…”"], [], []]
+}
+
+test "a paragraph that's numbered or indented with a tab is prose" {
+  (start, end) = each(("2.1\t", ""), ("(a)\t", ""), ("\t\t", ""), ("", "\t"))
+  original = "{start}Selby has 12 pumps in all. Torvik has 40 boats in all.{end}"
+  german = "{start}Selby hat 40 Pumpen insgesamt. Torvik hat 12 Boote insgesamt.{end}"
+  expect figure_notes(original, "de", german)
+    == ["≠ has 40 where the original has 12", "≠ has 12 where the original has 40"]
 }
