@@ -4,7 +4,7 @@
 - The spec doesn't say where a language's way of writing numbers is declared. Here a file's name or an option gives its language, common languages come with their usual notation, and an option declares any other. The notation is never guessed from the text.
 - The spec doesn't say what a group is when there are several translations. Here each translation has its own groups with the original, so that one translator's join can't hide another's omission.
 - Should a number in words count as a figure? Here it doesn't, so "twelve" against "12", or "December" against the 12 of a date, is reported for the reviser to judge.
-- Should the order of a group's figures count? Here it doesn't, since word order differs between languages. So nothing is reported if two figures change places within a sentence or a table's row, or if 2026-05-01 becomes 5.1.2026. Calling such a match weak would also stop at many sound ones.
+- Should the order of a group's figures count? Here it doesn't, since word order differs between languages. So nothing is reported if two figures change places within a sentence or a table's cell, or if 2026-05-01 becomes 5.1.2026. Calling such a match weak would also stop at many sound ones.
 - How readily should a very short sentence be called omitted? Here one of two words with no figure is taken for a join about half the time, nearly always with a weak match to show for it. Leaning the other way would call more real joins omissions.
 - Does a long text with no figures or names in common have to survive a long omission? Here it doesn't (see the search, below). Lifting the search's limit would take far more time and memory.
 - Should 1e-5, 2 × 10⁶, an accountant's (5), or the 5 of "from 5 to 7 million" be read as one value? Here each figure is read by itself, so those are reported against their plain spellings, and the sign of 1e-5 or (5) isn't compared.
@@ -17,6 +17,7 @@
 5. No text is lost between the file and the screen.
 6. The same passage is lit in every pane.
 7. Jumping never skips a place that needs a look.
+8. In two matched rows with as many cells, a figure in the wrong column is always reported, and a row whose cells all agree never has a `≠`.
 
 ## Other rules
 - A group has one sentence against up to four, two against two, or one alone. A passage that was moved shows as omitted in one place and added in another.
@@ -26,9 +27,11 @@
 - A sentence whose figure is simply missing on the other side is likelier to be shown as omitted than one whose figure is wrong.
 - A match is weak if its lengths are far apart, if it would be about as good without its first or last sentence, or if its figures, names and paragraph breaks speak against it.
 - The search strays only so far from sentences that share a rare figure, name or word. In a long text that shares none at all, an omission of more than a few hundred sentences leaves much of the rest with no partner.
-- A heading, a list's item and a table's row (with tabs, starting with |, or ending in a figure after two or more spaces) each start a paragraph. Other wrapped lines are joined.
+- A heading, a list's item and a table's row each start a paragraph. Other wrapped lines are joined.
+- A line with tabs has no columns if it's only indented, or if it's prose after a bullet or a paragraph's number. A tab at either end of a row stands for an empty cell. The bars around a row part no cells, and nor does a tab that pads a bar in such a row.
+- A row is split into sentences like any paragraph, so one that's omitted from a cell stands alone. Each of its groups names the columns that differ there, unless the whole cells agree.
 - A full stop ends no sentence after a listed abbreviation (even the word "no"), after one letter that isn't a unit or a contraction ("Annex B."), or in German after a number below 100. Two such sentences count as one.
-- The figures of a group are compared in any order, and repeats count. Units, currencies and percent signs aren't compared.
+- Outside a table's columns, the figures of a group are compared in any order. Repeats count. Units, currencies and percent signs aren't compared.
 - The figures of a sentence with no partner aren't reported separately.
 - Where a space groups thousands, "12 300" is always one number. A no-break or thin space groups them in every notation.
 - A dash right before a number or its currency is a minus sign, unless it's joined to a word, a number or a plus sign before it. A typeset − counts after a word too.

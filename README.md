@@ -41,6 +41,11 @@ For another language, a region such as de-CH, or a house style, give `--numbers`
 
     tmp/main --languages en,fr-CA --numbers "en=1 234,567.8" --numbers "fr-CA=1 234,5" samples/flood.en.txt samples/flood.fr.txt
 
+## Tables
+When a row is matched with a row of as many cells, their figures are compared cell by cell, and the note names each column that differs. Tabs or `|` part the cells, or else two or more spaces. An empty cell counts.
+
+A line is a row if it has tabs or starts with `|`. With only spaces or inner bars, its last column that isn't a dash has to be a figure with a unit of at most three letters.
+
 ## What's proved
 These hold whenever the program gets as far as showing the texts. That it always does, without a crash or an endless search, is only tested.
 
@@ -49,14 +54,15 @@ These hold whenever the program gets as far as showing the texts. That it always
 - A passage has a finding for each of its groups that's omitted, added, judged weak or has figures that differ, and for no other. A match that's weak and has a wrong figure gets both. Judging which matches are weak is only tested.
 - A jump lands on the nearest passage that has a finding for its key, or stays put if there's none. The only findings that it passes are an omitted sentence right after an omitted one, and an added one right after an added one. Which key makes which jump is only tested.
 - Two numbers are equal exactly when their values are, however many digits they have. Reading the numbers from the text is only tested.
-- If both languages are built in, the figures of all of a group's sentences are compared. For other languages, where words such as "million" are first taken off, that's only tested.
-- In a group whose figures are all ordinary numbers, a value is reported just as many times as one side has it more than the other.
+- If both languages are built in, the figures of all of a group's sentences are compared: cell by cell if both sides are rows of as many cells, and all together if the sides have no two such rows. A column is reported exactly when it differs both in the group and in the whole rows. Finding the rows and their cells is only tested, and so is a group that joins such a row to something else. For other languages, where words such as "million" are first taken off, that's only tested.
+- In a group or a cell whose figures are all ordinary numbers, a value is reported just as many times as one side has it more than the other.
 - Among dates and section numbers, each part counts as a value, and what's reported shows exactly how many more times one side has each value. The exception is a value in a figure that both texts spell alike and their notations read differently, such as 3.2 in English and German. Such a copy uses up just one figure of that spelling. No figure is reported along with one that it agrees with. That 4.1.7 differs from 4.7.1 is only tested, and so is that 0.05 differs from 0.5 where neither language writes a point.
 
 ## What's only tested
 - Splitting a text into sentences loses none of it, and a number reads the same in each of five notations. From the text to the findings, a decimal comma raises no alarm and a changed last digit does. All three use generated texts.
 - Generated sentences, lists and tables are split where they should be, and a figure's notation doesn't change where. Minus signs, words such as "million" in each built-in language, powers of ten and fraction signs are read with their figure.
-- Two sentences or rows that have each other's figures both get a finding, on generated reports. Figures that change places within one group aren't noticed.
+- Two sentences or rows that have each other's figures both get a finding, on generated reports. Outside a table's columns, figures that change places within one group aren't noticed.
+- On generated rows, written with tabs, bars or spaces, the note names just the columns that were changed.
 - On generated reports that are read back off the screen, each pane shows all of its text once, the same passage is lit in every pane, and each key visits just the passages that show its kind of note. Scrolling shows every word of a tall passage.
 - A passage is no longer than the translations' joins make it, on generated alignments.
 - The search finds the cheapest grouping, against trying every one on small inputs.

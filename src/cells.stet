@@ -1,6 +1,7 @@
 // What one pane shows of one passage, as wrapped rows: its text, and a note for each finding.
 import extra/tui { Run, Style, StyledRange }
 import ./alignment { Span }
+import ./columns { Mismatch }
 import ./compare { Difference }
 import ./document { Sentence }
 import ./figures { Figure }
@@ -43,7 +44,8 @@ pub fn of_translation(review: Review, translation: Size, passage: Size, width: S
       :omitted => "omitted: {quoted(review.original.sentences[finding.group.original.start])}"
       :added => "not in the original: {quoted(document.sentences[finding.group.translation.start])}"
       :weak(doubt) => "weak match: {doubt.reason}"
-      :figures(difference) => figures_note(difference, document.language.notation)
+      :figures(mismatches) =>
+        mismatches.map(each => figures_note(each, document.language.notation)).join("; ")
     }
 
     tui.wrap([Run { text: "{symbol} {text}", style: Style { color, bold: true } }], width)
@@ -54,9 +56,14 @@ pub fn of_translation(review: Review, translation: Size, passage: Size, width: S
 
 fn quoted(sentence: Sentence) -> Text { "“{tui.truncate(sentence.text, quoted_columns)}”" }
 
+fn figures_note(mismatch: Mismatch, notation: Notation) -> Text {
+  text = described(mismatch.difference, notation)
+  if mismatch.cell is some(cell) { "column {cell + 1} {text}" } else { text }
+}
+
 // Both sides' values are given in the translation's notation. Otherwise a 1,750 that was copied
 // into French would seem to differ from itself.
-fn figures_note(difference: Difference, notation: Notation) -> Text {
+fn described(difference: Difference, notation: Notation) -> Text {
   (ours, theirs) = (listed(difference.translation, notation), listed(difference.original, notation))
   if ours == "" { return "lacks the original's {theirs}" }
   if theirs == "" { return "has {ours}, which the original lacks" }
@@ -105,8 +112,13 @@ fn marked(sentence: Sentence, at: Size, side: Side, found: [Finding]) -> List<Ru
       // Later ranges win, and a figure has to show within a colored sentence.
       :omitted | :added =>
         ranges.insert(0, StyledRange { start: 0, end: sentence.text.size, style: Style { color } })
-      :figures(difference) => {
-        lone = if side is :original { difference.original } else { difference.translation }
+      :figures(mismatches) => {
+        lone = mismatches.flat_map(each => if side is :original {
+          each.difference.original
+        } else {
+          each.difference.translation
+        })
+
         style = Style { color, bold: true, underline: true }
         for figure in sentence.figures {
           if lone.any(other => other.start == figure.start and other.spelling == figure.spelling) {

@@ -1,9 +1,12 @@
 // Splits a plain text into paragraphs and sentences.
 import unicode
+import ./alignment { Span }
 import ./figures { Figure }
 import ./language { Language }
+import ./rows
 
-pub data Sentence { text: Text, starts_paragraph: Bool, figures: List<Figure> }
+// `cell_count` is that of the table's row that the sentence is in, or 0 in prose.
+pub data Sentence { text: Text, starts_paragraph: Bool, figures: List<Figure>, cell_count: Size }
 pub data Document { name: Text, language: Language, sentences: List<Sentence> }
 
 // A line shorter than this wasn't ended by wrapping, however short its neighbors are.
@@ -16,9 +19,22 @@ const closing_marks = `"')]”’»«」』）*`
 pub fn Document.new(name: Str, language: Language, text: Str) -> Document {
   var sentences = List<Sentence>()
   for paragraph in paragraphs(text) {
-    for index, sentence in split_sentences(paragraph, language) {
-      found = figures.find(sentence, language)
-      sentences.push(Sentence { text: sentence, starts_paragraph: index == 0, figures: found })
+    // A tab becomes two spaces, because one could join two columns of figures into a single number.
+    spaced = paragraph.replace("\t", "  ")
+    cells: List<Span> = if has_cells(paragraph) { rows.cells(paragraph, spaced) } else { [] }
+    for index, span in split_sentences(spaced, language) {
+      sentence = spaced[span.start..span.end]
+      var found = figures.find(sentence, language)
+      if not cells.is_empty() {
+        found = found.map(figure => rows.placed(figure, span.start, cells))
+      }
+
+      sentences.push(Sentence {
+        text: sentence,
+        starts_paragraph: index == 0,
+        figures: found,
+        cell_count: cells.size,
+      })
     }
   }
 
@@ -42,33 +58,34 @@ fn leading_label(text: Str) -> Str? {
   if is_numbered or is_lettered { label } else { none }
 }
 
-// Joins the lines that were only broken to fit the page. A tab becomes two spaces, because one
-// could join two columns of figures into a single number.
+// Joins the lines that were only broken to fit the page. A line by itself isn't trimmed, since a
+// tab at either end of a row stands for an empty cell.
 fn paragraphs(text: Str) -> List<Text> {
-  lines = text.trim_prefix("\u{feff}").lines().map(line => unicode.trim(line))
+  lines = text.trim_prefix("\u{feff}").lines()
   var found = List<Text>()
-  for block in lines.split_where(line => line.is_empty()) {
+  for untrimmed in lines.split_where(line => unicode.trim(line).is_empty()) {
+    block = untrimmed.map(line => unicode.trim(line))
     width = block.map(line => unicode.display_width(line)).max() else continue
     for index, line in block {
       if index > 0
-          and not starts_bulleted_item(line, found[found.size - 1])
+          and not starts_bulleted_item(line, unicode.trim(found[found.size - 1]))
           and is_wrapped(block[index - 1], line, width) {
         join_line(edit found[found.size - 1], line)
       } else {
-        found.push(line)
+        found.push(untrimmed[index])
       }
     }
   }
 
-  found.map(paragraph => paragraph.replace("\t", "  "))
+  found
 }
 
 // Whether `line` carries on from `previous`, in a block of lines that's `width` columns wide.
 fn is_wrapped(previous: Str, line: Str, width: Int) -> Bool {
   if previous.starts_with("#") or line.starts_with("#") or line.starts_with("|") { return false }
 
-  // Figures are compared in any order, so joining a table's rows would hide one in the wrong row.
-  if is_table_row(previous) or is_table_row(line) { return false }
+  // Joining a table's rows would hide a figure that's in the wrong row or column.
+  if previous.ends_with("|") or is_table_row(previous) or is_table_row(line) { return false }
 
   // A wrapped line may begin with a figure too, so an item has to follow a stop or another item.
   first_word = line.words().first() else line
@@ -99,16 +116,41 @@ fn leading_bullet(text: Str) -> Char? {
 
 fn ends_clause(text: Str) -> Bool { text.bytes.last() is some('.' | ':' | ';') }
 
-fn is_table_row(line: Str) -> Bool {
-  has_tabbed_columns(line) or ends_with_column_of_figures(line)
+// Whether a paragraph, with the tabs at its ends, is a table's row.
+fn has_cells(paragraph: Str) -> Bool {
+  line = unicode.trim(paragraph)
+  if line.starts_with("|")
+      or paragraph.trim_start().count("\t") >= 2
+      or ends_with_column_of_figures(paragraph, "\t") {
+    return true
+  }
+
+  // Prose has a tab too, after its paragraph's number or by accident at its end.
+  (first, rest) = line.cut('\t')
+  if rest is none {
+    return is_table_row(line) or (paragraph.ends_with("\t") and not ends_clause(line))
+  }
+
+  is_table_row(line) and not (leading_label(first) == first and ends_clause(line))
 }
 
-// Prose has double spaces too, so the last column has to be a figure with at most a short unit.
-fn ends_with_column_of_figures(line: Str) -> Bool {
-  [.., _, column] = line.split_text("  ").list() else return false
-  column.chars.any(unicode.is_digit)
-    and column.char_list().count(unicode.is_letter) <= 3
-    and not line.trim_suffix(column).ends_with(".  ")
+fn is_table_row(line: Str) -> Bool {
+  has_tabbed_columns(line)
+    or ends_with_column_of_figures(line, "  ")
+    or (not line.ends_with("|") and ends_with_column_of_figures(line, " | "))
+}
+
+// Prose has such gaps too, so the last column that isn't empty or a dash has to be a figure with at
+// most a short unit.
+fn ends_with_column_of_figures(line: Str, gap: Str) -> Bool {
+  columns = line.split_text(gap)
+  last =
+    columns.find_last_where(column => column.trim() is not "" | "-" | "–" | "—") else return false
+  follows_stop = gap == "  " and last > 0 and columns[last - 1].ends_with(".")
+  columns.size > 1
+    and columns[last].chars.any(unicode.is_digit)
+    and columns[last].char_list().count(unicode.is_letter) <= 3
+    and not follows_stop
 }
 
 // A tab that only follows an item's label or bullet doesn't make a table.
@@ -120,18 +162,20 @@ fn has_tabbed_columns(line: Str) -> Bool {
 }
 
 fn join_line(edit paragraph: Text, line: Str) {
+  paragraph.truncate(unicode.split_suffix_where(paragraph, c => c.is_space()).0.size)
   is_unspaced =
     line.chars.first() is some(first) and unicode.script(first) is :han | :hiragana | :katakana
   if not is_unspaced { paragraph.push(' ') }
   paragraph.add(line)
 }
 
-fn split_sentences(paragraph: Str, language: Language) -> List<Str> {
-  var found = List<Str>(), start: Size = 0
+fn split_sentences(paragraph: Str, language: Language) -> List<Span> {
+  var found = List<Span>(), start: Size = 0
   for end in possible_ends(paragraph) {
+    start += unicode.split_prefix_where(paragraph[start..end], c => c.is_space()).0.size
     sentence = unicode.trim(paragraph[start..end])
     if sentence != "" and (end == paragraph.size or is_complete(sentence, language)) {
-      found.push(sentence)
+      found.push(Span { start, end: start + sentence.size })
       start = end
     }
   }

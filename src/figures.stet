@@ -15,8 +15,16 @@ pub type Reading =
   | compound(parts: List<Value>, as_decimal: Value?)
 
 // `start` and `end` are byte offsets in the sentence. `scale` is the power of ten of a word after
-// the figure, such as "million". The reading includes it, in a compound's last part.
-pub data Figure { start: Size, end: Size, spelling: Text, scale: Int, reading: Reading }
+// the figure, such as "million". The reading includes it, in a compound's last part. In a table's
+// row, `cell` is the number of cells before the figure's.
+pub data Figure {
+  start: Size,
+  end: Size,
+  spelling: Text,
+  scale: Int,
+  reading: Reading,
+  cell: Size = 0,
+}
 
 pub fn Figure.without_scale(self) -> Figure {
   reading: Reading = match @reading {

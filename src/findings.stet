@@ -1,11 +1,9 @@
 // What a reviser should look at in one translation.
 import ./aligner { Aligned, Doubt }
 import ./alignment { Group, Span }
-import ./compare { Difference }
-import ./document { Document }
-import ./figures { Figure }
+import ./columns { Mismatch }
 
-pub type Problem = omitted | added | figures(Difference) | weak(Doubt)
+pub type Problem = omitted | added | figures(List<Mismatch>) | weak(Doubt)
 
 // `continues_run` is true if the group before was omitted too, or added too.
 pub data Finding { group: Group, problem: Problem, continues_run: Bool = false }
@@ -47,10 +45,10 @@ pub spec fn report_alignment(found: [Finding], aligned: Aligned, at: Int) -> Boo
       or any finding in found { finding.fits(aligned, at) and finding.problem is :weak(_) })
 }
 
-// Whether there's a finding that gives a group's difference, unless that's empty.
-pub spec fn report_figures(found: [Finding], group: Group, difference: Difference) -> Bool {
-  (difference.original.size == 0 and difference.translation.size == 0) or any finding in found {
-    finding.group == group and finding.problem is :figures(given) and given == difference
+// Whether there's a finding that gives a group's mismatches, unless there are none.
+pub spec fn report_figures(found: [Finding], group: Group, expected: [Mismatch]) -> Bool {
+  expected.size == 0 or any finding in found {
+    finding.group == group and finding.problem is :figures(given) and given == expected
   }
 }
 
@@ -62,26 +60,22 @@ pub spec fn are_of(found: [Finding], aligned: Aligned, span: Span) -> Bool {
   }) and every at in span.start..span.end { report_alignment(found, aligned, at) }
 }
 
-// Returns the findings of the groups in `span`, in order.
-pub fn of_groups(
-  original: Document,
-  translation: Document,
-  aligned: Aligned,
-  span: Span,
-) -> List<Finding> {
+// Returns the findings of the groups in `span`, in order. `mismatches` has an entry for each group.
+pub fn of_groups(aligned: Aligned, mismatches: [List<Mismatch>], span: Span) -> List<Finding> {
   spec groups = aligned.alignment.groups
+  require mismatches.size == aligned.alignment.groups.size
   claim are_of(result, aligned, span)
 
   // Each match whose figures differ is reported, weak or not, and figures that agree never are.
   claim every at in span.start..span.end {
-    if is_matched(groups, at) {
-      report_figures(result, groups[at], difference_in(original, translation, groups[at]))
-    }
+    if is_matched(groups, at) { report_figures(result, groups[at], mismatches[at]) }
   }
 
   claim every finding in result {
     if finding.problem is :figures(given) {
-      not given.is_empty() and given == difference_in(original, translation, finding.group)
+      not given.is_empty() and any at in span.start..span.end {
+        finding.group == groups[at] and given == mismatches[at]
+      }
     }
   }
 
@@ -89,31 +83,23 @@ pub fn of_groups(
   for at in span.start..span.end {
     invariant every done in span.start..at { report_alignment(found, aligned, done) }
 
-    found.append(of_group(original, translation, aligned, at))
+    found.append(of_group(aligned, mismatches, at))
   }
 
   found
 }
 
-fn of_group(
-  original: Document,
-  translation: Document,
-  aligned: Aligned,
-  at: Size,
-) -> List<Finding> {
+fn of_group(aligned: Aligned, mismatches: [List<Mismatch>], at: Size) -> List<Finding> {
   spec groups = aligned.alignment.groups
+  require mismatches.size == aligned.alignment.groups.size
   claim at < groups.size
   claim every finding in result { finding.fits(aligned, at) }
   claim report_alignment(result, aligned, at)
-  claim if is_matched(groups, at) {
-    report_figures(result, groups[at], difference_in(original, translation, groups[at]))
-  }
+  claim if is_matched(groups, at) { report_figures(result, groups[at], mismatches[at]) }
 
   // Figures that agree raise no alarm.
   claim every finding in result {
-    if finding.problem is :figures(given) {
-      not given.is_empty() and given == difference_in(original, translation, finding.group)
-    }
+    if finding.problem is :figures(given) { not given.is_empty() and given == mismatches[at] }
   }
 
   group = aligned.alignment.groups[at]
@@ -123,29 +109,12 @@ fn of_group(
   }
 
   var found = List<Finding>()
-  difference = difference_in(original, translation, group)
-  if not difference.is_empty() { found.push(Finding { group, problem: :figures(difference) }) }
-  if aligned.doubts[at] is some(doubt) { found.push(Finding { group, problem: :weak(doubt) }) }
-  found
-}
-
-// Compares the figures of all of a group's sentences.
-pub fn difference_in(original: Document, translation: Document, group: Group) -> Difference {
-  claim if original.language.knows_scales() and translation.language.knows_scales() {
-    result == compare.difference(
-      original.sentences[group.original.start..group.original.end].flat_map(each => each.figures),
-      translation.sentences[group.translation.start..group.translation.end].flat_map(
-        each => each.figures
-      ),
-    )
+  if not mismatches[at].is_empty() {
+    found.push(Finding { group, problem: :figures(mismatches[at]) })
   }
 
-  // If only one side's "million" were understood, every such figure would be a false alarm.
-  uses_scales = original.language.knows_scales() and translation.language.knows_scales()
-  compare.difference(
-    figures_of(original, group.original, uses_scales),
-    figures_of(translation, group.translation, uses_scales),
-  )
+  if aligned.doubts[at] is some(doubt) { found.push(Finding { group, problem: :weak(doubt) }) }
+  found
 }
 
 fn lone_problem(group: Group) -> Problem? {
@@ -156,9 +125,4 @@ fn lone_problem(group: Group) -> Problem? {
   } else {
     none
   }
-}
-
-fn figures_of(document: Document, span: Span, uses_scales: Bool) -> List<Figure> {
-  found = document.sentences[span.start..span.end].flat_map(sentence => sentence.figures)
-  if uses_scales { found } else { found.map(figure => figure.without_scale()) }
 }

@@ -1,4 +1,6 @@
+import ./columns
 import ./document { Document, Sentence }
+import ./figures { Figure }
 import ./helpers {
   alignment_of, document_in, english, french, german, notes_by_passage, original_of, prose, without,
 }
@@ -8,8 +10,15 @@ import ./notation { Notation }
 fn spellings(found: [Figure]) -> Text { found.map(figure => figure.spelling).join(" ") }
 
 fn all_findings(original: Document, translation: Document) -> List<Finding> {
-  aligned = aligner.align(original.sentences, translation.sentences)
-  of_groups(original, translation, aligned, Span { start: 0, end: aligned.alignment.groups.size })
+  findings_of(original, translation, aligner.align(original.sentences, translation.sentences))
+}
+
+fn findings_of(original: Document, translation: Document, aligned: Aligned) -> List<Finding> {
+  groups = aligned.alignment.groups
+  of_groups(aligned, columns.mismatches(original, translation, groups), Span {
+    start: 0,
+    end: groups.size,
+  })
 }
 
 fn described(original: Document, translation: Document) -> List<Text> {
@@ -20,7 +29,10 @@ fn summaries(found: [Finding]) -> List<Text> {
   found.map(finding => match finding.problem {
     :omitted => if finding.continues_run { "still omitted" } else { "omitted" }
     :added => if finding.continues_run { "still added" } else { "added" }
-    :figures(difference) => "{spellings(difference.original)} / {spellings(difference.translation)}"
+    :figures(differing) => {
+      ours = spellings(differing.flat_map(each => each.difference.original))
+      "{ours} / {spellings(differing.flat_map(each => each.difference.translation))}"
+    }
     :weak(doubt) => "{doubt.name}"
   })
 }
@@ -54,15 +66,14 @@ test "a match can be weak and have figures that differ" {
   original = document_in("en", "It rained. The river rose by 3.5 metres.")
   translation = document_in("de", "Es regnete. Der Fluss stieg um 5,3 Meter.")
   aligned = Aligned { alignment: alignment_of([(2, 2)]), doubts: [:lengths_differ] }
-  expect summaries(of_groups(original, translation, aligned, Span { start: 0, end: 1 }))
-    == ["3.5 / 5,3", "lengths_differ"]
+  expect summaries(findings_of(original, translation, aligned)) == ["3.5 / 5,3", "lengths_differ"]
 }
 
 test "a run is of omitted or of added sentences, never both, and a match ends it" {
   text = document_in("en", "It rained. ".repeat(5))
   alignment = alignment_of([(1, 0), (1, 0), (0, 1), (0, 1), (1, 0), (1, 1), (1, 0), (0, 1)])
   aligned = Aligned { alignment, doubts: List.filled(8, none) }
-  expect summaries(of_groups(text, text, aligned, Span { start: 0, end: 8 }))
+  expect summaries(findings_of(text, text, aligned))
     == ["omitted", "still omitted", "added", "still added", "omitted", "omitted", "added"]
 }
 
@@ -102,7 +113,12 @@ test "an omitted sentence that has a figure always has a finding of its own" {
   name = each("flood.de", "flood.fr", "transit.de", "transit.fr", "forest.de", "forest.es")
   (original, whole) = (original_of(name), prose(name))
   for group in aligner.align(original.sentences, whole.sentences).alignment.groups {
-    if group.is_lone() or figures_of(original, group.original, true).is_empty() { continue }
+    if group.is_lone()
+        or original.sentences[group.original.start..group.original.end].all(
+          each => each.figures.is_empty()
+        ) {
+      continue
+    }
 
     cut = Document { ..whole, sentences: without(whole.sentences, group.translation) }
     found = all_findings(original, cut).filter(finding => finding.problem is not :weak(_))

@@ -1,6 +1,7 @@
 // A document and its translations, aligned and checked.
 import parallel
 import ./aligner { Aligned }
+import ./columns
 import ./document { Document }
 import ./findings { Finding }
 import ./passages { Passage, are_lined_up, hold_each_once, originals, shares_of }
@@ -34,13 +35,14 @@ pub fn Review.new(take original: Document, documents: [Document]) -> Review {
   claim identical(result.original, old original) and result.translations.size == documents.size
   claim every at, document in documents { identical(result.translations[at].document, document) }
 
-  // The type can't say which figures differ, but the claims of `of_groups` do.
+  // The type can't say which figures differ, but the claims of `mismatches` and `of_groups` do.
   claim every at, translation in result.translations {
     every index, passage in result.passages {
       translation.findings[index] == findings.of_groups(
-        result.original,
-        translation.document,
         translation.aligned,
+        columns.mismatches(
+          result.original, translation.document, translation.aligned.alignment.groups,
+        ),
         passage.shares[at].groups,
       )
     }
@@ -49,8 +51,9 @@ pub fn Review.new(take original: Document, documents: [Document]) -> Review {
   aligned = align_each(original, documents)
   lined_up = passages.line_up(aligned.map(each => each.alignment))
   translations = List.filled_by(documents.size, at => {
+    mismatches = columns.mismatches(original, documents[at], aligned[at].alignment.groups)
     by_passage = lined_up.map(
-      passage => findings.of_groups(original, documents[at], aligned[at], passage.shares[at].groups)
+      passage => findings.of_groups(aligned[at], mismatches, passage.shares[at].groups)
     )
     Translation { document: documents[at], aligned: aligned[at], findings: by_passage }
   })

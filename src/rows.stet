@@ -1,0 +1,39 @@
+// Parts a table's row into cells, and says which cell each figure is in.
+import unicode
+import ./alignment { Span }
+import ./figures { Figure }
+
+// Tabs or bars part the cells, or else two or more spaces. The bars around a row part nothing, and
+// in such a row a tab beside a bar is just padding.
+fn split(row: Str) -> List<Str> {
+  line = unicode.trim(row)
+  if not row.has('\t') and not row.has('|') {
+    return line.split_text("  ").filter(cell => not cell.is_blank())
+  }
+
+  parts = if line.starts_with("|") {
+    line[1..].trim_suffix("|").split('|').map(part => part.trim())
+  } else {
+    row.trim_end_chars(" ").trim_suffix("|").split('|').list()
+  }
+
+  parts.flat_map(part => part.split('\t').list())
+}
+
+// Where each cell of `row` is in `text`, which is that row with spaces for its tabs.
+pub fn cells(row: Str, text: Str) -> List<Span> {
+  var found = List<Span>(), done: Size = 0
+  for cell in split(row) {
+    content = unicode.trim(cell)
+    start = done + (text[done..].find_bytes(content) else panic("a cell isn't in its row"))
+    done = start + content.size
+    found.push(Span { start, end: done })
+  }
+
+  found
+}
+
+// Gives a figure its cell. Its sentence starts at `offset` in the row.
+pub fn placed(figure: Figure, offset: Size, cells: [Span]) -> Figure {
+  Figure { ..figure, cell: cells.partition_point(cell => cell.end <= offset + figure.start) }
+}
