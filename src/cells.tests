@@ -117,3 +117,18 @@ test "a paragraph that's numbered or indented with a tab is prose" {
   expect figure_notes(original, "de", german)
     == ["≠ has 40 where the original has 12", "≠ has 12 where the original has 40"]
 }
+
+test "a loss in brackets differs from a profit, and agrees with a minus sign" {
+  original = "Net result\t(1,200)\t300"
+  expect figure_notes(original, "de", "Ergebnis\t1.200\t300")
+    == ["≠ column 2 has 1.200 where the original has -1.200"]
+  expect figure_notes(original, "de", "Ergebnis\t{each("-1.200", "(1.200)")}\t300") == []
+}
+
+test "brackets give no sign in prose, or in a row's first cell" {
+  (english, german) = each(
+    ("The board (5) met in May.", "Der Vorstand, 5 Personen, tagte im Mai."),
+    ("(1)\tFares\t300", "1\tFahrgeld\t300"),
+  )
+  expect figure_notes(english, "de", german) == []
+}
