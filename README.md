@@ -44,6 +44,8 @@ For another language, a region such as de-CH, or a house style, give `--numbers`
 ## Tables
 When a row is matched with a row of as many cells, their figures are compared cell by cell, and the note names each column that differs. Tabs or `|` part the cells, or else two or more spaces. An empty cell counts.
 
+A number in brackets that fills a cell, such as (1,200), $(1,200) or (5%), is negative, unless that cell is the row's first. Other brackets give no sign.
+
 A line is a row if it has tabs or starts with `|`. With only spaces or inner bars, its last column that isn't a dash has to be a figure with a unit of at most three letters.
 
 ## What's proved
@@ -62,7 +64,7 @@ These hold whenever the program gets as far as showing the texts. That it always
 - Splitting a text into sentences loses none of it, and a number reads the same in each of five notations. From the text to the findings, a decimal comma raises no alarm and a changed last digit does. All three use generated texts.
 - Generated sentences, lists and tables are split where they should be, and a figure's notation doesn't change where. Minus signs, words such as "million" in each built-in language, powers of ten and fraction signs are read with their figure.
 - Two sentences or rows that have each other's figures both get a finding, on generated reports. Outside a table's columns, figures that change places within one group aren't noticed.
-- On generated rows, written with tabs, bars or spaces, the note names just the columns that were changed.
+- On generated rows, written with tabs, bars or spaces, the note names just the columns that were changed, and a loss in brackets is negative.
 - On generated reports that are read back off the screen, each pane shows all of its text once, the same passage is lit in every pane, and each key visits just the passages that show its kind of note. Scrolling shows every word of a tall passage.
 - A passage is no longer than the translations' joins make it, on generated alignments.
 - The search finds the cheapest grouping, against trying every one on small inputs.

@@ -1,4 +1,5 @@
-// What the text around a figure says of its value: a minus sign, or a word such as "million".
+// What the text around a figure says of its value: a minus sign, brackets, or a word such as
+// "million".
 import unicode
 import ./language
 import ./notation
@@ -8,11 +9,15 @@ const opening_marks = `([{=<>≤≥:;,/~≈|±+–—…`
 const wide_units = "年月日時时分歳岁百千万億亿円元人度％"
 const currency_codes = "EUR USD GBP CHF JPY CNY RMB CAD AUD SEK NOK DKK PLN RUB BRL MXN INR"
 
+// Besides currencies' signs and codes, these may stand with a loss in brackets.
+const other_signs = "% ％ ＄ ￥ 円 元 zł kr kr. руб руб."
+
 // These only begin like a word for a scale. 千米 is a kilometre.
 const not_scales = "千米 千克 千瓦 千卡 千焦 千伏 千赫 千帕 千分 百分 百帕 Bio-"
 
-// The scale of a figure that stands between these two texts. Words add up, as in "mil millones".
-pub fn scale_between(before: Str, after: Str, language: language.Language) -> Int {
+// Returns the scale of a figure that stands between these two texts, and what's left of `after`.
+// Words add up, as in "mil millones".
+pub fn scale_between(before: Str, after: Str, language: language.Language) -> (Int, Str) {
   var scale = 0, rest = after
   loop {
     (word, later) = next_word(rest)
@@ -20,12 +25,12 @@ pub fn scale_between(before: Str, after: Str, language: language.Language) -> In
     // One letter is only a scale in a sum of money, as in $5m or 5 M€. Elsewhere it's a unit.
     if scale == 0 and ["k", "m", "b"].find(word) is some(at) {
       is_money = before_currency(before) is not none or starts_with_currency(after_gap(later))
-      return if is_money { 3 * (at + 1) } else { 0 }
+      return if is_money { (3 * (at + 1), later) } else { (0, rest) }
     }
 
-    if not_scales.words().any(other => after_gap(rest).starts_with(other)) { return scale }
+    if not_scales.words().any(other => after_gap(rest).starts_with(other)) { return (scale, rest) }
 
-    scale += language.scale_of(word) else return scale
+    scale += language.scale_of(word) else return (scale, rest)
     rest = later
   }
 }
@@ -59,6 +64,28 @@ pub fn minus_sign(before: Str) -> Size? {
   // A typeset minus sign never joins a word to a number, so it counts in 1e−5.
   is_typeset = dash == '−' and split_last(rest) is some((_, c)) and unicode.is_letter(c)
   if is_typeset or is_opening(rest) { rest.size } else { none }
+}
+
+// Whether the texts around a figure are just brackets, with at most a currency or percent sign.
+pub fn are_brackets(before: Str, after: Str, language: language.Language) -> Bool {
+  // These stop at any other figure, so that a cell with many isn't read through for each.
+  (opening, inner_left) =
+    unicode.split_suffix_where(before, c => c is not '(' | '（' and not unicode.is_digit(c))
+  (inner_right, closing) =
+    unicode.split_prefix_where(after, c => c is not ')' | '）' and not unicode.is_digit(c))
+  outer_left = (opening.strip_suffix("(") else opening.strip_suffix("（")) else return false
+  outer_right = (closing.strip_prefix(")") else closing.strip_prefix("）")) else return false
+
+  (scale, rest) = scale_between(before, inner_right, language)
+  unit = if scale == 0 { rest } else { rest.trim_prefix(".") }
+  signs = [outer_left, inner_left, unit, outer_right]
+    .map(text => unicode.trim(text))
+    .filter(text => text != "")
+  signs.size <= 1
+    and signs.all(
+      sign => other_signs.words().has(sign)
+        or (sign.chars.all(spells_currency) and is_currency(sign))
+    )
 }
 
 // Whether a number could begin after `before`, and not just carry on a word or a range.

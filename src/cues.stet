@@ -135,7 +135,9 @@ fn cues_of(sentence: Sentence) -> List<(Cue, Kind)> {
 fn plain_label(sentence: Sentence) -> Text? {
   label = try sentence.label()
   if not label[0].is_digit() { return label }
-  unicode.split_where(sentence.figures[0].spelling, c => not c.is_digit()).join(".")
+  unicode
+    .split_where(sentence.figures[0].spelling.trim_prefix("-"), c => not c.is_digit())
+    .join(".")
 }
 
 // Leaves out Chinese and Japanese characters, which run on into a name in Latin letters.

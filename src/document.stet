@@ -26,7 +26,7 @@ pub fn Document.new(name: Str, language: Language, text: Str) -> Document {
       sentence = spaced[span.start..span.end]
       var found = figures.find(sentence, language)
       if not cells.is_empty() {
-        found = found.map(figure => rows.placed(figure, span.start, cells))
+        found = found.map(figure => rows.placed(figure, span.start, spaced, cells, language))
       }
 
       sentences.push(Sentence {

@@ -35,6 +35,23 @@ pub fn Figure.without_scale(self) -> Figure {
   Figure { ..self, scale: 0, reading }
 }
 
+// The figure as if it had a minus sign. Digits that no notation reads as a number, such as a date,
+// stay as they are.
+pub fn Figure.as_loss(self) -> Figure {
+  reading: Reading = match @reading {
+    :number(value) => :number(negative(value))
+    :compound(parts, as_decimal) => {
+      last_run = unicode.split_suffix_where(@spelling, unicode.is_digit).1
+      if as_decimal is none and last_run.char_count() != 3 { return self }
+      :compound([negative(parts[0])] + parts[1..], as_decimal.map(negative))
+    }
+  }
+
+  Figure { ..self, spelling: "-{@spelling.trim_prefix("-")}", reading }
+}
+
+fn negative(value: Value) -> Value { Value(true, value.digits, value.exponent) }
+
 fn scaled(value: Value, scale: Int) -> Value {
   Value(value.is_negative, value.digits, value.exponent + scale)
 }
@@ -65,7 +82,7 @@ pub fn find(text: Str, language: Language) -> List<Figure> {
     numeral = take_numeral(edit rest, notation)
     done = text.size - rest.size
     minus = context.minus_sign(text[..at])
-    scale = context.scale_between(text[..at], rest, language)
+    (scale, _) = context.scale_between(text[..at], rest, language)
     figure = Figure {
       start: minus else at,
       end: done,

@@ -1,7 +1,9 @@
 // Parts a table's row into cells, and says which cell each figure is in.
 import unicode
 import ./alignment { Span }
+import ./context
 import ./figures { Figure }
+import ./language { Language }
 
 // Tabs or bars part the cells, or else two or more spaces. The bars around a row part nothing, and
 // in such a row a tab beside a bar is just padding.
@@ -33,7 +35,20 @@ pub fn cells(row: Str, text: Str) -> List<Span> {
   found
 }
 
-// Gives a figure its cell. Its sentence starts at `offset` in the row.
-pub fn placed(figure: Figure, offset: Size, cells: [Span]) -> Figure {
-  Figure { ..figure, cell: cells.partition_point(cell => cell.end <= offset + figure.start) }
+// Gives a figure its cell, and the sign that brackets have there. Its sentence starts at `offset`
+// in `text`.
+pub fn placed(
+  figure: Figure,
+  offset: Size,
+  text: Str,
+  cells: [Span],
+  language: Language,
+) -> Figure {
+  (start, end) = (offset + figure.start, offset + figure.end)
+  cell = cells.partition_point(each => each.end <= start)
+
+  // In the first cell, (1) is the row's number.
+  is_loss = cell > 0
+    and context.are_brackets(text[cells[cell].start..start], text[end..cells[cell].end], language)
+  Figure { ..if is_loss { figure.as_loss() } else { figure }, cell }
 }
