@@ -173,3 +173,7 @@ test "a row that starts with | is never joined to the line before, whatever eith
   row = each("| Repairs | 700 |", "|repairs|700|", "| Repairs | unknown", "|---|---|", "| | |")
   expect split("{before}\n{each("", "  ")}{row}") == "¶{before}¶{row}"
 }
+
+test "No. before a figure, and an initial, end no sentence" {
+  expect read("Report No. 12 was written by John B. Smith.").size == 1
+}
