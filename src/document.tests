@@ -177,3 +177,50 @@ test "a row that starts with | is never joined to the line before, whatever eith
 test "No. before a figure, and an initial, end no sentence" {
   expect read("Report No. 12 was written by John B. Smith.").size == 1
 }
+
+test "a lettered annex, table or section ends its sentence in every built-in language" (
+  picks: List<u8>,
+) {
+  (tag, names) = each(
+    ("en", "Annex appendix TABLE Figure Fig. Part section"),
+    ("de", "Anhang Anlage Tabelle Abbildung Abb. Teil Abschnitt Annex"),
+    ("fr", "l'annexe l’appendice tableau figure partie section"),
+    ("es", "anexo apéndice tabla cuadro figura parte sección"),
+    ("it", "nell'allegato appendice tabella figura parte sezione"),
+    ("pt", "anexo apêndice tabela quadro figura parte secção seção"),
+    ("nl", "bijlage aanhangsel tabel figuur deel sectie afdeling"),
+    ("pl", "załącznik załączniku aneksie dodatku tabela tabeli rysunek rysunku części sekcji"),
+    ("sv", "bilaga appendix tabell figur del avsnitt"),
+    ("ru", "Приложение приложении таблица таблице рисунок рисунке часть части раздел разделе"),
+    ("ja", "詳細は付録 附属書 表 図 部 節"),
+    ("zh", "见附录 附件 见表 图 部分 节"),
+  )
+  words = names.words().list()
+  sentences = List.filled_by(picks.size + words.size, at => {
+    pick = picks.get(at) else 0
+    letter = "ABIÉБ".char_list()[pick % 5]
+    "Xy {words[at % words.size]}{if pick % 2 == 0 { " " } else { "\u{a0}" }}{letter}."
+  })
+
+  expect read(sentences.join(" "), tag).map(sentence => sentence.text) == sentences
+}
+
+test "any other lone letter ends no sentence" {
+  (text, tag) = each(
+    ("It was plan B. Nobody knew.", "en"),
+    ("See annex b. Nobody knew.", "en"),
+    ("See Annex B. for more.", "en"),
+    ("Their counterpart J. Amaral came.", "en"),
+    ("For the most part, J. Amaral came.", "en"),
+    ("Pour sa part M. Amaral vint.", "fr"),
+    ("Es obra del P. Amaral.", "es"),
+    ("代表 J. Amaral 来了。", "zh"),
+  )
+  expect read(text, tag).size == 1
+}
+
+test "the word no ends a sentence unless a figure follows" (number: u32) {
+  (word, gap) = (each("no", "No", "NO"), each(" ", "\u{a0}", "  "))
+  expect read("They said {word}.{gap}{number} came.").size == 1
+  expect read("They said {word}.{gap}{each("The", "“All", "I", "(All")} {number} came.").size == 2
+}
