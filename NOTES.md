@@ -30,7 +30,8 @@
 - A heading, a list's item and a table's row each start a paragraph. Other wrapped lines are joined.
 - A line with tabs has no columns if it's only indented, or if it's prose after a bullet or a paragraph's number. A tab at either end of a row stands for an empty cell. The bars around a row part no cells, and nor does a tab that pads a bar in such a row.
 - A row is split into sentences like any paragraph, so one that's omitted from a cell stands alone. Each of its groups names the columns that differ there, unless the whole cells agree.
-- A full stop ends no sentence after a listed abbreviation (even the word "no"), after one letter that isn't a unit or a contraction ("Annex B."), or in German after a number below 100. Two such sentences count as one.
+- A full stop ends no sentence after a listed abbreviation, after the English "no" before a digit, or in German after a number below 100. Two such sentences count as one.
+- The words for annex, table and so on of every built-in language count in any text, and so do abbreviations such as "Fig. B.". The exceptions are the French "part" and the Spanish and Italian "del", which mean something else.
 - Outside a table's columns, the figures of a group are compared in any order. Repeats count. Units, currencies and percent signs aren't compared.
 - The figures of a sentence with no partner aren't reported separately.
 - Where a space groups thousands, "12 300" is always one number. A no-break or thin space groups them in every notation.

@@ -48,6 +48,9 @@ A number in brackets that fills a cell, such as (1,200), $(1,200) or (5%), is ne
 
 A line is a row if it has tabs or starts with `|`. With only spaces or inner bars, its last column that isn't a dash has to be a figure with a unit of at most three letters.
 
+## Limits
+- A lone capital with a full stop ends a sentence after a built-in language's word for annex, appendix, table, figure, part or section. Any other lone letter that isn't a unit or a contraction is taken for an initial. So "It was plan B." is joined to the next sentence, and can hide its omission. So can "They said no." if that sentence starts with a figure.
+
 ## What's proved
 These hold whenever the program gets as far as showing the texts. That it always does, without a crash or an endless search, is only tested.
 

@@ -174,7 +174,8 @@ fn split_sentences(paragraph: Str, language: Language) -> List<Span> {
   for end in possible_ends(paragraph) {
     start += unicode.split_prefix_where(paragraph[start..end], c => c.is_space()).0.size
     sentence = unicode.trim(paragraph[start..end])
-    if sentence != "" and (end == paragraph.size or is_complete(sentence, language)) {
+    if sentence != ""
+        and (end == paragraph.size or is_complete(sentence, paragraph[end..], language)) {
       found.push(Span { start, end: start + sentence.size })
       start = end
     }
@@ -237,7 +238,7 @@ fn starts_in_lower_case(text: Str) -> Bool {
 }
 
 // False if the text's last full stop belongs to a label, an initial, an abbreviation or an ordinal.
-fn is_complete(text: Str, language: Language) -> Bool {
+fn is_complete(text: Str, after: Str, language: Language) -> Bool {
   body = text.strip_suffix(".") else return true
   if not body.trim_chars("#").trim().has(' ') and leading_label(text) is not none { return false }
 
@@ -247,9 +248,18 @@ fn is_complete(text: Str, language: Language) -> Bool {
   }
 
   is_contraction = (before.ends_with("'") or before.ends_with("’")) and word is "s" | "t" | "d"
-  is_contraction
-    or is_unit(before, word)
-    or (word.char_count() != 1 and not language.is_abbreviation(unicode.lower(word)))
+  if is_contraction or is_unit(before, word) { return true }
+  if word.char_count() == 1 { return is_letter_of_division(before, word, language) }
+
+  precedes_figure = unicode.trim(after).chars.first() is some(next) and unicode.is_digit(next)
+  not language.is_abbreviation(unicode.lower(word), precedes_figure)
+}
+
+// Whether a lone letter is like the B of "Annex B" or "Fig. B", and so isn't an initial.
+fn is_letter_of_division(before: Str, letter: Str, language: Language) -> Bool {
+  (earlier, gap) = unicode.split_suffix_where(before, c => c.is_space())
+  (_, word) = unicode.split_suffix_where(earlier.trim_suffix("."), unicode.is_letter)
+  gap != "" and letter.chars.all(unicode.is_upper) and language.is_division(unicode.lower(word))
 }
 
 // An ordinal starts a word, or follows another as in "14.–19. März".

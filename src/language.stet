@@ -28,9 +28,43 @@ pub fn Language.find(tag: Str, declared: Notation? = none) -> Language? {
 }
 
 // `word` is in lower case, without its full stop.
-pub fn Language.is_abbreviation(self, word: Str) -> Bool {
-  @base is some(base) and base.abbreviations.words().has(word)
+pub fn Language.is_abbreviation(self, word: Str, precedes_figure: Bool) -> Bool {
+  @base is some(base) and base.abbreviations.words().has(word) and (word != "no" or precedes_figure)
 }
+
+// Whether a word is a built-in language's for an annex, appendix, table, figure, part or section.
+// `word` is in lower case.
+pub fn Language.is_division(self, word: Str) -> Bool {
+  // These mean something else there, and often come before an initial: "pour sa part M. Amaral".
+  if (@base == :fr and word == "part") or (@base is some(:es | :it) and word == "del") {
+    return false
+  }
+
+  divisions.words().has(word)
+    or (unspaced_divisions.words().any(division => word.ends_with(division))
+      and not word.ends_with("代表"))
+}
+
+const divisions = """
+  annex appendix table figure fig part section
+  anhang anhangs anhanges anlage tabelle tab abbildung abb figur teil abschnitt abschnitts sektion
+  annexe appendice tableau partie
+  anexo anejo apéndice tabla cuadro figura parte sección apartado
+  allegato tabella tavola sezione
+  apêndice tabela quadro secção seção
+  bijlage aanhangsel tabel figuur afbeelding deel sectie afdeling paragraaf
+  załącznik załącznika załączniku załącznikiem aneks aneksu aneksie aneksem
+  dodatek dodatku dodatkiem tabeli tabelę tabelą rysunek rysunku rysunkiem rys
+  część części częścią sekcja sekcji sekcję sekcją rozdział rozdziału rozdziale rozdziałem
+  bilaga tabell del avsnitt
+  приложение приложения приложению приложении приложением
+  таблица таблицы таблице таблицу таблицей табл рисунок рисунка рисунку рисунке рисунком рис
+  часть части частью раздел раздела разделу разделе разделом
+  """
+
+// Chinese and Japanese put no space before these. 代表, a representative, only ends like one.
+const unspaced_divisions =
+  "附录 附錄 附件 付録 附属書 付属書 別紙 表 图 圖 図 部分 部 パート 节 節 セクション"
 
 // Whether a full stop after a small number usually makes it an ordinal, as in "am 3. Mai".
 pub fn Language.has_dotted_ordinals(self) -> Bool { @base == :de }
