@@ -135,3 +135,11 @@ test "a lost minus sign is a difference, however the digits are read" {
   (loss, profit) = (figures_in("-{digits}", first_tag), figures_in(digits, second_tag))
   expect not difference(loss, profit).is_empty() and not difference(profit, loss).is_empty()
 }
+
+test "an exponent counts even after digits that aren't a number in their notation" {
+  (power, other) = each(("E+3", "E-3"), ("e3", ""), (" × 10³", " × 10⁴"))
+  (digits, tag) = (each("1.5", "1.0"), each("en", "fr"))
+  german = figures_in("{digits}{power}", "de")
+  expect difference(german, figures_in("{digits}{power}", tag)).is_empty()
+  expect not difference(german, figures_in("{digits}{other}", tag)).is_empty()
+}

@@ -61,3 +61,9 @@ test "a text's notation changes neither its sentences nor what speaks for a matc
     expect translated.cost(one_to_one(at, at)) == copied.cost(one_to_one(at, at))
   }
 }
+
+test "a figure that starts a paragraph has the same label, whatever its power or its sign" {
+  (english, plain) = each(("2 × 10⁶ cells", "2 cells"), ("\t(120)\t", "120"))
+  labels = [english, plain].map(text => plain_label(document_in("en", text).sentences[0]))
+  expect labels[0] is not none and labels[0] == labels[1]
+}

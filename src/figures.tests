@@ -230,3 +230,47 @@ test "digits that aren't a number in their notation keep their minus sign" (
   )
   expect read("{each("-", "−", "-$")}{digits}", sample) == "-{first}|200|{units % 1000}"
 }
+
+type Exponent = Int where -999 <= it <= 999
+
+test "a number with an exponent is one exact figure, however it's written" (
+  whole: i32,
+  fraction: u8,
+  exponent: Exponent,
+  picks: (u8, u8),
+) {
+  (group, point) = each((",", "."), (".", ","), (" ", ","), ("'", "."))
+  raised = respelled("{exponent}", "0123456789-", "⁰¹²³⁴⁵⁶⁷⁸⁹⁻")
+  powers = [
+    "e{exponent}",
+    "e{exponent}".replace("-", "−"),
+    "E{if exponent < 0 { "–" } else { "+" }}{exponent.abs().zero_pad(3)}",
+    respelled("e{exponent}", "e0123456789-", "ｅ０１２３４５６７８９－"),
+    " × 10{raised}",
+    "×10{if exponent < 0 { "" } else { "⁺" }}{raised}",
+    "\u{202f}·\u{202f}10{raised}",
+    " x 10{raised}",
+  ]
+  ends = ["", ".", " m", "%", ")", "/l", "以下"]
+  number = "{Int(whole).with_commas().replace(",", group)}{point}{fraction.zero_pad(3)}"
+  text = "is {number}{powers[picks.0 % powers.size]}{ends[picks.1 % ends.size]}"
+  digits = "{Int(whole).abs()}{fraction.zero_pad(3)}".char_list().map(digit_value)
+  expect figures_in(text, "1{group}234{point}5").map(figure => figure.reading)
+    == [:number(Value(whole < 0, digits, exponent - 3))]
+}
+
+test "what only looks like an exponent is a figure of its own" {
+  (text, expected) = each(
+    ("12e-13e siècle", "12 13"),
+    ("1e55é", "1 55"),
+    ("1e1000", "1 1000"),
+    ("le 2e 10 mai", "2 10"),
+    ("le 2e - 3", "2 3"),
+    ("2 × 10", "2 10"),
+    ("2 × 100²", "2 100"),
+    ("2 × 10¹⁰⁰⁰", "2 10"),
+    ("2  ×  10³", "2 1000"),
+    ("1e-5-1e-3", "1e-5 1e-3"),
+  )
+  expect read(text, french) == expected
+}
