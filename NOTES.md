@@ -7,7 +7,7 @@
 - Should the order of a group's figures count? Here it doesn't, since word order differs between languages. So nothing is reported if two figures change places within a sentence or a table's cell, or if 2026-05-01 becomes 5.1.2026. Calling such a match weak would also stop at many sound ones.
 - How readily should a very short sentence be called omitted? Here one of two words with no figure is taken for a join about half the time, nearly always with a weak match to show for it. Leaning the other way would call more real joins omissions.
 - Does a long text with no figures or names in common have to survive a long omission? Here it doesn't (see the search, below). Lifting the search's limit would take far more time and memory.
-- Should 1e-5, 2 × 10⁶ or the 5 of "from 5 to 7 million" be read as one value? Here each figure is read by itself, so those are reported against their plain spellings, and the sign of 1e-5 isn't compared.
+- Should the 5 of "from 5 to 7 million" be read as 5 million? Here each figure is read by itself.
 
 ## Rules that must always hold
 1. Every sentence belongs to exactly one aligned group.
@@ -39,6 +39,7 @@
 - A loss has round brackets, and its currency or percent sign may be inside or outside them. One that has a minus sign too is still negative. Digits that another notation would read as a number take the sign as well, but a date doesn't.
 - Digits that aren't a number in their notation, such as 3.2 or 31.12.2026 in German, agree with the same spelling, with other such digits that have the same parts in the same order (1.5.2026 and 01.05.2026), or with their parts as separate numbers. Each uses up one copy, or one number for each part. Two that could be fractions also need the same value, so 1.05 differs from 1.5, even as dates with no year.
 - A word such as "million" after a figure is part of its value if both languages are built in, so "1.2 billion" agrees with "1.200 millones" and not with "1,2 Billionen". After digits that aren't a number, it goes with the last part. The letters k, m and b only count beside a currency, and 1万2000 is one number.
+- In 2 × 10⁶, an x, an asterisk or a raised dot may stand for the ×. A Chinese or Japanese character right after 1e-5 isn't a letter that it runs into.
 - A power of ten such as 10⁶ is a number, and so are the signs for halves, quarters and eighths. Other raised digits and fraction signs, as in m², a footnote's mark or ⅓, aren't compared.
 - A note gives both sides' values in the translation's notation.
 - Jumps don't wrap around. A run of omitted or of added sentences is one stop, and counts as one finding.

@@ -41,6 +41,8 @@ For another language, a region such as de-CH, or a house style, give `--numbers`
 
     tmp/main --languages en,fr-CA --numbers "en=1 234,567.8" --numbers "fr-CA=1 234,5" samples/flood.en.txt samples/flood.fr.txt
 
+1e-5, 1.5E+3 and 2 × 10⁶ are each one number, with an exponent of up to three digits. An e-form that runs straight into a letter, like the French "12e-13e siècle", is read as separate figures.
+
 ## Tables
 When a row is matched with a row of as many cells, their figures are compared cell by cell, and the note names each column that differs. Tabs or `|` part the cells, or else two or more spaces. An empty cell counts.
 
@@ -65,7 +67,7 @@ These hold whenever the program gets as far as showing the texts. That it always
 
 ## What's only tested
 - Splitting a text into sentences loses none of it, and a number reads the same in each of five notations. From the text to the findings, a decimal comma raises no alarm and a changed last digit does. All three use generated texts.
-- Generated sentences, lists and tables are split where they should be, and a figure's notation doesn't change where. Minus signs, words such as "million" in each built-in language, powers of ten and fraction signs are read with their figure.
+- Generated sentences, lists and tables are split where they should be, and a figure's notation doesn't change where. Minus signs, words such as "million" in each built-in language, exponents, powers of ten and fraction signs are read with their figure.
 - Two sentences or rows that have each other's figures both get a finding, on generated reports. Outside a table's columns, figures that change places within one group aren't noticed.
 - On generated rows, written with tabs, bars or spaces, the note names just the columns that were changed, and a loss in brackets is negative.
 - On generated reports that are read back off the screen, each pane shows all of its text once, the same passage is lit in every pane, and each key visits just the passages that show its kind of note. Scrolling shows every word of a tall passage.

@@ -4,6 +4,8 @@ import unicode
 import ./language
 import ./notation
 
+pub const dashes = "−-‐‑–－"
+
 const quotation_marks = `"'“”„‘’‚«»‹›*_`
 const opening_marks = `([{=<>≤≥:;,/~≈|±+–—…`
 const wide_units = "年月日時时分歳岁百千万億亿円元人度％"
@@ -58,10 +60,10 @@ fn after_gap(text: Str) -> Str {
 // COVID-19 or +/-5 isn't one.
 pub fn minus_sign(before: Str) -> Size? {
   (rest, dash) = try split_last(before_currency(before) else before)
-  if dash is not '−' | '-' | '‐' | '‑' | '–' | '－' { return none }
+  if not dashes.chars.has(dash) { return none }
   if rest.ends_with("+") or rest.ends_with("+/") { return none }
 
-  // A typeset minus sign never joins a word to a number, so it counts in 1e−5.
+  // A typeset minus sign never joins a word to a number, so it counts in x−5.
   is_typeset = dash == '−' and split_last(rest) is some((_, c)) and unicode.is_letter(c)
   if is_typeset or is_opening(rest) { rest.size } else { none }
 }

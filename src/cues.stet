@@ -4,6 +4,7 @@ import unicode
 import ./alignment { Group }
 import ./corridor { Point }
 import ./document { Sentence }
+import ./figures
 import ./search { max_group_side }
 import ./value { Digit }
 
@@ -135,9 +136,11 @@ fn cues_of(sentence: Sentence) -> List<(Cue, Kind)> {
 fn plain_label(sentence: Sentence) -> Text? {
   label = try sentence.label()
   if not label[0].is_digit() { return label }
-  unicode
-    .split_where(sentence.figures[0].spelling.trim_prefix("-"), c => not c.is_digit())
-    .join(".")
+
+  // A sign or a power of ten is no part of it.
+  unsigned = sentence.figures[0].spelling.trim_prefix("-")
+  (digits, _) = unicode.split_prefix_where(unsigned, c => not figures.times_signs.chars.has(c))
+  unicode.split_where(unicode.trim(digits), c => not c.is_digit()).join(".")
 }
 
 // Leaves out Chinese and Japanese characters, which run on into a name in Latin letters.

@@ -6,6 +6,10 @@ import ./value { Digit, Value }
 import ./context
 
 const raised_digits: [Char] = ['⁰', '¹', '²', '³', '⁴', '⁵', '⁶', '⁷', '⁸', '⁹']
+pub const times_signs = "×xX·⋅∙*"
+
+// A note writes the value out, which a longer exponent would make too large for memory.
+const max_exponent_digits = 3
 
 pub type Reading =
   | number(Value)
@@ -134,6 +138,15 @@ fn leading_digits(text: Str) -> Str { unicode.split_prefix_where(text, unicode.i
 fn take_numeral(edit rest: Str, notation: Notation) -> Numeral {
   if take_power_of_ten(edit rest) is some(exponent) { return Numeral { runs: [[1]], exponent } }
 
+  var numeral = take_runs(edit rest, notation)
+  if (take_e_exponent(edit rest) else take_times_power(edit rest)) is some(exponent) {
+    numeral.exponent = exponent
+  }
+
+  numeral
+}
+
+fn take_runs(edit rest: Str, notation: Notation) -> Numeral {
   var numeral = Numeral {}
   loop {
     run = leading_digits(rest)
@@ -161,14 +174,55 @@ fn narrow_mark(c: Char) -> Char {
   if c == '．' { '.' } else if c == '，' { ',' } else { c }
 }
 
+// Returns the exponent in e-5 or E+3, unless it runs into a letter, as in the French "12e-13e".
+fn take_e_exponent(edit rest: Str) -> Int? {
+  signed = try after_one_of(rest, "eEｅＥ")
+  after_minus = after_one_of(signed, context.dashes)
+  (digits, after) = unicode.split_prefix_where(
+    after_minus else (after_one_of(signed, "+＋") else signed),
+    unicode.is_digit,
+  )
+  if not (1 <= digits.char_count() <= max_exponent_digits) { return none }
+
+  // A Chinese or Japanese character is a word by itself.
+  if after.chars.first() is some(next)
+      and unicode.is_letter(next)
+      and unicode.char_width(next) < 2 {
+    return none
+  }
+
+  var exponent = 0
+  for c in digits.chars { exponent = exponent * 10 + digit_value(c) }
+  rest = after
+  if after_minus is none { exponent } else { -exponent }
+}
+
+// Returns the exponent in " × 10⁶".
+fn take_times_power(edit rest: Str) -> Int? {
+  var power = after_space(try after_one_of(after_space(rest), times_signs))
+  exponent = try take_power_of_ten(edit power)
+  rest = power
+  exponent
+}
+
+fn after_one_of(text: Str, marks: Str) -> Str? {
+  first = try text.chars.first()
+  if marks.chars.has(first) { text[first.utf8_size()..] } else { none }
+}
+
+// Skips just one, since two part a table's columns.
+fn after_space(text: Str) -> Str {
+  first = text.chars.first() else return text
+  if plain_mark(first) == ' ' { text[first.utf8_size()..] } else { text }
+}
+
 // Returns the exponent of a power such as 10⁻⁶. After any other number, raised digits are taken for
 // a footnote's mark.
 fn take_power_of_ten(edit rest: Str) -> Int? {
   raised = try rest.strip_prefix("10")
-  (digits, after) = unicode.split_prefix_where(raised.trim_prefix("⁻"), is_raised_digit)
-
-  // A note writes the value out, which a longer exponent would make too large for memory.
-  if not (1 <= digits.char_count() <= 3) { return none }
+  (digits, after) =
+    unicode.split_prefix_where(after_one_of(raised, "⁻⁺") else raised, is_raised_digit)
+  if not (1 <= digits.char_count() <= max_exponent_digits) { return none }
 
   var exponent = 0
   for c in digits.chars {
@@ -183,8 +237,7 @@ pub fn is_raised_digit(c: Char) -> Bool { raised_digits.has(c) }
 
 // Returns the decimals of a sign such as ½, which may follow a space.
 fn take_fraction(edit rest: Str) -> List<Digit>? {
-  first = try rest.chars.first()
-  from_sign = if plain_mark(first) == ' ' { rest[first.utf8_size()..] } else { rest }
+  from_sign = after_space(rest)
   sign = try from_sign.chars.first()
   decimals = try decimals_of(sign)
   rest = from_sign[sign.utf8_size()..]
@@ -224,7 +277,7 @@ fn Numeral.reading(self, is_negative: Bool, scale: Int, notation: Notation) -> R
   group_count = if has_fraction { @runs.size - 1 } else { @runs.size }
   if group_count > 1 and not @is_grouped(group_count, notation) {
     parts = List.filled_by(@runs.size, at => Value(is_negative and at == 0, @runs[at], 0))
-    return compound(parts, @as_decimal(is_negative), scale)
+    return compound(parts, @as_decimal(is_negative), @exponent + scale)
   }
 
   places = if has_fraction { @runs[group_count].size } else { 0 }

@@ -51,7 +51,7 @@ test "any mix of figures and marks can be read, and agrees with itself" (picks: 
   pieces =
     "10|0|234|５|．|.|,|'| |  |\t|\n|\n\n|-|−|– |$|EUR|m|万|億| million|½|⁻|⁶|[|]|(|)|#|A|。".split(
       '|'
-    ).list()
+    ).list() + ["|", " | ", "e", "E+", " × "]
   text = "{picks.map(pick => pieces[pick % pieces.size]).join("")}x"
   document = document_in(each("en", "de", "ja"), text)
   review = Review(document, [document, document_in("fr", text)])
