@@ -1,30 +1,28 @@
 # Notes
 
 ## Open questions
-- The spec doesn't say where a language's way of writing numbers is declared. Here a file's name or an option gives its language, common languages come with their usual notation, and an option declares any other. The notation is never guessed from the text.
-- The spec doesn't say what a group is when there are several translations. Here each translation has its own groups with the original, so that one translator's join can't hide another's omission.
-- Should a number in words count as a figure? Here it doesn't, so "twelve" against "12", or "December" against the 12 of a date, is reported for the reviser to judge.
-- Should the order of a group's figures count? Here it doesn't, since word order differs between languages. So nothing is reported if two figures change places within a sentence or a table's cell, or if 2026-05-01 becomes 5.1.2026. Calling such a match weak would also stop at many sound ones.
-- How readily should a very short sentence be called omitted? Here one of two words with no figure is taken for a join about half the time, nearly always with a weak match to show for it. Leaning the other way would call more real joins omissions.
-- Does a long text with no figures or names in common have to survive a long omission? Here it doesn't (see the search, below). Lifting the search's limit would take far more time and memory.
-- Should the 5 of "from 5 to 7 million" be read as 5 million? Here each figure is read by itself.
+- Is (1.2 million) or ($5m) in a cell a loss? Here it is, since such a word is part of the number. Anything else in the cell, even a footnote's mark or Markdown's stars, leaves the number positive.
+- What makes a line a table's row? README.md has the rule. A row that only spaces line up, and that ends in words, looks like prose and is compared in any order.
 
 ## Rules that must always hold
 1. Every sentence belongs to exactly one aligned group.
 2. Groups never cross: what comes earlier in the original comes earlier in the translation.
 3. An omitted sentence may stand alone, and isn't forced onto a neighbor.
-4. Numbers are compared by exact value. A decimal comma never causes a false alarm, and a change in the last digit is never rounded away.
+4. Numbers are compared by exact value, sign and exponent included. A decimal comma never causes a false alarm, and a change in the last digit is never rounded away.
 5. No text is lost between the file and the screen.
 6. The same passage is lit in every pane.
 7. Jumping never skips a place that needs a look.
 8. In two matched rows with as many cells, a figure in the wrong column is always reported, and a row whose cells all agree never has a `≠`.
 
 ## Other rules
+- A language's notation is declared, and never guessed from the text.
+- Each translation has its own groups with the original, so that one translator's join can't hide another's omission.
 - A group has one sentence against up to four, two against two, or one alone. A passage that was moved shows as omitted in one place and added in another.
 - Two against two are taken as two matches if both texts start a paragraph between them, or if each pair is of like length. So figures that changed places are reported, and so are those of two such sentences that the translator put in the other order.
 - A passage, which is what's lit, is the least stretch that splits no group of any translation.
 - A paragraph whose first sentences are omitted, or are added, still counts as starting in the same place in both texts.
 - A sentence whose figure is simply missing on the other side is likelier to be shown as omitted than one whose figure is wrong.
+- A very short sentence with no figure is taken for a join about as readily as for an omission, since leaning further would call real joins omissions.
 - A match is weak if its lengths are far apart, if it would be about as good without its first or last sentence, or if its figures, names and paragraph breaks speak against it.
 - The search strays only so far from sentences that share a rare figure, name or word. In a long text that shares none at all, an omission of more than a few hundred sentences leaves much of the rest with no partner.
 - A heading, a list's item and a table's row each start a paragraph. Other wrapped lines are joined.
@@ -32,7 +30,8 @@
 - A row is split into sentences like any paragraph, so one that's omitted from a cell stands alone. Each of its groups names the columns that differ there, unless the whole cells agree.
 - A full stop ends no sentence after a listed abbreviation, after the English "no" before a digit, or in German after a number below 100. Two such sentences count as one.
 - The words for annex, table and so on of every built-in language count in any text, and so do abbreviations such as "Fig. B.". The exceptions are the French "part" and the Spanish and Italian "del", which mean something else.
-- Outside a table's columns, the figures of a group are compared in any order. Repeats count. Units, currencies and percent signs aren't compared.
+- Outside a table's columns, the figures of a group are compared in any order, even in a date. Repeats count. Units, currencies and percent signs aren't compared.
+- A number in words isn't a figure, and the 5 of "from 5 to 7 million" is 5.
 - The figures of a sentence with no partner aren't reported separately.
 - Where a space groups thousands, "12 300" is always one number. A no-break or thin space groups them in every notation.
 - A dash right before a number or its currency is a minus sign, unless it's joined to a word, a number or a plus sign before it. A typeset − counts after a word too.
@@ -44,4 +43,5 @@
 - A note gives both sides' values in the translation's notation.
 - Jumps don't wrap around. A run of omitted or of added sentences is one stop, and counts as one finding.
 - Where findings share a column of the overview, it shows the first of: omitted, added, figures, weak.
+- The overview has a strip for every translation, however many there are. Opening may be slow for thousands of identical sentences, or a figure with thousands of parts.
 - A translation may be empty, but the original may not. The exit code is 2 for a wrong command line, 1 for a file or a terminal that can't be used, and 130 after Ctrl-C.

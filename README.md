@@ -51,7 +51,13 @@ A number in brackets that fills a cell, such as (1,200), $(1,200) or (5%), is ne
 A line is a row if it has tabs or starts with `|`. With only spaces or inner bars, its last column that isn't a dash has to be a figure with a unit of at most three letters.
 
 ## Limits
+- The notation is never guessed, so a file that's declared wrongly gives false alarms.
+- A number in words isn't a figure, so "twelve" against "12" is reported. The 5 of "from 5 to 7 million" is 5.
+- Outside a table's columns, order doesn't count, even in a date. So figures that change places within a sentence or a cell aren't noticed, and 2026-05-01 agrees with 5.1.2026.
+- An omitted sentence of a word or two, with no figure, is taken for a join about half the time. That nearly always shows as a weak match.
+- In a long text that shares no figures or names with its translation, an omission of more than a few hundred sentences leaves much of the rest with no partner.
 - A lone capital with a full stop ends a sentence after a built-in language's word for annex, appendix, table, figure, part or section. Any other lone letter that isn't a unit or a contraction is taken for an initial. So "It was plan B." is joined to the next sentence, and can hide its omission. So can "They said no." if that sentence starts with a figure.
+- 20,000 identical sentences, or a figure of 50,000 parts, take about 20 seconds to open. With 24 translations, the overview fills a terminal of 24 rows.
 
 ## What's proved
 These hold whenever the program gets as far as showing the texts. That it always does, without a crash or an endless search, is only tested.
@@ -68,7 +74,7 @@ These hold whenever the program gets as far as showing the texts. That it always
 ## What's only tested
 - Splitting a text into sentences loses none of it, and a number reads the same in each of five notations. From the text to the findings, a decimal comma raises no alarm and a changed last digit does. All three use generated texts.
 - Generated sentences, lists and tables are split where they should be, and a figure's notation doesn't change where. Minus signs, words such as "million" in each built-in language, exponents, powers of ten and fraction signs are read with their figure.
-- Two sentences or rows that have each other's figures both get a finding, on generated reports. Outside a table's columns, figures that change places within one group aren't noticed.
+- Two sentences or rows that have each other's figures both get a finding, on generated reports.
 - On generated rows, written with tabs, bars or spaces, the note names just the columns that were changed, and a loss in brackets is negative.
 - On generated reports that are read back off the screen, each pane shows all of its text once, the same passage is lit in every pane, and each key visits just the passages that show its kind of note. Scrolling shows every word of a tall passage.
 - A passage is no longer than the translations' joins make it, on generated alignments.
