@@ -1,5 +1,5 @@
-// Opens a report of 20,000 sentences in three languages with the built program, PROGRAM, on a
-// terminal of its own, and jumps to the mistakes that were planted in it.
+// Opens a report and a table of 20,000 sentences in three languages with the built program,
+// PROGRAM, on a terminal of its own, and jumps to the mistakes that were planted in them.
 import exec
 import io
 import net
@@ -26,6 +26,28 @@ fn write_reports() {
   io.save("fr.txt", french)
 }
 
+// Half of the sentences are rows, and the French has two columns swapped in one. The rest are all
+// in one cell, where every German figure is wrong.
+fn write_tables() {
+  var english = "", german = "", french = ""
+  for at in 0..sentence_count / 2 {
+    english.add("Line {at}\t({at}.5)\t1e-5\n")
+    german.add("Linie {at}\t-{at},5\t0,00001\n")
+    french.add("Ligne {at}\t{if at == 9_000 { "1E-5\t({at},5)" } else { "({at},5)\t1E-5" }}\n")
+  }
+
+  for at in sentence_count / 2..sentence_count {
+    gap = if at == sentence_count / 2 { "Selby\t" } else { " " }
+    english.add("{gap}Gauge {at} rose by 1.5 metres.")
+    german.add("{gap}Pegel {at} stieg um 15 Meter.")
+    french.add("{gap}Jauge {at} monte de 1,5 mètre.")
+  }
+
+  io.save("en.txt", english)
+  io.save("de.txt", german)
+  io.save("fr.txt", french)
+}
+
 // Plays the program's output on `screen`, which is a terminal emulator, until that shows `text`.
 fn wait_for(terminal: net.Conn, edit screen: tui.Pane, text: Str) {
   while not screen.frame(0).text().contains(text) {
@@ -36,6 +58,13 @@ fn wait_for(terminal: net.Conn, edit screen: tui.Pane, text: Str) {
 
 fn main() {
   write_reports()
+  visit(["passage 8001 of", "passage 19001 of", "No findings after this"])
+  write_tables()
+  visit(["passage 9001 of", "passage 10001 of", "column 2 has 15 where"])
+}
+
+// Opens the three files, and expects each of these texts after a press of n.
+fn visit(stops: [Str]) {
   program = settings.program("PROGRAM") else panic("PROGRAM isn't set")
   options = exec.Start {
     input: :terminal,
@@ -50,7 +79,7 @@ fn main() {
   terminal = Exec.stream(child, :input) else panic("it has no terminal")
   var screen = tui.Pane.new(200, 24, 0)
   wait_for(terminal, edit screen, "passage 1 of 20000")
-  for text in ["passage 8001 of", "passage 19001 of", "No findings after this"] {
+  for text in stops {
     terminal.add("n".bytes)
     wait_for(terminal, edit screen, text)
   }
