@@ -220,3 +220,14 @@ test "a French ordinal has no exponent" {
   expect figure_notes("It dates from the 12th-13th century.", "fr", "Il date du 12e-13e siècle.")
     == []
 }
+
+test "rows with just one cell filled keep their columns, however long they are" {
+  heading = "Grants to the depots and stations in the north"
+  (first, ours, theirs) = each(
+    ("{heading}\t\t", "\t\t200", "\t200\t"),
+    ("{heading}\t\t", "\t200\t", "\t\t200"),
+    ("{heading}\t", "\t200", "200\t"),
+  )
+  notes = figure_notes("{first}\n{ours}", "en", "{first}\n{theirs}")
+  expect named_columns(notes) == if ours.count("\t") == 2 { [2, 3] } else { [1, 2] }
+}

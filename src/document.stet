@@ -69,6 +69,7 @@ fn paragraphs(text: Str) -> List<Text> {
     for index, line in block {
       if index > 0
           and not starts_bulleted_item(line, unicode.trim(found[found.size - 1]))
+          and not ends_with_empty_cell(untrimmed[index - 1], untrimmed[index])
           and is_wrapped(block[index - 1], line, width) {
         join_line(edit found[found.size - 1], line)
       } else {
@@ -99,6 +100,11 @@ fn is_wrapped(previous: Str, line: Str, width: Int) -> Bool {
   if starts_in_lower_case(line) { return true }
   unicode.display_width(previous) + unicode.display_width(first_word)
     >= max(narrowest_wrap, width * 3 / 4)
+}
+
+// One tab at the end of a line may be there by accident, so it takes a second to make a table.
+fn ends_with_empty_cell(line: Str, next: Str) -> Bool {
+  line.ends_with("\t") and (line.count("\t") > 1 or ends_with_column_of_figures(next, "\t"))
 }
 
 // A wrapped line may begin with a long dash too, so as a bullet that has to follow a stop or

@@ -224,3 +224,9 @@ test "the word no ends a sentence unless a figure follows" (number: u32) {
   expect read("They said {word}.{gap}{number} came.").size == 1
   expect read("They said {word}.{gap}{each("The", "“All", "I", "(All")} {number} came.").size == 2
 }
+
+test "wrapped prose may be indented with tabs, or have a stray one at a line's end" {
+  (indent, end) = each(("\t", ""), ("\t\t", ""), ("", "\t"))
+  expect split("{indent}The river rose for three days and nights in{end}\n{indent}2026.")
+    == "¶The river rose for three days and nights in 2026."
+}
