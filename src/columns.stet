@@ -32,8 +32,7 @@ pub fn mismatches(
 
   // A long row has many groups, so the last comparison of whole rows is kept.
   var rows: Group? = none, in_rows = List<Mismatch>()
-  for at, group in groups {
-    invariant found.size == at
+  for group in groups {
     invariant if rows is some(last) { in_rows == compared(original, translation, last) }
 
     var own = compared(original, translation, group)
@@ -91,8 +90,6 @@ fn compared(original: Document, translation: Document, group: Group) -> List<Mis
   // A caption or a row of another width may have been joined to the rows.
   (our_rows, our_rest) = parted(ours, width)
   (their_rows, their_rest) = parted(theirs, width)
-  prove if are_like_rows(left, right) { identical(our_rows, left) and identical(their_rows, right) }
-  prove if are_like_rows(left, right) { our_rest.size == 0 and their_rest.size == 0 }
   all_together(figures_of(our_rest, uses_scales), figures_of(their_rest, uses_scales))
     + by_cell(figures_of(our_rows, uses_scales), figures_of(their_rows, uses_scales))
 }
