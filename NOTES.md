@@ -26,7 +26,7 @@
 - A match is weak if its lengths are far apart, if it would be about as good without its first or last sentence, or if its figures, names and paragraph breaks speak against it.
 - The search strays only so far from sentences that share a rare figure, name or word. In a long text that shares none at all, an omission of more than a few hundred sentences leaves much of the rest with no partner.
 - A heading, a list's item and a table's row each start a paragraph. Other wrapped lines are joined.
-- A line with tabs has no columns if it's only indented, or if it's prose after a bullet or a paragraph's number. A tab at either end of a row stands for an empty cell. The bars around a row part no cells, and nor does a tab that pads a bar in such a row.
+- Prose isn't a row just for a tab that indents it, or that follows its bullet or its paragraph's number. A tab at either end of a row stands for an empty cell. The bars around a row part no cells, and nor does a tab that pads a bar in such a row.
 - A row is split into sentences like any paragraph, so one that's omitted from a cell stands alone. Each of its groups names the columns that differ there, unless the whole cells agree.
 - A full stop ends no sentence after a listed abbreviation, after the English "no" before a digit, or in German after a number below 100. Two such sentences count as one.
 - The words for annex, table and so on of every built-in language count in any text, and so do abbreviations such as "Fig. B.". The exceptions are the French "part" and the Spanish and Italian "del", which mean something else.

@@ -48,7 +48,7 @@ When a row is matched with a row of as many cells, their figures are compared ce
 
 A number in brackets that fills a cell, such as (1,200), $(1,200) or (5%), is negative, unless that cell is the row's first. Other brackets give no sign.
 
-A line is a row if it has tabs or starts with `|`. With only spaces or inner bars, its last column that isn't a dash has to be a figure with a unit of at most three letters.
+A line is a row if it starts with `|`, or has tabs and isn't just indented or numbered prose. With only spaces or inner bars, its last column that isn't a dash has to be a figure with a unit of at most three letters.
 
 ## Limits
 - The notation is never guessed, so a file that's declared wrongly gives false alarms.
@@ -56,7 +56,7 @@ A line is a row if it has tabs or starts with `|`. With only spaces or inner bar
 - Outside a table's columns, order doesn't count, even in a date. So figures that change places within a sentence or a cell aren't noticed, and 2026-05-01 agrees with 5.1.2026.
 - An omitted sentence of a word or two, with no figure, is taken for a join about half the time. That nearly always shows as a weak match.
 - In a long text that shares no figures or names with its translation, an omission of more than a few hundred sentences leaves much of the rest with no partner.
-- A lone capital with a full stop ends a sentence after a built-in language's word for annex, appendix, table, figure, part or section. Any other lone letter that isn't a unit or a contraction is taken for an initial. So "It was plan B." is joined to the next sentence, and can hide its omission. So can "They said no." if that sentence starts with a figure.
+- A lone capital with a full stop ends a sentence after a built-in language's word for annex, appendix, table, figure, part or section. Any other lone letter that isn't a unit or a contraction is taken for an initial. So "It was plan B." is joined to the next sentence, and can hide its omission. So can "They said no." if that sentence starts with a figure, and so can a last word that's also an abbreviation, such as "art".
 - 20,000 identical sentences, or a figure of 50,000 parts, take about 20 seconds to open. With 24 translations, the overview fills a terminal of 24 rows.
 
 ## What's proved
@@ -67,7 +67,8 @@ These hold whenever the program gets as far as showing the texts. That it always
 - A passage has a finding for each of its groups that's omitted, added, judged weak or has figures that differ, and for no other. A match that's weak and has a wrong figure gets both. Judging which matches are weak is only tested.
 - A jump lands on the nearest passage that has a finding for its key, or stays put if there's none. The only findings that it passes are an omitted sentence right after an omitted one, and an added one right after an added one. Which key makes which jump is only tested.
 - Two numbers are equal exactly when their values are, however many digits they have. Reading the numbers from the text is only tested.
-- If both languages are built in, the figures of all of a group's sentences are compared: cell by cell if both sides are rows of as many cells, and all together if the sides have no two such rows. A column is reported exactly when it differs both in the group and in the whole rows. Finding the rows and their cells is only tested, and so is a group that joins such a row to something else. For other languages, where words such as "million" are first taken off, that's only tested.
+- If both languages are built in, the figures of all of a group's sentences are compared: cell by cell if both sides are rows of as many cells, and all together if no two of their rows have as many cells. For other languages, where words such as "million" are first taken off, that's only tested.
+- A column is reported exactly when its figures differ both in the group and in the whole rows, which full stops may have cut into several groups. Finding the rows and their cells, and naming the column on the screen, are only tested.
 - In a group or a cell whose figures are all ordinary numbers, a value is reported just as many times as one side has it more than the other.
 - Among dates and section numbers, each part counts as a value, and what's reported shows exactly how many more times one side has each value. The exception is a value in a figure that both texts spell alike and their notations read differently, such as 3.2 in English and German. Such a copy uses up just one figure of that spelling. No figure is reported along with one that it agrees with. That 4.1.7 differs from 4.7.1 is only tested, and so is that 0.05 differs from 0.5 where neither language writes a point.
 

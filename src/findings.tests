@@ -223,3 +223,19 @@ test "a balance that loses its sign is reported, though neither notation reads i
   expect described(original, document_in("fr", "Le solde était de 1,200,500 euros."))
     == ["-1,200,500 / 1,200,500"]
 }
+
+test "a row that was joined to its caption is still compared by column" {
+  original = document_in("en", "Table 3\n\nFares\t10\t20")
+  aligned = Aligned { alignment: alignment_of([(2, 1)]), doubts: [none] }
+  (row, expected) = each(("10\t20", "3 / "), ("20\t10", "3 10 20 / 20 10"))
+  expect summaries(findings_of(original, document_in("de", "Fahrgeld\t{row}"), aligned))
+    == [expected]
+}
+
+test "rows are compared by column in a language that isn't built in" {
+  original = document_in("en", "Fares\t1.5 million\t(20)")
+  finnish = Language.find("fi", Notation.from_sample("1 234,5")) else panic("refused")
+  expect described(original, Document("fi.txt", finnish, "Liput\t1,5 miljoonaa\t-20")) == []
+  expect described(original, Document("fi.txt", finnish, "Liput\t-20\t1,5 miljoonaa"))
+    == ["1.5 -20 / -20 1,5"]
+}
