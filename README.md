@@ -48,7 +48,7 @@ When a row is matched with a row of as many cells, their figures are compared ce
 
 A number in brackets that fills a cell, such as (1,200), $(1,200) or (5%), is negative, unless that cell is the row's first. Other brackets give no sign.
 
-A line is a row if it starts with `|`, or has tabs and isn't just indented or numbered prose. With only spaces or inner bars, its last column that isn't a dash has to be a figure with a unit of at most three letters.
+A line is a row if it starts with `|`, or has tabs and isn't just indented or numbered prose. With only spaces or inner bars, its last column that isn't a dash has to be a figure with a unit of at most three letters. A full stop and just two spaces before that figure make it prose.
 
 ## Limits
 - The notation is never guessed, so a file that's declared wrongly gives false alarms.
