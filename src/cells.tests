@@ -1,4 +1,5 @@
-import ./helpers { document_in, figure_notes, notes_by_passage }
+import ./columns
+import ./helpers { document_in, figure_notes, notes_by_passage, one_to_one }
 
 test "figures in each other's columns get one note, which names both columns" {
   (original, swapped, faithful) = each(
@@ -84,8 +85,29 @@ test "a row's note names just the columns whose cells differ, however the rows a
     if is_empty and (ruling.blank != "" or (is_bare and ruling is :tabs)) { return }
   }
 
-  notes = figure_notes(rulings.0.row(english), "de", rulings.1.row(german))
+  original = document_in("en", rulings.0.row(english))
+  translation = document_in("de", rulings.1.row(german))
+  matched = columns.mismatches(original, translation, [one_to_one(0, 0)])[0]
+  expect named_columns(matched.map(each => figures_note(each, translation.language.notation)))
+    == expected
+
+  // The aligner needn't match rows that differ, but then it shows both as having no partner.
+  shown = notes_by_passage(original, translation).flat_map(each => each)
+  if not expected.is_empty() and symbols_of(shown) is "−+" | "+−" { return }
+
+  notes = shown.filter(note => note.starts_with("≠"))
   expect named_columns(notes) == expected and notes.size == min(expected.size, 1)
+}
+
+fn symbols_of(notes: [Text]) -> Text { notes.map(note => note.first_chars(1)).join("") }
+
+test "two rows with no figure in common and unlike lengths are shown as omitted and added" {
+  (english, german) = each(
+    ("||1,200.5|1,200.5|", "\t\t7"),
+    ("|\tFares\t|  1,200.5\t|  1,200.5\t|  -7\t|  7 / 40\t\t|", "Fahrgeld\t\t\t\t"),
+  )
+  shown = notes_by_passage(document_in("en", english), document_in("de", german))
+  expect shown.map(notes => symbols_of(notes)) == ["−", "+"]
 }
 
 test "a row keeps its columns, wherever its full stops are and whatever is around it" {
