@@ -1,8 +1,8 @@
 # Notes
 
 ## Open questions
-- Is (1.2 million) or ($5m) in a cell a loss? Here it is, since such a word is part of the number. Anything else in the cell, even a footnote's mark or Markdown's stars, leaves the number positive.
-- What makes a line a table's row? README.md has the rule. A row that only spaces line up, and that ends in words, looks like prose and is compared in any order.
+- What does `e` do on a recheck that has no sentence of the original, and so stands in passage 1? Here it stays there as an error, and is listed with its old sentences until she removes it. Such a recheck is a spot by itself, so that settling it doesn't judge the title.
+- What if two readers judge the same spot? Here the later `c` or `e` replaces the other's verdict, but `u` only removes what its own screen showed.
 
 ## Rules that must always hold
 1. Every sentence belongs to exactly one aligned group.
@@ -11,8 +11,11 @@
 4. Numbers are compared by exact value, sign and exponent included. A decimal comma never causes a false alarm, and a change in the last digit is never rounded away.
 5. No text is lost between the file and the screen.
 6. The same passage is lit in every pane.
-7. Jumping never skips a place that needs a look.
+7. Jumping never skips an open spot.
 8. In two matched rows with as many cells, a figure in the wrong column is always reported, and a row whose cells all agree never has a `≠`.
+9. "Fine" never hides a finding that she hasn't judged: not in changed words, another occurrence or another language.
+10. A verdict is saved before it's shown. One that was shown is never lost unless she replaces or removes it, even if the program is killed or two readers share the file.
+11. The texts are never written, and nor is a file that's damaged or isn't a verdict file.
 
 ## Other rules
 - A language's notation is declared, and never guessed from the text.
@@ -35,13 +38,23 @@
 - The figures of a sentence with no partner aren't reported separately.
 - Where a space groups thousands, "12 300" is always one number. A no-break or thin space groups them in every notation.
 - A dash right before a number or its currency is a minus sign, unless it's joined to a word, a number or a plus sign before it. A typeset − counts after a word too.
-- A loss has round brackets, and its currency or percent sign may be inside or outside them. One that has a minus sign too is still negative. Digits that another notation would read as a number take the sign as well, but a date doesn't.
+- A loss has round brackets, and its currency or percent sign may be inside or outside them. One that has a minus sign too is still negative. Digits that another notation would read as a number take the sign as well, but a date doesn't. A word such as "million" may be inside too. Asterisks around or after the number or its brackets are ignored, but not one that only comes before.
 - Digits that aren't a number in their notation, such as 3.2 or 31.12.2026 in German, agree with the same spelling, with other such digits that have the same parts in the same order (1.5.2026 and 01.05.2026), or with their parts as separate numbers. Each uses up one copy, or one number for each part. Two that could be fractions also need the same value, so 1.05 differs from 1.5, even as dates with no year.
 - A word such as "million" after a figure is part of its value if both languages are built in, so "1.2 billion" agrees with "1.200 millones" and not with "1,2 Billionen". After digits that aren't a number, it goes with the last part. The letters k, m and b only count beside a currency, and 1万2000 is one number.
 - In 2 × 10⁶, an x, an asterisk or a raised dot may stand for the ×. A Chinese or Japanese character right after 1e-5 isn't a letter that it runs into.
 - A power of ten such as 10⁶ is a number, and so are the signs for halves, quarters and eighths. Other raised digits and fraction signs, as in m², a footnote's mark or ⅓, aren't compared.
-- A note gives both sides' values in the translation's notation.
-- Jumps don't wrap around. A run of omitted or of added sentences is one stop, and counts as one finding.
-- Where findings share a column of the overview, it shows the first of: omitted, added, figures, weak.
+- A note gives both sides' values in the translation's notation. A number with four digits before any decimal mark gets no group mark if it was written without one.
+- Jumps don't wrap around. They stop at a run of omitted or of added sentences in its first passage, and it can be judged in any of them. Totals count spots.
+- A judged spot keeps its notes, which are dimmed if it's fine. A run shows its verdict in each of its passages.
+- Languages are the same if their tags are, in either case, so de and de-CH have their own verdicts.
+- Spacing is any change of blanks that doesn't join or split words or digits. So "5 %" is "5%", but "a part" isn't "apart". Blanks beside Chinese or Japanese characters never count.
+- A verdict doesn't move to another copy of its first sentence in the original, even if that copy now has the translation that she judged.
+- A "fine" that no longer applies is kept, and applies again if the text changes back. It survives a finding's going away.
+- A recheck is a finding of the spot that has its sentence, so a "fine" there doesn't apply. `c` and `e` replace all of the spot's rechecks, and `e` offers their remarks. `u` removes them, and leaves any verdict for a second `u`.
+- If a sentence of the original is repeated, a recheck or `r` goes to the same copy. If the number of copies has changed, it goes to the one that has the same neighbors, or else the nearest in order. If the sentence is gone, `r` keeps the passage's number.
+- A reader shows another's verdicts after it next saves or rereads. If the file has vanished, the next verdict writes back all that the reader knows.
+- The verdict file has a checksum, so one that was edited by hand counts as damaged. An empty file isn't a verdict file.
+- In the list, a spot's sentences share a line, and a control character is printed as �.
+- Where open findings share a column of the overview, it shows the first of: omitted, added, figures, weak.
 - The overview has a strip for every translation, however many there are. Opening may be slow for thousands of identical sentences, or a figure with thousands of parts.
 - A translation may be empty, but the original may not. The exit code is 2 for a wrong command line, 1 for a file or a terminal that can't be used, and 130 after Ctrl-C.
