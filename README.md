@@ -46,7 +46,7 @@ For another language, a region such as de-CH, or a house style, give `--numbers`
 ## Tables
 When a row is matched with a row of as many cells, their figures are compared cell by cell, and the note names each column that differs. Tabs or `|` part the cells, or else two or more spaces. An empty cell counts.
 
-A number in brackets that fills a cell, such as (1,200), $(1,200) or (5%), is negative, unless that cell is the row's first. Other brackets give no sign.
+A number in brackets that fills a cell, such as (1,200), $(1,200), (5%) or (1.2 million), is negative, unless that cell is the row's first. It may have asterisks around or after it, as in `**(1,200)**`. Other brackets give no sign.
 
 A line is a row if it starts with `|`, or has tabs and isn't just indented or numbered prose. With only spaces or inner bars, its last column that isn't a dash has to be a figure with a unit of at most three letters. A full stop and just two spaces before that figure make it prose.
 

@@ -186,6 +186,31 @@ test "brackets keep their sign around a sum in millions, or digits in another no
   expect named_columns(figure_notes(original, "de", "\t{german}\t")) == [2]
 }
 
+test "a loss in bold or with a footnote's asterisk is still a loss" {
+  bold = "| Net result | **(1,200)** |"
+  expect figure_notes(bold, "de", "| Ergebnis | **1.200** |")
+    == ["≠ column 2 has 1.200 where the original has -1.200"]
+  expect figure_notes(bold, "de", "| Ergebnis | **-1.200** |") == []
+  expect figure_notes("| Net result | (1,200)* |", "de", "| Ergebnis | -1.200* |") == []
+}
+
+test "asterisks may stand around or after a loss, inside or outside its brackets and its sign" {
+  ruling = each(Ruling.all)
+  (cell, value) = each(
+    ("*(5)*", "5"),
+    ("(5) **", "5"),
+    ("(5*)", "5"),
+    ("(**5**)", "5"),
+    ("**$(5)**", "5"),
+    ("**(5)** €*", "5"),
+    ("(5%)*", "5"),
+    ("**(1.2 million)**", "1,2 Mio"),
+  )
+  original = ruling.row(["Net", cell, "300"])
+  expect figure_notes(original, "de", ruling.row(["Netto", "-{value}", "300"])) == []
+  expect named_columns(figure_notes(original, "de", ruling.row(["Netto", value, "300"]))) == [2]
+}
+
 test "no other brackets give a sign" {
   ruling = each(Ruling.all)
   cell = each(
@@ -197,6 +222,9 @@ test "no other brackets give a sign" {
     "(see 5)",
     "up (5)",
     "(5) net",
+    "**(5)** net",
+    "*(5)",
+    "(5)*(7)",
     "($5%)",
     "(5) (7)",
     "(5-7)",

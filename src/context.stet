@@ -69,6 +69,7 @@ pub fn minus_sign(before: Str) -> Size? {
 }
 
 // Whether the texts around a figure are just brackets, with at most a currency or percent sign.
+// Asterisks may stand around it for emphasis, or after it for a footnote.
 pub fn are_brackets(before: Str, after: Str, language: language.Language) -> Bool {
   // These stop at any other figure, so that a cell with many isn't read through for each.
   (opening, inner_left) =
@@ -81,13 +82,14 @@ pub fn are_brackets(before: Str, after: Str, language: language.Language) -> Boo
   (scale, rest) = scale_between(before, inner_right, language)
   unit = if scale == 0 { rest } else { rest.trim_prefix(".") }
   signs = [outer_left, inner_left, unit, outer_right]
-    .map(text => unicode.trim(text))
+    .map(text => unicode.trim_where(text, c => c.is_space() or c == '*'))
     .filter(text => text != "")
   signs.size <= 1
     and signs.all(
       sign => other_signs.words().has(sign)
         or (sign.chars.all(spells_currency) and is_currency(sign))
     )
+    and (after.has('*') or not before.has('*'))
 }
 
 // Whether a number could begin after `before`, and not just carry on a word or a range.
