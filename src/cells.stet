@@ -72,7 +72,7 @@ fn described(difference: Difference, notation: Notation) -> Text {
 
 fn listed(found: [Figure], notation: Notation) -> Text {
   texts = found.map(figure => match figure.reading {
-    :number(value) => notation.format(value)
+    :number(value) => notation.format(value, groups_four_digits: not figure.is_ungrouped())
     :compound(_, _) if figure.scale == 0 => figure.spelling
     :compound(_, _) => "{figure.spelling} × {notation.format(Value(false, [1], figure.scale))}"
   })

@@ -54,6 +54,11 @@ pub fn Figure.as_loss(self) -> Figure {
   Figure { ..self, spelling: "-{@spelling.trim_prefix("-")}", reading }
 }
 
+// Whether it has thousands, and was written without a mark for them, as a year is.
+pub fn Figure.is_ungrouped(self) -> Bool {
+  leading_digits(@spelling.trim_prefix("-")).char_count() > 3
+}
+
 fn negative(value: Value) -> Value { Value(true, value.digits, value.exponent) }
 
 fn scaled(value: Value, scale: Int) -> Value {

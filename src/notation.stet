@@ -63,16 +63,17 @@ pub fn Notation.example(self) -> Text {
 }
 
 // A space is written as a no-break space, so that the number stays on one row.
-pub fn Notation.format(self, number: Value) -> Text {
+pub fn Notation.format(self, number: Value, groups_four_digits: Bool = true) -> Text {
   places = max(-number.exponent, 0)
   significant = number.digits.map(digit => "{digit}").join("")
   digits = "{significant}{"0".repeat(max(number.exponent, 0))}".pad_start(places + 1, '0')
   whole_size = digits.size - places
+  group_mark = if whole_size > 4 or groups_four_digits { @group_marks.last() } else { none }
 
   var text = if number.is_negative { "-" } else { "" }
   for at, digit in digits.bytes {
     if at == whole_size { text.push_char(@decimal_mark) }
-    if 0 < at < whole_size and (whole_size - at) % 3 == 0 and @group_marks.last() is some(mark) {
+    if 0 < at < whole_size and (whole_size - at) % 3 == 0 and group_mark is some(mark) {
       text.push_char(if mark == ' ' { '\u{a0}' } else { mark })
     }
 

@@ -57,7 +57,7 @@ test "a note gives a date as it's spelled" {
     Review(document_in("en", "Until 2026-12-30."), [document_in("de", "Bis zum 31.12.2026.")])
   expect screen_of(review, "", (200, 20))
     .text()
-    .contains("≠ has 31.12.2026 where the original has 2.026; 12; 30")
+    .contains("≠ has 31.12.2026 where the original has 2026; 12; 30")
 }
 
 test "a note tells apart two figures that differ only by a word such as million" {
