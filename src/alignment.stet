@@ -7,6 +7,12 @@ pub fn Span.size(self) -> Size { @end - @start }
 pub fn Span.is_empty(self) -> Bool { @start == @end }
 pub fn Span.has(self, sentence: Int) -> Bool { @start <= sentence < @end }
 
+// The sentences that are in both spans.
+pub fn Span.within(self, other: Span) -> Span {
+  start = max(@start, other.start)
+  Span { start, end: max(min(@end, other.end), start) }
+}
+
 // One side is empty if the other has no partner.
 pub data Group { original: Span, translation: Span }
 

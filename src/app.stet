@@ -1,7 +1,8 @@
 // Where the reviser is in a review.
-import ./aligner { Aligned }
-import ./findings { Problem, is_added, is_omitted, is_weak }
+import ./board { Board }
+import ./findings { Problem }
 import ./review { Review }
+import ./spots { Spot }
 
 // What a jump looks for.
 pub table Target | description: Str {
@@ -13,10 +14,12 @@ pub table Target | description: Str {
 
 pub type Direction = forward | backward
 
-// The review is frozen because the event loop copies the App at each key.
+// The board is frozen because the event loop copies the App at each key.
 pub type App {
-  pub readonly review: Frozen<Review>,
+  pub readonly board: Frozen<Board>,
   pub readonly current: Size = 0,
+  // The position among the board's spots of the current passage's chosen one.
+  pub readonly chosen: Size = 0,
   // How many rows the reviser has scrolled into a passage that's taller than the screen.
   pub scrolled_rows: Size = 0,
   pub shows_help: Bool = false,
@@ -24,102 +27,123 @@ pub type App {
   pub readonly failed_jump: (Target, Direction)? = none,
 }
   // There's always a current passage.
-  claim @current < @review.passages.size
+  claim @current < @board.review.passages.size
 
 pub fn App.new(take review: Review) -> App {
   require not review.passages.is_empty()
 
-  App { review: Frozen.of(review) }
+  var app = App { board: Frozen.of(Board(review)) }
+  app.go_to(0)
+  app
 }
 
 // Stops at the first or the last passage.
 pub fn App.go_to(edit self, passage: Int) {
-  @current = passage.clamp(0, @review.passages.size - 1)
+  within = passage.clamp(0, @board.review.passages.size - 1)
+  here = @board.by_passage[within]
+  @choose(within, here[here.find_where(at => @board.spots[at].is_open()) else 0])
+}
+
+pub fn App.choose_next(edit self) {
+  here = @board.by_passage[@current]
+  at = here.find(@chosen) else panic("the chosen spot isn't in the current passage")
+  @choose(@current, here[(at + 1) % here.size])
+}
+
+fn App.choose(edit self, passage: Size, spot: Size) {
+  require passage < @board.review.passages.size
+
+  @current = passage
+  @chosen = spot
   @scrolled_rows = 0
   @failed_jump = none
 }
 
+// Jumps go by passage, then by translation, and then in text order.
+data Place { passage: Size, translation: Size, spot: Size }
+Place is Ordered
+
+fn App.place(self) -> Place {
+  Place { passage: @current, translation: @board.spots[@chosen].translation, spot: @chosen }
+}
+
+// A run is one stop, at its start, or a missing chapter would take hundreds of keys.
+fn start_of(spot: Spot, at: Size) -> Place {
+  Place { passage: spot.passages.start, translation: spot.translation, spot: at }
+}
+
 // A jump doesn't wrap around, so that the reviser can tell when she has seen everything.
 pub fn App.jump(edit self, target: Target, direction: Direction) {
-  spec from = old @current
-  claim identical(@review, old @review)
+  spec from = (old self).place()
+  claim identical(@board, old @board)
 
   // It either lands on a stop in that direction, or stays where it was and says so.
   claim if @failed_jump is none {
-    needs_a_look(@review, @current, target) and is_beyond(from, @current, direction)
+    needs_a_look(@board.spots[@chosen], target)
+      and @current == @board.spots[@chosen].passages.start
+      and is_beyond(from, @place(), direction)
   } else {
-    @current == from
+    @place() == from
   }
 
   // It never passes a stop, and never gives up while there's one left.
-  claim every passage in 0..@review.passages.size {
-    if is_beyond(from, passage, direction) and needs_a_look(@review, passage, target) {
-      @failed_jump is none and not is_beyond(passage, @current, direction)
+  claim every at, spot in @board.spots {
+    if is_beyond(from, start_of(spot, at), direction) and needs_a_look(spot, target) {
+      @failed_jump is none and not is_beyond(start_of(spot, at), @place(), direction)
     }
   }
 
   match @next_stop(target, direction) {
-    some(passage) => @go_to(passage)
+    some(stop) => @choose(stop.passage, stop.spot)
     none => @failed_jump = (target, direction)
   }
 }
 
-spec fn is_beyond(from: Int, passage: Int, direction: Direction) -> Bool {
-  if direction is :forward { passage > from } else { passage < from }
+spec fn is_beyond(from: Place, to: Place, direction: Direction) -> Bool {
+  step = if to.passage != from.passage {
+    to.passage - from.passage
+  } else if to.translation != from.translation {
+    to.translation - from.translation
+  } else {
+    to.spot - from.spot
+  }
+
+  if direction is :forward { step > 0 } else { step < 0 }
 }
 
-// What a stop is, said from the groups themselves and not from `is_stop` or `continues_run`.
-spec fn needs_a_look(review: Review, passage: Int, target: Target) -> Bool {
+// What a stop is, said without `is_stop`.
+spec fn needs_a_look(spot: Spot, target: Target) -> Bool {
   match target {
-    :figures => has_wrong_figure(review, passage)
-    :no_partner => has_group(review, passage, starts_a_run)
-    :weak_match => has_group(review, passage, is_weak)
-    :anything => has_wrong_figure(review, passage)
-      or has_group(review, passage, starts_a_run)
-      or has_group(review, passage, is_weak)
+    :figures => any finding in spot.findings { finding.problem is :figures(_) }
+    :no_partner => any finding in spot.findings { finding.problem is :omitted | :added }
+    :weak_match => any finding in spot.findings { finding.problem is :weak(_) }
+    :anything => spot.findings.size > 0
   }
 }
 
-spec fn has_wrong_figure(review: Review, passage: Int) -> Bool {
-  any translation in review.translations {
-    any finding in translation.findings[passage] { finding.problem is :figures(_) }
-  }
-}
-
-spec fn has_group(review: Review, passage: Int, is_sought: fn(Aligned, Int) -> Bool) -> Bool {
-  any at in 0..review.translations.size {
-    groups = review.passages[passage].shares[at].groups
-    any group in groups.start..groups.end { is_sought(review.translations[at].aligned, group) }
-  }
-}
-
-spec fn starts_a_run(aligned: Aligned, at: Int) -> Bool {
-  groups = aligned.alignment.groups
-  (is_omitted(groups, at) and not is_omitted(groups, at - 1))
-    or (is_added(groups, at) and not is_added(groups, at - 1))
-}
-
-fn App.next_stop(self, target: Target, direction: Direction) -> Size? {
-  match direction {
-    :forward => for passage in @current + 1..@review.passages.size {
-      if is_stop(@review, passage, target) { return passage }
-    }
-    :backward => for passage in reverse 0..@current {
-      if is_stop(@review, passage, target) { return passage }
+fn App.next_stop(self, target: Target, direction: Direction) -> Place? {
+  from = @place()
+  var nearest: Place? = none
+  for at, spot in @board.spots {
+    place = start_of(spot, at)
+    if is_stop(spot, target)
+        and from.comes_before(place, direction)
+        and (nearest.map(other => place.comes_before(other, direction)) else true) {
+      nearest = place
     }
   }
 
-  none
+  nearest
 }
 
-// A run of sentences with no partner is one stop, or a missing chapter would take hundreds of keys.
-fn is_stop(review: Review, passage: Size, target: Target) -> Bool {
-  require passage < review.passages.size
-  claim result == needs_a_look(review, passage, target)
+fn Place.comes_before(self, other: Place, direction: Direction) -> Bool {
+  if direction is :forward { self < other } else { other < self }
+}
 
-  review.translations.any(translation => translation.findings[passage].any(finding => {
-    not finding.continues_run and is_wanted(target, finding.problem)
-  }))
+fn is_stop(spot: Spot, target: Target) -> Bool {
+  claim result == needs_a_look(spot, target)
+
+  spot.findings.any(finding => is_wanted(target, finding.problem))
 }
 
 table is_wanted(target: Target, problem: Problem) -> Bool {

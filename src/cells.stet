@@ -1,9 +1,10 @@
 // What one pane shows of one passage, as wrapped rows: its text, and a note for each finding.
 import extra/tui { Run, Style, StyledRange }
 import ./alignment { Span }
+import ./board { Board }
 import ./columns { Mismatch }
 import ./compare { Difference }
-import ./document { Sentence }
+import ./document { Document, Sentence }
 import ./figures { Figure }
 import ./findings { Finding, Problem }
 import ./notation { Notation }
@@ -22,36 +23,57 @@ pub table mark(problem: Problem) -> (Str, tui.Color) {
   :weak(_)    => ("~", :yellow)
 }
 
-pub data Cell { text: List<List<Run>>, notes: List<List<Run>> = [] }
-
-pub fn Cell.height(self) -> Size { @text.size + @notes.size }
+// `spot` is the position on the board of the spot that a translation's row belongs to.
+pub data Row { runs: List<Run>, is_note: Bool = false, spot: Size? = none }
 
 type Side = original | translation
 
-pub fn of_original(review: Review, passage: Size, width: Size) -> Cell {
+// With no sentences there's still a row, so that the pane has something to light.
+const no_text: List<Run> = [Run { text: "—" }]
+
+pub fn of_original(review: Review, passage: Size, width: Size) -> List<Row> {
   found = review.translations.flat_map(translation => translation.findings[passage])
   span = review.passages[passage].original
-  Cell { text: wrapped(review.original.sentences, span, :original, found, width) }
+  if span.is_empty() { return [Row { runs: no_text }] }
+  wrapped(review.original.sentences, span, :original, found, width).map(runs => Row { runs })
 }
 
-pub fn of_translation(review: Review, translation: Size, passage: Size, width: Size) -> Cell {
-  document = review.translations[translation].document
-  found = review.translations[translation].findings[passage]
-  span = review.passages[passage].shares[translation].sentences
-  notes = found.flat_map(finding => {
-    (symbol, color) = mark(finding.problem)
-    text = match finding.problem {
-      :omitted => "omitted: {quoted(review.original.sentences[finding.group.original.start])}"
-      :added => "not in the original: {quoted(document.sentences[finding.group.translation.start])}"
-      :weak(doubt) => "weak match: {doubt.reason}"
-      :figures(mismatches) =>
-        mismatches.map(each => figures_note(each, document.language.notation)).join("; ")
+pub fn of_translation(board: Board, translation: Size, passage: Size, width: Size) -> List<Row> {
+  document = board.review.translations[translation].document
+  span = board.review.passages[passage].shares[translation].sentences
+  here = board.by_passage[passage].filter(at => board.spots[at].translation == translation)
+  var rows = List<Row>(), notes = List<Row>()
+  if span.is_empty() { rows.push(Row { runs: no_text, spot: here.first() }) }
+
+  for at in here {
+    spot = board.spots[at]
+    found = spot.findings_in(board.review, passage)
+    text = wrapped(document.sentences, spot.sentences.within(span), :translation, found, width)
+    rows.append(text.map(runs => Row { runs, spot: at }))
+    for finding in found {
+      style = Style { color: mark(finding.problem).1, bold: true }
+      notes.append(note_rows(note(finding, board.review.original, document), style, at, width))
     }
+  }
 
-    tui.wrap([Run { text: "{symbol} {text}", style: Style { color, bold: true } }], width)
-  })
+  rows + notes
+}
 
-  Cell { text: wrapped(document.sentences, span, :translation, found, width), notes }
+fn note_rows(text: Str, style: Style, spot: Size, width: Size) -> List<Row> {
+  tui.wrap([Run { text, style }], width).map(runs => Row { runs, is_note: true, spot })
+}
+
+fn note(finding: Finding, original: Document, translation: Document) -> Text {
+  group = finding.group
+  text = match finding.problem {
+    :omitted => "omitted: {quoted(original.sentences[group.original.start])}"
+    :added => "not in the original: {quoted(translation.sentences[group.translation.start])}"
+    :weak(doubt) => "weak match: {doubt.reason}"
+    :figures(mismatches) =>
+      mismatches.map(each => figures_note(each, translation.language.notation)).join("; ")
+  }
+
+  "{mark(finding.problem).0} {text}"
 }
 
 fn quoted(sentence: Sentence) -> Text { "“{tui.truncate(sentence.text, quoted_columns)}”" }
@@ -80,8 +102,7 @@ fn listed(found: [Figure], notation: Notation) -> Text {
   texts.join("; ")
 }
 
-// Each sentence starts a row, which shows how the translator split and joined them. With no
-// sentences there's still a row, so that the pane has something to light.
+// Each sentence starts a row, which shows how the translator split and joined them.
 fn wrapped(
   sentences: [Sentence],
   span: Span,
@@ -89,8 +110,6 @@ fn wrapped(
   found: [Finding],
   width: Size,
 ) -> List<List<Run>> {
-  if span.is_empty() { return [[Run { text: "—" }]] }
-
   var rows = List<List<Run>>()
   for at in span.start..span.end {
     rows.append(tui.wrap(marked(sentences[at], at, side, found), width))

@@ -1,4 +1,5 @@
 import ./alignment { Alignment, Group, Span }
+import ./board { Board }
 import ./cells
 import ./document { Document, Sentence }
 import ./language { Language }
@@ -10,10 +11,10 @@ pub fn document_in(tag: Str, text: Str) -> Document {
 
 // The notes that the reader shows in each passage, with plain spaces.
 pub fn notes_by_passage(original: Document, translation: Document) -> List<List<Text>> {
-  review = Review(original, [translation])
-  List.filled_by(review.passages.size, at => {
-    rows = cells.of_translation(review, 0, at, 10_000).notes
-    rows.map(runs => runs.map(run => run.text).join("").replace("\u{a0}", " "))
+  board = Board(Review(original, [translation]))
+  List.filled_by(board.review.passages.size, at => {
+    rows = cells.of_translation(board, 0, at, 10_000).filter(row => row.is_note)
+    rows.map(row => row.runs.map(run => run.text).join("").replace("\u{a0}", " "))
   })
 }
 

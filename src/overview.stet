@@ -9,7 +9,7 @@ import ./review { Review, Translation }
 pub fn height(review: Review) -> Size { review.translations.size + 1 }
 
 pub fn draw(edit frame: Frame, app: App) {
-  translations = app.review.translations
+  translations = app.board.review.translations
   tags = translations.map(translation => "{translation.document.language.tag} ")
   totals = translations.map(
     translation => " {finding_count(translation).with_noun("finding", "findings")}"
@@ -18,7 +18,7 @@ pub fn draw(edit frame: Frame, app: App) {
   width = max(frame.columns - left - widest(totals), 1)
 
   frame.put(0, 0, "─".repeat(frame.columns), muted)
-  frame.put(left + column_of(app.current, app.review.passages.size, width), 0, "▼", Style {
+  frame.put(left + column_of(app.current, app.board.review.passages.size, width), 0, "▼", Style {
     bold: true,
   })
 

@@ -2,20 +2,22 @@
 // is placed from the current one, so the panes can't drift apart.
 import extra/tui { Frame, Run, Style }
 import ./app { App, Direction }
-import ./cells { Cell, muted }
+import ./board { Board }
+import ./cells { Row, muted }
 import ./document { Document }
-import ./review { Review }
 
 const header_rows = 2
-const divider = " │ "
+
+// The last column of the divider is left for the bar beside the chosen spot.
+const divider = " │"
 const divider_width = 3
 
 // `rows` is the room for text, and `gutter` the width of the passages' numbers.
 pub data Layout { rows: Size, gutter: Size, pane_width: Size, pane_count: Size }
 
 pub fn Layout.new(app: App, columns: Size, rows: Size) -> Layout {
-  gutter = "{app.review.passages.size}".size
-  pane_count = app.review.translations.size + 1
+  gutter = "{app.board.review.passages.size}".size
+  pane_count = app.board.review.translations.size + 1
   pane_width = max((columns - gutter) / pane_count - divider_width, 2)
   Layout { rows: max(rows - header_rows, 1), gutter, pane_width, pane_count }
 }
@@ -24,27 +26,27 @@ fn Layout.left_edge(self, pane: Size) -> Int {
   @gutter + divider_width + pane * (@pane_width + divider_width)
 }
 
-fn Layout.cells(self, review: Review, passage: Size) -> List<Cell> {
+fn Layout.cells(self, board: Board, passage: Size) -> List<List<Row>> {
   List.filled_by(@pane_count, pane => if pane == 0 {
-    cells.of_original(review, passage, @pane_width)
+    cells.of_original(board.review, passage, @pane_width)
   } else {
-    cells.of_translation(review, pane - 1, passage, @pane_width)
+    cells.of_translation(board, pane - 1, passage, @pane_width)
   })
 }
 
-fn Layout.height(self, review: Review, passage: Size) -> Size {
-  @cells(review, passage).map(cell => cell.height()).max() else panic("there are no panes")
+fn Layout.height(self, board: Board, passage: Size) -> Size {
+  @cells(board, passage).map(rows => rows.size).max() else panic("there are no panes")
 }
 
 // The rows from the top of a passage to the top of the next. A blank one comes before a paragraph.
-fn Layout.stride(self, review: Review, passage: Size) -> Int {
-  has_gap = passage + 1 < review.passages.size and review.starts_paragraph(passage + 1)
-  @height(review, passage) + if has_gap { 1 } else { 0 }
+fn Layout.stride(self, board: Board, passage: Size) -> Int {
+  has_gap = passage + 1 < board.review.passages.size and board.review.starts_paragraph(passage + 1)
+  @height(board, passage) + if has_gap { 1 } else { 0 }
 }
 
 // How many rows of the current passage are above the screen, and how many are below it.
 fn Layout.hidden_rows(self, app: App) -> (Size, Size) {
-  hidden = max(@height(app.review, app.current) - @rows, 0)
+  hidden = max(@height(app.board, app.current) - @rows, 0)
   above = min(app.scrolled_rows, hidden)  // The window may have grown.
   (above, hidden - above)
 }
@@ -64,12 +66,20 @@ pub fn Layout.move(self, edit app: App, direction: Direction, distance: Size) {
 
   start = app.current
   var moved = 0
-  while 0 <= app.current + step < app.review.passages.size {
-    moved += @stride(app.review, min(app.current, app.current + step))
+  while 0 <= app.current + step < app.board.review.passages.size {
+    moved += @stride(app.board, min(app.current, app.current + step))
     if moved > distance and app.current != start { return }
     app.go_to(app.current + step)
     if direction is :backward { app.scrolled_rows = @hidden_rows(app).1 }
   }
+}
+
+// Scrolls a passage that's taller than the screen far enough to show its chosen spot.
+pub fn Layout.show_chosen(self, edit app: App) {
+  rows = @cells(app.board, app.current)[app.board.spots[app.chosen].translation + 1]
+  first = rows.find_where(row => row.spot == app.chosen) else panic("the spot has no rows")
+  last = rows.find_last_where(row => row.spot == app.chosen) else first
+  app.scrolled_rows = (last + 1 - @rows).clamp(0, first)
 }
 
 pub fn draw(edit frame: Frame, app: App, layout: Layout) {
@@ -85,9 +95,9 @@ pub fn draw(edit frame: Frame, app: App, layout: Layout) {
     }
 
     document = if pane == 0 {
-      app.review.original
+      app.board.review.original
     } else {
-      app.review.translations[pane - 1].document
+      app.board.review.translations[pane - 1].document
     }
 
     frame.put_row(left, 0, heading(document, layout.pane_width))
@@ -113,17 +123,17 @@ fn heading(document: Document, width: Size) -> List<Run> {
 
 fn draw_passages(edit frame: Frame, app: App, layout: Layout) {
   // The current passage sits a third of the way down, unless it needs more room than that leaves.
-  spare_rows = layout.rows - layout.height(app.review, app.current)
+  spare_rows = layout.rows - layout.height(app.board, app.current)
   var passage = app.current, top = spare_rows.clamp(0, layout.rows / 3)
   while top > 0 and passage > 0 {
     passage -= 1
-    top -= layout.stride(app.review, passage)
+    top -= layout.stride(app.board, passage)
   }
 
   top = min(top, 0) - layout.hidden_rows(app).0
-  while top < layout.rows and passage < app.review.passages.size {
+  while top < layout.rows and passage < app.board.review.passages.size {
     draw_passage(edit frame, app, layout, passage, top)
-    top += layout.stride(app.review, passage)
+    top += layout.stride(app.board, passage)
     passage += 1
   }
 }
@@ -136,19 +146,22 @@ fn draw_passage(edit frame: Frame, app: App, layout: Layout, passage: Size, top:
     dim: not is_current,
   })
 
-  for pane, cell in layout.cells(app.review, passage) {
+  for pane, rows in layout.cells(app.board, passage) {
     left = layout.left_edge(pane)
-    for row, runs in cell.text {
-      if is_current {
-        frame.put(left, top + row, " ".repeat(layout.pane_width), Style { reverse: true })
+    for at, row in rows {
+      is_lit = is_current and not row.is_note
+      if is_lit {
+        frame.put(left, top + at, " ".repeat(layout.pane_width), Style { reverse: true })
       }
 
-      frame.put_row(left, top + row, runs.map(run => Run {
+      frame.put_row(left, top + at, row.runs.map(run => Run {
         ..run,
-        style: Style { ..run.style, reverse: is_current },
+        style: Style { ..run.style, reverse: is_lit },
       }))
-    }
 
-    for row, runs in cell.notes { frame.put_row(left, top + cell.text.size + row, runs) }
+      if is_current and row.spot == app.chosen {
+        frame.put(left - 1, top + at, "▌", Style { color: :cyan, bold: true })
+      }
+    }
   }
 }

@@ -1,7 +1,7 @@
 // What the screen shows, and what each key does.
 import extra/term_ui as ui
 import extra/tui { Style }
-import ./app { App, Target }
+import ./app { App, Direction, Target }
 import ./cells { muted }
 import ./overview
 import ./panes { Layout }
@@ -17,8 +17,9 @@ const help = """
   j  k      next or previous passage (or ↓ ↑)
   Space  b  next or previous page (or PgDn PgUp)
   g  G      first or last passage (or Home End)
+  Tab       choose the next spot of this passage
 
-  Jump to the next or previous…
+  Jump to the next or previous open…
   n  N      finding of any kind
   f  F      ≠ figures that differ
   o  O      − omitted or + added passage
@@ -37,7 +38,7 @@ pub fn show(edit app: App) {
   })
 
   ui.canvas(
-    height: :fixed(overview.height(app.review)),
+    height: :fixed(overview.height(app.board.review)),
     (edit frame) => overview.draw(edit frame, app),
   )
   show_status(app)
@@ -61,20 +62,36 @@ fn handle_moves(edit app: App, layout: Layout) {
   if is_typed(' ') or ui.is_pressed(:page_down) { layout.move(edit app, :forward, page) }
   if is_typed('b') or ui.is_pressed(:page_up) { layout.move(edit app, :backward, page) }
   if is_typed('g') or ui.is_pressed(:home) { app.go_to(0) }
-  if is_typed('G') or ui.is_pressed(:end) { app.go_to(app.review.passages.size - 1) }
+  if is_typed('G') or ui.is_pressed(:end) { app.go_to(app.board.review.passages.size - 1) }
 
   for (forward, backward, target) in jump_keys {
-    if is_typed(forward) { app.jump(target, :forward) }
-    if is_typed(backward) { app.jump(target, :backward) }
+    if is_typed(forward) { jump(edit app, layout, target, :forward) }
+    if is_typed(backward) { jump(edit app, layout, target, :backward) }
   }
+
+  if ui.is_pressed(:tab) {
+    app.choose_next()
+    layout.show_chosen(edit app)
+  }
+}
+
+fn jump(edit app: App, layout: Layout, target: Target, direction: Direction) {
+  app.jump(target, direction)
+  if app.failed_jump is none { layout.show_chosen(edit app) }
 }
 
 fn show_status(app: App) {
   ui.row(gap: 2, () => {
-    ui.label("passage {app.current + 1} of {app.review.passages.size}", style: Style { bold: true })
+    ui.label("passage {app.current + 1} of {app.board.review.passages.size}", style: Style {
+      bold: true,
+    })
+
     if app.failed_jump is some((target, direction)) {
       side = if direction is :forward { "after" } else { "before" }
-      ui.label("No {target.description} {side} this", width: :fill)
+      ui.text(
+        "No {target.description} {side} this: {app.board.open_count()} open in all",
+        width: :fill,
+      )
     } else {
       ui.label(
         "n next  f figures  o no partner  w weak  ? help  q quit",

@@ -1,6 +1,8 @@
 import extra/tui
+import ./alignment { Group }
 import ./helpers { document_in, sample_review }
 import ./review { Review }
+import ./spots { Spot }
 
 fn screen_of(review: Review, keys: Str, size: (Int, Int) = (120, 30)) -> tui.Frame {
   var app = App(review), session = ui.Session.new(size)
@@ -215,7 +217,7 @@ data Shown { text: Text = "", notes: List<Text> = [] }
 fn read_screen(review: Review, size: (Int, Int) = (180, 130)) -> List<List<Shown>> {
   var passages = List<List<Shown>>()
   for line in screen_of(review, "", size).text().lines()[2..] {
-    columns = line.split_text("│").map(part => part.trim())
+    columns = line.split_text("│").map(part => part.trim_prefix("▌").trim())
     if columns.size == 1 { break }
 
     if columns[0] != "" { passages.push(List.filled(3, Shown {})) }
@@ -283,18 +285,26 @@ fn noted_passages(passages: [List<Shown>], symbols: Str) -> List<Int> {
   found
 }
 
-// The passages that a key visits after `start`, if it's pressed until it finds no more.
-fn visited(review: Review, start: Str, key: Str) -> List<Int> {
-  var app = App(review), session = ui.Session.new((120, 30)), found = List<Int>()
+// The passage and the chosen spot after `start`, and after each press of a key until it finds no
+// more.
+fn stops(review: Review, start: Str, key: Str) -> List<(Int, Spot)> {
+  var app = App(review), session = ui.Session.new((120, 30)), found = List<(Int, Spot)>()
   session.send_keys(start)
-  for _ in review.passages {
-    session.send_keys(key)
+  for _ in 0..=app.board.spots.size {
     _ = session.render((edit provider) => with ui.View = edit provider { show(edit app) })
     if app.failed_jump is not none { break }
-    found.push(app.current)
+    found.push((app.current, app.board.spots[app.chosen]))
+    session.send_keys(key)
   }
 
   found
+}
+
+// The passages that a key goes on to.
+fn visited(review: Review, start: Str, key: Str) -> List<Int> {
+  var passages = stops(review, start, key).map(stop => stop.0)
+  passages.dedup()
+  copy passages[1..]
 }
 
 test "the jumps visit just the passages that have a note on the screen" (fates: Fates) {
@@ -307,6 +317,69 @@ test "the jumps visit just the passages that have a note on the screen" (fates: 
     expect visited(review, "G", key.upper_ascii())
       == noted.filter(at => at < passages.size - 1).reversed()
   }
+}
+
+test "from the start, n chooses each group that has a finding, by passage and then by translation" (
+  fates: Fates,
+) {
+  set_time_limit(120s)
+  review = review_of(drawn_texts(fates))
+  var expected = List<(Int, Size, Group)>()
+  for passage in 0..review.passages.size {
+    for at, translation in review.translations {
+      for finding in translation.findings[passage] {
+        if not finding.continues_run { _ = expected.push_unique((passage, at, finding.group)) }
+      }
+    }
+  }
+
+  found = stops(review, "", "n").filter(stop => stop.1.is_open())
+  expect found.map(((passage, spot)) => (passage, spot.translation, spot.findings[0].group))
+    == expected
+}
+
+// The rows that have the bar of the chosen spot.
+fn chosen_rows(frame: tui.Frame) -> List<Text> {
+  frame.text().lines().filter_map(line => Text((try line.cut_text("▌").1).cut_text("│").0.trim()))
+}
+
+// The French joins two sentences, and the second has a wrong figure in both translations.
+fn joined_review() -> Review {
+  review_of([
+    "Selby has 12 pumps in all. Torvik has 40 boats in all.",
+    "Selby hat 12 Pumpen insgesamt. Torvik hat 41 Boote insgesamt.",
+    "Selby a 12 pompes en tout, et Torvik a 42 bateaux en tout.",
+  ])
+}
+
+test "the first open spot is chosen, and Tab and the jumps go through a passage's spots" {
+  (keys, text) = each(
+    ("", "Torvik hat"),
+    ("\t", "Selby a"),
+    ("\t\t", "Selby hat"),
+    ("\t\t\t", "Torvik hat"),
+    ("n", "Selby a"),
+    ("nn", "Selby a"),
+    ("nN", "Torvik hat"),
+    ("N", "Torvik hat"),
+    ("\t\tf", "Torvik hat"),
+  )
+  expect chosen_rows(screen_of(joined_review(), keys))[0].starts_with(text)
+}
+
+test "the bar stands beside just the chosen spot's sentences and notes" {
+  expect chosen_rows(screen_of(joined_review(), ""))
+    == ["Torvik hat 41 Boote insgesamt.", "≠ has 41 where the original has 40"]
+  expect chosen_rows(screen_of(sample_review(), ""))
+    == ["Das Maravel-Hochwasser:", "Untersuchungsbericht"]
+}
+
+test "a tall passage scrolls to the spot that's chosen" {
+  expect chosen_rows(screen_of(joined_review(), each("\t\t\t", "nN"), (40, 9)))[0] == "Torvik hat"
+}
+
+test "a jump that finds nothing says how many spots are open" {
+  expect screen_of(sample_review(), "fff").text().contains("after this: 7 open in all")
 }
 
 test "an added sentence right after an omitted one is a stop of its own" {
