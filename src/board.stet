@@ -1,18 +1,47 @@
-// A review's spots, and where they stand.
+// A review's spots, each with the verdict that applies to it.
+import ./index { Index, fingerprints }
 import ./review { Review }
 import ./spots { Spot }
+import ./verdicts { Subject, Verdict }
 
-// `by_passage` has the positions in `spots` of each passage's own, in the order that Tab takes.
+// `verdicts` has all that are known, even those for other texts. `by_passage` has the positions in
+// `spots` of each passage's own, in the order that Tab takes.
 pub type Board {
   pub readonly review: Frozen<Review>,
+  pub readonly index: Frozen<Index>,
+  pub readonly verdicts: List<Verdict>,
   pub readonly spots: List<Spot>,
   pub readonly by_passage: List<List<Size>>,
 }
 
-pub fn Board.new(take review: Review) -> Board {
-  found = spots.find(review)
+pub fn Board.new(take review: Review, take verdicts: List<Verdict> = []) -> Board {
+  index = Index(review, spots.find(review))
+  laid_out(Frozen.of(review), Frozen.of(index), verdicts)
+}
+
+pub fn Board.with_verdicts(self, take verdicts: List<Verdict>) -> Board {
+  laid_out(@review, @index, verdicts)
+}
+
+fn laid_out(
+  take review: Frozen<Review>,
+  take index: Frozen<Index>,
+  take verdicts: List<Verdict>,
+) -> Board {
+  var found = spots.find(review)
+  for verdict in verdicts {
+    if index.find_spot(review, found, verdict.subject) is some(at) and covers(verdict, found[at]) {
+      found[at].verdict = Frozen.of(verdict)
+    }
+  }
+
   by_passage = sorted_into_passages(found, review)
-  Board { review: Frozen.of(review), spots: found, by_passage }
+  Board { review, index, verdicts, spots: found, by_passage }
+}
+
+fn covers(verdict: Verdict, spot: Spot) -> Bool {
+  :fine(seen) = verdict.judgment else return true
+  fingerprints(spot.findings).all(finding => seen.has(finding))
 }
 
 fn sorted_into_passages(found: [Spot], review: Review) -> List<List<Size>> {
@@ -30,3 +59,5 @@ fn sorted_into_passages(found: [Spot], review: Review) -> List<List<Size>> {
 }
 
 pub fn Board.open_count(self) -> Int { @spots.count(spot => spot.is_open()) }
+
+pub fn Board.subject(self, at: Size) -> Subject { @index.subject(@review, @spots[at], at) }

@@ -3,6 +3,7 @@
 import ./alignment { Group, Span }
 import ./findings { Finding }
 import ./review { Review }
+import ./verdicts { Verdict }
 
 // A run may take several passages. `passages` begins with its first, and `findings` are those of
 // its first group.
@@ -12,9 +13,12 @@ pub data Spot {
   original: Span,
   sentences: Span,
   findings: List<Finding>,
+  verdict: Frozen<Verdict>? = none,
 }
 
-pub fn Spot.is_open(self) -> Bool { not @findings.is_empty() }
+pub fn Spot.is_open(self) -> Bool { not @findings.is_empty() and @verdict is none }
+pub fn Spot.is_error(self) -> Bool { @verdict is some(given) and given.judgment is :error(_) }
+pub fn Spot.is_fine(self) -> Bool { @verdict is some(given) and given.judgment is :fine(_) }
 
 pub fn Spot.findings_in(self, review: Review, passage: Size) -> List<Finding> {
   review.translations[@translation].findings[passage].filter(finding => @holds(finding.group))

@@ -1,0 +1,89 @@
+import ./document { Document }
+import ./helpers { document_in }
+import ./language { Language }
+import ./notation { Notation }
+
+const fee = "The fee is 250 euros a year."
+const wrong = "Die Gebühr beträgt 205 Euro im Jahr."
+const right = "Die Gebühr beträgt 250 Euro im Jahr."
+
+fn board_of(original: [Str], translation: [Str], tag: Str = "de") -> Board {
+  Board(Review(document_in("en", original.join("\n\n")), [
+    document_in(tag, translation.join("\n\n")),
+  ]))
+}
+
+fn Board.fine(self, at: Size) -> Verdict {
+  Verdict { subject: @subject(at), judgment: :fine(fingerprints(@spots[at].findings)) }
+}
+
+// A character for each spot, under these verdicts.
+fn Board.marks(self, given: List<Verdict>) -> Text {
+  @with_verdicts(given).spots
+    .map(spot => {
+      if spot.is_open() {
+        "o"
+      } else if spot.is_fine() {
+        "✓"
+      } else if spot.is_error() {
+        "!"
+      } else {
+        "."
+      }
+    })
+    .join("")
+}
+
+test "a verdict applies while the sentences on both sides are unchanged" {
+  verdict = board_of([fee], [wrong]).fine(0)
+  expect board_of([fee], ["Die  Gebühr beträgt 205\u{a0}Euro\nim Jahr."]).marks([verdict]) == "✓"
+  expect board_of(["Fees", fee], ["Kosten", wrong]).marks([verdict]) == ".✓"
+  expect board_of([fee], [wrong.replace("Jahr", "Monat")]).marks([verdict]) == "o"
+  expect board_of([fee.replace("year", "month")], [wrong]).marks([verdict]) == "o"
+}
+
+test "a verdict belongs to its language" {
+  verdict = board_of([fee], [wrong]).fine(0)
+  expect board_of([fee], [wrong], "DE").marks([verdict]) == "✓"
+  expect board_of([fee], [wrong], "nl").marks([verdict]) == "o"
+}
+
+test "fine doesn't cover a figure that new spacing moves to another column" {
+  original = "Grants\t200\t\t\t7"
+  verdict = board_of([original], ["Hilfen\t\t200\t\t€7"]).fine(0)
+  expect board_of([original], ["Hilfen\t\t\t200\t€7"]).marks([verdict]) == "o"
+  expect board_of([original], ["Hilfen\t200\t\t\t€7"]).marks([verdict]) == "✓"
+}
+
+test "fine doesn't cover a finding that another notation brings" {
+  (original, translation) = ("It has 1,755 pumps.", "Es hat 1.755 Pumpen.")
+  swiss = Language.find("de", Notation.from_sample("1'234.5")) else panic("refused")
+  board = Board(Review(document_in("en", original), [Document("de.txt", swiss, translation)]))
+  expect board.marks([board_of([original], [translation]).fine(0)]) == "o"
+}
+
+test "among identical spots, a verdict belongs to one, while their number is unchanged" {
+  board = board_of([fee, fee, fee], [wrong, wrong, wrong])
+  expect board.marks([board.fine(1)]) == "o✓o"
+  expect board_of([fee, fee], [wrong, wrong]).marks([board.fine(1)]) == "oo"
+  expect board_of([fee, fee, fee], [wrong, wrong, right]).marks([board.fine(1)]) == "oo."
+}
+
+test "fine doesn't follow a mistake to another copy of its sentence" {
+  verdict = board_of([fee, fee], [wrong, right]).fine(0)
+  expect board_of([fee, fee], [right, wrong]).marks([verdict]) == ".o"
+  expect board_of([fee, fee, fee], [wrong, right, right]).marks([verdict]) == "✓.."
+}
+
+test "fine on a run of omitted sentences doesn't cover a longer run" {
+  original = [
+    "Selby has 12 pumps.",
+    "Torvik has 40 boats.",
+    "Brenna has 77 dykes.",
+    "Lindau has 95 sirens.",
+  ]
+  translation = ["Selby hat 12 Pumpen.", "Lindau hat 95 Sirenen."]
+  board = board_of(original, translation)
+  expect board.marks([board.fine(1)]) == ".✓."
+  expect board_of(original, translation[..1]).marks([board.fine(1)]) == ".o"
+}

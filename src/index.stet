@@ -1,0 +1,90 @@
+// Describes a review's spots for a verdict, and finds them again.
+import ./alignment { Span }
+import ./document { Document }
+import ./figures { Figure }
+import ./findings { Finding }
+import ./repeats { Repeats }
+import ./review { Review }
+import ./spots { Spot }
+import ./value { Value }
+import ./verdicts { Landmark, Subject, key, wording }
+
+// `keys` has an entry for each spot, and `wordings` for each sentence of the original.
+pub type Index { keys: Repeats, wordings: Repeats }
+
+pub fn Index.new(review: Review, found: [Spot]) -> Index {
+  keys = found.map(spot => {
+    translation = review.translations[spot.translation].document
+    key(
+      language_of(translation),
+      joined(review.original, spot.original),
+      joined(translation, spot.sentences),
+    )
+  })
+
+  Index {
+    keys: Repeats(keys),
+    wordings: Repeats(review.original.sentences.map(sentence => wording(sentence.text))),
+  }
+}
+
+pub fn language_of(document: Document) -> Text { document.language.tag.lower_ascii() }
+
+fn joined(document: Document, span: Span) -> Text {
+  document.sentences[span.start..span.end].map(sentence => sentence.text[..]).join(" ")
+}
+
+pub fn Index.subject(self, review: Review, spot: Spot, at: Size) -> Subject {
+  translation = review.translations[spot.translation].document
+  Subject {
+    language: language_of(translation),
+    original: joined(review.original, spot.original),
+    translation: joined(translation, spot.sentences),
+    occurrence: @keys.occurrence(at),
+    start: if spot.original.is_empty() { none } else { @landmark(spot.original.start) },
+  }
+}
+
+// Returns the position among `found` of the spot that's still this subject.
+pub fn Index.find_spot(self, review: Review, found: [Spot], subject: Subject) -> Size? {
+  twins = @keys.positions_of(key(subject.language, subject.original, subject.translation))
+  at = try twins.get(subject.occurrence.number)
+  if subject.is_same_spot(@subject(review, found[at], at)) { at } else { none }
+}
+
+pub fn Index.landmark(self, sentence: Size) -> Landmark {
+  Landmark {
+    text: @wordings.texts[sentence],
+    occurrence: @wordings.occurrence(sentence),
+    before: @wordings.texts.get(sentence - 1) else "",
+    after: @wordings.texts.get(sentence + 1) else "",
+  }
+}
+
+// What tells one finding from another in the same sentences. A note won't do, since it follows the
+// spacing and the declared notation. These are saved, so a change to them reopens every "fine".
+pub fn fingerprints(found: [Finding]) -> List<Text> {
+  found.flat_map(finding => match finding.problem {
+    :omitted => ["omitted"]
+    :added => ["added"]
+    :weak(doubt) => ["weak {doubt.name}"]
+    :figures(mismatches) => mismatches.map(each => {
+      column = if each.cell is some(cell) { "column {cell + 1}" } else { "figures" }
+      "{column} {values(each.difference.original)} / {values(each.difference.translation)}"
+    })
+  })
+}
+
+fn values(found: [Figure]) -> Text {
+  texts = found.map(figure => match figure.reading {
+    :number(value) => exact(value)
+    :compound(parts, _) => parts.map(exact).join(":")
+  })
+
+  texts.join(" ")
+}
+
+fn exact(value: Value) -> Text {
+  digits = value.digits.map(digit => "{digit}").join("")
+  "{if value.is_negative { "-" } else { "" }}{digits}e{value.exponent}"
+}

@@ -1,0 +1,67 @@
+// The reviser's verdicts, in terms that outlast the texts' names, layout and other sentences.
+import unicode
+import ./repeats { Occurrence }
+
+// A sentence of the original, by its wording and that of the sentences around it.
+pub data Landmark { text: Text, occurrence: Occurrence, before: Text, after: Text }
+
+// The spot that a verdict is about, with its sentences as they were written. `language` is in lower
+// case, and `start` is none if the spot was added.
+pub data Subject {
+  language: Text,
+  original: Text,
+  translation: Text,
+  occurrence: Occurrence,
+  start: Landmark?,
+}
+
+// "Fine" lists the findings that she saw.
+pub type Judgment = fine(findings: List<Text>) | error(remark: Text)
+
+pub data Verdict { subject: Subject, judgment: Judgment }
+
+pub fn Verdict.remark(self) -> Text? {
+  if @judgment is :error(remark) { remark } else { none }
+}
+
+// The text without its spacing, except for a blank wherever two words or numbers would run
+// together.
+pub fn wording(text: Str) -> Text {
+  var kept = ""
+  for word in unicode.words(text) {
+    if (kept.last_bytes(4).chars.last(), word.chars.first()) is (some(last), some(first))
+        and would_run_together(last, first) {
+      kept.push(' ')
+    }
+
+    kept.add(word)
+  }
+
+  kept
+}
+
+// Wide characters belong to scripts whose lines may be wrapped anywhere.
+fn would_run_together(last: Char, first: Char) -> Bool {
+  [last, first].all(c => unicode.char_width(c) < 2)
+    and ([last, first].all(unicode.is_letter) or [last, first].all(unicode.is_digit))
+}
+
+// What identical spots share. No wording has a line break.
+pub fn key(language: Str, original: Str, translation: Str) -> Text {
+  "{language}\n{wording(original)}\n{wording(translation)}"
+}
+
+pub fn Subject.is_same_spot(self, other: Subject) -> Bool {
+  @language == other.language
+    and @occurrence == other.occurrence
+    and wording(@original) == wording(other.original)
+    and wording(@translation) == wording(other.translation)
+    and not ((@start, other.start) is (some(ours), some(theirs)) and ours.is_other_copy(theirs))
+}
+
+// A repeated sentence may be put right in one place and get the same mistake in another.
+fn Landmark.is_other_copy(self, other: Landmark) -> Bool {
+  @text == other.text
+    and @occurrence.count == other.occurrence.count
+    and @occurrence.number != other.occurrence.number
+}
