@@ -65,3 +65,22 @@ fn Landmark.is_other_copy(self, other: Landmark) -> Bool {
     and @occurrence.count == other.occurrence.count
     and @occurrence.number != other.occurrence.number
 }
+
+// What one key does. `seen` has the verdicts on the screen that she replaces or removes.
+pub data Change { seen: List<Verdict>, given: Verdict? }
+
+// A new verdict also replaces one that wasn't on the screen, such as another reader's, if that's
+// about the same spot.
+fn Change.replaces(self, verdict: Verdict) -> Bool {
+  @seen.has(verdict) or (@given is some(given) and given.subject.is_same_spot(verdict.subject))
+}
+
+// A verdict takes the place of the one that it replaces, so that the others keep their order.
+pub fn Change.applied_to(self, verdicts: [Verdict]) -> List<Verdict> {
+  var kept = verdicts.filter(verdict => not @replaces(verdict))
+  if @given is some(given) {
+    kept.insert(verdicts.find_where(verdict => @replaces(verdict)) else kept.size, given)
+  }
+
+  kept
+}
