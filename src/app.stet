@@ -1,8 +1,10 @@
 // Where the reviser is in a review.
+import io
 import ./board { Board }
 import ./findings { Problem }
-import ./review { Review }
 import ./spots { Spot }
+import ./verdict_file
+import ./verdicts { Change }
 
 // What a jump looks for.
 pub table Target | description: Str {
@@ -10,6 +12,7 @@ pub table Target | description: Str {
   figures        | "figures that differ"
   no_partner     | "passages with no partner"
   weak_match     | "weak matches"
+  judged         | "verdicts"
 }
 
 pub type Direction = forward | backward
@@ -25,14 +28,18 @@ pub type App {
   pub shows_help: Bool = false,
   // The last jump, if it found nothing and the reviser hasn't moved since.
   pub readonly failed_jump: (Target, Direction)? = none,
+  // What the last key has to say for itself, until she moves.
+  pub notice: Text? = none,
+  // The remark that she's typing for the chosen spot.
+  pub remark: Text? = none,
 }
   // There's always a current passage.
   claim @current < @board.review.passages.size
 
-pub fn App.new(take review: Review) -> App {
-  require not review.passages.is_empty()
+pub fn App.new(take board: Board) -> App {
+  require not board.review.passages.is_empty()
 
-  var app = App { board: Frozen.of(Board(review)) }
+  var app = App { board: Frozen.of(board) }
   app.go_to(0)
   app
 }
@@ -57,6 +64,22 @@ fn App.choose(edit self, passage: Size, spot: Size) {
   @chosen = spot
   @scrolled_rows = 0
   @failed_jump = none
+  @notice = none
+}
+
+// Nothing changes on the screen unless it's been saved.
+pub fn App.save(edit self, path: Path, change: Change) {
+  saved = verdict_file.save(path, @board.verdicts, change) catch e {
+    @notice = match e {
+      io.Error(failure) => "Nothing changed: can't save the verdicts: {failure.reason}"
+      verdict_file.Unusable(failure) => "Nothing changed: can't save, since {failure}"
+    }
+
+    return
+  }
+
+  @board = Frozen.of(@board.with_verdicts(saved))
+  @notice = none
 }
 
 // Jumps go by passage, then by translation, and then in text order.
@@ -95,7 +118,7 @@ pub fn App.jump(edit self, target: Target, direction: Direction) {
 
   match @next_stop(target, direction) {
     some(stop) => @choose(stop.passage, stop.spot)
-    none => @failed_jump = (target, direction)
+    none => (@failed_jump, @notice) = ((target, direction), none)
   }
 }
 
@@ -113,7 +136,10 @@ spec fn is_beyond(from: Place, to: Place, direction: Direction) -> Bool {
 
 // What a stop is, said without `is_stop`.
 spec fn needs_a_look(spot: Spot, target: Target) -> Bool {
+  if spot.verdict is not none { return target is :judged }
+
   match target {
+    :judged => false
     :figures => any finding in spot.findings { finding.problem is :figures(_) }
     :no_partner => any finding in spot.findings { finding.problem is :omitted | :added }
     :weak_match => any finding in spot.findings { finding.problem is :weak(_) }
@@ -143,7 +169,8 @@ fn Place.comes_before(self, other: Place, direction: Direction) -> Bool {
 fn is_stop(spot: Spot, target: Target) -> Bool {
   claim result == needs_a_look(spot, target)
 
-  spot.findings.any(finding => is_wanted(target, finding.problem))
+  if target is :judged { return spot.verdict is not none }
+  spot.verdict is none and spot.findings.any(finding => is_wanted(target, finding.problem))
 }
 
 table is_wanted(target: Target, problem: Problem) -> Bool {

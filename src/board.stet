@@ -2,7 +2,7 @@
 import ./index { Index, fingerprints }
 import ./review { Review }
 import ./spots { Spot }
-import ./verdicts { Subject, Verdict }
+import ./verdicts { Change, Judgment, Subject, Verdict }
 
 // `verdicts` has all that are known, even those for other texts. `by_passage` has the positions in
 // `spots` of each passage's own, in the order that Tab takes.
@@ -60,4 +60,18 @@ fn sorted_into_passages(found: [Spot], review: Review) -> List<List<Size>> {
 
 pub fn Board.open_count(self) -> Int { @spots.count(spot => spot.is_open()) }
 
-pub fn Board.subject(self, at: Size) -> Subject { @index.subject(@review, @spots[at], at) }
+fn Board.subject(self, at: Size) -> Subject { @index.subject(@review, @spots[at], at) }
+
+pub fn Board.called_fine(self, at: Size) -> Change {
+  @judged(at, :fine(fingerprints(@spots[at].findings)))
+}
+
+pub fn Board.called_error(self, at: Size, remark: Str) -> Change { @judged(at, :error(remark)) }
+
+fn Board.judged(self, at: Size, take judgment: Judgment) -> Change {
+  Change { ..@cleared(at), given: Verdict { subject: @subject(at), judgment } }
+}
+
+pub fn Board.cleared(self, at: Size) -> Change {
+  Change { seen: if @spots[at].verdict is some(shown) { [shown.value] } else { [] }, given: none }
+}

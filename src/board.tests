@@ -13,9 +13,7 @@ fn board_of(original: [Str], translation: [Str], tag: Str = "de") -> Board {
   ]))
 }
 
-fn Board.fine(self, at: Size) -> Verdict {
-  Verdict { subject: @subject(at), judgment: :fine(fingerprints(@spots[at].findings)) }
-}
+fn Board.fine(self, at: Size) -> Verdict { @called_fine(at).given else panic("no verdict") }
 
 // A character for each spot, under these verdicts.
 fn Board.marks(self, given: List<Verdict>) -> Text {

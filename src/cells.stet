@@ -10,6 +10,7 @@ import ./findings { Finding, Problem }
 import ./notation { Notation }
 import ./review { Review }
 import ./value { Value }
+import ./verdicts { Verdict }
 
 pub const muted = Style { dim: true }
 
@@ -22,6 +23,9 @@ pub table mark(problem: Problem) -> (Str, tui.Color) {
   :added      => ("+", :magenta)
   :weak(_)    => ("~", :yellow)
 }
+
+pub const error_mark: (Str, tui.Color) = ("!", :red)
+pub const fine_mark: (Str, tui.Color) = ("✓", :green)
 
 // `spot` is the position on the board of the spot that a translation's row belongs to.
 pub data Row { runs: List<Run>, is_note: Bool = false, spot: Size? = none }
@@ -51,12 +55,29 @@ pub fn of_translation(board: Board, translation: Size, passage: Size, width: Siz
     text = wrapped(document.sentences, spot.sentences.within(span), :translation, found, width)
     rows.append(text.map(runs => Row { runs, spot: at }))
     for finding in found {
-      style = Style { color: mark(finding.problem).1, bold: true }
+      style = if spot.is_fine() { muted } else { bold(mark(finding.problem).1) }
       notes.append(note_rows(note(finding, board.review.original, document), style, at, width))
+    }
+
+    // Notes gather at the end of the passage, unless a verdict has to stand under its spot.
+    if spot.verdict is some(verdict) {
+      (symbol, color) = if spot.is_fine() { fine_mark } else { error_mark }
+      rows.append(replace(edit notes, []))
+      rows.append(note_rows("{symbol} {verdict_note(verdict)}", bold(color), at, width))
     }
   }
 
   rows + notes
+}
+
+pub fn bold(color: tui.Color) -> Style { Style { color, bold: true } }
+
+fn verdict_note(verdict: Verdict) -> Text {
+  match verdict.remark() {
+    none => "fine"
+    some("") => "error"
+    some(remark) => remark
+  }
 }
 
 fn note_rows(text: Str, style: Style, spot: Size, width: Size) -> List<Row> {

@@ -37,9 +37,9 @@ pub fn alignment_of(shapes: [(Size, Size)]) -> Alignment {
   built
 }
 
-const english_sample: Str = embed "../samples/flood.en.txt"
-const german_sample: Str = embed "../samples/flood.de.txt"
-const french_sample: Str = embed "../samples/flood.fr.txt"
+pub const english_sample: Str = embed "../samples/flood.en.txt"
+pub const german_sample: Str = embed "../samples/flood.de.txt"
+pub const french_sample: Str = embed "../samples/flood.fr.txt"
 
 pub fn english() -> Document { document_in("en", english_sample) }
 pub fn german() -> Document { document_in("de", german_sample) }

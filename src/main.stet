@@ -7,22 +7,20 @@ import screen_io { ScreenIo }
 import terminal
 import extra/term_ui as ui
 import ./app { App }
-import ./document { Document }
-import ./language { Language }
 import ./options { Options, file_name }
-import ./review { Review }
+import ./sources { Source, Sources }
 import ./view
 
 // How long the program has to finish after a signal such as SIGTERM.
 const time_to_stop = 5s
 
 // Takes over the terminal, runs the view until it ends, and then puts the terminal back.
-fn run_on_screen(edit app: App) -> ui.Ending {
+fn run_on_screen(edit app: App, sources: Sources) -> ui.Ending {
   // This leaves the mouse free to select and copy text.
   keys_only = ui.Options { uses_mouse: false }
   (ending, received) = terminal.full_screen(time_to_stop, screen => with ScreenIo = screen.io() {
     ui.run(edit app, keys_only, (edit draft, edit provider) => with ui.View = edit provider {
-      view.show(edit draft)
+      view.show(edit draft, sources)
     })
   })
 
@@ -31,26 +29,22 @@ fn run_on_screen(edit app: App) -> ui.Ending {
   ending
 }
 
-fn load(file: cli.File, language: Language) -> Document {
-  Document(file_name(file.text()), language, io.read_text(file.path()))
-}
-
 fn main() -> u8 {
   given = cli.read<Options>("abreast") catch e { return cli.report(e) }
   languages = given.declared_languages() catch e {
     return cli.report(cli.invalid("abreast", e.message))
   }
 
-  var documents = List<Document>()
-  for at, file in given.files {
-    documents.push(load(file, languages[at])) catch e { return io.report(1, "abreast: {e}") }
-  }
+  texts = List.filled_by(given.files.size, at => Source {
+    path: given.files[at].path(),
+    name: file_name(given.files[at].text()),
+    language: languages[at],
+  })
 
-  original = documents.remove(0)
-  if original.sentences.is_empty() { return io.report(1, "abreast: the original has no text") }
-
-  var app = App(Review(original, documents))
-  ending = run_on_screen(edit app) catch e {
+  sources = Sources { texts, verdicts: given.verdicts?.path() }
+  board = sources.read() catch e { return io.report(1, "abreast: {e}") }
+  var app = App(board)
+  ending = run_on_screen(edit app, sources) catch e {
     return io.report(1, "abreast: can't use the terminal: {e}")
   }
 

@@ -10,10 +10,14 @@ pub data Options {
   // the files' languages, as in en,de,fr, if they aren't named like report.de.txt
   languages: Text?,
   numbers: List<(Text, Text)>,  // how a language writes numbers, as in "fi=1 234,5"
+  verdicts: cli.File?,          // the file that keeps your verdicts, which the first one creates
 } where files.size >= 2, "name the original and at least one translation"
 
 pub Options is cli.Cli {
-  files as "FILE", languages as "-l --languages LIST", numbers as "-n --numbers LANGUAGE=SAMPLE"
+  files as "FILE"
+  languages as "-l --languages LIST"
+  numbers as "-n --numbers LANGUAGE=SAMPLE"
+  verdicts as "--verdicts FILE"
 }
 
 pub type UsageError { pub message: LogLine }
@@ -21,6 +25,12 @@ pub type UsageError { pub message: LogLine }
 // Returns the language of each file.
 pub fn Options.declared_languages(self) -> List<Language> {
   tags = @tags()
+  for at, tag in tags[1..] {
+    if @verdicts is not none and tags[at + 2..].any(other => other.equals_no_case_ascii(tag)) {
+      fail UsageError { message: "verdicts go by language, but two translations are in {tag}" }
+    }
+  }
+
   var declared = Map<Text, Notation>()
   for (tag, sample) in @numbers {
     if not tags.any(used => used.equals_no_case_ascii(tag)) {

@@ -1,16 +1,19 @@
 // What the screen shows, and what each key does.
+import unicode
 import extra/term_ui as ui
 import extra/tui { Style }
 import ./app { App, Direction, Target }
 import ./cells { muted }
 import ./overview
 import ./panes { Layout }
+import ./sources { Sources }
 
 const jump_keys: List<(Char, Char, Target)> = [
   ('n', 'N', :anything),
   ('f', 'F', :figures),
   ('o', 'O', :no_partner),
   ('w', 'W', :weak_match),
+  ('v', 'V', :judged),
 ]
 
 const help = """
@@ -24,31 +27,42 @@ const help = """
   f  F      ≠ figures that differ
   o  O      − omitted or + added passage
   w  W      ~ weak match
+  v  V      …or spot with a verdict
+
+  With --verdicts FILE, for the chosen spot ▌
+  c         ✓ call it fine
+  e         ! call it an error, with a remark (Enter saves, Esc cancels)
+  u         remove its verdict
 
   Esc       close this help
   q         quit
   """
 
 // This runs several times for each key, so it only changes the state inside a handler.
-pub fn show(edit app: App) {
+pub fn show(edit app: App, sources: Sources) {
   ui.with_size((columns, rows) => {
     layout = Layout(app, columns, rows)
     ui.canvas((edit frame) => panes.draw(edit frame, app, layout))
-    handle_moves(edit app, layout)
+    if app.remark is none { handle_moves(edit app, layout) }
   })
 
   ui.canvas(
     height: :fixed(overview.height(app.board.review)),
     (edit frame) => overview.draw(edit frame, app),
   )
+  if app.remark is not none and sources.verdicts is some(path) {
+    return ask_for_remark(edit app, path)
+  }
+
   show_status(app)
+  handle_verdicts(edit app, sources.verdicts)
   if is_typed('q') { ui.quit() }
   if is_typed('?') { app.shows_help = true }
   if app.shows_help { show_help(edit app) }
 }
 
 fn show_help(edit app: App) {
-  ui.dialog("help", "Keys", width: :fixed(56), () => {
+  ui.dialog("help", "Keys", width: :fixed(76), () => {
     for line in help.lines() { ui.label(line) }
     if ui.is_pressed(:escape) or is_typed('?') or is_typed('q') { app.shows_help = false }
   })
@@ -80,13 +94,49 @@ fn jump(edit app: App, layout: Layout, target: Target, direction: Direction) {
   if app.failed_jump is none { layout.show_chosen(edit app) }
 }
 
+fn handle_verdicts(edit app: App, verdicts: Path?) {
+  key = ['c', 'e', 'u'].first_where(is_typed) else return
+  path = verdicts else {
+    app.notice = "--verdicts FILE is needed to keep verdicts"
+    return
+  }
+
+  match key {
+    'c' => app.save(path, app.board.called_fine(app.chosen))
+    'e' => app.remark = app.board.spots[app.chosen].verdict?.remark() else ""
+    else => {
+      change = app.board.cleared(app.chosen)
+      if change.seen.is_empty() {
+        app.notice = "This spot has no verdict"
+      } else {
+        app.save(path, change)
+      }
+    }
+  }
+}
+
+fn ask_for_remark(edit app: App, path: Path) {
+  ui.row(gap: 1, () => {
+    ui.label("Remark:", style: Style { bold: true })
+    edit typed = app.remark else return
+    if ui.text_input("remark", edit typed, placeholder: "Enter saves, Esc cancels") {
+      app.save(path, app.board.called_error(app.chosen, unicode.trim(typed)))
+      app.remark = none
+    }
+  })
+
+  if ui.is_pressed(:escape) { app.remark = none }
+}
+
 fn show_status(app: App) {
   ui.row(gap: 2, () => {
     ui.label("passage {app.current + 1} of {app.board.review.passages.size}", style: Style {
       bold: true,
     })
 
-    if app.failed_jump is some((target, direction)) {
+    if app.notice is some(notice) {
+      ui.text(notice, width: :fill)
+    } else if app.failed_jump is some((target, direction)) {
       side = if direction is :forward { "after" } else { "before" }
       ui.text(
         "No {target.description} {side} this: {app.board.open_count()} open in all",

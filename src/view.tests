@@ -1,13 +1,25 @@
+import system { FakeDisk }
 import extra/tui
 import ./alignment { Group }
+import ./board { Board }
 import ./helpers { document_in, sample_review }
 import ./review { Review }
 import ./spots { Spot }
 
-fn screen_of(review: Review, keys: Str, size: (Int, Int) = (120, 30)) -> tui.Frame {
-  var app = App(review), session = ui.Session.new(size)
+with Fs, Disk, FileInfo, FileControl = FakeDisk.new()
+
+const no_files = Sources { texts: [], verdicts: none }
+const verdicts_only = Sources { texts: [], verdicts: "verdicts" }
+
+fn screen_of(
+  review: Review,
+  keys: Str,
+  size: (Int, Int) = (120, 30),
+  sources: Sources = no_files,
+) -> tui.Frame {
+  var app = App(Board(review)), session = ui.Session.new(size)
   session.send_keys(keys)
-  session.render((edit provider) => with ui.View = edit provider { show(edit app) })
+  session.render((edit provider) => with ui.View = edit provider { show(edit app, sources) })
 }
 
 test "j, k and the arrows move by a passage" {
@@ -142,9 +154,10 @@ type Step = press(u8) | resize(columns: u8, rows: u8)
 test "whatever is pressed, at any size, something is lit in every pane that fits" (
   steps: List<Step>,
 ) {
-  var app = App(sample_review()), session = ui.Session.new((80, 24))
+  var app = App(Board(sample_review())), session = ui.Session.new((80, 24))
   for step in steps.first_items(30) {
-    frame = session.render((edit provider) => with ui.View = edit provider { show(edit app) })
+    frame =
+      session.render((edit provider) => with ui.View = edit provider { show(edit app, no_files) })
     if frame.columns >= 20 and frame.rows >= 8 and app.scrolled_rows == 0 and not app.shows_help {
       expect frame.runs().any(
         row => row.chunks_by(run => run.style.reverse).list().count(runs => runs[0].style.reverse)
@@ -288,10 +301,10 @@ fn noted_passages(passages: [List<Shown>], symbols: Str) -> List<Int> {
 // The passage and the chosen spot after `start`, and after each press of a key until it finds no
 // more.
 fn stops(review: Review, start: Str, key: Str) -> List<(Int, Spot)> {
-  var app = App(review), session = ui.Session.new((120, 30)), found = List<(Int, Spot)>()
+  var app = App(Board(review)), session = ui.Session.new((120, 30)), found = List<(Int, Spot)>()
   session.send_keys(start)
   for _ in 0..=app.board.spots.size {
-    _ = session.render((edit provider) => with ui.View = edit provider { show(edit app) })
+    _ = session.render((edit provider) => with ui.View = edit provider { show(edit app, no_files) })
     if app.failed_jump is not none { break }
     found.push((app.current, app.board.spots[app.chosen]))
     session.send_keys(key)
@@ -372,6 +385,31 @@ test "the bar stands beside just the chosen spot's sentences and notes" {
     == ["Torvik hat 41 Boote insgesamt.", "≠ has 41 where the original has 40"]
   expect chosen_rows(screen_of(sample_review(), ""))
     == ["Das Maravel-Hochwasser:", "Untersuchungsbericht"]
+}
+
+test "without --verdicts, c, e and u just say that it's needed" {
+  screen = screen_of(sample_review(), "n{each("c", "e", "u")}").text()
+  expect screen.contains("--verdicts FILE is needed") and Fs.files.is_empty()
+  expect screen.lines()[..29] == screen_of(sample_review(), "n").text().lines()[..29]
+}
+
+test "a verdict stands under its own spot, ahead of the passage's next" {
+  expect screen_of(joined_review(), "\t\teToo stiff\r\tc", sources: verdicts_only)
+      .text()
+      .lines()[2..7]
+      .map(line => line.split_text("│")[2].trim())
+    == [
+      "Selby hat 12 Pumpen insgesamt.",
+      "! Too stiff",
+      "▌Torvik hat 41 Boote insgesamt.",
+      "▌≠ has 41 where the original has 40",
+      "▌✓ fine",
+    ]
+}
+
+test "while a remark is typed, no key moves, judges or quits" {
+  screen = screen_of(sample_review(), "ne?qjcu\t\x1b[B\x1b[6~ x \r", sources: verdicts_only)
+  expect screen.text().contains("passage 11 of") and chosen_rows(screen).last() == "! ?qjcu x"
 }
 
 test "a tall passage scrolls to the spot that's chosen" {
