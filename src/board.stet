@@ -60,6 +60,17 @@ fn sorted_into_passages(found: [Spot], review: Review) -> List<List<Size>> {
 
 pub fn Board.open_count(self) -> Int { @spots.count(spot => spot.is_open()) }
 
+pub fn Board.total(self, translation: Size) -> Text {
+  open = @spots.count(spot => spot.translation == translation and spot.is_open())
+  errors = @spots.count(spot => spot.translation == translation and spot.is_error())
+  "{open} open, {errors.with_noun("error", "errors")}"
+}
+
+// The positions of one translation's spots in a passage.
+pub fn Board.spots_in(self, passage: Size, translation: Size) -> List<Size> {
+  @by_passage[passage].filter(at => @spots[at].translation == translation)
+}
+
 fn Board.subject(self, at: Size) -> Subject { @index.subject(@review, @spots[at], at) }
 
 pub fn Board.called_fine(self, at: Size) -> Change {

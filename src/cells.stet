@@ -16,16 +16,24 @@ pub const muted = Style { dim: true }
 
 const quoted_columns = 24
 
-// Each problem has its own symbol, so that colors aren't needed to tell them apart.
-pub table mark(problem: Problem) -> (Str, tui.Color) {
-  :figures(_) => ("≠", :red)
-  :omitted    => ("−", :magenta)
-  :added      => ("+", :magenta)
-  :weak(_)    => ("~", :yellow)
+// Each has its own symbol, so that colors aren't needed to tell them apart. The gravest is last.
+pub table Mark | symbol: Str | color: tui.Color {
+  fine         | "✓"         | :green
+  error        | "!"         | :red
+  weak         | "~"         | :yellow
+  figures      | "≠"         | :red
+  added        | "+"         | :magenta
+  omitted      | "−"         | :magenta
 }
 
-pub const error_mark: (Str, tui.Color) = ("!", :red)
-pub const fine_mark: (Str, tui.Color) = ("✓", :green)
+pub fn Mark.style(self) -> Style { Style { color: @color, bold: true } }
+
+pub table mark(problem: Problem) -> Mark {
+  :figures(_) => :figures
+  :omitted    => :omitted
+  :added      => :added
+  :weak(_)    => :weak
+}
 
 // `spot` is the position on the board of the spot that a translation's row belongs to.
 pub data Row { runs: List<Run>, is_note: Bool = false, spot: Size? = none }
@@ -45,7 +53,7 @@ pub fn of_original(review: Review, passage: Size, width: Size) -> List<Row> {
 pub fn of_translation(board: Board, translation: Size, passage: Size, width: Size) -> List<Row> {
   document = board.review.translations[translation].document
   span = board.review.passages[passage].shares[translation].sentences
-  here = board.by_passage[passage].filter(at => board.spots[at].translation == translation)
+  here = board.spots_in(passage, translation)
   var rows = List<Row>(), notes = List<Row>()
   if span.is_empty() { rows.push(Row { runs: no_text, spot: here.first() }) }
 
@@ -55,22 +63,20 @@ pub fn of_translation(board: Board, translation: Size, passage: Size, width: Siz
     text = wrapped(document.sentences, spot.sentences.within(span), :translation, found, width)
     rows.append(text.map(runs => Row { runs, spot: at }))
     for finding in found {
-      style = if spot.is_fine() { muted } else { bold(mark(finding.problem).1) }
+      style = if spot.is_fine() { muted } else { mark(finding.problem).style() }
       notes.append(note_rows(note(finding, board.review.original, document), style, at, width))
     }
 
     // Notes gather at the end of the passage, unless a verdict has to stand under its spot.
     if spot.verdict is some(verdict) {
-      (symbol, color) = if spot.is_fine() { fine_mark } else { error_mark }
+      shown: Mark = if spot.is_fine() { :fine } else { :error }
       rows.append(replace(edit notes, []))
-      rows.append(note_rows("{symbol} {verdict_note(verdict)}", bold(color), at, width))
+      rows.append(note_rows("{shown.symbol} {verdict_note(verdict)}", shown.style(), at, width))
     }
   }
 
   rows + notes
 }
-
-pub fn bold(color: tui.Color) -> Style { Style { color, bold: true } }
 
 fn verdict_note(verdict: Verdict) -> Text {
   match verdict.remark() {
@@ -94,7 +100,7 @@ fn note(finding: Finding, original: Document, translation: Document) -> Text {
       mismatches.map(each => figures_note(each, translation.language.notation)).join("; ")
   }
 
-  "{mark(finding.problem).0} {text}"
+  "{mark(finding.problem).symbol} {text}"
 }
 
 fn quoted(sentence: Sentence) -> Text { "“{tui.truncate(sentence.text, quoted_columns)}”" }
@@ -146,7 +152,7 @@ fn marked(sentence: Sentence, at: Size, side: Side, found: [Finding]) -> List<Ru
     span = if side is :original { finding.group.original } else { finding.group.translation }
     if not span.has(at) { continue }
 
-    (_, color) = mark(finding.problem)
+    color = mark(finding.problem).color
     match finding.problem {
       :weak(_) => {}
       // Later ranges win, and a figure has to show within a colored sentence.

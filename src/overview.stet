@@ -1,9 +1,11 @@
-// A strip for each translation, which shows the findings of the whole text in one row.
+// A strip for each translation, which shows the open findings and the verdicts of the whole text in
+// one row.
 import extra/tui { Frame, Run, Style }
 import ./app { App }
-import ./cells { mark, muted }
-import ./findings { Finding, Problem }
-import ./review { Review, Translation }
+import ./board { Board }
+import ./cells { Mark, mark, muted }
+import ./review { Review }
+import ./spots { Spot }
 
 // The first row has the pointer to the current passage.
 pub fn height(review: Review) -> Size { review.translations.size + 1 }
@@ -11,9 +13,7 @@ pub fn height(review: Review) -> Size { review.translations.size + 1 }
 pub fn draw(edit frame: Frame, app: App) {
   translations = app.board.review.translations
   tags = translations.map(translation => "{translation.document.language.tag} ")
-  totals = translations.map(
-    translation => " {finding_count(translation).with_noun("finding", "findings")}"
-  )
+  totals = List.filled_by(translations.size, at => " {app.board.total(at)}")
   left = widest(tags)
   width = max(frame.columns - left - widest(totals), 1)
 
@@ -22,47 +22,62 @@ pub fn draw(edit frame: Frame, app: App) {
     bold: true,
   })
 
-  for at, translation in translations {
+  for at in 0..translations.size {
     frame.put(0, at + 1, tags[at], Style { bold: true })
-    frame.put_row(left, at + 1, strip(translation.findings, width).map(drawn))
+    frame.put_row(left, at + 1, strip(marks(app.board, at), width).map(drawn))
     frame.put(left + width, at + 1, totals[at], muted)
   }
 }
 
 fn widest(texts: [Text]) -> Size { texts.map(text => tui.display_width(text)).max() else 0 }
 
-fn finding_count(translation: Translation) -> Int {
-  translation.findings.sum(found => found.count(finding => not finding.continues_run))
-}
-
 fn column_of(passage: Size, passage_count: Size, width: Size) -> Int {
   passage * width / passage_count
 }
 
-// The gravest problem in each column. `findings` has an entry for each passage.
-fn strip(findings: [List<Finding>], width: Size) -> List<Problem?> {
-  var columns = List<Problem?>.filled(width, none)
-  for passage, found in findings {
-    start = column_of(passage, findings.size, width)
-    end = max(column_of(passage + 1, findings.size, width), start + 1)
-    for finding in found {
-      for edit shown in columns[start..end] {
-        if gravity(finding.problem) > (shown.map(gravity) else 0) { shown = finding.problem }
+// The gravest mark of each passage.
+fn marks(board: Board, translation: Size) -> List<Mark?> {
+  board.by_passage.map(here => {
+    var gravest: Mark? = none
+    for at in here {
+      if board.spots[at].translation == translation {
+        gravest = graver(gravest, mark_of(board.spots[at]))
       }
     }
+
+    gravest
+  })
+}
+
+fn mark_of(spot: Spot) -> Mark? {
+  if spot.is_fine() { return :fine }
+  if spot.is_error() { return :error }
+
+  var gravest: Mark? = none
+  for finding in spot.findings { gravest = graver(gravest, mark(finding.problem)) }
+  gravest
+}
+
+fn graver(one: Mark?, other: Mark?) -> Mark? {
+  (some(first), some(second)) = (one, other) else return one else other
+  if Int(first) > Int(second) { first } else { second }
+}
+
+// The gravest mark in each column. `by_passage` has an entry for each passage.
+fn strip(by_passage: [Mark?], width: Size) -> List<Mark?> {
+  var columns = List<Mark?>.filled(width, none)
+  for passage, found in by_passage {
+    if found is none { continue }
+
+    start = column_of(passage, by_passage.size, width)
+    end = max(column_of(passage + 1, by_passage.size, width), start + 1)
+    for edit shown in columns[start..end] { shown = graver(shown, found) }
   }
 
   columns
 }
 
-table gravity(problem: Problem) -> Int {
-  :omitted    => 4
-  :added      => 3
-  :figures(_) => 2
-  :weak(_)    => 1
-}
-
-fn drawn(column: Problem?) -> Run {
-  (symbol, color) = mark(column else return Run { text: "·", style: muted })
-  Run { text: symbol, style: Style { color, bold: true } }
+fn drawn(column: Mark?) -> Run {
+  shown = column else return Run { text: "·", style: muted }
+  Run { text: shown.symbol, style: shown.style() }
 }

@@ -113,14 +113,22 @@ test "a jump that finds nothing says so, until the next move" {
 }
 
 test "the overview has a strip for each translation, and points to the current passage" {
-  [pointer, german, french, _] = screen_of(sample_review(), "o", (50, 12))
+  [pointer, german, french, _] = screen_of(sample_review(), "o", (56, 12))
       .text()
       .lines()
       .last_items(4)
     else panic("too few rows")
-  expect pointer == "─────────────────▼────────────────────────────────"
-  expect german == "de ··········≠···−····~···········~···· 4 findings"
-  expect french == "fr ····················≠·····−−−······+ 3 findings"
+  expect pointer == "─────────────────▼──────────────────────────────────────"
+  expect german == "de ··········≠···−····~···········~···· 4 open, 0 errors"
+  expect french == "fr ····················≠·····−−−······+ 3 open, 0 errors"
+}
+
+test "the overview shows a verdict in place of its findings, along all of a run" {
+  screen = screen_of(sample_review(), "ne\rnncoc", (56, 12), verdicts_only)
+  expect screen.text().lines()[9..11] == [
+    "de ··········!···−····✓···········~···· 2 open, 1 error",
+    "fr ····················≠·····✓✓✓······+ 2 open, 0 errors",
+  ]
 }
 
 test "g and G go to the ends" {
