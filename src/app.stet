@@ -78,8 +78,24 @@ pub fn App.save(edit self, path: Path, change: Change) {
     return
   }
 
-  @board = Frozen.of(@board.with_verdicts(saved))
+  board = @board.with_verdicts(saved)
+  if @board.spots[@chosen].is_stray() { @chosen = @stray_on(board) }
+  @board = Frozen.of(board)
   @notice = none
+}
+
+// Strays come and go with the verdicts. If the chosen one has gone, this returns the spot before
+// it, so that the next jump doesn't pass the one after.
+fn App.stray_on(self, board: Board) -> Size {
+  here = @board.by_passage[0]
+  position = here.find(@chosen) else panic("a stray isn't in the first passage")
+  for _, at in reverse here[..position + 1] {
+    spot = @board.spots[at]
+    if not spot.is_stray() { return at }
+    if board.find_stray(spot.shown()[0].subject) is some(same) { return same }
+  }
+
+  board.by_passage[0][0]
 }
 
 // Jumps go by passage, then by translation, and then in text order.
@@ -136,14 +152,14 @@ spec fn is_beyond(from: Place, to: Place, direction: Direction) -> Bool {
 
 // What a stop is, said without `is_stop`.
 spec fn needs_a_look(spot: Spot, target: Target) -> Bool {
-  if spot.verdict is not none { return target is :judged }
-
+  is_unjudged = spot.verdict is none
   match target {
-    :judged => false
-    :figures => any finding in spot.findings { finding.problem is :figures(_) }
-    :no_partner => any finding in spot.findings { finding.problem is :omitted | :added }
-    :weak_match => any finding in spot.findings { finding.problem is :weak(_) }
-    :anything => spot.findings.size > 0
+    :figures => is_unjudged and any finding in spot.findings { finding.problem is :figures(_) }
+    :no_partner => is_unjudged
+      and any finding in spot.findings { finding.problem is :omitted | :added }
+    :weak_match => is_unjudged and any finding in spot.findings { finding.problem is :weak(_) }
+    :anything => (is_unjudged and spot.findings.size > 0) or spot.rechecks.size > 0
+    :judged => not is_unjudged
   }
 }
 
@@ -169,12 +185,15 @@ fn Place.comes_before(self, other: Place, direction: Direction) -> Bool {
 fn is_stop(spot: Spot, target: Target) -> Bool {
   claim result == needs_a_look(spot, target)
 
-  if target is :judged { return spot.verdict is not none }
-  spot.verdict is none and spot.findings.any(finding => is_wanted(target, finding.problem))
+  match target {
+    :anything => spot.is_open()
+    :judged => spot.verdict is not none
+    :figures | :no_partner | :weak_match =>
+      spot.verdict is none and spot.findings.any(finding => is_wanted(target, finding.problem))
+  }
 }
 
 table is_wanted(target: Target, problem: Problem) -> Bool {
-  :anything   | _                  => true
   :figures    | :figures(_)        => true
   :no_partner | :omitted or :added => true
   :weak_match | :weak(_)           => true

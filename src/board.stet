@@ -1,11 +1,11 @@
 // A review's spots, each with the verdict that applies to it.
-import ./index { Index, fingerprints }
+import ./index { Index, fingerprints, language_of }
 import ./review { Review }
-import ./spots { Spot }
+import ./spots { Recheck, Spot }
 import ./verdicts { Change, Judgment, Subject, Verdict }
 
-// `verdicts` has all that are known, even those for other texts. `by_passage` has the positions in
-// `spots` of each passage's own, in the order that Tab takes.
+// `verdicts` has all that are known, even those for other texts. Strays come last in `spots`.
+// `by_passage` has the positions in `spots` of each passage's own, in the order that Tab takes.
 pub type Board {
   pub readonly review: Frozen<Review>,
   pub readonly index: Frozen<Index>,
@@ -28,15 +28,41 @@ fn laid_out(
   take index: Frozen<Index>,
   take verdicts: List<Verdict>,
 ) -> Board {
-  var found = spots.find(review)
+  var found = spots.find(review), outdated = List<Verdict>()
+  by_passage = sorted_into_passages(found, review)
   for verdict in verdicts {
-    if index.find_spot(review, found, verdict.subject) is some(at) and covers(verdict, found[at]) {
+    if index.find_spot(review, found, verdict.subject) is some(at)
+        and found[at].verdict is none
+        and covers(verdict, found[at]) {
       found[at].verdict = Frozen.of(verdict)
+    } else if verdict.judgment is :error(_) {
+      outdated.push(verdict)
     }
   }
 
-  by_passage = sorted_into_passages(found, review)
-  Board { review, index, verdicts, spots: found, by_passage }
+  var board = Board { review, index, verdicts, spots: found, by_passage }
+  for verdict in take outdated { board.add_recheck(verdict) }
+  board.by_passage[0].sort_by(at => board.spots[at].translation)
+  board
+}
+
+fn Board.add_recheck(edit self, take verdict: Verdict) {
+  translation = @review.translations.find_where(
+    each => language_of(each.document) == verdict.subject.language
+  ) else return
+
+  if verdict.subject.start is some(start) and @index.find_sentence(start) is some(sentence) {
+    passage = @review.passage_of(sentence)
+    at = @spots_in(passage, translation).first_where(each => @spots[each].original.has(sentence))
+      else panic("a sentence is in no spot")
+
+    // A recheck is a finding that she didn't see when she called the spot fine.
+    if @spots[at].is_fine() { @spots[at].verdict = none }
+    @spots[at].rechecks.push(Recheck { verdict, passage })
+  } else {
+    @by_passage[0].push(@spots.size)
+    @spots.push(Spot.stray(translation, verdict))
+  }
 }
 
 fn covers(verdict: Verdict, spot: Spot) -> Bool {
@@ -71,18 +97,37 @@ pub fn Board.spots_in(self, passage: Size, translation: Size) -> List<Size> {
   @by_passage[passage].filter(at => @spots[at].translation == translation)
 }
 
-fn Board.subject(self, at: Size) -> Subject { @index.subject(@review, @spots[at], at) }
+pub fn Board.find_stray(self, subject: Subject) -> Size? {
+  @by_passage[0].first_where(at => @spots[at].is_stray() and @subject(at) == subject)
+}
 
+fn Board.subject(self, at: Size) -> Subject {
+  spot = @spots[at]
+  if spot.is_stray() { spot.shown()[0].subject } else { @index.subject(@review, spot, at) }
+}
+
+// A stray has no text that could be fine, so it just goes.
 pub fn Board.called_fine(self, at: Size) -> Change {
-  @judged(at, :fine(fingerprints(@spots[at].findings)))
+  spot = @spots[at]
+  if spot.is_stray() { @cleared(at) } else { @judged(at, :fine(fingerprints(spot.findings))) }
 }
 
 pub fn Board.called_error(self, at: Size, remark: Str) -> Change { @judged(at, :error(remark)) }
 
 fn Board.judged(self, at: Size, take judgment: Judgment) -> Change {
-  Change { ..@cleared(at), given: Verdict { subject: @subject(at), judgment } }
+  spot = @spots[at]
+  given = Verdict { subject: @subject(at), judgment, stands_alone: spot.is_stray() }
+  Change { seen: spot.shown(), given }
 }
 
+// Rechecks go first, so that dismissing one doesn't take a verdict with it.
 pub fn Board.cleared(self, at: Size) -> Change {
-  Change { seen: if @spots[at].verdict is some(shown) { [shown.value] } else { [] }, given: none }
+  spot = @spots[at]
+  seen = if spot.rechecks.is_empty() {
+    spot.shown()
+  } else {
+    spot.rechecks.map(each => each.verdict)
+  }
+
+  Change { seen, given: none }
 }

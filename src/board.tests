@@ -15,11 +15,19 @@ fn board_of(original: [Str], translation: [Str], tag: Str = "de") -> Board {
 
 fn Board.fine(self, at: Size) -> Verdict { @called_fine(at).given else panic("no verdict") }
 
+fn Board.error(self, at: Size, remark: Str = "Swapped") -> Verdict {
+  @called_error(at, remark).given else panic("no verdict")
+}
+
+fn Board.after(self, change: Change) -> Board { @with_verdicts(change.applied_to(@verdicts)) }
+
 // A character for each spot, under these verdicts.
 fn Board.marks(self, given: List<Verdict>) -> Text {
   @with_verdicts(given).spots
     .map(spot => {
-      if spot.is_open() {
+      if not spot.rechecks.is_empty() {
+        "?"
+      } else if spot.is_open() {
         "o"
       } else if spot.is_fine() {
         "✓"
@@ -84,4 +92,48 @@ test "fine on a run of omitted sentences doesn't cover a longer run" {
   board = board_of(original, translation)
   expect board.marks([board.fine(1)]) == ".✓."
   expect board_of(original, translation[..1]).marks([board.fine(1)]) == ".o"
+}
+
+test "an error that no longer applies is a recheck at its sentence, until it applies again" {
+  verdict = board_of([fee], [wrong]).error(0)
+  expect board_of(["Fees", fee], ["Kosten", right]).marks([verdict]) == ".?"
+  expect board_of(["Fees", fee], ["Kosten", wrong]).marks([verdict]) == ".!"
+  expect board_of([fee], []).marks([verdict]) == "?"
+  expect board_of([fee], [right], "nl").marks([verdict]) == "."
+}
+
+test "a recheck at a repeated sentence keeps its copy, or else its neighbors" {
+  verdict = board_of([fee, "Selby", fee], [wrong, "Selby", wrong]).error(2)
+  expect board_of([fee, "Selby", fee], [wrong, "Selby", right]).marks([verdict]) == "o.?"
+  expect board_of([fee, fee, "Selby", fee], [wrong, wrong, "Selby", wrong]).marks([verdict])
+    == "oo.?"
+}
+
+test "c, e and u each settle a recheck for good" {
+  board = board_of([fee], [right]).with_verdicts([board_of([fee], [wrong]).error(0)])
+  expect board.spots[0].remarks() == "Swapped"
+  (change, expected) =
+    each((board.called_fine(0), "✓"), (board.called_error(0, ""), "!"), (board.cleared(0), "."))
+  settled = board.after(change).verdicts
+  expect board.marks(settled) == expected and settled.all(verdict => verdict.remark() != "Swapped")
+}
+
+test "a recheck reopens a spot that was fine, and u takes it before an error" {
+  board = board_of([fee], [wrong])
+  (own, expected) = each((board.fine(0), "✓"), (board.error(0), "!"))
+  both = board.with_verdicts([own, board_of([fee], [right]).error(0)])
+  expect both.spots[0].is_open() and not both.spots[0].is_fine()
+  expect board.marks(both.after(both.cleared(0)).verdicts) == expected
+}
+
+test "a recheck whose sentence has gone stands by itself in the first passage" {
+  fees = board_of(["Fees"], ["Kosten"])
+  board = fees.with_verdicts([board_of([fee], [wrong]).error(0), fees.fine(0)])
+  expect board.marks(board.verdicts) == "✓?" and board.by_passage == [[0, 1]]
+  expect board.after(each(board.called_fine(1), board.cleared(1))).verdicts == [fees.fine(0)]
+
+  upheld = board.after(board.called_error(1, "Still wrong")).verdicts
+  expect fees.marks(upheld) == "✓!"
+  expect board_of([fee], [wrong]).marks(upheld) == "!"
+    and board_of([fee], [right]).marks(upheld) == "?"
 }

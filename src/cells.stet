@@ -9,6 +9,7 @@ import ./figures { Figure }
 import ./findings { Finding, Problem }
 import ./notation { Notation }
 import ./review { Review }
+import ./spots { Spot }
 import ./value { Value }
 import ./verdicts { Verdict }
 
@@ -20,6 +21,7 @@ const quoted_columns = 24
 pub table Mark | symbol: Str | color: tui.Color {
   fine         | "✓"         | :green
   error        | "!"         | :red
+  recheck      | "?"         | :yellow
   weak         | "~"         | :yellow
   figures      | "≠"         | :red
   added        | "+"         | :magenta
@@ -68,22 +70,42 @@ pub fn of_translation(board: Board, translation: Size, passage: Size, width: Siz
     }
 
     // Notes gather at the end of the passage, unless a verdict has to stand under its spot.
-    if spot.verdict is some(verdict) {
-      shown: Mark = if spot.is_fine() { :fine } else { :error }
-      rows.append(replace(edit notes, []))
-      rows.append(note_rows("{shown.symbol} {verdict_note(verdict)}", shown.style(), at, width))
-    }
+    judged = verdict_notes(spot, passage)
+    if not judged.is_empty() { rows.append(replace(edit notes, [])) }
+    for (shown, line) in judged { rows.append(note_rows(line, shown.style(), at, width)) }
   }
 
   rows + notes
 }
 
-fn verdict_note(verdict: Verdict) -> Text {
-  match verdict.remark() {
-    none => "fine"
-    some("") => "error"
-    some(remark) => remark
+fn verdict_notes(spot: Spot, passage: Size) -> List<(Mark, Text)> {
+  var placed = List<(Mark, Verdict)>()
+  if spot.verdict is some(own) {
+    placed.push((if spot.is_fine() { :fine } else { :error }, own.value))
   }
+
+  for recheck in spot.rechecks {
+    if recheck.passage == passage { placed.push((:recheck, recheck.verdict)) }
+  }
+
+  var lines = List<(Mark, Text)>()
+  for (shown, verdict) in placed {
+    remark = verdict.remark() else ""
+    lines.push((shown, "{shown.symbol} {if remark == "" { shown.name } else { remark }}"))
+    if spot.is_stray() {
+      lines.push((shown, "original was: {or_dash(verdict.subject.original)}"))
+    }
+
+    if spot.is_stray() or shown is :recheck {
+      lines.push((shown, "was: {or_dash(verdict.subject.translation)}"))
+    }
+  }
+
+  lines
+}
+
+pub fn or_dash(sentences: Str) -> Str {
+  if sentences == "" { "—" } else { sentences }
 }
 
 fn note_rows(text: Str, style: Style, spot: Size, width: Size) -> List<Row> {

@@ -56,10 +56,25 @@ pub fn Index.landmark(self, sentence: Size) -> Landmark {
   Landmark {
     text: @wordings.texts[sentence],
     occurrence: @wordings.occurrence(sentence),
-    before: @wordings.texts.get(sentence - 1) else "",
-    after: @wordings.texts.get(sentence + 1) else "",
+    before: @wording_at(sentence - 1),
+    after: @wording_at(sentence + 1),
   }
 }
+
+// Returns the sentence of the original, if it's still there. If copies of it have come or gone, the
+// best guess is the one with the same neighbors.
+pub fn Index.find_sentence(self, sought: Landmark) -> Size? {
+  copies = @wordings.positions_of(sought.text)
+  if copies.size == sought.occurrence.count { return copies.get(sought.occurrence.number) }
+
+  copies.min_by(at => {
+    new_neighbors =
+      Int(@wording_at(at - 1) != sought.before) + Int(@wording_at(at + 1) != sought.after)
+    (new_neighbors, (copies.partition_point(other => other < at) - sought.occurrence.number).abs())
+  })
+}
+
+fn Index.wording_at(self, sentence: Int) -> Str { @wordings.texts.get(sentence) else "" }
 
 // What tells one finding from another in the same sentences. A note won't do, since it follows the
 // spacing and the declared notation. These are saved, so a change to them reopens every "fine".

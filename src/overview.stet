@@ -51,9 +51,9 @@ fn marks(board: Board, translation: Size) -> List<Mark?> {
 
 fn mark_of(spot: Spot) -> Mark? {
   if spot.is_fine() { return :fine }
-  if spot.is_error() { return :error }
 
-  var gravest: Mark? = none
+  var gravest: Mark? = if spot.rechecks.is_empty() { none } else { :recheck }
+  if spot.is_error() { return gravest else :error }
   for finding in spot.findings { gravest = graver(gravest, mark(finding.problem)) }
   gravest
 }

@@ -18,6 +18,9 @@ test "a single finding always shows, under the pointer" (before: u8, after: u8, 
     == '+'
 }
 
-test "open findings show before errors, and errors before what's fine" {
-  expect strip_text(6, [(0, :weak), (1, :error), (2, :fine), (3, :error), (4, :fine)], 3) == "~!✓"
+test "open findings show before rechecks, errors and what's fine, in that order" {
+  (first, second) =
+    each((Mark.weak, Mark.recheck), (Mark.recheck, Mark.error), (Mark.error, Mark.fine))
+  expect strip_text(4, [(0, first), (1, second), (2, second), (3, first)], 2)
+    == first.symbol.repeat(2)
 }

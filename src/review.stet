@@ -78,6 +78,11 @@ fn align_each(original: Document, documents: [Document]) -> List<Aligned> {
   parallel.map(documents, document => aligner.align(original.sentences, document.sentences))
 }
 
+// The passage that has this sentence of the original.
+pub fn Review.passage_of(self, sentence: Size) -> Size {
+  @passages.partition_point(passage => passage.original.end <= sentence)
+}
+
 // Paragraphs follow the original, except where it has no text.
 pub fn Review.starts_paragraph(self, at: Size) -> Bool {
   passage = @passages[at]

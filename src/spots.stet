@@ -14,9 +14,47 @@ pub data Spot {
   sentences: Span,
   findings: List<Finding>,
   verdict: Frozen<Verdict>? = none,
+  rechecks: List<Recheck> = [],
 }
 
-pub fn Spot.is_open(self) -> Bool { not @findings.is_empty() and @verdict is none }
+// An error that no longer applies, and the passage that shows it.
+pub data Recheck { verdict: Verdict, passage: Size }
+
+// A stray is a spot with no sentences, for an error that has lost its place in the texts.
+pub fn Spot.stray(translation: Size, take verdict: Verdict) -> Spot {
+  nothing = Span { start: 0, end: 0 }
+  blank = Spot {
+    translation,
+    passages: Span { start: 0, end: 1 },
+    original: nothing,
+    sentences: nothing,
+    findings: [],
+  }
+
+  if verdict.stands_alone {
+    Spot { ..blank, verdict: Frozen.of(verdict) }
+  } else {
+    Spot { ..blank, rechecks: [Recheck { verdict, passage: 0 }] }
+  }
+}
+
+pub fn Spot.is_stray(self) -> Bool { @original.is_empty() and @sentences.is_empty() }
+
+pub fn Spot.is_open(self) -> Bool {
+  not @rechecks.is_empty() or (not @findings.is_empty() and @verdict is none)
+}
+
+// Its verdict, and those of its rechecks.
+pub fn Spot.shown(self) -> List<Verdict> {
+  earlier = @rechecks.map(recheck => recheck.verdict)
+  if @verdict is some(own) { [own.value] + earlier } else { earlier }
+}
+
+// What `e` offers.
+pub fn Spot.remarks(self) -> Text {
+  @shown().filter_map(verdict => verdict.remark()).filter(remark => remark != "").join("; ")
+}
+
 pub fn Spot.is_error(self) -> Bool { @verdict is some(given) and given.judgment is :error(_) }
 pub fn Spot.is_fine(self) -> Bool { @verdict is some(given) and given.judgment is :fine(_) }
 

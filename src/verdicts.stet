@@ -18,7 +18,8 @@ pub data Subject {
 // "Fine" lists the findings that she saw.
 pub type Judgment = fine(findings: List<Text>) | error(remark: Text)
 
-pub data Verdict { subject: Subject, judgment: Judgment }
+// An error `stands_alone` if she has upheld it since it lost its place in the texts.
+pub data Verdict { subject: Subject, judgment: Judgment, stands_alone: Bool = false }
 
 pub fn Verdict.remark(self) -> Text? {
   if @judgment is :error(remark) { remark } else { none }

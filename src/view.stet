@@ -33,6 +33,7 @@ const help = """
   c         ✓ call it fine
   e         ! call it an error, with a remark (Enter saves, Esc cancels)
   u         remove its verdict
+  ? is a recheck: an error whose text has changed. c, e or u settles it.
 
   Esc       close this help
   q         quit
@@ -103,7 +104,7 @@ fn handle_verdicts(edit app: App, verdicts: Path?) {
 
   match key {
     'c' => app.save(path, app.board.called_fine(app.chosen))
-    'e' => app.remark = app.board.spots[app.chosen].verdict?.remark() else ""
+    'e' => app.remark = app.board.spots[app.chosen].remarks()
     else => {
       change = app.board.cleared(app.chosen)
       if change.seen.is_empty() {

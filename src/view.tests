@@ -415,6 +415,33 @@ test "a verdict stands under its own spot, ahead of the passage's next" {
     ]
 }
 
+// The first sentence, with errors on file for two others that both texts have lost.
+fn screen_with_strays(keys: Str) -> tui.Frame {
+  rows = ["Selby 12", "Torvik 40", "Brenna 77"]
+  earlier = Board(review_of(List.filled(3, rows.join("\n\n"))))
+  saved = [1, 2].filter_map(at => earlier.called_error(at, "Check {at}").given)
+  var app = App(Board(review_of(["Selby 12", "Selby 12", "Selby 13"]), saved))
+  var session = ui.Session.new((120, 30))
+  session.send_keys(keys)
+  session.render((edit provider) => with ui.View = edit provider { show(edit app, verdicts_only) })
+}
+
+test "a recheck whose sentence has gone shows both of its old sides" {
+  expect chosen_rows(screen_with_strays(""))
+    == ["? Check 1", "original was: Torvik 40", "was: Torvik 40"]
+}
+
+test "after one such recheck is settled, a jump goes to the next" {
+  (keys, row) = each(
+    ("cn", "? Check 2"),
+    ("un", "? Check 2"),
+    ("e\r", "! Check 1"),
+    ("e\rn", "? Check 2"),
+    ("ncn", "Selby 13"),
+  )
+  expect chosen_rows(screen_with_strays(keys))[0] == row
+}
+
 test "while a remark is typed, no key moves, judges or quits" {
   screen = screen_of(sample_review(), "ne?qjcu\t\x1b[B\x1b[6~ x \r", sources: verdicts_only)
   expect screen.text().contains("passage 11 of") and chosen_rows(screen).last() == "! ?qjcu x"
