@@ -2,6 +2,8 @@
 import io
 import ./board { Board }
 import ./findings { Problem }
+import ./options { file_name }
+import ./sources { Sources }
 import ./spots { Spot }
 import ./verdict_file
 import ./verdicts { Change }
@@ -96,6 +98,41 @@ fn App.stray_on(self, board: Board) -> Size {
   }
 
   board.by_passage[0][0]
+}
+
+pub fn App.reread(edit self, sources: Sources) {
+  board = sources.read(@board.verdicts) catch e {
+    @notice = match e {
+      io.Error(failure) =>
+        "Nothing changed: {file_name(failure.path)} can't be read: {failure.reason}"
+      else => "Nothing changed: {e}"
+    }
+
+    return
+  }
+
+  passage = @passage_on(board) else @current
+  self = App(board)
+  @go_to(passage)
+  @notice = "The texts were read again"
+}
+
+// The passage that has the current sentence of the original, if that's still there. An added
+// passage is counted from the sentence before it.
+fn App.passage_on(self, board: Board) -> Size? {
+  passages = @board.review.passages
+  base = try passages[..@current + 1].find_last_where(passage => not passage.original.is_empty())
+  original = passages[base].original
+  sentence = @board.spots[@chosen].original.start.clamp(original.start, original.end - 1)
+  var passage =
+    board.review.passage_of(try board.index.find_sentence(@board.index.landmark(sentence)))
+  for _ in base..@current {
+    if board.review.passages.get(passage + 1) is some(next) and next.original.is_empty() {
+      passage += 1
+    }
+  }
+
+  passage
 }
 
 // Jumps go by passage, then by translation, and then in text order.

@@ -1,7 +1,8 @@
 // A reviser's rounds, with the real main on simulated terminals that share a disk.
 import extra/tui
 import server/scenarios {
-  HostProcess, becomes_true, kill, read_file, run_command, start_command, wait, write_file,
+  HostProcess, becomes_true, kill, read_file, remove_file, run_command, start_command, wait,
+  write_file,
 }
 import ./helpers { english_sample, french_sample, german_sample }
 import ./main
@@ -124,5 +125,103 @@ test "a text isn't taken for the verdict file, even if it's not among those open
     write_samples()
     ended = run_command("--verdicts de.txt en.txt {each("de.txt", "fr.txt")}", has_terminal: true)
     expect ended.exit_code == 1 and read_file("de.txt") == german_sample
+  })
+}
+
+const fee_report = "--verdicts v r.en.txt r.de.txt"
+
+// Opens a report of two sentences, and calls both errors.
+fn mark_two_errors() -> Reader {
+  write_file("r.en.txt", "The fee rose to 250 euros in 2026. The board met in May.")
+  write_file("r.de.txt", "Die Gebühr stieg 2025 auf 250 Euro. Der Rat tagte im Mai.")
+  reader = open(fee_report)
+  _ = reader.press("eWrong year\rje\r")
+  reader
+}
+
+test "a corrected error is a recheck, and verdicts outlive a new name and new line breaks"
+    with scenarios {
+  scenarios.run(main.main, autostart: false, () => {
+    reader = mark_two_errors()
+    write_file("r.de.txt", "Die Gebühr stieg 2026 auf 250 Euro. Der Rat tagte im Mai.")
+    screen = reader.press("r")
+    expect screen.contains("? Wrong year") and screen.contains("was: Die Gebühr stieg 2025")
+    expect not screen.contains("≠") and reader.total("de") == "1 open, 1 error"
+    _ = reader.press("Nc")
+    expect reader.total("de") == "0 open, 1 error"
+
+    remove_file("r.de.txt")
+    write_file("r2.de.txt", "Die Gebühr stieg 2026\nauf 250 Euro. Der Rat\ntagte im Mai.")
+    reopened = open("--verdicts v r.en.txt r2.de.txt")
+    before = reopened.screen()
+    expect before.contains("✓ fine") and before.contains("! error")
+
+    remove_file("r2.de.txt")
+    after = reopened.press("r")
+    expect after.contains("r2.de.txt can't be read") and after.lines()[..23] == before.lines()[..23]
+  })
+}
+
+const fee = "The fee is 250 euros a year.\n\n"
+const wrong_fee = "Die Gebühr beträgt 205 Euro im Jahr.\n\n"
+
+test "fine is for one language and one wording, and holds again when that comes back"
+    with scenarios {
+  scenarios.run(main.main, autostart: false, () => {
+    write_file("en.txt", fee)
+    write_file("de.txt", wrong_fee)
+    write_file("fr.txt", "La taxe est de 205 euros par an.")
+    reader = open(samples)
+    expect reader.screen().contains("▌Die Gebühr")
+    expect reader.press("cn").contains("▌La taxe") and reader.total("fr") == "1 open, 0 errors"
+    expect reader.press("n").contains("No findings after this: 1 open in all")
+
+    for (figure, total) in [("520", "1 open, 0 errors"), ("205", "0 open, 0 errors")] {
+      write_file("de.txt", wrong_fee.replace("205", figure))
+      _ = reader.press("r")
+      expect reader.total("de") == total
+    }
+  })
+}
+
+test "fine is for one of three identical spots, and for neither of two" with scenarios {
+  scenarios.run(main.main, autostart: false, () => {
+    write_file("r.en.txt", fee.repeat(3))
+    write_file("r.de.txt", wrong_fee.repeat(3))
+    _ = open(fee_report).press("nc")
+    reader = open(fee_report)
+    expect reader.total("de") == "2 open, 0 errors" and reader.stops("v") == [2]
+
+    write_file("r.en.txt", fee.repeat(2))
+    write_file("r.de.txt", wrong_fee.repeat(2))
+    expect not reader.press("r").contains("✓") and reader.total("de") == "2 open, 0 errors"
+  })
+}
+
+test "r stays at its sentence, or else at its passage's number, and needs no --verdicts"
+    with scenarios {
+  scenarios.run(main.main, autostart: false, () => {
+    write_samples()
+    reader = open("en.txt de.txt fr.txt")
+    (keys, expected) = each(("f", 12), ("G", 37), ("", 2), ("jj", 3))
+    _ = reader.press(keys)
+    for (name, text) in [
+      ("en.txt", english_sample),
+      ("de.txt", german_sample),
+      ("fr.txt", french_sample),
+    ] {
+      write_file(name, "Volume 77\n\n{text.replace("19", "20")}")
+    }
+
+    expect reader.press("r").contains("passage {expected} of 37")
+  })
+}
+
+test "r keeps the texts if the original is now empty, or the verdicts are damaged" with scenarios {
+  scenarios.run(main.main, autostart: false, () => {
+    reader = mark_two_errors()
+    (name, why) = each(("r.en.txt", "the original has no text"), ("v", "is damaged"))
+    write_file(name, "")
+    expect reader.press("r").contains(why) and reader.total("de") == "0 open, 2 errors"
   })
 }

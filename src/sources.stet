@@ -18,12 +18,13 @@ pub Refusal is Shown {
   fn text(self) -> LogLine { @message }
 }
 
-pub fn Sources.read(self) -> Board {
+// `known` stands in for a verdict file that's missing.
+pub fn Sources.read(self, known: [Verdict] = []) -> Board {
   saved = if @verdicts is some(path) { @read_verdicts(path) } else { none }
   var documents = @texts.map(text => Document(text.name, text.language, io.read_text(text.path)))
   original = documents.remove(0)
   if original.sentences.is_empty() { fail Refusal { message: "the original has no text" } }
-  Board(Review(original, documents), saved else [])
+  Board(Review(original, documents), saved else copy known)
 }
 
 fn Sources.read_verdicts(self, path: Path) -> List<Verdict>? {

@@ -35,6 +35,7 @@ const help = """
   u         remove its verdict
   ? is a recheck: an error whose text has changed. c, e or u settles it.
 
+  r         reread the texts
   Esc       close this help
   q         quit
   """
@@ -57,6 +58,7 @@ pub fn show(edit app: App, sources: Sources) {
 
   show_status(app)
   handle_verdicts(edit app, sources.verdicts)
+  if is_typed('r') { app.reread(sources) }
   if is_typed('q') { ui.quit() }
   if is_typed('?') { app.shows_help = true }
   if app.shows_help { show_help(edit app) }
