@@ -54,7 +54,7 @@
 - If a sentence of the original is repeated, a recheck or `r` goes to the same copy. If the number of copies has changed, it goes to the one that has the same neighbors, or else the nearest in order. If the sentence is gone, `r` keeps the passage's number.
 - A reader shows another's verdicts after it next saves or rereads. If the file has vanished, the next verdict writes back all that the reader knows.
 - The verdict file has a checksum, so one that was edited by hand counts as damaged. An empty file isn't a verdict file.
-- In the list, a spot's sentences share a line, and a control character is printed as �.
+- In the list, a spot's sentences share a line, and a control character is printed as a space if it's a kind of line break, and otherwise as �.
 - Where open findings share a column of the overview, it shows the first of: omitted, added, figures, weak.
 - The overview has a strip for every translation, however many there are. Opening may be slow for thousands of identical sentences, or a figure with thousands of parts.
 - A translation may be empty, but the original may not. The exit code is 2 for a wrong command line, 1 for a file or a terminal that can't be used, and 130 after Ctrl-C.

@@ -101,7 +101,7 @@ pub fn Board.find_stray(self, subject: Subject) -> Size? {
   @by_passage[0].first_where(at => @spots[at].is_stray() and @subject(at) == subject)
 }
 
-fn Board.subject(self, at: Size) -> Subject {
+pub fn Board.subject(self, at: Size) -> Subject {
   spot = @spots[at]
   if spot.is_stray() { spot.shown()[0].subject } else { @index.subject(@review, spot, at) }
 }

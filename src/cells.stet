@@ -112,7 +112,7 @@ fn note_rows(text: Str, style: Style, spot: Size, width: Size) -> List<Row> {
   tui.wrap([Run { text, style }], width).map(runs => Row { runs, is_note: true, spot })
 }
 
-fn note(finding: Finding, original: Document, translation: Document) -> Text {
+pub fn note(finding: Finding, original: Document, translation: Document) -> Text {
   group = finding.group
   text = match finding.problem {
     :omitted => "omitted: {quoted(original.sentences[group.original.start])}"

@@ -1,12 +1,14 @@
 // abreast ORIGINAL TRANSLATION...
 //
-// Reads the files, aligns them, and shows them on the terminal until the user quits.
+// Reads the files, aligns them, and shows them on the terminal until the user quits. With
+// --list, it prints her errors instead.
 import cli
 import io
 import screen_io { ScreenIo }
 import terminal
 import extra/term_ui as ui
 import ./app { App }
+import ./listing
 import ./options { Options, file_name }
 import ./sources { Source, Sources }
 import ./view
@@ -43,6 +45,11 @@ fn main() -> u8 {
 
   sources = Sources { texts, verdicts: given.verdicts?.path() }
   board = sources.read() catch e { return io.report(1, "abreast: {e}") }
+  if given.list {
+    io.write_stdout(listing.of_errors(board)) catch e { return io.report(1, "abreast: {e}") }
+    return 0
+  }
+
   var app = App(board)
   ending = run_on_screen(edit app, sources) catch e {
     return io.report(1, "abreast: can't use the terminal: {e}")

@@ -65,6 +65,7 @@ test "it says what's wrong with the command line or a file" {
     ("--verdicts v -l en,de,DE en.txt de.txt de.txt", 2, "two translations are in de"),
     ("--verdicts de.txt en.txt de.txt", 1, `"de.txt" is one of the texts`),
     ("--verdicts empty.txt en.txt de.txt", 1, `"empty.txt" is damaged, or isn't a verdict file`),
+    ("--list en.txt de.txt", 2, "--list needs --verdicts"),
     ("en.txt fr.txt", 1, "no such file"),
     ("en.txt latin1.de.txt", 1, "UTF-8"),
     ("-l en,de empty.txt de.txt", 1, "the original has no text"),

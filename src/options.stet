@@ -11,7 +11,10 @@ pub data Options {
   languages: Text?,
   numbers: List<(Text, Text)>,  // how a language writes numbers, as in "fi=1 234,5"
   verdicts: cli.File?,          // the file that keeps your verdicts, which the first one creates
-} where files.size >= 2, "name the original and at least one translation"
+  list: Bool,                   // print each translation's errors, and don't open the screen
+}
+  where files.size >= 2, "name the original and at least one translation",
+    not list or verdicts is not none, "--list needs --verdicts"
 
 pub Options is cli.Cli {
   files as "FILE"

@@ -1,8 +1,8 @@
 // A reviser's rounds, with the real main on simulated terminals that share a disk.
 import extra/tui
 import server/scenarios {
-  HostProcess, becomes_true, kill, read_file, remove_file, run_command, start_command, wait,
-  write_file,
+  CommandResult, HostProcess, becomes_true, kill, read_file, remove_file, run_command,
+  start_command, wait, write_file,
 }
 import ./helpers { english_sample, french_sample, german_sample }
 import ./main
@@ -139,6 +139,28 @@ fn mark_two_errors() -> Reader {
   reader
 }
 
+const second_error = """
+  Original: The board met in May.
+  Translation: Der Rat tagte im Mai.
+
+  """
+
+test "--list prints the errors with no terminal" with scenarios {
+  scenarios.run(main.main, autostart: false, () => {
+    _ = mark_two_errors()
+    first_part = """
+      r.de.txt: 0 open, 2 errors
+
+      Original: The fee rose to 250 euros in 2026.
+      Translation: Die Gebühr stieg 2025 auf 250 Euro.
+      Finding: ≠ has 2025 where the original has 2026
+      Remark: Wrong year
+      """
+    expect run_command("--list {fee_report}")
+      == CommandResult { stdout: "{first_part}\n\n{second_error}" }
+  })
+}
+
 test "a corrected error is a recheck, and verdicts outlive a new name and new line breaks"
     with scenarios {
   scenarios.run(main.main, autostart: false, () => {
@@ -147,6 +169,8 @@ test "a corrected error is a recheck, and verdicts outlive a new name and new li
     screen = reader.press("r")
     expect screen.contains("? Wrong year") and screen.contains("was: Die Gebühr stieg 2025")
     expect not screen.contains("≠") and reader.total("de") == "1 open, 1 error"
+    expect run_command("--list {fee_report}").stdout
+      == "r.de.txt: 1 open, 1 error\n\n{second_error}"
     _ = reader.press("Nc")
     expect reader.total("de") == "0 open, 1 error"
 
