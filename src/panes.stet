@@ -159,9 +159,13 @@ fn draw_passage(edit frame: Frame, app: App, layout: Layout, passage: Size, top:
         style: Style { ..run.style, reverse: is_lit },
       }))
 
-      if is_current and row.spot == app.chosen {
-        frame.put(left - 1, top + at, "▌", Style { color: :cyan, bold: true })
-      }
+      if is_current and row.spot == app.chosen { draw_bar(edit frame, left - 1, top + at) }
     }
   }
+}
+
+// In a tall passage, an arrow at the edge points to what's hidden of the chosen spot.
+fn draw_bar(edit frame: Frame, column: Int, row: Int) {
+  symbol = if row < 0 { "↑" } else if row >= frame.rows { "↓" } else { "▌" }
+  frame.put(column, row.clamp(0, frame.rows - 1), symbol, Style { color: :cyan, bold: true })
 }

@@ -451,6 +451,12 @@ test "a tall passage scrolls to the spot that's chosen" {
   expect chosen_rows(screen_of(joined_review(), each("\t\t\t", "nN"), (40, 9)))[0] == "Torvik hat"
 }
 
+test "an arrow points to a chosen spot that's scrolled out of sight" {
+  (keys, arrow) = each(("", "│↓"), ("\t\tjjjj", "│↑"))
+  screen = screen_of(joined_review(), keys, (40, 8)).text()
+  expect screen.contains(arrow) and not screen.contains("▌")
+}
+
 test "a jump that finds nothing says how many spots are open" {
   expect screen_of(sample_review(), "fff").text().contains("after this: 7 open in all")
 }
