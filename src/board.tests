@@ -137,3 +137,96 @@ test "a recheck whose sentence has gone stands by itself in the first passage" {
   expect board_of([fee], [wrong]).marks(upheld) == "!"
     and board_of([fee], [right]).marks(upheld) == "?"
 }
+
+// A paragraph and its translation. There are so few that they often repeat.
+type Topic = pumps | boats
+type Rendering = faithful | too_many | too_few | left_out
+data Pair { topic: Topic, rendering: Rendering }
+
+type Step = insert(u8, Pair) | delete(u8) | render(u8, Rendering) | fine(u8) | error(u8) | clear(u8)
+type Steps = List<Step> where it.size <= 25
+
+fn board_for(pairs: [Pair]) -> Board {
+  var original: List<Text> = ["Report 7"], translation: List<Text> = ["Bericht 7"]
+  for pair in pairs {
+    (place, count) = if pair.topic is :pumps { ("Selby", 12) } else { ("Torvik", 40) }
+    original.push("{place} has {count} of them.")
+    match pair.rendering {
+      :faithful => translation.push("{place} hat {count} davon.")
+      :too_many => translation.push("{place} hat {count + 1} davon.")
+      :too_few => translation.push("{place} hat {count - 1} davon.")
+      :left_out => {}
+    }
+  }
+
+  board_of(original.map(text => text[..]), translation.map(text => text[..]))
+}
+
+// A spot's sentences on both sides, read straight from the texts.
+fn Board.sides(self, spot: Spot) -> List<Text> {
+  (ours, theirs) = (@review.original.sentences, @review.translations[0].document.sentences)
+  (
+    ours[spot.original.start..spot.original.end] + theirs[spot.sentences.start..spot.sentences.end]
+  ).map(sentence => sentence.text)
+}
+
+// Those, how many identical spots come before, how many there are, and the findings.
+fn Board.as_seen(self, at: Size) -> (List<Text>, Int, Int, List<Text>) {
+  own = @sides(@spots[at])
+  (
+    own,
+    @spots[..at].count(spot => @sides(spot) == own),
+    @spots.count(spot => @sides(spot) == own),
+    fingerprints(@spots[at].findings),
+  )
+}
+
+test "as texts change, fine only covers what she saw, and each unsettled error shows once" (
+  first: (Pair, Pair, Pair),
+  steps: Steps,
+) {
+  set_time_limit(120s)
+  var pairs: List<Pair> = [first.0, first.1, first.2], board = board_for(pairs)
+  var called_fine = List<(List<Text>, Int, Int, List<Text>)>(), unsettled = List<Text>()
+  for number, step in steps {
+    match step {
+      :insert(pick, pair) => pairs.insert(pick % (pairs.size + 1), pair)
+      :delete(pick) => if not pairs.is_empty() { _ = pairs.remove(pick % pairs.size) }
+      :render(pick, rendering) => if not pairs.is_empty() {
+        pairs[pick % pairs.size].rendering = rendering
+      }
+      :fine(pick) | :error(pick) | :clear(pick) => {
+        at = pick % board.spots.size
+        spot = board.spots[at]
+        rechecked = spot.rechecks.filter_map(recheck => recheck.verdict.remark())
+        keeps_own = step is :clear(_) and not rechecked.is_empty()
+        unsettled.retain(
+          remark => not rechecked.has(remark) and (keeps_own or spot.verdict?.remark() != remark)
+        )
+        if step is :fine(_) {
+          called_fine.push(board.as_seen(at))
+          board = board.after(board.called_fine(at))
+          expect spot.is_stray() or board.spots[at].is_fine()
+        } else if step is :error(_) {
+          unsettled.push("{number}")
+          board = board.after(board.called_error(at, "{number}"))
+          expect board.spots[at].verdict?.remark() == "{number}" and not board.spots[at].is_open()
+        } else {
+          board = board.after(board.cleared(at))
+        }
+      }
+    }
+
+    board = board_for(pairs).with_verdicts(board.verdicts)
+    remarks = board.spots.flat_map(spot => spot.shown().filter_map(verdict => verdict.remark()))
+    expect remarks.sorted() == unsettled.sorted()
+    for at, spot in board.spots {
+      (sides, before, count, found) = board.as_seen(at)
+      expect not spot.is_fine()
+        or called_fine.any(
+          seen => (seen.0, seen.1, seen.2) == (sides, before, count)
+            and found.all(each => seen.3.has(each))
+        )
+    }
+  }
+}

@@ -249,3 +249,26 @@ test "r keeps the texts if the original is now empty, or the verdicts are damage
     expect reader.press("r").contains(why) and reader.total("de") == "0 open, 2 errors"
   })
 }
+
+test "whatever fails while two readers save at once, no verdict that was shown is lost"
+    with scenarios {
+  set_time_limit(120s)
+  scenarios.run(main.main, autostart: false, () => {
+    first = mark_two_errors()
+    _ = first.press("u")
+    write_file("r.fr.txt", "La taxe est passée à 250 euros en 2026. Le conseil a siégé en mai.")
+    second = open("--verdicts v r.en.txt r.fr.txt")
+    simulate(() => {
+      first.process.type_text("eEins\r")
+      second.process.type_text("eDeux\r")
+      wait(10s)
+    })
+
+    listed = run_command("--list {fee_report} r.fr.txt")
+    expect listed.exit_code == 0 and listed.stdout.contains("Remark: Wrong year")
+    for (reader, remark) in [(first, "Eins"), (second, "Deux")] {
+      expect listed.stdout.contains("Remark: {remark}")
+        or not reader.screen().contains("! {remark}")
+    }
+  })
+}

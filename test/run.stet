@@ -1,5 +1,5 @@
 // Opens a report and a table of 20,000 sentences in three languages with the built program,
-// PROGRAM, on a terminal of its own, and jumps to the mistakes that were planted in them.
+// PROGRAM, on a terminal of its own, and judges the mistakes that were planted in them.
 import exec
 import io
 import net
@@ -58,14 +58,29 @@ fn wait_for(terminal: net.Conn, edit screen: tui.Pane, text: Str) {
 
 fn main() {
   write_reports()
-  visit(["passage 8001 of", "passage 19001 of", "No findings after this"])
+  visit([
+    ("n", "passage 8001 of"),
+    ("eA chapter is missing\r", "0 open, 1 error"),
+    ("n", "passage 19001 of"),
+    ("c", "✓ fine"),
+    ("n", "No findings after this: 0 open in all"),
+    ("r", "The texts were read again"),
+  ])
+  visit([("v", "! A chapter is missing"), ("v", "✓ fine")])
+
+  // None of the report's sentences is left, so its error is a recheck in passage 1.
   write_tables()
-  visit(["passage 9001 of", "passage 10001 of", "column 2 has 15 where"])
+  visit([
+    ("n", "passage 9001 of"),
+    ("n", "passage 10001 of"),
+    ("n", "column 2 has 15 where"),
+    ("c", "✓ fine"),
+  ])
 }
 
-// Opens the three files, and expects each of these texts after a press of n.
-fn visit(stops: [Str]) {
-  program = settings.program("PROGRAM") else panic("PROGRAM isn't set")
+// Opens the three files, and expects each of these texts after its keys.
+fn visit(steps: [(Str, Str)]) {
+  program = settings.text("PROGRAM") else panic("PROGRAM isn't set")
   options = exec.Start {
     input: :terminal,
     output: :terminal,
@@ -74,13 +89,13 @@ fn visit(stops: [Str]) {
     input_permit: exec.any_input(),
   }
 
-  :started(child) =
-    exec.start("{program} en.txt de.txt fr.txt", options) else panic("it didn't start")
+  :started(child) = exec.start("{program} en.txt de.txt fr.txt --verdicts verdicts", options)
+    else panic("it didn't start")
   terminal = Exec.stream(child, :input) else panic("it has no terminal")
   var screen = tui.Pane.new(200, 24, 0)
   wait_for(terminal, edit screen, "passage 1 of 20000")
-  for text in stops {
-    terminal.add("n".bytes)
+  for (keys, text) in steps {
+    terminal.add(keys.bytes)
     wait_for(terminal, edit screen, text)
   }
 
