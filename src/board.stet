@@ -1,7 +1,8 @@
 // A review's spots, each with the verdict that applies to it.
 import ./index { Index, fingerprints, language_of }
+import ./marks { Mark, graver, mark_of }
 import ./review { Review }
-import ./spots { Recheck, Spot }
+import ./spots { Spot }
 import ./verdicts { Change, Judgment, Subject, Verdict }
 
 // `verdicts` has all that are known, even those for other texts. Strays come last in `spots`.
@@ -12,7 +13,12 @@ pub type Board {
   pub readonly verdicts: List<Verdict>,
   pub readonly spots: List<Spot>,
   pub readonly by_passage: List<List<Size>>,
+  pub readonly summaries: List<Summary>,
 }
+
+// One translation's totals and the gravest mark of each passage. They're kept because the overview
+// is drawn several times for each key.
+pub data Summary { marks: List<Mark?>, open: Size, errors: Size }
 
 pub fn Board.new(take review: Review, take verdicts: List<Verdict> = []) -> Board {
   index = Index(review, spots.find(review))
@@ -28,41 +34,33 @@ fn laid_out(
   take index: Frozen<Index>,
   take verdicts: List<Verdict>,
 ) -> Board {
-  var found = spots.find(review), outdated = List<Verdict>()
-  by_passage = sorted_into_passages(found, review)
+  plain = spots.find(review)
+  var found = copy plain, by_passage = sorted_into_passages(plain, review)
   for verdict in verdicts {
-    if index.find_spot(review, found, verdict.subject) is some(at)
-        and found[at].verdict is none
-        and covers(verdict, found[at]) {
-      found[at].verdict = Frozen.of(verdict)
-    } else if verdict.judgment is :error(_) {
-      outdated.push(verdict)
+    if index.find_spot(review, plain, verdict.subject) is some(at) {
+      if covers(verdict, plain[at]) { found[at].add_verdict(verdict) }
+    } else if verdict.judgment is :error(_)
+        and translation_for(verdict, review) is some(translation) {
+      if verdict.subject.start is some(start) and index.find_sentence(start) is some(sentence) {
+        passage = review.passage_of(sentence)
+        at = by_passage[passage].first_where(
+          each => found[each].translation == translation and found[each].original.has(sentence)
+        ) else panic("a sentence is in no spot")
+        found[at].add_recheck(verdict, passage)
+      } else {
+        by_passage[0].push(found.size)
+        found.push(Spot.stray(translation, verdict))
+      }
     }
   }
 
-  var board = Board { review, index, verdicts, spots: found, by_passage }
-  for verdict in take outdated { board.add_recheck(verdict) }
-  board.by_passage[0].sort_by(at => board.spots[at].translation)
-  board
+  by_passage[0].sort_by(at => found[at].translation)
+  summaries = List.filled_by(review.translations.size, at => summary_of(at, found, by_passage))
+  Board { review, index, verdicts, spots: found, by_passage, summaries }
 }
 
-fn Board.add_recheck(edit self, take verdict: Verdict) {
-  translation = @review.translations.find_where(
-    each => language_of(each.document) == verdict.subject.language
-  ) else return
-
-  if verdict.subject.start is some(start) and @index.find_sentence(start) is some(sentence) {
-    passage = @review.passage_of(sentence)
-    at = @spots_in(passage, translation).first_where(each => @spots[each].original.has(sentence))
-      else panic("a sentence is in no spot")
-
-    // A recheck is a finding that she didn't see when she called the spot fine.
-    if @spots[at].is_fine() { @spots[at].verdict = none }
-    @spots[at].rechecks.push(Recheck { verdict, passage })
-  } else {
-    @by_passage[0].push(@spots.size)
-    @spots.push(Spot.stray(translation, verdict))
-  }
+fn translation_for(verdict: Verdict, review: Review) -> Size? {
+  review.translations.find_where(each => language_of(each.document) == verdict.subject.language)
 }
 
 fn covers(verdict: Verdict, spot: Spot) -> Bool {
@@ -84,13 +82,26 @@ fn sorted_into_passages(found: [Spot], review: Review) -> List<List<Size>> {
   by_passage
 }
 
-pub fn Board.open_count(self) -> Int { @spots.count(spot => spot.is_open()) }
+fn summary_of(translation: Size, found: [Spot], by_passage: [List<Size>]) -> Summary {
+  gravest_marks = by_passage.map(here => {
+    var gravest: Mark? = none
+    for at in here {
+      if found[at].translation == translation { gravest = graver(gravest, mark_of(found[at])) }
+    }
 
-pub fn Board.total(self, translation: Size) -> Text {
-  open = @spots.count(spot => spot.translation == translation and spot.is_open())
-  errors = @spots.count(spot => spot.translation == translation and spot.is_error())
-  "{open} open, {errors.with_noun("error", "errors")}"
+    gravest
+  })
+
+  Summary {
+    marks: gravest_marks,
+    open: found.count(spot => spot.translation == translation and spot.is_open()),
+    errors: found.count(spot => spot.translation == translation and spot.is_error()),
+  }
 }
+
+pub fn Summary.total(self) -> Text { "{@open} open, {@errors.with_noun("error", "errors")}" }
+
+pub fn Board.open_count(self) -> Int { @summaries.sum(summary => summary.open) }
 
 // The positions of one translation's spots in a passage.
 pub fn Board.spots_in(self, passage: Size, translation: Size) -> List<Size> {

@@ -6,7 +6,8 @@ import ./columns { Mismatch }
 import ./compare { Difference }
 import ./document { Document, Sentence }
 import ./figures { Figure }
-import ./findings { Finding, Problem }
+import ./findings { Finding }
+import ./marks { Mark, mark }
 import ./notation { Notation }
 import ./review { Review }
 import ./spots { Spot }
@@ -16,26 +17,6 @@ import ./verdicts { Verdict }
 pub const muted = Style { dim: true }
 
 const quoted_columns = 24
-
-// Each has its own symbol, so that colors aren't needed to tell them apart. The gravest is last.
-pub table Mark | symbol: Str | color: tui.Color {
-  fine         | "✓"         | :green
-  error        | "!"         | :red
-  recheck      | "?"         | :yellow
-  weak         | "~"         | :yellow
-  figures      | "≠"         | :red
-  added        | "+"         | :magenta
-  omitted      | "−"         | :magenta
-}
-
-pub fn Mark.style(self) -> Style { Style { color: @color, bold: true } }
-
-pub table mark(problem: Problem) -> Mark {
-  :figures(_) => :figures
-  :omitted    => :omitted
-  :added      => :added
-  :weak(_)    => :weak
-}
 
 // `spot` is the position on the board of the spot that a translation's row belongs to.
 pub data Row { runs: List<Run>, is_note: Bool = false, spot: Size? = none }

@@ -5,7 +5,7 @@ import ./cells { or_dash }
 pub fn of_errors(board: Board) -> Text {
   var blocks = List<List<Text>>()
   for at, translation in board.review.translations {
-    blocks.push(["{translation.document.name}: {board.total(at)}"])
+    blocks.push(["{translation.document.name}: {board.summaries[at].total()}"])
     for index, spot in board.spots {
       if spot.translation == at and spot.is_error() { blocks.push(entry(board, index)) }
     }

@@ -44,6 +44,22 @@ pub fn Spot.is_open(self) -> Bool {
   not @rechecks.is_empty() or (not @findings.is_empty() and @verdict is none)
 }
 
+// Two verdicts can meet here if they were given on different versions of the texts. An error then
+// outranks "fine", and a second error is a recheck.
+pub fn Spot.add_verdict(edit self, take verdict: Verdict) {
+  if verdict.judgment is :error(_) and @is_error() {
+    @add_recheck(verdict, @passages.start)
+  } else if verdict.judgment is :error(_) or (@verdict is none and @rechecks.is_empty()) {
+    @verdict = Frozen.of(verdict)
+  }
+}
+
+// A recheck is a finding that she didn't see when she called the spot fine.
+pub fn Spot.add_recheck(edit self, take verdict: Verdict, passage: Size) {
+  if @is_fine() { @verdict = none }
+  @rechecks.push(Recheck { verdict, passage })
+}
+
 // Its verdict, and those of its rechecks.
 pub fn Spot.shown(self) -> List<Verdict> {
   earlier = @rechecks.map(recheck => recheck.verdict)
