@@ -71,6 +71,8 @@ fn App.choose(edit self, passage: Size, spot: Size) {
 
 // Nothing changes on the screen unless it's been saved.
 pub fn App.save(edit self, path: Path, change: Change) {
+  claim identical(@board, old @board) or verdict_file.save returned _
+
   saved = verdict_file.save(path, @board.verdicts, change) catch e {
     @notice = match e {
       io.Error(failure) => "Nothing changed: can't save the verdicts: {failure.reason}"
@@ -201,9 +203,29 @@ spec fn needs_a_look(spot: Spot, target: Target) -> Bool {
 }
 
 fn App.next_stop(self, target: Target, direction: Direction) -> Place? {
+  claim if result is some(stop) {
+    stop.spot < @board.spots.size
+      and stop == start_of(@board.spots[stop.spot], stop.spot)
+      and needs_a_look(@board.spots[stop.spot], target)
+      and is_beyond(@place(), stop, direction)
+  }
+
+  claim every at, spot in @board.spots {
+    if is_beyond(@place(), start_of(spot, at), direction) and needs_a_look(spot, target) {
+      result is some(stop) and not is_beyond(start_of(spot, at), stop, direction)
+    }
+  }
+
   from = @place()
   var nearest: Place? = none
   for at, spot in @board.spots {
+    invariant every done in 0..at {
+      earlier = start_of(@board.spots[done], done)
+      if is_beyond(from, earlier, direction) and needs_a_look(@board.spots[done], target) {
+        nearest is some(stop) and not is_beyond(earlier, stop, direction)
+      }
+    }
+
     place = start_of(spot, at)
     if is_stop(spot, target)
         and from.comes_before(place, direction)

@@ -15,6 +15,15 @@ pub type Board {
   pub readonly by_passage: List<List<Size>>,
   pub readonly summaries: List<Summary>,
 }
+  // The spots have all of the review's findings, and no others.
+  claim every translation in 0..@review.translations.size {
+    every passage in 0..@review.passages.size {
+      spots.hold_all(@spots, @review, translation, passage)
+    }
+  }
+  claim spots.add_none(@spots, @review)
+  // A recheck is never hidden by "fine".
+  claim every spot in @spots { not spot.is_fine() or spot.rechecks.is_empty() }
 
 // One translation's totals and the gravest mark of each passage. They're kept because the overview
 // is drawn several times for each key.
@@ -34,9 +43,43 @@ fn laid_out(
   take index: Frozen<Index>,
   take verdicts: List<Verdict>,
 ) -> Board {
+  // A spot is only fine if she called that very spot fine, and saw each finding that it has now.
+  claim every at, spot in result.spots {
+    if spot.verdict is some(verdict) and verdict.judgment is :fine(seen) {
+      (old verdicts).has(verdict.value)
+        and (old index).find_spot(old review, spots.find(old review), verdict.subject) == at
+        and every finding in fingerprints(spot.findings) { seen.has(finding) }
+    }
+  }
+
+  // Each error in one of these languages shows, if only as a recheck.
+  claim every verdict in old verdicts {
+    if verdict.judgment is :error(_) and translation_for(verdict, old review) is not none {
+      any spot in result.spots { spot.shows(verdict) }
+    }
+  }
+
   plain = spots.find(review)
   var found = copy plain, by_passage = sorted_into_passages(plain, review)
-  for verdict in verdicts {
+  for done, verdict in verdicts {
+    invariant found.size >= plain.size and spots.add_none(found, review)
+    invariant every at, spot in plain { found[at].starts_like(spot) }
+    invariant every spot in found { not spot.is_fine() or spot.rechecks.is_empty() }
+    invariant every at, spot in found {
+      if spot.verdict is some(given) and given.judgment is :fine(seen) {
+        at < plain.size
+          and verdicts.has(given.value)
+          and index.find_spot(review, plain, given.subject) == at
+          and every finding in fingerprints(plain[at].findings) { seen.has(finding) }
+      }
+    }
+
+    invariant every earlier in verdicts[..done] {
+      if earlier.judgment is :error(_) and translation_for(earlier, review) is not none {
+        any spot in found { spot.shows(earlier) }
+      }
+    }
+
     if index.find_spot(review, plain, verdict.subject) is some(at) {
       if covers(verdict, plain[at]) { found[at].add_verdict(verdict) }
     } else if verdict.judgment is :error(_)

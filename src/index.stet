@@ -47,6 +47,16 @@ pub fn Index.subject(self, review: Review, spot: Spot, at: Size) -> Subject {
 
 // Returns the position among `found` of the spot that's still this subject.
 pub fn Index.find_spot(self, review: Review, found: [Spot], subject: Subject) -> Size? {
+  // It has the same language and words, and is the same one of as many identical spots.
+  claim if result is some(at) {
+    translation = review.translations[found[at].translation].document
+    subject.language == language_of(translation)
+      and wording(subject.original) == wording(joined(review.original, found[at].original))
+      and wording(subject.translation) == wording(joined(translation, found[at].sentences))
+      and subject.occurrence.count == @keys.texts.count(each => each == @keys.texts[at])
+      and subject.occurrence.number == @keys.texts[..at].count(each => each == @keys.texts[at])
+  }
+
   twins = @keys.positions_of(key(subject.language, subject.original, subject.translation))
   at = try twins.get(subject.occurrence.number)
   if subject.is_same_spot(@subject(review, found[at], at)) { at } else { none }

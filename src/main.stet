@@ -11,7 +11,11 @@ import ./app { App }
 import ./listing
 import ./options { Options, file_name }
 import ./sources { Source, Sources }
+import ./verdict_file
 import ./view
+
+// Nothing is written but the verdict file.
+claim never uses files except [files.read, verdict_file.save]
 
 // How long the program has to finish after a signal such as SIGTERM.
 const time_to_stop = 5s

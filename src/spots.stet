@@ -60,6 +60,11 @@ pub fn Spot.add_recheck(edit self, take verdict: Verdict, passage: Size) {
   @rechecks.push(Recheck { verdict, passage })
 }
 
+pub spec fn Spot.shows(self, verdict: Verdict) -> Bool {
+  (@verdict is some(own) and own.value == verdict)
+    or any recheck in @rechecks { recheck.verdict == verdict }
+}
+
 // Its verdict, and those of its rechecks.
 pub fn Spot.shown(self) -> List<Verdict> {
   earlier = @rechecks.map(recheck => recheck.verdict)
@@ -85,8 +90,51 @@ fn Spot.holds(self, group: Group) -> Bool {
     and group.translation.end <= @sentences.end
 }
 
+// Whether each finding is that of a spot that starts in its passage, unless it carries on a run.
+pub spec fn hold_all(found: [Spot], review: Review, translation: Int, passage: Int) -> Bool {
+  every finding in findings_at(review, translation, passage) {
+    finding.continues_run or any spot in found {
+      spot.translation == translation
+        and spot.passages.start == passage
+        and spot.findings.has(finding)
+    }
+  }
+}
+
+// Whether the spots have no other findings.
+pub spec fn add_none(found: [Spot], review: Review) -> Bool {
+  every spot in found {
+    every finding in spot.findings {
+      not finding.continues_run
+        and findings_at(review, spot.translation, spot.passages.start).has(finding)
+    }
+  }
+}
+
+pub spec fn Spot.starts_like(self, other: Spot) -> Bool {
+  @translation == other.translation
+    and @passages.start == other.passages.start
+    and @findings == other.findings
+}
+
+spec fn are_unjudged(found: [Spot]) -> Bool {
+  every spot in found { spot.verdict is none and spot.rechecks.size == 0 }
+}
+
+spec fn findings_at(review: Review, translation: Int, passage: Int) -> [Finding] {
+  checked = review.translations.get(translation) else return []
+  checked.findings.get(passage) else []
+}
+
 // Returns the spots by translation, and then in text order.
 pub fn find(review: Review) -> List<Spot> {
+  claim every translation in 0..review.translations.size {
+    every passage in 0..review.passages.size { hold_all(result, review, translation, passage) }
+  }
+
+  claim add_none(result, review)
+  claim are_unjudged(result)
+
   var found = List<Spot>()
   for translation in 0..review.translations.size {
     for passage in 0..review.passages.size { add_passage(edit found, review, translation, passage) }
@@ -96,9 +144,27 @@ pub fn find(review: Review) -> List<Spot> {
 }
 
 fn add_passage(edit found: List<Spot>, review: Review, translation: Size, passage: Size) {
+  claim hold_all(found, review, translation, passage)
+  claim found.size >= (old found).size
+    and every at, spot in old found { found[at].starts_like(spot) }
+  claim if add_none(old found, review) { add_none(found, review) }
+  claim if are_unjudged(old found) { are_unjudged(found) }
+
   checked = review.translations[translation]
   share = review.passages[passage].shares[translation].groups
-  for group in checked.aligned.alignment.groups[share.start..share.end] {
+  groups = checked.aligned.alignment.groups
+  for at in share.start..share.end {
+    invariant every finding in checked.findings[passage] {
+      finding.continues_run
+        or (every done in share.start..at { groups[done] != finding.group })
+        or any spot in found {
+          spot.translation == translation
+            and spot.passages.start == passage
+            and spot.findings.has(finding)
+        }
+    }
+
+    group = groups[at]
     own = checked.findings[passage].filter(each => each.group == group and not each.continues_run)
     if group.is_lone() and own.is_empty() {
       edit run = found[found.size - 1]

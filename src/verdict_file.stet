@@ -25,6 +25,8 @@ pub fn read(path: Path) -> List<Verdict>? {
 // Makes the change to what the file holds now, which another reader may have added to, and returns
 // all of that. `known` stands in for a file that's missing.
 pub fn save(path: Path, known: [Verdict], change: Change) -> List<Verdict> {
+  claim if succeeds { io.update returned _ }
+
   var saved = List<Verdict>()
   io.update(path, wait: turn_wait, contents => {
     saved = change.applied_to(if contents is some(had) { decoded(path, had) } else { copy known })

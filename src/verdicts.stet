@@ -78,10 +78,24 @@ fn Change.replaces(self, verdict: Verdict) -> Bool {
 
 // A verdict takes the place of the one that it replaces, so that the others keep their order.
 pub fn Change.applied_to(self, verdicts: [Verdict]) -> List<Verdict> {
-  var kept = verdicts.filter(verdict => not @replaces(verdict))
-  if @given is some(given) {
-    kept.insert(verdicts.find_where(verdict => @replaces(verdict)) else kept.size, given)
+  // No verdict is lost but those that she replaces or removes, and none is made up.
+  claim every verdict: Verdict {
+    result.has(verdict)
+      == (@given == verdict
+        or (verdicts.has(verdict)
+          and not @seen.has(verdict)
+          and not (@given is some(given) and given.subject.is_same_spot(verdict.subject))))
   }
 
+  var kept = List<Verdict>(), gap: Size? = none
+  for at, verdict in verdicts {
+    invariant every each: Verdict {
+      kept.has(each) == (verdicts[..at].has(each) and not @replaces(each))
+    }
+
+    if not @replaces(verdict) { kept.push(verdict) } else if gap is none { gap = kept.size }
+  }
+
+  if @given is some(given) { kept.insert(gap else kept.size, given) }
   kept
 }
