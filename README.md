@@ -1,6 +1,6 @@
 # Abreast
 
-A terminal reader for revising translations. It aligns a document with its translations sentence by sentence, scrolls them together, and points out omitted passages, figures that differ and weak matches.
+A terminal reader for revising translations. It aligns a document with its translations sentence by sentence, scrolls them together, and points out omitted passages, figures that differ and weak matches. It keeps the reviser's verdicts for a second round, and lists the errors for the translator.
 
     stet build
     tmp/main samples/flood.en.txt samples/flood.de.txt samples/flood.fr.txt
@@ -8,13 +8,13 @@ A terminal reader for revising translations. It aligns a document with its trans
 Name the original first. The files are plain UTF-8 text, with or without wrapped lines, and are only read. The samples have mistakes in them: press `n` to visit each.
 
 ```
-21 │ The pumps at Selby worked as         │ Les pompes de Selby ont fonctionné
-   │ intended and moved 1,750 cubic       │ comme prévu et évacué 1,750 mètres
-   │ metres of water a minute.            │ cubes d'eau par minute.
-   │                                      │ ≠ has 1,75 where the original has
-   │                                      │ 1 750
-───────────────────────────────────────▼────────────────────────────────────────
-fr ····································≠≠·········−−−−−−···········++ 3 findings
+21 │ The pumps at Selby worked as         │▌Les pompes de Selby ont fonctionné
+   │ intended and moved 1,750 cubic       │▌comme prévu et évacué 1,750 mètres
+   │ metres of water a minute.            │▌cubes d'eau par minute.
+   │                                      │▌≠ has 1,75 where the original has
+   │                                      │▌1 750
+────────────────────────────────────▼───────────────────────────────────────────
+fr ·································≠≠········−−−−−··········++ 3 open, 0 errors
 ```
 
 | Next | Previous | |
@@ -25,8 +25,41 @@ fr ····································≠�
 | `f` | `F` | `≠` figures that differ |
 | `o` | `O` | passage with no partner: `−` omitted or `+` added |
 | `w` | `W` | `~` weak match |
+| `v` | `V` | spot with a verdict |
 
-`g` and `G` go to the start and the end, `?` shows the keys, and `q` quits.
+`g` and `G` go to the start and the end, `r` rereads the texts, `?` shows the keys, and `q` quits.
+
+## Verdicts
+A *spot* is one group of one translation, or a whole run of omitted or of added sentences. It's *open* if it has a finding and no verdict. The bar `▌` shows which spot of the lit passage is chosen: its first open one, or else its first. Tab cycles through them, by translation and then in text order. `n`, `f`, `o` and `w` go from spot to spot, within a passage too, and stop only at open ones. A jump that finds nothing says how many are open in all.
+
+    tmp/main --verdicts flood.verdicts samples/flood.en.txt samples/flood.de.txt samples/flood.fr.txt
+
+| Key | The chosen spot |
+|-|-|
+| `c` | `✓` is fine |
+| `e` | `!` is an error, with a one-line remark that may be empty. Enter saves, Esc cancels, and `e` edits it later |
+| `u` | loses its verdict |
+
+The overview shows open findings before `?`, `!` and `✓`, in that order, and a total such as "3 open, 1 error" for each translation.
+
+The first verdict creates the file, and each is saved before it's shown. If that fails, the screen says so and nothing changes. Two readers may share the file. One that's damaged, or isn't a verdict file, is left untouched, and the exit code is 1. Verdicts go by language, whatever the texts are named, so two translations in one language can't be opened with `--verdicts`.
+
+### The second round
+`r` rereads the texts, and stays at the same sentence of the original. If it can't, it says why and keeps the old texts. Whether they're reread or reopened, a verdict applies while its spot's sentences on both sides are unchanged, apart from spacing and wrapping. "Fine" also needs the spot to have no new or different finding. Among identical spots a verdict belongs to one, and applies only while their number is unchanged.
+
+An error that no longer applies is a *recheck*: an open finding, marked `?`, with the remark and the old translation. It stands at its first sentence of the original, or else in passage 1, until `c`, `e` or `u` is pressed on it.
+
+### The list
+`--list` prints each translation's errors in text order. It needs `--verdicts`, but no terminal.
+
+```
+r.de.txt: 0 open, 1 error
+
+Original: The fee rose to 250 euros in 2026.
+Translation: Die Gebühr stieg 2025 auf 250 Euro.
+Finding: ≠ has 2025 where the original has 2026
+Remark: Wrong year
+```
 
 ## Languages and numbers
 A file's language comes from a name such as `report.de.txt`, or from `--languages`. These are built in:
@@ -65,7 +98,10 @@ These hold whenever the program gets as far as showing the texts. That it always
 - In each translation's alignment, every sentence of both texts belongs to exactly one group, and groups never cross. Where sentences end, and whether they're the right groups, is only tested.
 - Every sentence of every text is in exactly one passage, in order, and no passage splits a group. Drawing the passages is only tested.
 - A passage has a finding for each of its groups that's omitted, added, judged weak or has figures that differ, and for no other. A match that's weak and has a wrong figure gets both. Judging which matches are weak is only tested.
-- A jump lands on the nearest passage that has a finding for its key, or stays put if there's none. The only findings that it passes are an omitted sentence right after an omitted one, and an added one right after an added one. Which key makes which jump is only tested.
+- Every finding belongs to a spot that starts in its passage, except an omitted sentence right after an omitted one, and an added one right after an added one. A jump lands on the nearest spot that's open with a finding for its key, or for `v` has a verdict, or stays put if there's none. Which key makes which jump, and where a run ends, are only tested.
+- A spot shows as fine only if it has no recheck, and there's a "fine" for the same language, the same wording on both sides and the same one of as many identical spots, which lists each of its findings. Taking the spacing out of a text, telling which spots and which findings are identical, and that a verdict does apply when it should, are only tested.
+- Every error on file for an opened language belongs to some spot, as its verdict or as a recheck. That it's the right spot, and drawing it, are only tested.
+- A change to the verdicts loses none but those that it replaces or removes, and the verdicts on the screen only take that change once a save has succeeded. Nothing but that save writes a file. Which verdicts a key replaces, and the file's format, are only tested.
 - Two numbers are equal exactly when their values are, however many digits they have. Reading the numbers from the text is only tested.
 - If both languages are built in, the figures of all of a group's sentences are compared: cell by cell if both sides are rows of as many cells, and all together if no two of their rows have as many cells. For other languages, where words such as "million" are first taken off, that's only tested.
 - A column is reported exactly when its figures differ both in the group and in the whole rows, which full stops may have cut into several groups. Finding the rows and their cells, and naming the column on the screen, are only tested.
@@ -78,6 +114,8 @@ These hold whenever the program gets as far as showing the texts. That it always
 - Two sentences or rows that have each other's figures both get a finding, on generated reports.
 - On generated rows, written with tabs, bars or spaces, the note names just the columns that were changed, and a loss in brackets is negative.
 - On generated reports that are read back off the screen, each pane shows all of its text once, the same passage is lit in every pane, and each key visits just the passages that show its kind of note. Scrolling shows every word of a tall passage.
+- On generated edits and verdicts, "fine" only covers what was seen, and each unsettled error shows exactly once.
+- No verdict that was shown is lost when two readers save at once, under simulated kills, power cuts and disk faults. A file that's cut short, or has a wrong bit in any byte, is refused.
 - A passage is no longer than the translations' joins make it, on generated alignments.
 - The search finds the cheapest grouping, against trying every one on small inputs.
 - The groups are the right ones on the samples, on the two reports in test/prose, and on made-up reports of up to 20,000 sentences. Three texts of that size open in about 2 seconds.

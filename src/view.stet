@@ -20,20 +20,21 @@ const help = """
   j  k      next or previous passage (or ↓ ↑)
   Space  b  next or previous page (or PgDn PgUp)
   g  G      first or last passage (or Home End)
-  Tab       choose the next spot of this passage
+  Tab       choose its next spot ▌, which is a group or a run of − or +
 
-  Jump to the next or previous open…
+  Jump to the next or previous open spot (it has a finding, no verdict)
   n  N      finding of any kind
   f  F      ≠ figures that differ
   o  O      − omitted or + added passage
   w  W      ~ weak match
-  v  V      …or spot with a verdict
+  v  V      …or to a spot with a verdict
 
-  With --verdicts FILE, for the chosen spot ▌
+  Judge the chosen spot, with --verdicts FILE (--list prints the errors)
   c         ✓ call it fine
   e         ! call it an error, with a remark (Enter saves, Esc cancels)
   u         remove its verdict
   ? is a recheck: an error whose text has changed. c, e or u settles it.
+  The overview shows open findings before ?, ! and ✓, and then totals.
 
   r         reread the texts
   Esc       close this help

@@ -182,7 +182,8 @@ test "whatever is pressed, at any size, something is lit in every pane that fits
 }
 
 test "? opens the help, and Esc, ? or q closes it" {
-  expect screen_of(sample_review(), "?").text().contains("close this help")
+  shown = screen_of(sample_review(), "?", (80, 24)).text()
+  expect help.lines().all(line => shown.contains(line))
   screen = screen_of(sample_review(), each("?\x1b", "??", "?q")).text()
   expect not screen.contains("close this help")
 }
