@@ -35,6 +35,8 @@ pub fn Board.new(take review: Review, take verdicts: List<Verdict> = []) -> Boar
 }
 
 pub fn Board.with_verdicts(self, take verdicts: List<Verdict>) -> Board {
+  claim identical(result.review, @review)
+
   laid_out(@review, @index, verdicts)
 }
 
@@ -43,6 +45,8 @@ fn laid_out(
   take index: Frozen<Index>,
   take verdicts: List<Verdict>,
 ) -> Board {
+  claim identical(result.review, old review)
+
   // A spot is only fine if she called that very spot fine, and saw each finding that it has now.
   claim every at, spot in result.spots {
     if spot.verdict is some(verdict) and verdict.judgment is :fine(seen) {
