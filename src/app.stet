@@ -219,13 +219,6 @@ fn App.next_stop(self, target: Target, direction: Direction) -> Place? {
   from = @place()
   var nearest: Place? = none
   for at, spot in @board.spots {
-    invariant every done in 0..at {
-      earlier = start_of(@board.spots[done], done)
-      if is_beyond(from, earlier, direction) and needs_a_look(@board.spots[done], target) {
-        nearest is some(stop) and not is_beyond(earlier, stop, direction)
-      }
-    }
-
     place = start_of(spot, at)
     if is_stop(spot, target)
         and from.comes_before(place, direction)

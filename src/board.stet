@@ -66,9 +66,12 @@ fn laid_out(
   plain = spots.find(review)
   var found = copy plain, by_passage = sorted_into_passages(plain, review)
   for done, verdict in verdicts {
+    // Verdicts leave the spots' findings as they were, and strays only come after them.
     invariant found.size >= plain.size and spots.add_none(found, review)
     invariant every at, spot in plain { found[at].starts_like(spot) }
     invariant every spot in found { not spot.is_fine() or spot.rechecks.is_empty() }
+
+    // Only the first branch below can make a spot fine.
     invariant every at, spot in found {
       if spot.verdict is some(given) and given.judgment is :fine(seen) {
         at < plain.size
