@@ -10,7 +10,7 @@ import ./verdicts { Verdict }
 pub data Source { path: Path, name: Text, language: Language }
 
 // The original is the first of `texts`.
-pub data Sources { texts: List<Source>, verdicts: Path? }
+pub data Sources { texts: List<Source>, verdicts: Path? } where texts.size >= 2
 
 pub type Refusal { message: LogLine }
 

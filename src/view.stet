@@ -132,8 +132,9 @@ fn ask_for_remark(edit app: App, path: Path) {
   if ui.is_pressed(:escape) { app.remark = none }
 }
 
+// A long message takes a second row, but no more, or it would crowd out the texts.
 fn show_status(app: App) {
-  ui.row(gap: 2, () => {
+  ui.row(height: :at_most(2), gap: 2, () => {
     ui.label("passage {app.current + 1} of {app.board.review.passages.size}", style: Style {
       bold: true,
     })

@@ -4,12 +4,19 @@ import ./alignment { Group }
 import ./board { Board }
 import ./helpers { document_in, sample_review }
 import ./review { Review }
+import ./sources { Source }
 import ./spots { Spot }
 
 with Fs, Disk, FileInfo, FileControl = FakeDisk.new()
 
-const no_files = Sources { texts: [], verdicts: none }
-const verdicts_only = Sources { texts: [], verdicts: "verdicts" }
+// These texts aren't on the disk, so r fails.
+fn sources_with(verdicts: Path?) -> Sources {
+  text = Source { path: "gone.txt", name: "gone.txt", language: document_in("en", "").language }
+  Sources { texts: [text, text], verdicts }
+}
+
+const no_files = sources_with(none)
+const verdicts_only = sources_with("verdicts")
 
 fn screen_of(
   review: Review,
@@ -161,11 +168,13 @@ type Step = press(u8) | resize(columns: u8, rows: u8)
 
 test "whatever is pressed, at any size, something is lit in every pane that fits" (
   steps: List<Step>,
+  keeps_verdicts: Bool,
 ) {
+  sources = if keeps_verdicts { verdicts_only } else { no_files }
   var app = App(Board(sample_review())), session = ui.Session.new((80, 24))
   for step in steps.first_items(30) {
     frame =
-      session.render((edit provider) => with ui.View = edit provider { show(edit app, no_files) })
+      session.render((edit provider) => with ui.View = edit provider { show(edit app, sources) })
     if frame.columns >= 20 and frame.rows >= 8 and app.scrolled_rows == 0 and not app.shows_help {
       expect frame.runs().any(
         row => row.chunks_by(run => run.style.reverse).list().count(runs => runs[0].style.reverse)
@@ -179,6 +188,10 @@ test "whatever is pressed, at any size, something is lit in every pane that fits
       :resize(columns, rows) => session.resize((columns, rows % 50))
     }
   }
+}
+
+test "on a small screen, a long message leaves room for the lit passage" {
+  expect ui.highlighted_text(screen_of(sample_review(), each("N", "V", "c", "r"), (20, 8))) != ""
 }
 
 test "? opens the help, and Esc, ? or q closes it" {
