@@ -1,8 +1,7 @@
 # Notes
 
 ## Open questions
-- What does `e` do on a recheck that has no sentence of the original, and so stands in passage 1? Here it stays there as an error, and is listed with its old sentences until she removes it. Such a recheck is a spot by itself, so that settling it doesn't judge the title.
-- What if two readers judge the same spot? Here the later `c` or `e` replaces the other's verdict, but `u` only removes what its own screen showed.
+- Should `C` also clear another spot that has a weak match or a recheck beside the same `≠` note? The ticket says every open spot, but she hasn't judged that finding (rule 9), and the recheck's error would be lost (rule 10). So here such a spot stays open and isn't counted, even if the chosen spot is weak too. The chosen spot itself is judged whole, as by `c`.
 
 ## Rules that must always hold
 1. Every sentence belongs to exactly one aligned group.
@@ -13,9 +12,11 @@
 6. The same passage is lit in every pane.
 7. Jumping never skips an open spot.
 8. In two matched rows with as many cells, a figure in the wrong column is always reported, and a row whose cells all agree never has a `≠`.
-9. "Fine" never hides a finding that she hasn't judged: not in changed words, another occurrence or another language.
+9. "Fine" never hides a finding that she hasn't judged: not in changed words, another occurrence or another language. With `C` she judges one `≠` note wherever it's open in that translation, and no other finding of the other spots.
 10. A verdict is saved before it's shown. One that was shown is never lost unless she replaces or removes it, even if the program is killed or two readers share the file.
 11. The texts are never written, and nor is a file that's damaged or isn't a verdict file.
+12. What one `C` judges is saved whole or not at all, even if the program is killed.
+13. A verdict from `C` lasts and lapses just as one from `c` does.
 
 ## Other rules
 - A language's notation is declared, and never guessed from the text.
@@ -51,8 +52,12 @@
 - A verdict doesn't move to another copy of its first sentence in the original, even if that copy now has the translation that she judged.
 - A "fine" that no longer applies is kept, and applies again if the text changes back. It survives a finding's going away.
 - A recheck is a finding of the spot that has its sentence, so a "fine" there doesn't apply. `c` and `e` replace all of the spot's rechecks, and `e` offers their remarks. `u` removes them, and leaves any verdict for a second `u`.
+- A recheck that has no sentence of the original is a spot by itself in passage 1, so that settling it doesn't judge the title. After `e` it stays there as an error, and is listed with its old sentences until she removes it.
 - If a sentence of the original is repeated, a recheck or `r` goes to the same copy. If the number of copies has changed, it goes to the one that has the same neighbors, or else the nearest in order. If the sentence is gone, `r` keeps the passage's number.
 - A reader shows another's verdicts after it next saves or rereads. If the file has vanished, the next verdict writes back all that the reader knows.
+- If two readers judge the same spot, the later `c` or `e` replaces the other's verdict, but `u` only removes what its own screen showed.
+- `C` replaces another reader's verdict only on the chosen spot. Which other spots are open goes by the file as it is when `C` saves, and so does the count.
+- Without `--verdicts`, `C` asks for that option even where there's no open `≠`.
 - The verdict file has a checksum, so one that was edited by hand counts as damaged. An empty file isn't a verdict file.
 - In the list, a spot's sentences share a line, and a control character is printed as a space if it's a kind of line break, and otherwise as �.
 - Where open findings share a column of the overview, it shows the first of: omitted, added, figures, weak.
