@@ -178,7 +178,7 @@ pub fn Board.called_error(self, at: Size, remark: Str) -> Change { @judged(at, :
 fn Board.judged(self, at: Size, take judgment: Judgment) -> Change {
   spot = @spots[at]
   given = Verdict { subject: @subject(at), judgment, stands_alone: spot.is_stray() }
-  Change { seen: spot.shown(), given }
+  Change { seen: spot.shown(), given: [given] }
 }
 
 // Rechecks go first, so that dismissing one doesn't take a verdict with it.
@@ -190,5 +190,5 @@ pub fn Board.cleared(self, at: Size) -> Change {
     spot.rechecks.map(each => each.verdict)
   }
 
-  Change { seen, given: none }
+  Change { seen, given: [] }
 }

@@ -13,10 +13,10 @@ fn board_of(original: [Str], translation: [Str], tag: Str = "de") -> Board {
   ]))
 }
 
-fn Board.fine(self, at: Size) -> Verdict { @called_fine(at).given else panic("no verdict") }
+fn Board.fine(self, at: Size) -> Verdict { @called_fine(at).given[0] }
 
 fn Board.error(self, at: Size, remark: Str = "Swapped") -> Verdict {
-  @called_error(at, remark).given else panic("no verdict")
+  @called_error(at, remark).given[0]
 }
 
 fn Board.after(self, change: Change) -> Board { @with_verdicts(change.applied_to(@verdicts)) }

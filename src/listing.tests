@@ -3,7 +3,7 @@ import ./review { Review }
 
 fn with_errors(board: Board, is_wrong: fn(Size) -> Bool) -> Board {
   errors = List.filled_by(board.spots.size, at => at).filter(is_wrong)
-  board.with_verdicts(errors.filter_map(at => board.called_error(at, "").given).reversed())
+  board.with_verdicts(errors.flat_map(at => board.called_error(at, "").given).reversed())
 }
 
 test "errors go in text order, with a dash for a missing side and a line for each note" {

@@ -67,35 +67,39 @@ fn Landmark.is_other_copy(self, other: Landmark) -> Bool {
     and @occurrence.number != other.occurrence.number
 }
 
-// What one key does. `seen` has the verdicts on the screen that she replaces or removes.
-pub data Change { seen: List<Verdict>, given: Verdict? }
-
-// A new verdict also replaces one that wasn't on the screen, such as another reader's, if that's
-// about the same spot.
-fn Change.replaces(self, verdict: Verdict) -> Bool {
-  @seen.has(verdict) or (@given is some(given) and given.subject.is_same_spot(verdict.subject))
+// Subjects that are the same spot have the same one of these, and few others do.
+fn Subject.lookup_key(self) -> (Text, Size) {
+  (key(@language, @original, @translation), @occurrence.number)
 }
 
-// A verdict takes the place of the one that it replaces, so that the others keep their order.
+// What one key does. `seen` has the verdicts on the screen that she replaces or removes.
+pub data Change { seen: List<Verdict>, given: List<Verdict> }
+
+// A new verdict also replaces one that wasn't on the screen, such as another reader's, if that's
+// about the same spot. The new ones go where the first that's replaced was, so that the others keep
+// their order.
 pub fn Change.applied_to(self, verdicts: [Verdict]) -> List<Verdict> {
   // No verdict is lost but those that she replaces or removes, and none is made up.
   claim every verdict: Verdict {
     result.has(verdict)
-      == (@given == verdict
+      == (@given.has(verdict)
         or (verdicts.has(verdict)
           and not @seen.has(verdict)
-          and not (@given is some(given) and given.subject.is_same_spot(verdict.subject))))
+          and not any given in @given { given.subject.is_same_spot(verdict.subject) }))
   }
 
+  // Both lists may have thousands, which is too many to compare in pairs.
+  by_key = @given.group_by(given => given.subject.lookup_key())
   var kept = List<Verdict>(), gap: Size? = none
-  for at, verdict in verdicts {
-    invariant every each: Verdict {
-      kept.has(each) == (verdicts[..at].has(each) and not @replaces(each))
-    }
-
-    if not @replaces(verdict) { kept.push(verdict) } else if gap is none { gap = kept.size }
+  for verdict in verdicts {
+    is_replaced = @seen.has(verdict)
+      or (by_key.get(verdict.subject.lookup_key()) is some(near)
+        and near.any(given => given.subject.is_same_spot(verdict.subject)))
+    if not is_replaced { kept.push(verdict) } else if gap is none { gap = kept.size }
   }
 
-  if @given is some(given) { kept.insert(gap else kept.size, given) }
+  later = kept.split_off(gap else kept.size)
+  kept.extend(@given)
+  kept.append(later)
   kept
 }

@@ -433,7 +433,7 @@ test "a verdict stands under its own spot, ahead of the passage's next" {
 fn screen_with_strays(keys: Str) -> tui.Frame {
   rows = ["Selby 12", "Torvik 40", "Brenna 77"]
   earlier = Board(review_of(List.filled(3, rows.join("\n\n"))))
-  saved = [1, 2].filter_map(at => earlier.called_error(at, "Check {at}").given)
+  saved = [1, 2].flat_map(at => earlier.called_error(at, "Check {at}").given)
   var app = App(Board(review_of(["Selby 12", "Selby 12", "Selby 13"]), saved))
   var session = ui.Session.new((120, 30))
   session.send_keys(keys)
