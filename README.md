@@ -37,8 +37,11 @@ A *spot* is one group of one translation, or a whole run of omitted or of added 
 | Key | The chosen spot |
 |-|-|
 | `c` | `✓` is fine |
+| `C` | `✓` is fine, and so are that translation's other open spots with the same `≠` note |
 | `e` | `!` is an error, with a one-line remark that may be empty. Enter saves, Esc cancels, and `e` edits it later |
 | `u` | loses its verdict |
+
+`C` clears a repeated false alarm, such as a house style's "2024/2025" for "2024/25". It needs an open spot with a `≠`, and says how many spots it judged. Notes have to read the same from start to end, column numbers included. Each spot gets an ordinary verdict of its own, so `u` takes back just one, and a spot that gets the note later is open. Apart from the chosen spot, `C` leaves out any that also has a weak match or a recheck, or that another reader has just judged.
 
 The overview shows open findings before `?`, `!` and `✓`, in that order, and a total such as "3 open, 1 error" for each translation.
 

@@ -1,12 +1,13 @@
 // Where the reviser is in a review.
 import io
 import ./board { Board }
+import ./false_alarms
 import ./findings { Problem }
 import ./options { file_name }
 import ./sources { Sources }
 import ./spots { Spot }
 import ./verdict_file
-import ./verdicts { Change }
+import ./verdicts { Change, Verdict }
 
 // What a jump looks for.
 pub table Target | description: Str {
@@ -69,23 +70,43 @@ fn App.choose(edit self, passage: Size, spot: Size) {
   @notice = none
 }
 
-// Nothing changes on the screen unless it's been saved.
-pub fn App.save(edit self, path: Path, change: Change) {
+pub fn App.save(edit self, path: Path, change: Change) { _ = @save_with(path, _ => change) }
+
+pub fn App.clear_false_alarm(edit self, path: Path) {
+  (shown, chosen) = (@board, @chosen)
+  note = false_alarms.open_note(shown, chosen) else {
+    @notice = "No open ≠ here"
+    return
+  }
+
+  var count = 0
+  is_saved = @save_with(path, on_file => {
+    change = false_alarms.called_fine(shown, chosen, note, on_file)
+    count = change.given.size
+    change
+  })
+
+  if is_saved { @notice = "{count.with_noun("spot", "spots")} called fine" }
+}
+
+// Nothing changes on the screen unless it's been saved. Returns whether it was.
+fn App.save_with(edit self, path: Path, change_for: fn([Verdict]) -> Change) -> Bool {
   claim identical(@board, old @board) or verdict_file.save returned _
 
-  saved = verdict_file.save(path, @board.verdicts, change) catch e {
+  saved = verdict_file.save(path, @board.verdicts, change_for) catch e {
     @notice = match e {
       io.Error(failure) => "Nothing changed: can't save the verdicts: {failure.reason}"
       verdict_file.Unusable(failure) => "Nothing changed: can't save, since {failure}"
     }
 
-    return
+    return false
   }
 
   board = @board.with_verdicts(saved)
   if @board.spots[@chosen].is_stray() { @chosen = @stray_on(board) }
   @board = Frozen.of(board)
   @notice = none
+  true
 }
 
 // Strays come and go with the verdicts. If the chosen one has gone, this returns the spot before

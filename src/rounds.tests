@@ -272,3 +272,139 @@ test "whatever fails while two readers save at once, no verdict that was shown i
     }
   })
 }
+
+const annual_english = """
+  Fares rose in 2024/25 on all of our lines.
+
+  In 2024/25 the board held 12 meetings.
+
+  The deficit for 2024/25 was 310 euros.
+
+  The depot at Selby will open in 2026/27.
+  """
+
+const annual_german = """
+  Die Tarife stiegen 2024/2025 auf allen Linien.
+
+  2024/2025 hielt der Rat 12 Sitzungen ab.
+
+  Das Defizit für 2024/2025 betrug 310 Euro.
+
+  Das Depot in Selby wird 2026/2027 eröffnet.
+  """
+
+const annual_french = """
+  Les tarifs ont augmenté partout en 2024-2025.
+
+  En 2024-2025, le conseil a tenu 12 séances.
+
+  Le déficit de 2024-2025 était de 310 euros.
+
+  Le dépôt de Selby ouvrira en 2026-2027.
+  """
+
+const german_only = "--verdicts v en.txt de.txt"
+
+fn open_annual_report(arguments: Str = samples) -> Reader {
+  write_file("en.txt", annual_english)
+  write_file("de.txt", annual_german)
+  write_file("fr.txt", annual_french)
+  reader = open(arguments)
+  expect reader.total("de") == "4 open, 0 errors" and reader.total("fr") == "4 open, 0 errors"
+  reader
+}
+
+test "C clears a repeated note in one translation, stays put, and outlives a kill" with scenarios {
+  scenarios.run(main.main, autostart: false, () => {
+    first = open_annual_report()
+    screen = first.press("jC")
+    expect screen.contains("passage 2 of 4  3 spots called fine")
+    expect screen.contains("▌2024/2025 hielt") and screen.contains("▌✓ fine")
+    first.process.signal(:kill)
+
+    second = open(samples)
+    expect second.screen().lines()[21..23] == screen.lines()[21..23]
+    expect second.total("de") == "1 open, 0 errors" and second.total("fr") == "4 open, 0 errors"
+    _ = second.press("G")
+    expect second.stops("V") == [3, 2, 1]
+  })
+}
+
+test "u takes back just one of C's verdicts" with scenarios {
+  scenarios.run(main.main, autostart: false, () => {
+    reader = open_annual_report()
+    expect reader.press("jCj\tu").contains("▌Das Defizit")
+    expect reader.total("de") == "2 open, 0 errors" and reader.stops("V") == [2, 1]
+    expect reader.press("jjC").contains("passage 3 of 4  1 spot called fine")
+    saved = read_file("v")
+    expect reader.press("C").contains("No open ≠ here") and read_file("v") == saved
+  })
+}
+
+test "C is no standing rule, and each of its verdicts lapses by itself" with scenarios {
+  scenarios.run(main.main, autostart: false, () => {
+    _ = open_annual_report().press("jC")
+    write_file("en.txt", "{annual_english}\n\nFreight held steady in 2024/25.")
+    write_file(
+      "de.txt",
+      "{annual_german.replace("Rat", "Beirat")}\n\nDie Fracht blieb 2024/2025 stabil.",
+    )
+    reader = open(german_only)
+    expect reader.total("de") == "3 open, 0 errors" and reader.stops("n") == [2, 4, 5]
+  })
+}
+
+test "C leaves an error alone, even another reader's that it hasn't shown" with scenarios {
+  scenarios.run(main.main, autostart: false, () => {
+    readers = [open_annual_report(), open(samples)]
+    expect readers[0].press("eAsk about style\rC").contains("No open ≠ here")
+    reader = readers[each(0, 1)]
+    expect reader.press("jC").contains("2 spots called fine")
+    expect reader.total("de") == "1 open, 1 error"
+    expect run_command("--list {samples}").stdout.contains("Remark: Ask about style")
+  })
+}
+
+test "C tells notes apart by their columns" with scenarios {
+  scenarios.run(main.main, autostart: false, () => {
+    write_file("en.txt", "| Fares | 100 | 250 |\n| Grants | 120 | 250 |\n| Wages | 250 | 140 |")
+    write_file("de.txt", "| Tarife | 100 | 205 |\n| Hilfen | 120 | 205 |\n| Löhne | 205 | 140 |")
+    reader = open(german_only)
+    expect reader.press("C").contains("2 spots called fine") and reader.stops("n") == [3]
+    expect reader.screen().contains("▌≠ column 2")
+  })
+}
+
+test "C creates no file at a spot with no finding, or an omitted one" with scenarios {
+  scenarios.run(main.main, autostart: false, () => {
+    write_samples()
+    (keys, passage) = each(("jjC", 3), ("ooC", 27))
+    expect open(samples).press(keys).contains("passage {passage} of 36  No open ≠ here")
+    expect read_file("v") is none
+  })
+}
+
+test "C says what c says if it can't save, or has no file" with scenarios {
+  scenarios.run(main.main, autostart: false, () => {
+    (option, why) = each(("--verdicts nowhere/v ", "can't save"), ("", "--verdicts FILE is needed"))
+    reader = open_annual_report("{option}en.txt de.txt fr.txt")
+    screen = reader.press("C")
+    expect screen.contains(why) and reader.total("de") == "4 open, 0 errors"
+    expect reader.press("jkc") == screen
+  })
+}
+
+test "a verdict from C doesn't cover the note that another notation gives" with scenarios {
+  scenarios.run(main.main, autostart: false, () => {
+    write_file("en.txt", fee)
+    write_file("de.txt", "Die Gebühr beträgt 2.500 Euro im Jahr.")
+    reader = open(german_only)
+    expect reader.press("C").contains("1 spot called fine")
+    expect reader.total("de") == "0 open, 0 errors"
+
+    other = open("--numbers de=1,234.5 {german_only}")
+    expect other.screen().contains("≠ has 2.5 where the original has 250")
+    expect other.total("de") == "1 open, 0 errors"
+    expect open(german_only).total("de") == "0 open, 0 errors"
+  })
+}

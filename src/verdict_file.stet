@@ -22,14 +22,15 @@ pub fn read(path: Path) -> List<Verdict>? {
   decoded(path, contents)
 }
 
-// Makes the change to what the file holds now, which another reader may have added to, and returns
-// all of that. `known` stands in for a file that's missing.
-pub fn save(path: Path, known: [Verdict], change: Change) -> List<Verdict> {
+// Works out a change from what the file holds now, which another reader may have added to, makes it
+// and returns all of the verdicts. `known` stands in for a file that's missing.
+pub fn save(path: Path, known: [Verdict], change_for: fn([Verdict]) -> Change) -> List<Verdict> {
   claim if succeeds { io.update returned _ }
 
   var saved = List<Verdict>()
   io.update(path, wait: turn_wait, contents => {
-    saved = change.applied_to(if contents is some(had) { decoded(path, had) } else { copy known })
+    on_file = if contents is some(had) { decoded(path, had) } else { copy known }
+    saved = change_for(on_file).applied_to(on_file)
     encoded(saved)
   })
 

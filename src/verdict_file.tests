@@ -13,7 +13,7 @@ fn error_on(original: Str, remark: Str = "") -> Verdict {
 }
 
 fn give(verdict: Verdict, known: [Verdict] = []) -> List<Verdict> {
-  save("v", known, Change { seen: [], given: [verdict] })
+  save("v", known, _ => Change { seen: [], given: [verdict] })
 }
 
 test "the first verdict creates the file, and reads back" (verdict: Verdict) {
@@ -26,7 +26,7 @@ test "a save keeps what another reader saved, and doesn't bring back what it rem
   (first, second, third) = (error_on("A"), error_on("B"), error_on("C"))
   known = give(first)
   _ = give(second)
-  _ = save("v", [], Change { seen: [first], given: [] })
+  _ = save("v", [], _ => Change { seen: [first], given: [] })
   expect give(third, known) == [second, third]
 }
 
@@ -34,7 +34,7 @@ test "a verdict replaces an unseen one on its spot, but a removal leaves that al
   (ours, theirs) = (error_on("A", "ours"), error_on(" A", "theirs"))
   known = give(ours)
   expect give(theirs) == [theirs]
-  expect save("v", known, Change { seen: [ours], given: [] }) == [theirs]
+  expect save("v", known, _ => Change { seen: [ours], given: [] }) == [theirs]
 }
 
 test "one change gives several verdicts, and each replaces only the one on its own spot" {
@@ -42,7 +42,7 @@ test "one change gives several verdicts, and each replaces only the one on its o
   twin.subject.occurrence.count = 2
   known = [error_on("A"), error_on("B"), twin, error_on("C")]
   given: List<Verdict> = [error_on("C", "new"), error_on(" B", "new"), error_on("D", "new")]
-  expect save("v", known, Change { seen: [], given }) == [known[0]] + given + [twin]
+  expect save("v", known, _ => Change { seen: [], given }) == [known[0]] + given + [twin]
 }
 
 test "if the file has vanished, a save writes back all that's known" {

@@ -31,14 +31,14 @@ const help = """
 
   Judge the chosen spot, with --verdicts FILE (--list prints the errors)
   c         ✓ call it fine
+  C         ✓ call it fine, and others with the same ≠ note
   e         ! call it an error, with a remark (Enter saves, Esc cancels)
   u         remove its verdict
   ? is a recheck: an error whose text has changed. c, e or u settles it.
   The overview shows open findings before ?, ! and ✓, and then totals.
 
   r         reread the texts
-  Esc       close this help
-  q         quit
+  q         quit (press Esc to close this help)
   """
 
 // This runs several times for each key, so it only changes the state inside a handler.
@@ -99,7 +99,7 @@ fn jump(edit app: App, layout: Layout, target: Target, direction: Direction) {
 }
 
 fn handle_verdicts(edit app: App, verdicts: Path?) {
-  key = ['c', 'e', 'u'].first_where(is_typed) else return
+  key = ['c', 'C', 'e', 'u'].first_where(is_typed) else return
   path = verdicts else {
     app.notice = "--verdicts FILE is needed to keep verdicts"
     return
@@ -107,6 +107,7 @@ fn handle_verdicts(edit app: App, verdicts: Path?) {
 
   match key {
     'c' => app.save(path, app.board.called_fine(app.chosen))
+    'C' => app.clear_false_alarm(path)
     'e' => app.remark = app.board.spots[app.chosen].remarks()
     else => {
       change = app.board.cleared(app.chosen)
