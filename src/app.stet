@@ -86,7 +86,9 @@ pub fn App.clear_false_alarm(edit self, path: Path) {
     change
   })
 
-  if is_saved { @notice = "{count.with_noun("spot", "spots")} called fine" }
+  if is_saved {
+    @notice = "{count} {if count == 1 { "spot" } else { "spots" }} called fine"
+  }
 }
 
 // Nothing changes on the screen unless it's been saved. Returns whether it was.

@@ -48,6 +48,20 @@ fn write_tables() {
   io.save("fr.txt", french)
 }
 
+// Every sentence of both translations has the same note.
+fn write_false_alarms() {
+  for (tag, ending) in [
+    ("en", "rose in 2024/25"),
+    ("de", "stieg 2024/2025"),
+    ("fr", "monte en 2024-2025"),
+  ] {
+    io.save(
+      "./{tag}.txt",
+      List.filled_by(sentence_count, at => "Selby {at + 3000} {ending}.").join("\n\n"),
+    )
+  }
+}
+
 // Plays the program's output on `screen`, which is a terminal emulator, until that shows `text`.
 fn wait_for(terminal: net.Conn, edit screen: tui.Pane, text: Str) {
   while not screen.frame(0).text().contains(text) {
@@ -75,6 +89,17 @@ fn main() {
     ("n", "passage 10001 of"),
     ("n", "column 2 has 15 where"),
     ("c", "✓ fine"),
+    ("nC", "9999 spots called fine"),
+  ])
+
+  // The second C adds 20,000 verdicts to a file that has 20,000.
+  io.remove("verdicts")
+  write_false_alarms()
+  visit([
+    ("C", "20000 spots called fine"),
+    ("u", " 1 open, 0 errors"),
+    ("jC", "20000 spots called fine"),
+    ("n", "No findings after this: 1 open in all"),
   ])
 }
 
