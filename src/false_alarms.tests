@@ -61,3 +61,47 @@ test "notes are compared as they read, and not by their values or their kind of 
   ])
   expect symbols(after_clearing(board, 0)) == expected
 }
+
+// There are so few rows that they often repeat. "Lapsed" is a fine for a finding that has changed.
+type Earlier = unjudged | fine | error | lapsed
+type Figure = Int where 12 <= it <= 14
+data Row { is_selby: Bool, figure: Figure, earlier: Earlier }
+type Rows = List<Row> where 1 <= it.size <= 6
+
+test "C gives just the verdicts that c would, pressed on each open spot with that figure" (
+  rows: Rows,
+) {
+  texts = rows.map(row => {
+    place = if row.is_selby { "Selby" } else { "Torvik" }
+    ("{place} has 12 of them.", "{place} hat {row.figure} davon.")
+  })
+
+  plain = board_of(texts.map(text => (text.0[..], text.1[..])))
+  expect plain.spots.size == rows.size
+
+  var on_file = List<Verdict>()
+  for at, row in rows {
+    on_file.append(match row.earlier {
+      :unjudged => []
+      :fine => plain.called_fine(at).given
+      :error => plain.called_error(at, "").given
+      :lapsed => [Verdict { subject: plain.subject(at), judgment: :fine([]) }]
+    })
+  }
+
+  board = plain.with_verdicts(on_file)
+  open = List
+    .filled_by(rows.size, at => at)
+    .filter(at => rows[at].figure != 12 and rows[at].earlier is :unjudged | :lapsed)
+  for chosen in open {
+    var expected = copy on_file
+    for at in open {
+      if rows[at].figure == rows[chosen].figure {
+        expected = board.called_fine(at).applied_to(expected)
+      }
+    }
+
+    saved = after_clearing(board, chosen, on_file).verdicts
+    expect saved.size == expected.size and expected.all(verdict => saved.has(verdict))
+  }
+}

@@ -408,3 +408,29 @@ test "a verdict from C doesn't cover the note that another notation gives" with 
     expect open(german_only).total("de") == "0 open, 0 errors"
   })
 }
+
+test "whatever fails, C is saved whole or not at all, and keeps an error that's saved meanwhile"
+    with scenarios {
+  set_time_limit(120s)
+  scenarios.run(main.main, autostart: false, () => {
+    (first, second) = (open_annual_report(), open(german_only))
+    _ = second.press("jjeAsk")
+    simulate(() => {
+      first.process.type_text("C")
+      second.process.type_text("\r")
+      wait(10s)
+    })
+
+    listed = run_command("--list {german_only}")
+    (has_fine, has_error) = match listed.stdout.cut('\n').0 {
+      "de.txt: 4 open, 0 errors" => (false, false)
+      "de.txt: 3 open, 1 error" => (false, true)
+      "de.txt: 1 open, 0 errors" => (true, false)
+      "de.txt: 1 open, 1 error" => (true, true)
+      else => panic("it listed {listed.stdout}{listed.stderr}")
+    }
+
+    expect has_fine or not first.screen().contains("✓")
+    expect has_error or not second.screen().contains("! Ask")
+  })
+}
