@@ -105,6 +105,7 @@ These hold whenever the program gets as far as showing the texts. That it always
 - A spot shows as fine only if it has no recheck, and there's a "fine" for the same language, the same wording on both sides and the same one of as many identical spots, which lists each of its findings. Taking the spacing out of a text, telling which spots and which findings are identical, and that a verdict does apply when it should, are only tested.
 - Every error on file for an opened language belongs to some spot, as its verdict or as a recheck. That it's the right spot, and drawing it, are only tested.
 - A change to the verdicts loses none but those that it replaces or removes, and the verdicts on the screen only take that change once a save has succeeded. Nothing but that save writes a file. Which verdicts a key replaces, and the file's format, are only tested.
+- Besides the chosen spot, `C` judges just those open spots of its translation that have the same `≠` note and no other finding or recheck. Each gets the verdict that `c` would give it, and the file is updated at most once. Wording and comparing the notes, going by another reader's latest verdicts, and the count on the screen are only tested.
 - Two numbers are equal exactly when their values are, however many digits they have. Reading the numbers from the text is only tested.
 - If both languages are built in, the figures of all of a group's sentences are compared: cell by cell if both sides are rows of as many cells, and all together if no two of their rows have as many cells. For other languages, where words such as "million" are first taken off, that's only tested.
 - A column is reported exactly when its figures differ both in the group and in the whole rows, which full stops may have cut into several groups. Finding the rows and their cells, and naming the column on the screen, are only tested.
@@ -119,6 +120,7 @@ These hold whenever the program gets as far as showing the texts. That it always
 - On generated reports that are read back off the screen, each pane shows all of its text once, the same passage is lit in every pane, and each key visits just the passages that show its kind of note. Scrolling shows every word of a tall passage.
 - On generated edits and verdicts, "fine" only covers what was seen, and each unsettled error shows exactly once.
 - No verdict that was shown is lost when two readers save at once, under simulated kills, power cuts and disk faults. A file that's cut short, or has a wrong bit in any byte, is refused.
+- Under the same faults, what one `C` judges is saved whole or not at all. On generated texts, it leaves the same verdicts as `c` on each spot. Clearing 20,000 spots takes under a second, and each later verdict then takes about a quarter of a second.
 - A passage is no longer than the translations' joins make it, on generated alignments.
 - The search finds the cheapest grouping, against trying every one on small inputs.
 - The groups are the right ones on the samples, on the two reports in test/prose, and on made-up reports of up to 20,000 sentences. Three texts of that size open in about 2 seconds.

@@ -73,6 +73,9 @@ fn App.choose(edit self, passage: Size, spot: Size) {
 pub fn App.save(edit self, path: Path, change: Change) { _ = @save_with(path, _ => change) }
 
 pub fn App.clear_false_alarm(edit self, path: Path) {
+  // It's all one save, which a kill can't cut in two.
+  claim io.update.calls.size <= 1
+
   (shown, chosen) = (@board, @chosen)
   note = false_alarms.open_note(shown, chosen) else {
     @notice = "No open ≠ here"

@@ -76,8 +76,13 @@ fn Subject.lookup_key(self) -> (Text, Size) {
 pub data Change { seen: List<Verdict>, given: List<Verdict> }
 
 // A new verdict also replaces one that wasn't on the screen, such as another reader's, if that's
-// about the same spot. The new ones go where the first that's replaced was, so that the others keep
-// their order.
+// about the same spot.
+spec fn Change.replaces(self, verdict: Verdict) -> Bool {
+  @seen.has(verdict) or any given in @given { given.subject.is_same_spot(verdict.subject) }
+}
+
+// The new verdicts take the place of the first that's replaced, so that the others keep their
+// order.
 pub fn Change.applied_to(self, verdicts: [Verdict]) -> List<Verdict> {
   // No verdict is lost but those that she replaces or removes, and none is made up.
   claim every verdict: Verdict {
@@ -91,10 +96,15 @@ pub fn Change.applied_to(self, verdicts: [Verdict]) -> List<Verdict> {
   // Both lists may have thousands, which is too many to compare in pairs.
   by_key = @given.group_by(given => given.subject.lookup_key())
   var kept = List<Verdict>(), gap: Size? = none
-  for verdict in verdicts {
+  for at, verdict in verdicts {
+    invariant every each: Verdict {
+      kept.has(each) == (verdicts[..at].has(each) and not @replaces(each))
+    }
+
     is_replaced = @seen.has(verdict)
       or (by_key.get(verdict.subject.lookup_key()) is some(near)
         and near.any(given => given.subject.is_same_spot(verdict.subject)))
+    prove is_replaced == @replaces(verdict)
     if not is_replaced { kept.push(verdict) } else if gap is none { gap = kept.size }
   }
 
