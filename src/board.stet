@@ -66,9 +66,11 @@ fn laid_out(
   plain = spots.find(review)
   var found = copy plain, by_passage = sorted_into_passages(plain, review)
   for done, verdict in verdicts {
-    // Verdicts leave the spots' findings as they were, and strays only come after them.
+    // Strays only come after the other spots, and have no findings.
     invariant found.size >= plain.size and spots.add_none(found, review)
+    // Verdicts leave the spots' findings as they were.
     invariant every at, spot in plain { found[at].starts_like(spot) }
+    // A recheck keeps "fine" off its spot, whichever comes first.
     invariant every spot in found { not spot.is_fine() or spot.rechecks.is_empty() }
 
     // Only the first branch below can make a spot fine.
