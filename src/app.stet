@@ -70,9 +70,15 @@ fn App.choose(edit self, passage: Size, spot: Size) {
   @notice = none
 }
 
-pub fn App.save(edit self, path: Path, change: Change) { _ = @save_with(path, _ => change) }
+pub fn App.save(edit self, path: Path, change: Change) {
+  claim identical(@board, old @board) or verdict_file.save returned _
+
+  _ = @save_with(path, _ => change)
+}
 
 pub fn App.clear_false_alarm(edit self, path: Path) {
+  claim identical(@board, old @board) or verdict_file.save returned _
+
   // It's all one save, which a kill can't cut in two.
   claim io.update.calls.size <= 1
 

@@ -68,8 +68,10 @@ fn laid_out(
   for done, verdict in verdicts {
     // Strays only come after the other spots, and have no findings.
     invariant found.size >= plain.size and spots.add_none(found, review)
+
     // Verdicts leave the spots' findings as they were.
     invariant every at, spot in plain { found[at].starts_like(spot) }
+
     // A recheck keeps "fine" off its spot, whichever comes first.
     invariant every spot in found { not spot.is_fine() or spot.rechecks.is_empty() }
 
