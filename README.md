@@ -96,21 +96,36 @@ A line is a row if it starts with `|`, or has tabs and isn't just indented or nu
 - 20,000 identical sentences, or a figure of 50,000 parts, take about 20 seconds to open. With 24 translations, the overview fills a terminal of 24 rows.
 
 ## What's proved
-These hold whenever the program gets as far as showing the texts. That it always does, without a crash or an endless search, is only tested.
+These hold whenever the program gets as far as showing the texts. That it always does, without a crash or an endless search, is only tested. So are drawing the screen and printing the list.
+
+### Passages and findings
+A *group* is some sentences and their translation, or one sentence with no partner. A *passage* is what's lit in every pane.
 
 - In each translation's alignment, every sentence of both texts belongs to exactly one group, and groups never cross. Where sentences end, and whether they're the right groups, is only tested.
-- Every sentence of every text is in exactly one passage, in order, and no passage splits a group. Drawing the passages is only tested.
+- Every sentence of every text is in exactly one passage, in order, and no passage splits a group.
 - A passage has a finding for each of its groups that's omitted, added, judged weak or has figures that differ, and for no other. A match that's weak and has a wrong figure gets both. Judging which matches are weak is only tested.
-- Every finding belongs to a spot that starts in its passage, except an omitted sentence right after an omitted one, and an added one right after an added one. A jump lands on the nearest spot that's open with a finding for its key, or for `v` has a verdict, or stays put if there's none. Which key makes which jump, and where a run ends, are only tested.
-- A spot shows as fine only if it has no recheck, and there's a "fine" for the same language, the same wording on both sides and the same one of as many identical spots, which lists each of its findings. Taking the spacing out of a text, telling which spots and which findings are identical, and that a verdict does apply when it should, are only tested.
-- Every error on file for an opened language belongs to some spot, as its verdict or as a recheck. That it's the right spot, and drawing it, are only tested.
-- A change to the verdicts loses none but those that it replaces or removes, and the verdicts on the screen only take that change once a save has succeeded. Nothing but that save writes a file. Which verdicts a key replaces, and the file's format, are only tested.
-- Besides the chosen spot, `C` judges just those open spots of its translation that have the same `≠` note and no other finding or recheck. Each gets the verdict that `c` would give it, and the file is updated at most once. Wording and comparing the notes, going by another reader's latest verdicts, and the count on the screen are only tested.
-- Two numbers are equal exactly when their values are, however many digits they have. Reading the numbers from the text is only tested.
-- If both languages are built in, the figures of all of a group's sentences are compared: cell by cell if both sides are rows of as many cells, and all together if no two of their rows have as many cells. For other languages, where words such as "million" are first taken off, that's only tested.
-- A column is reported exactly when its figures differ both in the group and in the whole rows, which full stops may have cut into several groups. Finding the rows and their cells, and naming the column on the screen, are only tested.
+- Every finding has a spot to jump to. A run of omitted or of added sentences has one at its start. That this spot covers the rest of the run is only tested.
+- A jump lands on the nearest open spot with the kind of finding that it looks for, or for `v` on the nearest with a verdict. If there's none in that direction, it stays put. Which key makes which jump is only tested.
+
+### Keeping verdicts
+These are about the verdicts that the program has in memory. That a save writes just those to the file, keeps another reader's, outlasts a kill and reads back the same is only tested.
+
+- A spot is fine only if it has no recheck, and she called each of its findings fine in the same language, with the same wording on both sides. Ignoring spacing, telling which spots and findings are the same, and that a verdict does apply when it should, are only tested.
+- Among identical spots, a "fine" only applies to the one in the same position, such as the second of three. That needn't be the one that she judged: when the texts change, a verdict can move to another copy of its sentence (bug 1 in REVIEWS.md).
+- Every error in an opened language belongs to some spot, as its verdict or as a recheck. That it's the right spot isn't proved.
+- Judging a spot loses no verdicts but those that it replaces or removes. Which those are is only tested.
+- A verdict that she gives or removes takes effect only once its save has succeeded. Nothing but that save writes a file.
+- Besides the chosen spot, `C` judges just those open spots of its translation that have the same `≠` note and no other finding or recheck. Each gets the verdict that `c` would give it, and the file is updated at most once. Telling which notes read the same, and the count on the screen, are only tested.
+
+### Figures
+These are about figures once they've been read. Reading them from the text, with their signs and words such as "million", is only tested, and so is finding a table's rows and cells. REVIEWS.md has cases where both go wrong.
+
+- Two numbers are equal exactly when their values are, however many digits they have.
+- In a group with sentences on both sides, all of the figures are compared: cell by cell if both sides are rows of as many cells, and otherwise all together. That's only tested if a language isn't built in, or if such rows share their group with a caption or a row of another width.
+- A column is reported exactly when its figures differ. If full stops cut a row into several groups, they have to differ both in the group and in the whole row.
 - In a group or a cell whose figures are all ordinary numbers, a value is reported just as many times as one side has it more than the other.
-- Among dates and section numbers, each part counts as a value, and what's reported shows exactly how many more times one side has each value. The exception is a value in a figure that both texts spell alike and their notations read differently, such as 3.2 in English and German. Such a copy uses up just one figure of that spelling. No figure is reported along with one that it agrees with. That 4.1.7 differs from 4.7.1 is only tested, and so is that 0.05 differs from 0.5 where neither language writes a point.
+- Each part of a date or a section number counts as a value, and what's reported shows how many more times one side has each value. The exception is a figure such as 3.2, which isn't a number in German. It agrees with one figure of the same spelling, whatever that one's value.
+- No figure is reported along with one that it agrees with. That 4.1.7 differs from 4.7.1 is only tested, and so is that 0.05 differs from 0.5 where neither language writes a point.
 
 ## What's only tested
 - Splitting a text into sentences loses none of it, and a number reads the same in each of five notations. From the text to the findings, a decimal comma raises no alarm and a changed last digit does. All three use generated texts.
