@@ -54,3 +54,74 @@ Mistakes that get no finding:
 - "from 100 to 250" against "von 250 auf 100", 2026-05-01 against 5.1.2026, and $250 against 250 €.
 - "section 3.10" against "3.1節", where both languages write a decimal point.
 - An omitted short sentence after "in the U.S." or "plan B."
+
+## 2027-01-08, at 515b354
+
+I drove the built program on a terminal, looking where the review above didn't. I tried the four translations in test/prose with each paragraph dropped or doubled, cut off at either end, and without blank lines; 900 tables with a row omitted or their figures moved between rows; some 90 more figures, rows and sentence ends, in Markdown and in other scripts; keys in the help and in a remark; 150 random resizes; control characters; odd paths for the verdict file; and texts of 800 KB, on one line too. Nothing panicked, and the slowest case took 15 seconds (10,000 rows in another order). Taking a sentence out of a whole translation raised a finding in all 143 tries. I found seven more bugs, none of which loses data.
+
+The texts are written as above.
+
+### Bugs, worst first
+
+**6. "Million" is ignored if a bracket, a mark or a second space comes before it.**
+- Input: `Net income was $(1.2) million.` against `Das Ergebnis war (1,2) Mrd. $.`
+- Right: a `≠`, since the German is a thousand times as much (rule 4). NOTES.md makes such a word after a figure part of its value.
+- Seen: "0 open, 0 errors". The same goes for `| Net | £(1.2)m |` against `| Netto | (1,2) Mrd. £ |`, `**5** million` against `**5** Milliarden`, `5+ million` against `5+ Milliarden`, and "More than 30" against the Chinese `30多万` (over 300,000).
+- Faithful translations get false alarms, such as "has 30 where the original has 300,000" for `30多万`.
+- Spacing alone can undo a verdict, which README.md rules out. Press `C` on `In 2024/25 the dam cost 5 million euros.` against `Der Damm kostete 2024/2025 rund 5 Millionen Euro.` Add a second space before "Millionen", and press `r`. The ✓ is gone, and the note is "has 2025; 5 where the original has 25; 5.000.000".
+
+**7. A minus is lost after `^`, a backtick or a direction mark, and before many currencies.**
+- Input: `The limit is 2 x 10^-5 grams.` against `Die Grenze ist 2 x 10^5 Gramm.`
+- Right: a `≠`, as there is with raised digits. Rule 4 includes sign and exponent, and this dash isn't joined to a word, a number or a plus sign (NOTES.md).
+- Seen: "0 open, 0 errors". The same goes for Markdown's `` `-5` `` against `` `5` ``, `¥500` against the Japanese `-￥500` with a wide sign, `-HKD 500` against `500 HKD` (CZK and kr too), and 500 against a Hebrew -500 with U+200E before it. Faithful translations get false alarms, such as "has 500 where the original has -500" for `-¥500` against `-￥500`.
+- HKD and CZK also lose their "m" and their brackets. `HKD 5m` against `5 HKD` gets no finding, and nor does `| Net | (HKD 1,200) |` against `| Netto | 1.200 HKD |`. With USD, both do.
+
+**8. Some sentences aren't parted, which hides wrong figures, and some scraps are taken for sentences.**
+- Input: `The fee is 250 euros. The board met 12 times.` against the Japanese `料金は12ユーロである．理事会は250回開かれた．`, with the wide full stop of technical writing.
+- Right: a `≠` for each sentence, as there is with `。`.
+- Seen: "0 open, 0 errors". A faithful paragraph of six such sentences gets a false `≠` and two "omitted".
+- Swapped figures are also missed when the second sentence starts with "iPhone", when the first is in Markdown's italics (`_The fee is 250 euros._`), and in Georgian.
+- Input: the contents `Introduction . . . . . . . . . . 3↵Finances . . . . . . . . . . . . 12` against `Einleitung . . . . . . . . . . . 3↵Finanzielle Lage . . . . . . . . 12`.
+- Right: no finding, since nothing was left out.
+- Seen: each dot is a sentence, and there's a weak match and three times "− omitted: “.”". Likewise a faithful Russian row of five sums such as `| 180 руб. |` has its last cell and its closing bar marked "not in the original".
+
+**9. A dash in a range or a label is read as a minus.**
+- Input: `It takes 3-5 days.` against the Chinese `需要3天-5天。`
+- Right: no finding, since the dash is joined to a word (NOTES.md).
+- Seen: "≠ has -5 where the original has 5". `5吨-10吨`, the Japanese `図-1` for "Figure 1", and the German `5 Mio. €–10 Mio. €` get such false alarms too.
+
+**10. Other faithful figures are given a wrong value.**
+- Input: the heading `3.1 Chiba plant` against the Japanese `3.1 千葉工場`.
+- Right: no finding, since 千葉 is a name.
+- Seen: "≠ has 3,100 where the original has 3.1". `2 百貨店` (department stores) is read as 200, and `2025万博` (Expo 2025) as 20,250,000.
+- `Introduction……….5` against `Einleitung……….5` gets "has 5 where the original has 0,5". And 0.123456 against the French `0,123 456`, with a narrow no-break space, gets "has 0,123; 456".
+
+**11. The later of two readers' keys doesn't win on a recheck that has no sentence.**
+- Input: call a spot an error, drop its sentence from both texts, and open them in two readers. On the recheck in passage 1, the first presses `e` and saves a longer remark. Then the second presses `c` there.
+- Right: the error goes, since "the later `c` or `e` replaces the other's verdict" (NOTES.md).
+- Seen: her `c` turns the `?` into the other's `!`, with "0 open, 1 error" and no message.
+
+**12. A note ignores declared Indian grouping.**
+- Input: 1,234,567 against the Hindi 12,34,568, with `--numbers hi=1,23,456.7`.
+- Right: "has 12,34,568 where the original has 12,34,567", since a note uses the translation's notation (NOTES.md).
+- Seen: "has 1,234,568 where the original has 1,234,567".
+
+### For the owner to decide
+I saw each of these too. The rules allow them or leave them open, but they could hurt a reviser.
+
+Verdicts:
+- "Fine" on an added sentence follows it anywhere. I called "Diese Regel gilt in Deutschland und Österreich nicht." fine after a rule about dogs. It was still fine once it had been moved to follow a fee.
+- An error that's mended by spacing alone gets no recheck. After `Tarife⇥⇥100⇥250` is put right as `Tarife⇥100⇥⇥250`, the `≠` goes, but `--list` still sends the translator "wrong column".
+- A verdict file whose line ends were turned into CRLF, as Git or mail may do, is refused as damaged.
+
+Mistakes that get no finding:
+- An omission in a short text, even of half of it: `The museum is closed on Mondays. Children must be accompanied by an adult at all times.` against `Das Museum ist montags geschlossen.` With each paragraph of test/prose as a text by itself, 11 of 118 omissions were missed.
+- Text that was left untranslated. Four paragraphs of English in transit.de.txt gave "0 open".
+- Most of a table whose figures have slipped by a row. With all ten rows wrong, the first is "omitted", the last is "not in the original", and none has a `≠`.
+- Figures swapped between rows that spaces line up, if the last column is a word such as "completed".
+- Swapped columns in a table that's drawn with `│`, quoted with `> `, or lined up by spaces after an indenting tab. Nor are they found if one side has an escaped `\|` in a cell, or an extra tab as padding. Nothing says that the columns weren't compared.
+
+False alarms:
+- `Das Defizit betrug 2024/25 310 Euro.` is read as having 25.310.
+- `(1.2 million)` against `(1,2 Mio.)`, in the last column of a table of spaces, where only the German counts as a loss.
+- "5 million" against the Swedish `5 MEUR`, "Millionen" with soft hyphens, or "milhões" with a combining tilde.
