@@ -1,7 +1,7 @@
 # Notes
 
 ## Open questions
-- Should `C` also clear another spot that has a weak match or a recheck beside the same `≠` note? The ticket says every open spot, but she hasn't judged that finding (rule 9), and the recheck's error would be lost (rule 10). So here such a spot stays open and isn't counted, even if the chosen spot is weak too. The chosen spot itself is judged whole, as by `c`.
+None.
 
 ## Rules that must always hold
 1. Every sentence belongs to exactly one aligned group.
@@ -56,6 +56,7 @@
 - If a sentence of the original is repeated, a recheck or `r` goes to the same copy. If the number of copies has changed, it goes to the one that has the same neighbors, or else the nearest in order. If the sentence is gone, `r` keeps the passage's number.
 - A reader shows another's verdicts after it next saves or rereads. If the file has vanished, the next verdict writes back all that the reader knows.
 - If two readers judge the same spot, the later `c` or `e` replaces the other's verdict, but `u` only removes what its own screen showed.
+- `C` leaves another spot open, and doesn't count it, if it has a weak match or a recheck beside the same `≠` note, even if the chosen spot is weak too. The chosen spot itself is judged whole, as by `c`.
 - `C` replaces another reader's verdict only on the chosen spot. Which other spots are open goes by the file as it is when `C` saves, and so does the count.
 - Without `--verdicts`, `C` asks for that option even where there's no open `≠`.
 - The verdict file has a checksum, so one that was edited by hand counts as damaged. An empty file isn't a verdict file.
