@@ -434,3 +434,56 @@ test "whatever fails, C is saved whole or not at all, and keeps an error that's 
     expect has_error or not second.screen().contains("! Ask")
   })
 }
+
+// Writes a section for each town, with this fee in the German. The original's is always 250.
+fn write_towns(towns: [(Str, Int)]) {
+  write_file("r.en.txt", towns.map(((town, _)) => "{town}\n\n{fee}").join(""))
+  write_file(
+    "r.de.txt",
+    towns.map(((town, amount)) => "{town}\n\n{wrong_fee.replace("205", "{amount}")}").join(""),
+  )
+}
+
+test "fine doesn't move to another town's copy of its sentence" with scenarios {
+  scenarios.run(main.main, autostart: false, () => {
+    was_repeated = each(false, true)
+    if was_repeated {
+      write_towns([("Selby", 205), ("York", 250)])
+    } else {
+      write_towns([("Selby", 205)])
+    }
+
+    reader = open(fee_report)
+    expect reader.press("nc").contains("✓ fine")
+
+    if was_repeated {
+      write_towns([("York", 205)])
+    } else {
+      write_towns([("Selby", 250), ("York", 205)])
+    }
+
+    expect not reader.press("r").contains("✓") and reader.total("de") == "1 open, 0 errors"
+  })
+}
+
+test "fine outlasts a town's new name, if its sentence was never repeated" with scenarios {
+  scenarios.run(main.main, autostart: false, () => {
+    write_towns([("Selby", 205)])
+    reader = open(fee_report)
+    _ = reader.press("nc")
+    write_towns([("Selby Nord", 205)])
+    expect reader.press("r").contains("✓ fine") and reader.total("de") == "0 open, 0 errors"
+  })
+}
+
+test "one town's error doesn't become fine when the town before it goes" with scenarios {
+  scenarios.run(main.main, autostart: false, () => {
+    write_towns([("Selby", 205), ("York", 205)])
+    reader = open(fee_report)
+    _ = reader.press("ncneWrong in York\r")
+    write_towns([("York", 205), ("Leeds", 205)])
+    screen = reader.press("r")
+    expect reader.total("de") == "2 open, 0 errors" and not screen.contains("✓")
+    expect screen.count("Wrong in York") == 1 and screen.contains("? Wrong in York")
+  })
+}
