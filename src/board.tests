@@ -230,3 +230,50 @@ test "as texts change, fine only covers what she saw, and each unsettled error s
     }
   }
 }
+
+// Each section has a town's heading, and perhaps the fee with its right translation.
+type Town = selby | york | leeds
+type Sections = List<(Town, Bool)> where it.size <= 3
+
+fn sentences_of(sections: Sections) -> List<Str> {
+  var sentences = List<Str>()
+  for (town, has_fee) in sections {
+    sentences.push(town.name)
+    if has_fee { sentences.push(fee) }
+  }
+
+  sentences
+}
+
+// The one wrong fee of a text. It has `number` copies of its sentence before it, of `count` in all.
+data WrongFee { board: Board, at: Size, number: Int, count: Int, neighbors: (Text?, Text?) }
+
+fn WrongFee.between(before: Sections, after: Sections) -> WrongFee {
+  (above, below) = (sentences_of(before), sentences_of(after))
+  original = above + [fee] + below
+  var translation = original.map(text => if text == fee { right } else { text })
+  translation[above.size] = wrong
+  WrongFee {
+    board: board_of(original, translation),
+    at: above.size,
+    number: above.count(text => text == fee),
+    count: original.count(text => text == fee),
+    neighbors: (above.last(), below.first()),
+  }
+}
+
+test "a verdict needs the same neighbors just if its sentence is or was repeated" (
+  first: (Sections, Sections),
+  new_before: Sections?,
+  new_after: Sections?,
+) {
+  then = WrongFee.between(first.0, first.1)
+  now = WrongFee.between(new_before else first.0, new_after else first.1)
+  is_other_copy = then.count == now.count and then.number != now.number
+  applies =
+    (then.count, now.count) == (1, 1) or (now.neighbors == then.neighbors and not is_other_copy)
+  expect now.board.with_verdicts([then.board.fine(then.at)]).spots[now.at].is_fine() == applies
+
+  marks = now.board.marks([then.board.error(then.at)])
+  expect (marks.count("!"), marks.count("?")) == if applies { (1, 0) } else { (0, 1) }
+}

@@ -57,6 +57,17 @@ pub fn Index.find_spot(self, review: Review, found: [Spot], subject: Subject) ->
       and subject.occurrence.number == @keys.texts[..at].count(each => each == @keys.texts[at])
   }
 
+  // If its first sentence is or was repeated, it's a copy with the neighbors that she saw.
+  claim if result is some(at)
+      and subject.start is some(judged)
+      and not found[at].original.is_empty() {
+    (texts, first) = (@wordings.texts, found[at].original.start)
+    if judged.occurrence.count > 1 or texts.count(each => each == texts[first]) > 1 {
+      judged.before == (texts.get(first - 1) else "")
+        and judged.after == (texts.get(first + 1) else "")
+    }
+  }
+
   twins = @keys.positions_of(key(subject.language, subject.original, subject.translation))
   at = try twins.get(subject.occurrence.number)
   if subject.is_same_spot(@subject(review, found[at], at)) { at } else { none }
