@@ -1,7 +1,7 @@
 # Notes
 
 ## Open questions
-None.
+- Should a recheck at a repeated sentence follow the heading before it? It goes by the copies' order while their number is unchanged. So when Selby and York become York and Leeds, both spots are open, but the recheck "Wrong in York" stands under Leeds.
 
 ## Rules that must always hold
 1. Every sentence belongs to exactly one aligned group.
@@ -17,6 +17,7 @@ None.
 11. The texts are never written, and nor is a file that's damaged or isn't a verdict file.
 12. What one `C` judges is saved whole or not at all, even if the program is killed.
 13. A verdict from `C` lasts and lapses just as one from `c` does.
+14. A repeated sentence's verdict never moves to a copy with other neighbors.
 
 ## Other rules
 - A language's notation is declared, and never guessed from the text.
@@ -49,7 +50,7 @@ None.
 - A judged spot keeps its notes, which are dimmed if it's fine. A run shows its verdict in each of its passages.
 - Languages are the same if their tags are, in either case, so de and de-CH have their own verdicts.
 - Spacing is any change of blanks that doesn't join or split words or digits. So "5 %" is "5%", but "a part" isn't "apart". Blanks beside Chinese or Japanese characters never count.
-- A verdict doesn't move to another copy of its first sentence in the original, even if that copy now has the translation that she judged.
+- While the original has as many copies of a verdict's first sentence, the verdict doesn't move to another of them, even one with the same neighbors. The start or the end of the text counts as a neighbor.
 - A "fine" that no longer applies is kept, and applies again if the text changes back. It survives a finding's going away.
 - A recheck is a finding of the spot that has its sentence, so a "fine" there doesn't apply. `c` and `e` replace all of the spot's rechecks, and `e` offers their remarks. `u` removes them, and leaves any verdict for a second `u`.
 - A recheck that has no sentence of the original is a spot by itself in passage 1, so that settling it doesn't judge the title. After `e` it stays there as an error, and is listed with its old sentences until she removes it.

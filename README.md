@@ -50,6 +50,8 @@ The first verdict creates the file, and each is saved before it's shown. If that
 ### The second round
 `r` rereads the texts, and stays at the same sentence of the original. If it can't, it says why and keeps the old texts. Whether they're reread or reopened, a verdict applies while its spot's sentences on both sides are unchanged, apart from spacing and wrapping. "Fine" also needs the spot to have no new or different finding. Among identical spots a verdict belongs to one, and applies only while their number is unchanged.
 
+If a spot's first sentence is repeated in the original, or was when it was judged, its verdict also needs the original's sentences just before and after that one to be unchanged. A sentence that's the only copy both times keeps its verdict wherever it stands, even under another heading.
+
 An error that no longer applies is a *recheck*: an open finding, marked `?`, with the remark and the old translation. It stands at its first sentence of the original, or else in passage 1, until `c`, `e` or `u` is pressed on it.
 
 ### The list
@@ -111,7 +113,8 @@ A *group* is some sentences and their translation, or one sentence with no partn
 These are about the verdicts that the program has in memory. That a save writes just those to the file, keeps another reader's, outlasts a kill and reads back the same is only tested.
 
 - A spot is fine only if it has no recheck, and she called each of its findings fine in the same language, with the same wording on both sides. Ignoring spacing, telling which spots and findings are the same, and that a verdict does apply when it should, are only tested.
-- Among identical spots, a "fine" only applies to the one in the same position, such as the second of three. That needn't be the one that she judged: when the texts change, a verdict can move to another copy of its sentence (bug 1 in REVIEWS.md).
+- Among identical spots, a "fine" only applies to the one in the same position, such as the second of three.
+- If a spot's first sentence is repeated in the original, or was when she judged it, a "fine" only applies between the two neighbors that were saved with it. Collecting the original's wordings, and saving the right neighbors, are only tested.
 - Every error in an opened language belongs to some spot, as its verdict or as a recheck. That it's the right spot isn't proved.
 - Judging a spot loses no verdicts but those that it replaces or removes. Which those are is only tested.
 - A verdict that she gives or removes takes effect only once its save has succeeded. Nothing but that save writes a file.

@@ -62,6 +62,9 @@ pub fn Subject.is_same_spot(self, other: Subject) -> Bool {
 
 // A repeated sentence may be put right in one place and get the same mistake in another.
 fn Landmark.is_other_copy(self, other: Landmark) -> Bool {
+  is_repeated = @occurrence.count > 1 or other.occurrence.count > 1
+  if is_repeated and (@before != other.before or @after != other.after) { return true }
+
   @text == other.text
     and @occurrence.count == other.occurrence.count
     and @occurrence.number != other.occurrence.number
