@@ -18,10 +18,14 @@ pub fn notes_by_passage(original: Document, translation: Document) -> List<List<
   })
 }
 
-// The notes on figures that differ, between an English text and its translation.
-pub fn figure_notes(original: Str, tag: Str, translation: Str) -> List<Text> {
+// The notes between an English text and its translation.
+pub fn all_notes(original: Str, tag: Str, translation: Str) -> List<Text> {
   notes_by_passage(document_in("en", original), document_in(tag, translation))
-    .flat_map(notes => notes.filter(note => note.starts_with("≠")))
+    .flat_map(notes => notes)
+}
+
+pub fn figure_notes(original: Str, tag: Str, translation: Str) -> List<Text> {
+  all_notes(original, tag, translation).filter(note => note.starts_with("≠"))
 }
 
 pub fn one_to_one(original: Size, translation: Size) -> Group {
