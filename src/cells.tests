@@ -1,5 +1,5 @@
 import ./columns
-import ./helpers { document_in, figure_notes, notes_by_passage, one_to_one }
+import ./helpers { Ruling, document_in, figure_notes, notes_by_passage, one_to_one }
 
 test "figures in each other's columns get one note, which names both columns" {
   (original, swapped, faithful) = each(
@@ -26,20 +26,6 @@ test "order doesn't count within a cell, in prose, or between rows of different 
     ("It rose by 10 in 2026.", "En 2026 : hausse de 10."),
   )
   expect figure_notes(original, "fr", french) == []
-}
-
-// The ways to write a row. Spaces can't show an empty cell, so it has a dash there.
-table Ruling  | start: Str | gap: Str | end: Str | blank: Str {
-  tabs        | ""         | "\t"     | ""       | ""
-  bars        | "| "       | " | "    | " |"     | ""
-  tight_bars  | "|"        | "|"      | "|"      | ""
-  padded_bars | "|\t"      | "\t|  "  | "\t\t|"  | ""
-  inner_bars  | ""         | " | "    | ""       | "–"
-  spaces      | "  "       | "   "    | " "      | "–"
-}
-
-fn Ruling.row(self, cells: [Text]) -> Text {
-  "{@start}{cells.map(cell => if cell == "" { Text(@blank) } else { cell }).join(@gap)}{@end}"
 }
 
 // The columns that the notes name, in order.

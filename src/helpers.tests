@@ -2,6 +2,7 @@ import ./alignment { Alignment, Group, Span }
 import ./board { Board }
 import ./cells
 import ./document { Document, Sentence }
+import ./figures { Reading }
 import ./language { Language }
 import ./review { Review }
 
@@ -26,6 +27,24 @@ pub fn all_notes(original: Str, tag: Str, translation: Str) -> List<Text> {
 
 pub fn figure_notes(original: Str, tag: Str, translation: Str) -> List<Text> {
   all_notes(original, tag, translation).filter(note => note.starts_with("≠"))
+}
+
+pub fn readings(text: Str, tag: Str = "en") -> List<Reading> {
+  document_in(tag, text).sentences.flat_map(each => each.figures.map(figure => figure.reading))
+}
+
+// The ways to write a row. Spaces can't show an empty cell, so it has a dash there.
+pub table Ruling | start: Str | gap: Str | end: Str | blank: Str {
+  tabs           | ""         | "\t"     | ""       | ""
+  bars           | "| "       | " | "    | " |"     | ""
+  tight_bars     | "|"        | "|"      | "|"      | ""
+  padded_bars    | "|\t"      | "\t|  "  | "\t\t|"  | ""
+  inner_bars     | ""         | " | "    | ""       | "–"
+  spaces         | "  "       | "   "    | " "      | "–"
+}
+
+pub fn Ruling.row(self, cells: [Text]) -> Text {
+  "{@start}{cells.map(cell => if cell == "" { Text(@blank) } else { cell }).join(@gap)}{@end}"
 }
 
 pub fn one_to_one(original: Size, translation: Size) -> Group {
