@@ -17,8 +17,8 @@ const other_signs = "% ％ ＄ ￥ 円 元 zł kr kr. руб руб."
 // These only begin like a word for a scale. 千米 is a kilometre.
 const not_scales = "千米 千克 千瓦 千卡 千焦 千伏 千赫 千帕 千分 百分 百帕 Bio-"
 
-// Returns the scale of a figure that stands between these two texts, and what's left of `after`.
-// Words add up, as in "mil millones".
+// Returns the scale of a figure that stands between these two texts, and what's left of `after`
+// past that and its full stop, as in "Mio.". Words add up, as in "mil millones".
 pub fn scale_between(before: Str, after: Str, language: language.Language) -> (Int, Str) {
   var scale = 0, rest = after
   loop {
@@ -26,15 +26,18 @@ pub fn scale_between(before: Str, after: Str, language: language.Language) -> (I
 
     // One letter is only a scale in a sum of money, as in $5m or 5 M€. Elsewhere it's a unit.
     if scale == 0 and ["k", "m", "b"].find(word) is some(at) {
-      is_money = before_currency(before) is not none or starts_with_currency(after_gap(later))
-      return if is_money { (3 * (at + 1), later) } else { (0, rest) }
+      is_money = split_currency(before) is not none or leading_currency(later) is not none
+      if is_money { (scale, rest) = (3 * (at + 1), later) }
+      break
     }
 
-    if not_scales.words().any(other => after_gap(rest).starts_with(other)) { return (scale, rest) }
+    if not_scales.words().any(other => after_gap(rest).starts_with(other)) { break }
 
-    scale += language.scale_of(word) else return (scale, rest)
+    scale += language.scale_of(word) else break
     rest = later
   }
+
+  (scale, if scale == 0 { rest } else { rest.trim_prefix(".") })
 }
 
 // Returns the word that follows at most one space or hyphen, in lower case, and the text after it.
@@ -57,15 +60,32 @@ fn after_gap(text: Str) -> Str {
 }
 
 // Returns where the minus sign is, if `before` ends with one, as in -5 or -US$5. The dash in 10-15,
-// COVID-19 or +/-5 isn't one.
-pub fn minus_sign(before: Str) -> Size? {
-  (rest, dash) = try split_last(before_currency(before) else before)
+// COVID-19 or +/-5 isn't one. `after` follows the figure and its scale, and `previous_end` is where
+// the figure before it ends, with its own.
+pub fn minus_sign(before: Str, after: Str, previous_end: Size?) -> Size? {
+  (rest, dash) = try split_last(split_currency(before)?.0 else before)
   if not dashes.chars.has(dash) { return none }
   if rest.ends_with("+") or rest.ends_with("+/") { return none }
+
+  // $-5 and "in 2024 €-5" are negative, but 5 €-10 € is a range.
+  joined = unquoted(rest)
+  if not ends_with_blank(joined) and split_currency(joined) is some((earlier, currency)) {
+    is_range = ends_with_figure(earlier, previous_end) and starts_with_same(currency, after)
+    return if is_range { none } else { rest.size }
+  }
 
   // A typeset minus sign never joins a word to a number, so it counts in x−5.
   is_typeset = dash == '−' and split_last(rest) is some((_, c)) and unicode.is_letter(c)
   if is_typeset or is_opening(rest) { rest.size } else { none }
+}
+
+fn ends_with_figure(text: Str, figure_end: Size?) -> Bool {
+  figure_end is some(end) and unicode.split_suffix_where(text, c => c.is_space()).0.size <= end
+}
+
+// Either may have letters that the other lacks, as US$ and M€ do.
+fn starts_with_same(currency: Str, text: Str) -> Bool {
+  leading_currency(text) is some(other) and (other.ends_with(currency) or currency.ends_with(other))
 }
 
 // Whether the texts around a figure are just brackets, with at most a currency or percent sign.
@@ -79,8 +99,7 @@ pub fn are_brackets(before: Str, after: Str, language: language.Language) -> Boo
   outer_left = (opening.strip_suffix("(") else opening.strip_suffix("（")) else return false
   outer_right = (closing.strip_prefix(")") else closing.strip_prefix("）")) else return false
 
-  (scale, rest) = scale_between(before, inner_right, language)
-  unit = if scale == 0 { rest } else { rest.trim_prefix(".") }
+  (_, unit) = scale_between(before, inner_right, language)
   signs = [outer_left, inner_left, unit, outer_right]
     .map(text => unicode.trim_where(text, c => c.is_space() or c == '*'))
     .filter(text => text != "")
@@ -94,35 +113,38 @@ pub fn are_brackets(before: Str, after: Str, language: language.Language) -> Boo
 
 // Whether a number could begin after `before`, and not just carry on a word or a range.
 pub fn is_opening(before: Str) -> Bool {
-  // A mark that opens a quotation in one language closes it in another, so what's before it
-  // decides.
-  (unquoted, _) = unicode.split_suffix_where(before, c => quotation_marks.chars.has(c))
-  (_, last) = split_last(unquoted) else return true
+  text = unquoted(before)
+  (_, last) = split_last(text) else return true
   if last.is_space() { return true }
-
-  // $-5 is negative, but 5 €-10 € is a range.
-  if before_currency(unquoted) is some(earlier) {
+  if split_currency(text) is some((earlier, _)) {
     return not ends_with_digit(unicode.trim(earlier))
   }
 
   // Wide characters belong to scripts that don't put spaces between words, but 3年-5年 is a range.
-  (before_unit, _) = unicode.split_suffix_where(unquoted, c => wide_units.chars.has(c))
+  (before_unit, _) = unicode.split_suffix_where(text, c => wide_units.chars.has(c))
   opening_marks.chars.has(last)
     or (unicode.char_width(last) == 2 and not ends_with_digit(before_unit))
 }
 
-// Returns the text before the currency, if `text` ends with one such as "€", "US$" or "EUR ".
-fn before_currency(text: Str) -> Str? {
+// A mark that opens a quotation in one language closes it in another, so what's before it decides.
+fn unquoted(text: Str) -> Str {
+  unicode.split_suffix_where(text, c => quotation_marks.chars.has(c)).0
+}
+
+// If `text` ends with a currency such as "€", "US$" or "EUR ", returns what's before it, and the
+// currency.
+fn split_currency(text: Str) -> (Str, Str)? {
   (unspaced, gap) = try split_last(text)
   (rest, word) = unicode.split_suffix_where(
     if notation.plain_mark(gap) == ' ' { unspaced } else { text },
     spells_currency,
   )
-  if is_currency(word) { rest } else { none }
+  if is_currency(word) { (rest, word) } else { none }
 }
 
-fn starts_with_currency(text: Str) -> Bool {
-  is_currency(unicode.split_prefix_where(text, spells_currency).0)
+fn leading_currency(text: Str) -> Str? {
+  (word, _) = unicode.split_prefix_where(after_gap(text), spells_currency)
+  if is_currency(word) { word } else { none }
 }
 
 fn is_currency(word: Str) -> Bool {
@@ -132,6 +154,7 @@ fn is_currency(word: Str) -> Bool {
 fn spells_currency(c: Char) -> Bool { c is 'A'..='Z' or is_currency_sign(c) }
 fn is_currency_sign(c: Char) -> Bool { c is '$' | '£' | '¥' | '\u{20a0}'..='\u{20cf}' }
 
+fn ends_with_blank(text: Str) -> Bool { split_last(text) is some((_, c)) and c.is_space() }
 fn ends_with_digit(text: Str) -> Bool { split_last(text) is some((_, c)) and unicode.is_digit(c) }
 
 fn split_last(text: Str) -> (Str, Char)? {

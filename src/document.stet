@@ -24,9 +24,10 @@ pub fn Document.new(name: Str, language: Language, text: Str) -> Document {
     cells: List<Span> = if has_cells(paragraph) { rows.cells(paragraph, spaced) } else { [] }
     for index, span in split_sentences(spaced, language) {
       sentence = spaced[span.start..span.end]
-      var found = figures.find(sentence, language)
-      if not cells.is_empty() {
-        found = found.map(figure => rows.placed(figure, span.start, spaced, cells, language))
+      found = if cells.is_empty() {
+        figures.find(sentence, language)
+      } else {
+        rows.figures_in(span, spaced, cells, language)
       }
 
       sentences.push(Sentence {
@@ -152,7 +153,10 @@ fn ends_with_column_of_figures(line: Str, gap: Str) -> Bool {
   columns = line.split_text(gap)
   last =
     columns.find_last_where(column => column.trim() is not "" | "-" | "–" | "—") else return false
-  follows_stop = gap == "  " and last > 0 and columns[last - 1].ends_with(".")
+  follows_stop = gap == "  "
+    and last > 0
+    and columns[last - 1].ends_with(".")
+    and not columns[last].starts_with(" ")
   columns.size > 1
     and columns[last].chars.any(unicode.is_digit)
     and columns[last].char_list().count(unicode.is_letter) <= 3

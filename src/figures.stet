@@ -78,7 +78,7 @@ type Numeral { runs: List<List<Digit>> = [], marks: List<Char> = [], exponent: I
 
 pub fn find(text: Str, language: Language) -> List<Figure> {
   notation = language.notation
-  var figures = List<Figure>(), done: Size = 0
+  var figures = List<Figure>(), done: Size = 0, previous_end: Size? = none
   for (at, c) in unicode.char_indices(text) {
     if at < done { continue }
     if not (unicode.is_digit(c)
@@ -90,8 +90,9 @@ pub fn find(text: Str, language: Language) -> List<Figure> {
     var rest = text[at..]
     numeral = take_numeral(edit rest, notation)
     done = text.size - rest.size
-    minus = context.minus_sign(text[..at])
-    (scale, _) = context.scale_between(text[..at], rest, language)
+    (scale, after) = context.scale_between(text[..at], rest, language)
+    minus = context.minus_sign(text[..at], after, previous_end)
+    previous_end = text.size - after.size
     figure = Figure {
       start: minus else at,
       end: done,
@@ -135,7 +136,7 @@ fn joined_by_myriads(high: Figure, low: Figure, text: Str) -> Figure? {
 fn is_bare_fraction(text: Str, at: Size, c: Char, notation: Notation) -> Bool {
   c == notation.decimal_mark
     and not leading_digits(text[at + c.utf8_size()..]).is_empty()
-    and (context.is_opening(text[..at]) or context.minus_sign(text[..at]) is not none)
+    and (context.is_opening(text[..at]) or context.minus_sign(text[..at], "", none) is not none)
 }
 
 fn leading_digits(text: Str) -> Str { unicode.split_prefix_where(text, unicode.is_digit).0 }

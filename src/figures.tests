@@ -125,7 +125,11 @@ test "a dash is a minus sign wherever it isn't joined to a word or a number" (pi
 
 test "a dash that's joined to a number, even by its unit, makes a range" {
   unit = each("", ".", "%", " %", "°", "'", "\"", "€", " €", "％", "-")
-  expect read("3{unit}{each("-", "–", "−", "－")}{each("", "$", "EUR ")}5", english) == "3 5"
+  text = "3{unit}{each("-", "–", "−", "－")}{each("", "$", "EUR ")}5"
+  expect read("{text}{unit}", english) == "3 5"
+
+  // A currency has to follow both numbers.
+  expect read(text, english) == if unit.ends_with("€") { "3 -5" } else { "3 5" }
 }
 
 test "a dash that's joined to a word or a plus sign is no minus sign" {

@@ -1,4 +1,4 @@
-// Parts a table's row into cells, and says which cell each figure is in.
+// Parts a table's row into cells, and reads the figures of each.
 import unicode
 import ./alignment { Span }
 import ./context
@@ -35,20 +35,29 @@ pub fn cells(row: Str, text: Str) -> List<Span> {
   found
 }
 
-// Gives a figure its cell, and the sign that brackets have there. Its sentence starts at `offset`
-// in `text`.
-pub fn placed(
-  figure: Figure,
-  offset: Size,
-  text: Str,
-  cells: [Span],
-  language: Language,
-) -> Figure {
-  (start, end) = (offset + figure.start, offset + figure.end)
-  cell = cells.partition_point(each => each.end <= start)
+// The figures of one sentence of the row in `text`. Each cell is read by itself, so that no other
+// can give a figure a sign or a word such as "million".
+pub fn figures_in(sentence: Span, text: Str, cells: [Span], language: Language) -> List<Figure> {
+  var found = List<Figure>()
+  for cell in cells.partition_point(each => each.end <= sentence.start)..cells.size {
+    whole = cells[cell]
+    if whole.start >= sentence.end { break }
 
-  // In the first cell, (1) is the row's number.
-  is_loss = cell > 0
-    and context.are_brackets(text[cells[cell].start..start], text[end..cells[cell].end], language)
-  Figure { ..if is_loss { figure.as_loss() } else { figure }, cell }
+    part = whole.within(sentence)
+    for figure in figures.find(text[part.start..part.end], language) {
+      (start, end) = (part.start + figure.start, part.start + figure.end)
+
+      // In the first cell, (1) is the row's number.
+      is_loss =
+        cell > 0 and context.are_brackets(text[whole.start..start], text[end..whole.end], language)
+      found.push(Figure {
+        ..if is_loss { figure.as_loss() } else { figure },
+        start: start - sentence.start,
+        end: end - sentence.start,
+        cell,
+      })
+    }
+  }
+
+  found
 }

@@ -9,6 +9,10 @@ test "a minus after a currency counts, though the cell before ends in a figure" 
   expect all_notes(original, "de", "Netto{gap}120 ${gap}-45 $") == []
 }
 
+test "a cell's full stop doesn't make prose of a row, if three spaces follow it" {
+  expect all_notes("Net   (40)   5 million   7", "de", "Netto   (40)   5 Mio.   7") == []
+}
+
 // All that can bear on a figure's value from either side.
 const pieces =
   "5;1.5;.5;300;½;10³;$;€;USD;kr;-;−;$-45;€-7 €;− 8;(;);(9);*;+;×;m;Million;万;多;Net;Yes."
