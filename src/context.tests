@@ -23,3 +23,21 @@ test "only the same currency after both numbers makes a range of them" (
     expect readings("{start}{end}", "de") == readings("{low} und -{high}{scale}{end}", "de")
   }
 }
+
+test "a million differs from a billion, after a bracket or emphasis too" {
+  expect all_notes("Net income was $(1.2) million.", "de", "Das Ergebnis war (1,2) Mrd. $.")
+    == ["≠ has 1.200.000.000 where the original has 1.200.000"]
+  expect all_notes("It cost **5** million euros.", "de", "Es kostete **5** Milliarden Euro.")
+    == ["≠ has 5.000.000.000 where the original has 5.000.000"]
+}
+
+test "faithful millions get no finding, and none comes from the next cell" {
+  (original, tag, translation) = each(
+    ("| Net | £(1.2)m |", "de", "| Netto | -1,2 Mio. £ |"),
+    ("It has 5+ million users.", "de", "Es hat über 5 Millionen Nutzer."),
+    ("It has 5+ million users.", "de", "Es hat über 5  Millionen Nutzer."),
+    ("More than 300,000 people came.", "zh", "来了30多万人。"),
+    ("Staff\t5\tMillion Homes Fund\t300", "de", "Personal\t5\tFonds für Wohnungen\t300"),
+  )
+  expect all_notes(original, tag, translation) == []
+}
