@@ -41,3 +41,29 @@ test "faithful millions get no finding, and none comes from the next cell" {
   )
   expect all_notes(original, tag, translation) == []
 }
+
+test "no run of blanks, brackets, emphasis or signs for more parts a figure from its scale" (
+  amount: u16,
+  picks: List<u8>,
+) {
+  (tag, start, word, zeros) = each(
+    ("en", "", "million", 6),
+    ("en", "£(", "m", 6),
+    ("en", "$ **", "k", 3),
+    ("de", "(", "Mrd. $", 9),
+    ("fr", "_", "M€", 6),
+    ("fr", "", "M**  €", 6),
+    ("es", "", "mil**  millones", 9),
+    ("zh", "", "万", 4),
+  )
+  marks = " \u{a0}\u{202f}\u{3000})）*_+＋多".char_list()
+  gap = picks.map(pick => "{marks[pick % marks.size]}").join("")
+  expect readings("Xy {start}{amount}{gap}{word} in all.", tag)
+    == readings("{amount}{"0".repeat(zeros)}")
+}
+
+test "other marks do part them, and a lone letter still needs a currency" {
+  text = each("5, million", "5 (million", "5 - million", "5] million", "(5) m", "5  m", "5多千米")
+  expect readings("Xy {text} in all.") == readings("5")
+  expect readings("The cable costs 20 € (5 m), or (7 m) €30.") == readings("20, 5, 7, 30")
+}

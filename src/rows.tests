@@ -1,5 +1,5 @@
 import ./figures { Reading }
-import ./helpers { Ruling, all_notes, document_in }
+import ./helpers { Ruling, all_notes, document_in, readings }
 
 test "a minus after a currency counts, though the cell before ends in a figure" {
   gap = each("\t", "   ")
@@ -55,4 +55,22 @@ test "no cell of one piece bears on the cell beside it" {
         == (cells, in_left, in_right)
     }
   }
+}
+
+test "a loss may have its scale inside or outside its brackets" (ruling: Ruling, amount: u16) {
+  form = each(
+    "(£Nm)",
+    "£(N)m",
+    "(£N)m",
+    "$ (N) million",
+    "(N) million €",
+    "(N) M€",
+    "(N) Mio. £",
+    "**£(N)m**",
+    "(**N**) million",
+    "(N)百万円",
+  )
+  cell = form.replace("N", "{amount}.5")
+  expect readings_at(0, [cell], ruling) == readings("-{amount}500000")
+  expect readings_at(0, ["{cell} net"], ruling) == readings("{amount}500000")
 }
