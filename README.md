@@ -81,18 +81,22 @@ For another language, a region such as de-CH, or a house style, give `--numbers`
 
 1e-5, 1.5E+3 and 2 × 10⁶ are each one number, with an exponent of up to three digits. An e-form that runs straight into a letter, like the French "12e-13e siècle", is read as separate figures.
 
+A word such as "million" is part of the figure before it. It counts after any number of blanks, a closing round bracket, Markdown's emphasis, a plus sign or the Chinese 多, but never from the next cell.
+
 A dash after a figure and a currency makes a range if the next number is followed by that currency too, as in "5 €-10 €". Otherwise it's a minus, as in "in 2024 €-5 million".
 
 ## Tables
 When a row is matched with a row of as many cells, their figures are compared cell by cell, and the note names each column that differs. Tabs or `|` part the cells, or else two or more spaces. An empty cell counts. Each cell is read by itself, so no other changes its figures.
 
-A number in brackets that fills a cell, such as (1,200), $(1,200), (5%) or (1.2 million), is negative, unless that cell is the row's first. It may have asterisks around or after it, as in `**(1,200)**`. Other brackets give no sign.
+A number in brackets that fills a cell, such as (1,200), $(1,200), (5%), (1.2 million) or £(1.2)m, is negative, unless that cell is the row's first. It may have asterisks around or after it, as in `**(1,200)**`. Other brackets give no sign.
 
 A line is a row if it starts with `|`, or has tabs and isn't just indented or numbered prose. With only spaces or inner bars, its last column that isn't a dash has to be a figure with a unit of at most three letters. A full stop and just two spaces before that figure make it prose.
 
 ## Limits
 - The notation is never guessed, so a file that's declared wrongly gives false alarms.
 - A number in words isn't a figure, so "twelve" against "12" is reported. The 5 of "from 5 to 7 million" is 5.
+- The English "2 millions" is read as 2, and the German "3.5" agrees with "3 to 5".
+- A word such as "million" counts after an item's number too, so "(1) Million Homes Fund" has 1,000,000.
 - A range whose currency isn't repeated after its second number, such as "5 €-10 euros", is read as 5 and -10.
 - Outside a table's columns, order doesn't count, even in a date. So figures that change places within a sentence or a cell aren't noticed, and 2026-05-01 agrees with 5.1.2026.
 - An omitted sentence of a word or two, with no figure, is taken for a join about half the time. That nearly always shows as a weak match.

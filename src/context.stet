@@ -26,7 +26,7 @@ pub fn scale_between(before: Str, after: Str, language: language.Language) -> (I
 
     // One letter is only a scale in a sum of money, as in $5m or 5 M€. Elsewhere it's a unit.
     if scale == 0 and ["k", "m", "b"].find(word) is some(at) {
-      is_money = split_currency(before) is not none or leading_currency(later) is not none
+      is_money = follows_currency(before, rest) or leading_currency(later) is not none
       if is_money { (scale, rest) = (3 * (at + 1), later) }
       break
     }
@@ -40,7 +40,17 @@ pub fn scale_between(before: Str, after: Str, language: language.Language) -> (I
   (scale, if scale == 0 { rest } else { rest.trim_prefix(".") })
 }
 
-// Returns the word that follows at most one space or hyphen, in lower case, and the text after it.
+// Whether a figure belongs to a currency before it, as in $**5**m, £(5m) and EUR (5)m, but not in
+// "20 € (5 m)".
+fn follows_currency(before: Str, after: Str) -> Bool {
+  (outside, marks) = unicode.split_suffix_where(before, c => is_emphasis(c) or opens_bracket(c))
+  is_aside = marks.chars.any(opens_bracket)
+    and ends_with_blank(outside)
+    and not unicode.split_prefix_where(after, is_gap).0.chars.any(closes_bracket)
+  not is_aside and split_currency(outside) is not none
+}
+
+// Returns the word that follows a gap, in lower case, and the text after it.
 // A Chinese or Japanese character is a word by itself.
 fn next_word(text: Str) -> (Text, Str) {
   rest = after_gap(text)
@@ -54,10 +64,19 @@ fn next_word(text: Str) -> (Text, Str) {
   (unicode.lower(word), rest[word.size..])
 }
 
+// A hyphen may be part of the gap, as in "5-million", but after a blank it's a dash.
 fn after_gap(text: Str) -> Str {
-  gap = text.chars.first() else return text
-  if notation.plain_mark(gap) is ' ' | '-' { text[gap.utf8_size()..] } else { text }
+  (_, rest) = unicode.split_prefix_where(text, c => is_gap(c) and not c.is_space())
+  unicode.split_prefix_where(rest.trim_prefix("-"), is_gap).1
 }
+
+// What may stand between a figure and its scale. 30多万 is over 300,000.
+fn is_gap(c: Char) -> Bool { is_padding(c) or closes_bracket(c) or c is '+' | '＋' | '多' }
+
+fn is_padding(c: Char) -> Bool { c.is_space() or is_emphasis(c) }
+fn is_emphasis(c: Char) -> Bool { c is '*' | '_' }
+fn opens_bracket(c: Char) -> Bool { c is '(' | '（' }
+fn closes_bracket(c: Char) -> Bool { c is ')' | '）' }
 
 // Returns where the minus sign is, if `before` ends with one, as in -5 or -US$5. The dash in 10-15,
 // COVID-19 or +/-5 isn't one. `after` follows the figure and its scale, and `previous_end` is where
@@ -88,19 +107,26 @@ fn starts_with_same(currency: Str, text: Str) -> Bool {
   leading_currency(text) is some(other) and (other.ends_with(currency) or currency.ends_with(other))
 }
 
-// Whether the texts around a figure are just brackets, with at most a currency or percent sign.
-// Asterisks may stand around it for emphasis, or after it for a footnote.
+// Whether the texts around a figure are just brackets, with at most a scale and a currency or
+// percent sign. Asterisks may stand around it for emphasis, or after it for a footnote.
 pub fn are_brackets(before: Str, after: Str, language: language.Language) -> Bool {
   // These stop at any other figure, so that a cell with many isn't read through for each.
   (opening, inner_left) =
-    unicode.split_suffix_where(before, c => c is not '(' | '（' and not unicode.is_digit(c))
+    unicode.split_suffix_where(before, c => not opens_bracket(c) and not unicode.is_digit(c))
   (inner_right, closing) =
-    unicode.split_prefix_where(after, c => c is not ')' | '）' and not unicode.is_digit(c))
+    unicode.split_prefix_where(after, c => not closes_bracket(c) and not unicode.is_digit(c))
   outer_left = (opening.strip_suffix("(") else opening.strip_suffix("（")) else return false
   outer_right = (closing.strip_prefix(")") else closing.strip_prefix("）")) else return false
 
-  (_, unit) = scale_between(before, inner_right, language)
-  signs = [outer_left, inner_left, unit, outer_right]
+  // The scale may end inside the brackets or after them.
+  (_, rest) = scale_between(before, after, language)
+  (unit, end) = if rest.size >= closing.size {
+    (rest[..rest.size - closing.size], outer_right)
+  } else {
+    ("", rest)
+  }
+
+  signs = [outer_left, inner_left, unit, end]
     .map(text => unicode.trim_where(text, c => c.is_space() or c == '*'))
     .filter(text => text != "")
   signs.size <= 1
@@ -143,7 +169,8 @@ fn split_currency(text: Str) -> (Str, Str)? {
 }
 
 fn leading_currency(text: Str) -> Str? {
-  (word, _) = unicode.split_prefix_where(after_gap(text), spells_currency)
+  (_, rest) = unicode.split_prefix_where(text, is_padding)
+  (word, _) = unicode.split_prefix_where(rest, spells_currency)
   if is_currency(word) { word } else { none }
 }
 
