@@ -67,3 +67,30 @@ test "other marks do part them, and a lone letter still needs a currency" {
   expect readings("Xy {text} in all.") == readings("5")
   expect readings("The cable costs 20 € (5 m), or (7 m) €30.") == readings("20, 5, 7, 30")
 }
+
+test "a minus counts in a power, and before a wide currency sign" {
+  expect all_notes("The limit is 2 x 10^-5 grams.", "de", "Die Grenze ist 2 x 10^5 Gramm.")
+    == ["≠ has 5 where the original has -5"]
+  expect all_notes("The balance was -¥500.", "ja", "残高は-￥500でした。") == []
+}
+
+test "HKD and CZK have their minus, their m and their brackets" {
+  expect all_notes("The balance was -HKD 500.", "de", "Der Saldo betrug 500 HKD.")
+    == ["≠ has 500 where the original has -500"]
+  expect all_notes("It cost HKD 5m in all.", "de", "Es kostete insgesamt 5 HKD.")
+    == ["≠ has 5 where the original has 5.000.000"]
+  expect all_notes("| Net | (CZK 1,200) |", "de", "| Netto | 1.200 CZK |")
+    == ["≠ column 2 has 1.200 where the original has -1.200"]
+}
+
+test "a typeset minus counts with a blank after it" {
+  french = "Le résultat était de −{each(" ", "\u{a0}", "\u{202f}")}5,2 points."
+  expect all_notes("The result was 5.2 points.", "fr", french)
+    == ["≠ has -5,2 where the original has 5,2"]
+  expect all_notes("The result was -5.2 points.", "fr", french) == []
+}
+
+test "a difference or a range with blanks has no minus" {
+  expect all_notes("The gap is 10 minus 5 points.", "fr", "L'écart est de 10 − 5 points.") == []
+  expect all_notes("Some 20 to 30 people came.", "de", "Es kamen etwa 20 – 30 Leute.") == []
+}
