@@ -113,7 +113,7 @@ pub fn are_brackets(before: Str, after: Str, language: language.Language) -> Boo
   // These stop at any other figure, so that a cell with many isn't read through for each.
   (opening, inner_left) =
     unicode.split_suffix_where(before, c => not opens_bracket(c) and not unicode.is_digit(c))
-  (inner_right, closing) =
+  (_, closing) =
     unicode.split_prefix_where(after, c => not closes_bracket(c) and not unicode.is_digit(c))
   outer_left = (opening.strip_suffix("(") else opening.strip_suffix("（")) else return false
   outer_right = (closing.strip_prefix(")") else closing.strip_prefix("）")) else return false

@@ -94,3 +94,71 @@ test "a difference or a range with blanks has no minus" {
   expect all_notes("The gap is 10 minus 5 points.", "fr", "L'écart est de 10 − 5 points.") == []
   expect all_notes("Some 20 to 30 people came.", "de", "Es kamen etwa 20 – 30 Leute.") == []
 }
+
+test "every currency sign and widely used code behaves as USD does" {
+  codes = "USD EUR HKD CZK HUF RON TRY UAH ILS AED SAR ZAR KRW SGD TWD THB IDR MYR PHP NZD ARS CLP"
+  for currency in "$ £ ¥ € ₹ ฿ ＄ ￡ ￥ ￦ ￠ HK$ HK＄ kr zł руб {codes}".words() {
+    for (form, values) in [
+      ("It was -C 500 or -C7.", "-500, -7"),
+      ("It was C-500.", "-500"),
+      ("It was − C 500.", "-500"),
+      ("It cost C 5m or 7 k C.", "5000000, 7000"),
+      ("It cost 5 C-10 C.", "5, 10"),
+      ("| Net | (C 1,200) | C(7)m | (5) C |", "-1200, -7000000, -5"),
+    ] {
+      text = form.replace("C", currency)
+      expect (text, readings(text)) == (text, readings(values))
+    }
+  }
+}
+
+test "a word that only looks like a currency isn't one" {
+  expect readings("At COP-28, Sankr-5 ran 7 m krona and 9 m złota.") == readings("28, 5, 7, 9")
+}
+
+const invisible_marks =
+  "\u{200e}\u{200f}\u{61c}\u{202a}\u{202b}\u{202c}\u{202d}\u{202e}\u{2066}\u{2067}\u{2068}\u{2069}"
+
+test "a minus is kept after any mark that can open a number, with any currency" (
+  amount: u16,
+  pick: u8,
+) {
+  sign = ["-", "–", "−", "− ", "−\u{a0}", "−\u{202f}  "][pick % 6]
+  sum = "{["", "$", "HKD ", "kr\u{a0}", "￥"][pick / 6 % 5]}{amount}.5"
+  starts: List<Text> = ["Xy ", "Xy (", "Xy^", "Xy^(", "Xy `", "Xy **", "Xy. ", "Xy = ", "残高は"]
+  for start in starts + invisible_marks.char_list().flat_map(c => ["Xy {c}", "Xy{c}"]) {
+    text = "{start}{sign}{sum} in all."
+    expect (text, readings(text)) == (text, readings("-{amount}.5"))
+  }
+}
+
+test "a backtick or a direction mark doesn't turn a range into a minus" {
+  for c in "`{invisible_marks}".chars { expect readings("Xy {c}10{c}-15.") == readings("10, 15") }
+}
+
+test "with a blank after it, only a typeset minus is a sign, and not as a bullet or after a figure" {
+  (form, values) = each(
+    ("D5 pumps", "5"),
+    ("  D5 pumps", "5"),
+    ("> D5 pumps", "5"),
+    ("D5 pumps\t7\t8", "5, 7, 8"),
+    ("It is 10 D5, 10D5, ½ D5 or 10³ D5.", "10, 5, 10, 5, 0.5, 5, 1000, 5"),
+    ("It is 10 million D5 million, or 10 € D5 €.", "10000000, 5000000, 10, 5"),
+    ("Net\tD\t5", "5"),
+    ("It was 10. D5 came next.", "10, S5"),
+    ("Net\t10\tD5", "10, S5"),
+    ("\tD5\t7", "S5, 7"),
+    ("| D5 | 7 |", "S5, 7"),
+  )
+  for dash in dashes.chars {
+    text = form.replace("D", "{dash} ")
+    expect (text, readings(text))
+      == (text, readings(values.replace("S", if dash == '−' { "-" } else { "" })))
+  }
+}
+
+test "a list whose bullets are typeset minus signs has no negative figures" {
+  item = "− 5 pumps for the dyke along the river at Selby{each("", ",", ";")}\n"
+  expect readings("The town council asks for all of the following:\n{item}{item}")
+    == readings("5, 5")
+}
