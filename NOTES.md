@@ -40,8 +40,9 @@
 - A number in words isn't a figure, and the 5 of "from 5 to 7 million" is 5.
 - The figures of a sentence with no partner aren't reported separately.
 - Where a space groups thousands, "12 300" is always one number. A no-break or thin space groups them in every notation.
-- A dash right before a number or its currency is a minus sign, unless it's joined to a word, a number or a plus sign before it. A typeset − counts after a word too.
-- In a range such as "5 €-10 €", either figure may have a word such as "million", and US$ is the same currency as $. With a blank before it, as in "5 € -10 €", the dash is a minus.
+- A dash right before a number or its currency is a minus sign, unless it's joined to a word, a number or a plus sign before it. A typeset − counts after a word too, and so does a dash after a direction mark. Neither a backtick nor a direction mark parts a dash from a number before it.
+- A typeset − between blanks is no sign in "10 million − 5" or "10 € − 5 €". At the start of a line it's a bullet if it follows a stop or another such item, as a long dash is.
+- In a range such as "5 €-10 €", either figure may have a word such as "million", and US$ is the same currency as $. With a blank only before it, as in "5 € -10 €", the dash is a minus.
 - A loss has round brackets, and its currency or percent sign may be inside or outside them. One that has a minus sign too is still negative. Digits that another notation would read as a number take the sign as well, but a date doesn't. Asterisks around or after the number or its brackets are ignored, but not one that only comes before.
 - Digits that aren't a number in their notation, such as 3.2 or 31.12.2026 in German, agree with the same spelling, with other such digits that have the same parts in the same order (1.5.2026 and 01.05.2026), or with their parts as separate numbers. Each uses up one copy, or one number for each part. Two that could be fractions also need the same value, so 1.05 differs from 1.5, even as dates with no year.
 - A word such as "million" after a figure is part of its value if both languages are built in, so "1.2 billion" agrees with "1.200 millones" and not with "1,2 Billionen". After digits that aren't a number, it goes with the last part. The letters k, m and b only count beside a currency, so not in "20 € (5 m)", and 1万2000 is one number.

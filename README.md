@@ -83,7 +83,12 @@ For another language, a region such as de-CH, or a house style, give `--numbers`
 
 A word such as "million" is part of the figure before it. It counts after any number of blanks, a closing round bracket, Markdown's emphasis, a plus sign or the Chinese 多, but never from the next cell.
 
-A dash after a figure and a currency makes a range if the next number is followed by that currency too, as in "5 €-10 €". Otherwise it's a minus, as in "in 2024 €-5 million".
+A minus counts before any currency, and after `^`, a backtick or an invisible direction mark. The typeset − also counts with blanks after it in the same cell, unless it starts a paragraph or directly follows a figure there, as in "10 − 5". Any other dash with a blank after it is no sign. A dash after a figure and a currency makes a range if the next number is followed by that currency too, as in "5 €-10 €". Otherwise it's a minus, as in "in 2024 €-5 million".
+
+The currencies are all of Unicode's currency signs, wide ones included, kr, zł, руб and these codes:
+
+    AED ARS AUD BGN BRL CAD CHF CLP CNY CZK DKK EGP EUR GBP HKD HUF IDR ILS INR ISK JPY KES KRW KWD
+    MXN MYR NGN NOK NZD PEN PHP PKR PLN QAR RMB RON RUB SAR SEK SGD THB TRY TWD UAH USD VND ZAR
 
 ## Tables
 When a row is matched with a row of as many cells, their figures are compared cell by cell, and the note names each column that differs. Tabs or `|` part the cells, or else two or more spaces. An empty cell counts. Each cell is read by itself, so no other changes its figures.
@@ -97,6 +102,8 @@ A line is a row if it starts with `|`, or has tabs and isn't just indented or nu
 - A number in words isn't a figure, so "twelve" against "12" is reported. The 5 of "from 5 to 7 million" is 5.
 - The English "2 millions" is read as 2, and the German "3.5" agrees with "3 to 5".
 - A word such as "million" counts after an item's number too, so "(1) Million Homes Fund" has 1,000,000.
+- A code that isn't listed is taken for a word, so its minus, "m" and brackets don't count. COP is left out because of "COP-28".
+- After a unit or a word, a typeset − is a sign, so "10 % − 5 %" has -5. "10^-5" is two figures, 10 and -5, and differs from 10⁻⁵.
 - A range whose currency isn't repeated after its second number, such as "5 €-10 euros", is read as 5 and -10.
 - Outside a table's columns, order doesn't count, even in a date. So figures that change places within a sentence or a cell aren't noticed, and 2026-05-01 agrees with 5.1.2026.
 - An omitted sentence of a word or two, with no figure, is taken for a join about half the time. That nearly always shows as a weak match.

@@ -6,13 +6,20 @@ import ./notation
 
 pub const dashes = "−-‐‑–－"
 
-const quotation_marks = `"'“”„‘’‚«»‹›*_`
-const opening_marks = `([{=<>≤≥:;,/~≈|±+–—…`
+const quotation_marks = "\"'“”„‘’‚«»‹›*_`"
+const opening_marks = `([{=<>≤≥:;,/~≈|±+–—…^`
 const wide_units = "年月日時时分歳岁百千万億亿円元人度％"
-const currency_codes = "EUR USD GBP CHF JPY CNY RMB CAD AUD SEK NOK DKK PLN RUB BRL MXN INR"
 
-// Besides currencies' signs and codes, these may stand with a loss in brackets.
-const other_signs = "% ％ ＄ ￥ 円 元 zł kr kr. руб руб."
+// README.md lists these too. COP is left out, since COP-28 is a conference.
+const currency_names: Set<Text> = Set.of(spelled_currencies.words().map(word => Text(word)))
+const spelled_currencies = """
+  AED ARS AUD BGN BRL CAD CHF CLP CNY CZK DKK EGP EUR GBP HKD HUF IDR ILS INR ISK JPY KES KRW KWD
+  MXN MYR NGN NOK NZD PEN PHP PKR PLN QAR RMB RON RUB SAR SEK SGD THB TRY TWD UAH USD VND ZAR
+  kr zł руб
+  """
+
+// Besides currencies' signs and names, these may stand with a loss in brackets.
+const other_signs = "% ％ 円 元 kr. руб."
 
 // These only begin like a word for a scale. 千米 is a kilometre.
 const not_scales = "千米 千克 千瓦 千卡 千焦 千伏 千赫 千帕 千分 百分 百帕 Bio-"
@@ -78,33 +85,57 @@ fn is_emphasis(c: Char) -> Bool { c is '*' | '_' }
 fn opens_bracket(c: Char) -> Bool { c is '(' | '（' }
 fn closes_bracket(c: Char) -> Bool { c is ')' | '）' }
 
+// The last thing before a figure that can make its dash something other than a sign: the start of
+// its paragraph, or another figure of its sentence and cell. That one ends after its scale.
+pub type Lead = paragraph_start | figure(end: Size) | other
+
 // Returns where the minus sign is, if `before` ends with one, as in -5 or -US$5. The dash in 10-15,
-// COVID-19 or +/-5 isn't one. `after` follows the figure and its scale, and `previous_end` is where
-// the figure before it ends, with its own.
-pub fn minus_sign(before: Str, after: Str, previous_end: Size?) -> Size? {
-  (rest, dash) = try split_last(split_currency(before)?.0 else before)
+// COVID-19 or +/-5 isn't one. `after` follows the figure and its scale.
+pub fn minus_sign(before: Str, after: Str, lead: Lead) -> Size? {
+  (signed, blanks) =
+    unicode.split_suffix_where(split_currency(before)?.0 else before, c => c.is_space())
+  (rest, dash) = try split_last(signed)
   if not dashes.chars.has(dash) { return none }
   if rest.ends_with("+") or rest.ends_with("+/") { return none }
-
-  // $-5 and "in 2024 €-5" are negative, but 5 €-10 € is a range.
-  joined = unquoted(rest)
-  if not ends_with_blank(joined) and split_currency(joined) is some((earlier, currency)) {
-    is_range = ends_with_figure(earlier, previous_end) and starts_with_same(currency, after)
-    return if is_range { none } else { rest.size }
+  if blanks != ""
+      and (dash != '−'
+        or is_bullet(rest, lead)
+        or ends_with_figure(rest, lead)
+        or is_range_of_money(rest, after, lead)) {
+    return none
   }
 
-  // A typeset minus sign never joins a word to a number, so it counts in x−5.
-  is_typeset = dash == '−' and split_last(rest) is some((_, c)) and unicode.is_letter(c)
-  if is_typeset or is_opening(rest) { rest.size } else { none }
+  joined = unquoted(rest)
+  last = split_last(rest)?.1 else ' '
+  is_sign = if not ends_with_blank(joined) and split_currency(joined) is not none {
+    not is_range_of_money(joined, after, lead)
+  } else if is_direction_mark(last) {
+    not ends_with_digit(joined)
+  } else {
+    // A typeset minus sign never joins a word to a number, so it counts in x−5.
+    (dash == '−' and unicode.is_letter(last)) or is_opening(rest)
+  }
+
+  if is_sign { rest.size } else { none }
 }
 
-fn ends_with_figure(text: Str, figure_end: Size?) -> Bool {
-  figure_end is some(end) and unicode.split_suffix_where(text, c => c.is_space()).0.size <= end
+fn is_bullet(before_dash: Str, lead: Lead) -> Bool {
+  lead is :paragraph_start and before_dash.chars.all(c => c.is_space() or c == '>')
 }
 
-// Either may have letters that the other lacks, as US$ and M€ do.
-fn starts_with_same(currency: Str, text: Str) -> Bool {
-  leading_currency(text) is some(other) and (other.ends_with(currency) or currency.ends_with(other))
+fn ends_with_figure(text: Str, lead: Lead) -> Bool {
+  lead is :figure(end) and unpadded(text).size <= end
+}
+
+fn unpadded(text: Str) -> Str { unicode.split_suffix_where(text, is_padding).0 }
+
+// 5 €-10 € is a range, but "in 2024 €-5" isn't. Either currency may have letters that the other
+// lacks, as US$ and M€ do.
+fn is_range_of_money(before_dash: Str, after: Str, lead: Lead) -> Bool {
+  (earlier, currency) = split_currency(unpadded(before_dash)) else return false
+  ends_with_figure(earlier, lead)
+    and leading_currency(after) is some(other)
+    and (other.ends_with(currency) or currency.ends_with(other))
 }
 
 // Whether the texts around a figure are just brackets, with at most a scale and a currency or
@@ -130,10 +161,7 @@ pub fn are_brackets(before: Str, after: Str, language: language.Language) -> Boo
     .map(text => unicode.trim_where(text, c => c.is_space() or c == '*'))
     .filter(text => text != "")
   signs.size <= 1
-    and signs.all(
-      sign => other_signs.words().has(sign)
-        or (sign.chars.all(spells_currency) and is_currency(sign))
-    )
+    and signs.all(sign => other_signs.words().has(sign) or leading_currency(sign) == sign)
     and (after.has('*') or not before.has('*'))
 }
 
@@ -153,33 +181,42 @@ pub fn is_opening(before: Str) -> Bool {
 }
 
 // A mark that opens a quotation in one language closes it in another, so what's before it decides.
+// It's the same with a mark that's invisible.
 fn unquoted(text: Str) -> Str {
-  unicode.split_suffix_where(text, c => quotation_marks.chars.has(c)).0
+  unicode.split_suffix_where(text, c => quotation_marks.chars.has(c) or is_direction_mark(c)).0
+}
+
+fn is_direction_mark(c: Char) -> Bool {
+  c is '\u{61c}' | '\u{200e}' | '\u{200f}' | '\u{202a}'..='\u{202e}' | '\u{2066}'..='\u{2069}'
 }
 
 // If `text` ends with a currency such as "€", "US$" or "EUR ", returns what's before it, and the
 // currency.
 fn split_currency(text: Str) -> (Str, Str)? {
   (unspaced, gap) = try split_last(text)
-  (rest, word) = unicode.split_suffix_where(
-    if notation.plain_mark(gap) == ' ' { unspaced } else { text },
-    spells_currency,
-  )
+  body = if notation.plain_mark(gap) == ' ' { unspaced } else { text }
+  code = unicode.split_suffix_where(body, spells_code)
+  (rest, word) = if code.1 != "" {
+    code
+  } else {
+    unicode.split_suffix_where(body, is_narrow_letter)
+  }
+
   if is_currency(word) { (rest, word) } else { none }
 }
 
 fn leading_currency(text: Str) -> Str? {
-  (_, rest) = unicode.split_prefix_where(text, is_padding)
-  (word, _) = unicode.split_prefix_where(rest, spells_currency)
+  (_, body) = unicode.split_prefix_where(text, is_padding)
+  (code, _) = unicode.split_prefix_where(body, spells_code)
+  word = if code != "" { code } else { unicode.split_prefix_where(body, is_narrow_letter).0 }
   if is_currency(word) { word } else { none }
 }
 
-fn is_currency(word: Str) -> Bool {
-  word.chars.any(is_currency_sign) or currency_codes.words().has(word)
-}
+fn is_currency(word: Str) -> Bool { word.chars.any(is_currency_sign) or currency_names.has(word) }
 
-fn spells_currency(c: Char) -> Bool { c is 'A'..='Z' or is_currency_sign(c) }
-fn is_currency_sign(c: Char) -> Bool { c is '$' | '£' | '¥' | '\u{20a0}'..='\u{20cf}' }
+fn spells_code(c: Char) -> Bool { c is 'A'..='Z' or is_currency_sign(c) }
+fn is_currency_sign(c: Char) -> Bool { unicode.category(c) is :currency_symbol }
+fn is_narrow_letter(c: Char) -> Bool { unicode.is_letter(c) and unicode.char_width(c) < 2 }
 
 fn ends_with_blank(text: Str) -> Bool { split_last(text) is some((_, c)) and c.is_space() }
 fn ends_with_digit(text: Str) -> Bool { split_last(text) is some((_, c)) and unicode.is_digit(c) }

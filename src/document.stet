@@ -12,7 +12,7 @@ pub data Document { name: Text, language: Language, sentences: List<Sentence> }
 // A line shorter than this wasn't ended by wrapping, however short its neighbors are.
 const narrowest_wrap = 40
 
-const bullets = "-*•–—·◦▪‣●■\u{f0b7}"  // The last is the one that Word exports.
+const bullets = "-*•–—−·◦▪‣●■\u{f0b7}"  // The last is the one that Word exports.
 const number_marks = ascii_set(".,'")
 const closing_marks = `"')]”’»«」』）*`
 
@@ -25,7 +25,7 @@ pub fn Document.new(name: Str, language: Language, text: Str) -> Document {
     for index, span in split_sentences(spaced, language) {
       sentence = spaced[span.start..span.end]
       found = if cells.is_empty() {
-        figures.find(sentence, language)
+        figures.find(sentence, language, starts_paragraph: index == 0)
       } else {
         rows.figures_in(span, spaced, cells, language)
       }
@@ -112,7 +112,7 @@ fn ends_with_empty_cell(line: Str, next: Str) -> Bool {
 // another item. `paragraph` is the one before the line.
 fn starts_bulleted_item(line: Str, paragraph: Str) -> Bool {
   bullet = leading_bullet(line) else return false
-  bullet is not '–' | '—' or ends_clause(paragraph) or leading_bullet(paragraph) == bullet
+  bullet is not '–' | '—' | '−' or ends_clause(paragraph) or leading_bullet(paragraph) == bullet
 }
 
 fn leading_bullet(text: Str) -> Char? {

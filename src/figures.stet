@@ -76,9 +76,11 @@ fn compound(parts: [Value], as_decimal: Value?, scale: Int) -> Reading {
 // Runs of digits, with one mark between each two, times ten to the power of `exponent`.
 type Numeral { runs: List<List<Digit>> = [], marks: List<Char> = [], exponent: Int = 0 }
 
-pub fn find(text: Str, language: Language) -> List<Figure> {
+// `text` is a sentence, or as much of one as a cell has.
+pub fn find(text: Str, language: Language, starts_paragraph: Bool = true) -> List<Figure> {
   notation = language.notation
-  var figures = List<Figure>(), done: Size = 0, previous_end: Size? = none
+  var figures = List<Figure>(), done: Size = 0
+  var lead: context.Lead = if starts_paragraph { :paragraph_start } else { :other }
   for (at, c) in unicode.char_indices(text) {
     if at < done { continue }
     if not (unicode.is_digit(c)
@@ -91,8 +93,8 @@ pub fn find(text: Str, language: Language) -> List<Figure> {
     numeral = take_numeral(edit rest, notation)
     done = text.size - rest.size
     (scale, after) = context.scale_between(text[..at], rest, language)
-    minus = context.minus_sign(text[..at], after, previous_end)
-    previous_end = text.size - after.size
+    minus = context.minus_sign(text[..at], after, lead)
+    lead = :figure(text.size - after.size)
     figure = Figure {
       start: minus else at,
       end: done,
@@ -136,7 +138,7 @@ fn joined_by_myriads(high: Figure, low: Figure, text: Str) -> Figure? {
 fn is_bare_fraction(text: Str, at: Size, c: Char, notation: Notation) -> Bool {
   c == notation.decimal_mark
     and not leading_digits(text[at + c.utf8_size()..]).is_empty()
-    and (context.is_opening(text[..at]) or context.minus_sign(text[..at], "", none) is not none)
+    and (context.is_opening(text[..at]) or context.minus_sign(text[..at], "", :other) is not none)
 }
 
 fn leading_digits(text: Str) -> Str { unicode.split_prefix_where(text, unicode.is_digit).0 }

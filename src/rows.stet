@@ -44,7 +44,8 @@ pub fn figures_in(sentence: Span, text: Str, cells: [Span], language: Language) 
     if whole.start >= sentence.end { break }
 
     part = whole.within(sentence)
-    for figure in figures.find(text[part.start..part.end], language) {
+    starts_paragraph = cell == 0 and text[..part.start].chars.all(c => c.is_space())
+    for figure in figures.find(text[part.start..part.end], language, starts_paragraph) {
       (start, end) = (part.start + figure.start, part.start + figure.end)
 
       // In the first cell, (1) is the row's number.
