@@ -170,7 +170,9 @@ pub fn is_opening(before: Str) -> Bool {
   text = unquoted(before)
   (_, last) = split_last(text) else return true
   if last.is_space() { return true }
-  if split_currency(text) is some((earlier, _)) {
+
+  // The point in "kr.500" belongs to the abbreviation.
+  if split_currency(text) is some((earlier, _)) and not unicode.is_lower(last) {
     return not ends_with_digit(unicode.trim(earlier))
   }
 

@@ -116,6 +116,10 @@ test "a word that only looks like a currency isn't one" {
   expect readings("At COP-28, Sankr-5 ran 7 m krona and 9 m złota.") == readings("28, 5, 7, 9")
 }
 
+test "a point after kr is no decimal point" {
+  expect readings("It cost kr.500, or $.50.") == readings("500, 0.5")
+}
+
 const invisible_marks =
   "\u{200e}\u{200f}\u{61c}\u{202a}\u{202b}\u{202c}\u{202d}\u{202e}\u{2066}\u{2067}\u{2068}\u{2069}"
 
