@@ -1,3 +1,5 @@
+import ./helpers { document_in, notes_by_passage }
+
 fn read(text: Str, tag: Str = "en") -> List<Sentence> {
   Document("test", Language.find(tag) else panic("unknown language"), text).sentences
 }
@@ -229,4 +231,36 @@ test "wrapped prose may be indented with tabs, or have a stray one at a line's e
   (indent, end) = each(("\t", ""), ("\t\t", ""), ("", "\t"))
   expect split("{indent}The river rose for three days and nights in{end}\n{indent}2026.")
     == "¶The river rose for three days and nights in 2026."
+}
+
+test "a sentence that's wrapped in a figure, or at 30 columns, is one passage with no finding" {
+  (original, tag, translation) = each(
+    (
+      "The new dam cost about 1.2 million euros.",
+      "de",
+      "Der neue Damm kostete rund 1,2\nMillionen Euro.",
+    ),
+    (
+      "> The city says that the new dam on the river cost about 1.2 million euros.",
+      "de",
+      "> Der neue Damm am Fluss kostete nach Angaben der Stadt rund 1,2\n> Millionen Euro.",
+    ),
+    (
+      "The fee that each member has to pay for the use of the hall is 12,000 yen.",
+      "ja",
+      "各会員がホールの利用のために支払わなければならない料金は合計で1万\n2000円です。",
+    ),
+    (
+      "The board met regularly throughout the year and visited every depot.",
+      "de",
+      "Der Verwaltungsrat tagte das\nganze Jahr über regelmäßig und\nbesuchte sämtliche\nBetriebshöfe.",
+    ),
+  )
+  expect notes_by_passage(document_in("en", original), document_in(tag, translation)) == [[]]
+}
+
+test "a short heading above a short line is still a passage" {
+  original = document_in("en", "Finances\nThe dam cost 5 euros.")
+  expect notes_by_passage(original, document_in("de", "Finanzen\nDer Damm kostete 5 Euro."))
+    == [[], []]
 }

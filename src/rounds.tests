@@ -487,3 +487,24 @@ test "one town's error doesn't become fine when the town before it goes" with sc
     expect screen.count("Wrong in York") == 1 and screen.contains("? Wrong in York")
   })
 }
+
+test "a verdict outlasts rewrapping a paragraph that has a long link" with scenarios {
+  scenarios.run(main.main, autostart: false, () => {
+    link = "https://example.org/{"flood".repeat(20)}"
+    lines = [
+      "Der Rat gab 2024/2025 für den Schutz vor Hochwasser insgesamt rund 1,2",
+      "Millionen Euro aus. Siehe",
+      link[..],
+    ]
+    write_file(
+      "r.en.txt",
+      "In 2024/25 the council spent 1.2 million euros on its flood defences. See {link}",
+    )
+    write_file("r.de.txt", lines.join(" "))
+    reader = open(fee_report)
+    expect reader.press("c").contains("▌✓ fine")
+
+    write_file("r.de.txt", lines.join("\n"))
+    expect reader.press("r").contains("▌✓ fine") and reader.total("de") == "0 open, 0 errors"
+  })
+}
