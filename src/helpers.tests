@@ -72,18 +72,20 @@ pub fn sample_review() -> Review { Review(english(), [german(), french()]) }
 const prose_files = embed "../test/prose/"
 
 // A text such as "transit.de". Those in test/prose have no mistakes, and "flood" is the sample.
-pub fn prose(name: Str) -> Document {
+pub fn prose_text(name: Str) -> Text {
   if name.starts_with("flood") {
     return match name {
-      "flood.en" => english()
-      "flood.de" => german()
-      else => french()
+      "flood.en" => english_sample
+      "flood.de" => german_sample
+      else => french_sample
     }
   }
 
   (_, bytes) = prose_files.first_where(((file, _)) => file == "{name}.txt") else panic("no {name}")
-  document_in(name.last_bytes(2), bytes.utf8_lossy())
+  bytes.utf8_lossy()
 }
+
+pub fn prose(name: Str) -> Document { document_in(name.last_bytes(2), prose_text(name)) }
 
 pub fn original_of(name: Str) -> Document { prose("{name.cut('.').0}.en") }
 
