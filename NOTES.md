@@ -19,6 +19,7 @@
 13. A verdict from `C` lasts and lapses just as one from `c` does.
 14. A repeated sentence's verdict never moves to a copy with other neighbors.
 15. In a row, a cell's figures have the same values whatever the other cells hold.
+16. Wrapping prose at 30 columns or more changes no finding or verdict, unless a line then looks like an item, heading or row.
 
 ## Other rules
 - A language's notation is declared, and never guessed from the text.
@@ -32,6 +33,8 @@
 - A match is weak if its lengths are far apart, if it would be about as good without its first or last sentence, or if its figures, names and paragraph breaks speak against it.
 - The search strays only so far from sentences that share a rare figure, name or word. In a long text that shares none at all, an omission of more than a few hundred sentences leaves much of the rest with no partner.
 - A heading, a list's item and a table's row each start a paragraph. Other wrapped lines are joined.
+- A line counts as wrapped if the next starts in lower case, or if that one's first word would take it to three quarters of the width of the prose around it, and to 30 columns. Where that prose is 40 wide or more, it has to reach 40. Links and words of over 30 characters don't count toward the width, and an indent counts toward the columns for at most 8.
+- A line break before a Chinese or Japanese character stands for no blank, and nor does one after it, unless a letter follows.
 - Prose isn't a row just for a tab that indents it, or that follows its bullet or its paragraph's number. A tab at either end of a row stands for an empty cell. The bars around a row part no cells, and nor does a tab that pads a bar in such a row.
 - A row is split into sentences like any paragraph, so one that's omitted from a cell stands alone. Each of its groups names the columns that differ there, unless the whole cells agree.
 - A full stop ends no sentence after a listed abbreviation, after the English "no" before a digit, or in German after a number below 100. Two such sentences count as one.

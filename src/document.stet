@@ -4,15 +4,14 @@ import ./alignment { Span }
 import ./figures { Figure }
 import ./language { Language }
 import ./rows
+import ./wrapping
 
 // `cell_count` is that of the table's row that the sentence is in, or 0 in prose.
 pub data Sentence { text: Text, starts_paragraph: Bool, figures: List<Figure>, cell_count: Size }
 pub data Document { name: Text, language: Language, sentences: List<Sentence> }
 
-// A line shorter than this wasn't ended by wrapping, however short its neighbors are.
-const narrowest_wrap = 40
-
 const bullets = "-*•–—−·◦▪‣●■\u{f0b7}"  // The last is the one that Word exports.
+const roman_numerals = " i ii iii iv v vi vii viii ix x xi xii xiii xiv xv xvi xvii xviii xix xx "
 const number_marks = ascii_set(".,'")
 const closing_marks = `"')]”’»«」』）*`
 
@@ -66,12 +65,11 @@ fn paragraphs(text: Str) -> List<Text> {
   var found = List<Text>()
   for untrimmed in lines.split_where(line => unicode.trim(line).is_empty()) {
     block = untrimmed.map(line => unicode.trim(line))
-    width = block.map(line => unicode.display_width(line)).max() else continue
+    width = block.filter(is_prose).map(wrapping.fitted_width).max() else 0
     for index, line in block {
       if index > 0
-          and not starts_bulleted_item(line, unicode.trim(found[found.size - 1]))
           and not ends_with_empty_cell(untrimmed[index - 1], untrimmed[index])
-          and is_wrapped(block[index - 1], line, width) {
+          and is_wrapped(unicode.trim(found[found.size - 1]), untrimmed[index - 1], line, width) {
         join_line(edit found[found.size - 1], line)
       } else {
         found.push(untrimmed[index])
@@ -82,25 +80,49 @@ fn paragraphs(text: Str) -> List<Text> {
   found
 }
 
-// Whether `line` carries on from `previous`, in a block of lines that's `width` columns wide.
-fn is_wrapped(previous: Str, line: Str, width: Int) -> Bool {
-  if previous.starts_with("#") or line.starts_with("#") or line.starts_with("|") { return false }
+// Whether `line` carries on a paragraph that ends with `last_line`, in a block of lines that's
+// `width` columns wide.
+fn is_wrapped(paragraph: Str, last_line: Str, line: Str, width: Int) -> Bool {
+  (indent, previous) =
+    (unicode.split_prefix_where(last_line, c => c.is_space()).0, unicode.trim(last_line))
 
   // Joining a table's rows would hide a figure that's in the wrong row or column.
-  if previous.ends_with("|") or is_table_row(previous) or is_table_row(line) { return false }
-
-  // A wrapped line may begin with a figure too, so an item has to follow a stop or another item.
-  first_word = line.words().first() else line
-  if leading_label(line) is not none {
-    if ends_clause(previous) { return false }
-    if leading_label(previous) is not none and first_word.chars.last() is some('.' | ')') {
-      return false
-    }
+  if previous.starts_with("#") or previous.ends_with("|") or is_table_row(previous) { return false }
+  if not is_prose(line)
+      or starts_bulleted_item(line, paragraph)
+      or starts_labeled_item(line, previous, paragraph) {
+    return false
   }
 
-  if starts_in_lower_case(line) { return true }
-  unicode.display_width(previous) + unicode.display_width(first_word)
-    >= max(narrowest_wrap, width * 3 / 4)
+  starts_in_lower_case(line) or wrapping.is_full(indent, previous, line, width)
+}
+
+fn is_prose(line: Str) -> Bool {
+  not (line.starts_with("#") or line.starts_with("|") or is_table_row(line))
+}
+
+// A wrapped line may begin with a figure too, so an item has to follow a stop or another item.
+fn starts_labeled_item(line: Str, previous: Str, paragraph: Str) -> Bool {
+  label = leading_label(line) else return false
+  if ends_clause(previous) { return true }
+
+  first_word = line.words().first() else line
+  first_word.chars.last() is some('.' | ')')
+    and ((leading_label(previous) is not none and first_word != line)
+      or (leading_label(paragraph) is some(earlier) and is_next_label(earlier, label)))
+}
+
+fn is_next_label(earlier: Str, label: Str) -> Bool {
+  (ours, theirs) = (
+    unicode.split_suffix_where(earlier, c => c.is_digit()),
+    unicode.split_suffix_where(label, c => c.is_digit()),
+  )
+  if (ours.1.to_int(), theirs.1.to_int()) is (some(last), some(next)) {
+    return ours.0 == theirs.0 and next - last == 1
+  }
+
+  roman_numerals.contains(" {earlier} {label} ".lower_ascii())
+    or ((earlier.char_list(), label.char_list()) is ([last], [next]) and Int(next) - Int(last) == 1)
 }
 
 // One tab at the end of a line may be there by accident, so it takes a second to make a table.
@@ -173,9 +195,7 @@ fn has_tabbed_columns(line: Str) -> Bool {
 
 fn join_line(edit paragraph: Text, line: Str) {
   paragraph.truncate(unicode.split_suffix_where(paragraph, c => c.is_space()).0.size)
-  is_unspaced =
-    line.chars.first() is some(first) and unicode.script(first) is :han | :hiragana | :katakana
-  if not is_unspaced { paragraph.push(' ') }
+  paragraph.add(wrapping.gap(paragraph, line))
   paragraph.add(line)
 }
 
