@@ -17,7 +17,7 @@ const closing_marks = `"')]”’»«」』）*`
 
 pub fn Document.new(name: Str, language: Language, text: Str) -> Document {
   var sentences = List<Sentence>()
-  for paragraph in paragraphs(text) {
+  for paragraph in paragraphs(text, language) {
     // A tab becomes two spaces, because one could join two columns of figures into a single number.
     spaced = paragraph.replace("\t", "  ")
     cells: List<Span> = if has_cells(paragraph) { rows.cells(paragraph, spaced) } else { [] }
@@ -60,7 +60,7 @@ fn leading_label(text: Str) -> Str? {
 
 // Joins the lines that were only broken to fit the page. A line by itself isn't trimmed, since a
 // tab at either end of a row stands for an empty cell.
-fn paragraphs(text: Str) -> List<Text> {
+fn paragraphs(text: Str, language: Language) -> List<Text> {
   lines = text.trim_prefix("\u{feff}").lines()
   var found = List<Text>()
   for untrimmed in lines.split_where(line => unicode.trim(line).is_empty()) {
@@ -69,7 +69,13 @@ fn paragraphs(text: Str) -> List<Text> {
     for index, line in block {
       if index > 0
           and not ends_with_empty_cell(untrimmed[index - 1], untrimmed[index])
-          and is_wrapped(unicode.trim(found[found.size - 1]), untrimmed[index - 1], line, width) {
+          and is_wrapped(
+            unicode.trim(found[found.size - 1]),
+            untrimmed[index - 1],
+            line,
+            width,
+            language,
+          ) {
         join_line(edit found[found.size - 1], line)
       } else {
         found.push(untrimmed[index])
@@ -82,7 +88,7 @@ fn paragraphs(text: Str) -> List<Text> {
 
 // Whether `line` carries on a paragraph that ends with `last_line`, in a block of lines that's
 // `width` columns wide.
-fn is_wrapped(paragraph: Str, last_line: Str, line: Str, width: Int) -> Bool {
+fn is_wrapped(paragraph: Str, last_line: Str, line: Str, width: Int, language: Language) -> Bool {
   (indent, previous) =
     (unicode.split_prefix_where(last_line, c => c.is_space()).0, unicode.trim(last_line))
 
@@ -94,7 +100,12 @@ fn is_wrapped(paragraph: Str, last_line: Str, line: Str, width: Int) -> Bool {
     return false
   }
 
-  starts_in_lower_case(line) or wrapping.is_full(indent, previous, line, width)
+  if starts_in_lower_case(line) or wrapping.is_full(indent, previous, line, width) { return true }
+
+  // However short the line is, its figure isn't cut. But "B." or "2.1" is no part of one.
+  is_labeled =
+    leading_label(line) is some(label) and (label.has('.') or unicode.words(line).first() != label)
+  not is_labeled and figures.runs_on(paragraph, "{wrapping.gap(paragraph, line)}{line}", language)
 }
 
 fn is_prose(line: Str) -> Bool {

@@ -83,11 +83,7 @@ pub fn find(text: Str, language: Language, starts_paragraph: Bool = true) -> Lis
   var lead: context.Lead = if starts_paragraph { :paragraph_start } else { :other }
   for (at, c) in unicode.char_indices(text) {
     if at < done { continue }
-    if not (unicode.is_digit(c)
-        or decimals_of(c) is not none
-        or is_bare_fraction(text, at, c, notation)) {
-      continue
-    }
+    if not (is_numeric(c) or is_bare_fraction(text, at, c, notation)) { continue }
 
     var rest = text[at..]
     numeral = take_numeral(edit rest, notation)
@@ -113,13 +109,33 @@ pub fn find(text: Str, language: Language, starts_paragraph: Bool = true) -> Lis
   figures
 }
 
+fn is_numeric(c: Char) -> Bool { unicode.is_digit(c) or decimals_of(c) is not none }
+
+// Whether `text` ends with a figure that goes on in `next`, with a word such as "million" or with
+// the rest of its myriads.
+pub fn runs_on(text: Str, next: Str, language: Language) -> Bool {
+  (through_digits, tail) = unicode.split_suffix_where(text, c => not is_numeric(c))
+  if through_digits == "" { return false }
+
+  (before, digits) = unicode.split_suffix_where(
+    through_digits,
+    c => is_numeric(c) or plain_mark(c) is '.' | ',' | ' ' | '\'',
+  )
+  (_, rest) = context.scale_between(before, "{tail}{next}", language)
+  if rest.size < next.size { return true }
+
+  tail != ""
+    and tail.chars.all(is_myriad)
+    and find("{digits}{tail}{next}", language)
+      .any(figure => figure.start < digits.size + tail.size < figure.end)
+}
+
+fn is_myriad(c: Char) -> Bool { c is '百' | '千' | '万' | '萬' | '亿' | '億' | '兆' }
+
 // Chinese and Japanese write 12,000 as 1万2000. Returns none if these aren't two such pieces.
 fn joined_by_myriads(high: Figure, low: Figure, text: Str) -> Figure? {
   word = text[high.end..low.start]
-  if high.scale == 0
-      or not word.chars.all(c => c is '百' | '千' | '万' | '萬' | '亿' | '億' | '兆') {
-    return none
-  }
+  if high.scale == 0 or not word.chars.all(is_myriad) { return none }
 
   (:number(upper), :number(lower)) = (high.reading, low.reading) else return none
   if lower.is_negative { return none }

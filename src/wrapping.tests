@@ -121,6 +121,7 @@ test "at any width, a figure keeps its scale and its myriads" (amount: u8) {
 test "a heading, an item or a row still starts a paragraph" {
   (tag, first, second) = each(
     ("de", "# Bilanz 2024", "Millionen Menschen kamen"),
+    ("en", "It cost $5", "B. Finances"),
     ("de", "Es waren 5", "# Millionen Menschen"),
     ("de", "Es waren 5", "* Millionen Menschen"),
     ("de", "Personal\t5", "Millionenfonds\t300"),
@@ -130,6 +131,7 @@ test "a heading, an item or a row still starts a paragraph" {
     ("de", "> Der Rat besuchte sämtliche Deiche und Höfe", "> - und die Pumpen"),
     ("ja", "財務", "ダムの費用は合計5ユーロでした"),
     ("ja", "人口5万", "2. 財務"),
+    ("ja", "人口5万", "2.1 財務"),
     ("ja", "人口5万", "3万の世帯"),
   )
   expect read("{first}\n{second}", tag) == read("{first}\n\n{second}", tag)
