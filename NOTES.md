@@ -34,6 +34,7 @@
 - The search strays only so far from sentences that share a rare figure, name or word. In a long text that shares none at all, an omission of more than a few hundred sentences leaves much of the rest with no partner.
 - A heading, a list's item and a table's row each start a paragraph. Other wrapped lines are joined.
 - A line counts as wrapped if the next starts in lower case, or if that one's first word would take it to three quarters of the width of the prose around it, and to 30 columns. Where that prose is 40 wide or more, it has to reach 40. Links and words of over 30 characters don't count toward the width, and an indent counts toward the columns for at most 8.
+- The `>` that a wrapped quotation repeats is shown in the pane (rule 5), but is no part of a sentence for findings, verdicts or the list (rule 16). Headings, items and empty lines part a quotation's paragraphs too.
 - A line break before a Chinese or Japanese character stands for no blank, and nor does one after it, unless a letter follows.
 - Prose isn't a row just for a tab that indents it, or that follows its bullet or its paragraph's number. A tab at either end of a row stands for an empty cell. The bars around a row part no cells, and nor does a tab that pads a bar in such a row.
 - A row is split into sentences like any paragraph, so one that's omitted from a cell stands alone. Each of its groups names the columns that differ there, unless the whole cells agree.

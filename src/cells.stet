@@ -150,6 +150,7 @@ fn wrapped(
 
 // Colors the sentence if it has no partner, and underlines each of its figures that has none.
 fn marked(sentence: Sentence, at: Size, side: Side, found: [Finding]) -> List<Run> {
+  text = sentence.with_margins()
   var ranges = List<StyledRange>()
   for finding in found {
     span = if side is :original { finding.group.original } else { finding.group.translation }
@@ -160,7 +161,7 @@ fn marked(sentence: Sentence, at: Size, side: Side, found: [Finding]) -> List<Ru
       :weak(_) => {}
       // Later ranges win, and a figure has to show within a colored sentence.
       :omitted | :added =>
-        ranges.insert(0, StyledRange { start: 0, end: sentence.text.size, style: Style { color } })
+        ranges.insert(0, StyledRange { start: 0, end: text.size, style: Style { color } })
       :figures(mismatches) => {
         lone = mismatches.flat_map(each => if side is :original {
           each.difference.original
@@ -171,12 +172,13 @@ fn marked(sentence: Sentence, at: Size, side: Side, found: [Finding]) -> List<Ru
         style = Style { color, bold: true, underline: true }
         for figure in sentence.figures {
           if lone.any(other => other.start == figure.start and other.spelling == figure.spelling) {
-            ranges.push(StyledRange { start: figure.start, end: figure.end, style })
+            shown = sentence.shown_span(figure)
+            ranges.push(StyledRange { start: shown.start, end: shown.end, style })
           }
         }
       }
     }
   }
 
-  tui.styled_runs(sentence.text, ranges)
+  tui.styled_runs(text, ranges)
 }

@@ -108,7 +108,8 @@ test "at any width, a figure keeps its scale and its myriads" (amount: u8) {
     ("fr", " ", "Environ N M€"),
     ("ja", "", "約 N 億 3000 万 2000 円"),
     ("ja", "", "約 N 万 200 円"),
-    ("zh", "", "约 N 多 万 人"),
+    ("zh", "", "约 N多 万 人"),
+    ("zh", "", "约 N 多万 人"),
   )
   text = form.replace("N", "{Int(amount) + 1}")
   (words, margin) = (text.words().list(), each("", "> "))
@@ -149,5 +150,23 @@ test "wrapped items stay apart, though they end with no stop" {
     .join("\n")
   for width in 30..80 {
     expect (width, read(wrapped(text, width))) == (width, read(text))
+  }
+}
+
+test "no mark of a quotation is lost or moved" (picks: List<u8>) {
+  pieces = [
+    "\n> ", "\n>", "\n>\t> ", "\n", ">", " ", "\t", "und", "Es", ". ", "5", "Millionen", "万", "。",
+    "a)\t",
+  ]
+  text = ">{picks.map(pick => pieces[pick % pieces.size]).join("")}"
+  shown = document_in("de", text).sentences.map(sentence => sentence.with_margins()).join("")
+  expect unicode.words(shown).join("") == unicode.words(text).join("")
+}
+
+test "a quotation's paragraphs stay apart, and outside one a > is part of the text" {
+  sentence = "Der Rat besuchte sämtliche Deiche mit einer Höhe > 5 Meter an der Maravel."
+  (text, margin) = each(("> {sentence}\n>\n> {sentence}", "> "), ("{sentence} {sentence}", ""))
+  for width in 30..90 {
+    expect (width, read(wrapped(text, width, margin))) == (width, read(text))
   }
 }
