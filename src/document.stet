@@ -77,7 +77,7 @@ pub fn Sentence.label(self) -> Str? {
 }
 
 fn leading_label(text: Str) -> Str? {
-  word = try unicode.words(text.trim_chars("#")).first()
+  word = try leading_word(text.trim_chars("#"))
   label = unicode.trim_where(word, c => c is '(' | ')' | '.')
 
   // 2.5 may be a figure and not a label, so its spellings in other notations are treated alike.
@@ -86,6 +86,12 @@ fn leading_label(text: Str) -> Str? {
   is_roman = label.lower_ascii().bytes.all(byte => byte is 'i' | 'v' | 'x')
   is_lettered = label != word and label != "" and (label.char_count() == 1 or is_roman)
   if is_numbered or is_lettered { label } else { none }
+}
+
+// This reads no further, since it may be asked of a long paragraph for each of its lines.
+fn leading_word(text: Str) -> Str? {
+  (word, _) = unicode.split_prefix_where(unicode.trim(text), c => not c.is_space())
+  if word == "" { none } else { word }
 }
 
 // In `spaced` a tab becomes two spaces, because one could join two figures into a single number.
@@ -173,7 +179,7 @@ fn is_wrapped(paragraph: Str, last_line: Str, line: Str, width: Int, language: L
   if previous.starts_with("#") or previous.ends_with("|") or is_table_row(previous) { return false }
   if not is_prose(line)
       or starts_bulleted_item(line, paragraph)
-      or starts_labeled_item(line, previous, paragraph) {
+      or starts_labeled_item(line, previous, paragraph, language) {
     return false
   }
 
@@ -184,7 +190,7 @@ fn is_wrapped(paragraph: Str, last_line: Str, line: Str, width: Int, language: L
 
   // However short the line is, its figure isn't cut. But "B." or "2.1" is no part of one.
   is_labeled =
-    leading_label(line) is some(label) and (label.has('.') or unicode.words(line).first() != label)
+    leading_label(line) is some(label) and (label.has('.') or leading_word(line) != label)
   not is_labeled and figures.runs_on(paragraph, "{wrapping.gap(paragraph, line)}{line}", language)
 }
 
@@ -193,14 +199,23 @@ fn is_prose(line: Str) -> Bool {
 }
 
 // A wrapped line may begin with a figure too, so an item has to follow a stop or another item.
-fn starts_labeled_item(line: Str, previous: Str, paragraph: Str) -> Bool {
+fn starts_labeled_item(line: Str, previous: Str, paragraph: Str, language: Language) -> Bool {
   label = leading_label(line) else return false
-  if ends_clause(previous) { return true }
-
   first_word = line.words().first() else line
+  if ends_clause(previous) {
+    return leading_word(line) != label or not awaits_figure(previous, language)
+  }
+
   first_word.chars.last() is some('.' | ')')
     and ((leading_label(previous) is not none and first_word != line)
       or (leading_label(paragraph) is some(earlier) and is_next_label(earlier, label)))
+}
+
+// Whether a text ends with an abbreviation such as "ca." or "No.". "Mio." comes after its figure.
+fn awaits_figure(text: Str, language: Language) -> Bool {
+  body = text.strip_suffix(".") else return false
+  word = unicode.lower(unicode.split_suffix_where(body, unicode.is_letter).1)
+  language.is_abbreviation(word, precedes_figure: true) and language.scale_of(word) is none
 }
 
 fn is_next_label(earlier: Str, label: Str) -> Bool {

@@ -64,7 +64,7 @@ test "drawn prose reads the same at 30 columns or more, with links, indented or 
     ("> > ", "> > "),
     ("> - ", ">   "),
   )
-  phrases = "Rat;und;Betriebshöfe;Hochwasserschutzanlagen;tagte. Der;rund 1,2 Millionen Euro;um − 5,2 Grad;seit 2024;(siehe Anhang);„Ja“;{link}".split(
+  phrases = "Rat;und;Betriebshöfe;Hochwasserschutzanlagen;tagte. Der;rund 1,2 Millionen Euro;um − 5,2 Grad;seit 2024;ca. 500 Höfe;Nr. 12;(siehe Anhang);„Ja“;{link}".split(
     ';'
   ).list()
   text = "{start}Der {picks.map(pick => "{phrases[pick % phrases.size]} ").join("")}Deich."
@@ -123,6 +123,7 @@ test "a heading, an item or a row still starts a paragraph" {
   (tag, first, second) = each(
     ("de", "# Bilanz 2024", "Millionen Menschen kamen"),
     ("en", "It cost $5", "B. Finances"),
+    ("de", "Der Damm am Fluss kostete 5 Mio.", "2.1 Finanzen"),
     ("de", "Es waren 5", "# Millionen Menschen"),
     ("de", "Es waren 5", "* Millionen Menschen"),
     ("de", "Personal\t5", "Millionenfonds\t300"),
