@@ -97,15 +97,21 @@ A number in brackets that fills a cell, such as (1,200), $(1,200), (5%), (1.2 mi
 
 A line is a row if it starts with `|`, or has tabs and isn't just indented or numbered prose. With only spaces or inner bars, its last column that isn't a dash has to be a figure with a unit of at most three letters. A full stop and just two spaces before that figure make it prose.
 
+## Wrapped lines
+Prose that's wrapped at 30 columns or more reads as it does unwrapped, even in a `>` quotation or where a link overruns the width. At any width, a figure keeps a word such as "million" that starts the paragraph's next line, and 1万2000 stays one number. Headings, items and rows start paragraphs.
+
 ## Limits
 - The notation is never guessed, so a file that's declared wrongly gives false alarms.
 - A number in words isn't a figure, so "twelve" against "12" is reported. The 5 of "from 5 to 7 million" is 5.
 - The English "2 millions" is read as 2, and the German "3.5" agrees with "3 to 5".
-- A word such as "million" counts after an item's number too, so "(1) Million Homes Fund" has 1,000,000.
+- A word such as "million" counts after an item's number too, so "(1) Million Homes Fund" has 1,000,000. It also counts across the spaces of a line that isn't taken for a row.
 - A code that isn't listed is taken for a word, so its minus, "m" and brackets don't count. COP is left out because of "COP-28".
 - After a unit or a word, a typeset − is a sign, so "10 % − 5 %" has -5. "10^-5" is two figures, 10 and -5, and differs from 10⁻⁵.
 - A range whose currency isn't repeated after its second number, such as "5 €-10 euros", is read as 5 and -10.
 - Outside a table's columns, order doesn't count, even in a date. So figures that change places within a sentence or a cell aren't noticed, and 2026-05-01 agrees with 5.1.2026.
+- A wrapped line that looks like an item, a heading or a row starts a paragraph. So does one that starts with a number such as 12 or 2.1 after a sentence's end, a colon or a semicolon. A break inside a word or a run of digits parts it.
+- A heading with no `#` and no blank line below it can be taken for wrapped prose, if it's nearly as wide as the lines below. So can one that ends in a figure, above a word such as "million". Paragraphs need blank lines between them to stay apart however they're wrapped.
+- In a very short text, one badly shortened sentence can make sound matches weak.
 - An omitted sentence of a word or two, with no figure, is taken for a join about half the time. That nearly always shows as a weak match.
 - In a long text that shares no figures or names with its translation, an omission of more than a few hundred sentences leaves much of the rest with no partner.
 - A lone capital with a full stop ends a sentence after a built-in language's word for annex, appendix, table, figure, part or section. Any other lone letter that isn't a unit or a contraction is taken for an initial. So "It was plan B." is joined to the next sentence, and can hide its omission. So can "They said no." if that sentence starts with a figure, and so can a last word that's also an abbreviation, such as "art".
@@ -148,9 +154,10 @@ These are about figures once they've been read. Reading them from the text, with
 - Splitting a text into sentences loses none of it, and a number reads the same in each of five notations. From the text to the findings, a decimal comma raises no alarm and a changed last digit does. All three use generated texts.
 - Generated sentences, lists and tables are split where they should be, and a figure's notation doesn't change where. Minus signs, words such as "million" in each built-in language, exponents, powers of ten and fraction signs are read with their figure.
 - Two sentences or rows that have each other's figures both get a finding, on generated reports.
-- On generated rows, written with tabs, bars or spaces, the note names just the columns that were changed, and a loss in brackets is negative.
+- On generated rows, written with tabs, bars or spaces, the note names just the columns that were changed, and a loss in brackets is negative. A cell reads the same whatever the others hold.
+- The samples and the reports in test/prose have the same sentences and figures at every width from 30 to 100 columns. So does generated prose, with links, indented, quoted or in Japanese.
 - On generated reports that are read back off the screen, each pane shows all of its text once, the same passage is lit in every pane, and each key visits just the passages that show its kind of note. Scrolling shows every word of a tall passage.
-- On generated edits and verdicts, "fine" only covers what was seen, and each unsettled error shows exactly once.
+- On generated edits and verdicts, "fine" only covers what was seen, and each unsettled error shows exactly once. A verdict needs its old neighbors only if its sentence is or was repeated.
 - No verdict that was shown is lost when two readers save at once, under simulated kills, power cuts and disk faults. A file that's cut short, or has a wrong bit in any byte, is refused.
 - Under the same faults, what one `C` judges is saved whole or not at all. On generated texts, it leaves the same verdicts as `c` on each spot. Clearing 20,000 spots takes under a second, and each later verdict then takes about a quarter of a second.
 - A passage is no longer than the translations' joins make it, on generated alignments.

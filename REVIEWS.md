@@ -1,5 +1,7 @@
 # Reviews
 
+Bugs 1, 2, 4, 6 and 7 have since been fixed, and the question on `C` is settled.
+
 ## 2027-01-08, at 3af49ac
 
 I drove the built program on a terminal. I tried `C` beside errors, rechecks, weak matches and a second reader; pasted and rapid keys; a verdict file that was linked, cut short, deleted or replaced while in use; second rounds with repeated sentences; six translations rewrapped at 20 widths; some 60 odd figures and rows; and texts of 20,000 sentences. Neither 20,000 random pairs of texts nor 200 sessions of random keys and rereads caused a panic. I found no bug in `C` itself, and five elsewhere.
