@@ -166,3 +166,42 @@ test "a list whose bullets are typeset minus signs has no negative figures" {
   expect readings("The town council asks for all of the following:\n{item}{item}")
     == readings("5, 5")
 }
+
+test "the m of a sum counts after a minus" {
+  sum = each("EUR -5.2m", "€-5.2m", "€−5.2m", "€ − 5.2m", "EUR –5.2 m", "€**-5.2**m")
+  original = "The result was {sum} in all."
+  expect all_notes(original, "de", "Das Ergebnis war insgesamt -5,2 Mio. EUR.") == []
+  expect all_notes(original, "de", "Das Ergebnis war insgesamt -5,2 EUR.")
+    == ["≠ has -5,2 where the original has -5.200.000"]
+  expect all_notes(original, "de", "Das Ergebnis war insgesamt 5,2 Mio. EUR.")
+    == ["≠ has 5.200.000 where the original has -5.200.000"]
+  expect all_notes(original, "fr", "Le résultat était de -5,2 M€ en tout.") == []
+}
+
+test "a loss that has lost its k or m is reported, in a cell too" {
+  expect all_notes("Cash flow was EUR -850k in all.", "de", "Der Cashflow war insgesamt -850 EUR.")
+    == ["≠ has -850 where the original has -850.000"]
+  expect all_notes("Net\t€4m\t€-5m", "de", "Netto\t4 Mio. €\t-5 €")
+    == ["≠ column 3 has -5 where the original has -5.000.000"]
+}
+
+test "a faithful sum with a sign and a letter gets no finding" {
+  (original, translation) = each(
+    ("The change was EUR +0.4m in all.", "Die Änderung war insgesamt +400.000 EUR."),
+    ("The change was EUR ±0.4m in all.", "Die Änderung war insgesamt ±400.000 EUR."),
+    ("The result was in 2024 €-5m.", "Das Ergebnis war 2024 rund -5 Mio. €."),
+    ("The loss was $-2b in all.", "Der Verlust war insgesamt -2 Mrd. $."),
+    ("Net\t€4m\t€-5m", "Netto\t4 Mio. €\t-5 Mio. €"),
+  )
+  expect all_notes(original, "de", translation) == []
+}
+
+test "a letter is a unit if its figure has no currency in its own cell" {
+  (original, translation) = each(
+    ("The quay is at -5m today.", "Der Kai liegt heute bei -5 Metern."),
+    ("The wall is 5–10m high.", "Die Mauer ist 5 bis 10 Meter hoch."),
+    ("It costs $5 for 10m of cable.", "Es kostet 5 $ für 10 Meter Kabel."),
+    ("Dive\t20 €\t-5 m", "Tauchen\t20 €\t-5 Meter"),
+  )
+  expect all_notes(original, "de", translation) == []
+}
