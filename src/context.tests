@@ -1,4 +1,4 @@
-import ./helpers { all_notes, readings }
+import ./helpers { all_notes, document_in, readings }
 
 test "a dash after a figure and a currency is a minus, unless it makes a range" {
   expect all_notes(
@@ -204,4 +204,66 @@ test "a letter is a unit if its figure has no currency in its own cell" {
     ("Dive\t20 €\t-5 m", "Tauchen\t20 €\t-5 Meter"),
   )
   expect all_notes(original, "de", translation) == []
+}
+
+const currencies = ["€", "€ ", "US$", "EUR ", "CHF", "kr\u{a0}", "￥"]
+const signs = ["-", "‐", "‑", "–", "－", "−", "− ", "−\u{a0} ", "+", "+ ", "＋", "±", "± "]
+const letters = [("k", "thousand"), ("m", "million"), (" M", "million"), ("b", "billion")]
+
+fn scales(text: Str) -> List<Int> {
+  document_in("en", text).sentences.flat_map(each => each.figures.map(figure => figure.scale))
+}
+
+test "a letter counts after a sign just when it would without" (amount: u16, picks: (u8, u8)) {
+  // C is a currency, S the sign, N the number and L the letter.
+  (form, counts) = each(
+    ("CSNL", true),
+    ("2024 CSNL", true),
+    ("C**SN**L", true),
+    ("CS**N**L", true),
+    ("**€**SNL", true),
+    ("€(SNL)", true),
+    ("C(SN)L", true),
+    ("CS(N)L", true),
+    ("SNL €", true),
+    ("SNL", false),
+    ("euro SNL", false),
+    ("€  SNL", false),
+    ("C~SNL", false),
+    ("20 € (SNL)", false),
+    ("20 €S (NL)", false),
+    ("20 €\tSNL\t", false),
+  )
+  (letter, word) = letters[picks.0 % letters.size]
+  expected = scales("5 {if counts { word } else { "" }}").last()
+  for sign in signs {
+    sum = form.replace("S", sign).replace("N", "{amount}.5").replace("L", letter)
+    text = "Xy {sum.replace("C", currencies[picks.1 % currencies.size])} in all."
+    expect (text, scales(text).last()) == (text, expected)
+  }
+}
+
+test "a sum has the same value with its minus before or after the currency" (
+  amount: u32,
+  picks: (u8, u8, u8),
+) {
+  minus = each("-", "‐", "‑", "–", "－", "−", "− ")
+  currency = currencies[picks.0 % currencies.size]
+  (letter, word) = letters[picks.1 % letters.size]
+  number = ["{amount}", "{Int(amount).with_commas()}.5", ".{amount}", "{amount}½"][picks.2 % 4]
+  for form in ["It was X in all.", "In 2024 X.", "It is X − 3.", "Net\t€4m\tX", "| Net | (X) |"] {
+    for start in ["{minus}{currency}", "{currency}{minus}"] {
+      text = form.replace("X", "{start}{number}{letter}")
+
+      // Right after a figure, a − between blanks is no sign.
+      sign = if text.contains("2024 − ") { "" } else { "-" }
+      expect (text, readings(text)) == (text, readings(form.replace("X", "{sign}{number} {word}")))
+    }
+  }
+}
+
+test "only a sign may part a currency from its sum, whichever figure the currency was meant for" {
+  for dash in "-‐‑–－—".chars { expect readings("It is EUR {dash} 5m.") == readings("5") }
+  expect readings("It is €~5m, €—6m or €+/-7m.") == readings("5, 6, 7")
+  expect readings("It is 20 € -5 m.") == readings("20, -5000000")
 }

@@ -103,6 +103,7 @@ test "at any width, a figure keeps its scale and its myriads" (amount: u8) {
     ("de", " ", "Rund (N) Mrd. Euro"),
     ("en", " ", "Some **N+** **Million** Homes"),
     ("en", " ", "Some $N.5 M Each"),
+    ("en", " ", "Some $-N.5 M Each"),
     ("en", " ", "Some N½ Billion"),
     ("es", " ", "Unos N Mil Millones"),
     ("fr", " ", "Environ N M€"),
