@@ -83,6 +83,8 @@ For another language, a region such as de-CH, or a house style, give `--numbers`
 
 A word such as "million" is part of the figure before it. It counts after any number of blanks, a closing round bracket, Markdown's emphasis, a plus sign or the Chinese 多, but never from the next cell.
 
+The letters k, m and b only count beside a currency in the same cell, as in "$5m" and "5 M€". Elsewhere they're units. A minus, a plus or ± between the currency and the number makes no difference, so "EUR -5.2m" is -5,200,000.
+
 A minus counts before any currency, and after `^`, a backtick or an invisible direction mark. The typeset − also counts with blanks after it in the same cell, unless it starts a paragraph or directly follows a figure there, as in "10 − 5". Any other dash with a blank after it is no sign. A dash after a figure and a currency makes a range if the next number is followed by that currency too, as in "5 €-10 €". Otherwise it's a minus, as in "in 2024 €-5 million".
 
 The currencies are all of Unicode's currency signs, wide ones included, kr, zł, руб and these codes:
@@ -105,6 +107,7 @@ Prose that's wrapped at 30 columns or more reads as it does unwrapped, even in a
 - A number in words isn't a figure, so "twelve" against "12" is reported. The 5 of "from 5 to 7 million" is 5.
 - The English "2 millions" is read as 2, and the German "3.5" agrees with "3 to 5".
 - A word such as "million" counts after an item's number too, so "(1) Million Homes Fund" has 1,000,000. It also counts across the spaces of a line that isn't taken for a row.
+- The "m" of "€~5m" and "€+/-5m" is a unit, and that of "20 € -5 m" is a million.
 - A code that isn't listed is taken for a word, so its minus, "m" and brackets don't count. COP is left out because of "COP-28".
 - After a unit or a word, a typeset − is a sign, so "10 % − 5 %" has -5. "10^-5" is two figures, 10 and -5, and differs from 10⁻⁵.
 - A range whose currency isn't repeated after its second number, such as "5 €-10 euros", is read as 5 and -10.

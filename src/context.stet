@@ -47,14 +47,26 @@ pub fn scale_between(before: Str, after: Str, language: language.Language) -> (I
   (scale, if scale == 0 { rest } else { rest.trim_prefix(".") })
 }
 
-// Whether a figure belongs to a currency before it, as in $**5**m, £(5m) and EUR (5)m, but not in
-// "20 € (5 m)".
+// Whether a figure belongs to a currency before it, as in $**5**m, £(5m), EUR (5)m and €-5m, but
+// not in "20 € (5 m)".
 fn follows_currency(before: Str, after: Str) -> Bool {
-  (outside, marks) = unicode.split_suffix_where(before, c => is_emphasis(c) or opens_bracket(c))
-  is_aside = marks.chars.any(opens_bracket)
-    and ends_with_blank(outside)
+  outside = unmarked(unsigned(unmarked(before)))
+  (marks, bracketed) = unicode.split_prefix_where(before[outside.size..], c => not opens_bracket(c))
+  is_aside = bracketed != ""
+    and (ends_with_blank(outside) or marks.chars.any(c => c.is_space()))
     and not unicode.split_prefix_where(after, is_gap).0.chars.any(closes_bracket)
   not is_aside and split_currency(outside) is not none
+}
+
+fn unmarked(text: Str) -> Str {
+  unicode.split_suffix_where(text, c => is_emphasis(c) or opens_bracket(c)).0
+}
+
+// Drops a minus, a plus or ± from the end, with any blanks after it.
+fn unsigned(text: Str) -> Str {
+  (signed, _) = unicode.split_suffix_where(text, c => c.is_space())
+  (rest, last) = split_last(signed) else return text
+  if last is '+' | '＋' | '±' or minus_sign(text, "", :other) == rest.size { rest } else { text }
 }
 
 // Returns the word that follows a gap, in lower case, and the text after it.

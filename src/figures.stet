@@ -114,13 +114,7 @@ fn is_numeric(c: Char) -> Bool { unicode.is_digit(c) or decimals_of(c) is not no
 // Whether `text` ends with a figure that goes on in `next`, with a word such as "million" or with
 // the rest of its myriads.
 pub fn runs_on(text: Str, next: Str, language: Language) -> Bool {
-  (through_digits, tail) = unicode.split_suffix_where(text, c => not is_numeric(c))
-  if through_digits == "" { return false }
-
-  (before, digits) = unicode.split_suffix_where(
-    through_digits,
-    c => is_numeric(c) or plain_mark(c) is '.' | ',' | ' ' | '\'',
-  )
+  (before, digits, tail) = split_at_last_number(text) else return false
   (_, rest) = context.scale_between(before, "{tail}{next}", language)
   if rest.size < next.size { return true }
 
@@ -128,6 +122,19 @@ pub fn runs_on(text: Str, next: Str, language: Language) -> Bool {
     and tail.chars.all(is_myriad)
     and find("{digits}{tail}{next}", language)
       .any(figure => figure.start < digits.size + tail.size < figure.end)
+}
+
+// Returns what's before a text's last digits, those with their marks, and what's after them.
+fn split_at_last_number(text: Str) -> (Str, Str, Str)? {
+  (through_digits, tail) = unicode.split_suffix_where(text, c => not is_numeric(c))
+  if through_digits == "" { return none }
+
+  (_, padded) = unicode.split_suffix_where(
+    through_digits,
+    c => is_numeric(c) or plain_mark(c) is '.' | ',' | ' ' | '\'',
+  )
+  digits = unicode.trim(padded)
+  (through_digits.trim_suffix(digits), digits, tail)
 }
 
 fn is_myriad(c: Char) -> Bool { c is '百' | '千' | '万' | '萬' | '亿' | '億' | '兆' }

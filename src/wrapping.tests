@@ -124,6 +124,7 @@ test "a heading, an item or a row still starts a paragraph" {
   (tag, first, second) = each(
     ("de", "# Bilanz 2024", "Millionen Menschen kamen"),
     ("en", "It cost $5", "B. Finances"),
+    ("en", "In EUR - 2024", "B Shares"),
     ("de", "Der Damm am Fluss kostete 5 Mio.", "2.1 Finanzen"),
     ("de", "Es waren 5", "# Millionen Menschen"),
     ("de", "Es waren 5", "* Millionen Menschen"),
