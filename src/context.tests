@@ -267,3 +267,15 @@ test "only a sign may part a currency from its sum, whichever figure the currenc
   expect readings("It is €~5m, €—6m or €+/-7m.") == readings("5, 6, 7")
   expect readings("It is 20 € -5 m.") == readings("20, -5000000")
 }
+
+test "the m at the end of a range of money counts" {
+  original = "It costs $5{each("–", "-")}10m in all."
+  expect all_notes(original, "de", "Es kostet insgesamt 5 bis 10 $.")
+    == ["≠ has 10 where the original has 10.000.000"]
+  expect all_notes(original, "de", "Es kostet insgesamt 5 bis 10 Mio. $.") == []
+}
+
+test "a range's first figure keeps its own value" {
+  (range, translated) = each(("€20–25m", "20–25 Mio. €"), ("$500k–1.5m", "500.000 bis 1,5 Mio. $"))
+  expect all_notes("It costs {range} in all.", "de", "Es kostet insgesamt {translated}.") == []
+}
