@@ -279,3 +279,70 @@ test "a range's first figure keeps its own value" {
   (range, translated) = each(("€20–25m", "20–25 Mio. €"), ("$500k–1.5m", "500.000 bis 1,5 Mio. $"))
   expect all_notes("It costs {range} in all.", "de", "Es kostet insgesamt {translated}.") == []
 }
+
+test "a range of money has the same values with a letter as with its word" (
+  low: u32,
+  high: u16,
+  picks: (u8, u8, u8),
+) {
+  // C is a currency, A and B the numbers, D the dash and L the letter.
+  form = each(
+    "CADBL",
+    "-CADBL",
+    "C-ADBL",
+    "C± ADBL",
+    "C-AD-BL",
+    "C-AD+BL",
+    "CADCBL",
+    "CALDBL",
+    "C-ALDBL",
+    "CA thousandDBL",
+    "CA Tsd.DBL",
+    "C1万2000DBL",
+    "C**ADB**L",
+    "C**A**D**B**L",
+    "CA\u{200e}DBL",
+    "`CA`DBL",
+    "€(ADBL)",
+    "C(ADB)L",
+    "C(A)LDBL",
+    "C(A)D(B)L",
+    "7 m\tCADBL\t",
+  )
+  (letter, word) = letters[picks.0 % letters.size]
+  first = ["{low}", "{Int(low).with_commas()}.5", "{low}½", "{low} × 10³"][picks.1 % 4]
+  for dash in "-‐‑‒–—－−".chars {
+    range = form.replace("A", first).replace("B", "{high}.5").replace("D", "{dash}")
+    text = "Xy {range.replace("C", currencies[picks.2 % currencies.size])} in all."
+    expect (text, readings(text.replace("L", letter)))
+      == (text, readings(text.replace("L", " {word}")))
+  }
+}
+
+test "a letter is a unit unless just a dash joins its number to one with a currency" {
+  start = each(
+    "5–",
+    "euro 5–",
+    "€5 to ",
+    "€5 - ",
+    "€5 –",
+    "€5– ",
+    "€5/",
+    "€5+",
+    "€5(-",
+    "€5%–",
+    "€5 each–",
+    "€5, 7–",
+    "€5 7–",
+    "€5–7–",
+    "20 € (5–",
+    "€\t5–",
+    "€5\t–",
+    "€5–\t",
+  )
+  for (letter, _) in letters { expect scales("Xy {start}10{letter}").last() == 0 }
+}
+
+test "a number may start at the full stop of the scale before it" {
+  expect readings("€5兆.5m", "ja") == readings("5,000,000,000,000.5")
+}

@@ -104,6 +104,8 @@ test "at any width, a figure keeps its scale and its myriads" (amount: u8) {
     ("en", " ", "Some **N+** **Million** Homes"),
     ("en", " ", "Some $N.5 M Each"),
     ("en", " ", "Some $-N.5 M Each"),
+    ("en", " ", "Some $5–N.5 M Each"),
+    ("en", " ", "Some $-1,500k–N M Each"),
     ("en", " ", "Some N½ Billion"),
     ("es", " ", "Unos N Mil Millones"),
     ("fr", " ", "Environ N M€"),
@@ -125,6 +127,7 @@ test "a heading, an item or a row still starts a paragraph" {
     ("de", "# Bilanz 2024", "Millionen Menschen kamen"),
     ("en", "It cost $5", "B. Finances"),
     ("en", "In EUR - 2024", "B Shares"),
+    ("en", "In 2024–25", "B Shares"),
     ("de", "Der Damm am Fluss kostete 5 Mio.", "2.1 Finanzen"),
     ("de", "Es waren 5", "# Millionen Menschen"),
     ("de", "Es waren 5", "* Millionen Menschen"),
