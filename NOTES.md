@@ -21,6 +21,7 @@
 15. In a row, a cell's figures have the same values whatever the other cells hold.
 16. Wrapping prose at 30 columns or more changes no finding or verdict, unless a line then looks like an item, heading or row.
 17. A sum of money has the same value whether its minus stands before or after the currency, as in "-EUR 5.2m" and "EUR -5.2m".
+18. A range such as "€20–25m" has the same values as it has with "million" written out.
 
 ## Other rules
 - A language's notation is declared, and never guessed from the text.
@@ -52,6 +53,7 @@
 - Digits that aren't a number in their notation, such as 3.2 or 31.12.2026 in German, agree with the same spelling, with other such digits that have the same parts in the same order (1.5.2026 and 01.05.2026), or with their parts as separate numbers. Each uses up one copy, or one number for each part. Two that could be fractions also need the same value, so 1.05 differs from 1.5, even as dates with no year.
 - A word such as "million" after a figure is part of its value if both languages are built in, so "1.2 billion" agrees with "1.200 millones" and not with "1,2 Billionen". After digits that aren't a number, it goes with the last part. 1万2000 is one number.
 - The letters k, m and b don't count in an aside such as "20 € (5 m)", with or without a sign. Blanks after a sign go with it, so the letter counts in "EUR ± 5m".
+- Any dash can join a range such as "€20–25m", even a long one. Either number may have a sign, emphasis or round brackets. The currency doesn't reach a third number, as in "€5–7–10m".
 - In 2 × 10⁶, an x, an asterisk or a raised dot may stand for the ×. A Chinese or Japanese character right after 1e-5 isn't a letter that it runs into.
 - A power of ten such as 10⁶ is a number, and so are the signs for halves, quarters and eighths. Other raised digits and fraction signs, as in m², a footnote's mark or ⅓, aren't compared.
 - A note gives both sides' values in the translation's notation. A number with four digits before any decimal mark gets no group mark if it was written without one.

@@ -83,7 +83,7 @@ For another language, a region such as de-CH, or a house style, give `--numbers`
 
 A word such as "million" is part of the figure before it. It counts after any number of blanks, a closing round bracket, Markdown's emphasis, a plus sign or the Chinese 多, but never from the next cell.
 
-The letters k, m and b only count beside a currency in the same cell, as in "$5m" and "5 M€". Elsewhere they're units. A minus, a plus or ± between the currency and the number makes no difference, so "EUR -5.2m" is -5,200,000.
+The letters k, m and b only count beside a currency in the same cell, as in "$5m" and "5 M€". Elsewhere they're units. A minus, a plus or ± between the currency and the number makes no difference, so "EUR -5.2m" is -5,200,000. The letter also counts at the end of a range, if the first number has a currency before it and the dash has no blanks. The first keeps its own value, so "€20–25m" is 20 and 25,000,000.
 
 A minus counts before any currency, and after `^`, a backtick or an invisible direction mark. The typeset − also counts with blanks after it in the same cell, unless it starts a paragraph or directly follows a figure there, as in "10 − 5". Any other dash with a blank after it is no sign. A dash after a figure and a currency makes a range if the next number is followed by that currency too, as in "5 €-10 €". Otherwise it's a minus, as in "in 2024 €-5 million".
 
@@ -107,12 +107,12 @@ Prose that's wrapped at 30 columns or more reads as it does unwrapped, even in a
 - A number in words isn't a figure, so "twelve" against "12" is reported. The 5 of "from 5 to 7 million" is 5.
 - The English "2 millions" is read as 2, and the German "3.5" agrees with "3 to 5".
 - A word such as "million" counts after an item's number too, so "(1) Million Homes Fund" has 1,000,000. It also counts across the spaces of a line that isn't taken for a row.
-- The "m" of "€~5m" and "€+/-5m" is a unit, and that of "20 € -5 m" is a million.
+- The "m" of "€5 to 10m", "€5 - 10m", "€~5m" and "€+/-5m" is a unit, and that of "20 € -5 m" is a million.
 - A code that isn't listed is taken for a word, so its minus, "m" and brackets don't count. COP is left out because of "COP-28".
 - After a unit or a word, a typeset − is a sign, so "10 % − 5 %" has -5. "10^-5" is two figures, 10 and -5, and differs from 10⁻⁵.
 - A range whose currency isn't repeated after its second number, such as "5 €-10 euros", is read as 5 and -10.
 - Outside a table's columns, order doesn't count, even in a date. So figures that change places within a sentence or a cell aren't noticed, and 2026-05-01 agrees with 5.1.2026.
-- A wrapped line that looks like an item, a heading or a row starts a paragraph. So does one that starts with a number such as 12 or 2.1 after a sentence's end, a colon or a semicolon. A break inside a word or a run of digits parts it.
+- A wrapped line that looks like an item, a heading or a row starts a paragraph. So does one that starts with a number such as 12 or 2.1 after a sentence's end, a colon or a semicolon. A break inside a word, a run of digits or a range such as "€20–25m" parts it.
 - A heading with no `#` and no blank line below it can be taken for wrapped prose, if it's nearly as wide as the lines below. So can one that ends in a figure, above a word such as "million". Paragraphs need blank lines between them to stay apart however they're wrapped.
 - In a very short text, one badly shortened sentence can make sound matches weak.
 - An omitted sentence of a word or two, with no figure, is taken for a join about half the time. That nearly always shows as a weak match.
@@ -156,6 +156,7 @@ These are about figures once they've been read. Reading them from the text, with
 ## What's only tested
 - Splitting a text into sentences loses none of it, and a number reads the same in each of five notations. From the text to the findings, a decimal comma raises no alarm and a changed last digit does. All three use generated texts.
 - Generated sentences, lists and tables are split where they should be, and a figure's notation doesn't change where. Minus signs, words such as "million" in each built-in language, exponents, powers of ten and fraction signs are read with their figure.
+- A generated sum of money has the same value with its minus before or after the currency. A range such as "€20–25m" has the same values as with "million" written out.
 - Two sentences or rows that have each other's figures both get a finding, on generated reports.
 - On generated rows, written with tabs, bars or spaces, the note names just the columns that were changed, and a loss in brackets is negative. A cell reads the same whatever the others hold.
 - The samples and the reports in test/prose have the same sentences and figures at every width from 30 to 100 columns. So does generated prose, with links, indented, quoted or in Japanese.

@@ -26,14 +26,19 @@ const not_scales = "千米 千克 千瓦 千卡 千焦 千伏 千赫 千帕 千�
 
 // Returns the scale of a figure that stands between these two texts, and what's left of `after`
 // past that and its full stop, as in "Mio.". Words add up, as in "mil millones".
-pub fn scale_between(before: Str, after: Str, language: language.Language) -> (Int, Str) {
+pub fn scale_between(
+  before: Str,
+  after: Str,
+  lead: Lead,
+  language: language.Language,
+) -> (Int, Str) {
   var scale = 0, rest = after
   loop {
     (word, later) = next_word(rest)
 
     // One letter is only a scale in a sum of money, as in $5m or 5 M€. Elsewhere it's a unit.
     if scale == 0 and ["k", "m", "b"].find(word) is some(at) {
-      is_money = follows_currency(before, rest) or leading_currency(later) is not none
+      is_money = follows_currency(before, rest, lead) or leading_currency(later) is not none
       if is_money { (scale, rest) = (3 * (at + 1), later) }
       break
     }
@@ -48,15 +53,39 @@ pub fn scale_between(before: Str, after: Str, language: language.Language) -> (I
 }
 
 // Whether a figure belongs to a currency before it, as in $**5**m, £(5m), EUR (5)m and €-5m, but
-// not in "20 € (5 m)".
-fn follows_currency(before: Str, after: Str) -> Bool {
-  outside = unmarked(unsigned(unmarked(before)))
-  (marks, bracketed) = unicode.split_prefix_where(before[outside.size..], c => not opens_bracket(c))
+// not in "20 € (5 m)". The end of a range such as €20–25m has the currency of its start.
+fn follows_currency(before: Str, after: Str, lead: Lead) -> Bool {
+  start = range_start(before, lead) else before.size
+  outside = unmarked(unsigned(unmarked(before[..start])))
+  (marks, bracketed) =
+    unicode.split_prefix_where(before[outside.size..start], c => not opens_bracket(c))
   is_aside = bracketed != ""
     and (ends_with_blank(outside) or marks.chars.any(c => c.is_space()))
+    and not before[start..].chars.any(closes_bracket)
     and not unicode.split_prefix_where(after, is_gap).0.chars.any(closes_bracket)
   not is_aside and split_currency(outside) is not none
 }
+
+// If `before` ends with a figure and a dash, with no blanks, returns where that figure's digits
+// start. The next number may have a sign of its own, as in -5–+3.
+fn range_start(before: Str, lead: Lead) -> Size? {
+  :figure(start, end) = lead else return none
+  between = try before.slice(end, before.size)
+  link = unicode.split_prefix_where(
+    unmarked(between),
+    c => is_emphasis(c) or closes_bracket(c) or c == '`' or is_direction_mark(c),
+  ).1
+  is_joined = match link.char_list() {
+    [dash] => is_any_dash(dash)
+    [dash, sign] => is_any_dash(dash) and (dashes.chars.has(sign) or is_plus(sign))
+    else => false
+  }
+
+  if is_joined { start } else { none }
+}
+
+fn is_any_dash(c: Char) -> Bool { c == '−' or unicode.category(c) is :dash_punctuation }
+fn is_plus(c: Char) -> Bool { c is '+' | '＋' | '±' }
 
 fn unmarked(text: Str) -> Str {
   unicode.split_suffix_where(text, c => is_emphasis(c) or opens_bracket(c)).0
@@ -66,7 +95,7 @@ fn unmarked(text: Str) -> Str {
 fn unsigned(text: Str) -> Str {
   (signed, _) = unicode.split_suffix_where(text, c => c.is_space())
   (rest, last) = split_last(signed) else return text
-  if last is '+' | '＋' | '±' or minus_sign(text, "", :other) == rest.size { rest } else { text }
+  if is_plus(last) or minus_sign(text, "", :other) == rest.size { rest } else { text }
 }
 
 // Returns the word that follows a gap, in lower case, and the text after it.
@@ -98,8 +127,9 @@ fn opens_bracket(c: Char) -> Bool { c is '(' | '（' }
 fn closes_bracket(c: Char) -> Bool { c is ')' | '）' }
 
 // The last thing before a figure that can make its dash something other than a sign: the start of
-// its paragraph, or another figure of its sentence and cell. That one ends after its scale.
-pub type Lead = paragraph_start | figure(end: Size) | other
+// its paragraph, or another figure of its sentence and cell. That one starts after its sign, and
+// ends after its scale.
+pub type Lead = paragraph_start | figure(start: Size, end: Size) | other
 
 // Returns where the minus sign is, if `before` ends with one, as in -5 or -US$5. The dash in 10-15,
 // COVID-19 or +/-5 isn't one. `after` follows the figure and its scale.
@@ -136,7 +166,7 @@ fn is_bullet(before_dash: Str, lead: Lead) -> Bool {
 }
 
 fn ends_with_figure(text: Str, lead: Lead) -> Bool {
-  lead is :figure(end) and unpadded(text).size <= end
+  lead is :figure(_, end) and unpadded(text).size <= end
 }
 
 fn unpadded(text: Str) -> Str { unicode.split_suffix_where(text, is_padding).0 }
@@ -162,7 +192,7 @@ pub fn are_brackets(before: Str, after: Str, language: language.Language) -> Boo
   outer_right = (closing.strip_prefix(")") else closing.strip_prefix("）")) else return false
 
   // The scale may end inside the brackets or after them.
-  (_, rest) = scale_between(before, after, language)
+  (_, rest) = scale_between(before, after, :other, language)
   (unit, end) = if rest.size >= closing.size {
     (rest[..rest.size - closing.size], outer_right)
   } else {

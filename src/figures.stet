@@ -79,7 +79,7 @@ type Numeral { runs: List<List<Digit>> = [], marks: List<Char> = [], exponent: I
 // `text` is a sentence, or as much of one as a cell has.
 pub fn find(text: Str, language: Language, starts_paragraph: Bool = true) -> List<Figure> {
   notation = language.notation
-  var figures = List<Figure>(), done: Size = 0
+  var figures = List<Figure>(), digits_start: Size = 0, done: Size = 0
   var lead: context.Lead = if starts_paragraph { :paragraph_start } else { :other }
   for (at, c) in unicode.char_indices(text) {
     if at < done { continue }
@@ -88,9 +88,8 @@ pub fn find(text: Str, language: Language, starts_paragraph: Bool = true) -> Lis
     var rest = text[at..]
     numeral = take_numeral(edit rest, notation)
     done = text.size - rest.size
-    (scale, after) = context.scale_between(text[..at], rest, language)
+    (scale, after) = context.scale_between(text[..at], rest, lead, language)
     minus = context.minus_sign(text[..at], after, lead)
-    lead = :figure(text.size - after.size)
     figure = Figure {
       start: minus else at,
       end: done,
@@ -103,7 +102,10 @@ pub fn find(text: Str, language: Language, starts_paragraph: Bool = true) -> Lis
       figures[figures.size - 1] = whole
     } else {
       figures.push(figure)
+      digits_start = at
     }
+
+    lead = :figure(digits_start, text.size - after.size)
   }
 
   figures
@@ -115,13 +117,20 @@ fn is_numeric(c: Char) -> Bool { unicode.is_digit(c) or decimals_of(c) is not no
 // the rest of its myriads.
 pub fn runs_on(text: Str, next: Str, language: Language) -> Bool {
   (before, digits, tail) = split_at_last_number(text) else return false
-  (_, rest) = context.scale_between(before, "{tail}{next}", language)
+  (_, rest) = context.scale_between(before, "{tail}{next}", last_figure(before, language), language)
   if rest.size < next.size { return true }
 
   tail != ""
     and tail.chars.all(is_myriad)
     and find("{digits}{tail}{next}", language)
       .any(figure => figure.start < digits.size + tail.size < figure.end)
+}
+
+// This reads from the end, since the text may be a long paragraph.
+fn last_figure(text: Str, language: Language) -> context.Lead {
+  (before, _, tail) = split_at_last_number(text) else return :other
+  (_, rest) = context.scale_between(before, tail, :other, language)
+  :figure(before.size, text.size - rest.size)
 }
 
 // Returns what's before a text's last digits, those with their marks, and what's after them.
