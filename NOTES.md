@@ -1,7 +1,7 @@
 # Notes
 
 ## Open questions
-- Should a recheck at a repeated sentence follow the heading before it? It goes by the copies' order while their number is unchanged. So when Selby and York become York and Leeds, both spots are open, but the recheck "Wrong in York" stands under Leeds.
+None.
 
 ## Rules that must always hold
 1. Every sentence belongs to exactly one aligned group.
@@ -65,7 +65,7 @@
 - A "fine" that no longer applies is kept, and applies again if the text changes back. It survives a finding's going away.
 - A recheck is a finding of the spot that has its sentence, so a "fine" there doesn't apply. `c` and `e` replace all of the spot's rechecks, and `e` offers their remarks. `u` removes them, and leaves any verdict for a second `u`.
 - A recheck that has no sentence of the original is a spot by itself in passage 1, so that settling it doesn't judge the title. After `e` it stays there as an error, and is listed with its old sentences until she removes it.
-- If a sentence of the original is repeated, a recheck or `r` goes to the same copy. If the number of copies has changed, it goes to the one that has the same neighbors, or else the nearest in order. If the sentence is gone, `r` keeps the passage's number.
+- If a sentence of the original is repeated, a recheck or `r` goes by the copies' order while their number is unchanged. If that has changed, it goes to the one that has the same neighbors, or else the nearest in order. If the sentence is gone, `r` keeps the passage's number.
 - A reader shows another's verdicts after it next saves or rereads. If the file has vanished, the next verdict writes back all that the reader knows.
 - If two readers judge the same spot, the later `c` or `e` replaces the other's verdict, but `u` only removes what its own screen showed.
 - `C` leaves another spot open, and doesn't count it, if it has a weak match or a recheck beside the same `≠` note, even if the chosen spot is weak too. The chosen spot itself is judged whole, as by `c`.

@@ -114,6 +114,7 @@ Prose that's wrapped at 30 columns or more reads as it does unwrapped, even in a
 - Outside a table's columns, order doesn't count, even in a date. So figures that change places within a sentence or a cell aren't noticed, and 2026-05-01 agrees with 5.1.2026.
 - A wrapped line that looks like an item, a heading or a row starts a paragraph. So does one that starts with a number such as 12 or 2.1 after a sentence's end, a colon or a semicolon. A break inside a word, a run of digits or a range such as "€20–25m" parts it.
 - A heading with no `#` and no blank line below it can be taken for wrapped prose, if it's nearly as wide as the lines below. So can one that ends in a figure, above a word such as "million". Paragraphs need blank lines between them to stay apart however they're wrapped.
+- A recheck at a repeated sentence goes by the copies' order while their number is unchanged, so it can stand under another heading. When Selby and York become York and Leeds, the recheck "Wrong in York" stands under Leeds.
 - In a very short text, one badly shortened sentence can make sound matches weak.
 - An omitted sentence of a word or two, with no figure, is taken for a join about half the time. That nearly always shows as a weak match.
 - In a long text that shares no figures or names with its translation, an omission of more than a few hundred sentences leaves much of the rest with no partner.

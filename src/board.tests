@@ -109,6 +109,12 @@ test "a recheck at a repeated sentence keeps its copy, or else its neighbors" {
     == "oo.?"
 }
 
+test "a recheck goes by the copies' order while their number is unchanged, whatever the headings" {
+  verdict = board_of(["Selby", fee, "York", fee], ["Selby", wrong, "York", wrong]).error(3)
+  expect board_of(["York", fee, "Leeds", fee], ["York", wrong, "Leeds", wrong]).marks([verdict])
+    == ".o.?"
+}
+
 test "c, e and u each settle a recheck for good" {
   board = board_of([fee], [right]).with_verdicts([board_of([fee], [wrong]).error(0)])
   expect board.spots[0].remarks() == "Swapped"
