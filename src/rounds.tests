@@ -9,10 +9,10 @@ import ./main
 
 const samples = "--verdicts v en.txt de.txt fr.txt"
 
-fn write_samples() {
-  write_file("en.txt", english_sample)
-  write_file("de.txt", german_sample)
-  write_file("fr.txt", french_sample)
+fn write_samples(before: Str = "", after: Str = "") {
+  write_file("en.txt", "{before}{english_sample}{after}")
+  write_file("de.txt", "{before}{german_sample}{after}")
+  write_file("fr.txt", "{before}{french_sample}{after}")
 }
 
 type Reader { process: HostProcess }
@@ -77,6 +77,39 @@ test "verdicts outlive a kill, and the jumps tell them from open spots" with sce
     expect german.total("de") == "2 open, 1 error"
     expect german.press("v").contains("221,6") and german.screen().contains("▌! Digits swapped")
     expect german.press("v").contains("▌Dr. Amaral") and german.screen().contains("▌✓ fine")
+  })
+}
+
+// An earlier build saved this after n and c, seven times over. Revisers have such files, so don't
+// write it anew to mend a test.
+const earlier_verdicts: Str = embed "../test/flood.verdicts"
+
+test "an earlier build's verdicts still apply, and the same keys save the same file"
+    with scenarios {
+  scenarios.run(main.main, autostart: false, () => {
+    write_samples()
+    write_file("v", earlier_verdicts)
+    reader = open(samples)
+    expect reader.total("de") == "0 open, 0 errors" and reader.total("fr") == "0 open, 0 errors"
+
+    remove_file("v")
+    _ = open(samples).press("nc".repeat(7))
+    expect read_file("v") == earlier_verdicts
+  })
+}
+
+test "neither u at a spot with no verdict nor --list creates the file" with scenarios {
+  scenarios.run(main.main, autostart: false, () => {
+    write_file("flood.en.txt", english_sample)
+    write_file("flood.de.txt", german_sample)
+    write_file("flood.fr.txt", french_sample)
+    arguments = "--verdicts v flood.en.txt flood.de.txt flood.fr.txt"
+    expect open(arguments).press("nu").contains("This spot has no verdict")
+    expect run_command("--list {arguments}") == CommandResult {
+      stdout: "flood.de.txt: 4 open, 0 errors\n\nflood.fr.txt: 3 open, 0 errors\n",
+    }
+
+    expect read_file("v") is none
   })
 }
 
@@ -222,6 +255,43 @@ test "fine is for one of three identical spots, and for neither of two" with sce
   })
 }
 
+test "an error that's upheld after its sentences have gone is listed with them" with scenarios {
+  scenarios.run(main.main, autostart: false, () => {
+    write_file("r.en.txt", "Fees\n\n{fee}")
+    write_file("r.de.txt", "Kosten\n\n{wrong_fee}")
+    reader = open(fee_report)
+    _ = reader.press("neSwapped\r")
+
+    write_file("r.en.txt", "Fees")
+    write_file("r.de.txt", "Kosten")
+    _ = reader.press("re\r")
+    expect run_command("--list {fee_report}").stdout == """
+      r.de.txt: 0 open, 1 error
+
+      Original: The fee is 250 euros a year.
+      Translation: Die Gebühr beträgt 205 Euro im Jahr.
+      Remark: Swapped
+
+      """
+  })
+}
+
+test "two errors whose sentences are joined are rechecks of one spot, and e offers both remarks"
+    with scenarios {
+  scenarios.run(main.main, autostart: false, () => {
+    write_file("r.en.txt", "Selby has 12 pumps. Torvik has 40 boats.")
+    write_file("r.de.txt", "Selby hat 13 Pumpen. Torvik hat 41 Boote.")
+    reader = open(fee_report)
+    _ = reader.press("ePumps\rneBoats\r")
+
+    write_file("r.de.txt", "Selby hat 12 Pumpen und Torvik 40 Boote.")
+    rechecks =
+      reader.press("r").lines().filter_map(line => Text((try line.cut_text("▌? ").1).trim()))
+    expect rechecks == ["Pumps", "Boats"] and reader.total("de") == "1 open, 0 errors"
+    expect reader.press("e").contains("Remark: Pumps; Boats")
+  })
+}
+
 test "r stays at its sentence, or else at its passage's number, and needs no --verdicts"
     with scenarios {
   scenarios.run(main.main, autostart: false, () => {
@@ -238,6 +308,18 @@ test "r stays at its sentence, or else at its passage's number, and needs no --v
     }
 
     expect reader.press("r").contains("passage {expected} of 37")
+  })
+}
+
+test "r stays at an added sentence, though the texts grow at both ends" with scenarios {
+  scenarios.run(main.main, autostart: false, () => {
+    write_samples()
+    reader = open(samples)
+    expect reader.press("G").contains("▌Note du traducteur")
+
+    write_samples(before: "Volume 77\n\n", after: "\n\nAnnex 88")
+    screen = reader.press("r")
+    expect screen.contains("▌Note du traducteur") and screen.contains("passage 37 of 38")
   })
 }
 
@@ -506,5 +588,36 @@ test "a verdict outlasts rewrapping a paragraph that has a long link" with scena
 
     write_file("r.de.txt", lines.join("\n"))
     expect reader.press("r").contains("▌✓ fine") and reader.total("de") == "0 open, 0 errors"
+  })
+}
+
+test "a line break in Korean is shown as a blank, but its blanks don't count for a verdict"
+    with scenarios {
+  scenarios.run(main.main, autostart: false, () => {
+    arguments = "--verdicts v --numbers ko=1,234.5 en.txt ko.txt"
+    korean = "이사회는 지난해 회의를 모두 합쳐서\n12번 열고 모든 차고를 방문했다."
+    write_file("en.txt", "The board met 12 times last year and visited every depot.")
+    write_file("ko.txt", korean)
+    reader = open(arguments)
+
+    // At 80 columns, the pane would wrap at that very blank.
+    reader.process.resize(60, 24)
+    wait(1s)
+    expect reader.screen().contains("passage 1 of 1") and reader.screen().contains("합쳐서 12번")
+    _ = reader.press("c")
+
+    write_file("ko.txt", korean.replace("\n", " ").replace("지난해", "지난 해"))
+    expect open(arguments).screen().contains("✓ fine")
+  })
+}
+
+test "Hindi has its own digits and stops, so two sentences with each other's figures get notes"
+    with scenarios {
+  scenarios.run(main.main, autostart: false, () => {
+    write_file("en.txt", "The fee is 250 euros. The board met 12 times.")
+    write_file("hi.txt", "शुल्क १२ यूरो है। बोर्ड की २५० बैठकें हुईं।")
+    reader = open("--verdicts v --numbers hi=1,23,456.7 en.txt hi.txt")
+    expect reader.screen().contains("▌≠ has 12 where the original has 250")
+    expect reader.press("j").contains("▌≠ has 250 where the original has 12")
   })
 }
