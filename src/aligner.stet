@@ -1,10 +1,11 @@
 // Aligns a translation with its original, by sentence lengths, paragraph breaks and shared cues.
 import unicode
-import ./alignment { Alignment, Group, Span }
+import ./alignment { Alignment, Group }
 import ./corridor { Corridor, Point }
 import ./cues { Cues }
 import ./document { Sentence }
 import ./search
+import ./spans { Span }
 
 // Added to every length, so that a few letters don't make two short headings look unalike.
 const length_padding = 8.0

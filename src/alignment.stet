@@ -1,19 +1,7 @@
 // How the sentences of an original and one translation are grouped.
+import ./spans { Span }
 
-// The sentences from `start` up to, but not including, `end`.
-pub data Span { start: Size, end: Size } where start <= end
-
-pub fn Span.size(self) -> Size { @end - @start }
-pub fn Span.is_empty(self) -> Bool { @start == @end }
-pub fn Span.has(self, sentence: Int) -> Bool { @start <= sentence < @end }
-
-// The sentences that are in both spans.
-pub fn Span.within(self, other: Span) -> Span {
-  start = max(@start, other.start)
-  Span { start, end: max(min(@end, other.end), start) }
-}
-
-// One side is empty if the other has no partner.
+// Some sentences of each text. One side is empty if the other has no partner.
 pub data Group { original: Span, translation: Span }
 
 pub fn Group.is_lone(self) -> Bool { @original.is_empty() or @translation.is_empty() }

@@ -1,6 +1,5 @@
 // What one pane shows of one passage, as wrapped rows: its text, and a note for each finding.
 import extra/tui { Run, Style, StyledRange }
-import ./alignment { Span }
 import ./board { Board }
 import ./columns { Mismatch }
 import ./compare { Difference }
@@ -10,6 +9,7 @@ import ./findings { Finding }
 import ./marks { Mark, mark }
 import ./notation { Notation }
 import ./review { Review }
+import ./spans { Span }
 import ./spots { Spot }
 import ./value { Value }
 import ./verdicts { Verdict }

@@ -1,9 +1,10 @@
 // Compares the figures of each group: column by column in rows of as many cells, and otherwise all
 // together.
-import ./alignment { Group, Span }
+import ./alignment { Group }
 import ./compare { Difference }
 import ./document { Document, Sentence }
 import ./figures { Figure }
+import ./spans { Span }
 
 // `cell` is the number of columns before the one that differs. It's none for the figures that
 // aren't compared by column.

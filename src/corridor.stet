@@ -1,6 +1,7 @@
 // The part of the search that's worth doing. Comparing every sentence of a long report with every
 // sentence of its translation would take minutes, and nearly all of those pairs are far apart.
-import ./alignment { Alignment, Span }
+import ./alignment { Alignment }
+import ./spans { Span }
 
 // The point after `row` sentences of the original and `column` sentences of the translation.
 pub data Point { row: Size, column: Size }

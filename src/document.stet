@@ -1,9 +1,9 @@
 // Splits a plain text into paragraphs and sentences.
 import unicode
-import ./alignment { Span }
 import ./figures { Figure }
 import ./language { Language }
 import ./rows
+import ./spans { Span }
 import ./wrapping
 
 // `cell_count` is that of the table's row that the sentence is in, or 0 in prose.

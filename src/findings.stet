@@ -1,7 +1,8 @@
 // What a reviser should look at in one translation.
 import ./aligner { Aligned, Doubt }
-import ./alignment { Group, Span }
+import ./alignment { Group }
 import ./columns { Mismatch }
+import ./spans { Span }
 
 pub type Problem = omitted | added | figures(List<Mismatch>) | weak(Doubt)
 

@@ -1,10 +1,11 @@
-import ./alignment { Alignment, Group, Span }
+import ./alignment { Alignment, Group }
 import ./board { Board }
 import ./cells
 import ./document { Document, Sentence }
 import ./figures { Reading }
 import ./language { Language }
 import ./review { Review }
+import ./spans { Span }
 
 pub fn document_in(tag: Str, text: Str) -> Document {
   Document("{tag}.txt", Language.find(tag) else panic("unknown language"), text)

@@ -1,10 +1,10 @@
 // Describes a review's spots for a verdict, and finds them again.
-import ./alignment { Span }
 import ./document { Document }
 import ./figures { Figure }
 import ./findings { Finding }
 import ./repeats { Repeats }
 import ./review { Review }
+import ./spans { Span }
 import ./spots { Spot }
 import ./value { Value }
 import ./verdicts { Landmark, Subject, key, wording }

@@ -2,7 +2,8 @@
 // is the least stretch of text that splits no group of any translation.
 part proofs/passages
 
-import ./alignment { Alignment, Group, Span, original_before, translation_before }
+import ./alignment { Alignment, Group, original_before, translation_before }
+import ./spans { Span }
 
 // One translation's share of a passage. `groups` are positions in its alignment.
 pub data Share { groups: Span, sentences: Span }

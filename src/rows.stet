@@ -1,9 +1,9 @@
 // Parts a table's row into cells, and reads the figures of each.
 import unicode
-import ./alignment { Span }
 import ./context
 import ./figures { Figure }
 import ./language { Language }
+import ./spans { Span }
 
 // Tabs or bars part the cells, or else two or more spaces. The bars around a row part nothing, and
 // in such a row a tab beside a bar is just padding.

@@ -1,7 +1,8 @@
 // Finds the cheapest way to group two lists of sentences, by dynamic programming. A cost is minus
 // the logarithm of a likelihood, so costs add up and a good match has a negative one.
-import ./alignment { Alignment, Group, Span }
+import ./alignment { Alignment, Group }
 import ./corridor { Corridor, Point, margin }
+import ./spans { Span }
 
 // How many sentences a group takes from each side, and the cost of that shape's rarity.
 table Shape    | original: Size | translation: Size | cost: F64 {

@@ -1,8 +1,9 @@
 // What the reviser judges: one group of one translation, or a whole run of omitted or of added
 // sentences.
-import ./alignment { Group, Span }
+import ./alignment { Group }
 import ./findings { Finding }
 import ./review { Review }
+import ./spans { Span }
 import ./verdicts { Verdict }
 
 // A run may take several passages. `passages` begins with its first, and `findings` are those of
