@@ -102,7 +102,7 @@ fn Evidence.refined_fit(self, guess: F64) -> Fit {
 fn Evidence.fit(self, ratio: F64) -> Fit {
   end = Point { row: @original.lengths.size, column: @translation.lengths.size }
   (found, cost) = search.cheapest(
-    Corridor(end, @cues.landmarks),
+    Corridor(end, @cues.anchors),
     group => @cost(group, ratio),
     point => @seam_cost(point),
   )

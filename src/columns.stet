@@ -22,7 +22,7 @@ pub fn mismatches(
   claim every at, group in groups {
     own = compared(original, translation, group)
     result[at]
-      == if has_cells(own) {
+      == if names_a_column(own) {
         confirmed(own, compared(original, translation, paragraphs_of(original, translation, group)))
       } else {
         own
@@ -39,7 +39,7 @@ pub fn mismatches(
     var own = compared(original, translation, group)
 
     // Full stops may cut a cell into several groups, and a figure may move among those.
-    if has_cells(own) {
+    if names_a_column(own) {
       around = paragraphs_of(original, translation, group)
       if rows != around { in_rows = compared(original, translation, around) }
       rows = around
@@ -52,7 +52,7 @@ pub fn mismatches(
   found
 }
 
-fn has_cells(found: [Mismatch]) -> Bool { found.any(mismatch => mismatch.cell is not none) }
+fn names_a_column(found: [Mismatch]) -> Bool { found.any(mismatch => mismatch.cell is not none) }
 
 // Leaves out each of a group's columns in which the whole rows agree.
 fn confirmed(own: [Mismatch], in_rows: [Mismatch]) -> List<Mismatch> {

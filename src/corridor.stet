@@ -9,10 +9,10 @@ pub data Point { row: Size, column: Size }
 // The columns to search in each row. They always hold a route from the start to `end`.
 pub type Corridor { pub readonly rows: List<Span>, pub readonly end: Point }
 
-// How many sentences a route may drift from the straight line between two landmarks.
+// How many sentences a route may drift from the straight line between two anchors.
 const drift = 48
 
-// How many sentences wrong a landmark may be, before the corridor has to be widened.
+// How many sentences wrong an anchor may be, before the corridor has to be widened.
 pub const margin = 8
 
 // A route that comes this close to the edge may have been kept from a better one.
@@ -23,12 +23,12 @@ const clearance = 3
 const base_points = 3_000_000
 const points_per_row = 100
 
-// A landmark is a point that the route probably passes. They can be in any order, and some wrong.
-pub fn Corridor.new(end: Point, landmarks: [Point]) -> Corridor {
+// An anchor is a point that the route probably passes. They can be in any order, and some wrong.
+pub fn Corridor.new(end: Point, anchors: [Point]) -> Corridor {
   claim result.end == end
 
   var rows: List<Span> = [Span { start: 0, end: 1 }], from = Point { row: 0, column: 0 }
-  for to in longest_chain(landmarks) + [end] {
+  for to in longest_chain(anchors) + [end] {
     (height, width) = (to.row - from.row, to.column - from.column)
     slope = width.ceil_div(max(height, 1))
     for step in 0..=height {
@@ -49,8 +49,8 @@ pub fn Corridor.new(end: Point, landmarks: [Point]) -> Corridor {
 }
 
 // The largest set of the points in which no two cross, in order.
-fn longest_chain(landmarks: [Point]) -> List<Point> {
-  points = landmarks.sorted_by(point => (point.row, point.column))
+fn longest_chain(anchors: [Point]) -> List<Point> {
+  points = anchors.sorted_by(point => (point.row, point.column))
 
   // `tails[n]` is the point with the lowest column that ends a chain of n + 1 points.
   var tails = List<Size>(), previous = List<Size?>()

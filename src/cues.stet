@@ -32,8 +32,8 @@ const max_loss_per_sentence = 1.5
 // Added to the number of sentences, so that a cue in a very short text doesn't look common.
 const prior_sentences = 20
 
-// A cue that each side uses equally often, and no more than this, gives landmarks.
-const max_landmark_uses = 8
+// A cue that each side uses equally often, and no more than this, gives anchors.
+const max_anchor_uses = 8
 
 // A cue's position in `Cues.weights`.
 type CueId = Size
@@ -47,16 +47,16 @@ data Usage { kind: Kind, original: List<Size> = [], translation: List<Size> = []
 data Window { cues: List<CueId>, loss: F64, figure_count: Int }
 
 // Each side has the windows that start at each sentence, from the shortest up, since the search
-// asks for each hundreds of times. The landmarks are the pairs of sentences that share a rare cue.
+// asks for each hundreds of times. The anchors are the pairs of sentences that share a rare cue.
 pub type Cues {
   weights: List<Weight>,
   original: List<List<Window>>,
   translation: List<List<Window>>,
-  pub readonly landmarks: List<Point>,
+  pub readonly anchors: List<Point>,
 }
 
 pub fn Cues.new(original: [Sentence], translation: [Sentence]) -> Cues {
-  var weights = List<Weight>(), landmarks = List<Point>()
+  var weights = List<Weight>(), anchors = List<Point>()
   var ours = List.filled(original.size, List<CueId>())
   var theirs = List.filled(translation.size, List<CueId>())
   for _, usage in usages(original, translation) {
@@ -64,15 +64,10 @@ pub fn Cues.new(original: [Sentence], translation: [Sentence]) -> Cues {
     for at in usage.original { ours[at].push(weights.size) }
     for at in usage.translation { theirs[at].push(weights.size) }
     weights.push(weight)
-    landmarks.append(usage.landmarks())
+    anchors.append(usage.anchors())
   }
 
-  Cues {
-    original: windows(ours, weights),
-    translation: windows(theirs, weights),
-    weights,
-    landmarks,
-  }
+  Cues { original: windows(ours, weights), translation: windows(theirs, weights), weights, anchors }
 }
 
 fn windows(by_sentence: [List<CueId>], weights: [Weight]) -> List<List<Window>> {
@@ -160,8 +155,8 @@ fn Usage.weight(self, sentence_count: Size) -> Weight? {
   }
 }
 
-fn Usage.landmarks(self) -> List<Point> {
-  if @original.size != @translation.size or @original.size > max_landmark_uses { return [] }
+fn Usage.anchors(self) -> List<Point> {
+  if @original.size != @translation.size or @original.size > max_anchor_uses { return [] }
   List.filled_by(@original.size, at => Point { row: @original[at], column: @translation[at] })
 }
 

@@ -52,7 +52,7 @@ fn route_by(shape: Shape, then: Stage, next: Costs) -> Route {
 }
 
 // The costs at each point of one row of the corridor.
-data Row { first_column: Size, costs: List<Costs> }
+data RowCosts { first_column: Size, costs: List<Costs> }
 
 // Returns the grouping and its cost. The corridor is widened where it's in the way.
 // `match_cost` is only asked about groups that have sentences on both sides, and `seam_cost` about
@@ -79,10 +79,10 @@ fn all_costs(
   corridor: Corridor,
   match_cost: fn(Group) -> F64,
   seam_cost: fn(Point) -> F64,
-) -> List<Row> {
+) -> List<RowCosts> {
   // A run at the end has no match after it, and so can't be past a seam.
   done: Costs = [0.0, 0.0, F64.infinity()]
-  var rows = corridor.rows.map(columns => Row {
+  var rows = corridor.rows.map(columns => RowCosts {
     first_column: columns.start,
     costs: List.filled(columns.size(), done),
   })
@@ -102,7 +102,7 @@ fn all_costs(
 
 // Returns the best route at each Stage. The costs at all later points have to be in `rows` already.
 fn choose(
-  rows: [Row],
+  rows: [RowCosts],
   point: Point,
   end: Point,
   match_cost: fn(Group) -> F64,

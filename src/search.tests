@@ -89,10 +89,10 @@ test "no grouping is cheaper than the one that's found" (seed: u16, rows: Count,
   expect (cost - total).abs() < 1e-9
 }
 
-test "the search gets past wrong landmarks" {
-  landmarks = List.filled_by(50, at => Point { row: 20 + at, column: 120 + at })
+test "the search gets past wrong anchors" {
+  anchors = List.filled_by(50, at => Point { row: 20 + at, column: 120 + at })
   (found, _) = cheapest(
-    Corridor(Point { row: 200, column: 200 }, landmarks),
+    Corridor(Point { row: 200, column: 200 }, anchors),
     group => if group.original == group.translation { -1.0 } else { 1.0 },
     _ => 0.0,
   )
