@@ -1,6 +1,9 @@
 // What the text around a figure says of its value: a minus sign, brackets, or a word such as
 // "million".
 import unicode
+import ./characters {
+  ends_with_blank, ends_with_digit, is_narrow_letter, is_wide, leading_letters, split_last,
+}
 import ./language
 import ./notation
 
@@ -99,16 +102,9 @@ fn unsigned(text: Str) -> Str {
 }
 
 // Returns the word that follows a gap, in lower case, and the text after it.
-// A Chinese or Japanese character is a word by itself.
 fn next_word(text: Str) -> (Text, Str) {
   rest = after_gap(text)
-  first = unicode.first_graphemes(rest, 1)
-  word = if unicode.display_width(first) == 2 {
-    first
-  } else {
-    unicode.split_prefix_where(rest, unicode.is_letter).0
-  }
-
+  word = leading_letters(rest)
   (unicode.lower(word), rest[word.size..])
 }
 
@@ -220,8 +216,7 @@ pub fn is_opening(before: Str) -> Bool {
 
   // Wide characters belong to scripts that don't put spaces between words, but 3年-5年 is a range.
   (before_unit, _) = unicode.split_suffix_where(text, c => wide_units.chars.has(c))
-  opening_marks.chars.has(last)
-    or (unicode.char_width(last) == 2 and not ends_with_digit(before_unit))
+  opening_marks.chars.has(last) or (is_wide(last) and not ends_with_digit(before_unit))
 }
 
 // A mark that opens a quotation in one language closes it in another, so what's before it decides.
@@ -260,12 +255,3 @@ fn is_currency(word: Str) -> Bool { word.chars.any(is_currency_sign) or currency
 
 fn spells_code(c: Char) -> Bool { c is 'A'..='Z' or is_currency_sign(c) }
 fn is_currency_sign(c: Char) -> Bool { unicode.category(c) is :currency_symbol }
-fn is_narrow_letter(c: Char) -> Bool { unicode.is_letter(c) and unicode.char_width(c) < 2 }
-
-fn ends_with_blank(text: Str) -> Bool { split_last(text) is some((_, c)) and c.is_space() }
-fn ends_with_digit(text: Str) -> Bool { split_last(text) is some((_, c)) and unicode.is_digit(c) }
-
-fn split_last(text: Str) -> (Str, Char)? {
-  last = try text.last_bytes(4).chars.last()
-  (text[..text.size - last.utf8_size()], last)
-}

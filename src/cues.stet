@@ -2,6 +2,7 @@
 import text_search
 import unicode
 import ./alignment { Group }
+import ./characters { is_narrow_letter }
 import ./corridor { Point }
 import ./document { Sentence }
 import ./figures
@@ -115,7 +116,7 @@ fn cues_of(sentence: Sentence) -> List<(Cue, Kind)> {
   }
 
   words =
-    unicode.split_where(sentence.text, c => not is_spelling_letter(c)).filter(word => word != "")
+    unicode.split_where(sentence.text, c => not is_narrow_letter(c)).filter(word => word != "")
   for word in words {
     has_capital = word.chars.first() is some(first) and unicode.is_upper(first)
     if word.char_count() >= stem_length or has_capital {
@@ -137,9 +138,6 @@ fn plain_label(sentence: Sentence) -> Text? {
   (digits, _) = unicode.split_prefix_where(unsigned, c => not figures.times_signs.chars.has(c))
   unicode.split_where(unicode.trim(digits), c => not c.is_digit()).join(".")
 }
-
-// Leaves out Chinese and Japanese characters, which run on into a name in Latin letters.
-fn is_spelling_letter(c: Char) -> Bool { unicode.is_letter(c) and unicode.char_width(c) < 2 }
 
 // Returns none for a word that one side uses far more than the other, since it's no evidence.
 fn Usage.weight(self, sentence_count: Size) -> Weight? {

@@ -1,5 +1,6 @@
 // Splits a plain text into paragraphs and sentences.
 import unicode
+import ./characters { is_wide, starts_in_lower_case, trim_end_blanks }
 import ./figures { Figure }
 import ./language { Language }
 import ./rows
@@ -104,8 +105,8 @@ fn Paragraph.add(edit self, text: Str) {
 }
 
 fn Paragraph.join_line(edit self, margin: Str, line: Str) {
-  @written.truncate(unicode.split_suffix_where(@written, c => c.is_space()).0.size)
-  @spaced.truncate(unicode.split_suffix_where(@spaced, c => c.is_space()).0.size)
+  @written.truncate(trim_end_blanks(@written).size)
+  @spaced.truncate(trim_end_blanks(@spaced).size)
   @add(wrapping.gap(@written, line))
   if margin.has('>') {
     @margins.push(Margin { at: @spaced.size, marks: "> ".repeat(margin.count(">")) })
@@ -321,11 +322,11 @@ fn possible_ends(paragraph: Str) -> List<Size> {
     (_, from_stop) = unicode.split_prefix_where(rest, c => not is_stop(c))
     stop = from_stop.chars.first() else return ends + [paragraph.size]
 
-    // Chinese and Japanese stops are wide, and need no space after them.
-    is_wide = unicode.char_width(stop) == 2
-    rest = after_footnote_marks(after_closing_marks(from_stop, is_wide))
+    rest = after_footnote_marks(after_closing_marks(from_stop, stop))
     (gap, next) = unicode.split_prefix_where(rest, c => c.is_space())
-    if is_wide or (gap != "" and not starts_in_lower_case(next)) {
+
+    // Chinese and Japanese stops are wide, and need no space after them.
+    if is_wide(stop) or (gap != "" and not starts_in_lower_case(next)) {
       ends.push(paragraph.size - rest.size)
     }
   }
@@ -335,11 +336,11 @@ fn is_stop(c: Char) -> Bool {
   c is '.' | '!' | '?' | '…' | '。' | '！' | '？' | '؟' | '۔' | '।' | '։' | '።'
 }
 
-fn after_closing_marks(text: Str, is_wide: Bool) -> Str {
+fn after_closing_marks(text: Str, stop: Char) -> Str {
   // “ closes a German quotation, but opens a Chinese one.
   (_, rest) = unicode.split_prefix_where(
     text,
-    c => is_stop(c) or closing_marks.chars.has(c) or (c == '“' and not is_wide),
+    c => is_stop(c) or closing_marks.chars.has(c) or (c == '“' and not is_wide(stop)),
   )
 
   // French puts a space before its closing quotation mark.
@@ -361,10 +362,6 @@ fn after_footnote_marks(text: Str) -> Str {
   }
 
   rest
-}
-
-fn starts_in_lower_case(text: Str) -> Bool {
-  text.chars.first() is some(first) and unicode.is_lower(first)
 }
 
 // False if the text's last full stop belongs to a label, an initial, an abbreviation or an ordinal.

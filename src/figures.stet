@@ -1,9 +1,10 @@
 // Finds the figures in a sentence, and reads them in its language's notation.
 import unicode
+import ./characters { is_narrow_letter }
+import ./context
 import ./language { Language }
 import ./notation { Notation, plain_mark }
 import ./value { Digit, Value }
-import ./context
 
 const raised_digits: [Char] = ['⁰', '¹', '²', '³', '⁴', '⁵', '⁶', '⁷', '⁸', '⁹']
 pub const times_signs = "×xX·⋅∙*"
@@ -223,13 +224,7 @@ fn take_e_exponent(edit rest: Str) -> Int? {
     unicode.is_digit,
   )
   if not (1 <= digits.char_count() <= max_exponent_digits) { return none }
-
-  // A Chinese or Japanese character is a word by itself.
-  if after.chars.first() is some(next)
-      and unicode.is_letter(next)
-      and unicode.char_width(next) < 2 {
-    return none
-  }
+  if after.chars.first() is some(next) and is_narrow_letter(next) { return none }
 
   var exponent = 0
   for c in digits.chars { exponent = exponent * 10 + digit_value(c) }

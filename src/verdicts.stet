@@ -1,5 +1,6 @@
 // The reviser's verdicts, in terms that outlast the texts' names, layout and other sentences.
 import unicode
+import ./characters { is_wide, last_char }
 import ./repeats { Occurrence }
 
 // A sentence of the original, by its wording and that of the sentences around it.
@@ -30,7 +31,7 @@ pub fn Verdict.remark(self) -> Text? {
 pub fn wording(text: Str) -> Text {
   var kept = ""
   for word in unicode.words(text) {
-    if (kept.last_bytes(4).chars.last(), word.chars.first()) is (some(last), some(first))
+    if (last_char(kept), word.chars.first()) is (some(last), some(first))
         and would_run_together(last, first) {
       kept.push(' ')
     }
@@ -43,7 +44,7 @@ pub fn wording(text: Str) -> Text {
 
 // Wide characters belong to scripts whose lines may be wrapped anywhere.
 fn would_run_together(last: Char, first: Char) -> Bool {
-  [last, first].all(c => unicode.char_width(c) < 2)
+  not [last, first].any(is_wide)
     and ([last, first].all(unicode.is_letter) or [last, first].all(unicode.is_digit))
 }
 

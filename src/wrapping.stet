@@ -1,5 +1,6 @@
 // Tells from their widths whether lines were broken just to fit the page.
 import unicode
+import ./characters { is_chinese_or_japanese, is_wide, last_char }
 
 // A line shorter than this wasn't ended by wrapping, however short its neighbors are.
 const narrowest_wrap = 30
@@ -13,7 +14,7 @@ const tab_columns = 8
 // A line's width without its links and words as long, which may have overrun the page.
 pub fn fitted_width(line: Str) -> Int {
   overruns = unicode
-    .split_where(line, c => c == ' ' or unicode.char_width(c) == 2)
+    .split_where(line, c => c == ' ' or is_wide(c))
     .filter(
       word => word.contains("://") or word.contains("www.") or word.char_count() > narrowest_wrap
     )
@@ -31,23 +32,16 @@ pub fn is_full(indent: Str, line: Str, next: Str, width: Int) -> Bool {
   if end + needed >= ordinary_wrap { return true }
 
   // A Chinese or Japanese line can be broken anywhere but before a few marks.
-  is_unspaced = [line.last_bytes(4).chars.last(), next.chars.first()].all(
-    each => each is some(c) and is_chinese_or_japanese(c)
-  )
+  is_unspaced =
+    [last_char(line), next.chars.first()].all(each => each is some(c) and is_chinese_or_japanese(c))
   unbreakable = if is_unspaced { unicode.display_width(word.first_chars(3)) } else { needed }
   width < ordinary_wrap and end + unbreakable >= narrowest_wrap
 }
 
 // What the break between these two stands for.
 pub fn gap(text: Str, next: Str) -> Text {
-  (some(last), some(first)) = (text.last_bytes(4).chars.last(), next.chars.first()) else return ""
+  (some(last), some(first)) = (last_char(text), next.chars.first()) else return ""
   is_unspaced =
     is_chinese_or_japanese(first) or (is_chinese_or_japanese(last) and not unicode.is_letter(first))
   if is_unspaced { "" } else { " " }
-}
-
-// The ranges have their punctuation, and the wide forms of ASCII.
-fn is_chinese_or_japanese(c: Char) -> Bool {
-  unicode.script(c) is :han | :hiragana | :katakana
-    or c is '\u{3001}'..='\u{30ff}' | '\u{ff01}'..='\u{ff60}'
 }
