@@ -17,6 +17,15 @@ pub fn is_chinese_or_japanese(c: Char) -> Bool {
 // A letter that spells a word with those beside it. So "WHO" is a word of "请问WHO吧".
 pub fn is_narrow_letter(c: Char) -> Bool { unicode.is_letter(c) and not is_wide(c) }
 
+pub fn is_emphasis(c: Char) -> Bool { c is '*' | '_' }
+pub fn is_blank_or_emphasis(c: Char) -> Bool { c.is_space() or is_emphasis(c) }
+pub fn opens_bracket(c: Char) -> Bool { c is '(' | '（' }
+pub fn closes_bracket(c: Char) -> Bool { c is ')' | '）' }
+
+pub fn is_direction_mark(c: Char) -> Bool {
+  c is '\u{61c}' | '\u{200e}' | '\u{200f}' | '\u{202a}'..='\u{202e}' | '\u{2066}'..='\u{2069}'
+}
+
 // The letters that a text starts with. A wide character, with any accents, is a word by itself.
 pub fn leading_letters(text: Str) -> Str {
   first = unicode.first_graphemes(text, 1)

@@ -2,24 +2,17 @@
 // "million".
 import unicode
 import ./characters {
-  ends_with_blank, ends_with_digit, is_narrow_letter, is_wide, leading_letters, split_last,
+  closes_bracket, ends_with_blank, ends_with_digit, is_blank_or_emphasis, is_direction_mark,
+  is_emphasis, is_wide, leading_letters, opens_bracket, split_last,
 }
+import ./currencies { ends_with_currency, leading_currency, split_currency }
 import ./language
-import ./notation
 
 pub const dashes = "−-‐‑–－"
 
 const quotation_marks = "\"'“”„‘’‚«»‹›*_`"
 const opening_marks = `([{=<>≤≥:;,/~≈|±+–—…^`
 const wide_units = "年月日時时分歳岁百千万億亿円元人度％"
-
-// README.md lists these too. COP is left out, since COP-28 is a conference.
-const currency_names: Set<Text> = Set.of(spelled_currencies.words().map(word => Text(word)))
-const spelled_currencies = """
-  AED ARS AUD BGN BRL CAD CHF CLP CNY CZK DKK EGP EUR GBP HKD HUF IDR ILS INR ISK JPY KES KRW KWD
-  MXN MYR NGN NOK NZD PEN PHP PKR PLN QAR RMB RON RUB SAR SEK SGD THB TRY TWD UAH USD VND ZAR
-  kr zł руб
-  """
 
 // Besides currencies' signs and names, these may stand with a loss in brackets.
 const other_signs = "% ％ 円 元 kr. руб."
@@ -66,7 +59,7 @@ fn follows_currency(before: Str, after: Str, lead: Lead) -> Bool {
     and (ends_with_blank(outside) or marks.chars.any(c => c.is_space()))
     and not before[start..].chars.any(closes_bracket)
     and not unicode.split_prefix_where(after, is_gap).0.chars.any(closes_bracket)
-  not is_aside and split_currency(outside) is not none
+  not is_aside and ends_with_currency(outside)
 }
 
 // If `before` ends with a figure and a dash, with no blanks, returns where that figure's digits
@@ -115,12 +108,9 @@ fn after_gap(text: Str) -> Str {
 }
 
 // What may stand between a figure and its scale. 30多万 is over 300,000.
-fn is_gap(c: Char) -> Bool { is_padding(c) or closes_bracket(c) or c is '+' | '＋' | '多' }
-
-fn is_padding(c: Char) -> Bool { c.is_space() or is_emphasis(c) }
-fn is_emphasis(c: Char) -> Bool { c is '*' | '_' }
-fn opens_bracket(c: Char) -> Bool { c is '(' | '（' }
-fn closes_bracket(c: Char) -> Bool { c is ')' | '）' }
+fn is_gap(c: Char) -> Bool {
+  is_blank_or_emphasis(c) or closes_bracket(c) or c is '+' | '＋' | '多'
+}
 
 // The last thing before a figure that can make its dash something other than a sign: the start of
 // its paragraph, or another figure of its sentence and cell. That one starts after its sign, and
@@ -145,7 +135,7 @@ pub fn minus_sign(before: Str, after: Str, lead: Lead) -> Size? {
 
   joined = unquoted(rest)
   last = split_last(rest)?.1 else ' '
-  is_sign = if not ends_with_blank(joined) and split_currency(joined) is not none {
+  is_sign = if not ends_with_blank(joined) and ends_with_currency(joined) {
     not is_range_of_money(joined, after, lead)
   } else if is_direction_mark(last) {
     not ends_with_digit(joined)
@@ -165,7 +155,7 @@ fn ends_with_figure(text: Str, lead: Lead) -> Bool {
   lead is :figure(_, end) and unpadded(text).size <= end
 }
 
-fn unpadded(text: Str) -> Str { unicode.split_suffix_where(text, is_padding).0 }
+fn unpadded(text: Str) -> Str { unicode.split_suffix_where(text, is_blank_or_emphasis).0 }
 
 // 5 €-10 € is a range, but "in 2024 €-5" isn't. Either currency may have letters that the other
 // lacks, as US$ and M€ do.
@@ -224,34 +214,3 @@ pub fn is_opening(before: Str) -> Bool {
 fn unquoted(text: Str) -> Str {
   unicode.split_suffix_where(text, c => quotation_marks.chars.has(c) or is_direction_mark(c)).0
 }
-
-fn is_direction_mark(c: Char) -> Bool {
-  c is '\u{61c}' | '\u{200e}' | '\u{200f}' | '\u{202a}'..='\u{202e}' | '\u{2066}'..='\u{2069}'
-}
-
-// If `text` ends with a currency such as "€", "US$" or "EUR ", returns what's before it, and the
-// currency.
-fn split_currency(text: Str) -> (Str, Str)? {
-  (unspaced, gap) = try split_last(text)
-  body = if notation.plain_mark(gap) == ' ' { unspaced } else { text }
-  code = unicode.split_suffix_where(body, spells_code)
-  (rest, word) = if code.1 != "" {
-    code
-  } else {
-    unicode.split_suffix_where(body, is_narrow_letter)
-  }
-
-  if is_currency(word) { (rest, word) } else { none }
-}
-
-fn leading_currency(text: Str) -> Str? {
-  (_, body) = unicode.split_prefix_where(text, is_padding)
-  (code, _) = unicode.split_prefix_where(body, spells_code)
-  word = if code != "" { code } else { unicode.split_prefix_where(body, is_narrow_letter).0 }
-  if is_currency(word) { word } else { none }
-}
-
-fn is_currency(word: Str) -> Bool { word.chars.any(is_currency_sign) or currency_names.has(word) }
-
-fn spells_code(c: Char) -> Bool { c is 'A'..='Z' or is_currency_sign(c) }
-fn is_currency_sign(c: Char) -> Bool { unicode.category(c) is :currency_symbol }

@@ -206,7 +206,7 @@ test "a letter is a unit if its figure has no currency in its own cell" {
   expect all_notes(original, "de", translation) == []
 }
 
-const currencies = ["€", "€ ", "US$", "EUR ", "CHF", "kr\u{a0}", "￥"]
+const currency_forms = ["€", "€ ", "US$", "EUR ", "CHF", "kr\u{a0}", "￥"]
 const signs = ["-", "‐", "‑", "–", "－", "−", "− ", "−\u{a0} ", "+", "+ ", "＋", "±", "± "]
 const letters = [("k", "thousand"), ("m", "million"), (" M", "million"), ("b", "billion")]
 
@@ -238,7 +238,7 @@ test "a letter counts after a sign just when it would without" (amount: u16, pic
   expected = scales("5 {if counts { word } else { "" }}").last()
   for sign in signs {
     sum = form.replace("S", sign).replace("N", "{amount}.5").replace("L", letter)
-    text = "Xy {sum.replace("C", currencies[picks.1 % currencies.size])} in all."
+    text = "Xy {sum.replace("C", currency_forms[picks.1 % currency_forms.size])} in all."
     expect (text, scales(text).last()) == (text, expected)
   }
 }
@@ -248,7 +248,7 @@ test "a sum has the same value with its minus before or after the currency" (
   picks: (u8, u8, u8),
 ) {
   minus = each("-", "‐", "‑", "–", "－", "−", "− ")
-  currency = currencies[picks.0 % currencies.size]
+  currency = currency_forms[picks.0 % currency_forms.size]
   (letter, word) = letters[picks.1 % letters.size]
   number = ["{amount}", "{Int(amount).with_commas()}.5", ".{amount}", "{amount}½"][picks.2 % 4]
   for form in ["It was X in all.", "In 2024 X.", "It is X − 3.", "Net\t€4m\tX", "| Net | (X) |"] {
@@ -313,7 +313,7 @@ test "a range of money has the same values with a letter as with its word" (
   first = ["{low}", "{Int(low).with_commas()}.5", "{low}½", "{low} × 10³"][picks.1 % 4]
   for dash in "-‐‑‒–—－−".chars {
     range = form.replace("A", first).replace("B", "{high}.5").replace("D", "{dash}")
-    text = "Xy {range.replace("C", currencies[picks.2 % currencies.size])} in all."
+    text = "Xy {range.replace("C", currency_forms[picks.2 % currency_forms.size])} in all."
     expect (text, readings(text.replace("L", letter)))
       == (text, readings(text.replace("L", " {word}")))
   }
