@@ -50,3 +50,8 @@ pub fn ends_with_digit(text: Str) -> Bool { last_char(text) is some(c) and unico
 
 // `Str.trim_end` only knows ASCII's blanks.
 pub fn trim_end_blanks(text: Str) -> Str { unicode.split_suffix_where(text, c => c.is_space()).0 }
+
+// Only an opening bracket goes, since this is for the text before a number.
+pub fn trim_end_brackets_and_emphasis(text: Str) -> Str {
+  unicode.split_suffix_where(text, c => opens_bracket(c) or is_emphasis(c)).0
+}

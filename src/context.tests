@@ -15,7 +15,7 @@ test "only the same currency after both numbers makes a range of them" (
   pick: u8,
 ) {
   (currency, gap) = (each("€", "$", "US$", "CHF"), each("", " ", "\u{a0}"))
-  (dash, scale) = (dashes.char_list()[pick % 6], ["", " million", " Mio."][pick / 6 % 3])
+  (dash, scale) = (signs.dashes.char_list()[pick % 6], ["", " million", " Mio."][pick / 6 % 3])
   start = "In {low}{gap}{currency}{dash}{high}{scale}"
   expect readings("{start}{if scale == "" { gap } else { " " }}{currency} net", "de")
     == readings("{low} bis {high}{scale}", "de")
@@ -154,7 +154,7 @@ test "with a blank after it, only a typeset minus is a sign, and not as a bullet
     ("\tD5\t7", "S5, 7"),
     ("| D5 | 7 |", "S5, 7"),
   )
-  for dash in dashes.chars {
+  for dash in signs.dashes.chars {
     text = form.replace("D", "{dash} ")
     expect (text, readings(text))
       == (text, readings(values.replace("S", if dash == '−' { "-" } else { "" })))
@@ -207,7 +207,7 @@ test "a letter is a unit if its figure has no currency in its own cell" {
 }
 
 const currency_forms = ["€", "€ ", "US$", "EUR ", "CHF", "kr\u{a0}", "￥"]
-const signs = ["-", "‐", "‑", "–", "－", "−", "− ", "−\u{a0} ", "+", "+ ", "＋", "±", "± "]
+const sign_forms = ["-", "‐", "‑", "–", "－", "−", "− ", "−\u{a0} ", "+", "+ ", "＋", "±", "± "]
 const letters = [("k", "thousand"), ("m", "million"), (" M", "million"), ("b", "billion")]
 
 fn scales(text: Str) -> List<Int> {
@@ -236,7 +236,7 @@ test "a letter counts after a sign just when it would without" (amount: u16, pic
   )
   (letter, word) = letters[picks.0 % letters.size]
   expected = scales("5 {if counts { word } else { "" }}").last()
-  for sign in signs {
+  for sign in sign_forms {
     sum = form.replace("S", sign).replace("N", "{amount}.5").replace("L", letter)
     text = "Xy {sum.replace("C", currency_forms[picks.1 % currency_forms.size])} in all."
     expect (text, scales(text).last()) == (text, expected)

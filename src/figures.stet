@@ -4,6 +4,8 @@ import ./characters { is_narrow_letter }
 import ./context
 import ./language { Language }
 import ./notation { Notation, plain_mark }
+import ./signs { Lead }
+import ./spans { Span }
 import ./value { Digit, Value }
 
 const raised_digits: [Char] = ['⁰', '¹', '²', '³', '⁴', '⁵', '⁶', '⁷', '⁸', '⁹']
@@ -81,7 +83,7 @@ type Numeral { runs: List<List<Digit>> = [], marks: List<Char> = [], exponent: I
 pub fn find(text: Str, language: Language, starts_paragraph: Bool = true) -> List<Figure> {
   notation = language.notation
   var figures = List<Figure>(), digits_start: Size = 0, done: Size = 0
-  var lead: context.Lead = if starts_paragraph { :paragraph_start } else { :other }
+  var lead: Lead = if starts_paragraph { :paragraph_start } else { :neither }
   for (at, c) in unicode.char_indices(text) {
     if at < done { continue }
     if not (is_numeric(c) or is_bare_fraction(text, at, c, notation)) { continue }
@@ -90,7 +92,7 @@ pub fn find(text: Str, language: Language, starts_paragraph: Bool = true) -> Lis
     numeral = take_numeral(edit rest, notation)
     done = text.size - rest.size
     (scale, after) = context.scale_between(text[..at], rest, lead, language)
-    minus = context.minus_sign(text[..at], after, lead)
+    minus = signs.find_minus(text[..at], after, lead)
     figure = Figure {
       start: minus else at,
       end: done,
@@ -106,7 +108,7 @@ pub fn find(text: Str, language: Language, starts_paragraph: Bool = true) -> Lis
       digits_start = at
     }
 
-    lead = :figure(digits_start, text.size - after.size)
+    lead = :figure(Span { start: digits_start, end: text.size - after.size })
   }
 
   figures
@@ -128,10 +130,10 @@ pub fn runs_on(text: Str, next: Str, language: Language) -> Bool {
 }
 
 // This reads from the end, since the text may be a long paragraph.
-fn last_figure(text: Str, language: Language) -> context.Lead {
-  (before, _, tail) = split_at_last_number(text) else return :other
-  (_, rest) = context.scale_between(before, tail, :other, language)
-  :figure(before.size, text.size - rest.size)
+fn last_figure(text: Str, language: Language) -> Lead {
+  (before, _, tail) = split_at_last_number(text) else return :neither
+  (_, rest) = context.scale_between(before, tail, :neither, language)
+  :figure(Span { start: before.size, end: text.size - rest.size })
 }
 
 // Returns what's before a text's last digits, those with their marks, and what's after them.
@@ -171,7 +173,7 @@ fn joined_by_myriads(high: Figure, low: Figure, text: Str) -> Figure? {
 fn is_bare_fraction(text: Str, at: Size, c: Char, notation: Notation) -> Bool {
   c == notation.decimal_mark
     and not leading_digits(text[at + c.utf8_size()..]).is_empty()
-    and (context.is_opening(text[..at]) or context.minus_sign(text[..at], "", :other) is not none)
+    and signs.can_start_number(text[..at])
 }
 
 fn leading_digits(text: Str) -> Str { unicode.split_prefix_where(text, unicode.is_digit).0 }
@@ -218,7 +220,7 @@ fn narrow_mark(c: Char) -> Char {
 // Returns the exponent in e-5 or E+3, unless it runs into a letter, as in the French "12e-13e".
 fn take_e_exponent(edit rest: Str) -> Int? {
   signed = try after_one_of(rest, "eEｅＥ")
-  after_minus = after_one_of(signed, context.dashes)
+  after_minus = after_one_of(signed, signs.dashes)
   (digits, after) = unicode.split_prefix_where(
     after_minus else (after_one_of(signed, "+＋") else signed),
     unicode.is_digit,
