@@ -210,7 +210,7 @@ const currency_forms = ["€", "€ ", "US$", "EUR ", "CHF", "kr\u{a0}", "￥"]
 const sign_forms = ["-", "‐", "‑", "–", "－", "−", "− ", "−\u{a0} ", "+", "+ ", "＋", "±", "± "]
 const letters = [("k", "thousand"), ("m", "million"), (" M", "million"), ("b", "billion")]
 
-fn scales(text: Str) -> List<Int> {
+fn scales_in(text: Str) -> List<Int> {
   document_in("en", text).sentences.flat_map(each => each.figures.map(figure => figure.scale))
 }
 
@@ -235,11 +235,11 @@ test "a letter counts after a sign just when it would without" (amount: u16, pic
     ("20 €\tSNL\t", false),
   )
   (letter, word) = letters[picks.0 % letters.size]
-  expected = scales("5 {if counts { word } else { "" }}").last()
+  expected = scales_in("5 {if counts { word } else { "" }}").last()
   for sign in sign_forms {
     sum = form.replace("S", sign).replace("N", "{amount}.5").replace("L", letter)
     text = "Xy {sum.replace("C", currency_forms[picks.1 % currency_forms.size])} in all."
-    expect (text, scales(text).last()) == (text, expected)
+    expect (text, scales_in(text).last()) == (text, expected)
   }
 }
 
@@ -340,7 +340,7 @@ test "a letter is a unit unless just a dash joins its number to one with a curre
     "€5\t–",
     "€5–\t",
   )
-  for (letter, _) in letters { expect scales("Xy {start}10{letter}").last() == 0 }
+  for (letter, _) in letters { expect scales_in("Xy {start}10{letter}").last() == 0 }
 }
 
 test "a number may start at the full stop of the scale before it" {

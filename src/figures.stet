@@ -1,11 +1,10 @@
 // Finds the figures in a sentence, and reads them in its language's notation.
 import unicode
 import ./characters { is_narrow_letter }
-import ./context
+import ./context { Context, Site }
 import ./language { Language }
 import ./notation { Notation, plain_mark }
-import ./signs { Lead }
-import ./spans { Span }
+import ./signs
 import ./value { Digit, Value }
 
 const raised_digits: [Char] = ['⁰', '¹', '²', '³', '⁴', '⁵', '⁶', '⁷', '⁸', '⁹']
@@ -83,7 +82,7 @@ type Numeral { runs: List<List<Digit>> = [], marks: List<Char> = [], exponent: I
 pub fn find(text: Str, language: Language, starts_paragraph: Bool = true) -> List<Figure> {
   notation = language.notation
   var figures = List<Figure>(), digits_start: Size = 0, done: Size = 0
-  var lead: Lead = if starts_paragraph { :paragraph_start } else { :neither }
+  var reader = context.Reader(starts_paragraph)
   for (at, c) in unicode.char_indices(text) {
     if at < done { continue }
     if not (is_numeric(c) or is_bare_fraction(text, at, c, notation)) { continue }
@@ -91,24 +90,24 @@ pub fn find(text: Str, language: Language, starts_paragraph: Bool = true) -> Lis
     var rest = text[at..]
     numeral = take_numeral(edit rest, notation)
     done = text.size - rest.size
-    (scale, after) = context.scale_between(text[..at], rest, lead, language)
-    minus = signs.find_minus(text[..at], after, lead)
+    digits = text[at..done]
+    Context { minus, scale, .. } =
+      reader.read(Site { before: text[..at], digits, after: rest }, language)
     figure = Figure {
       start: minus else at,
       end: done,
-      spelling: if minus is none { text[at..done] } else { "-{text[at..done]}" },
+      spelling: if minus is none { digits } else { "-{digits}" },
       scale,
       reading: numeral.reading(minus is not none, scale, notation),
     }
 
     if figures.last() is some(high) and joined_by_myriads(high, figure, text) is some(whole) {
       figures[figures.size - 1] = whole
+      reader.extend_back(digits_start)
     } else {
       figures.push(figure)
       digits_start = at
     }
-
-    lead = :figure(Span { start: digits_start, end: text.size - after.size })
   }
 
   figures
@@ -117,28 +116,24 @@ pub fn find(text: Str, language: Language, starts_paragraph: Bool = true) -> Lis
 fn is_numeric(c: Char) -> Bool { unicode.is_digit(c) or decimals_of(c) is not none }
 
 // Whether `text` ends with a figure that goes on in `next`, with a word such as "million" or with
-// the rest of its myriads.
+// the rest of its myriads. The text may be a long paragraph, so only its last two numbers are read.
 pub fn runs_on(text: Str, next: Str, language: Language) -> Bool {
-  (before, digits, tail) = split_at_last_number(text) else return false
-  (_, rest) = context.scale_between(before, "{tail}{next}", last_figure(before, language), language)
-  if rest.size < next.size { return true }
+  last = last_number(text) else return false
+  var reader = context.Reader(starts_paragraph: false)
+  if last_number(last.before) is some(earlier) { _ = reader.read(earlier, language) }
 
-  tail != ""
-    and tail.chars.all(is_myriad)
-    and find("{digits}{tail}{next}", language)
-      .any(figure => figure.start < digits.size + tail.size < figure.end)
+  after = "{last.after}{next}"
+  if reader.read(Site { ..last, after }, language).rest.size < next.size { return true }
+
+  last.after != ""
+    and last.after.chars.all(is_myriad)
+    and find("{last.digits}{after}", language)
+      .any(figure => figure.start < last.digits.size + last.after.size < figure.end)
 }
 
-// This reads from the end, since the text may be a long paragraph.
-fn last_figure(text: Str, language: Language) -> Lead {
-  (before, _, tail) = split_at_last_number(text) else return :neither
-  (_, rest) = context.scale_between(before, tail, :neither, language)
-  :figure(Span { start: before.size, end: text.size - rest.size })
-}
-
-// Returns what's before a text's last digits, those with their marks, and what's after them.
-fn split_at_last_number(text: Str) -> (Str, Str, Str)? {
-  (through_digits, tail) = unicode.split_suffix_where(text, c => not is_numeric(c))
+// This reads from the end, and so takes the marks of any notation for part of the number.
+fn last_number(text: Str) -> Site? {
+  (through_digits, after) = unicode.split_suffix_where(text, c => not is_numeric(c))
   if through_digits == "" { return none }
 
   (_, padded) = unicode.split_suffix_where(
@@ -146,7 +141,7 @@ fn split_at_last_number(text: Str) -> (Str, Str, Str)? {
     c => is_numeric(c) or plain_mark(c) is '.' | ',' | ' ' | '\'',
   )
   digits = unicode.trim(padded)
-  (through_digits.trim_suffix(digits), digits, tail)
+  Site { before: through_digits.trim_suffix(digits), digits, after }
 }
 
 fn is_myriad(c: Char) -> Bool { c is '百' | '千' | '万' | '萬' | '亿' | '億' | '兆' }

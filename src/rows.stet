@@ -1,8 +1,8 @@
 // Parts a table's row into cells, and reads the figures of each.
 import unicode
-import ./context
 import ./figures { Figure }
 import ./language { Language }
+import ./losses
 import ./spans { Span }
 
 // Tabs or bars part the cells, or else two or more spaces. The bars around a row part nothing, and
@@ -50,7 +50,7 @@ pub fn figures_in(sentence: Span, text: Str, cells: [Span], language: Language) 
 
       // In the first cell, (1) is the row's number.
       is_loss =
-        cell > 0 and context.are_brackets(text[whole.start..start], text[end..whole.end], language)
+        cell > 0 and losses.is_bracketed(text[whole.start..start], text[end..whole.end], language)
       found.push(Figure {
         ..if is_loss { figure.as_loss() } else { figure },
         start: start - sentence.start,
