@@ -1,9 +1,11 @@
 // Splits a plain text into paragraphs and sentences.
 import unicode
-import ./characters { is_wide, starts_in_lower_case, trim_end_blanks }
+import ./characters { starts_in_lower_case, trim_end_blanks }
 import ./figures { Figure }
+import ./items { ends_clause, leading_bullet, leading_label }
 import ./language { Language }
 import ./rows
+import ./sentence_ends
 import ./spans { Span }
 import ./wrapping
 
@@ -22,17 +24,12 @@ pub data Margin { at: Size, marks: Text }
 
 pub data Document { name: Text, language: Language, sentences: List<Sentence> }
 
-const bullets = "-*•–—−·◦▪‣●■\u{f0b7}"  // The last is the one that Word exports.
-const roman_numerals = " i ii iii iv v vi vii viii ix x xi xii xiii xiv xv xvi xvii xviii xix xx "
-const number_marks = ascii_set(".,'")
-const closing_marks = `"')]”’»«」』）*`
-
 pub fn Document.new(name: Str, language: Language, text: Str) -> Document {
   var sentences = List<Sentence>()
   for paragraph in paragraphs(text, language) {
     (written, spaced) = (paragraph.written, paragraph.spaced)
     cells: List<Span> = if has_cells(written) { rows.cells(written, spaced) } else { [] }
-    for index, span in split_sentences(spaced, language) {
+    for index, span in sentence_ends.split(spaced, language) {
       sentence = spaced[span.start..span.end]
       found = if cells.is_empty() {
         figures.find(sentence, language, starts_paragraph: index == 0)
@@ -72,27 +69,8 @@ pub fn Sentence.shown_span(self, figure: Figure) -> Span {
   }
 }
 
-// The number or letter of a heading or an item, without its punctuation: "2.1", or "b" for "(b)".
 pub fn Sentence.label(self) -> Str? {
   if @starts_paragraph { leading_label(@text) } else { none }
-}
-
-fn leading_label(text: Str) -> Str? {
-  word = try leading_word(text.trim_chars("#"))
-  label = unicode.trim_where(word, c => c is '(' | ')' | '.')
-
-  // 2.5 may be a figure and not a label, so its spellings in other notations are treated alike.
-  is_numbered =
-    label.split_in(number_marks).all(part => part.size <= 3 and part.to_u64() is not none)
-  is_roman = label.lower_ascii().bytes.all(byte => byte is 'i' | 'v' | 'x')
-  is_lettered = label != word and label != "" and (label.char_count() == 1 or is_roman)
-  if is_numbered or is_lettered { label } else { none }
-}
-
-// This reads no further, since it may be asked of a long paragraph for each of its lines.
-fn leading_word(text: Str) -> Str? {
-  (word, _) = unicode.split_prefix_where(unicode.trim(text), c => not c.is_space())
-  if word == "" { none } else { word }
 }
 
 // In `spaced` a tab becomes two spaces, because one could join two figures into a single number.
@@ -179,8 +157,8 @@ fn is_wrapped(paragraph: Str, last_line: Str, line: Str, width: Int, language: L
   // Joining a table's rows would hide a figure that's in the wrong row or column.
   if previous.starts_with("#") or previous.ends_with("|") or is_table_row(previous) { return false }
   if not is_prose(line)
-      or starts_bulleted_item(line, paragraph)
-      or starts_labeled_item(line, previous, paragraph, language) {
+      or items.starts_bulleted_item(line, paragraph)
+      or items.starts_labeled_item(line, previous, paragraph, language) {
     return false
   }
 
@@ -190,67 +168,18 @@ fn is_wrapped(paragraph: Str, last_line: Str, line: Str, width: Int, language: L
   }
 
   // However short the line is, its figure isn't cut. But "B." or "2.1" is no part of one.
-  is_labeled =
-    leading_label(line) is some(label) and (label.has('.') or leading_word(line) != label)
-  not is_labeled and figures.runs_on(paragraph, "{wrapping.gap(paragraph, line)}{line}", language)
+  not items.has_punctuated_label(line)
+    and figures.runs_on(paragraph, "{wrapping.gap(paragraph, line)}{line}", language)
 }
 
 fn is_prose(line: Str) -> Bool {
   not (line.starts_with("#") or line.starts_with("|") or is_table_row(line))
 }
 
-// A wrapped line may begin with a figure too, so an item has to follow a stop or another item.
-fn starts_labeled_item(line: Str, previous: Str, paragraph: Str, language: Language) -> Bool {
-  label = leading_label(line) else return false
-  first_word = line.words().first() else line
-  if ends_clause(previous) {
-    return leading_word(line) != label or not awaits_figure(previous, language)
-  }
-
-  first_word.chars.last() is some('.' | ')')
-    and ((leading_label(previous) is not none and first_word != line)
-      or (leading_label(paragraph) is some(earlier) and is_next_label(earlier, label)))
-}
-
-// Whether a text ends with an abbreviation such as "ca." or "No.". "Mio." comes after its figure.
-fn awaits_figure(text: Str, language: Language) -> Bool {
-  body = text.strip_suffix(".") else return false
-  word = unicode.lower(unicode.split_suffix_where(body, unicode.is_letter).1)
-  language.is_abbreviation(word, precedes_figure: true) and language.scale_of(word) is none
-}
-
-fn is_next_label(earlier: Str, label: Str) -> Bool {
-  (ours, theirs) = (
-    unicode.split_suffix_where(earlier, c => c.is_digit()),
-    unicode.split_suffix_where(label, c => c.is_digit()),
-  )
-  if (ours.1.to_int(), theirs.1.to_int()) is (some(last), some(next)) {
-    return ours.0 == theirs.0 and next - last == 1
-  }
-
-  roman_numerals.contains(" {earlier} {label} ".lower_ascii())
-    or ((earlier.char_list(), label.char_list()) is ([last], [next]) and Int(next) - Int(last) == 1)
-}
-
 // One tab at the end of a line may be there by accident, so it takes a second to make a table.
 fn ends_with_empty_cell(line: Str, next: Str) -> Bool {
   line.ends_with("\t") and (line.count("\t") > 1 or ends_with_column_of_figures(next, "\t"))
 }
-
-// A wrapped line may begin with a long dash too, so as a bullet that has to follow a stop or
-// another item. `paragraph` is the one before the line.
-fn starts_bulleted_item(line: Str, paragraph: Str) -> Bool {
-  bullet = leading_bullet(line) else return false
-  bullet is not '–' | '—' | '−' or ends_clause(paragraph) or leading_bullet(paragraph) == bullet
-}
-
-fn leading_bullet(text: Str) -> Char? {
-  first = try text.chars.first()
-  next = try text[first.utf8_size()..].chars.first()
-  if bullets.chars.has(first) and next.is_space() { first } else { none }
-}
-
-fn ends_clause(text: Str) -> Bool { text.bytes.last() is some('.' | ':' | ';') }
 
 // Whether a paragraph, with the tabs at its ends, is a table's row.
 fn has_cells(paragraph: Str) -> Bool {
@@ -298,105 +227,4 @@ fn has_tabbed_columns(line: Str) -> Bool {
   is_labeled = leading_label(first) is some(label) and label != first
   is_item = (is_labeled or leading_bullet(line) is not none) and not first.has(' ')
   rest.has('\t') or not is_item
-}
-
-fn split_sentences(paragraph: Str, language: Language) -> List<Span> {
-  var found = List<Span>(), start: Size = 0
-  for end in possible_ends(paragraph) {
-    start += unicode.split_prefix_where(paragraph[start..end], c => c.is_space()).0.size
-    sentence = unicode.trim(paragraph[start..end])
-    if sentence != ""
-        and (end == paragraph.size or is_complete(sentence, paragraph[end..], language)) {
-      found.push(Span { start, end: start + sentence.size })
-      start = end
-    }
-  }
-
-  found
-}
-
-// Each place after a stop and its closing marks where a sentence could begin, and then the end.
-fn possible_ends(paragraph: Str) -> List<Size> {
-  var ends = List<Size>(), rest = paragraph
-  loop {
-    (_, from_stop) = unicode.split_prefix_where(rest, c => not is_stop(c))
-    stop = from_stop.chars.first() else return ends + [paragraph.size]
-
-    rest = after_footnote_marks(after_closing_marks(from_stop, stop))
-    (gap, next) = unicode.split_prefix_where(rest, c => c.is_space())
-
-    // Chinese and Japanese stops are wide, and need no space after them.
-    if is_wide(stop) or (gap != "" and not starts_in_lower_case(next)) {
-      ends.push(paragraph.size - rest.size)
-    }
-  }
-}
-
-fn is_stop(c: Char) -> Bool {
-  c is '.' | '!' | '?' | '…' | '。' | '！' | '？' | '؟' | '۔' | '।' | '։' | '።'
-}
-
-fn after_closing_marks(text: Str, stop: Char) -> Str {
-  // “ closes a German quotation, but opens a Chinese one.
-  (_, rest) = unicode.split_prefix_where(
-    text,
-    c => is_stop(c) or closing_marks.chars.has(c) or (c == '“' and not is_wide(stop)),
-  )
-
-  // French puts a space before its closing quotation mark.
-  (_, next) = unicode.split_prefix_where(rest, c => c.is_space())
-  if next.strip_prefix("»") is some(later) and (later == "" or later.starts_with(" ")) {
-    later
-  } else {
-    rest
-  }
-}
-
-// Skips marks such as ¹, [2], [^3] and [4, 5].
-fn after_footnote_marks(text: Str) -> Str {
-  var rest = unicode.split_prefix_where(text, figures.is_raised_digit).1
-  while rest.strip_prefix("[") is some(inside) {
-    (_, end) =
-      unicode.split_prefix_where(inside, c => c.is_digit() or c is '^' | ',' | ' ' | '-' | '–')
-    rest = end.strip_prefix("]") else return rest
-  }
-
-  rest
-}
-
-// False if the text's last full stop belongs to a label, an initial, an abbreviation or an ordinal.
-fn is_complete(text: Str, after: Str, language: Language) -> Bool {
-  body = text.strip_suffix(".") else return true
-  if not body.trim_chars("#").trim().has(' ') and leading_label(text) is not none { return false }
-
-  (before, word) = unicode.split_suffix_where(body, c => unicode.is_letter(c) or c.is_digit())
-  if word.to_u64() is not none {
-    return not (language.has_dotted_ordinals() and word.size <= 2 and may_precede_ordinal(before))
-  }
-
-  is_contraction = (before.ends_with("'") or before.ends_with("’")) and word is "s" | "t" | "d"
-  if is_contraction or is_unit(before, word) { return true }
-  if word.char_count() == 1 { return is_letter_of_division(before, word, language) }
-
-  precedes_figure = unicode.trim(after).chars.first() is some(next) and unicode.is_digit(next)
-  not language.is_abbreviation(unicode.lower(word), precedes_figure)
-}
-
-// Whether a lone letter is like the B of "Annex B" or "Fig. B", and so isn't an initial.
-fn is_letter_of_division(before: Str, letter: Str, language: Language) -> Bool {
-  (earlier, gap) = unicode.split_suffix_where(before, c => c.is_space())
-  (_, word) = unicode.split_suffix_where(earlier.trim_suffix("."), unicode.is_letter)
-  gap != "" and letter.chars.all(unicode.is_upper) and language.is_division(unicode.lower(word))
-}
-
-// An ordinal starts a word, or follows another as in "14.–19. März".
-fn may_precede_ordinal(before: Str) -> Bool {
-  (_, gap) = unicode.split_suffix_where(before, c => c.is_space() or c == '(')
-  gap != "" or [".–", ".-", "./"].any(link => before.ends_with(link))
-}
-
-// Whether `word` is a unit, though it looks like an initial or an abbreviation.
-fn is_unit(before: Str, word: Str) -> Bool {
-  (_, last) = unicode.split_suffix_where(unicode.trim(before), c => c.is_digit() or c == '/')
-  before.ends_with("°") or (last != "" and word is "m" | "mm" | "g" | "t" | "l" | "h" | "s" | "м")
 }
