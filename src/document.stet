@@ -2,7 +2,7 @@
 import unicode
 import ./characters { starts_in_lower_case, trim_end_blanks }
 import ./figures { Figure }
-import ./items { ends_clause, leading_bullet, leading_label }
+import ./items { leading_label }
 import ./language { Language }
 import ./rows
 import ./sentence_ends
@@ -28,7 +28,7 @@ pub fn Document.new(name: Str, language: Language, text: Str) -> Document {
   var sentences = List<Sentence>()
   for paragraph in paragraphs(text, language) {
     (written, spaced) = (paragraph.written, paragraph.spaced)
-    cells: List<Span> = if has_cells(written) { rows.cells(written, spaced) } else { [] }
+    cells: List<Span> = if rows.is_row(written) { rows.cells(written, spaced) } else { [] }
     for index, span in sentence_ends.split(spaced, language) {
       sentence = spaced[span.start..span.end]
       found = if cells.is_empty() {
@@ -107,12 +107,12 @@ fn paragraphs(text: Str, language: Language) -> List<Paragraph> {
   for block in lines.split_where(line => unicode.trim(line).is_empty()) {
     width = block
         .map(line => without_margin(line))
-        .filter(is_prose)
+        .filter(line => not starts_heading_or_row(line))
         .map(wrapping.fitted_width)
         .max()
       else 0
     for index, line in block {
-      if index > 0 and not ends_with_empty_cell(block[index - 1], line) {
+      if index > 0 and not rows.ends_with_empty_cell(block[index - 1], line) {
         edit last = found[found.size - 1]
         depth = max(quotation_depth(last.written), quotation_depth(block[index - 1]))
         (margin, rest) = split_margin(line, depth)
@@ -154,9 +154,8 @@ fn is_wrapped(paragraph: Str, last_line: Str, line: Str, width: Int, language: L
   // A line with just a `>` parts the paragraphs of a quotation.
   if previous == "" or line == "" { return false }
 
-  // Joining a table's rows would hide a figure that's in the wrong row or column.
-  if previous.starts_with("#") or previous.ends_with("|") or is_table_row(previous) { return false }
-  if not is_prose(line)
+  if is_heading(previous) or rows.may_end_row(previous) { return false }
+  if starts_heading_or_row(line)
       or items.starts_bulleted_item(line, paragraph)
       or items.starts_labeled_item(line, previous, paragraph, language) {
     return false
@@ -172,59 +171,5 @@ fn is_wrapped(paragraph: Str, last_line: Str, line: Str, width: Int, language: L
     and figures.runs_on(paragraph, "{wrapping.gap(paragraph, line)}{line}", language)
 }
 
-fn is_prose(line: Str) -> Bool {
-  not (line.starts_with("#") or line.starts_with("|") or is_table_row(line))
-}
-
-// One tab at the end of a line may be there by accident, so it takes a second to make a table.
-fn ends_with_empty_cell(line: Str, next: Str) -> Bool {
-  line.ends_with("\t") and (line.count("\t") > 1 or ends_with_column_of_figures(next, "\t"))
-}
-
-// Whether a paragraph, with the tabs at its ends, is a table's row.
-fn has_cells(paragraph: Str) -> Bool {
-  line = unicode.trim(paragraph)
-  if line.starts_with("|")
-      or paragraph.trim_start().count("\t") >= 2
-      or ends_with_column_of_figures(paragraph, "\t") {
-    return true
-  }
-
-  // Prose has a tab too, after its paragraph's number or by accident at its end.
-  (first, rest) = line.cut('\t')
-  if rest is none {
-    return is_table_row(line) or (paragraph.ends_with("\t") and not ends_clause(line))
-  }
-
-  is_table_row(line) and not (leading_label(first) == first and ends_clause(line))
-}
-
-fn is_table_row(line: Str) -> Bool {
-  has_tabbed_columns(line)
-    or ends_with_column_of_figures(line, "  ")
-    or (not line.ends_with("|") and ends_with_column_of_figures(line, " | "))
-}
-
-// Prose has such gaps too, so the last column that isn't empty or a dash has to be a figure with at
-// most a short unit.
-fn ends_with_column_of_figures(line: Str, gap: Str) -> Bool {
-  columns = line.split_text(gap)
-  last =
-    columns.find_last_where(column => column.trim() is not "" | "-" | "–" | "—") else return false
-  follows_stop = gap == "  "
-    and last > 0
-    and columns[last - 1].ends_with(".")
-    and not columns[last].starts_with(" ")
-  columns.size > 1
-    and columns[last].chars.any(unicode.is_digit)
-    and columns[last].char_list().count(unicode.is_letter) <= 3
-    and not follows_stop
-}
-
-// A tab that only follows an item's label or bullet doesn't make a table.
-fn has_tabbed_columns(line: Str) -> Bool {
-  (first, some(rest)) = line.cut('\t') else return false
-  is_labeled = leading_label(first) is some(label) and label != first
-  is_item = (is_labeled or leading_bullet(line) is not none) and not first.has(' ')
-  rest.has('\t') or not is_item
-}
+fn is_heading(line: Str) -> Bool { line.starts_with("#") }
+fn starts_heading_or_row(line: Str) -> Bool { is_heading(line) or rows.may_start_row(line) }
