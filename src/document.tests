@@ -1,3 +1,4 @@
+import unicode
 import ./helpers { document_in, notes_by_passage }
 
 fn read(text: Str, tag: Str = "en") -> List<Sentence> {
