@@ -74,15 +74,15 @@ test "a row's note names just the columns whose cells differ, however the rows a
   original = document_in("en", rulings.0.row(english))
   translation = document_in("de", rulings.1.row(german))
   matched = columns.mismatches(original, translation, [one_to_one(0, 0)])[0]
-  expect named_columns(matched.map(each => figures_note(each, translation.language.notation)))
-    == expected
+  finding = Finding { group: one_to_one(0, 0), problem: :figures(matched) }
+  expect named_columns([notes.of_finding(finding, original, translation)]) == expected
 
   // The aligner needn't match rows that differ, but then it shows both as having no partner.
   shown = notes_by_passage(original, translation).flat_map(each => each)
   if not expected.is_empty() and symbols_of(shown) is "−+" | "+−" { return }
 
-  notes = shown.filter(note => note.starts_with("≠"))
-  expect named_columns(notes) == expected and notes.size == min(expected.size, 1)
+  alarms = shown.filter(note => note.starts_with("≠"))
+  expect named_columns(alarms) == expected and alarms.size == min(expected.size, 1)
 }
 
 fn symbols_of(notes: [Text]) -> Text { notes.map(note => note.first_chars(1)).join("") }

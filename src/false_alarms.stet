@@ -1,7 +1,7 @@
 // What `C` judges: the chosen spot, and the others that repeat its ≠ note.
 import unicode
 import ./board { Board }
-import ./cells
+import ./notes
 import ./verdicts { Change, Verdict }
 
 // A spot's ≠ note, if the spot is open. One kind of blank reads the same as another.
@@ -14,7 +14,7 @@ pub fn open_note(board: Board, at: Size) -> Text? {
   if not spot.is_open() { return none }
   finding = try spot.findings.first_where(each => each.problem is :figures(_))
   translation = board.review.translations[spot.translation].document
-  unicode.words(cells.note(finding, board.review.original, translation)).list().join(" ")
+  unicode.words(notes.of_finding(finding, board.review.original, translation)).list().join(" ")
 }
 
 // `shown` is the board on her screen. The other spots go by the verdicts `on_file`, so that an

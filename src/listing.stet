@@ -1,6 +1,6 @@
 // The list of errors that goes to the translators.
 import ./board { Board }
-import ./cells { or_dash }
+import ./notes { or_dash }
 
 pub fn of_errors(board: Board) -> Text {
   var blocks = List<List<Text>>()
@@ -23,7 +23,7 @@ fn entry(board: Board, at: Size) -> List<Text> {
   ]
   for passage in spot.passages.start..spot.passages.end {
     for finding in spot.findings_in(board.review, passage) {
-      lines.push("Finding: {cells.note(finding, board.review.original, translation)}")
+      lines.push("Finding: {notes.of_finding(finding, board.review.original, translation)}")
     }
   }
 

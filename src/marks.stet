@@ -1,20 +1,17 @@
 // The symbols for findings and verdicts, and which of several shows in the overview.
-import extra/tui { Style }
 import ./findings { Problem }
 import ./spots { Spot }
 
 // Each has its own symbol, so that colors aren't needed to tell them apart. The gravest is last.
-pub table Mark | symbol: Str | color: tui.Color {
-  fine         | "✓"         | :green
-  error        | "!"         | :red
-  recheck      | "?"         | :yellow
-  weak         | "~"         | :yellow
-  figures      | "≠"         | :red
-  added        | "+"         | :magenta
-  omitted      | "−"         | :magenta
+pub table Mark | symbol: Str {
+  fine         | "✓"
+  error        | "!"
+  recheck      | "?"
+  weak         | "~"
+  figures      | "≠"
+  added        | "+"
+  omitted      | "−"
 }
-
-pub fn Mark.style(self) -> Style { Style { color: @color, bold: true } }
 
 pub table mark(problem: Problem) -> Mark {
   :figures(_) => :figures

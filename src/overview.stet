@@ -2,9 +2,9 @@
 // one row.
 import extra/tui { Frame, Run, Style }
 import ./app { App }
-import ./cells { muted }
 import ./marks { Mark, graver }
 import ./review { Review }
+import ./styles { muted, style_of }
 
 // The first row has the pointer to the current passage.
 pub fn height(review: Review) -> Size { review.translations.size + 1 }
@@ -50,5 +50,5 @@ fn strip(by_passage: [Mark?], width: Size) -> List<Mark?> {
 
 fn drawn(column: Mark?) -> Run {
   shown = column else return Run { text: "·", style: muted }
-  Run { text: shown.symbol, style: shown.style() }
+  Run { text: shown.symbol, style: style_of(shown) }
 }

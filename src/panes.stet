@@ -3,8 +3,9 @@
 import extra/tui { Frame, Run, Style }
 import ./app { App, Direction }
 import ./board { Board }
-import ./cells { Row, muted }
+import ./cells { Row }
 import ./document { Document }
+import ./styles { muted }
 
 const header_rows = 2
 

@@ -3,10 +3,10 @@ import unicode
 import extra/term_ui as ui
 import extra/tui { Style }
 import ./app { App, Direction, Target }
-import ./cells { muted }
 import ./overview
 import ./panes { Layout }
 import ./sources { Sources }
+import ./styles { muted }
 
 const jump_keys: List<(Char, Char, Target)> = [
   ('n', 'N', :anything),
