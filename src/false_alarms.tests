@@ -62,26 +62,27 @@ test "notes are compared as they read, and not by their values or their kind of 
   expect symbols(after_clearing(board, 0)) == expected
 }
 
-// There are so few rows that they often repeat. "Lapsed" is a fine for a finding that has changed.
+// A sentence and its translation. There are so few that they often repeat. "Lapsed" is a fine for a
+// finding that has changed.
 type Earlier = unjudged | fine | error | lapsed
 type Figure = Int where 12 <= it <= 14
-data Row { is_selby: Bool, figure: Figure, earlier: Earlier }
-type Rows = List<Row> where 1 <= it.size <= 6
+data Pair { is_selby: Bool, figure: Figure, earlier: Earlier }
+type Pairs = List<Pair> where 1 <= it.size <= 6
 
 test "C gives just the verdicts that c would, pressed on each open spot with that figure" (
-  rows: Rows,
+  pairs: Pairs,
 ) {
-  texts = rows.map(row => {
-    place = if row.is_selby { "Selby" } else { "Torvik" }
-    ("{place} has 12 of them.", "{place} hat {row.figure} davon.")
+  texts = pairs.map(pair => {
+    place = if pair.is_selby { "Selby" } else { "Torvik" }
+    ("{place} has 12 of them.", "{place} hat {pair.figure} davon.")
   })
 
   plain = board_of(texts.map(text => (text.0[..], text.1[..])))
-  expect plain.spots.size == rows.size
+  expect plain.spots.size == pairs.size
 
   var on_file = List<Verdict>()
-  for at, row in rows {
-    on_file.append(match row.earlier {
+  for at, pair in pairs {
+    on_file.append(match pair.earlier {
       :unjudged => []
       :fine => plain.called_fine(at).given
       :error => plain.called_error(at, "").given
@@ -91,12 +92,12 @@ test "C gives just the verdicts that c would, pressed on each open spot with tha
 
   board = plain.with_verdicts(on_file)
   open = List
-    .filled_by(rows.size, at => at)
-    .filter(at => rows[at].figure != 12 and rows[at].earlier is :unjudged | :lapsed)
+    .filled_by(pairs.size, at => at)
+    .filter(at => pairs[at].figure != 12 and pairs[at].earlier is :unjudged | :lapsed)
   for chosen in open {
     var expected = copy on_file
     for at in open {
-      if rows[at].figure == rows[chosen].figure {
+      if pairs[at].figure == pairs[chosen].figure {
         expected = board.called_fine(at).applied_to(expected)
       }
     }

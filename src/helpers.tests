@@ -1,9 +1,9 @@
 import ./alignment { Alignment, Group }
 import ./board { Board }
-import ./cells
 import ./document { Document, Sentence }
 import ./figures { Reading }
 import ./language { Language }
+import ./pane_text
 import ./review { Review }
 import ./spans { Span }
 
@@ -15,8 +15,8 @@ pub fn document_in(tag: Str, text: Str) -> Document {
 pub fn notes_by_passage(original: Document, translation: Document) -> List<List<Text>> {
   board = Board(Review(original, [translation]))
   List.filled_by(board.review.passages.size, at => {
-    rows = cells.of_translation(board, 0, at, 10_000).filter(row => row.is_note)
-    rows.map(row => row.runs.map(run => run.text).join("").replace("\u{a0}", " "))
+    lines = pane_text.of_translation(board, 0, at, 10_000).filter(line => line.is_note)
+    lines.map(line => line.runs.map(run => run.text).join("").replace("\u{a0}", " "))
   })
 }
 

@@ -3,8 +3,8 @@
 import extra/tui { Frame, Run, Style }
 import ./app { App, Direction }
 import ./board { Board }
-import ./cells { Row }
 import ./document { Document }
+import ./pane_text { PaneLine }
 import ./styles { muted }
 
 const header_rows = 2
@@ -27,16 +27,16 @@ fn Layout.left_edge(self, pane: Size) -> Int {
   @gutter + divider_width + pane * (@pane_width + divider_width)
 }
 
-fn Layout.cells(self, board: Board, passage: Size) -> List<List<Row>> {
+fn Layout.lines_by_pane(self, board: Board, passage: Size) -> List<List<PaneLine>> {
   List.filled_by(@pane_count, pane => if pane == 0 {
-    cells.of_original(board.review, passage, @pane_width)
+    pane_text.of_original(board.review, passage, @pane_width)
   } else {
-    cells.of_translation(board, pane - 1, passage, @pane_width)
+    pane_text.of_translation(board, pane - 1, passage, @pane_width)
   })
 }
 
 fn Layout.height(self, board: Board, passage: Size) -> Size {
-  @cells(board, passage).map(rows => rows.size).max() else panic("there are no panes")
+  @lines_by_pane(board, passage).map(lines => lines.size).max() else panic("there are no panes")
 }
 
 // The rows from the top of a passage to the top of the next. A blank one comes before a paragraph.
@@ -77,9 +77,9 @@ pub fn Layout.move(self, edit app: App, direction: Direction, distance: Size) {
 
 // Scrolls a passage that's taller than the screen far enough to show its chosen spot.
 pub fn Layout.show_chosen(self, edit app: App) {
-  rows = @cells(app.board, app.current)[app.board.spots[app.chosen].translation + 1]
-  first = rows.find_where(row => row.spot == app.chosen) else panic("the spot has no rows")
-  last = rows.find_last_where(row => row.spot == app.chosen) else first
+  lines = @lines_by_pane(app.board, app.current)[app.board.spots[app.chosen].translation + 1]
+  first = lines.find_where(line => line.spot == app.chosen) else panic("the spot has no rows")
+  last = lines.find_last_where(line => line.spot == app.chosen) else first
   app.scrolled_rows = (last + 1 - @rows).clamp(0, first)
 }
 
@@ -147,20 +147,20 @@ fn draw_passage(edit frame: Frame, app: App, layout: Layout, passage: Size, top:
     dim: not is_current,
   })
 
-  for pane, rows in layout.cells(app.board, passage) {
+  for pane, lines in layout.lines_by_pane(app.board, passage) {
     left = layout.left_edge(pane)
-    for at, row in rows {
-      is_lit = is_current and not row.is_note
+    for at, line in lines {
+      is_lit = is_current and not line.is_note
       if is_lit {
         frame.put(left, top + at, " ".repeat(layout.pane_width), Style { reverse: true })
       }
 
-      frame.put_row(left, top + at, row.runs.map(run => Run {
+      frame.put_row(left, top + at, line.runs.map(run => Run {
         ..run,
         style: Style { ..run.style, reverse: is_lit },
       }))
 
-      if is_current and row.spot == app.chosen { draw_bar(edit frame, left - 1, top + at) }
+      if is_current and line.spot == app.chosen { draw_bar(edit frame, left - 1, top + at) }
     }
   }
 }

@@ -1,4 +1,4 @@
-// What one pane shows of one passage, as wrapped rows: its text, and a note for each finding.
+// What one pane shows of one passage, as wrapped lines: its text, and a note for each finding.
 import extra/tui { Run, Style, StyledRange }
 import ./board { Board }
 import ./document { Sentence }
@@ -9,53 +9,58 @@ import ./review { Review }
 import ./spans { Span }
 import ./styles { color_of, muted, style_of }
 
-// `spot` is the position on the board of the spot that a translation's row belongs to.
-pub data Row { runs: List<Run>, is_note: Bool = false, spot: Size? = none }
+// `spot` is the position on the board of the spot that a translation's line belongs to.
+pub data PaneLine { runs: List<Run>, is_note: Bool = false, spot: Size? = none }
 
 type Side = original | translation
 
-// With no sentences there's still a row, so that the pane has something to light.
+// With no sentences there's still a line, so that the pane has something to light.
 const no_text: List<Run> = [Run { text: "—" }]
 
-pub fn of_original(review: Review, passage: Size, width: Size) -> List<Row> {
+pub fn of_original(review: Review, passage: Size, width: Size) -> List<PaneLine> {
   found = review.translations.flat_map(translation => translation.findings[passage])
   span = review.passages[passage].original
-  if span.is_empty() { return [Row { runs: no_text }] }
-  wrapped(review.original.sentences, span, :original, found, width).map(runs => Row { runs })
+  if span.is_empty() { return [PaneLine { runs: no_text }] }
+  wrapped(review.original.sentences, span, :original, found, width).map(runs => PaneLine { runs })
 }
 
-pub fn of_translation(board: Board, translation: Size, passage: Size, width: Size) -> List<Row> {
+pub fn of_translation(
+  board: Board,
+  translation: Size,
+  passage: Size,
+  width: Size,
+) -> List<PaneLine> {
   document = board.review.translations[translation].document
   span = board.review.passages[passage].shares[translation].sentences
   here = board.spots_in(passage, translation)
-  var rows = List<Row>(), pending = List<Row>()
-  if span.is_empty() { rows.push(Row { runs: no_text, spot: here.first() }) }
+  var lines = List<PaneLine>(), pending = List<PaneLine>()
+  if span.is_empty() { lines.push(PaneLine { runs: no_text, spot: here.first() }) }
 
   for at in here {
     spot = board.spots[at]
     found = spot.findings_in(board.review, passage)
     text = wrapped(document.sentences, spot.sentences.within(span), :translation, found, width)
-    rows.append(text.map(runs => Row { runs, spot: at }))
+    lines.append(text.map(runs => PaneLine { runs, spot: at }))
     for finding in found {
       style = if spot.is_fine() { muted } else { style_of(mark(finding.problem)) }
       note = notes.of_finding(finding, board.review.original, document)
-      pending.append(note_rows(note, style, at, width))
+      pending.append(note_lines(note, style, at, width))
     }
 
     // Notes gather at the end of the passage, unless a verdict has to stand under its spot.
     judged = notes.of_verdicts(spot, passage)
-    if not judged.is_empty() { rows.append(replace(edit pending, [])) }
-    for (shown, line) in judged { rows.append(note_rows(line, style_of(shown), at, width)) }
+    if not judged.is_empty() { lines.append(replace(edit pending, [])) }
+    for (shown, note) in judged { lines.append(note_lines(note, style_of(shown), at, width)) }
   }
 
-  rows + pending
+  lines + pending
 }
 
-fn note_rows(text: Str, style: Style, spot: Size, width: Size) -> List<Row> {
-  tui.wrap([Run { text, style }], width).map(runs => Row { runs, is_note: true, spot })
+fn note_lines(text: Str, style: Style, spot: Size, width: Size) -> List<PaneLine> {
+  tui.wrap([Run { text, style }], width).map(runs => PaneLine { runs, is_note: true, spot })
 }
 
-// Each sentence starts a row, which shows how the translator split and joined them.
+// Each sentence starts a line, which shows how the translator split and joined them.
 fn wrapped(
   sentences: [Sentence],
   span: Span,
@@ -63,12 +68,12 @@ fn wrapped(
   found: [Finding],
   width: Size,
 ) -> List<List<Run>> {
-  var rows = List<List<Run>>()
+  var lines = List<List<Run>>()
   for at in span.start..span.end {
-    rows.append(tui.wrap(marked(sentences[at], at, side, found), width))
+    lines.append(tui.wrap(marked(sentences[at], at, side, found), width))
   }
 
-  rows
+  lines
 }
 
 // Colors the sentence if it has no partner, and underlines each of its figures that has none.
