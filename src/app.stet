@@ -56,8 +56,12 @@ pub fn App.go_to(edit self, passage: Int) {
 
 pub fn App.choose_next(edit self) {
   here = @board.by_passage[@current]
-  at = here.find(@chosen) else panic("the chosen spot isn't in the current passage")
-  @choose(@current, here[(at + 1) % here.size])
+  @choose(@current, here[(@spots_before_chosen() + 1) % here.size])
+}
+
+fn App.spots_before_chosen(self) -> Size {
+  @board.by_passage[@current].find(@chosen)
+    else panic("the chosen spot isn't in the current passage")
 }
 
 fn App.choose(edit self, passage: Size, spot: Size) {
@@ -114,24 +118,20 @@ fn App.save_with(edit self, path: Path, change_for: fn([Verdict]) -> Change) -> 
   }
 
   board = @board.with_verdicts(saved)
-  if @board.spots[@chosen].is_stray() { @chosen = @stray_on(board) }
+  @chosen = @chosen_on(board)
   @board = Frozen.of(board)
   @notice = none
   true
 }
 
-// Strays come and go with the verdicts. If the chosen one has gone, this returns the spot before
-// it, so that the next jump doesn't pass the one after.
-fn App.stray_on(self, board: Board) -> Size {
-  here = @board.by_passage[0]
-  position = here.find(@chosen) else panic("a stray isn't in the first passage")
-  for _, at in reverse here[..position + 1] {
-    spot = @board.spots[at]
-    if not spot.is_stray() { return at }
-    if board.find_stray(spot.shown()[0].subject) is some(same) { return same }
+// The chosen spot on a board with other verdicts. If it has gone, this returns the spot before it,
+// so that the next jump doesn't pass the one after.
+fn App.chosen_on(self, board: Board) -> Size {
+  for _, at in reverse @board.by_passage[@current][..@spots_before_chosen() + 1] {
+    if board.find_again(@board.spots[at], at) is some(same) { return same }
   }
 
-  board.by_passage[0][0]
+  board.by_passage[@current][0]
 }
 
 pub fn App.reread(edit self, sources: Sources) {
@@ -157,7 +157,8 @@ fn App.passage_on(self, board: Board) -> Size? {
   passages = @board.review.passages
   base = try passages[..@current + 1].find_last_where(passage => not passage.original.is_empty())
   original = passages[base].original
-  sentence = @board.spots[@chosen].original.start.clamp(original.start, original.end - 1)
+  chosen = @board.spots[@chosen].sentences()?.original else original
+  sentence = chosen.start.clamp(original.start, original.end - 1)
   var passage =
     board.review.passage_of(try board.index.find_sentence(@board.index.landmark(sentence)))
   for _ in base..@current {

@@ -98,7 +98,9 @@ fn laid_out(
       if verdict.subject.start is some(start) and index.find_sentence(start) is some(sentence) {
         passage = review.passage_of(sentence)
         at = by_passage[passage].first_where(
-          each => found[each].translation == translation and found[each].original.has(sentence)
+          each => found[each].translation == translation
+            and found[each].sentences() is some(group)
+            and group.original.has(sentence)
         ) else panic("a sentence is in no spot")
         found[at].add_recheck(verdict, passage)
       } else {
@@ -162,27 +164,32 @@ pub fn Board.spots_in(self, passage: Size, translation: Size) -> List<Size> {
   @by_passage[passage].filter(at => @spots[at].translation == translation)
 }
 
-pub fn Board.find_stray(self, subject: Subject) -> Size? {
-  @by_passage[0].first_where(at => @spots[at].is_stray() and @subject(at) == subject)
+// Finds the spot that was at `at` under other verdicts. Only strays come and go with those.
+pub fn Board.find_again(self, spot: Spot, at: Size) -> Size? {
+  match spot.content {
+    :sentences(_) => at
+    :stray(_) => @by_passage[0].first_where(each => @spots[each].content == spot.content)
+  }
 }
 
-pub fn Board.subject(self, at: Size) -> Subject {
-  spot = @spots[at]
-  if spot.is_stray() { spot.shown()[0].subject } else { @index.subject(@review, spot, at) }
-}
+pub fn Board.subject(self, at: Size) -> Subject { @index.subject(@review, @spots[at], at) }
 
-// A stray has no text that could be fine, so it just goes.
 pub fn Board.called_fine(self, at: Size) -> Change {
-  spot = @spots[at]
-  if spot.is_stray() { @cleared(at) } else { @judged(at, :fine(fingerprints(spot.findings))) }
+  @judged(at, :fine(fingerprints(@spots[at].findings)))
 }
 
 pub fn Board.called_error(self, at: Size, remark: Str) -> Change { @judged(at, :error(remark)) }
 
 fn Board.judged(self, at: Size, take judgment: Judgment) -> Change {
-  spot = @spots[at]
-  given = Verdict { subject: @subject(at), judgment, stands_alone: spot.is_stray() }
-  Change { seen: spot.shown(), given: [given] }
+  verdict = Verdict { subject: @subject(at), judgment }
+  given: List<Verdict> = match (@spots[at].content, verdict.judgment) {
+    (:sentences(_), _) => [verdict]
+    (:stray(_), :error(_)) => [Verdict { ..verdict, stands_alone: true }]
+    // A stray has no text that could be fine, so it just goes.
+    (:stray(_), :fine(_)) => []
+  }
+
+  Change { seen: @spots[at].shown(), given }
 }
 
 // Rechecks go first, so that dismissing one doesn't take a verdict with it.

@@ -170,9 +170,11 @@ fn board_for(pairs: [Pair]) -> Board {
 
 // A spot's sentences on both sides, read straight from the texts.
 fn Board.sides(self, spot: Spot) -> List<Text> {
+  group = spot.sentences() else return []
   (ours, theirs) = (@review.original.sentences, @review.translations[0].document.sentences)
   (
-    ours[spot.original.start..spot.original.end] + theirs[spot.sentences.start..spot.sentences.end]
+    ours[group.original.start..group.original.end]
+      + theirs[group.translation.start..group.translation.end]
   ).map(sentence => sentence.text)
 }
 
@@ -212,7 +214,7 @@ test "as texts change, fine only covers what she saw, and each unsettled error s
         if step is :fine(_) {
           called_fine.push(board.as_seen(at))
           board = board.after(board.called_fine(at))
-          expect spot.is_stray() or board.spots[at].is_fine()
+          expect spot.content is :stray(_) or board.spots[at].is_fine()
         } else if step is :error(_) {
           unsettled.push("{number}")
           board = board.after(board.called_error(at, "{number}"))

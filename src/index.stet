@@ -15,10 +15,11 @@ pub type Index { keys: Repeats, wordings: Repeats }
 pub fn Index.new(review: Review, found: [Spot]) -> Index {
   keys = found.map(spot => {
     translation = review.translations[spot.translation].document
+    group = spot.sentences() else panic("a stray can't be indexed")
     key(
       language_of(translation),
-      joined(review.original, spot.original),
-      joined(translation, spot.sentences),
+      joined(review.original, group.original),
+      joined(translation, group.translation),
     )
   })
 
@@ -36,23 +37,27 @@ fn joined(document: Document, span: Span) -> Text {
 
 pub fn Index.subject(self, review: Review, spot: Spot, at: Size) -> Subject {
   translation = review.translations[spot.translation].document
-  Subject {
-    language: language_of(translation),
-    original: joined(review.original, spot.original),
-    translation: joined(translation, spot.sentences),
-    occurrence: @keys.occurrence(at),
-    start: if spot.original.is_empty() { none } else { @landmark(spot.original.start) },
+  match spot.content {
+    :sentences(group) => Subject {
+      language: language_of(translation),
+      original: joined(review.original, group.original),
+      translation: joined(translation, group.translation),
+      occurrence: @keys.occurrence(at),
+      start: if group.original.is_empty() { none } else { @landmark(group.original.start) },
+    }
+    :stray(saved) => saved.value
   }
 }
 
-// Returns the position among `found` of the spot that's still this subject.
+// Returns the position among `found` of the spot that's still this subject. They're the spots that
+// the index was made from, and so have no stray.
 pub fn Index.find_spot(self, review: Review, found: [Spot], subject: Subject) -> Size? {
   // It has the same language and words, and is the same one of as many identical spots.
-  claim if result is some(at) {
+  claim if result is some(at) and found[at].content is :sentences(group) {
     translation = review.translations[found[at].translation].document
     subject.language == language_of(translation)
-      and wording(subject.original) == wording(joined(review.original, found[at].original))
-      and wording(subject.translation) == wording(joined(translation, found[at].sentences))
+      and wording(subject.original) == wording(joined(review.original, group.original))
+      and wording(subject.translation) == wording(joined(translation, group.translation))
       and subject.occurrence.count == @keys.texts.count(each => each == @keys.texts[at])
       and subject.occurrence.number == @keys.texts[..at].count(each => each == @keys.texts[at])
   }
@@ -60,8 +65,9 @@ pub fn Index.find_spot(self, review: Review, found: [Spot], subject: Subject) ->
   // If its first sentence is or was repeated, it's a copy with the neighbors that she saw.
   claim if result is some(at)
       and subject.start is some(judged)
-      and not found[at].original.is_empty() {
-    (texts, first) = (@wordings.texts, found[at].original.start)
+      and found[at].content is :sentences(group)
+      and not group.original.is_empty() {
+    (texts, first) = (@wordings.texts, group.original.start)
     if judged.occurrence.count > 1 or texts.count(each => each == texts[first]) > 1 {
       judged.before == (texts.get(first - 1) else "")
         and judged.after == (texts.get(first + 1) else "")

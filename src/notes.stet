@@ -7,7 +7,7 @@ import ./figures { Figure }
 import ./findings { Finding }
 import ./marks { Mark, mark }
 import ./notation { Notation }
-import ./spots { Spot }
+import ./spots { Content, Spot }
 import ./value { Value }
 import ./verdicts { Verdict }
 
@@ -63,20 +63,22 @@ pub fn of_verdicts(spot: Spot, passage: Size) -> List<(Mark, Text)> {
     if recheck.passage == passage { placed.push((:recheck, recheck.verdict)) }
   }
 
-  var lines = List<(Mark, Text)>()
-  for (shown, verdict) in placed {
-    remark = verdict.remark() else ""
-    lines.push((shown, "{shown.symbol} {if remark == "" { shown.name } else { remark }}"))
-    if spot.is_stray() {
-      lines.push((shown, "original was: {or_dash(verdict.subject.original)}"))
-    }
+  placed.flat_map(
+    ((shown, verdict)) => of_verdict(verdict, shown, spot.content).map(line => (shown, line))
+  )
+}
 
-    if spot.is_stray() or shown is :recheck {
-      lines.push((shown, "was: {or_dash(verdict.subject.translation)}"))
-    }
+// A verdict quotes its old sentences where the panes may no longer have them.
+fn of_verdict(verdict: Verdict, shown: Mark, content: Content) -> List<Text> {
+  remark = verdict.remark() else ""
+  headline = "{shown.symbol} {if remark == "" { shown.name } else { remark }}"
+  (original, translation) =
+    (or_dash(verdict.subject.original), or_dash(verdict.subject.translation))
+  match (content, shown) {
+    (:stray(_), _) => [headline, "original was: {original}", "was: {translation}"]
+    (:sentences(_), :recheck) => [headline, "was: {translation}"]
+    (:sentences(_), _) => [headline]
   }
-
-  lines
 }
 
 pub fn or_dash(sentences: Str) -> Str {

@@ -39,8 +39,11 @@ pub fn of_translation(
   for at in here {
     spot = board.spots[at]
     found = spot.findings_in(board.review, passage)
-    text = wrapped(document.sentences, spot.sentences.within(span), :translation, found, width)
-    lines.append(text.map(runs => PaneLine { runs, spot: at }))
+    if spot.sentences() is some(group) {
+      text = wrapped(document.sentences, group.translation.within(span), :translation, found, width)
+      lines.append(text.map(runs => PaneLine { runs, spot: at }))
+    }
+
     for finding in found {
       style = if spot.is_fine() { muted } else { style_of(mark(finding.problem)) }
       note = notes.of_finding(finding, board.review.original, document)

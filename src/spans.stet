@@ -6,6 +6,7 @@ pub data Span { start: Size, end: Size } where start <= end
 pub fn Span.size(self) -> Size { @end - @start }
 pub fn Span.is_empty(self) -> Bool { @start == @end }
 pub fn Span.has(self, position: Int) -> Bool { @start <= position < @end }
+pub fn Span.covers(self, other: Span) -> Bool { @start <= other.start and other.end <= @end }
 
 // The positions that are in both spans.
 pub fn Span.within(self, other: Span) -> Span {

@@ -1,45 +1,47 @@
-// What the reviser judges: one group of one translation, or a whole run of omitted or of added
-// sentences.
+// What the reviser judges: one group of one translation, a whole run of omitted or of added
+// sentences, or an error that has lost its place in the texts.
 import ./alignment { Group }
 import ./findings { Finding }
 import ./review { Review }
 import ./spans { Span }
-import ./verdicts { Verdict }
+import ./verdicts { Subject, Verdict }
 
 // A run may take several passages. `passages` begins with its first, and `findings` are those of
 // its first group.
 pub data Spot {
   translation: Size,
   passages: Span,
-  original: Span,
-  sentences: Span,
+  content: Content,
   findings: List<Finding>,
   verdict: Frozen<Verdict>? = none,
   rechecks: List<Recheck> = [],
 }
 
+// A stray has no sentences in today's texts, but only the subject that its error was saved with.
+pub type Content = sentences(Group) | stray(Frozen<Subject>)
+
 // An error that no longer applies, and the passage that shows it.
 pub data Recheck { verdict: Verdict, passage: Size }
 
-// A stray is a spot with no sentences, for an error that has lost its place in the texts.
-pub fn Spot.stray(translation: Size, take verdict: Verdict) -> Spot {
-  nothing = Span { start: 0, end: 0 }
+// A stray stands in the first passage. Its error is a recheck until she upholds it there.
+pub fn Spot.stray(translation: Size, take error: Verdict) -> Spot {
   blank = Spot {
     translation,
     passages: Span { start: 0, end: 1 },
-    original: nothing,
-    sentences: nothing,
+    content: :stray(Frozen.of(error.subject)),
     findings: [],
   }
 
-  if verdict.stands_alone {
-    Spot { ..blank, verdict: Frozen.of(verdict) }
+  if error.stands_alone {
+    Spot { ..blank, verdict: Frozen.of(error) }
   } else {
-    Spot { ..blank, rechecks: [Recheck { verdict, passage: 0 }] }
+    Spot { ..blank, rechecks: [Recheck { verdict: error, passage: 0 }] }
   }
 }
 
-pub fn Spot.is_stray(self) -> Bool { @original.is_empty() and @sentences.is_empty() }
+pub fn Spot.sentences(self) -> Group? {
+  if @content is :sentences(group) { group } else { none }
+}
 
 pub fn Spot.is_open(self) -> Bool {
   not @rechecks.is_empty() or (not @findings.is_empty() and @verdict is none)
@@ -85,10 +87,9 @@ pub fn Spot.findings_in(self, review: Review, passage: Size) -> List<Finding> {
 }
 
 fn Spot.holds(self, group: Group) -> Bool {
-  @original.start <= group.original.start
-    and group.original.end <= @original.end
-    and @sentences.start <= group.translation.start
-    and group.translation.end <= @sentences.end
+  @content is :sentences(own)
+    and own.original.covers(group.original)
+    and own.translation.covers(group.translation)
 }
 
 // Whether each finding is that of a spot that starts in its passage, unless it carries on a run.
@@ -118,8 +119,11 @@ pub spec fn Spot.starts_like(self, other: Spot) -> Bool {
     and @findings == other.findings
 }
 
+// Whether the spots owe nothing to a verdict, as a stray does.
 spec fn are_unjudged(found: [Spot]) -> Bool {
-  every spot in found { spot.verdict is none and spot.rechecks.size == 0 }
+  every spot in found {
+    spot.verdict is none and spot.rechecks.size == 0 and spot.content is :sentences(_)
+  }
 }
 
 spec fn findings_at(review: Review, translation: Int, passage: Int) -> [Finding] {
@@ -168,18 +172,21 @@ fn add_passage(edit found: List<Spot>, review: Review, translation: Size, passag
     group = groups[at]
     own = checked.findings[passage].filter(each => each.group == group and not each.continues_run)
     if group.is_lone() and own.is_empty() {
-      edit run = found[found.size - 1]
-      run.passages.end = passage + 1
-      run.original.end = group.original.end
-      run.sentences.end = group.translation.end
+      found[found.size - 1].extend_run(group, passage)
     } else {
       found.push(Spot {
         translation,
         passages: Span { start: passage, end: passage + 1 },
-        original: group.original,
-        sentences: group.translation,
+        content: :sentences(group),
         findings: own,
       })
     }
   }
+}
+
+fn Spot.extend_run(edit self, group: Group, passage: Size) {
+  :sentences(run) = edit @content else panic("a stray is no run")
+  run.original.end = group.original.end
+  run.translation.end = group.translation.end
+  @passages.end = passage + 1
 }
