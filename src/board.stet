@@ -1,6 +1,7 @@
 // A review's spots, each with the verdict that applies to it.
-import ./index { Index, fingerprints, language_of }
+import ./index { Index, fingerprints }
 import ./marks { Mark, graver, mark_of }
+import ./placing
 import ./review { Review }
 import ./spots { Spot }
 import ./verdicts { Change, Judgment, Subject, Verdict }
@@ -46,88 +47,20 @@ fn laid_out(
   take verdicts: List<Verdict>,
 ) -> Board {
   claim identical(result.review, old review)
+  claim placing.are_rightly_fine(result.spots, old review, old index, old verdicts)
+  claim placing.show_every_error(result.spots, old review, old verdicts)
 
-  // A spot is only fine if she called that very spot fine, and saw each finding that it has now.
-  claim every at, spot in result.spots {
-    if spot.verdict is some(verdict) and verdict.judgment is :fine(seen) {
-      (old verdicts).has(verdict.value)
-        and (old index).find_spot(old review, spots.find(old review), verdict.subject) == at
-        and every finding in fingerprints(spot.findings) { seen.has(finding) }
-    }
-  }
-
-  // Each error in one of these languages shows, if only as a recheck.
-  claim every verdict in old verdicts {
-    if verdict.judgment is :error(_) and translation_for(verdict, old review) is not none {
-      any spot in result.spots { spot.shows(verdict) }
-    }
-  }
-
-  plain = spots.find(review)
-  var found = copy plain, by_passage = sorted_into_passages(plain, review)
-  for done, verdict in verdicts {
-    // Strays only come after the other spots, and have no findings.
-    invariant found.size >= plain.size and spots.add_none(found, review)
-
-    // Verdicts leave the spots' findings as they were.
-    invariant every at, spot in plain { found[at].starts_like(spot) }
-
-    // A recheck keeps "fine" off its spot, whichever comes first.
-    invariant every spot in found { not spot.is_fine() or spot.rechecks.is_empty() }
-
-    // Only the first branch below can make a spot fine.
-    invariant every at, spot in found {
-      if spot.verdict is some(given) and given.judgment is :fine(seen) {
-        at < plain.size
-          and verdicts.has(given.value)
-          and index.find_spot(review, plain, given.subject) == at
-          and every finding in fingerprints(plain[at].findings) { seen.has(finding) }
-      }
-    }
-
-    invariant every earlier in verdicts[..done] {
-      if earlier.judgment is :error(_) and translation_for(earlier, review) is not none {
-        any spot in found { spot.shows(earlier) }
-      }
-    }
-
-    if index.find_spot(review, plain, verdict.subject) is some(at) {
-      if covers(verdict, plain[at]) { found[at].add_verdict(verdict) }
-    } else if verdict.judgment is :error(_)
-        and translation_for(verdict, review) is some(translation) {
-      if verdict.subject.start is some(start) and index.find_sentence(start) is some(sentence) {
-        passage = review.passage_of(sentence)
-        at = by_passage[passage].first_where(
-          each => found[each].translation == translation
-            and found[each].sentences() is some(group)
-            and group.original.has(sentence)
-        ) else panic("a sentence is in no spot")
-        found[at].add_recheck(verdict, passage)
-      } else {
-        by_passage[0].push(found.size)
-        found.push(Spot.stray(translation, verdict))
-      }
-    }
-  }
-
-  by_passage[0].sort_by(at => found[at].translation)
+  found = placing.judged_spots(review, index, verdicts)
+  by_passage = sorted_into_passages(found, review)
   summaries = List.filled_by(review.translations.size, at => summary_of(at, found, by_passage))
   Board { review, index, verdicts, spots: found, by_passage, summaries }
-}
-
-fn translation_for(verdict: Verdict, review: Review) -> Size? {
-  review.translations.find_where(each => language_of(each.document) == verdict.subject.language)
-}
-
-fn covers(verdict: Verdict, spot: Spot) -> Bool {
-  :fine(seen) = verdict.judgment else return true
-  fingerprints(spot.findings).all(finding => seen.has(finding))
 }
 
 fn sorted_into_passages(found: [Spot], review: Review) -> List<List<Size>> {
   var by_passage = List.filled(review.passages.size, List<Size>())
   for at, spot in found {
-    for passage in spot.passages.start..spot.passages.end {
+    by_passage[spot.passages.start].push(at)
+    for passage in spot.passages.start + 1..spot.passages.end {
       // A run goes around what another translation added in the middle of it.
       if not review.passages[passage].shares[spot.translation].groups.is_empty() {
         by_passage[passage].push(at)
@@ -135,6 +68,8 @@ fn sorted_into_passages(found: [Spot], review: Review) -> List<List<Size>> {
     }
   }
 
+  // Each stray goes after the other spots of its own translation.
+  by_passage[0].sort_by(at => found[at].translation)
   by_passage
 }
 
