@@ -1,17 +1,8 @@
-import ./document { Document }
-import ./helpers { document_in }
-import ./language { Language }
-import ./notation { Notation }
+import ./helpers { board_of, document_in, symbols }
 
 const fee = "The fee is 250 euros a year."
 const wrong = "Die Gebühr beträgt 205 Euro im Jahr."
 const right = "Die Gebühr beträgt 250 Euro im Jahr."
-
-fn board_of(original: [Str], translation: [Str], tag: Str = "de") -> Board {
-  Board(Review(document_in("en", original.join("\n\n")), [
-    document_in(tag, translation.join("\n\n")),
-  ]))
-}
 
 fn Board.fine(self, at: Size) -> Verdict { @called_fine(at).given[0] }
 
@@ -21,64 +12,47 @@ fn Board.error(self, at: Size, remark: Str = "Swapped") -> Verdict {
 
 fn Board.after(self, change: Change) -> Board { @with_verdicts(change.applied_to(@verdicts)) }
 
-// A character for each spot, under these verdicts.
-fn Board.marks(self, given: List<Verdict>) -> Text {
-  @with_verdicts(given).spots
-    .map(spot => {
-      if not spot.rechecks.is_empty() {
-        "?"
-      } else if spot.is_open() {
-        "o"
-      } else if spot.is_fine() {
-        "✓"
-      } else if spot.is_error() {
-        "!"
-      } else {
-        "."
-      }
-    })
-    .join("")
-}
+fn Board.symbols_with(self, given: List<Verdict>) -> Text { symbols(@with_verdicts(given)) }
 
 test "a verdict applies while the sentences on both sides are unchanged" {
   verdict = board_of([fee], [wrong]).fine(0)
-  expect board_of([fee], ["Die  Gebühr beträgt 205\u{a0}Euro\nim Jahr."]).marks([verdict]) == "✓"
-  expect board_of(["Fees", fee], ["Kosten", wrong]).marks([verdict]) == ".✓"
-  expect board_of([fee], [wrong.replace("Jahr", "Monat")]).marks([verdict]) == "o"
-  expect board_of([fee.replace("year", "month")], [wrong]).marks([verdict]) == "o"
+  expect board_of([fee], ["Die  Gebühr beträgt 205\u{a0}Euro\nim Jahr."]).symbols_with([verdict])
+    == "✓"
+  expect board_of(["Fees", fee], ["Kosten", wrong]).symbols_with([verdict]) == "·✓"
+  expect board_of([fee], [wrong.replace("Jahr", "Monat")]).symbols_with([verdict]) == "≠"
+  expect board_of([fee.replace("year", "month")], [wrong]).symbols_with([verdict]) == "≠"
 }
 
 test "a verdict belongs to its language" {
   verdict = board_of([fee], [wrong]).fine(0)
-  expect board_of([fee], [wrong], "DE").marks([verdict]) == "✓"
-  expect board_of([fee], [wrong], "nl").marks([verdict]) == "o"
+  expect board_of([fee], [wrong], "DE").symbols_with([verdict]) == "✓"
+  expect board_of([fee], [wrong], "nl").symbols_with([verdict]) == "≠"
 }
 
 test "fine doesn't cover a figure that new spacing moves to another column" {
   original = "Grants\t200\t\t\t7"
   verdict = board_of([original], ["Hilfen\t\t200\t\t€7"]).fine(0)
-  expect board_of([original], ["Hilfen\t\t\t200\t€7"]).marks([verdict]) == "o"
-  expect board_of([original], ["Hilfen\t200\t\t\t€7"]).marks([verdict]) == "✓"
+  expect board_of([original], ["Hilfen\t\t\t200\t€7"]).symbols_with([verdict]) == "≠"
+  expect board_of([original], ["Hilfen\t200\t\t\t€7"]).symbols_with([verdict]) == "✓"
 }
 
 test "fine doesn't cover a finding that another notation brings" {
   (original, translation) = ("It has 1,755 pumps.", "Es hat 1.755 Pumpen.")
-  swiss = Language.find("de", Notation.from_sample("1'234.5")) else panic("refused")
-  board = Board(Review(document_in("en", original), [Document("de.txt", swiss, translation)]))
-  expect board.marks([board_of([original], [translation]).fine(0)]) == "o"
+  board = Board(Review(document_in("en", original), [document_in("de", translation, "1'234.5")]))
+  expect board.symbols_with([board_of([original], [translation]).fine(0)]) == "≠"
 }
 
 test "among identical spots, a verdict belongs to one, while their number is unchanged" {
   board = board_of([fee, fee, fee], [wrong, wrong, wrong])
-  expect board.marks([board.fine(1)]) == "o✓o"
-  expect board_of([fee, fee], [wrong, wrong]).marks([board.fine(1)]) == "oo"
-  expect board_of([fee, fee, fee], [wrong, wrong, right]).marks([board.fine(1)]) == "oo."
+  expect board.symbols_with([board.fine(1)]) == "≠✓≠"
+  expect board_of([fee, fee], [wrong, wrong]).symbols_with([board.fine(1)]) == "≠≠"
+  expect board_of([fee, fee, fee], [wrong, wrong, right]).symbols_with([board.fine(1)]) == "≠≠·"
 }
 
 test "fine doesn't follow a mistake to another copy of its sentence" {
   verdict = board_of([fee, fee], [wrong, right]).fine(0)
-  expect board_of([fee, fee], [right, wrong]).marks([verdict]) == ".o"
-  expect board_of([fee, fee, fee], [wrong, right, right]).marks([verdict]) == "✓.."
+  expect board_of([fee, fee], [right, wrong]).symbols_with([verdict]) == "·≠"
+  expect board_of([fee, fee, fee], [wrong, right, right]).symbols_with([verdict]) == "✓··"
 }
 
 test "fine on a run of omitted sentences doesn't cover a longer run" {
@@ -90,38 +64,40 @@ test "fine on a run of omitted sentences doesn't cover a longer run" {
   ]
   translation = ["Selby hat 12 Pumpen.", "Lindau hat 95 Sirenen."]
   board = board_of(original, translation)
-  expect board.marks([board.fine(1)]) == ".✓."
-  expect board_of(original, translation[..1]).marks([board.fine(1)]) == ".o"
+  expect board.symbols_with([board.fine(1)]) == "·✓·"
+  expect board_of(original, translation[..1]).symbols_with([board.fine(1)]) == "·−"
 }
 
 test "an error that no longer applies is a recheck at its sentence, until it applies again" {
   verdict = board_of([fee], [wrong]).error(0)
-  expect board_of(["Fees", fee], ["Kosten", right]).marks([verdict]) == ".?"
-  expect board_of(["Fees", fee], ["Kosten", wrong]).marks([verdict]) == ".!"
-  expect board_of([fee], []).marks([verdict]) == "?"
-  expect board_of([fee], [right], "nl").marks([verdict]) == "."
+  expect board_of(["Fees", fee], ["Kosten", right]).symbols_with([verdict]) == "·?"
+  expect board_of(["Fees", fee], ["Kosten", wrong]).symbols_with([verdict]) == "·!"
+  expect board_of([fee], []).symbols_with([verdict]) == "?"
+  expect board_of([fee], [right], "nl").symbols_with([verdict]) == "·"
 }
 
 test "a recheck at a repeated sentence keeps its copy, or else its neighbors" {
   verdict = board_of([fee, "Selby", fee], [wrong, "Selby", wrong]).error(2)
-  expect board_of([fee, "Selby", fee], [wrong, "Selby", right]).marks([verdict]) == "o.?"
-  expect board_of([fee, fee, "Selby", fee], [wrong, wrong, "Selby", wrong]).marks([verdict])
-    == "oo.?"
+  expect board_of([fee, "Selby", fee], [wrong, "Selby", right]).symbols_with([verdict]) == "≠·?"
+  expect board_of([fee, fee, "Selby", fee], [wrong, wrong, "Selby", wrong]).symbols_with([verdict])
+    == "≠≠·?"
 }
 
 test "a recheck goes by the copies' order while their number is unchanged, whatever the headings" {
   verdict = board_of(["Selby", fee, "York", fee], ["Selby", wrong, "York", wrong]).error(3)
-  expect board_of(["York", fee, "Leeds", fee], ["York", wrong, "Leeds", wrong]).marks([verdict])
-    == ".o.?"
+  expect board_of(["York", fee, "Leeds", fee], ["York", wrong, "Leeds", wrong])
+      .symbols_with([verdict])
+    == "·≠·?"
 }
 
 test "c, e and u each settle a recheck for good" {
   board = board_of([fee], [right]).with_verdicts([board_of([fee], [wrong]).error(0)])
   expect board.spots[0].remarks() == "Swapped"
   (change, expected) =
-    each((board.called_fine(0), "✓"), (board.called_error(0, ""), "!"), (board.cleared(0), "."))
+    each((board.called_fine(0), "✓"), (board.called_error(0, ""), "!"), (board.cleared(0), "·"))
   settled = board.after(change).verdicts
-  expect board.marks(settled) == expected and settled.all(verdict => verdict.remark() != "Swapped")
+  expect board.symbols_with(settled) == expected
+    and settled.all(verdict => verdict.remark() != "Swapped")
 }
 
 test "a recheck reopens a spot that was fine, and u takes it before an error" {
@@ -129,19 +105,19 @@ test "a recheck reopens a spot that was fine, and u takes it before an error" {
   (own, expected) = each((board.fine(0), "✓"), (board.error(0), "!"))
   both = board.with_verdicts([own, board_of([fee], [right]).error(0)])
   expect both.spots[0].is_open() and not both.spots[0].is_fine()
-  expect board.marks(both.after(both.cleared(0)).verdicts) == expected
+  expect board.symbols_with(both.after(both.cleared(0)).verdicts) == expected
 }
 
 test "a recheck whose sentence has gone stands by itself in the first passage" {
   fees = board_of(["Fees"], ["Kosten"])
   board = fees.with_verdicts([board_of([fee], [wrong]).error(0), fees.fine(0)])
-  expect board.marks(board.verdicts) == "✓?" and board.by_passage == [[0, 1]]
+  expect symbols(board) == "✓?" and board.by_passage == [[0, 1]]
   expect board.after(each(board.called_fine(1), board.cleared(1))).verdicts == [fees.fine(0)]
 
   upheld = board.after(board.called_error(1, "Still wrong")).verdicts
-  expect fees.marks(upheld) == "✓!"
-  expect board_of([fee], [wrong]).marks(upheld) == "!"
-    and board_of([fee], [right]).marks(upheld) == "?"
+  expect fees.symbols_with(upheld) == "✓!"
+  expect board_of([fee], [wrong]).symbols_with(upheld) == "!"
+    and board_of([fee], [right]).symbols_with(upheld) == "?"
 }
 
 // A paragraph and its translation. There are so few that they often repeat.
@@ -282,6 +258,6 @@ test "a verdict needs the same neighbors just if its sentence is or was repeated
     (then.count, now.count) == (1, 1) or (now.neighbors == then.neighbors and not is_other_copy)
   expect now.board.with_verdicts([then.board.fine(then.at)]).spots[now.at].is_fine() == applies
 
-  marks = now.board.marks([then.board.error(then.at)])
-  expect (marks.count("!"), marks.count("?")) == if applies { (1, 0) } else { (0, 1) }
+  shown = now.board.symbols_with([then.board.error(then.at)])
+  expect (shown.count("!"), shown.count("?")) == if applies { (1, 0) } else { (0, 1) }
 }

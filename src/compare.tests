@@ -1,17 +1,10 @@
-import ./figures
-import ./language { Language }
-
-fn figures_in(text: Str, tag: Str) -> List<Figure> {
-  figures.find(text, Language.find(tag) else panic("unknown language"))
-}
+import ./helpers { figures_in, spellings }
 
 // The figures that only the English has, and those that only the German has.
 fn compared(english: Str, german: Str) -> (Text, Text) {
   found = difference(figures_in(english, "en"), figures_in(german, "de"))
   (spellings(found.original), spellings(found.translation))
 }
-
-fn spellings(found: [Figure]) -> Text { found.map(figure => figure.spelling).join(" ") }
 
 test "the same values agree, however they're written" {
   (english, german) = each(

@@ -1,7 +1,4 @@
-import ./document { Document }
 import ./helpers { document_in, one_to_one }
-import ./language { Language }
-import ./notation { Notation }
 
 fn cost_of(english: Str, other: Str, tag: Str = "de") -> F64 {
   Cues(document_in("en", english).sentences, document_in(tag, other).sentences)
@@ -51,9 +48,9 @@ test "a text's notation changes neither its sentences nor what speaks for a matc
       pick => "{starts[pick % starts.size]} metres at the bridge over the river at Selby{ends[pick % ends.size]}"
     )
     .join("")
-  other = Language.find("en", Notation.from_sample("1{group}234{point}5")) else panic("refused")
+  sample = "1{group}234{point}5"
   ours = document_in("en", text.replace("G", ",").replace("P", ".")).sentences
-  theirs = Document("other", other, text.replace("G", group).replace("P", point)).sentences
+  theirs = document_in("en", text.replace("G", group).replace("P", point), sample).sentences
   expect theirs.map(each => each.starts_paragraph) == ours.map(each => each.starts_paragraph)
 
   (translated, copied) = (Cues(ours, theirs), Cues(ours, ours))

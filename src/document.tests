@@ -1,13 +1,9 @@
 import unicode
-import ./helpers { document_in, notes_by_passage }
-
-fn read(text: Str, tag: Str = "en") -> List<Sentence> {
-  Document("test", Language.find(tag) else panic("unknown language"), text).sentences
-}
+import ./helpers { document_in, notes_by_passage, sentences_in }
 
 // Puts ¶ before a paragraph, and | before any other sentence.
 fn split(text: Str, tag: Str = "en") -> Text {
-  read(text, tag)
+  sentences_in(text, tag)
     .map(sentence => "{if sentence.starts_paragraph { "¶" } else { "|" }}{sentence.text}")
     .join("")
 }
@@ -57,17 +53,18 @@ test "each item of a list is a paragraph" {
 }
 
 test "the columns of a table stay apart" {
-  expect read("Total\t100\t200", "fr")[0].figures.size == 2
+  expect sentences_in("Total\t100\t200", "fr")[0].figures.size == 2
 }
 
 test "the rows of a table stay apart, but an item with a tab may be wrapped" {
   row = "Repairs to the dyke and the pumping station\t100\t200\n"
-  expect read(row.repeat(3)).size == 3
-  expect read("1.\tThe river rose for three days and then flooded\nPort Ellen.").size == 1
+  expect sentences_in(row.repeat(3)).size == 3
+  expect sentences_in("1.\tThe river rose for three days and then flooded\nPort Ellen.").size == 1
 }
 
 test "a paragraph's label is found" {
-  sentences = read("# 2.1. Costs\n\n(b) pumps\n\nIV. Plans\n\nA plan. 3 more.\n\n2024 was wet.")
+  sentences =
+    sentences_in("# 2.1. Costs\n\n(b) pumps\n\nIV. Plans\n\nA plan. 3 more.\n\n2024 was wet.")
   expect sentences.map(sentence => "{sentence.label() else "-"}")
     == ["2.1", "b", "IV", "-", "-", "-"]
 }
@@ -91,7 +88,7 @@ test "no text is lost or repeated" (picks: List<u8>, extra: Text) {
     extra[..],
   ]
   text = "x{picks.map(pick => pieces[pick % pieces.size]).join("")}"
-  sentences = read(text, each("en", "de"))
+  sentences = sentences_in(text, each("en", "de"))
   expect sentences.all(sentence => sentence.text != "")
   joined = sentences.map(sentence => sentence.text).join("")
   expect unicode.words(joined).join("") == unicode.words(text).join("")
@@ -114,7 +111,7 @@ test "any run of sentences is split into just those sentences" (picks: List<u8>)
   marks = ["", "", "¹²", "[3]", "[^4]", "[5, 6][7]", "”¹"]
   sentences =
     picks.map(pick => "Xy {bodies[pick % bodies.size]}.{marks[pick / bodies.size % marks.size]}")
-  expect read(sentences.join(" "), tag).map(sentence => sentence.text) == sentences
+  expect sentences_in(sentences.join(" "), tag).map(sentence => sentence.text) == sentences
 }
 
 test "a list with dashes, and a table that's lined up with spaces, keep their lines apart" {
@@ -122,7 +119,7 @@ test "a list with dashes, and a table that's lined up with spaces, keep their li
     "– la réparation de la digue le long du fleuve ;\n",
     "Réparation de la digue et des pompes    1 250    310\n",
   )
-  expect read(line.repeat(6), "fr").size == 6
+  expect sentences_in(line.repeat(6), "fr").size == 6
 }
 
 test "a list has a paragraph for each item, whatever its bullet and however it's wrapped" (
@@ -140,7 +137,7 @@ test "a list has a paragraph for each item, whatever its bullet and however it's
     "{bullet}{gap}the repair of the dyke along the river bank{second_line}{end}"
   })
 
-  sentences = read(items.join("\n"))
+  sentences = sentences_in(items.join("\n"))
   expect sentences.all(sentence => sentence.starts_paragraph)
   expect sentences.map(sentence => sentence.text.words().list().join(" "))
     == items.map(item => item.words().list().join(" "))
@@ -149,7 +146,7 @@ test "a list has a paragraph for each item, whatever its bullet and however it's
 test "a table has a paragraph for each row, however its columns are parted" (amounts: List<i32>) {
   (gap, unit) = (each("\t", "  ", "      "), each("", " %", " EUR"))
   rows = amounts.map(amount => "Repairs to the dyke and to the pumping station{gap}{amount}{unit}")
-  expect read(rows.join("\n")).size == rows.size
+  expect sentences_in(rows.join("\n")).size == rows.size
 }
 
 test "extra spaces in wrapped prose don't make a table" {
@@ -158,12 +155,14 @@ test "extra spaces in wrapped prose don't make a table" {
     "The river rose for three days and nights.  In 2026",
     "1.   The river rose for three days and nights in 2026",
   )
-  expect read("{line}\nPort Ellen.").count(sentence => sentence.starts_paragraph) == 1
+  expect sentences_in("{line}\nPort Ellen.").count(sentence => sentence.starts_paragraph) == 1
 }
 
 test "a dash in wrapped prose doesn't start an item" {
-  expect read("Der Fluss stieg drei Tage und Nächte lang an\n– und trat über die Ufer.", "de").size
-    == 1
+  expect sentences_in(
+    "Der Fluss stieg drei Tage und Nächte lang an\n– und trat über die Ufer.",
+    "de",
+  ).size == 1
 }
 
 test "a row that starts with | is never joined to the line before, whatever either holds" {
@@ -178,7 +177,7 @@ test "a row that starts with | is never joined to the line before, whatever eith
 }
 
 test "No. before a figure, and an initial, end no sentence" {
-  expect read("Report No. 12 was written by John B. Smith.").size == 1
+  expect sentences_in("Report No. 12 was written by John B. Smith.").size == 1
 }
 
 test "a lettered annex, table or section ends its sentence in every built-in language" (
@@ -205,7 +204,7 @@ test "a lettered annex, table or section ends its sentence in every built-in lan
     "Xy {words[at % words.size]}{if pick % 2 == 0 { " " } else { "\u{a0}" }}{letter}."
   })
 
-  expect read(sentences.join(" "), tag).map(sentence => sentence.text) == sentences
+  expect sentences_in(sentences.join(" "), tag).map(sentence => sentence.text) == sentences
 }
 
 test "any other lone letter ends no sentence" {
@@ -219,13 +218,15 @@ test "any other lone letter ends no sentence" {
     ("Es obra del P. Amaral.", "es"),
     ("代表 J. Amaral 来了。", "zh"),
   )
-  expect read(text, tag).size == 1
+  expect sentences_in(text, tag).size == 1
 }
 
 test "the word no ends a sentence unless a figure follows" (number: u32) {
   (word, gap) = (each("no", "No", "NO"), each(" ", "\u{a0}", "  "))
-  expect read("They said {word}.{gap}{number} came.").size == 1
-  expect read("They said {word}.{gap}{each("The", "“All", "I", "(All")} {number} came.").size == 2
+  expect sentences_in("They said {word}.{gap}{number} came.").size == 1
+  expect sentences_in(
+    "They said {word}.{gap}{each("The", "“All", "I", "(All")} {number} came."
+  ).size == 2
 }
 
 test "wrapped prose may be indented with tabs, or have a stray one at a line's end" {

@@ -1,13 +1,11 @@
-import ./helpers { document_in }
+import ./helpers { board_of, symbols }
 import ./marks { mark_of }
-import ./review { Review }
 
 const fares = ("Fares rose in 2024/25 at Selby.", "In Selby stiegen die Tarife 2024/2025.")
 const wages = ("Wages fell in 2024/25 at Torvik.", "In Torvik sanken die Löhne 2024/2025.")
 
-fn board_of(pairs: [(Str, Str)]) -> Board {
-  original = document_in("en", pairs.map(pair => pair.0).join("\n\n"))
-  Board(Review(original, [document_in("de", pairs.map(pair => pair.1).join("\n\n"))]))
+fn paired(pairs: [(Str, Str)]) -> Board {
+  board_of(pairs.map(pair => pair.0), pairs.map(pair => pair.1))
 }
 
 fn after_clearing(shown: Board, chosen: Size, on_file: [Verdict] = []) -> Board {
@@ -15,16 +13,12 @@ fn after_clearing(shown: Board, chosen: Size, on_file: [Verdict] = []) -> Board 
   shown.with_verdicts(called_fine(shown, chosen, note, on_file).applied_to(on_file))
 }
 
-fn symbols(board: Board) -> Text {
-  board.spots.map(spot => mark_of(spot)?.symbol else "·").join("")
-}
-
 test "a weak match with the same note stays open, unless it's the chosen spot" {
   padded = "{wages.1.trim_suffix(".")}{" und so weiter".repeat(8)}."
 
   // Without this, the padding would make the other translations look too short.
   long = "Brenna 77{" and Lindau".repeat(100)}."
-  board = board_of([fares, (wages.0, padded), fares, (wages.0, padded), (long, long)])
+  board = paired([fares, (wages.0, padded), fares, (wages.0, padded), (long, long)])
   expect board.spots.map(spot => spot.findings.size) == [1, 2, 1, 2, 0]
   expect open_note(board, 1) == open_note(board, 0)
   expect symbols(after_clearing(board, 0)) == "✓≠✓≠·"
@@ -32,30 +26,31 @@ test "a weak match with the same note stays open, unless it's the chosen spot" {
 }
 
 test "a recheck with the same note stays open, unless it's the chosen spot" {
-  error = board_of([(wages.0, wages.1.replace("sanken", "stiegen"))]).called_error(0, "Fell").given
-  unaware = board_of([fares, wages])
+  error = paired([(wages.0, wages.1.replace("sanken", "stiegen"))]).called_error(0, "Fell").given
+  unaware = paired([fares, wages])
   aware = unaware.with_verdicts(error)
   kept = after_clearing(each(aware, unaware), 0, error)
-  expect symbols(kept) == "✓≠" and kept.spots[1].shown() == error and kept.verdicts.size == 2
+  expect symbols(kept) == "✓?" and mark_of(kept.spots[1]) == :figures
+  expect kept.spots[1].shown() == error and kept.verdicts.size == 2
   expect symbols(after_clearing(aware, 1, error)) == "✓✓"
 }
 
 test "another reader's error is replaced only on the chosen spot" {
-  board = board_of([fares, wages, fares])
+  board = paired([fares, wages, fares])
   theirs = [0, 1].flat_map(at => board.called_error(at, "Theirs").given)
   expect symbols(after_clearing(board, 0, theirs)) == "✓!✓"
 }
 
 test "a note that only starts the same is another note" {
   board =
-    board_of([("It has 25 pumps.", "Es hat 52 Pumpen."), ("It has 250 boats.", "Es hat 52 Boote.")])
+    paired([("It has 25 pumps.", "Es hat 52 Pumpen."), ("It has 250 boats.", "Es hat 52 Boote.")])
   expect symbols(after_clearing(board, 0)) == "✓≠" and symbols(after_clearing(board, 1)) == "≠✓"
 }
 
 test "notes are compared as they read, and not by their values or their kind of blank" {
   (one, other, expected) =
     each(("2025", "2.025", "✓≠"), ("2,5", "2,50", "✓✓"), ("1 234.5", "1\u{a0}234.5", "✓✓"))
-  board = board_of([
+  board = paired([
     ("Selby has 25.", "Selby hat {one} davon."),
     ("Torvik has 25.", "Torvik hat {other} davon."),
   ])
@@ -77,7 +72,7 @@ test "C gives just the verdicts that c would, pressed on each open spot with tha
     ("{place} has 12 of them.", "{place} hat {pair.figure} davon.")
   })
 
-  plain = board_of(texts.map(text => (text.0[..], text.1[..])))
+  plain = paired(texts.map(text => (text.0[..], text.1[..])))
   expect plain.spots.size == pairs.size
 
   var on_file = List<Verdict>()

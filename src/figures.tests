@@ -1,12 +1,8 @@
-import ./language { Language }
+import ./helpers { figures_in, readings }
 
 const english = "1,234.5"
 const german = "1 234.567,8"
 const french = "1 234,5"
-
-fn figures_in(text: Str, sample: Str) -> List<Figure> {
-  find(text, Language.find("xx", Notation.from_sample(sample)) else panic("not a sample"))
-}
 
 fn shown(value: Value) -> Text {
   sign = if value.is_negative { "-" } else { "" }
@@ -15,8 +11,9 @@ fn shown(value: Value) -> Text {
   "{sign}{digits}{"0".repeat(value.exponent)}"
 }
 
-fn read(text: Str, sample: Str) -> Text {
-  figures_in(text, sample)
+// The language isn't built in, so that only the notation decides.
+fn values_in(text: Str, sample: Str) -> Text {
+  figures_in(text, "xx", sample)
     .map(figure => match figure.reading {
       :number(value) => shown(value)
       :compound(parts, _) => parts.map(shown).join("|")
@@ -25,47 +22,49 @@ fn read(text: Str, sample: Str) -> Text {
 }
 
 test "the notation decides what a mark means" {
-  expect read("1,234 and 1.234", english) == "1234 1234e-3"
-  expect read("1,234 und 1.234", german) == "1234e-3 1234"
-  expect read("1\u{202f}234\u{a0}567,50", french) == "12345675e-1"
-  expect read("1’234.5", "1'234.5") == "12345e-1"
-  expect read("12,34,567 or 1,234,567", "1,23,456.7") == "1234567 1234567"
+  expect values_in("1,234 and 1.234", english) == "1234 1234e-3"
+  expect values_in("1,234 und 1.234", german) == "1234e-3 1234"
+  expect values_in("1\u{202f}234\u{a0}567,50", french) == "12345675e-1"
+  expect values_in("1’234.5", "1'234.5") == "12345e-1"
+  expect values_in("12,34,567 or 1,234,567", "1,23,456.7") == "1234567 1234567"
 }
 
 test "punctuation after a number isn't part of it" {
-  expect read("In 2024, 15 of 1,200.", english) == "2024 15 1200"
+  expect values_in("In 2024, 15 of 1,200.", english) == "2024 15 1200"
 }
 
 test "a space only joins groups of thousands" {
-  expect read("en 2023 150 cas, 12 34, 1,5 200 et 12 500", french)
+  expect values_in("en 2023 150 cas, 12 34, 1,5 200 et 12 500", french)
     == "2023 150 12 34 15e-1 200 12500"
-  expect read("1.200 300", german) == "1200 300"
-  expect read("in week 12 300 people", english) == "12 300"
-  expect read("100  200", french) == "100 200"
+  expect values_in("1.200 300", german) == "1200 300"
+  expect values_in("in week 12 300 people", english) == "12 300"
+  expect values_in("100  200", french) == "100 200"
 }
 
 test "what isn't a number in the notation is kept as its parts" {
-  expect read("4.1.7, 3.2, 0.500 und 31.12.2026", german) == "4|1|7 3|2 0|500 31|12|2026"
-  expect read("12,34,567", english) == "12|34|567"
+  expect values_in("4.1.7, 3.2, 0.500 und 31.12.2026", german) == "4|1|7 3|2 0|500 31|12|2026"
+  expect values_in("12,34,567", english) == "12|34|567"
 }
 
 test "a minus sign counts, and a hyphen doesn't" {
-  expect read("-5, (−2.5), –3, -$4 and $-6", english) == "-5 -25e-1 -3 -4 -6"
-  expect read("10-15, 2020–21, COVID-19, 5%-6%, 7 - 8, a - 9", english)
+  expect values_in("-5, (−2.5), –3, -$4 and $-6", english) == "-5 -25e-1 -3 -4 -6"
+  expect values_in("10-15, 2020–21, COVID-19, 5%-6%, 7 - 8, a - 9", english)
     == "10 15 2020 21 19 5 6 7 8 9"
-  expect read("5 €-10 €, 3.-5. Mai", german) == "5 10 3 5"
-  expect read("es waren 2020 -5 Grad oder\u{a0}-6", german) == "2020 -5 -6"
-  expect read("气温为-5度", english) == "-5"
+  expect values_in("5 €-10 €, 3.-5. Mai", german) == "5 10 3 5"
+  expect values_in("es waren 2020 -5 Grad oder\u{a0}-6", german) == "2020 -5 -6"
+  expect values_in("气温为-5度", english) == "-5"
 }
 
 test "a fraction needs no zero before it" {
-  expect read("p < .05, -.5, No.5 and ...7", english) == "5e-2 -5e-1 5 7"
+  expect values_in("p < .05, -.5, No.5 and ...7", english) == "5e-2 -5e-1 5 7"
 }
 
-test "digits of any script are read" { expect read("١٢٫٥ ２０２４", "1٬234٫5") == "125e-1 2024" }
+test "digits of any script are read" {
+  expect values_in("١٢٫٥ ２０２４", "1٬234٫5") == "125e-1 2024"
+}
 
 test "a figure knows its place" {
-  [figure] = figures_in("à −1 200,5 m", french) else panic("expected one")
+  [figure] = figures_in("à −1 200,5 m", "xx", french) else panic("expected one")
   expect (figure.start, figure.end) == (3, 13) and figure.spelling == "-1 200,5"
 }
 
@@ -74,14 +73,14 @@ test "a number has the same value in every notation" (whole: i32, thousandths: u
   fraction = (thousandths % 1000).zero_pad(3)
   text = "is {Int(whole).with_commas().replace(",", group)}{point}{fraction}."
   digits = "{Int(whole).abs()}{fraction}".char_list().map(digit_value)
-  readings = figures_in(text, "1{group}234{point}5").map(figure => figure.reading)
-  expect readings == [:number(Value(whole < 0, digits, -3))]
+  found = figures_in(text, "xx", "1{group}234{point}5").map(figure => figure.reading)
+  expect found == [:number(Value(whole < 0, digits, -3))]
 }
 
 test "every digit is in exactly one figure" (picks: List<u8>) {
   pieces = ["1", "0", "234", ".", ",", " ", "\u{a0}", "-", "−", "$", "é", "'"]
   text = picks.map(pick => pieces[pick % pieces.size]).join("")
-  found = figures_in(text, each(english, german, french))
+  found = figures_in(text, "xx", each(english, german, french))
   for at, byte in text.bytes {
     if byte.is_digit() {
       expect found.count(figure => figure.start <= at < figure.end) == 1
@@ -97,7 +96,7 @@ test "what a notation writes reads back the same" (
   sample = each(english, german, french)
   notation = Notation.from_sample(sample) else panic("not a sample")
   number = Value(is_negative, digits, exponent)
-  expect figures_in(notation.format(number), sample).map(figure => figure.reading)
+  expect figures_in(notation.format(number), "xx", sample).map(figure => figure.reading)
     == [:number(number)]
 }
 
@@ -108,7 +107,7 @@ test "a minus sign counts after any punctuation and before any currency, but not
     ("2020年-2021年", "2020 2021"),
     ("10−15 days", "10 15"),
   )
-  expect read(text, english) == expected
+  expect values_in(text, english) == expected
 }
 
 test "a dash is a minus sign wherever it isn't joined to a word or a number" (picks: (u8, u8, u8)) {
@@ -119,26 +118,22 @@ test "a dash is a minus sign wherever it isn't joined to a word or a number" (pi
   dashes = ["-", "–", "‑", "‐", "−", "－"]
   context = contexts[picks.0 % contexts.size]
   amount = "{currencies[picks.1 % currencies.size]}5"
-  expect read("{context}{dashes[picks.2 % dashes.size]}{amount}", english) == "-5"
-  expect read("{context}{amount}", english) == "5"
+  expect values_in("{context}{dashes[picks.2 % dashes.size]}{amount}", english) == "-5"
+  expect values_in("{context}{amount}", english) == "5"
 }
 
 test "a dash that's joined to a number, even by its unit, makes a range" {
   unit = each("", ".", "%", " %", "°", "'", "\"", "€", " €", "％", "-")
   text = "3{unit}{each("-", "–", "−", "－")}{each("", "$", "EUR ")}5"
-  expect read("{text}{unit}", english) == "3 5"
+  expect values_in("{text}{unit}", english) == "3 5"
 
   // A currency has to follow both numbers.
-  expect read(text, english) == if unit.ends_with("€") { "3 -5" } else { "3 5" }
+  expect values_in(text, english) == if unit.ends_with("€") { "3 -5" } else { "3 5" }
 }
 
 test "a dash that's joined to a word or a plus sign is no minus sign" {
   before = each("COVID", "„COVID“", "\"COVID\"", "**COVID**", "3 km", "3年", "+", "+/")
-  expect read("{before}{each("-", "–", "－")}19", english).words().last() == "19"
-}
-
-fn readings_in(text: Str, tag: Str) -> List<Reading> {
-  find(text, Language.find(tag) else panic("unknown language")).map(figure => figure.reading)
+  expect values_in("{before}{each("-", "–", "－")}19", english).words().last() == "19"
 }
 
 test "every built-in language has its thousand, million, billion and trillion" {
@@ -158,7 +153,7 @@ test "every built-in language has its thousand, million, billion and trillion" {
   )
   for at, spellings in sums.split(';').list() {
     for text in spellings.split(',') {
-      expect (text, readings_in(text, tag)) == (text, [:number(Value(false, [2], 3 * (at + 1)))])
+      expect (text, readings(text, tag)) == (text, [:number(Value(false, [2], 3 * (at + 1)))])
     }
   }
 }
@@ -174,7 +169,7 @@ test "a word that only looks like one of those leaves a figure as it is" {
     ("2千瓦", "zh"),
     ("2百分点", "zh"),
   )
-  expect readings_in(text, tag) == [:number(Value(false, [2], 0))]
+  expect readings(text, tag) == [:number(Value(false, [2], 0))]
 }
 
 test "a number that's written in myriads has the value of all of its pieces" (whole: u32) {
@@ -184,8 +179,8 @@ test "a number that's written in myriads has the value of all of its pieces" (wh
     if count > 0 or (unit == 1 and text == "") { text.add("{count}{word}") }
   }
 
-  expect readings_in("約{text}人", each("ja", "zh")) == readings_in("{whole}", "en")
-  expect readings_in("-{text}", "ja") == readings_in("-{whole}", "en")
+  expect readings("約{text}人", each("ja", "zh")) == readings("{whole}", "en")
+  expect readings("-{text}", "ja") == readings("-{whole}", "en")
 }
 
 // Writes each character of `plain` as the one in the same place in `typeset`.
@@ -200,26 +195,26 @@ fn respelled(text: Str, plain: Str, typeset: Str) -> Text {
 
 test "a number in wide characters has its usual value" (whole: i32, fraction: u8) {
   text = "{Int(whole).with_commas()}.{fraction}"
-  expect read(respelled(text, "0123456789,.-", "０１２３４５６７８９，．－"), english)
-    == read(text, english)
+  expect values_in(respelled(text, "0123456789,.-", "０１２３４５６７８９，．－"), english)
+    == values_in(text, english)
 
   // Between narrow digits, a wide comma is punctuation.
-  expect read("{fraction}，200", english) == "{fraction} 200"
+  expect values_in("{fraction}，200", english) == "{fraction} 200"
 }
 
 test "a power of ten has its value, and a footnote's mark has none" (power: i8) {
   raised = respelled("{power}", "0123456789-", "⁰¹²³⁴⁵⁶⁷⁸⁹⁻")
-  expect readings_in("10{raised}", "en") == [:number(Value(false, [1], power))]
+  expect readings("10{raised}", "en") == [:number(Value(false, [1], power))]
   text = each("2010", "1.10", "10 m")
-  expect read("{text}{raised}", english) == read(text, english)
+  expect values_in("{text}{raised}", english) == values_in(text, english)
 }
 
 test "a fraction's sign has the value of its decimals" (whole: i32) {
   eighths = each(1..=7)
   sign = "⅛¼⅜½⅝¾⅞".char_list()[eighths - 1]
   digits = Int(whole).with_commas()
-  expect read("{digits.replace(",", ".")}{each("", " ")}{sign} und {sign}", german)
-    == read("{digits}.{eighths * 125} and 0.{eighths * 125}", english)
+  expect values_in("{digits.replace(",", ".")}{each("", " ")}{sign} und {sign}", german)
+    == values_in("{digits}.{eighths * 125} and 0.{eighths * 125}", english)
 }
 
 test "digits that aren't a number in their notation keep their minus sign" (
@@ -232,7 +227,7 @@ test "digits that aren't a number in their notation keep their minus sign" (
     ("{first},200.{last}", french),
     ("{first}.200.{last}", english),
   )
-  expect read("{each("-", "−", "-$")}{digits}", sample) == "-{first}|200|{units % 1000}"
+  expect values_in("{each("-", "−", "-$")}{digits}", sample) == "-{first}|200|{units % 1000}"
 }
 
 type Exponent = Int where -999 <= it <= 999
@@ -259,7 +254,7 @@ test "a number with an exponent is one exact figure, however it's written" (
   number = "{Int(whole).with_commas().replace(",", group)}{point}{fraction.zero_pad(3)}"
   text = "is {number}{powers[picks.0 % powers.size]}{ends[picks.1 % ends.size]}"
   digits = "{Int(whole).abs()}{fraction.zero_pad(3)}".char_list().map(digit_value)
-  expect figures_in(text, "1{group}234{point}5").map(figure => figure.reading)
+  expect figures_in(text, "xx", "1{group}234{point}5").map(figure => figure.reading)
     == [:number(Value(whole < 0, digits, exponent - 3))]
 }
 
@@ -276,5 +271,5 @@ test "what only looks like an exponent is a figure of its own" {
     ("2  ×  10³", "2 1000"),
     ("1e-5-1e-3", "1e-5 1e-3"),
   )
-  expect read(text, french) == expected
+  expect values_in(text, french) == expected
 }

@@ -1,13 +1,9 @@
 import ./columns
 import ./document { Document, Sentence }
-import ./figures { Figure }
 import ./helpers {
-  alignment_of, document_in, english, french, german, notes_by_passage, original_of, prose, without,
+  alignment_of, document_in, english, french, german, notes_by_passage, original_of, prose,
+  spellings, without,
 }
-import ./language { Language }
-import ./notation { Notation }
-
-fn spellings(found: [Figure]) -> Text { found.map(figure => figure.spelling).join(" ") }
 
 fn all_findings(original: Document, translation: Document) -> List<Finding> {
   findings_of(original, translation, aligner.align(original.sentences, translation.sentences))
@@ -77,15 +73,16 @@ test "a run is of omitted or of added sentences, never both, and a match ends it
     == ["omitted", "still omitted", "added", "still added", "omitted", "omitted", "added"]
 }
 
+// Finnish isn't built in.
+fn finnish(text: Str) -> Document { document_in("fi", text, "1 234,5") }
+
 test "words for millions are left out if one language's aren't known" {
   original = document_in("en", "It cost 1.5 million euros.")
-  finnish = Language.find("fi", Notation.from_sample("1 234,5")) else panic("refused")
-  expect described(original, Document("fi.txt", finnish, "Se maksoi 1,5 miljoonaa euroa.")) == []
-  expect described(original, Document("fi.txt", finnish, "Se maksoi 15 miljoonaa euroa."))
-    == ["1.5 / 15"]
+  expect described(original, finnish("Se maksoi 1,5 miljoonaa euroa.")) == []
+  expect described(original, finnish("Se maksoi 15 miljoonaa euroa.")) == ["1.5 / 15"]
 
   misspelled = document_in("de", "Es kostete 1.5 Millionen Euro.")
-  expect described(misspelled, Document("fi.txt", finnish, "Se maksoi 1.5 miljoonaa euroa.")) == []
+  expect described(misspelled, finnish("Se maksoi 1.5 miljoonaa euroa.")) == []
 }
 
 test "wherever a sentence is taken out of a sample, something new is found within two groups" {
@@ -234,8 +231,6 @@ test "a row that was joined to its caption is still compared by column" {
 
 test "rows are compared by column in a language that isn't built in" {
   original = document_in("en", "Fares\t1.5 million\t(20)")
-  finnish = Language.find("fi", Notation.from_sample("1 234,5")) else panic("refused")
-  expect described(original, Document("fi.txt", finnish, "Liput\t1,5 miljoonaa\t-20")) == []
-  expect described(original, Document("fi.txt", finnish, "Liput\t-20\t1,5 miljoonaa"))
-    == ["1.5 -20 / -20 1,5"]
+  expect described(original, finnish("Liput\t1,5 miljoonaa\t-20")) == []
+  expect described(original, finnish("Liput\t-20\t1,5 miljoonaa")) == ["1.5 -20 / -20 1,5"]
 }

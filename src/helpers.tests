@@ -1,14 +1,55 @@
 import ./alignment { Alignment, Group }
 import ./board { Board }
 import ./document { Document, Sentence }
-import ./figures { Reading }
+import ./figures { Figure, Reading }
 import ./language { Language }
+import ./marks { mark_of }
+import ./notation { Notation }
 import ./pane_text
 import ./review { Review }
 import ./spans { Span }
 
-pub fn document_in(tag: Str, text: Str) -> Document {
-  Document("{tag}.txt", Language.find(tag) else panic("unknown language"), text)
+// `sample` declares a notation, as --numbers does.
+pub fn language_in(tag: Str, sample: Str? = none) -> Language {
+  declared = sample.map(text => Notation.from_sample(text) else panic("not a sample"))
+  Language.find(tag, declared) else panic("unknown language")
+}
+
+pub fn document_in(tag: Str, text: Str, sample: Str? = none) -> Document {
+  Document("{tag}.txt", language_in(tag, sample), text)
+}
+
+pub fn sentences_in(text: Str, tag: Str = "en") -> List<Sentence> {
+  document_in(tag, text).sentences
+}
+
+// `text` is read as one sentence of prose.
+pub fn figures_in(text: Str, tag: Str, sample: Str? = none) -> List<Figure> {
+  figures.find(text, language_in(tag, sample))
+}
+
+pub fn spellings(found: [Figure]) -> Text { found.map(figure => figure.spelling).join(" ") }
+
+pub fn readings(text: Str, tag: Str = "en") -> List<Reading> {
+  sentences_in(text, tag).flat_map(each => each.figures.map(figure => figure.reading))
+}
+
+// The board for some English paragraphs and those of their translation.
+pub fn board_of(original: [Str], translation: [Str], tag: Str = "de") -> Board {
+  Board(Review(document_in("en", original.join("\n\n")), [
+    document_in(tag, translation.join("\n\n")),
+  ]))
+}
+
+// Each spot's symbol in the overview, except that a recheck shows even beside a finding.
+pub fn symbols(board: Board) -> Text {
+  shown = board.spots.map(spot => {
+    symbol = if spot.rechecks.is_empty() { mark_of(spot)?.symbol else "·" } else { "?" }
+    expect spot.is_open() == (symbol is not "·" | "✓" | "!")
+    symbol
+  })
+
+  shown.join("")
 }
 
 // The notes that the reader shows in each passage, with plain spaces.
@@ -28,10 +69,6 @@ pub fn all_notes(original: Str, tag: Str, translation: Str) -> List<Text> {
 
 pub fn figure_notes(original: Str, tag: Str, translation: Str) -> List<Text> {
   all_notes(original, tag, translation).filter(note => note.starts_with("≠"))
-}
-
-pub fn readings(text: Str, tag: Str = "en") -> List<Reading> {
-  document_in(tag, text).sentences.flat_map(each => each.figures.map(figure => figure.reading))
 }
 
 // The ways to write a row. Spaces can't show an empty cell, so it has a dash there.

@@ -1,10 +1,11 @@
 // Findings and verdicts only depend on a text's sentences, so wrapping has to leave those alone.
 import unicode
 import ./figures { Figure }
-import ./helpers { document_in, prose_text, readings }
+import ./helpers { prose_text, readings, sentences_in }
 
-fn read(text: Str, tag: Str = "de") -> List<(Text, Bool, List<Figure>, Size)> {
-  document_in(tag, text).sentences
+// All that each sentence holds, except for its margins.
+fn contents(text: Str, tag: Str = "de") -> List<(Text, Bool, List<Figure>, Size)> {
+  sentences_in(text, tag)
     .map(each => (each.text, each.starts_paragraph, each.figures, each.cell_count))
 }
 
@@ -41,9 +42,9 @@ test "each report reads the same at every width from 30 to 100 columns" {
     "forest.es",
   )
   (text, tag) = (prose_text(name), name.last_bytes(2))
-  unwrapped = read(text, tag)
+  unwrapped = contents(text, tag)
   for width in 30..=100 {
-    found = read(wrapped(text, width), tag)
+    found = contents(wrapped(text, width), tag)
     expect (width, found.filter(each => not unwrapped.has(each)).map(each => each.0)) == (width, [])
     expect found == unwrapped
   }
@@ -68,7 +69,7 @@ test "drawn prose reads the same at 30 columns or more, with links, indented or 
     ';'
   ).list()
   text = "{start}Der {picks.map(pick => "{phrases[pick % phrases.size]} ").join("")}Deich."
-  expect read(wrapped(text, 30 + Int(extra % 70), margin)) == read(text)
+  expect contents(wrapped(text, 30 + Int(extra % 70), margin)) == contents(text)
 }
 
 test "a link may overrun the line that it starts on, and a heading or a row may be wider" {
@@ -79,7 +80,8 @@ test "a link may overrun the line that it starts on, and a heading or a row may 
     ("", "Gut.", "\n| {"Hochwasser ".repeat(9)} | 5 |"),
   )
   lines = ["Der Rat besuchte sämtliche", "Deiche und Höfe an der Maravel.", last[..]]
-  expect read("{before}{lines.join("\n")}{after}") == read("{before}{lines.join(" ")}{after}")
+  expect contents("{before}{lines.join("\n")}{after}")
+    == contents("{before}{lines.join(" ")}{after}")
 }
 
 test "Japanese reads the same wherever it's wrapped" (picks: List<u8>, extra: u8) {
@@ -93,8 +95,8 @@ test "Japanese reads the same wherever it's wrapped" (picks: List<u8>, extra: u8
     "気 温 は -5 度",
   ]
   words = "各 {picks.map(pick => phrases[pick % phrases.size]).join(" ")}"
-  expect read(filled(words.words().list(), "", 30 + Int(extra % 70)), "ja")
-    == read(words.replace(" ", ""), "ja")
+  expect contents(filled(words.words().list(), "", 30 + Int(extra % 70)), "ja")
+    == contents(words.replace(" ", ""), "ja")
 }
 
 test "at any width, a figure keeps its scale and its myriads" (amount: u8) {
@@ -141,7 +143,7 @@ test "a heading, an item or a row still starts a paragraph" {
     ("ja", "人口5万", "2.1 財務"),
     ("ja", "人口5万", "3万の世帯"),
   )
-  expect read("{first}\n{second}", tag) == read("{first}\n\n{second}", tag)
+  expect contents("{first}\n{second}", tag) == contents("{first}\n\n{second}", tag)
 }
 
 test "wrapped items stay apart, though they end with no stop" {
@@ -155,7 +157,7 @@ test "wrapped items stay apart, though they end with no stop" {
     .map(label => "{label} Reparatur der Deiche und sämtlicher Pumpen an der Brücke von Torvik")
     .join("\n")
   for width in 30..80 {
-    expect (width, read(wrapped(text, width))) == (width, read(text))
+    expect (width, contents(wrapped(text, width))) == (width, contents(text))
   }
 }
 
@@ -165,7 +167,7 @@ test "no mark of a quotation is lost or moved" (picks: List<u8>) {
     "a)\t",
   ]
   text = ">{picks.map(pick => pieces[pick % pieces.size]).join("")}"
-  shown = document_in("de", text).sentences.map(sentence => sentence.with_margins()).join("")
+  shown = sentences_in(text, "de").map(sentence => sentence.with_margins()).join("")
   expect unicode.words(shown).join("") == unicode.words(text).join("")
 }
 
@@ -173,6 +175,6 @@ test "a quotation's paragraphs stay apart, and outside one a > is part of the te
   sentence = "Der Rat besuchte sämtliche Deiche mit einer Höhe > 5 Meter an der Maravel."
   (text, margin) = each(("> {sentence}\n>\n> {sentence}", "> "), ("{sentence} {sentence}", ""))
   for width in 30..90 {
-    expect (width, read(wrapped(text, width, margin))) == (width, read(text))
+    expect (width, contents(wrapped(text, width, margin))) == (width, contents(text))
   }
 }
