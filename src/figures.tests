@@ -1,4 +1,4 @@
-import ./helpers { figures_in, readings }
+import ./helpers { figure_notes, figures_in, readings }
 
 const english = "1,234.5"
 const german = "1 234.567,8"
@@ -272,4 +272,23 @@ test "what only looks like an exponent is a figure of its own" {
     ("1e-5-1e-3", "1e-5 1e-3"),
   )
   expect values_in(text, french) == expected
+}
+
+test "1e-5 differs from 1e5, and agrees with its other spellings" {
+  original = "The limit is 1e-5 per litre."
+  expect figure_notes(original, "de", "Die Grenze ist 1e5 je Liter.")
+    == ["≠ has 100.000 where the original has 0,00001"]
+  expect figure_notes(original, "de", "Die Grenze ist {each("0,00001", "1,0E-5")} je Liter.") == []
+}
+
+test "a number and its power of ten are one figure" {
+  original = "The doses were 2 × 10⁶ and 3 × 10⁴ cells."
+  expect figure_notes(original, "de", "Die Dosen waren 2 × 10⁴ und 3 × 10⁶ Zellen.")
+    == ["≠ has 20.000; 3.000.000 where the original has 2.000.000; 30.000"]
+  expect figure_notes(original, "de", "Die Dosen waren 2 Millionen und 30.000 Zellen.") == []
+}
+
+test "a French ordinal has no exponent" {
+  expect figure_notes("It dates from the 12th-13th century.", "fr", "Il date du 12e-13e siècle.")
+    == []
 }

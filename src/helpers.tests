@@ -71,6 +71,12 @@ pub fn figure_notes(original: Str, tag: Str, translation: Str) -> List<Text> {
   all_notes(original, tag, translation).filter(note => note.starts_with("≠"))
 }
 
+// The columns that the notes name, in order.
+pub fn named_columns(notes: [Text]) -> List<Int> {
+  notes.flat_map(note => note.split_text("column ")[1..]
+    .map(rest => { rest.cut(' ').0.to_int() else panic("no column in {note}") }))
+}
+
 // The ways to write a row. Spaces can't show an empty cell, so it has a dash there.
 pub table Ruling | start: Str | gap: Str | end: Str | blank: Str {
   tabs           | ""         | "\t"     | ""       | ""
@@ -83,6 +89,13 @@ pub table Ruling | start: Str | gap: Str | end: Str | blank: Str {
 
 pub fn Ruling.row(self, cells: [Text]) -> Text {
   "{@start}{cells.map(cell => if cell == "" { Text(@blank) } else { cell }).join(@gap)}{@end}"
+}
+
+// What's read in one of these cells. A figure is put after them to make a row, however it's ruled.
+pub fn readings_at(at: Int, cells: [Text], ruling: Ruling) -> List<Reading> {
+  document_in("en", ruling.row([Text("Net")] + cells + [Text("7")])).sentences
+    .flat_map(sentence => sentence.figures.filter(figure => figure.cell == at + 1))
+    .map(figure => figure.reading)
 }
 
 pub fn one_to_one(original: Size, translation: Size) -> Group {

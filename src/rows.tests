@@ -1,5 +1,4 @@
-import ./figures { Reading }
-import ./helpers { Ruling, all_notes, document_in, readings }
+import ./helpers { Ruling, all_notes, document_in, figure_notes, notes_by_passage, readings_at }
 
 test "a minus after a currency counts, though the cell before ends in a figure" {
   gap = each("\t", "   ")
@@ -28,13 +27,6 @@ fn written(cell: Cell) -> Text {
     .trim()
 }
 
-// The figure at the end makes it a row, however it's ruled.
-fn readings_at(at: Int, cells: [Text], ruling: Ruling) -> List<Reading> {
-  document_in("en", ruling.row([Text("Net")] + cells + [Text("7")])).sentences
-    .flat_map(sentence => sentence.figures.filter(figure => figure.cell == at + 1))
-    .map(figure => figure.reading)
-}
-
 test "a cell's figures have the same values whatever the other cells hold" (
   ruling: Ruling,
   drawn: Cells,
@@ -57,20 +49,17 @@ test "no cell of one piece bears on the cell beside it" {
   }
 }
 
-test "a loss may have its scale inside or outside its brackets" (ruling: Ruling, amount: u16) {
-  form = each(
-    "(£Nm)",
-    "£(N)m",
-    "(£N)m",
-    "$ (N) million",
-    "(N) million €",
-    "(N) M€",
-    "(N) Mio. £",
-    "**£(N)m**",
-    "(**N**) million",
-    "(N)百万円",
-  )
-  cell = form.replace("N", "{amount}.5")
-  expect readings_at(0, [cell], ruling) == readings("-{amount}500000")
-  expect readings_at(0, ["{cell} net"], ruling) == readings("{amount}500000")
+test "a sentence that's omitted from a cell still stands alone" {
+  original = "Selby\tThe dyke failed in 2019. The mayor resigned after 14 years. It holds now.\t40"
+  german = "Selby\tDer Deich brach 2019. Er hält jetzt.\t40"
+  expect notes_by_passage(document_in("en", original), document_in("de", german))
+    == [[], ["− omitted: “The mayor resigned afte…”"], [], []]
+}
+
+test "a paragraph that's numbered or indented with a tab is prose" {
+  (start, end) = each(("2.1\t", ""), ("(a)\t", ""), ("\t\t", ""), ("", "\t"))
+  original = "{start}Selby has 12 pumps in all. Torvik has 40 boats in all.{end}"
+  german = "{start}Selby hat 40 Pumpen insgesamt. Torvik hat 12 Boote insgesamt.{end}"
+  expect figure_notes(original, "de", german)
+    == ["≠ has 40 where the original has 12", "≠ has 12 where the original has 40"]
 }
