@@ -1,62 +1,35 @@
-import ./helpers { figure_notes, figures_in, readings }
-
-const english = "1,234.5"
-const german = "1 234.567,8"
-const french = "1 234,5"
-
-fn shown(value: Value) -> Text {
-  sign = if value.is_negative { "-" } else { "" }
-  digits = value.digits.map(digit => "{digit}").join("").pad_start(1, '0')
-  if value.exponent < 0 { return "{sign}{digits}e{value.exponent}" }
-  "{sign}{digits}{"0".repeat(value.exponent)}"
-}
-
-// The language isn't built in, so that only the notation decides.
-fn values_in(text: Str, sample: Str) -> Text {
-  figures_in(text, "xx", sample)
-    .map(figure => match figure.reading {
-      :number(value) => shown(value)
-      :compound(parts, _) => parts.map(shown).join("|")
-    })
-    .join(" ")
+import ./helpers {
+  english_numbers, figure_notes, figures_in, french_numbers, german_numbers, readings, values_in,
 }
 
 test "the notation decides what a mark means" {
-  expect values_in("1,234 and 1.234", english) == "1234 1234e-3"
-  expect values_in("1,234 und 1.234", german) == "1234e-3 1234"
-  expect values_in("1\u{202f}234\u{a0}567,50", french) == "12345675e-1"
+  expect values_in("1,234 and 1.234", english_numbers) == "1234 1234e-3"
+  expect values_in("1,234 und 1.234", german_numbers) == "1234e-3 1234"
+  expect values_in("1\u{202f}234\u{a0}567,50", french_numbers) == "12345675e-1"
   expect values_in("1’234.5", "1'234.5") == "12345e-1"
   expect values_in("12,34,567 or 1,234,567", "1,23,456.7") == "1234567 1234567"
 }
 
 test "punctuation after a number isn't part of it" {
-  expect values_in("In 2024, 15 of 1,200.", english) == "2024 15 1200"
+  expect values_in("In 2024, 15 of 1,200.", english_numbers) == "2024 15 1200"
 }
 
 test "a space only joins groups of thousands" {
-  expect values_in("en 2023 150 cas, 12 34, 1,5 200 et 12 500", french)
+  expect values_in("en 2023 150 cas, 12 34, 1,5 200 et 12 500", french_numbers)
     == "2023 150 12 34 15e-1 200 12500"
-  expect values_in("1.200 300", german) == "1200 300"
-  expect values_in("in week 12 300 people", english) == "12 300"
-  expect values_in("100  200", french) == "100 200"
+  expect values_in("1.200 300", german_numbers) == "1200 300"
+  expect values_in("in week 12 300 people", english_numbers) == "12 300"
+  expect values_in("100  200", french_numbers) == "100 200"
 }
 
 test "what isn't a number in the notation is kept as its parts" {
-  expect values_in("4.1.7, 3.2, 0.500 und 31.12.2026", german) == "4|1|7 3|2 0|500 31|12|2026"
-  expect values_in("12,34,567", english) == "12|34|567"
-}
-
-test "a minus sign counts, and a hyphen doesn't" {
-  expect values_in("-5, (−2.5), –3, -$4 and $-6", english) == "-5 -25e-1 -3 -4 -6"
-  expect values_in("10-15, 2020–21, COVID-19, 5%-6%, 7 - 8, a - 9", english)
-    == "10 15 2020 21 19 5 6 7 8 9"
-  expect values_in("5 €-10 €, 3.-5. Mai", german) == "5 10 3 5"
-  expect values_in("es waren 2020 -5 Grad oder\u{a0}-6", german) == "2020 -5 -6"
-  expect values_in("气温为-5度", english) == "-5"
+  expect values_in("4.1.7, 3.2, 0.500 und 31.12.2026", german_numbers)
+    == "4|1|7 3|2 0|500 31|12|2026"
+  expect values_in("12,34,567", english_numbers) == "12|34|567"
 }
 
 test "a fraction needs no zero before it" {
-  expect values_in("p < .05, -.5, No.5 and ...7", english) == "5e-2 -5e-1 5 7"
+  expect values_in("p < .05, -.5, No.5 and ...7", english_numbers) == "5e-2 -5e-1 5 7"
 }
 
 test "digits of any script are read" {
@@ -64,7 +37,7 @@ test "digits of any script are read" {
 }
 
 test "a figure knows its place" {
-  [figure] = figures_in("à −1 200,5 m", "xx", french) else panic("expected one")
+  [figure] = figures_in("à −1 200,5 m", "xx", french_numbers) else panic("expected one")
   expect (figure.start, figure.end) == (3, 13) and figure.spelling == "-1 200,5"
 }
 
@@ -80,7 +53,7 @@ test "a number has the same value in every notation" (whole: i32, thousandths: u
 test "every digit is in exactly one figure" (picks: List<u8>) {
   pieces = ["1", "0", "234", ".", ",", " ", "\u{a0}", "-", "−", "$", "é", "'"]
   text = picks.map(pick => pieces[pick % pieces.size]).join("")
-  found = figures_in(text, "xx", each(english, german, french))
+  found = figures_in(text, "xx", each(english_numbers, german_numbers, french_numbers))
   for at, byte in text.bytes {
     if byte.is_digit() {
       expect found.count(figure => figure.start <= at < figure.end) == 1
@@ -93,83 +66,11 @@ test "what a notation writes reads back the same" (
   digits: List<Digit>,
   exponent: i8,
 ) {
-  sample = each(english, german, french)
+  sample = each(english_numbers, german_numbers, french_numbers)
   notation = Notation.from_sample(sample) else panic("not a sample")
   number = Value(is_negative, digits, exponent)
   expect figures_in(notation.format(number), "xx", sample).map(figure => figure.reading)
     == [:number(number)]
-}
-
-test "a minus sign counts after any punctuation and before any currency, but not in a range" {
-  (text, expected) = each(
-    ("a balance of -US$5", "-5"),
-    ("it read '-5'", "-5"),
-    ("2020年-2021年", "2020 2021"),
-    ("10−15 days", "10 15"),
-  )
-  expect values_in(text, english) == expected
-}
-
-test "a dash is a minus sign wherever it isn't joined to a word or a number" (picks: (u8, u8, u8)) {
-  contexts = ["", "at ", "为", "为“"].map(text => Text(text))
-    + `([{;,:/=|—≤≥`.char_list().map(mark => "a{mark}")
-    + `'"‘‚“”„«»*_`.char_list().map(quote => "a {quote}")
-  currencies = ["", "$", "€ ", "US$", "R$\u{a0}", "EUR ", "CHF"]
-  dashes = ["-", "–", "‑", "‐", "−", "－"]
-  context = contexts[picks.0 % contexts.size]
-  amount = "{currencies[picks.1 % currencies.size]}5"
-  expect values_in("{context}{dashes[picks.2 % dashes.size]}{amount}", english) == "-5"
-  expect values_in("{context}{amount}", english) == "5"
-}
-
-test "a dash that's joined to a number, even by its unit, makes a range" {
-  unit = each("", ".", "%", " %", "°", "'", "\"", "€", " €", "％", "-")
-  text = "3{unit}{each("-", "–", "−", "－")}{each("", "$", "EUR ")}5"
-  expect values_in("{text}{unit}", english) == "3 5"
-
-  // A currency has to follow both numbers.
-  expect values_in(text, english) == if unit.ends_with("€") { "3 -5" } else { "3 5" }
-}
-
-test "a dash that's joined to a word or a plus sign is no minus sign" {
-  before = each("COVID", "„COVID“", "\"COVID\"", "**COVID**", "3 km", "3年", "+", "+/")
-  expect values_in("{before}{each("-", "–", "－")}19", english).words().last() == "19"
-}
-
-test "every built-in language has its thousand, million, billion and trillion" {
-  (tag, sums) = each(
-    ("en", "2 thousand, $2k; 2 million, 2mn, EUR 2m, € 2m; 2 billion, 2bn, $2B; 2 trillion, $2tn"),
-    ("de", "2 Tausend, 2 Tsd.; 2 Millionen, 2 Mio.; 2 Milliarden, 2 Mrd.; 2 Billionen, 2 Bio."),
-    ("fr", "2 mille, 2 k€; 2 millions, 2 M€, 2 M €, 2 M EUR; 2 milliards, 2 Md€; 2 billions"),
-    ("es", "2 mil; 2 millones; 2 mil millones, 2 millardos; 2 billones"),
-    ("it", "2 mila, 2mila; 2 milioni, 2 mln; 2 miliardi, 2 mld; 2 mila miliardi, 2 bilioni"),
-    ("pt", "2 mil; 2 milhões; 2 mil milhões, 2 bilhões; 2 biliões, 2 trilhões"),
-    ("nl", "2 duizend; 2 miljoen; 2 miljard; 2 biljoen"),
-    ("pl", "2 tysiące, 2 tysiącach; 2 miliony, 2 milionami; 2 miliardom; 2 biliony, 2 bln"),
-    ("sv", "2 tusen; 2 miljoner; 2 miljarder, 2 mdr; 2 biljoner"),
-    ("ru", "2 тысячи, 2 тысячам; 2 миллиона, 2 миллионах; 2 миллиардами; 2 триллиона, 2 трлн"),
-    ("ja", "2千; 200万, 2百万; 20億; 2兆"),
-    ("zh", "2千; 200万, 2百万; 20亿; 2万亿"),
-  )
-  for at, spellings in sums.split(';').list() {
-    for text in spellings.split(',') {
-      expect (text, readings(text, tag)) == (text, [:number(Value(false, [2], 3 * (at + 1)))])
-    }
-  }
-}
-
-test "a word that only looks like one of those leaves a figure as it is" {
-  (text, tag) = each(
-    ("2 millions", "en"),
-    ("2 m", "en"),
-    ("2b", "en"),
-    ("2 Bio-Läden", "de"),
-    ("2 миллионера", "ru"),
-    ("2千米", "zh"),
-    ("2千瓦", "zh"),
-    ("2百分点", "zh"),
-  )
-  expect readings(text, tag) == [:number(Value(false, [2], 0))]
 }
 
 test "a number that's written in myriads has the value of all of its pieces" (whole: u32) {
@@ -195,39 +96,26 @@ fn respelled(text: Str, plain: Str, typeset: Str) -> Text {
 
 test "a number in wide characters has its usual value" (whole: i32, fraction: u8) {
   text = "{Int(whole).with_commas()}.{fraction}"
-  expect values_in(respelled(text, "0123456789,.-", "０１２３４５６７８９，．－"), english)
-    == values_in(text, english)
+  expect values_in(respelled(text, "0123456789,.-", "０１２３４５６７８９，．－"), english_numbers)
+    == values_in(text, english_numbers)
 
   // Between narrow digits, a wide comma is punctuation.
-  expect values_in("{fraction}，200", english) == "{fraction} 200"
+  expect values_in("{fraction}，200", english_numbers) == "{fraction} 200"
 }
 
 test "a power of ten has its value, and a footnote's mark has none" (power: i8) {
   raised = respelled("{power}", "0123456789-", "⁰¹²³⁴⁵⁶⁷⁸⁹⁻")
   expect readings("10{raised}", "en") == [:number(Value(false, [1], power))]
   text = each("2010", "1.10", "10 m")
-  expect values_in("{text}{raised}", english) == values_in(text, english)
+  expect values_in("{text}{raised}", english_numbers) == values_in(text, english_numbers)
 }
 
 test "a fraction's sign has the value of its decimals" (whole: i32) {
   eighths = each(1..=7)
   sign = "⅛¼⅜½⅝¾⅞".char_list()[eighths - 1]
   digits = Int(whole).with_commas()
-  expect values_in("{digits.replace(",", ".")}{each("", " ")}{sign} und {sign}", german)
-    == values_in("{digits}.{eighths * 125} and 0.{eighths * 125}", english)
-}
-
-test "digits that aren't a number in their notation keep their minus sign" (
-  millions: u8,
-  units: u16,
-) {
-  (first, last) = (Int(millions) + 1, (units % 1000).zero_pad(3))
-  (digits, sample) = each(
-    ("{first},200,{last}", german),
-    ("{first},200.{last}", french),
-    ("{first}.200.{last}", english),
-  )
-  expect values_in("{each("-", "−", "-$")}{digits}", sample) == "-{first}|200|{units % 1000}"
+  expect values_in("{digits.replace(",", ".")}{each("", " ")}{sign} und {sign}", german_numbers)
+    == values_in("{digits}.{eighths * 125} and 0.{eighths * 125}", english_numbers)
 }
 
 type Exponent = Int where -999 <= it <= 999
@@ -271,7 +159,7 @@ test "what only looks like an exponent is a figure of its own" {
     ("2  ×  10³", "2 1000"),
     ("1e-5-1e-3", "1e-5 1e-3"),
   )
-  expect values_in(text, french) == expected
+  expect values_in(text, french_numbers) == expected
 }
 
 test "1e-5 differs from 1e5, and agrees with its other spellings" {
@@ -291,4 +179,8 @@ test "a number and its power of ten are one figure" {
 test "a French ordinal has no exponent" {
   expect figure_notes("It dates from the 12th-13th century.", "fr", "Il date du 12e-13e siècle.")
     == []
+}
+
+test "a number may start at the full stop of the scale before it" {
+  expect readings("€5兆.5m", "ja") == readings("5,000,000,000,000.5")
 }

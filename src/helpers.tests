@@ -8,6 +8,7 @@ import ./notation { Notation }
 import ./pane_text
 import ./review { Review }
 import ./spans { Span }
+import ./value { Value }
 
 // `sample` declares a notation, as --numbers does.
 pub fn language_in(tag: Str, sample: Str? = none) -> Language {
@@ -29,6 +30,28 @@ pub fn figures_in(text: Str, tag: Str, sample: Str? = none) -> List<Figure> {
 }
 
 pub fn spellings(found: [Figure]) -> Text { found.map(figure => figure.spelling).join(" ") }
+
+pub const english_numbers = "1,234.5"
+pub const german_numbers = "1 234.567,8"
+pub const french_numbers = "1 234,5"
+
+// The figures' values, as in "-25e-1 4|1|7". The language isn't built in, so only the notation
+// counts.
+pub fn values_in(text: Str, sample: Str) -> Text {
+  figures_in(text, "xx", sample)
+    .map(figure => match figure.reading {
+      :number(value) => written_out(value)
+      :compound(parts, _) => parts.map(written_out).join("|")
+    })
+    .join(" ")
+}
+
+fn written_out(value: Value) -> Text {
+  sign = if value.is_negative { "-" } else { "" }
+  digits = value.digits.map(digit => "{digit}").join("").pad_start(1, '0')
+  if value.exponent < 0 { return "{sign}{digits}e{value.exponent}" }
+  "{sign}{digits}{"0".repeat(value.exponent)}"
+}
 
 pub fn readings(text: Str, tag: Str = "en") -> List<Reading> {
   sentences_in(text, tag).flat_map(each => each.figures.map(figure => figure.reading))

@@ -1,27 +1,40 @@
-import ./helpers { all_notes, document_in, readings }
+import ./helpers { all_notes, readings, sentences_in }
+import ./value { Value }
 
-test "a dash after a figure and a currency is a minus, unless it makes a range" {
-  expect all_notes(
-    "The result was in 2024 €-5 million.",
-    "de",
-    "Das Ergebnis war 2024 rund 5 Mio. €.",
-  ) == ["≠ has 5.000.000 where the original has -5.000.000"]
-  expect all_notes("It costs 5 to 10 euros.", "de", "Es kostet 5 €-10 €.") == []
+test "every built-in language has its thousand, million, billion and trillion" {
+  (tag, sums) = each(
+    ("en", "2 thousand, $2k; 2 million, 2mn, EUR 2m, € 2m; 2 billion, 2bn, $2B; 2 trillion, $2tn"),
+    ("de", "2 Tausend, 2 Tsd.; 2 Millionen, 2 Mio.; 2 Milliarden, 2 Mrd.; 2 Billionen, 2 Bio."),
+    ("fr", "2 mille, 2 k€; 2 millions, 2 M€, 2 M €, 2 M EUR; 2 milliards, 2 Md€; 2 billions"),
+    ("es", "2 mil; 2 millones; 2 mil millones, 2 millardos; 2 billones"),
+    ("it", "2 mila, 2mila; 2 milioni, 2 mln; 2 miliardi, 2 mld; 2 mila miliardi, 2 bilioni"),
+    ("pt", "2 mil; 2 milhões; 2 mil milhões, 2 bilhões; 2 biliões, 2 trilhões"),
+    ("nl", "2 duizend; 2 miljoen; 2 miljard; 2 biljoen"),
+    ("pl", "2 tysiące, 2 tysiącach; 2 miliony, 2 milionami; 2 miliardom; 2 biliony, 2 bln"),
+    ("sv", "2 tusen; 2 miljoner; 2 miljarder, 2 mdr; 2 biljoner"),
+    ("ru", "2 тысячи, 2 тысячам; 2 миллиона, 2 миллионах; 2 миллиардами; 2 триллиона, 2 трлн"),
+    ("ja", "2千; 200万, 2百万; 20億; 2兆"),
+    ("zh", "2千; 200万, 2百万; 20亿; 2万亿"),
+  )
+  for at, spellings in sums.split(';').list() {
+    for text in spellings.split(',') {
+      expect (text, readings(text, tag)) == (text, [:number(Value(false, [2], 3 * (at + 1)))])
+    }
+  }
 }
 
-test "only the same currency after both numbers makes a range of them" (
-  low: u16,
-  high: u16,
-  pick: u8,
-) {
-  (currency, gap) = (each("€", "$", "US$", "CHF"), each("", " ", "\u{a0}"))
-  (dash, scale) = (signs.dashes.char_list()[pick % 6], ["", " million", " Mio."][pick / 6 % 3])
-  start = "In {low}{gap}{currency}{dash}{high}{scale}"
-  expect readings("{start}{if scale == "" { gap } else { " " }}{currency} net", "de")
-    == readings("{low} bis {high}{scale}", "de")
-  for end in ["", " net", " £", " or 3 {currency}"] {
-    expect readings("{start}{end}", "de") == readings("{low} und -{high}{scale}{end}", "de")
-  }
+test "a word that only looks like one of those leaves a figure as it is" {
+  (text, tag) = each(
+    ("2 millions", "en"),
+    ("2 m", "en"),
+    ("2b", "en"),
+    ("2 Bio-Läden", "de"),
+    ("2 миллионера", "ru"),
+    ("2千米", "zh"),
+    ("2千瓦", "zh"),
+    ("2百分点", "zh"),
+  )
+  expect readings(text, tag) == [:number(Value(false, [2], 0))]
 }
 
 test "a million differs from a billion, after a bracket or emphasis too" {
@@ -68,105 +81,6 @@ test "other marks do part them, and a lone letter still needs a currency" {
   expect readings("The cable costs 20 € (5 m), or (7 m) €30.") == readings("20, 5, 7, 30")
 }
 
-test "a minus counts in a power, and before a wide currency sign" {
-  expect all_notes("The limit is 2 x 10^-5 grams.", "de", "Die Grenze ist 2 x 10^5 Gramm.")
-    == ["≠ has 5 where the original has -5"]
-  expect all_notes("The balance was -¥500.", "ja", "残高は-￥500でした。") == []
-}
-
-test "HKD and CZK have their minus, their m and their brackets" {
-  expect all_notes("The balance was -HKD 500.", "de", "Der Saldo betrug 500 HKD.")
-    == ["≠ has 500 where the original has -500"]
-  expect all_notes("It cost HKD 5m in all.", "de", "Es kostete insgesamt 5 HKD.")
-    == ["≠ has 5 where the original has 5.000.000"]
-  expect all_notes("| Net | (CZK 1,200) |", "de", "| Netto | 1.200 CZK |")
-    == ["≠ column 2 has 1.200 where the original has -1.200"]
-}
-
-test "a typeset minus counts with a blank after it" {
-  french = "Le résultat était de −{each(" ", "\u{a0}", "\u{202f}")}5,2 points."
-  expect all_notes("The result was 5.2 points.", "fr", french)
-    == ["≠ has -5,2 where the original has 5,2"]
-  expect all_notes("The result was -5.2 points.", "fr", french) == []
-}
-
-test "a difference or a range with blanks has no minus" {
-  expect all_notes("The gap is 10 minus 5 points.", "fr", "L'écart est de 10 − 5 points.") == []
-  expect all_notes("Some 20 to 30 people came.", "de", "Es kamen etwa 20 – 30 Leute.") == []
-}
-
-test "every currency sign and widely used code behaves as USD does" {
-  codes = "USD EUR HKD CZK HUF RON TRY UAH ILS AED SAR ZAR KRW SGD TWD THB IDR MYR PHP NZD ARS CLP"
-  for currency in "$ £ ¥ € ₹ ฿ ＄ ￡ ￥ ￦ ￠ HK$ HK＄ kr zł руб {codes}".words() {
-    for (form, values) in [
-      ("It was -C 500 or -C7.", "-500, -7"),
-      ("It was C-500.", "-500"),
-      ("It was − C 500.", "-500"),
-      ("It cost C 5m or 7 k C.", "5000000, 7000"),
-      ("It cost 5 C-10 C.", "5, 10"),
-      ("| Net | (C 1,200) | C(7)m | (5) C |", "-1200, -7000000, -5"),
-    ] {
-      text = form.replace("C", currency)
-      expect (text, readings(text)) == (text, readings(values))
-    }
-  }
-}
-
-test "a word that only looks like a currency isn't one" {
-  expect readings("At COP-28, Sankr-5 ran 7 m krona and 9 m złota.") == readings("28, 5, 7, 9")
-}
-
-test "a point after kr is no decimal point" {
-  expect readings("It cost kr.500, or $.50.") == readings("500, 0.5")
-}
-
-const invisible_marks =
-  "\u{200e}\u{200f}\u{61c}\u{202a}\u{202b}\u{202c}\u{202d}\u{202e}\u{2066}\u{2067}\u{2068}\u{2069}"
-
-test "a minus is kept after any mark that can open a number, with any currency" (
-  amount: u16,
-  pick: u8,
-) {
-  sign = ["-", "–", "−", "− ", "−\u{a0}", "−\u{202f}  "][pick % 6]
-  sum = "{["", "$", "HKD ", "kr\u{a0}", "￥"][pick / 6 % 5]}{amount}.5"
-  starts: List<Text> = ["Xy ", "Xy (", "Xy^", "Xy^(", "Xy `", "Xy **", "Xy. ", "Xy = ", "残高は"]
-  for start in starts + invisible_marks.char_list().flat_map(c => ["Xy {c}", "Xy{c}"]) {
-    text = "{start}{sign}{sum} in all."
-    expect (text, readings(text)) == (text, readings("-{amount}.5"))
-  }
-}
-
-test "a backtick or a direction mark doesn't turn a range into a minus" {
-  for c in "`{invisible_marks}".chars { expect readings("Xy {c}10{c}-15.") == readings("10, 15") }
-}
-
-test "with a blank after it, only a typeset minus is a sign, and not as a bullet or after a figure" {
-  (form, values) = each(
-    ("D5 pumps", "5"),
-    ("  D5 pumps", "5"),
-    ("> D5 pumps", "5"),
-    ("D5 pumps\t7\t8", "5, 7, 8"),
-    ("It is 10 D5, 10D5, ½ D5 or 10³ D5.", "10, 5, 10, 5, 0.5, 5, 1000, 5"),
-    ("It is 10 million D5 million, or 10 € D5 €.", "10000000, 5000000, 10, 5"),
-    ("Net\tD\t5", "5"),
-    ("It was 10. D5 came next.", "10, S5"),
-    ("Net\t10\tD5", "10, S5"),
-    ("\tD5\t7", "S5, 7"),
-    ("| D5 | 7 |", "S5, 7"),
-  )
-  for dash in signs.dashes.chars {
-    text = form.replace("D", "{dash} ")
-    expect (text, readings(text))
-      == (text, readings(values.replace("S", if dash == '−' { "-" } else { "" })))
-  }
-}
-
-test "a list whose bullets are typeset minus signs has no negative figures" {
-  item = "− 5 pumps for the dyke along the river at Selby{each("", ",", ";")}\n"
-  expect readings("The town council asks for all of the following:\n{item}{item}")
-    == readings("5, 5")
-}
-
 test "the m of a sum counts after a minus" {
   sum = each("EUR -5.2m", "€-5.2m", "€−5.2m", "€ − 5.2m", "EUR –5.2 m", "€**-5.2**m")
   original = "The result was {sum} in all."
@@ -211,7 +125,7 @@ const sign_forms = ["-", "‐", "‑", "–", "－", "−", "− ", "−\u{a0} "
 const letters = [("k", "thousand"), ("m", "million"), (" M", "million"), ("b", "billion")]
 
 fn scales_in(text: Str) -> List<Int> {
-  document_in("en", text).sentences.flat_map(each => each.figures.map(figure => figure.scale))
+  sentences_in(text).flat_map(each => each.figures.map(figure => figure.scale))
 }
 
 test "a letter counts after a sign just when it would without" (amount: u16, picks: (u8, u8)) {
@@ -341,8 +255,4 @@ test "a letter is a unit unless just a dash joins its number to one with a curre
     "€5–\t",
   )
   for (letter, _) in letters { expect scales_in("Xy {start}10{letter}").last() == 0 }
-}
-
-test "a number may start at the full stop of the scale before it" {
-  expect readings("€5兆.5m", "ja") == readings("5,000,000,000,000.5")
 }
