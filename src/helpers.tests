@@ -24,6 +24,13 @@ pub fn sentences_in(text: Str, tag: Str = "en") -> List<Sentence> {
   document_in(tag, text).sentences
 }
 
+// Puts ¶ before a paragraph, and | before any other sentence.
+pub fn parted(text: Str, tag: Str = "en") -> Text {
+  sentences_in(text, tag)
+    .map(sentence => "{if sentence.starts_paragraph { "¶" } else { "|" }}{sentence.text}")
+    .join("")
+}
+
 // `text` is read as one sentence of prose.
 pub fn figures_in(text: Str, tag: Str, sample: Str? = none) -> List<Figure> {
   figures.find(text, language_in(tag, sample))

@@ -1,4 +1,6 @@
-import ./helpers { Ruling, all_notes, document_in, figure_notes, notes_by_passage, readings_at }
+import ./helpers {
+  Ruling, all_notes, document_in, figure_notes, notes_by_passage, parted, readings_at, sentences_in,
+}
 
 test "a minus after a currency counts, though the cell before ends in a figure" {
   gap = each("\t", "   ")
@@ -62,4 +64,40 @@ test "a paragraph that's numbered or indented with a tab is prose" {
   german = "{start}Selby hat 40 Pumpen insgesamt. Torvik hat 12 Boote insgesamt.{end}"
   expect figure_notes(original, "de", german)
     == ["≠ has 40 where the original has 12", "≠ has 12 where the original has 40"]
+}
+
+test "the columns of a table stay apart" {
+  expect sentences_in("Total\t100\t200", "fr")[0].figures.size == 2
+}
+
+test "the rows of a table stay apart, but an item with a tab may be wrapped" {
+  row = "Repairs to the dyke and the pumping station\t100\t200\n"
+  expect sentences_in(row.repeat(3)).size == 3
+  expect sentences_in("1.\tThe river rose for three days and then flooded\nPort Ellen.").size == 1
+}
+
+test "a table has a paragraph for each row, however its columns are parted" (amounts: List<i32>) {
+  (gap, unit) = (each("\t", "  ", "      "), each("", " %", " EUR"))
+  rows = amounts.map(amount => "Repairs to the dyke and to the pumping station{gap}{amount}{unit}")
+  expect sentences_in(rows.join("\n")).size == rows.size
+}
+
+test "extra spaces in wrapped prose don't make a table" {
+  line = each(
+    "The  river  rose  for  3  days  and  then  flooded",
+    "The river rose for three days and nights.  In 2026",
+    "1.   The river rose for three days and nights in 2026",
+  )
+  expect sentences_in("{line}\nPort Ellen.").count(sentence => sentence.starts_paragraph) == 1
+}
+
+test "a row that starts with | is never joined to the line before, whatever either holds" {
+  before = each(
+    "| Wages of the staff at the northern depots | 500 |",
+    "| Wages of the staff at the northern depots | unknown",
+    "The costs of the year at the northern depots were these",
+    "- the costs of the year at the northern depots",
+  )
+  row = each("| Repairs | 700 |", "|repairs|700|", "| Repairs | unknown", "|---|---|", "| | |")
+  expect parted("{before}\n{each("", "  ")}{row}") == "¶{before}¶{row}"
 }

@@ -1,7 +1,56 @@
 // Findings and verdicts only depend on a text's sentences, so wrapping has to leave those alone.
 import unicode
 import ./figures { Figure }
-import ./helpers { prose_text, readings, sentences_in }
+import ./helpers { document_in, notes_by_passage, parted, prose_text, readings, sentences_in }
+
+test "wrapped lines are joined, and a heading isn't joined to them" {
+  text = "Findings\nThe river rose for three days and then flooded\nPort Ellen and\nits fields."
+  expect parted(text)
+    == "¶Findings¶The river rose for three days and then flooded Port Ellen and its fields."
+}
+
+test "a wrapped line may begin with a figure" {
+  text = "The river rose for three days and then flooded\n12 villages."
+  expect parted(text) == "¶The river rose for three days and then flooded 12 villages."
+}
+
+test "wrapped prose may be indented with tabs, or have a stray one at a line's end" {
+  (indent, end) = each(("\t", ""), ("\t\t", ""), ("", "\t"))
+  expect parted("{indent}The river rose for three days and nights in{end}\n{indent}2026.")
+    == "¶The river rose for three days and nights in 2026."
+}
+
+test "a sentence that's wrapped in a figure, or at 30 columns, is one passage with no finding" {
+  (original, tag, translation) = each(
+    (
+      "The new dam cost about 1.2 million euros.",
+      "de",
+      "Der neue Damm kostete rund 1,2\nMillionen Euro.",
+    ),
+    (
+      "> The city says that the new dam on the river cost about 1.2 million euros.",
+      "de",
+      "> Der neue Damm am Fluss kostete nach Angaben der Stadt rund 1,2\n> Millionen Euro.",
+    ),
+    (
+      "The fee that each member has to pay for the use of the hall is 12,000 yen.",
+      "ja",
+      "各会員がホールの利用のために支払わなければならない料金は合計で1万\n2000円です。",
+    ),
+    (
+      "The board met regularly throughout the year and visited every depot.",
+      "de",
+      "Der Verwaltungsrat tagte das\nganze Jahr über regelmäßig und\nbesuchte sämtliche\nBetriebshöfe.",
+    ),
+  )
+  expect notes_by_passage(document_in("en", original), document_in(tag, translation)) == [[]]
+}
+
+test "a short heading above a short line is still a passage" {
+  original = document_in("en", "Finances\nThe dam cost 5 euros.")
+  expect notes_by_passage(original, document_in("de", "Finanzen\nDer Damm kostete 5 Euro."))
+    == [[], []]
+}
 
 // All that each sentence holds, except for its margins.
 fn contents(text: Str, tag: Str = "de") -> List<(Text, Bool, List<Figure>, Size)> {
