@@ -4,7 +4,7 @@ import server/scenarios {
   CommandResult, HostProcess, becomes_true, kill, read_file, remove_file, run_command,
   start_command, wait, write_file,
 }
-import ./helpers { english_sample, french_sample, german_sample }
+import ./helpers { english_sample, french_sample, german_sample, prose_text }
 import ./main
 
 const samples = "--verdicts v en.txt de.txt fr.txt"
@@ -98,14 +98,35 @@ test "an earlier build's verdicts still apply, and the same keys save the same f
   })
 }
 
+const flood_report = "--verdicts v flood.en.txt flood.de.txt flood.fr.txt"
+
+// Opens the samples under their own names, which the list shows.
+fn open_flood_report() -> Reader {
+  for name in ["flood.en", "flood.de", "flood.fr"] { write_file("{name}.txt", prose_text(name)) }
+  open(flood_report)
+}
+
+test "README.md's example runs as shown" with scenarios {
+  scenarios.run(main.main, autostart: false, () => {
+    expect open_flood_report().press("neDigits swapped\rwwc").contains("passage 32 of")
+    expect run_command("--list {flood_report}").stdout == """
+      flood.de.txt: 2 open, 1 error
+
+      Original: The station at Brenna measured 212.6 mm of rain in 48 hours.
+      Translation: Die Station in Brenna maß 221,6 mm Regen in 48 Stunden.
+      Finding: ≠ has 221,6 where the original has 212,6
+      Remark: Digits swapped
+
+      flood.fr.txt: 3 open, 0 errors
+
+      """
+  })
+}
+
 test "neither u at a spot with no verdict nor --list creates the file" with scenarios {
   scenarios.run(main.main, autostart: false, () => {
-    write_file("flood.en.txt", english_sample)
-    write_file("flood.de.txt", german_sample)
-    write_file("flood.fr.txt", french_sample)
-    arguments = "--verdicts v flood.en.txt flood.de.txt flood.fr.txt"
-    expect open(arguments).press("nu").contains("This spot has no verdict")
-    expect run_command("--list {arguments}") == CommandResult {
+    expect open_flood_report().press("nu").contains("This spot has no verdict")
+    expect run_command("--list {flood_report}") == CommandResult {
       stdout: "flood.de.txt: 4 open, 0 errors\n\nflood.fr.txt: 3 open, 0 errors\n",
     }
 
