@@ -169,7 +169,7 @@ Prose that's wrapped at 30 columns or more reads as it does unwrapped, even in a
 ### Mistakes that pass unnoticed
 Sentences:
 - Text that was left untranslated gets no finding.
-- An omitted sentence may be blamed on a neighbor, or joined to one. One of a word or two with no figure is joined about half the time, which nearly always shows as a weak match. In a text of a few sentences, even a long one can be missed.
+- An omitted sentence, even one with a figure, may be blamed on a neighbor or joined to one. One of a word or two with no figure is joined about half the time, which nearly always shows as a weak match. In a text of a few sentences, even a long one can be missed.
 - Two sentences that are taken for one can hide an omission, or figures that changed places. That happens after a lone letter or an abbreviation, as in "plan B.", "the U.S.", "art." or "no." before a figure. It also happens before a word such as "iPhone", after `_italics._` or the wide stop `．`, and in Georgian.
 
 Figures:
@@ -200,7 +200,7 @@ Figures:
 - The notation is never guessed, so a text that's declared wrongly gives false alarms.
 - A number in words isn't a figure, so "twelve" against "12" is reported.
 - A dash is taken for a minus in "RON-95", "10 % − 5 %", "5 €-10 euros", "3天-5天" and "図-1". "10^-5" is 10 and -5, and differs from 10⁻⁵.
-- A word such as "million" goes to the wrong figure in "2024 (2023) million euros", which has 2,023,000,000, and in "(1) Million Homes Fund" and "3.1 千葉工場". It also counts across the spaces of a line that isn't taken for a row.
+- A word such as "million" goes to the wrong figure in "2024 (2023) million euros", which has 2,023,000,000, and in "(1) Million Homes Fund" and "3.1 千葉工場". It also counts across the spaces of a line that isn't taken for a row, and the "m" of "20 € -5 m" is a million.
 - Such a word is missed in "5 MEUR", or if it has a soft hyphen or a combining accent. 3千5百万 and 1万2千亿 are each read as two numbers.
 - The ".8" of "$.5-.8m" is read as 8, and "Introduction……….5" has 0.5. The German "2024/25 310" has 25310, and the French "0,123 456" is two numbers.
 - In the last column of a table that spaces line up, "(1,2 Mio.)" is a loss but "(1.2 million)" isn't.
